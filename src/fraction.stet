@@ -1,0 +1,268 @@
+// Exact fractions of any size.
+//
+// Nearly every number in an exercise is small, so those are worked out in machine words. The rest
+// use big integers.
+import big { Integer, Nat }
+
+// Two products of small numbers can be added without overflowing an Int.
+const max_small = (1 << 31) - 1
+
+type Small = Int where -max_small <= it <= max_small
+type SmallDenominator = Int where 1 <= it <= max_small
+type LargeDenominator = Integer where it.sign() > 0
+type Form = small(Small, SmallDenominator) | large(Integer, LargeDenominator)
+
+// A fraction is in lowest terms, and is small whenever it fits, so `==` compares values.
+pub type Fraction { form: Form }
+
+spec fn Fraction.top(self) -> Int {
+  match @form {
+    :small(top, _) => top
+    :large(top, _) => top.value()
+  }
+}
+
+spec fn Fraction.bottom(self) -> Int {
+  claim result > 0
+
+  match @form {
+    :small(_, bottom) => bottom
+    :large(_, bottom) => bottom.value()
+  }
+}
+
+// Says whether the fraction's value is exactly top / bottom.
+spec fn Fraction.equals(self, top: Int, bottom: Int) -> Bool { @top() * bottom == top * @bottom() }
+
+pub fn Fraction.whole(value: Int) -> Fraction {
+  claim result.top() == value and result.bottom() == 1
+
+  if Small.of(value) is some(small) { return Fraction { form: :small(small, 1) } }
+  Fraction { form: :large(Integer.from_int(value), Integer.from_int(1)) }
+}
+
+// Returns none if the denominator is zero.
+pub fn Fraction.ratio(numerator: Integer, denominator: Integer) -> Fraction? {
+  claim (result is none) == (denominator.value() == 0)
+  claim if result is some(ratio) { ratio.equals(numerator.value(), denominator.value()) }
+
+  if denominator.is_zero() { return none }
+  if denominator.negative { return reduce_large(numerator.neg(), denominator.neg()) }
+  reduce_large(numerator, denominator)
+}
+
+// Reads digits with an optional decimal point, so "0.25" is 1/4.
+pub fn Fraction.from_decimal(text: Str) -> Fraction? {
+  (units, after_point) = text.cut('.')
+  if after_point == "" { return none }
+  decimals = after_point else ""
+  digits = try Nat.parse_decimal(units + decimals, text.size)
+  Fraction.ratio(digits.to_integer(), Integer.from_int(10).pow(decimals.size))
+}
+
+fn reduce_small(numerator: Int, denominator: Int) -> Fraction {
+  require numerator > Int.min_value(), denominator > 0
+  claim result.equals(numerator, denominator)
+
+  if denominator == 1 { return Fraction.whole(numerator) }
+  divisor = numerator.gcd(denominator)
+  (top, bottom) = (numerator / divisor, denominator / divisor)
+  if Small.of(top) is some(small_top) and SmallDenominator.of(bottom) is some(small_bottom) {
+    return Fraction { form: :small(small_top, small_bottom) }
+  }
+
+  Fraction { form: :large(Integer.from_int(top), Integer.from_int(bottom)) }
+}
+
+fn reduce_large(numerator: Integer, denominator: Integer) -> Fraction {
+  claim result.equals(numerator.value(), denominator.value())
+
+  divisor = numerator.magnitude.gcd(denominator.magnitude).to_integer()
+  (top, bottom) = (divide_exactly(numerator, divisor), divide_exactly(denominator, divisor))
+  if to_small(top) is some(small_top) and to_small(bottom) is some(small_bottom) {
+    return Fraction { form: :small(small_top, small_bottom) }
+  }
+
+  Fraction { form: :large(top, bottom) }
+}
+
+fn to_small(number: Integer) -> Small? { Small.of(try number.to_int()) }
+
+fn divide_exactly(number: Integer, divisor: Integer) -> Integer {
+  claim result.value() * divisor.value() == number.value()
+
+  division = number.div_rem_truncated(divisor) else panic("a denominator's divisor isn't zero")
+  if not division.remainder.is_zero() { panic("a common divisor leaves no remainder") }
+  division.quotient
+}
+
+pub fn Fraction.numerator(self) -> Integer {
+  claim result.value() == @top()
+
+  match @form {
+    :small(top, _) => Integer.from_int(top)
+    :large(top, _) => top
+  }
+}
+
+pub fn Fraction.denominator(self) -> Integer {
+  claim result.value() == @bottom()
+
+  match @form {
+    :small(_, bottom) => Integer.from_int(bottom)
+    :large(_, bottom) => bottom
+  }
+}
+
+// Returns the numerator and the denominator, each as a whole number.
+pub fn Fraction.split(self) -> (Fraction, Fraction) {
+  match @form {
+    :small(top, bottom) => (Fraction.whole(top), Fraction.whole(bottom))
+    :large(top, bottom) => (from_integer(top), from_integer(bottom))
+  }
+}
+
+fn from_integer(value: Integer) -> Fraction { reduce_large(value, Integer.from_int(1)) }
+
+pub fn Fraction.sign(self) -> Int {
+  match @form {
+    :small(top, _) => top.sign()
+    :large(top, _) => top.sign()
+  }
+}
+
+pub fn Fraction.is_whole(self) -> Bool {
+  match @form {
+    :small(_, bottom) => bottom == 1
+    :large(_, bottom) => bottom.to_int() == 1
+  }
+}
+
+pub fn Fraction.negated(self) -> Fraction {
+  claim result.top() == -@top() and result.bottom() == @bottom()
+
+  match @form {
+    :small(top, bottom) => Fraction { form: :small(-top, bottom) }
+    :large(top, bottom) => Fraction { form: :large(top.neg(), bottom) }
+  }
+}
+
+pub fn Fraction.plus(self, other: Fraction) -> Fraction {
+  claim result.equals(@top() * other.bottom() + other.top() * @bottom(), @bottom() * other.bottom())
+
+  if @form is :small(a, b) and other.form is :small(c, d) {
+    return reduce_small(a * d + c * b, b * d)
+  }
+
+  top = @numerator().mul(other.denominator()).add(other.numerator().mul(@denominator()))
+  reduce_large(top, @denominator().mul(other.denominator()))
+}
+
+pub fn Fraction.times(self, other: Fraction) -> Fraction {
+  claim result.equals(@top() * other.top(), @bottom() * other.bottom())
+
+  if @form is :small(a, b) and other.form is :small(c, d) { return reduce_small(a * c, b * d) }
+  reduce_large(@numerator().mul(other.numerator()), @denominator().mul(other.denominator()))
+}
+
+// Returns none if `other` is zero.
+pub fn Fraction.divided_by(self, other: Fraction) -> Fraction? {
+  claim (result is none) == (other.top() == 0)
+  claim if result is some(quotient) {
+    quotient.equals(@top() * other.bottom(), @bottom() * other.top())
+  }
+
+  if @form is :small(a, b) and other.form is :small(c, d) and c > 0 {
+    return reduce_small(a * d, b * c)
+  }
+
+  Fraction.ratio(@numerator().mul(other.denominator()), @denominator().mul(other.numerator()))
+}
+
+// Returns -1, 0 or 1, as this is less than, equal to or greater than `other`.
+pub fn Fraction.compare(self, other: Fraction) -> Int {
+  claim (result < 0) == (@top() * other.bottom() < other.top() * @bottom())
+  claim (result > 0) == (@top() * other.bottom() > other.top() * @bottom())
+
+  if @form is :small(a, b) and other.form is :small(c, d) { return (a * d - c * b).sign() }
+  @numerator().mul(other.denominator()).compare(other.numerator().mul(@denominator()))
+}
+
+pub data TooLarge {}
+
+// Returns none if the exponent isn't whole, or for zero to a power that isn't positive. Fails as
+// soon as it's clear that the result has more than `max_digits` digits.
+pub fn Fraction.to_power(self, exponent: Fraction, max_digits: Int) -> Fraction? {
+  if not exponent.is_whole() or (@sign() == 0 and exponent.sign() <= 0) { return none }
+
+  count = exponent.numerator().magnitude
+  var power = Fraction.whole(1)
+  for bit in reverse 0..count.bit_length() {
+    power = power.times(power)
+    if count.has_bit(bit) { power = power.times(self) }
+    if power.digit_count() > max_digits { fail TooLarge {} }
+  }
+
+  if exponent.sign() < 0 { Fraction.whole(1).divided_by(power) } else { power }
+}
+
+// Returns none unless both are whole.
+pub fn Fraction.gcd(self, other: Fraction) -> Fraction? {
+  if not @is_whole() or not other.is_whole() { return none }
+  if @form is :small(a, _) and other.form is :small(b, _) { return Fraction.whole(a.gcd(b)) }
+  from_integer(@numerator().magnitude.gcd(other.numerator().magnitude).to_integer())
+}
+
+// Returns none unless both are whole, or if both are zero.
+pub fn Fraction.lcm(self, other: Fraction) -> Fraction? {
+  multiple = try @times(other).divided_by(try @gcd(other))
+  if multiple.sign() < 0 { multiple.negated() } else { multiple }
+}
+
+// Counts the digits that `write` writes.
+pub fn Fraction.digit_count(self) -> Int {
+  match @form {
+    :small(top, 1) => count_digits(top)
+    :small(top, bottom) => count_digits(top) + count_digits(bottom)
+    :large(_, _) => @text().bytes.count(byte => byte.is_digit())
+  }
+}
+
+fn count_digits(number: Small) -> Int {
+  var count = 1, rest = number.abs()
+  while rest >= 10 {
+    rest /= 10
+    count += 1
+  }
+
+  count
+}
+
+// Equal fractions have equal fingerprints. The bits aren't mixed.
+pub fn Fraction.fingerprint(self) -> u64 {
+  match @form {
+    :small(top, bottom) => u64.wrap(top) ^ (u64(bottom) << 32)
+    :large(top, bottom) => fold_limbs(top) ^ fold_limbs(bottom).rotate_left(32)
+  }
+}
+
+fn fold_limbs(number: Integer) -> u64 {
+  var folded: u64 = 0
+  for limb in number.magnitude.limbs { folded = (folded +% limb +% 1) *% 0x100000001b3 }
+  folded
+}
+
+pub fn Fraction.write(self, edit out: Text) {
+  match @form {
+    :small(top, 1) => out.add_int(top)
+    :small(top, bottom) => out.add("{top}/{bottom}")
+    :large(top, _) if @is_whole() => out.add(top.decimal())
+    :large(top, bottom) => out.add("{top.decimal()}/{bottom.decimal()}")
+  }
+}
+
+pub fn Fraction.text(self) -> Text {
+  var out = ""
+  @write(edit out)
+  out
+}

@@ -1,0 +1,40 @@
+fn over(top: Int, bottom: Int) -> Fraction {
+  Fraction.ratio(Integer.from_int(top), Integer.from_int(bottom)) else panic("a zero denominator")
+}
+
+expect over(6, -8).text() == "-3/4"
+expect over(0, -5).text() == "0"
+expect over(1, 2).plus(over(1, 3)).text() == "5/6"
+expect over(1, 2).divided_by(over(0, 1)) is none
+expect over(-12, 1).gcd(over(18, 1)) == over(6, 1)
+expect over(-4, 1).lcm(over(6, 1)) == over(12, 1)
+expect over(1 << 40, 1).lcm(over(6, 1)) == over(3 << 40, 1)
+expect over(1, 2).gcd(over(2, 1)) is none
+
+test "decimals are exact" {
+  sum = (try Fraction.from_decimal("0.1")).plus(try Fraction.from_decimal(".20"))
+  expect sum == over(3, 10)
+  expect Fraction.from_decimal(each("", ".", "1.", "1.2.3")) is none
+}
+
+test "powers are exact, or are refused" {
+  expect (try over(2, 1).to_power(over(100, 1), 31)).text() == "1267650600228229401496703205376"
+  expect over(2, 1).to_power(over(100, 1), 30) fails TooLarge {}
+  expect over(9, 1).to_power(over(Int.max_value(), 1), 1000) fails TooLarge {}
+  expect over(-1, 1).to_power(over(Int.max_value(), 1), 9) == over(-1, 1)
+  expect over(-2, 3).to_power(over(-3, 1), 9) == over(-27, 8)
+  expect over(4, 1).to_power(over(1, 2), 9) is none
+  expect over(0, 1).to_power(over(each(0, -1), 1), 9) is none
+}
+
+test "a value has one form, however it's reached" (a: Int, b: Int, c: i32, d: i32) {
+  if b == 0 or c == 0 or d == 0 { return }
+  (x, y) = (over(a, b), over(c, d))
+  expect y.plus(x).plus(x.negated()) == y
+  expect x.times(y).divided_by(y) == x
+  expect y.times(y).divided_by(y) == y
+
+  (top, bottom) = x.split()
+  expect top.divided_by(bottom) == x and top.gcd(bottom) == over(1, 1)
+  expect x.digit_count() == x.text().bytes.count(byte => byte.is_digit())
+}
