@@ -1,0 +1,168 @@
+// Reads expressions in school notation. From the loosest binding to the tightest:
+//
+//     statement = sum ["=" sum]
+//     sum       = term {("+" | "-") term}
+//     term      = "-" term | fraction {("*" | " / " | "÷") fraction}
+//     fraction  = "-" fraction | monomial {"/" power}
+//     monomial  = power {power}
+//     power     = "-" power | atom ["^" power]
+//     atom      = number | letter | "(" sum ")"
+//
+// A slash with no space beside it is a fraction bar, so `1/2 / 3/4` divides one half by three
+// quarters.
+import scan { Scanner }
+import ./fraction { Fraction }
+import ./terms { Kind, Store, Term }
+
+pub const letters = ascii_set_where(c => c.is_letter())
+
+const number_characters = ascii_set("0123456789.")
+
+// These would otherwise be read as products of letters, and give nonsense.
+const function_names: List<Text> = ["sqrt", "sin", "cos", "tan", "log", "ln", "exp", "abs"]
+
+// Reads a text that holds one expression or equation, and perhaps a comment after it.
+pub fn parse(text: Str, edit store: Store) -> Term {
+  var reader = Reader(text)
+  term = reader.statement(edit store)
+  reader.expect_end()
+  term
+}
+
+pub type Reader { pub input: Scanner }
+
+pub fn Reader.new(line: Str) -> Reader {
+  Reader { input: scan.new(line, scan.Comments { line: "#" }) }
+}
+
+// Reads an expression or an equation, and stops at the first thing that can't continue it.
+pub fn Reader.statement(edit self, edit store: Store) -> Term {
+  left = @expression(edit store)
+  if not @input.eat_token("=") { return left }
+  right = @expression(edit store)
+  @combine(edit store, :equation, [left, right])
+}
+
+pub fn Reader.expression(edit self, edit store: Store) -> Term {
+  @sum(edit store) catch TooDeep(_) { fail @too_deep() }
+}
+
+pub fn Reader.expect_end(edit self) {
+  if @input.skip_to_token() is not none {
+    fail @input.error("expected an operator or the end of the line")
+  }
+}
+
+fn Reader.too_deep(self) -> scan.ParseError { @input.error("this is nested too deeply") }
+
+fn Reader.combine(self, edit store: Store, kind: Kind, parts: [Term]) -> Term {
+  term = store.build(kind, parts)
+  if store.is_too_deep(term) { fail @too_deep() }
+  term
+}
+
+fn Reader.eat_minus(edit self) -> Bool { @input.eat_token("-") or @input.eat_token("−") }
+
+fn Reader.sum(edit self, edit store: Store) -> Term {
+  var parts: List<Term> = [@term(edit store)]
+  loop {
+    if @input.eat_token("+") {
+      parts.push(@term(edit store))
+    } else if @eat_minus() {
+      parts.push(store.negate(@term(edit store)))
+    } else {
+      return @combine(edit store, :sum, parts)
+    }
+  }
+}
+
+fn Reader.term(edit self, edit store: Store) -> Term {
+  max_depth terms.max_nesting
+
+  if @eat_minus() { return store.negate(@term(edit store)) }
+
+  var factors: List<Term> = [@fraction(edit store)]
+  loop {
+    if @input.eat_token("*") or @input.eat_token("×") or @input.eat_token("·") {
+      factors.push(@fraction(edit store))
+    } else if @input.eat_token("/") or @input.eat_token("÷") {
+      divisor = @fraction(edit store, is_divisor: true)
+      dividend = store.build(:product, factors)
+      factors = [@combine(edit store, :quotient, [dividend, divisor])]
+    } else if @starts_factor() {
+      // Only a divisor leaves a factor unread.
+      fail @input.error("add parentheses to show what's divided, as in (1/2)x or 1/(2x)")
+    } else {
+      return @combine(edit store, :product, factors)
+    }
+  }
+}
+
+fn Reader.fraction(edit self, edit store: Store, is_divisor: Bool = false) -> Term {
+  max_depth terms.max_nesting
+
+  if @eat_minus() { return store.negate(@fraction(edit store, is_divisor)) }
+
+  var factors: List<Term> = [@power(edit store)]
+  while not is_divisor and @starts_factor() { factors.push(@power(edit store)) }
+
+  var term = store.build(:product, factors)
+  while @eat_fraction_bar() {
+    bottom = @power(edit store)
+    term = @combine(edit store, :quotient, [term, bottom])
+  }
+
+  term
+}
+
+fn Reader.eat_fraction_bar(edit self) -> Bool {
+  if @input.skip_to_token() != '/' or @input.text[@input.offset() - 1].is_space() { return false }
+  @input.rest.get(1)?.is_space() != true and @input.eat("/")
+}
+
+// Says whether a factor comes next with no sign before it, as the x of 2x does.
+fn Reader.starts_factor(edit self) -> Bool {
+  next = @input.skip_to_token() else return false
+  next == '(' or next.is_letter()
+}
+
+fn Reader.power(edit self, edit store: Store) -> Term {
+  max_depth terms.max_nesting
+
+  if @eat_minus() { return store.negate(@power(edit store)) }
+
+  base = @atom(edit store)
+  exponent = if @input.eat_token("^") {
+    @power(edit store)
+  } else if @input.eat_token("²") {
+    store.number(Fraction.whole(2))
+  } else if @input.eat_token("³") {
+    store.number(Fraction.whole(3))
+  } else {
+    return base
+  }
+
+  @combine(edit store, :power, [base, exponent])
+}
+
+fn Reader.atom(edit self, edit store: Store) -> Term {
+  if @input.eat_token("(") {
+    inner = @sum(edit store)
+    @input.expect_token(")")
+    return inner
+  }
+
+  if @input.skip_to_token() is some(letter) and letter.is_letter() {
+    if function_names.first_where(name => @input.rest.starts_with(name)) is some(name) {
+      fail @input.error("functions such as {name} aren't supported")
+    }
+
+    _ = @input.next()
+    return store.letter(letter)
+  }
+
+  start = @input.offset()
+  value = Fraction.from_decimal(@input.eat_while(number_characters))
+    else fail @input.error_at(start, "expected a number, a letter or a parenthesis")
+  store.number(value)
+}

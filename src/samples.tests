@@ -1,0 +1,31 @@
+// Random expressions for the other tests.
+import random { Rng }
+
+pub fn pick(edit rng: Rng, choices: [Str]) -> Text { choices[rng.below(choices.size)] }
+
+pub fn expression(edit rng: Rng, leaves: [Str], depth: Int) -> Text {
+  if depth == 0 or rng.chance(0.15) { return pick(edit rng, leaves) }
+
+  var text = "({expression(edit rng, leaves, depth - 1)})"
+  match rng.below(10) {
+    0 => return "-{text}"
+    1 => text += "/({expression(edit rng, leaves, depth - 1)})"
+    2 => text += "^({pick(edit rng, leaves)})"
+    3..=5 => for _ in 0..1 + rng.below(2) {
+      text += " * ({expression(edit rng, leaves, depth - 1)})"
+    }
+    else => for _ in 0..1 + rng.below(3) {
+      text += " {pick(edit rng, ["+", "+", "-"])} ({expression(edit rng, leaves, depth - 1)})"
+    }
+  }
+
+  text
+}
+
+pub fn algebra(edit rng: Rng, depth: Int) -> Text {
+  expression(
+    edit rng,
+    ["x", "x", "x", "y", "2x", "0", "1", "2", "2", "3", "-1", "-2", "1/2"],
+    depth,
+  )
+}

@@ -1,0 +1,28 @@
+import random
+import ./reading
+import ./samples
+
+test "the usual notation is kept" {
+  text = each(
+    "2x - 3y = -4",
+    "5 - (-3) - 0",
+    "-(x + 1) - (-x)",
+    "2/3 * 3/4 * (-1/2)",
+    "-(1/2)x + 3x/4",
+    "2x * 3x * x",
+    "(x + 1)(x - 1)^2",
+    "(-2)^2 - 2^2 + (2/3)^(-1)",
+    "x^2 y/(2z)",
+  )
+  var store = Store()
+  term = reading.parse(text, edit store)
+  expect to_text(store, term) == text
+}
+
+test "what's written reads back as the same term" (seed: u32) {
+  var rng = random.new(seed), store = Store()
+  for _ in 0..10 {
+    term = reading.parse(samples.algebra(edit rng, 4), edit store)
+    expect reading.parse(to_text(store, term), edit store) == term
+  }
+}
