@@ -6,10 +6,10 @@
 //     fraction  = "-" fraction | monomial {"/" power}
 //     monomial  = power {power}
 //     power     = "-" power | atom ["^" power]
-//     atom      = number | letter | "(" sum ")"
+//     atom      = number | letter | "(" sum ")" | "[" sum "]" | ("gcd" | "lcm") "(" sum "," sum ")"
 //
 // A slash with no space beside it is a fraction bar, so `1/2 / 3/4` divides one half by three
-// quarters.
+// quarters. Square brackets mark a calculation in a rule, and are just parentheses in an exercise.
 import scan { Scanner }
 import ./fraction { Fraction }
 import ./terms { Kind, Store, Term }
@@ -19,7 +19,9 @@ pub const letters = ascii_set_where(c => c.is_letter())
 const number_characters = ascii_set("0123456789.")
 
 // These would otherwise be read as products of letters, and give nonsense.
-const function_names: List<Text> = ["sqrt", "sin", "cos", "tan", "log", "ln", "exp", "abs"]
+const function_names: List<Text> = [
+  "sqrt", "sin", "cos", "tan", "log", "ln", "exp", "abs", "gcd", "lcm",
+]
 
 // Reads a text that holds one expression or equation, and perhaps a comment after it.
 pub fn parse(text: Str, edit store: Store) -> Term {
@@ -29,10 +31,10 @@ pub fn parse(text: Str, edit store: Store) -> Term {
   term
 }
 
-pub type Reader { pub input: Scanner }
+pub type Reader { pub input: Scanner, is_rule: Bool }
 
-pub fn Reader.new(line: Str) -> Reader {
-  Reader { input: scan.new(line, scan.Comments { line: "#" }) }
+pub fn Reader.new(line: Str, is_rule: Bool = false) -> Reader {
+  Reader { input: scan.new(line, scan.Comments { line: "#" }), is_rule }
 }
 
 // Reads an expression or an equation, and stops at the first thing that can't continue it.
@@ -61,7 +63,10 @@ fn Reader.combine(self, edit store: Store, kind: Kind, parts: [Term]) -> Term {
   term
 }
 
-fn Reader.eat_minus(edit self) -> Bool { @input.eat_token("-") or @input.eat_token("−") }
+fn Reader.eat_minus(edit self) -> Bool {
+  _ = @input.skip_to_token()
+  not @input.rest.starts_with("->") and (@input.eat("-") or @input.eat("−"))
+}
 
 fn Reader.sum(edit self, edit store: Store) -> Term {
   var parts: List<Term> = [@term(edit store)]
@@ -123,7 +128,12 @@ fn Reader.eat_fraction_bar(edit self) -> Bool {
 // Says whether a factor comes next with no sign before it, as the x of 2x does.
 fn Reader.starts_factor(edit self) -> Bool {
   next = @input.skip_to_token() else return false
-  next == '(' or next.is_letter()
+  var ahead = copy @input
+  if @is_rule and (ahead.eat_keyword("if", letters) or ahead.eat_keyword("is", letters)) {
+    return false
+  }
+
+  next is '(' | '[' or next.is_letter()
 }
 
 fn Reader.power(edit self, edit store: Store) -> Term {
@@ -150,6 +160,22 @@ fn Reader.atom(edit self, edit store: Store) -> Term {
     inner = @sum(edit store)
     @input.expect_token(")")
     return inner
+  }
+
+  if @input.eat_token("[") {
+    inner = @sum(edit store)
+    @input.expect_token("]")
+    return if @is_rule { @combine(edit store, :calculation, [inner]) } else { inner }
+  }
+
+  for kind in [Kind.gcd, Kind.lcm] {
+    if not (@is_rule and @input.eat_token(kind.name)) { continue }
+    @input.expect_token("(")
+    first = @sum(edit store)
+    @input.expect_token(",")
+    second = @sum(edit store)
+    @input.expect_token(")")
+    return @combine(edit store, kind, [first, second])
   }
 
   if @input.skip_to_token() is some(letter) and letter.is_letter() {

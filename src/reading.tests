@@ -10,6 +10,7 @@ expect reread("2*x+3=7 # easy") == "2x + 3 = 7"
 expect reread("3 × x² − 6 ÷ 2·y") == "3x^2 - (6/2)y"
 expect reread("0.25x + 1.5") == "(1/4)x + 3/2"
 expect reread("(1 + 2) + (3 + -4)") == "1 + 2 + 3 - 4"
+expect reread("2[3 - (x + 1)]") == "2(3 - (x + 1))"
 expect reread("2^3^x") == "2^(3^x)"
 expect reread("-x^-2y") == "-x^(-2) y"
 expect reread("24/4/2") == "(24/4)/2"

@@ -17,6 +17,10 @@ pub table Kind | is_unordered: Bool {
   quotient     | false
   power        | false
   equation     | false
+  // The rest appear only in rules.
+  calculation  | false
+  gcd          | false
+  lcm          | false
 }
 
 // Terms are walked by recursion, so whatever reads or rewrites them keeps them within this depth.
@@ -61,6 +65,13 @@ pub fn Store.children(self, term: Term) -> [Term] {
 pub fn Store.child(self, term: Term, position: Int) -> Term { @children(term)[position] }
 
 pub fn Store.child_count(self, term: Term) -> Int { @node(term).child_count }
+
+// Lists the term and everything inside it, in written order and with repeats.
+pub fn Store.subterms(self, term: Term) -> List<Term> {
+  var found: List<Term> = [term]
+  for child in @children(term) { found.append(@subterms(child)) }
+  found
+}
 
 // Returns none unless the term is a number.
 pub fn Store.value(self, term: Term) -> read Fraction? {

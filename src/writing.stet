@@ -49,6 +49,10 @@ fn write_unsigned(store: Store, term: Term, edit out: Text) {
       out.add(" = ")
       write(store, parts[1], edit out)
     }
+    :calculation => out.add("[{to_text(store, parts[0])}]")
+    :gcd | :lcm => {
+      out.add("{store.kind(term).name}({to_text(store, parts[0])}, {to_text(store, parts[1])})")
+    }
   }
 }
 
@@ -102,7 +106,7 @@ fn is_fraction(store: Store, term: Term) -> Bool {
 
 fn is_atom(store: Store, term: Term) -> Bool {
   if store.value(term) is some(value) { return value.is_whole() and value.sign() >= 0 }
-  store.kind(term) is :letter
+  store.kind(term) is :letter | :calculation | :gcd | :lcm
 }
 
 fn is_atom_or_power(store: Store, term: Term) -> Bool {

@@ -1,0 +1,43 @@
+import ./rules { Flaw }
+
+fn reread(text: Str) -> Text {
+  book = parse(text) catch e { return "{e.line}:{e.column}: {e.message}" }
+  write_book(book)
+}
+
+test "a rule is written as it was read" {
+  line = each(
+    "add zero (grade 0): a + 0 -> a\n",
+    "subtract (grades 1-5): a - b -> [a - b] if a is whole, a >= b\n",
+    "divide both sides (grades 6+): ax = b -> x = b/a if a != 0, x is not number\n",
+    "reduce (grades 4+): a/b -> [a/gcd(a, b)]/[b/gcd(a, b)] if a/b is not whole\n",
+  )
+  expect reread(line) == line
+}
+
+expect reread("# Mine\r\n\r\n  twice(grade 2):x+x->2*x # doubles\r\n")
+  == "twice (grade 2): x + x -> 2x\n"
+
+expect reread("\nr: a -> a").starts_with("2:10: expected the rule's grades")
+expect reread("r (grade 256): a -> a") == "1:10: expected a grade from 0 to 255"
+expect reread("r (grade 1): a -> a if a is big") == "1:29: expected number, whole or letter"
+expect reread("r (grade 1): a -> a if a") == "1:25: expected `is` or a comparison"
+
+fn flawed_rule(flaw: Flaw) -> Text {
+  match flaw {
+    :bad_name => "(grade 1): a -> a"
+    :no_grades => "r (grades 5-3): a -> a"
+    :large_pattern => "r (grade 1): {"a + ".repeat(255)}a -> a"
+    :lone_equation => "r (grade 1): a + b -> a = b"
+    :pattern_calculates => "r (grade 1): [a + b] -> a"
+    :bare_function => "r (grade 1): a + b -> gcd(a, b)"
+    :unknown_letter => "r (grade 1): a + 0 -> a if b > 0"
+    :power_in_condition => "r (grade 1): a + 0 -> a if a^2 > 0"
+    :not_a_letter => "r (grade 1): a + 0 -> a if 2a is letter"
+  }
+}
+
+test "a rule that makes no sense is refused" {
+  flaw = each(Flaw.all)
+  expect reread(flawed_rule(flaw)) == "1:1: {flaw.message}"
+}
