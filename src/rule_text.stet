@@ -81,7 +81,7 @@ fn read_condition(edit reader: Reader, edit store: Store) -> Condition {
       }
     }
 
-    fail reader.input.error("expected number, whole or letter")
+    fail reader.input.error("expected number, whole, letter or constant")
   }
 
   for relation in Relation.all {

@@ -20,7 +20,10 @@ expect reread("# Mine\r\n\r\n  twice(grade 2):x+x->2*x # doubles\r\n")
 
 expect reread("\nr: a -> a").starts_with("2:10: expected the rule's grades")
 expect reread("r (grade 256): a -> a") == "1:10: expected a grade from 0 to 255"
-expect reread("r (grade 1): a -> a if a is big") == "1:29: expected number, whole or letter"
+
+expect reread("r (grade 1): a -> a if a is big")
+  == "1:29: expected number, whole, letter or constant"
+
 expect reread("r (grade 1): a -> a if a") == "1:25: expected `is` or a comparison"
 
 fn flawed_rule(flaw: Flaw) -> Text {

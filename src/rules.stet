@@ -11,7 +11,8 @@ pub data Grades { lowest: Grade, highest: Grade }
 
 pub fn Grades.has(self, grade: Grade) -> Bool { @lowest <= grade <= @highest }
 
-pub type Property = number | whole | letter
+// A constant is any term that has no letters in it.
+pub type Property = number | whole | letter | constant
 
 // A symbol is listed before any that it begins with, so that a reader can try them in order.
 pub table Relation | symbol: Str | if_less: Bool | if_equal: Bool | if_greater: Bool {
@@ -55,7 +56,7 @@ pub table Flaw       | message: Str {
   bare_function      | "gcd and lcm have to be inside [ ]"
   unknown_letter     | "every letter of a rule has to be in its pattern"
   power_in_condition | "a condition can't have a power, so write a * a for a^2"
-  not_a_letter       | "only one letter can come before `is number` or `is letter`"
+  not_a_letter       | "only `is whole` can follow more than a single letter"
 }
 
 // The rules' terms are in `store`.
@@ -95,7 +96,9 @@ fn find_flaw(store: Store, rule: Rule) -> Flaw? {
   if has_kind(store, tested, :power) { return :power_in_condition }
 
   for condition in rule.conditions {
-    if condition is :has(subject, :number | :letter, _) and store.kind(subject) is not :letter {
+    if condition is :has(subject, property, _)
+        and property is not :whole
+        and store.kind(subject) is not :letter {
       return :not_a_letter
     }
   }

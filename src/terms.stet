@@ -21,6 +21,7 @@ pub table Kind | is_unordered: Bool {
   calculation  | false
   gcd          | false
   lcm          | false
+  register     | false  // A compiled rule has one of these in place of each letter.
 }
 
 // Terms are walked by recursion, so whatever reads or rewrites them keeps them within this depth.
@@ -29,7 +30,8 @@ pub const max_nesting = 1000
 data Node {
   kind: Kind,
   is_undefined: Bool = false,
-  // This is the number's index, the letter's code, or the index of the first child.
+  has_letter: Bool = false,
+  // This is the number's index, the letter's code, the register, or the index of the first child.
   payload: u32,
   child_count: u32 = 0,
   hash: u32,
@@ -80,13 +82,15 @@ pub fn Store.value(self, term: Term) -> read Fraction? {
 }
 
 pub fn Store.symbol(self, term: Term) -> u8 {
-  require @kind(term) is :letter
+  require @kind(term) is :letter | :register
 
   u8(@node(term).payload)
 }
 
 // Counts the digits, letters and operations in the term as it's written out.
 pub fn Store.size(self, term: Term) -> Int { @node(term).size }
+
+pub fn Store.has_letter(self, term: Term) -> Bool { @node(term).has_letter }
 
 pub fn Store.is_too_deep(self, term: Term) -> Bool { @node(term).depth > max_nesting }
 
@@ -119,6 +123,8 @@ pub fn Store.number(edit self, value: Fraction) -> Term {
 }
 
 pub fn Store.letter(edit self, letter: u8) -> Term { @leaf(:letter, letter) }
+
+pub fn Store.register(edit self, register: u8) -> Term { @leaf(:register, register) }
 
 // Puts a minus sign in front of the term.
 pub fn Store.negate(edit self, term: Term) -> Term {
@@ -186,7 +192,7 @@ fn Store.leaf(edit self, kind: Kind, payload: u8) -> Term {
   hash = finish_hash(mix(seed(kind), payload))
   slot = @probe(hash, term => @kind(term) == kind and @node(term).payload == payload)
   if @slots[slot] != empty_slot { return Term(@slots[slot]) }
-  @insert(slot, Node { kind, payload, hash })
+  @insert(slot, Node { kind, payload, hash, has_letter: kind is :letter })
 }
 
 fn Store.branch(edit self, kind: Kind, parts: [Term]) -> Term {
@@ -200,6 +206,7 @@ fn Store.branch(edit self, kind: Kind, parts: [Term]) -> Term {
   node.is_undefined = @lacks_value(kind, parts)
   for part in parts {
     node.is_undefined |= @is_undefined(part)
+    node.has_letter |= @has_letter(part)
     node.depth = max(node.depth, @node(part).depth + 1)
     node.size += @size(part)
   }

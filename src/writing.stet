@@ -22,6 +22,7 @@ fn write_unsigned(store: Store, term: Term, edit out: Text) {
       if value.sign() < 0 { value.negated().write(edit out) } else { value.write(edit out) }
     }
     :letter => out.push_char(Char(store.symbol(term)))
+    :register => out.add("r{store.symbol(term)}")
     :sum => {
       write(store, parts[0], edit out)
       for part in parts[1..] {
@@ -106,7 +107,7 @@ fn is_fraction(store: Store, term: Term) -> Bool {
 
 fn is_atom(store: Store, term: Term) -> Bool {
   if store.value(term) is some(value) { return value.is_whole() and value.sign() >= 0 }
-  store.kind(term) is :letter | :calculation | :gcd | :lcm
+  store.kind(term) is :letter | :register | :calculation | :gcd | :lcm
 }
 
 fn is_atom_or_power(store: Store, term: Term) -> Bool {

@@ -1,0 +1,115 @@
+// Tests a rule's conditions and builds its replacement, once its pattern has matched.
+//
+// A template is one of a rule's terms, with a register in place of each letter.
+import ./fraction { Fraction }
+import ./rules { Condition, Property }
+import ./terms { Kind, Store, Term }
+import ./writing
+
+// `places` gives the register that each letter's match is kept in.
+pub fn make(edit store: Store, term: Term, places: Map<Term, u8>) -> Term {
+  if places.get(term) is some(register) { return store.register(register) }
+  if store.child_count(term) == 0 { return term }
+
+  var parts = copy store.children(term)
+  for edit part in parts { part = make(edit store, part, places) }
+  store.build(store.kind(term), parts)
+}
+
+pub fn make_condition(edit store: Store, condition: Condition, places: Map<Term, u8>) -> Condition {
+  match condition {
+    :has(subject, property, is_wanted) =>
+      :has(make(edit store, subject, places), property, is_wanted)
+    :compares(left, relation, right) =>
+      :compares(make(edit store, left, places), relation, make(edit store, right, places))
+  }
+}
+
+// Returns none if a calculation has no exact answer, and then the rule doesn't apply.
+pub fn fill(edit store: Store, template: Term, registers: [Term], max_digits: Int) -> Term? {
+  match store.kind(template) {
+    :number => template
+    :register => registers[store.symbol(template)]
+    :calculation => store.number(try calculate(store, template, registers, max_digits))
+    else => {
+      var parts = copy store.children(template)
+      for edit part in parts { part = try fill(edit store, part, registers, max_digits) }
+      build_tidily(edit store, store.kind(template), parts)
+    }
+  }
+}
+
+// Builds a term, and puts a product in the usual order, as in 3xy(x + 1). One with several
+// constants is left alone, since 2x * 3x shows where its factors came from.
+pub fn build_tidily(edit store: Store, kind: Kind, parts: [Term]) -> Term {
+  term = store.build(kind, parts)
+  if store.kind(term) is not :product { return term }
+
+  factors = store.children(term)
+  if factors.count(factor => not store.has_letter(factor)) > 1 { return term }
+  store.build(:product, factors.sorted_by(factor => rank(store, factor)))
+}
+
+// Constants come first, then letters and their powers in alphabetical order, and then the rest.
+fn rank(store: Store, factor: Term) -> Int {
+  if not store.has_letter(factor) { return 0 }
+  base = writing.base_of(store, factor)
+  if store.kind(base) is :letter { store.symbol(base) } else { 256 }
+}
+
+pub fn has_property(store: Store, term: Term, property: Property) -> Bool {
+  match property {
+    :number => store.kind(term) is :number
+    :whole => store.value(term)?.is_whole() == true
+    :letter => store.kind(term) is :letter
+    :constant => not store.has_letter(term)
+  }
+}
+
+// A condition is false if something that it calculates has no value.
+pub fn holds(store: Store, condition: Condition, registers: [Term]) -> Bool {
+  match condition {
+    :has(subject, property, is_wanted) if store.kind(subject) is :register =>
+      has_property(store, registers[store.symbol(subject)], property) == is_wanted
+    :has(subject, _, is_wanted) => tested_value(store, subject, registers)?.is_whole() == is_wanted
+    :compares(left, relation, right) => {
+      left_value = tested_value(store, left, registers) else return false
+      right_value = tested_value(store, right, registers) else return false
+      order = left_value.compare(right_value)
+      if order < 0 {
+        relation.if_less
+      } else if order == 0 {
+        relation.if_equal
+      } else {
+        relation.if_greater
+      }
+    }
+  }
+}
+
+fn tested_value(store: Store, template: Term, registers: [Term]) -> Fraction? {
+  calculate(store, template, registers, 0) catch _ { panic("a condition has no powers") }
+}
+
+fn calculate(store: Store, template: Term, registers: [Term], max_digits: Int) -> Fraction? {
+  kind = store.kind(template)
+  if kind is :number { return store.value(template) }
+  if kind is :register { return store.value(registers[store.symbol(template)]) }
+
+  parts = store.children(template)
+  var total = try calculate(store, parts[0], registers, max_digits)
+  for part in parts[1..] {
+    next = try calculate(store, part, registers, max_digits)
+    total = match kind {
+      :sum => total.plus(next)
+      :product => total.times(next)
+      :quotient => try total.divided_by(next)
+      :power => try total.to_power(next, max_digits)
+      :gcd => try total.gcd(next)
+      :lcm => try total.lcm(next)
+      else => panic("a calculation has no equation in it")
+    }
+  }
+
+  if kind is :negation { total.negated() } else { total }
+}
