@@ -36,6 +36,7 @@ fn flawed_rule(flaw: Flaw) -> Text {
     :bare_function => "r (grade 1): a + b -> gcd(a, b)"
     :unknown_letter => "r (grade 1): a + 0 -> a if b > 0"
     :power_in_condition => "r (grade 1): a + 0 -> a if a^2 > 0"
+    :constant_condition => "r (grade 1): a + 0 -> a if 1 > 2"
     :not_a_letter => "r (grade 1): a + 0 -> a if 2a is letter"
   }
 }

@@ -56,6 +56,7 @@ pub table Flaw       | message: Str {
   bare_function      | "gcd and lcm have to be inside [ ]"
   unknown_letter     | "every letter of a rule has to be in its pattern"
   power_in_condition | "a condition can't have a power, so write a * a for a^2"
+  constant_condition | "a condition has to test a letter"
   not_a_letter       | "only `is whole` can follow more than a single letter"
 }
 
@@ -96,6 +97,7 @@ fn find_flaw(store: Store, rule: Rule) -> Flaw? {
   if has_kind(store, tested, :power) { return :power_in_condition }
 
   for condition in rule.conditions {
+    if not condition.terms().any(term => store.has_letter(term)) { return :constant_condition }
     if condition is :has(subject, property, _)
         and property is not :whole
         and store.kind(subject) is not :letter {
