@@ -25,7 +25,7 @@ pub table Kind | is_unordered: Bool {
 }
 
 // Terms are walked by recursion, so whatever reads or rewrites them keeps them within this depth.
-pub const max_nesting = 1000
+pub const max_nesting = 800
 
 data Node {
   kind: Kind,

@@ -1,0 +1,53 @@
+import ./reading
+import ./rule_text
+import ./writing
+
+// Returns the expression after each step, and how the solution ended.
+fn work(bodies: [Str], exercise: Str, limits: Limits = Limits {}) -> (Text, Ending) {
+  book = rule_text.parse(bodies.map(body => "r (grade 1): {body}").join("\n"))
+  machine = compiler.compile(book, 1)
+  var store = copy machine.store
+  term = reading.parse(exercise, edit store)
+  solution = solve(machine, edit store, term, limits)
+  (solution.steps.map(step => writing.to_text(store, step.term)).join("; "), solution.ending)
+}
+
+const add = "a + b -> [a + b]"
+const multiply = "ab -> [ab]"
+
+test "the innermost place comes before the earliest rule" {
+  expect work(["a(b + c) -> ab + ac", add], "x(1 + 2)") == ("3x", :finished)
+  expect work([multiply, add], "2 * 3 + 4(5 + 6)")
+    == ("2 * 3 + 4 * 11; 6 + 4 * 11; 6 + 44; 50", :finished)
+  expect work(["a/b -> [a/b]"], "6/2 - 8/4") == ("3 - 8/4; 3 - 2", :finished)
+}
+
+test "a step changes one copy of a shared term" {
+  expect work([add], "(1 + 2)^(1 + 2)") == ("3^(1 + 2); 3^3", :finished)
+}
+
+test "a loop names only its own rules" {
+  expect work(["a(b + c) -> ab + ac", add, "ab + ac -> a(b + c)"], "(1 + 1)(x + y)")
+    == ("2(x + y); 2x + 2y; 2(x + y)", :looped(Loop { back_to_step: 1, rules: [0, 2] }))
+}
+
+test "the same terms in another order are a return" {
+  back_to_start: Ending = :looped(Loop { back_to_step: 0, rules: [0] })
+  expect work(["a + b -> b + a"], "x + y") == ("y + x", back_to_start)
+  expect work(["a -> a"], "x") == ("x", back_to_start)
+  expect work(["a = b -> b = a"], "x = 1") == ("1 = x; x = 1", back_to_start)
+}
+
+test "a division by zero isn't hidden" {
+  expect work(["0a -> 0", add], "0 * 5/(2 - 2)") == ("0 * 5/0", :undefined)
+  expect work(["a^0 -> 1"], "0^0") == ("", :undefined)
+}
+
+test "rules that run away are stopped" {
+  expect work(["a -> [a + 1]"], "0", Limits { max_steps: 3 }) == ("1; 2; 3", :too_many_steps)
+  expect work([add], "1 + 2 + 3", Limits { max_steps: 2 }) == ("3 + 3; 6", :finished)
+  expect work(["a -> [10a]"], "1", Limits { max_size: 3 }) == ("10; 100", :too_large(0))
+  expect work(["a^b -> [a^b]"], "9^9^9") == ("9^387420489", :too_large(0))
+  expect work(["a = b -> a^a = b"], "x = 1").1 == :too_large(0)
+  expect work(["a = b -> a^b = b"], "x = 2").1 == :too_large(0)
+}
