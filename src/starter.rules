@@ -1,0 +1,97 @@
+# The starter rules. Each line is:  name (grades): pattern -> replacement if conditions
+# A letter stands for any expression, and whatever is in [ ] is worked out.
+# Where several rules apply in one place, the earliest wins.
+
+# Minus signs
+two minus signs make a plus (grades 6+): -(-a) -> a
+zero has no sign (grades 6+): -0 -> 0
+change the sign of each term (grades 7+): -(a + b) -> -a - b
+write the number first (grades 6+): -ax -> [-a]x
+
+# Adding and subtracting numbers
+add (grades 0+): a + b -> [a + b] if a is whole, a >= 0, b is whole, b >= 0
+subtract (grades 0+): a - b -> [a - b] if a is whole, a >= 0, b is whole, b >= 0, a >= b
+add signed numbers (grades 6+): a + b -> [a + b] if a is whole, b is whole
+combine the numerators (grades 4+): a/c + b/c -> (a + b)/c if a > 0, c is whole, a + b >= 0
+combine the numerators (grades 6+): a/c + b/c -> (a + b)/c
+use a common denominator (grades 5+): a/b + c/d -> ([a/b * lcm(b, d)] + [c/d * lcm(b, d)])/[lcm(b, d)] if a > 0, a/b + c/d >= 0
+use a common denominator (grades 6+): a/b + c/d -> ([a/b * lcm(b, d)] + [c/d * lcm(b, d)])/[lcm(b, d)]
+use a common denominator (grades 4+): n + a/b -> ([nb] + a)/b if n is whole, n > 0, n + a/b >= 0
+use a common denominator (grades 4+): n + a/b -> (a + [nb])/b if n is whole, n < 0, n + a/b >= 0
+use a common denominator (grades 6+): n + a/b -> ([nb] + a)/b if n is whole, n != 0
+adding 0 changes nothing (grades 0+): a + 0 -> a
+subtracting 0 changes nothing (grades 0+): a - 0 -> a
+
+# Like terms
+opposites cancel (grades 6+): x - x -> 0
+collect like terms (grades 6+): ax + bx -> (a + b)x if a is number, b is number
+collect like terms (grades 6+): ax + x -> (a + 1)x if a is number
+collect like terms (grades 6+): ax - x -> (a - 1)x if a is number
+collect like terms (grades 6+): -x - x -> -2x
+collect like terms (grades 6+): x + x -> 2x
+
+# Multiplying
+multiply (grades 3+): ab -> [ab] if a is whole, b is whole
+multiply the numerator (grades 4+): n * a/b -> (n * a)/b if n is whole, a is whole, b is whole
+multiply tops and bottoms (grades 5+): a/b * c/d -> (a * c)/(b * d) if b is whole, d is whole
+multiplying by 0 gives 0 (grades 3+): 0a -> 0
+multiplying by 1 changes nothing (grades 3+): 1a -> a
+multiplying by -1 gives the opposite (grades 6+): -1a -> -a
+two minus signs make a plus (grades 6+): (-a)(-b) -> ab
+move the minus sign to the front (grades 6+): a(-b) -> -ab if b is not number
+difference of squares (grades 9+): (a + b)(a - b) -> a^2 - b^2
+distribute (grades 6+): a(b + c) -> ab + ac
+
+# Dividing
+divide (grades 3+): a/b -> [a/b] if a is whole, b is whole, a/b is whole
+simplify the fraction (grades 4+): a/b -> [a/b] if a is whole, b is whole
+dividing by 1 changes nothing (grades 3+): a/1 -> a
+multiply by the reciprocal (grades 5+): x/(a/b) -> x * b/a if a is whole, b is whole
+divide the coefficient (grades 6+): ax/b -> (a/b)x if a is number, b is number
+multiply by the reciprocal (grades 5+): x/a -> x * [1/a]
+
+# Powers
+the power 1 changes nothing (grades 5+): a^1 -> a
+work out the power (grades 5+): a^n -> [a^n] if n > 0
+a nonzero base to the power 0 is 1 (grades 6+): a^0 -> 1
+a negative power is a reciprocal (grades 8+): a^n -> 1/a^[-n] if a is number, n is whole, n < 0
+multiply the exponents (grades 8+): (x^m)^n -> x^(m * n) if n is whole
+raise each factor (grades 8+): (ab)^n -> a^n b^n if n is whole
+raise each factor (grades 8+): (-a)^n -> (-1)^n a^n if n is whole
+square the sum (grades 9+): (a + b)^2 -> a^2 + 2ab + b^2
+split off one factor (grades 9+): (a + b)^n -> (a + b)(a + b)^[n - 1] if n is whole, n > 2
+add the exponents (grades 8+): x^m * x^n -> x^(m + n)
+add the exponents (grades 6+): x^m * x -> x^(m + 1)
+write it as a square (grades 6+): x * x -> x^2
+
+# Dividing by letters
+cancel a nonzero factor (grades 8+): x/x -> 1
+0 divided by anything else is 0 (grades 8+): 0/x -> 0
+cancel a nonzero factor (grades 8+): ax/x -> a
+cancel a nonzero factor (grades 8+): x/(bx) -> 1/b
+cancel a nonzero factor (grades 8+): ax/(bx) -> a/b
+subtract the exponents (grades 8+): x^m/x^n -> x^(m - n)
+subtract the exponents (grades 8+): x^m/x -> x^(m - 1)
+subtract the exponents (grades 8+): x/x^n -> x^(1 - n)
+subtract the exponents (grades 8+): ax^m/x^n -> ax^(m - n)
+subtract the exponents (grades 8+): ax^m/x -> ax^(m - 1)
+subtract the exponents (grades 8+): ax/x^n -> ax^(1 - n)
+subtract the exponents (grades 8+): x^m/(bx^n) -> x^(m - n)/b
+subtract the exponents (grades 8+): x^m/(bx) -> x^(m - 1)/b
+subtract the exponents (grades 8+): x/(bx^n) -> x^(1 - n)/b
+subtract the exponents (grades 8+): ax^m/(bx^n) -> (a/b)x^(m - n)
+subtract the exponents (grades 8+): ax^m/(bx) -> (a/b)x^(m - 1)
+subtract the exponents (grades 8+): ax/(bx^n) -> (a/b)x^(1 - n)
+
+# Linear equations in one unknown
+swap the sides (grades 6+): a = x -> x = a if a is constant, x is not constant
+add to both sides (grades 7+): l = -x + r -> l + x = r if x is not constant
+subtract from both sides (grades 7+): l = x + r -> l - x = r if x is not constant
+add to both sides (grades 7+): l = -x -> l + x = 0 if x is not constant
+subtract from both sides (grades 7+): l = x -> l - x = 0 if x is not constant
+add to both sides (grades 6+): x - a = b -> x = b + a if a > 0, b is constant
+subtract from both sides (grades 6+): x + a = b -> x = b - a if a > 0, b is constant
+divide both sides (grades 6+): ax = b -> x = b/a if a is whole, a != 0, b is constant
+multiply both sides by the reciprocal (grades 6+): ax = b -> x = b * [1/a] if b is constant
+take the opposite of both sides (grades 6+): -x = b -> x = -b if b is constant
+multiply both sides by the denominator (grades 7+): a/x = b -> a = bx if a != 0, b is number

@@ -1,0 +1,147 @@
+import random { Rng }
+import ./compiler { Machine }
+import ./fraction { Fraction }
+import ./reading
+import ./samples
+import ./solver { Ending, Limits }
+import ./terms { Store, Term }
+import ./writing { to_text }
+
+// `lines` begins with the exercise.
+data Worked { store: Store, lines: List<Term>, ending: Ending }
+
+fn work(machine: Machine, exercise: Str) -> Worked {
+  var store = machine.store
+  term = reading.parse(exercise, edit store)
+  solution = solver.solve(machine, edit store, term, Limits {})
+  Worked { store, lines: [term] + solution.steps.map(step => step.term), ending: solution.ending }
+}
+
+fn Worked.answer(self) -> Text { to_text(@store, @lines[@lines.size - 1]) }
+
+// Works out a term directly, with no rules. An equation's value is its left side minus its right.
+fn evaluate(store: Store, term: Term, values: [Fraction]) -> Fraction? {
+  var parts = List<Fraction>()
+  for child in store.children(term) { parts.push(try evaluate(store, child, values)) }
+  match store.kind(term) {
+    :number => store.value(term)
+    :letter | :register => values[store.symbol(term) - 'a']
+    :sum | :product => {
+      var total = parts[0]
+      for part in parts[1..] {
+        total = if store.kind(term) is :sum { total.plus(part) } else { total.times(part) }
+      }
+
+      total
+    }
+    :negation => parts[0].negated()
+    :quotient => parts[0].divided_by(parts[1])
+    :power => parts[0].to_power(parts[1], 100_000)
+    :equation => parts[0].plus(parts[1].negated())
+    :calculation => parts[0]
+    :gcd => parts[0].gcd(parts[1])
+    :lcm => parts[0].lcm(parts[1])
+  }
+}
+
+fn some_values(edit rng: Rng) -> List<Fraction> {
+  List.filled_by(26, _ => Fraction.whole(rng.below(13) - 6))
+}
+
+test "every rule is true, wherever both of its sides have a value" {
+  starter = book()
+  var rng = random.new(1)
+  for rule in starter.rules {
+    var compared = 0
+    for _ in 0..400 {
+      values = some_values(edit rng)
+      before = evaluate(starter.store, rule.pattern, values) else continue
+      after = evaluate(starter.store, rule.replacement, values) else continue
+      if starter.store.kind(rule.pattern) is :equation {
+        expect (rule.name, before.sign() == 0) == (rule.name, after.sign() == 0)
+        compared += Int(before.sign() == 0)
+      } else {
+        expect (rule.name, before) == (rule.name, after)
+        compared += 1
+      }
+    }
+
+    expect compared > 0
+  }
+}
+
+test "every step keeps the exercise's value, and no solution loops" (seed: u32) {
+  var rng = random.new(seed)
+  machine = compiler.compile(book(), u8(rng.below(11)))
+  for _ in 0..10 {
+    exercise = samples.algebra(edit rng, 3)
+    worked = work(machine, exercise)
+    values = some_values(edit rng)
+    expect (exercise, worked.ending) is (_, :finished | :undefined)
+
+    value = evaluate(worked.store, worked.lines[0], values) else continue
+    for line in worked.lines { expect evaluate(worked.store, line, values) == value }
+  }
+}
+
+test "arithmetic ends in one number" (seed: u32) {
+  var rng = random.new(seed)
+  machine = compiler.compile(book(), 8)
+  for _ in 0..10 {
+    worked =
+      work(machine, samples.expression(edit rng, ["0", "1", "2", "7", "-3", "6/4", "2/3"], 3))
+    value = evaluate(worked.store, worked.lines[0], []) else continue
+    expect worked.answer() == value.text()
+  }
+}
+
+fn linear_side(edit rng: Rng) -> Text {
+  forms = ["N", "x", "-x", "Nx", "x * N", "x/N", "N(x + N)", "(N - x)/N", "-(Nx - N)", "-x * N"]
+  parts = List.filled_by(1 + rng.below(3), _ => samples.pick(edit rng, forms))
+  var side = ""
+  for c in parts.join(" + ").chars {
+    if c == 'N' {
+      side.add(samples.pick(edit rng, ["1", "2", "3", "12", "(-5)", "(3/4)"]))
+    } else {
+      side.push_char(c)
+    }
+  }
+
+  side
+}
+
+test "a linear equation ends in its solution" (seed: u32) {
+  var rng = random.new(seed)
+  machine = compiler.compile(book(), u8(7 + rng.below(3)))
+  for _ in 0..10 {
+    worked = work(machine, "{linear_side(edit rng)} = {linear_side(edit rng)}")
+    at_zero = try evaluate(worked.store, worked.lines[0], List.filled(26, Fraction.whole(0)))
+    at_one = try evaluate(worked.store, worked.lines[0], List.filled(26, Fraction.whole(1)))
+    expect worked.ending == :finished
+    if at_zero.divided_by(at_zero.plus(at_one.negated())) is some(root) {
+      expect worked.answer() == "x = {root.text()}"
+    } else {
+      // The x cancels, and leaves something that's always true or never true.
+      difference = try evaluate(worked.store, try worked.lines.last(), [])
+      expect (difference.sign() == 0) == (at_zero.sign() == 0)
+    }
+  }
+}
+
+test "each grade gets as far as its rules go" {
+  (grade, exercise, answer) = each(
+    (1, "10 - 3 + 2", "9"),
+    (1, "2 * 3 + 1 + 1", "2 * 3 + 2"),
+    (3, "20 - (2 + 3) * 12/4", "5"),
+    (4, "1/2 + 1/3", "1/2 + 1/3"),
+    (5, "1/2 + 1/3", "5/6"),
+    (5, "3 - 5", "3 - 5"),
+    (6, "3 - 5", "-2"),
+    (6, "0.1 + 0.2", "3/10"),
+    (7, "2xy + z + 3yx", "5xy + z"),
+    (8, "6x^3 y/(2xy)", "3x^2"),
+    (8, "(x - 3)^2", "(x - 3)^2"),
+    (9, "(x - 3)^2", "x^2 - 6x + 9"),
+  )
+  expect work(compiler.compile(book(), u8(grade)), exercise).answer() == answer
+}
