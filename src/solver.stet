@@ -9,8 +9,11 @@ import ./templates
 import ./terms { Store, Term }
 import ./trail { Loop, Trail }
 
+pub const default_max_steps = 2000
+pub const default_max_size = 10_000
+
 // These stop rules that never finish and never repeat themselves, such as `a -> a + 0`.
-pub data Limits { max_steps: Int = 2000, max_size: Int = 10_000 }
+pub data Limits { max_steps: Int = default_max_steps, max_size: Int = default_max_size }
 
 // `rule` is a position in the machine's rules, and `term` is the whole expression afterward.
 pub data Step { rule: u32, term: Term }

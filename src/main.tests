@@ -1,0 +1,114 @@
+// These tests run the real main on a simulated machine.
+import server/scenarios { CommandResult, run_command }
+
+const circular = """
+  expand (grades 6+): a(b + c) -> ab + ac
+  add (grades 1+): a + b -> [a + b]
+  factor (grade 9): ab + ac -> a(b + c)
+
+  """
+
+fn with_tool(scene: fn()) {
+  files: List<(Str, Str)> = [
+    ("circular", circular),
+    ("from-notepad", "\u{feff}add (grades 1+): a + b -> [a + b]\r\n"),
+    ("mistaken", "# Mine\nadd (grade 1): a + b -> c\n"),
+    ("sheet", "\u{feff}Grade 1:\r\n2 × 3\r\n\r\ngrade 3\r\n2 × 3 + 0.5 * 2 # harder\r\n"),
+  ]
+  scenarios.run(main, autostart: false, files: files.map(x => (x.0, x.1.bytes)), scene)
+}
+
+test "each exercise is worked with its own grade's rules" with scenarios {
+  stdout = """
+    Exercise 1 (grade 1): 2 × 3
+          2 * 3
+      No rule for grade 1 applies.
+
+    Exercise 2 (grade 3): 2 × 3 + 0.5 * 2
+          2 * 3 + 1/2 * 2
+       1. 6 + 1/2 * 2   [multiply]
+      Result: 6 + 1/2 * 2
+
+    """
+  with_tool(() => {
+    expect run_command("solve sheet --grade 9") == CommandResult { stdout }
+  })
+}
+
+test "a loop is stopped and named, and the next exercise is still worked" with scenarios {
+  stdout = """
+    Exercise 1 (grade 9): (1 + 1)(x + y)
+          (1 + 1)(x + y)
+       1. 2(x + y)   [add]
+       2. 2x + 2y    [expand]
+       3. 2(x + y)   [factor]
+      Stopped: step 3 returns to step 1. Looping rules:
+          expand (grades 6+): a(b + c) -> ab + ac
+          factor (grade 9): ab + ac -> a(b + c)
+
+    Exercise 2 (grade 8): 2(x + y)
+          2(x + y)
+       1. 2x + 2y   [expand]
+      Result: 2x + 2y
+
+    """
+  with_tool(() => {
+    input = "(1 + 1)(x + y)\ngrade 8\n2(x + y)"
+    expect run_command("solve --rules circular --grade 9", input: input)
+      == CommandResult { exit_code: 1, stdout }
+  })
+}
+
+test "a mistyped line is reported, and no grade is guessed" with scenarios {
+  stderr = """
+    algebra: standard input, line 2, column 4: expected a number, a letter or a parenthesis
+    algebra: standard input, line 4, column 7: expected a grade from 0 to 255
+    algebra: standard input, line 5, column 1: this has no grade, so put a line such as `grade 7` above it
+
+    """
+  stdout = "\nExercise 2 (grade 9): 7\n      7\n  No rule for grade 9 applies.\n"
+  with_tool(() => {
+    expect run_command("solve", input: "grade 9\n1 +\n7\ngrade one\n3 - 5\n")
+      == CommandResult { exit_code: 1, stdout, stderr }
+  })
+}
+
+test "each other ending says what happened" with scenarios {
+  (arguments, input, exit_code, ending) = each(
+    ("", "1/(x - x)", 0, "Result: undefined, because it divides by 0 or has 0^0\n"),
+    ("--max-steps 1", "1 + 2 + 3", 1, "Stopped: still not finished after 1 step.\n"),
+    (
+      "--max-size 3",
+      "2^10",
+      1,
+      "Stopped: the next step, [work out the power], is too large to write.\n",
+    ),
+  )
+  with_tool(() => {
+    outcome = run_command("solve --grade 8 {arguments}", input: input)
+    expect outcome.exit_code == exit_code and outcome.stdout.ends_with(ending)
+  })
+}
+
+test "the rules and their bytecode can be printed" with scenarios {
+  with_tool(() => {
+    expect run_command("rules") == CommandResult { stdout: starter.text }
+    expect run_command("rules --rules from-notepad").stdout == "add (grades 1+): a + b -> [a + b]\n"
+    expect run_command("bytecode 1 --rules circular").stdout.ends_with("4  accept add: [r1 + r2]\n")
+  })
+}
+
+test "nothing is solved with a file that can't be used" with scenarios {
+  (arguments, message) = each(
+    ("missing", "missing: no such file or folder"),
+    ("sheet --rules missing", "missing: no such file or folder"),
+    (
+      "sheet --rules mistaken",
+      "mistaken, line 2, column 1: every letter of a rule has to be in its pattern",
+    ),
+  )
+  with_tool(() => {
+    expect run_command("solve {arguments}")
+      == CommandResult { exit_code: 2, stderr: "algebra: {message}\n" }
+  })
+}

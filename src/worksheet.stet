@@ -1,0 +1,93 @@
+// Turns the lines of an exercise sheet into worked solutions.
+//
+// A line such as `grade 7` sets the grade of the exercises below it.
+import ./compiler { Machine }
+import ./reading { Reader }
+import ./rule_text
+import ./rules { Book, Grade }
+import ./solver { Limits, Solution }
+import ./terms { Store }
+import ./writing { to_text }
+
+// Rules' names line up in a column, except after lines that are longer than this.
+const max_aligned_width = 60
+
+pub type Worksheet {
+  book: Book,
+  limits: Limits,
+  grade: Grade?,
+  machines: Map<Grade, Machine> = Map(),
+  exercise_count: Int = 0,
+}
+
+pub fn Worksheet.new(take book: Book, grade: Grade?, limits: Limits) -> Worksheet {
+  Worksheet { book, limits, grade }
+}
+
+pub data Worked { text: Text, is_finished: Bool }
+
+// Returns none if the line isn't an exercise. One that can't be read still takes up its number.
+pub fn Worksheet.work_line(edit self, line: Str) -> Worked? {
+  var reader = Reader(line)
+  if reader.input.skip_to_token() is none { return none }
+
+  if reader.input.eat("grade") or reader.input.eat("Grade") or reader.input.eat("GRADE") {
+    @grade = none  // If this line is mistyped, the last grade's rules mustn't be used below it.
+    grade = rule_text.read_grade(edit reader.input)
+    _ = reader.input.eat_token(":")
+    if reader.input.skip_to_token() is not none {
+      fail reader.input.error("a grade goes on a line of its own")
+    }
+
+    @grade = grade
+    return none
+  }
+
+  @exercise_count += 1
+  grade = @grade
+    else fail reader.input.error("this has no grade, so put a line such as `grade 7` above it")
+  machine = @machines.get_or_insert_by(grade, () => compiler.compile(@book, grade))
+
+  // Each exercise has its own store, so memory doesn't grow with the sheet.
+  var store = copy machine.store
+  exercise = reading.parse(line, edit store)
+  solution = solver.solve(machine, edit store, exercise, @limits)
+
+  var text = if @exercise_count == 1 { "" } else { "\n" }
+  text.add("Exercise {@exercise_count} (grade {grade}): {line.cut('#').0.trim()}\n")
+  write_steps(machine, store, solution, edit text)
+  write_ending(machine, store, solution, edit text)
+  Worked { text, is_finished: solution.ending is :finished | :undefined }
+}
+
+fn write_steps(machine: Machine, store: Store, solution: Solution, edit out: Text) {
+  lines = solution.steps.map(step => to_text(store, step.term))
+  width = lines.map(line => line.size).filter(size => size <= max_aligned_width).max() else 0
+
+  out.add("      {to_text(store, solution.exercise)}\n")
+  for at, step in solution.steps {
+    number = "{at + 1}".pad_start(4)
+    out.add("{number}. {lines[at].pad_end(width)}   [{machine.rules[step.rule].name}]\n")
+  }
+}
+
+fn write_ending(machine: Machine, store: Store, solution: Solution, edit out: Text) {
+  step_count = solution.steps.size
+  match solution.ending {
+    :finished if solution.steps.last() is some(last) =>
+      out.add("  Result: {to_text(store, last.term)}\n")
+    :finished => out.add("  No rule for grade {machine.grade} applies.\n")
+    :undefined => out.add("  Result: undefined, because it divides by 0 or has 0^0\n")
+    :too_many_steps =>
+      out.add("  Stopped: still not finished after {step_count.with_noun("step", "steps")}.\n")
+    :too_large(rule) =>
+      out.add("  Stopped: the next step, [{machine.rules[rule].name}], is too large to write.\n")
+    :looped(found) => {
+      earlier = if found.back_to_step == 0 { "the exercise" } else { "step {found.back_to_step}" }
+      out.add("  Stopped: step {step_count} returns to {earlier}. Looping rules:\n")
+      for rule in found.rules {
+        out.add("      {rule_text.write_rule(store, machine.rules[rule])}\n")
+      }
+    }
+  }
+}
