@@ -1,0 +1,317 @@
+// A slow, plain solver to compare the real one with. It works on trees, lists every match of every
+// rule at every place, and has no bytecode, sharing or memory. It borrows only the reader and the
+// fractions from the program.
+import random { Rng }
+import ./compiler
+import ./fraction { Fraction }
+import ./reading
+import ./rule_text
+import ./rules { Book, Condition, Rule }
+import ./samples
+import ./solver { Limits }
+import ./starter
+import ./terms { Kind, Store, Term }
+
+type Tree = number(Fraction) | letter(u8) | node(Kind, List<Tree>)
+
+fn tree_of(store: Store, term: Term) -> Tree {
+  if store.value(term) is some(value) { return :number(value) }
+  if store.kind(term) is :letter { return :letter(store.symbol(term)) }
+  :node(store.kind(term), store.children(term).map(child => tree_of(store, child)))
+}
+
+fn Tree.spelling(self, in_any_order: Bool) -> Text {
+  match self {
+    :number(value) => value.text()
+    :letter(letter) => "{Char(letter)}"
+    :node(kind, parts) => {
+      var spelled = parts.map(part => part.spelling(in_any_order))
+      if in_any_order and kind is :sum | :product { spelled.sort() }
+      "{kind.name}({spelled.join(" ")})"
+    }
+  }
+}
+
+fn Tree.everything(self) -> List<Tree> {
+  var found: List<Tree> = [self]
+  if self is :node(_, parts) { found.append(parts.flat_map(part => part.everything())) }
+  found
+}
+
+fn Tree.is_constant(self) -> Bool { not @everything().any(part => part is :letter(_)) }
+
+// Changes the sign of the number that the tree begins with, if that has the given sign.
+fn Tree.flipped(self, sign: Int) -> Tree? {
+  if self is :number(value) and value.sign() == sign { return :number(value.negated()) }
+  :node(:product, parts) = self else return none
+  var changed = copy parts
+  changed[0] = try parts[0].flipped(sign)
+  :node(:product, changed)
+}
+
+fn join(kind: Kind, parts: [Tree]) -> Tree {
+  var flat = List<Tree>()
+  for part in parts {
+    if part is :node(inner, more) and inner == kind { flat.extend(more) } else { flat.push(part) }
+  }
+
+  if flat.size == 1 { flat[0] } else { :node(kind, flat) }
+}
+
+fn build(kind: Kind, parts: [Tree]) -> Tree {
+  if kind is :negation and parts[0].flipped(1) is some(negative) { return negative }
+  if kind is :quotient
+      and parts is [:number(a), :number(b)]
+      and a.divided_by(b) is some(value)
+      and value.text() == "{a.text()}/{b.text()}" {
+    return :number(value)
+  }
+
+  if kind is not :sum | :product { return :node(kind, parts) }
+  joined = join(kind, parts)
+  :node(:product, factors) = joined else return joined
+  if factors.count(factor => factor.is_constant()) > 1 { return joined }
+  :node(:product, factors.sorted_by(factor => match factor {
+    :letter(letter) | :node(:power, [:letter(letter), _]) => Int(letter)
+    else => if factor.is_constant() { 0 } else { 999 }
+  }))
+}
+
+type Bindings = Map<u8, Tree>
+
+fn value_of(tree: Tree, bound: Bindings) -> Fraction? {
+  if tree is :number(value) { return value }
+  if tree is :letter(letter) and bound.get(letter) is some(:number(value)) { return value }
+  :node(kind, parts) = tree else return none
+  a = try value_of(parts[0], bound)
+  if parts.size == 1 {
+    return if kind is :negation { a.negated() } else { a }
+  }
+
+  b = try value_of(:node(kind, parts[1..]), bound)
+  match kind {
+    :sum => a.plus(b)
+    :product => a.times(b)
+    :quotient => a.divided_by(b)
+    :gcd => a.gcd(b)
+    :lcm => a.lcm(b)
+    else => a.to_power(b, 10_000)
+  }
+}
+
+fn substitute(tree: Tree, bound: Bindings) -> Tree? {
+  if tree is :letter(letter) { return bound.get(letter) }
+  :node(kind, parts) = tree else return tree
+  if kind is :calculation { return :number(try value_of(tree, bound)) }
+
+  var filled = List<Tree>()
+  for part in parts { filled.push(try substitute(part, bound)) }
+  build(kind, filled)
+}
+
+fn is_met(store: Store, condition: Condition, bound: Bindings) -> Bool {
+  match condition {
+    :compares(left, relation, right) => {
+      a = value_of(tree_of(store, left), bound) else return false
+      b = value_of(tree_of(store, right), bound) else return false
+      if relation is :unequal { a != b } else { relation.symbol.has("<=>"[a.compare(b) + 1]) }
+    }
+    :has(subject, property, is_wanted) => {
+      var asked = tree_of(store, subject)
+      if asked is not :letter(_) { asked = :node(:calculation, [asked]) }
+      found = substitute(asked, bound) else return false
+      is_wanted == match property {
+        :number => found is :number(_)
+        :whole => found is :number(value) and value.is_whole()
+        :letter => found is :letter(_)
+        :constant => found.is_constant()
+      }
+    }
+  }
+}
+
+// `singles` has the letters that can't stand for several terms.
+data PlainRule { rule: Rule, pattern: Tree, replacement: Tree, singles: List<Tree> }
+
+fn plain_rule(store: Store, rule: Rule) -> PlainRule {
+  replacement = tree_of(store, rule.replacement)
+  var limited = replacement.everything().filter(part => part is :node(:calculation, _))
+  for condition in rule.conditions {
+    match condition {
+      :compares(left, _, right) => limited.extend([tree_of(store, left), tree_of(store, right)])
+      :has(subject, property, is_wanted) => if store.kind(subject) is not :letter
+          or (is_wanted and property is not :constant) {
+        limited.push(tree_of(store, subject))
+      }
+    }
+  }
+
+  singles = limited.flat_map(part => part.everything())
+  PlainRule { rule, pattern: tree_of(store, rule.pattern), replacement, singles }
+}
+
+// `left` has the positions of the terms that are unmatched.
+data Match { bound: Bindings, left: List<Int> = [] }
+
+fn PlainRule.matches(self, pattern: Tree, tree: Tree, bound: Bindings) -> List<Match> {
+  if pattern is :letter(letter) {
+    var more = copy bound
+    is_same = more.get_or_insert(letter, tree).spelling(true) == tree.spelling(true)
+    return if is_same { [Match { bound: more }] } else { [] }
+  }
+
+  :node(kind, wanted) = pattern else return if pattern == tree { [Match { bound }] } else { [] }
+  is_inner = pattern != @pattern
+  parts: List<Tree> = if tree is :node(actual, children) and actual == kind {
+    children
+  } else if is_inner and kind is :negation and tree.flipped(-1) is some(positive) {
+    [positive]
+  } else if is_inner and kind is :quotient and tree is :number(value) and not value.is_whole() {
+    [:number(value.split().0), :number(value.split().1)]
+  } else {
+    return []
+  }
+
+  if kind is :sum | :product {
+    return @unordered_matches(kind, wanted, parts, bound, is_inner)
+  }
+
+  var found: List<Match> = [Match { bound }]
+  for at, part in parts {
+    found = found.flat_map(way => @matches(wanted[at], part, way.bound))
+  }
+
+  found
+}
+
+fn PlainRule.unordered_matches(
+  self,
+  kind: Kind,
+  wanted: [Tree],
+  parts: [Tree],
+  bound: Bindings,
+  is_inner: Bool,
+) -> List<Match> {
+  free = List
+    .filled_by(wanted.size, at => at)
+    .filter(at => wanted[at] is :letter(_) and not @singles.has(wanted[at]))
+  lone = free.filter(at => @pattern.everything().count(part => part == wanted[at]) == 1)
+  collector: Int? = if lone.is_empty() and is_inner { free.last() } else { lone.last() }
+
+  var found: List<Match> = [Match { bound, left: List.filled_by(parts.size, at => at) }]
+  for at, pattern in wanted {
+    if at == collector { continue }
+    found = found.flat_map(way => way.left.flat_map(chosen => {
+      left = way.left.filter(other => other != chosen)
+      @matches(pattern, parts[chosen], way.bound).map(next => Match { bound: next.bound, left })
+    }))
+  }
+
+  last = collector else return found.filter(way => way.left.is_empty() or not is_inner)
+  found
+    .filter(way => not way.left.is_empty())
+    .flat_map(way => @matches(wanted[last], join(kind, way.left.map(at => parts[at])), way.bound))
+}
+
+fn PlainRule.apply(self, store: Store, tree: Tree) -> Tree? {
+  if @pattern is :letter(_) and tree is :node(:equation, _) { return none }
+  for way in @matches(@pattern, tree, Map()) {
+    if not @rule.conditions.all(condition => is_met(store, condition, way.bound)) { continue }
+    replacement = substitute(@replacement, way.bound) else continue
+    if way.left.is_empty() { return replacement }
+
+    :node(kind, parts) = tree else panic("only a sum or a product has terms left over")
+    var kept = way.left.map(at => parts[at]), first_matched = 0
+    while way.left.has(first_matched) { first_matched += 1 }
+    kept.insert(first_matched, replacement)
+    return build(kind, kept)
+  }
+
+  none
+}
+
+data Candidate { depth: Int, rule: Int, tree: Tree }
+
+// Lists every possible step: a part's before its parent's, from the left, and in the rules' order.
+fn candidates(store: Store, allowed: [PlainRule], tree: Tree, depth: Int) -> List<Candidate> {
+  var found = List<Candidate>()
+  if tree is :node(kind, parts) {
+    for at, part in parts {
+      for inner in candidates(store, allowed, part, depth + Int(kind is not :negation)) {
+        var changed = copy parts
+        changed[at] = inner.tree
+        found.push(Candidate { ..inner, tree: build(kind, changed) })
+      }
+    }
+  }
+
+  for rule, plain in allowed {
+    if plain.apply(store, tree) is some(next) { found.push(Candidate { depth, rule, tree: next }) }
+  }
+
+  found
+}
+
+fn compare(book: Book, grade: u8, exercise: Str) {
+  machine = compiler.compile(book, grade)
+  var store = copy machine.store
+  term = reading.parse(exercise, edit store)
+  solution = solver.solve(machine, edit store, term, Limits { max_steps: 12, max_size: 60 })
+
+  allowed = book.rules
+    .filter(rule => rule.grades.lowest <= grade <= rule.grades.highest)
+    .map(rule => plain_rule(book.store, rule))
+  var tree = tree_of(store, term), seen = List<Text>()
+  for step in solution.steps {
+    expect not seen.has(tree.spelling(true))
+    seen.push(tree.spelling(true))
+    best = candidates(book.store, allowed, tree, 0).sorted_by(each => -each.depth)[0]
+    tree = best.tree
+    expect (machine.rules[step.rule], tree_of(store, step.term).spelling(false))
+      == (allowed[best.rule].rule, tree.spelling(false))
+  }
+
+  if solution.ending is :finished { expect candidates(book.store, allowed, tree, 0).is_empty() }
+  back_to: Int? = if solution.ending is :looped(found) { found.back_to_step } else { none }
+  expect back_to == seen.find(tree.spelling(true))
+}
+
+fn some_rule(edit rng: Rng) -> Text {
+  pattern = samples.expression(edit rng, ["a", "a", "b", "b", "c", "2"], 1 + rng.below(2))
+  var leaves: List<Str> = ["a", "b", "c"].filter(letter => pattern.contains(letter))
+  tests = [
+    "is number", "is not whole", "is letter", "is not constant", "> 1", "<= 0", "/2 is whole",
+  ]
+  condition = if leaves.is_empty() or rng.chance(0.4) {
+    ""
+  } else {
+    "if {samples.pick(edit rng, leaves)} {samples.pick(edit rng, tests)}"
+  }
+
+  leaves.push("3")
+  var replacement = samples.expression(edit rng, leaves, 1)
+  if rng.chance(0.3) and not replacement.contains("^") { replacement = "[{replacement}]" }
+  "r (grades {rng.below(2)}-{1 + rng.below(2)}): {pattern} -> {replacement} {condition}"
+}
+
+test "random rules take the same steps as in the plain solver" (seed: u32) {
+  var rng = random.new(seed)
+  book = rule_text.parse(List.filled_by(1 + rng.below(10), _ => some_rule(edit rng)).join("\n"))
+  for grade in 0..3 { compare(book, u8(grade), samples.algebra(edit rng, 2)) }
+}
+
+// The plain solver is slow with so many rules, so this tries a fixed number of exercises.
+test "the starter rules take the same steps as in the plain solver" {
+  set_time_limit(120s)
+  var rng = random.new(1)
+  book = starter.book()
+  for _ in 0..200 {
+    exercise = if rng.chance(0.7) {
+      samples.algebra(edit rng, 2)
+    } else {
+      "{samples.algebra(edit rng, 1)} = {samples.algebra(edit rng, 1)}"
+    }
+
+    compare(book, u8(3 + rng.below(7)), exercise)
+  }
+}
