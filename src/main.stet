@@ -3,6 +3,7 @@ import cli
 import io
 import scan { ParseError }
 import ./compiler
+import ./rule_bytes
 import ./rule_text
 import ./rules { Book, Grade }
 import ./solver { Limits }
@@ -14,6 +15,7 @@ type Command =
   | solve(exercises: cli.File?, SolveOptions)  // work the exercises in a file or standard input
   | rules(RuleOptions)                         // print the rules, as text that you can edit
   | bytecode(grade: Grade, RuleOptions)        // print the matching machine for a grade
+  | pack(PackOptions)                          // save the rules as a compact byte file
 
 data SolveOptions {
   rules: cli.File?,  // use these rules in place of the starter set
@@ -26,11 +28,16 @@ data RuleOptions {
   rules: cli.File?,  // use these rules in place of the starter set
 }
 
+data PackOptions {
+  rules: cli.File?,  // pack these rules in place of the starter set
+  out: cli.File,     // the file to write
+}
+
 type Limit = Int where it >= 1
 
 Command is cli.Cli
 
-// Nothing was solved, because of a file that can't be used.
+// Nothing was done, because of a file that can't be used.
 data Unusable { message: Text }
 
 fn main() -> u8 {
@@ -51,6 +58,7 @@ fn run(command: Command) -> u8 {
     :rules(options) if options.rules is none => print(starter.text)
     :rules(options) => print(rule_text.write_book(load_rules(options.rules)))
     :bytecode(grade, options) => print(compiler.compile(load_rules(options.rules), grade).listing())
+    :pack(options) => pack(options)
   }
 
   0
@@ -78,9 +86,26 @@ fn solve(exercises: cli.File?, options: SolveOptions) -> u8 {
   exit_code
 }
 
+fn pack(options: PackOptions) {
+  // A packed file has no comments, so writing it over the text would lose them.
+  if options.rules is some(file) and io.is_same_file(file.path(), options.out.path()) {
+    fail Unusable {
+      message: "{file.text()}: --out would overwrite the rules that are being packed",
+    }
+  }
+
+  io.save(options.out.path(), rule_bytes.pack(load_rules(options.rules)))
+}
+
 fn load_rules(named: cli.File?) -> Book {
   file = named else return starter.book()
   contents = io.read(file.path())
+  if rule_bytes.is_packed(contents) {
+    return rule_bytes.unpack(contents) catch problem {
+      fail Unusable { message: "{file.text()}: {problem.message}" }
+    }
+  }
+
   text = contents.utf8() else fail Unusable { message: "{file.text()}: this isn't UTF-8 text" }
   rule_text.parse(text.trim_prefix("\u{feff}")) catch e {
     fail Unusable { message: locate(file.text(), e) }

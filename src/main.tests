@@ -112,3 +112,15 @@ test "nothing is solved with a file that can't be used" with scenarios {
       == CommandResult { exit_code: 2, stderr: "algebra: {message}\n" }
   })
 }
+
+test "packed rules give the same solutions as their text" with scenarios {
+  with_tool(() => {
+    expect run_command("pack --rules circular --out packed") == CommandResult {}
+    expect run_command("solve --grade 9 --rules packed", input: "2(x + 1)")
+      == run_command("solve --grade 9 --rules circular", input: "2(x + 1)")
+    expect run_command("rules --rules packed") == CommandResult { stdout: circular }
+
+    expect run_command("pack --rules circular --out ./circular").exit_code == 2
+    expect scenarios.read_file("circular") == circular
+  })
+}
