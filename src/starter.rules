@@ -9,6 +9,8 @@ change the sign of each term (grades 7+): -(a + b) -> -a - b
 write the number first (grades 6+): -ax -> [-a]x
 
 # Adding and subtracting numbers
+adding 0 changes nothing (grades 0+): a + 0 -> a
+subtracting 0 changes nothing (grades 0+): a - 0 -> a
 add (grades 0+): a + b -> [a + b] if a is whole, a >= 0, b is whole, b >= 0
 subtract (grades 0+): a - b -> [a - b] if a is whole, a >= 0, b is whole, b >= 0, a >= b
 add signed numbers (grades 6+): a + b -> [a + b] if a is whole, b is whole
@@ -19,8 +21,6 @@ use a common denominator (grades 6+): a/b + c/d -> ([a/b * lcm(b, d)] + [c/d * l
 use a common denominator (grades 4+): n + a/b -> ([nb] + a)/b if n is whole, n > 0, n + a/b >= 0
 use a common denominator (grades 4+): n + a/b -> (a + [nb])/b if n is whole, n < 0, n + a/b >= 0
 use a common denominator (grades 6+): n + a/b -> ([nb] + a)/b if n is whole, n != 0
-adding 0 changes nothing (grades 0+): a + 0 -> a
-subtracting 0 changes nothing (grades 0+): a - 0 -> a
 
 # Like terms
 opposites cancel (grades 6+): x - x -> 0
@@ -32,14 +32,16 @@ collect like terms (grades 6+): x + x -> 2x
 
 # Multiplying
 multiply (grades 3+): ab -> [ab] if a is whole, b is whole
-multiply the numerator (grades 4+): n * a/b -> (n * a)/b if n is whole, a is whole, b is whole
-multiply tops and bottoms (grades 5+): a/b * c/d -> (a * c)/(b * d) if b is whole, d is whole
 multiplying by 0 gives 0 (grades 3+): 0a -> 0
 multiplying by 1 changes nothing (grades 3+): 1a -> a
+multiply the numerator (grades 4+): n * a/b -> (n * a)/b if n is whole, a is whole, b is whole
+multiply tops and bottoms (grades 5+): a/b * c/d -> (a * c)/(b * d) if b is whole, d is whole
 multiplying by -1 gives the opposite (grades 6+): -1a -> -a
 two minus signs make a plus (grades 6+): (-a)(-b) -> ab
 move the minus sign to the front (grades 6+): a(-b) -> -ab if b is not number
 difference of squares (grades 9+): (a + b)(a - b) -> a^2 - b^2
+# Taking two sums at a time keeps a product of many sums from doubling at every step.
+distribute (grades 6+): (a + b)(c + d) -> a(c + d) + b(c + d)
 distribute (grades 6+): a(b + c) -> ab + ac
 
 # Dividing
@@ -66,6 +68,8 @@ write it as a square (grades 6+): x * x -> x^2
 
 # Dividing by letters
 cancel a nonzero factor (grades 8+): x/x -> 1
+move the minus sign to the front (grades 7+): (-a)/b -> -a/b if a is not number
+move the minus sign to the front (grades 7+): a/(-b) -> -a/b if b is not number
 0 divided by anything else is 0 (grades 8+): 0/x -> 0
 cancel a nonzero factor (grades 8+): ax/x -> a
 cancel a nonzero factor (grades 8+): x/(bx) -> 1/b

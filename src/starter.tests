@@ -140,8 +140,15 @@ test "each grade gets as far as its rules go" {
     (6, "0.1 + 0.2", "3/10"),
     (7, "2xy + z + 3yx", "5xy + z"),
     (8, "6x^3 y/(2xy)", "3x^2"),
+    (8, "(-x)/x", "-1"),
     (8, "(x - 3)^2", "(x - 3)^2"),
     (9, "(x - 3)^2", "x^2 - 6x + 9"),
   )
   expect work(compiler.compile(book(), u8(grade)), exercise).answer() == answer
+}
+
+test "a high power of a sum takes few steps" {
+  worked = work(compiler.compile(book(), 9), "(x + 1)^12")
+  expect worked.ending == :finished and worked.lines.size < 600
+  expect worked.answer().contains(" + 924x^6 + ")
 }
