@@ -1,0 +1,24 @@
+#!/bin/sh
+# Checks every answer to a sheet of 20,000 exercises, and to a very long and a very deep one.
+set -e
+
+awk 'BEGIN {
+  print "grade 9" > "sheet"
+  for (n = 1; n <= 10000; n++) {
+    printf "3(x + %d) = 5x - %d\n", n, n > "sheet"
+    printf "x = %d\n", 2 * n > "expected"
+    printf "1/%d - 1/%d\n", n, n + 1 > "sheet"
+    printf "1/%d\n", n * (n + 1) > "expected"
+  }
+
+  for (n = 1; n < 2000; n++) printf "%d + ", n > "sheet"
+  print 2000 > "sheet"
+  print 2001000 > "expected"
+
+  for (n = 0; n < 700; n++) printf "1^" > "sheet"
+  print 2 > "sheet"
+  print 1 > "expected"
+}'
+
+"$PROGRAM" solve sheet > solutions
+sed -n 's/^  Result: //p' solutions | cmp - expected

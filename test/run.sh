@@ -1,0 +1,19 @@
+#!/bin/sh
+# Takes the starter rules through text and a packed file, on the built program.
+set -e
+
+printf 'grade 7\n2(x + 3) = 5x - 4\n' > sheet
+"$PROGRAM" solve sheet > expected
+grep -qx '  Result: x = 10/3' expected
+
+"$PROGRAM" rules > mine.rules
+"$PROGRAM" pack --rules mine.rules --out mine.bin
+"$PROGRAM" solve --rules mine.bin < sheet > packed
+diff expected packed
+
+echo 'swap (grades 0+): a + b -> b + a' > loop.rules
+code=0
+"$PROGRAM" solve --rules loop.rules sheet > looped || code=$?
+test "$code" = 1
+grep -q 'step 1 returns to the exercise' looped
+grep -qF 'swap (grades 0+)' looped
