@@ -22,7 +22,7 @@ test "each exercise is worked with its own grade's rules" with scenarios {
   stdout = """
     Exercise 1 (grade 1): 2 × 3
           2 * 3
-      No rule for grade 1 applies.
+      Result: 2 * 3, since no rule for grade 1 applies
 
     Exercise 2 (grade 3): 2 × 3 + 0.5 * 2
           2 * 3 + 1/2 * 2
@@ -66,7 +66,7 @@ test "a mistyped line is reported, and no grade is guessed" with scenarios {
     algebra: standard input, line 5, column 1: this has no grade, so put a line such as `grade 7` above it
 
     """
-  stdout = "\nExercise 2 (grade 9): 7\n      7\n  No rule for grade 9 applies.\n"
+  stdout = "\nExercise 2 (grade 9): 7\n      7\n  Result: 7, since no rule for grade 9 applies\n"
   with_tool(() => {
     expect run_command("solve", input: "grade 9\n1 +\n7\ngrade one\n3 - 5\n")
       == CommandResult { exit_code: 1, stdout, stderr }

@@ -76,7 +76,10 @@ fn write_ending(machine: Machine, store: Store, solution: Solution, edit out: Te
   match solution.ending {
     :finished if solution.steps.last() is some(last) =>
       out.add("  Result: {to_text(store, last.term)}\n")
-    :finished => out.add("  No rule for grade {machine.grade} applies.\n")
+    :finished => {
+      out.add("  Result: {to_text(store, solution.exercise)}")
+      out.add(", since no rule for grade {machine.grade} applies\n")
+    }
     :undefined => out.add("  Result: undefined, because it divides by 0 or has 0^0\n")
     :too_many_steps =>
       out.add("  Stopped: still not finished after {step_count.with_noun("step", "steps")}.\n")
