@@ -124,3 +124,10 @@ test "packed rules give the same solutions as their text" with scenarios {
     expect scenarios.read_file("circular") == circular
   })
 }
+
+test "a result names what it assumes isn't zero" with scenarios {
+  with_tool(() => {
+    outcome = run_command("solve --grade 8", input: "x^2/x + y^0 = 2/2")
+    expect outcome.stdout.ends_with("Result: x = 0, provided that x isn't 0 and y isn't 0\n")
+  })
+}

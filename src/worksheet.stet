@@ -6,7 +6,7 @@ import ./reading { Reader }
 import ./rule_text
 import ./rules { Book, Grade }
 import ./solver { Limits, Solution }
-import ./terms { Store }
+import ./terms { Store, Term }
 import ./writing { to_text }
 
 // Rules' names line up in a column, except after lines that are longer than this.
@@ -74,8 +74,15 @@ fn write_steps(machine: Machine, store: Store, solution: Solution, edit out: Tex
 fn write_ending(machine: Machine, store: Store, solution: Solution, edit out: Text) {
   step_count = solution.steps.size
   match solution.ending {
-    :finished if solution.steps.last() is some(last) =>
-      out.add("  Result: {to_text(store, last.term)}\n")
+    :finished if solution.steps.last() is some(last) => {
+      out.add("  Result: {to_text(store, last.term)}")
+      for at, divisor in divisors_with_letters(store, solution.exercise) {
+        out.add(if at == 0 { ", provided that " } else { " and " })
+        out.add("{to_text(store, divisor)} isn't 0")
+      }
+
+      out.push('\n')
+    }
     :finished => {
       out.add("  Result: {to_text(store, solution.exercise)}")
       out.add(", since no rule for grade {machine.grade} applies\n")
@@ -93,4 +100,21 @@ fn write_ending(machine: Machine, store: Store, solution: Solution, edit out: Te
       }
     }
   }
+}
+
+// Canceling hides the values for which an exercise is undefined, so its result has to name them.
+fn divisors_with_letters(store: Store, exercise: Term) -> List<Term> {
+  var divisors = List<Term>()
+  for term in store.subterms(exercise) {
+    parts = store.children(term)
+    divisor = match store.kind(term) {
+      :quotient => parts[1]
+      :power if store.has_minus(parts[1]) or store.value(parts[1])?.sign() == 0 => parts[0]
+      else => continue
+    }
+
+    if store.has_letter(divisor) { divisors.push_unique(divisor) }
+  }
+
+  divisors
 }
