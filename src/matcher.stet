@@ -52,6 +52,8 @@ pub fn Matcher.rewrite(edit self, program: Program, edit store: Store, term: Ter
       }
       :split(source, target) => @load_pair(target, store.split_quotient(@registers[source]))
       :unsign(source, target) => @load(target, store.without_minus(@registers[source]))
+      :pick(list, last_pick, _, _) if first_position == 0 and @is_retry(store, list, last_pick) =>
+        false
       :pick(list, last_pick, target, earliest_rule) => {
         parts = store.children(@registers[list])
         var position = first_position
@@ -107,6 +109,20 @@ fn Matcher.is_picked(self, last_pick: Register, position: Int) -> Bool {
   while pick != no_pick {
     if @picks[pick].position == position { return true }
     pick = @picks[pick].previous
+  }
+
+  false
+}
+
+// Says whether the last pick has already tried an equal term, so that going on would find nothing
+// new. Otherwise a long pattern would try every arrangement of x + x + ... + x. This takes a pass
+// over the list, so it's only asked when another pick is about to begin one.
+fn Matcher.is_retry(self, store: Store, list: Register, last_pick: Register) -> Bool {
+  if last_pick == no_pick { return false }
+
+  pick = @picks[last_pick]
+  for position, part in store.children(@registers[list])[..pick.position] {
+    if part == @registers[last_pick] and not @is_picked(pick.previous, position) { return true }
   }
 
   false

@@ -29,6 +29,10 @@ test "a term is never matched twice" {
   expect rewrite(["a + a + a -> 3a"], "x + y + x") == "no match"
 }
 
+test "equal terms aren't tried in every arrangement" {
+  expect rewrite(["{"a + ".repeat(12)}1 -> a"], "{"x + ".repeat(50)}y") == "no match"
+}
+
 test "the search goes back into an inner product" {
   expect rewrite(["ab + ac -> a(b + c)"], "2xy + 3zy") == "0: y(2x + 3z)"
 }

@@ -153,6 +153,18 @@ fn plain_rule(store: Store, rule: Rule) -> PlainRule {
 // `left` has the positions of the terms that are unmatched.
 data Match { bound: Bindings, left: List<Int> = [] }
 
+// Of the ways that give the letters the same values, only the first can be chosen.
+fn first_of_each(ways: [Match]) -> List<Match> {
+  var seen = Set<Text>(), kept = List<Match>()
+  for way in ways {
+    values = way.bound.values().map(tree => tree.spelling(false)).join(" ")
+    if not seen.has(values) { kept.push(way) }
+    seen.add(values)
+  }
+
+  kept
+}
+
 fn PlainRule.matches(self, pattern: Tree, tree: Tree, bound: Bindings) -> List<Match> {
   if pattern is :letter(letter) {
     var more = copy bound
@@ -205,6 +217,8 @@ fn PlainRule.unordered_matches(
       left = way.left.filter(other => other != chosen)
       @matches(pattern, parts[chosen], way.bound).map(next => Match { bound: next.bound, left })
     }))
+
+    found = first_of_each(found)
   }
 
   last = collector else return found.filter(way => way.left.is_empty() or not is_inner)
@@ -294,11 +308,17 @@ fn some_rule(edit rng: Rng) -> Text {
   "r (grades {rng.below(2)}-{1 + rng.below(2)}): {pattern} -> {replacement} {condition}"
 }
 
-test "random rules take the same steps as in the plain solver" (seed: u32) {
+fn compare_random_rules(seed: u32) {
   var rng = random.new(seed)
   book = rule_text.parse(List.filled_by(1 + rng.below(10), _ => some_rule(edit rng)).join("\n"))
   for grade in 0..3 { compare(book, u8(grade), samples.algebra(edit rng, 2)) }
 }
+
+test "random rules take the same steps as in the plain solver" (seed: u32) {
+  compare_random_rules(seed)
+}
+
+test "a long pattern meets a sum of many equal terms" { compare_random_rules(4104033449) }
 
 // The plain solver is slow with so many rules, so this tries a fixed number of exercises.
 test "the starter rules take the same steps as in the plain solver" {
