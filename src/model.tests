@@ -59,7 +59,7 @@ fn join(kind: Kind, parts: [Tree]) -> Tree {
 }
 
 fn build(kind: Kind, parts: [Tree]) -> Tree {
-  if kind is :negation and parts[0].flipped(1) is some(negative) { return negative }
+  if kind is :negation and parts[0].flipped(1) is some(negative) { return in_usual_order(negative) }
   if kind is :quotient
       and parts is [:number(a), :number(b)]
       and a.divided_by(b) is some(value)
@@ -67,10 +67,12 @@ fn build(kind: Kind, parts: [Tree]) -> Tree {
     return :number(value)
   }
 
-  if kind is not :sum | :product { return :node(kind, parts) }
-  joined = join(kind, parts)
-  :node(:product, factors) = joined else return joined
-  if factors.count(factor => factor.is_constant()) > 1 { return joined }
+  if kind is :sum | :product { in_usual_order(join(kind, parts)) } else { :node(kind, parts) }
+}
+
+fn in_usual_order(tree: Tree) -> Tree {
+  :node(:product, factors) = tree else return tree
+  if factors.count(factor => factor.is_constant()) > 1 { return tree }
   :node(:product, factors.sorted_by(factor => match factor {
     :letter(letter) | :node(:power, [:letter(letter), _]) => Int(letter)
     else => if factor.is_constant() { 0 } else { 999 }
@@ -319,6 +321,8 @@ test "random rules take the same steps as in the plain solver" (seed: u32) {
 }
 
 test "a long pattern meets a sum of many equal terms" { compare_random_rules(4104033449) }
+
+test "a product whose sign changes is put in order" { compare_random_rules(1408812285) }
 
 // The plain solver is slow with so many rules, so this tries a fixed number of exercises.
 test "the starter rules take the same steps as in the plain solver" {
