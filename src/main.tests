@@ -131,3 +131,79 @@ test "a result names what it assumes isn't zero" with scenarios {
     expect outcome.stdout.ends_with("Result: x = 0, provided that x isn't 0 and y isn't 0\n")
   })
 }
+
+test "grade 4 combines numerators before it simplifies" with scenarios {
+  input = "grade 4\n3/8 + 2/8\n5/6 - 2/6\n5/8 - 3/8 - 1/8\n2/6 + 3/6\n6/8 - (1/8 + 2/8)\n"
+  stdout = """
+    Exercise 1 (grade 4): 3/8 + 2/8
+          3/8 + 2/8
+       1. (3 + 2)/8   [combine the numerators]
+       2. 5/8         [add]
+      Result: 5/8
+
+    Exercise 2 (grade 4): 5/6 - 2/6
+          5/6 - 2/6
+       1. (5 - 2)/6   [combine the numerators]
+       2. 3/6         [subtract]
+       3. 1/2         [simplify the fraction]
+      Result: 1/2
+
+    Exercise 3 (grade 4): 5/8 - 3/8 - 1/8
+          5/8 - 3/8 - 1/8
+       1. (5 - 3)/8 - 1/8   [combine the numerators]
+       2. 2/8 - 1/8         [subtract]
+       3. (2 - 1)/8         [combine the numerators]
+       4. 1/8               [subtract]
+      Result: 1/8
+
+    Exercise 4 (grade 4): 2/6 + 3/6
+          2/6 + 3/6
+       1. (2 + 3)/6   [combine the numerators]
+       2. 5/6         [add]
+      Result: 5/6
+
+    Exercise 5 (grade 4): 6/8 - (1/8 + 2/8)
+          6/8 - (1/8 + 2/8)
+       1. 6/8 - (1 + 2)/8   [combine the numerators]
+       2. 6/8 - 3/8         [add]
+       3. (6 - 3)/8         [combine the numerators]
+       4. 3/8               [subtract]
+      Result: 3/8
+
+    """
+  with_tool(() => {
+    expect run_command("solve", input: input) == CommandResult { stdout }
+  })
+}
+
+test "grade 4 simplifies fractions that it can't combine" with scenarios {
+  input = "grade 4\n1/2 + 1/3\n6/8\n2/4 + 1/2\ngrade 5\n1/2 + 1/3\n"
+  stdout = """
+    Exercise 1 (grade 4): 1/2 + 1/3
+          1/2 + 1/3
+      Result: 1/2 + 1/3, since no rule for grade 4 applies
+
+    Exercise 2 (grade 4): 6/8
+          6/8
+       1. 3/4   [simplify the fraction]
+      Result: 3/4
+
+    Exercise 3 (grade 4): 2/4 + 1/2
+          2/4 + 1/2
+       1. 1/2 + 1/2   [simplify the fraction]
+       2. (1 + 1)/2   [combine the numerators]
+       3. 2/2         [add]
+       4. 1           [divide]
+      Result: 1
+
+    Exercise 4 (grade 5): 1/2 + 1/3
+          1/2 + 1/3
+       1. (3 + 2)/6   [use a common denominator]
+       2. 5/6         [add]
+      Result: 5/6
+
+    """
+  with_tool(() => {
+    expect run_command("solve", input: input) == CommandResult { stdout }
+  })
+}
