@@ -134,6 +134,7 @@ test "each grade gets as far as its rules go" {
     (1, "2 * 3 + 1 + 1", "2 * 3 + 2"),
     (3, "20 - (2 + 3) * 12/4", "5"),
     (4, "1/2 + 1/3", "1/2 + 1/3"),
+    (4, "0 - (3/8 - 3/8)", "0"),
     (5, "1/2 + 1/3", "5/6"),
     (5, "3 - 5", "3 - 5"),
     (6, "3 - 5", "-2"),
