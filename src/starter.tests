@@ -7,14 +7,16 @@ import ./solver { Ending, Limits }
 import ./terms { Store, Term }
 import ./writing { to_text }
 
-// `lines` begins with the exercise.
-data Worked { store: Store, lines: List<Term>, ending: Ending }
+// `lines` begins with the exercise, and `labels` has the name of each step's rule.
+data Worked { store: Store, lines: List<Term>, labels: List<Text>, ending: Ending }
 
 fn work(machine: Machine, exercise: Str) -> Worked {
   var store = machine.store
   term = reading.parse(exercise, edit store)
   solution = solver.solve(machine, edit store, term, Limits {})
-  Worked { store, lines: [term] + solution.steps.map(step => step.term), ending: solution.ending }
+  lines = [term] + solution.steps.map(step => step.term)
+  labels = solution.steps.map(step => machine.rules[step.rule].name)
+  Worked { store, lines, labels, ending: solution.ending }
 }
 
 fn Worked.answer(self) -> Text { to_text(@store, @lines[@lines.size - 1]) }
@@ -92,6 +94,61 @@ test "arithmetic ends in one number" (seed: u32) {
       work(machine, samples.expression(edit rng, ["0", "1", "2", "7", "-3", "6/4", "2/3"], 3))
     value = evaluate(worked.store, worked.lines[0], []) else continue
     expect worked.answer() == value.text()
+  }
+}
+
+// Its value is `numerator` over the denominator that all its fractions are written with.
+data Amount { text: Text, numerator: Int }
+
+fn like_term(edit rng: Rng, denominator: Int, depth: Int) -> Amount {
+  whole = rng.below(4)
+  if depth == 0 or rng.chance(0.6) {
+    if rng.chance(0.25) {
+      return Amount { text: "{whole}", numerator: whole * denominator }
+    }
+
+    numerator = rng.below(denominator + 3)
+    return Amount { text: "{numerator}/{denominator}", numerator }
+  }
+
+  if rng.chance(0.5) {
+    sum = like_sum(edit rng, denominator, depth - 1)
+    return Amount { ..sum, text: "({sum.text})" }
+  }
+
+  factor = like_term(edit rng, denominator, depth - 1)
+  text = if rng.chance(0.5) { "{whole} × {factor.text}" } else { "{factor.text} × {whole}" }
+  Amount { text, numerator: whole * factor.numerator }
+}
+
+// The sum isn't negative, though it may begin as 1/8 - 3/8 + 1 does.
+fn like_sum(edit rng: Rng, denominator: Int, depth: Int) -> Amount {
+  loop {
+    var sum = like_term(edit rng, denominator, depth)
+    for _ in 0..1 + rng.below(4) {
+      (symbol, sign) = if rng.chance(0.5) { ("+", 1) } else { ("-", -1) }
+      term = like_term(edit rng, denominator, depth)
+      sum.text.add(" {symbol} {term.text}")
+      sum.numerator += sign * term.numerator
+    }
+
+    if sum.numerator >= 0 { return sum }
+  }
+}
+
+test "at grade 4, a sum with one denominator ends in one number, simplified last" (seed: u32) {
+  var rng = random.new(seed)
+  machine = compiler.compile(book(), 4)
+  for depth in 0..=3 {
+    for denominator in 2..=12 {
+      sum = like_sum(edit rng, denominator, depth)
+      value = try Fraction.whole(sum.numerator).divided_by(Fraction.whole(denominator))
+      worked = work(machine, sum.text)
+      expect (sum.text, worked.answer(), worked.ending) == (sum.text, value.text(), :finished)
+      if worked.labels.find("simplify the fraction") is some(at) {
+        expect (sum.text, at) == (sum.text, worked.labels.size - 1)
+      }
+    }
   }
 }
 
