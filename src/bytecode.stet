@@ -36,8 +36,9 @@ pub type Instruction =
   | pick(list: Register, last_pick: Register, target: Register, earliest_rule: u32)
   // Loads the sum or product of all the parts that haven't been picked.
   | rest(list: Register, last_pick: Register, target: Register)
-  // Replaces the picked parts of register 0, or all of it if there's no pick.
-  | accept(rule: u32, template: Term, last_pick: Register)
+  // Replaces the picked parts of register 0, or all of it if there's no pick. A rule `waits` if it
+  // has the condition that nothing else applies.
+  | accept(rule: u32, template: Term, last_pick: Register, waits: Bool)
 
 pub data Program {
   code: List<Instruction> = [],
@@ -74,6 +75,9 @@ fn describe(instruction: Instruction, store: Store, listed: [Rule]) -> Text {
     :unsign(source, target) => "unsign r{source} -> r{target}"
     :pick(list, _, target, _) => "pick   r{list} -> r{target}"
     :rest(list, _, target) => "rest   r{list} -> r{target}"
-    :accept(rule, template, _) => "accept {listed[rule].name}: {to_text(store, template)}"
+    :accept(rule, template, _, waits) => {
+      proviso = if waits { " if nothing else applies" } else { "" }
+      "accept {listed[rule].name}: {to_text(store, template)}{proviso}"
+    }
   }
 }

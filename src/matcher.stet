@@ -8,8 +8,9 @@ import ./rules
 import ./templates
 import ./terms { Store, Term }
 
-// `term` is none if the rule calculates a number with too many digits.
-pub data Rewrite { rule: u32, term: Term? }
+// `term` is none if the rule calculates a number with too many digits. `waits` says that the caller
+// still has to test the rule's condition that nothing else applies.
+pub data Rewrite { rule: u32, term: Term?, waits: Bool = false }
 
 // This is where to resume, and for a pick, the first position that's left to try.
 data Choice { address: u32, earliest_rule: u32, position: u32 = 0 }
@@ -28,9 +29,10 @@ pub type Matcher {
 pub fn Matcher.new(max_digits: Int) -> Matcher { Matcher { max_digits } }
 
 // Applies the earliest rule that matches the term itself. It doesn't look for places inside it.
+// A rule that waits gives way to any that doesn't.
 pub fn Matcher.rewrite(edit self, program: Program, edit store: Store, term: Term) -> Rewrite? {
   var address = try program.entries[Int(store.kind(term))]
-  var best: Rewrite? = none, first_position: u32 = 0
+  var best: Rewrite? = none, best_waiting: Rewrite? = none, first_position: u32 = 0
   @registers[0] = term
   loop {
     passed = match program.code[address] {
@@ -66,8 +68,12 @@ pub fn Matcher.rewrite(edit self, program: Program, edit store: Store, term: Ter
         @load(target, parts.get(position))
       }
       :rest(list, last_pick, target) => @load(target, @gather(edit store, list, last_pick))
-      :accept(rule, template, last_pick) => {
-        if @accept(edit store, rule, template, last_pick) is some(found) { best = found }
+      :accept(rule, _, _, true) if best_waiting is some(other) and other.rule <= rule => false
+      :accept(rule, template, last_pick, waits) => {
+        if @accept(edit store, rule, template, last_pick) is some(found) {
+          if waits { best_waiting = Rewrite { ..found, waits } } else { best = found }
+        }
+
         false
       }
     }
@@ -76,7 +82,7 @@ pub fn Matcher.rewrite(edit self, program: Program, edit store: Store, term: Ter
       address += 1
       first_position = 0
     } else {
-      choice = @backtrack(best?.rule) else return best
+      choice = @backtrack(best?.rule) else return (best else best_waiting)
       address = choice.address
       first_position = choice.position
     }

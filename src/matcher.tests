@@ -57,6 +57,12 @@ test "the earliest rule wins, even if a later one matches first" {
   expect rewrite(["a + 9 -> 9", "a -> 0", "a + b -> 1"], "x + y") == "1: 0"
 }
 
+test "the earliest rule that waits wins only if no other kind matches" {
+  waiting = ["a + a -> [2a] if nothing else applies", "a + b -> [a + b] if nothing else applies"]
+  expect rewrite(waiting, "1 + 2 + 2 + 3 + 3") == "0: 1 + 4 + 3 + 3"
+  expect rewrite([waiting[0], "a + 3 -> a"], "2 + 2 + 3") == "1: 2 + 2"
+}
+
 test "a rule whose calculation has no answer gives way" {
   expect rewrite(["a + b -> [a/b]"], "2 + 0") == "0: 0"
   expect rewrite(["a^b -> [a^b]", "a^b -> b"], "2^(1/2)") == "1: 1/2"

@@ -129,6 +129,7 @@ fn is_met(store: Store, condition: Condition, bound: Bindings) -> Bool {
         :constant => found.is_constant()
       }
     }
+    :nothing_else_applies => true  // `settle` tests this.
   }
 }
 
@@ -145,6 +146,7 @@ fn plain_rule(store: Store, rule: Rule) -> PlainRule {
           or (is_wanted and property is not :constant) {
         limited.push(tree_of(store, subject))
       }
+      :nothing_else_applies => {}
     }
   }
 
@@ -246,7 +248,17 @@ fn PlainRule.apply(self, store: Store, tree: Tree) -> Tree? {
   none
 }
 
-data Candidate { depth: Int, rule: Int, tree: Tree }
+data Candidate { depth: Int, rule: Int, tree: Tree, is_waiting: Bool }
+
+// Given all the steps in a sum or a whole expression, keeps those that wait only if they all do.
+fn settle(found: [Candidate]) -> List<Candidate> {
+  others = found.filter(each => not each.is_waiting)
+  if others.is_empty() {
+    found.map(each => Candidate { ..each, is_waiting: false })
+  } else {
+    others
+  }
+}
 
 // Lists every possible step: a part's before its parent's, from the left, and in the rules' order.
 fn candidates(store: Store, allowed: [PlainRule], tree: Tree, depth: Int) -> List<Candidate> {
@@ -262,10 +274,12 @@ fn candidates(store: Store, allowed: [PlainRule], tree: Tree, depth: Int) -> Lis
   }
 
   for rule, plain in allowed {
-    if plain.apply(store, tree) is some(next) { found.push(Candidate { depth, rule, tree: next }) }
+    next = plain.apply(store, tree) else continue
+    is_waiting = plain.rule.conditions.has(:nothing_else_applies)
+    found.push(Candidate { depth, rule, tree: next, is_waiting })
   }
 
-  found
+  if tree is :node(:sum, _) { settle(found) } else { found }
 }
 
 fn compare(book: Book, grade: u8, exercise: Str) {
@@ -281,7 +295,7 @@ fn compare(book: Book, grade: u8, exercise: Str) {
   for step in solution.steps {
     expect not seen.has(tree.spelling(true))
     seen.push(tree.spelling(true))
-    best = candidates(book.store, allowed, tree, 0).sorted_by(each => -each.depth)[0]
+    best = settle(candidates(book.store, allowed, tree, 0)).sorted_by(each => -each.depth)[0]
     tree = best.tree
     expect (machine.rules[step.rule], tree_of(store, step.term).spelling(false))
       == (allowed[best.rule].rule, tree.spelling(false))
@@ -318,6 +332,18 @@ fn compare_random_rules(seed: u32) {
 
 test "random rules take the same steps as in the plain solver" (seed: u32) {
   compare_random_rules(seed)
+}
+
+test "random rules that wait take the same steps as in the plain solver" (seed: u32) {
+  var rng = random.new(seed)
+  lines = List.filled_by(1 + rng.below(10), _ => {
+    rule = some_rule(edit rng)
+    joint = if rule.contains(" if ") { "," } else { "if" }
+    if rng.chance(0.5) { "{rule}{joint} nothing else applies" } else { rule }
+  })
+
+  book = rule_text.parse(lines.join("\n"))
+  for grade in 0..3 { compare(book, u8(grade), samples.algebra(edit rng, 2)) }
 }
 
 test "a long pattern meets a sum of many equal terms" { compare_random_rules(4104033449) }

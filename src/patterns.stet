@@ -24,7 +24,8 @@ pub fn translate(edit store: Store, rule: Rule, position: u32) -> List<Instructi
 
   last_pick = translation.match_term(edit store, rule.pattern, 0)
   template = templates.make(edit store, rule.replacement, translation.places)
-  translation.code + [:accept(position, template, last_pick)]
+  waits = rule.conditions.has(:nothing_else_applies)
+  translation.code + [:accept(position, template, last_pick, waits)]
 }
 
 // A letter stands for a number if the rule says so, or compares it, or calculates with it.

@@ -4,6 +4,7 @@
 //     rule      = name: bytes, lowest grade: u8, highest grade: u8, pattern: term,
 //                 replacement: term, count: varint, condition...
 //     condition = 0, term, property: u8, is wanted: u8 | 1, term, relation: u8, term
+//               | 2 (nothing else applies)
 //     term      = 0, is negative: u8, numerator: bytes, denominator: bytes
 //               | 1, letter: u8
 //               | kind: u8, count: varint (only in a sum or a product), term...
@@ -103,28 +104,35 @@ fn read_rule(edit input: Cursor, edit store: Store) -> Rule {
 }
 
 fn put_condition(edit out: List<u8>, store: Store, condition: Condition) {
-  put_choice(edit out, flags, condition is :compares(_, _, _))
   match condition {
     :has(subject, property, is_wanted) => {
+      out.push(0)
       put_term(edit out, store, subject)
       put_choice(edit out, properties, property)
       put_choice(edit out, flags, is_wanted)
     }
     :compares(left, relation, right) => {
+      out.push(1)
       put_term(edit out, store, left)
       put_choice(edit out, relations, relation)
       put_term(edit out, store, right)
     }
+    :nothing_else_applies => out.push(2)
   }
 }
 
 fn read_condition(edit input: Cursor, edit store: Store) -> Condition {
-  is_comparison = read_choice(edit input, flags)
-  first = read_term(edit input, edit store)
-  if is_comparison {
-    :compares(first, read_choice(edit input, relations), read_term(edit input, edit store))
-  } else {
-    :has(first, read_choice(edit input, properties), read_choice(edit input, flags))
+  match input.u8() {
+    0 => {
+      subject = read_term(edit input, edit store)
+      :has(subject, read_choice(edit input, properties), read_choice(edit input, flags))
+    }
+    1 => {
+      left = read_term(edit input, edit store)
+      :compares(left, read_choice(edit input, relations), read_term(edit input, edit store))
+    }
+    2 => :nothing_else_applies
+    else => fail Problem.damaged
   }
 }
 

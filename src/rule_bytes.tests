@@ -6,6 +6,7 @@ import ./starter
 const sample = """
   größer (grades 3-5): ax + b^2 = -3/4 -> x = [lcm(a, 98765432109876543210987)] if a <= b, x is not letter
   swap (grade 1): -a/b -> (-a)/b
+  last (grade 4): a/b -> [a/b] if nothing else applies, b > 0
   """
 
 fn with_checksum(take body: List<u8>) -> List<u8> {
@@ -22,6 +23,11 @@ test "the layout is the documented one" {
   fields = ["89414c47 01", "0172 02ff", "0202 0161 000101030101", "04 0161", "01 00 0161 01 01"]
   body = try codec.from_hex(fields.join("").replace(" ", ""))
   expect pack(rule_text.parse("r (grades 2+): a - 3 -> -a if a is whole")) == with_checksum(body)
+}
+
+test "the condition that nothing else applies is one byte" {
+  body = try codec.from_hex("89414c47 01 0172 0404 0161 0161 01 02".replace(" ", ""))
+  expect pack(rule_text.parse("r (grade 4): a -> a if nothing else applies")) == with_checksum(body)
 }
 
 test "a file that's cut short or has a changed byte is refused" {

@@ -72,6 +72,8 @@ pub fn read_grade(edit input: Scanner) -> Grade {
 }
 
 fn read_condition(edit reader: Reader, edit store: Store) -> Condition {
+  if reader.input.eat_keyword("nothing else applies", letters) { return :nothing_else_applies }
+
   subject = reader.expression(edit store)
   if reader.input.eat_keyword("is", letters) {
     is_wanted = not reader.input.eat_keyword("not", letters)
@@ -120,5 +122,6 @@ pub fn write_condition(store: Store, condition: Condition) -> Text {
     :has(subject, property, false) => "{to_text(store, subject)} is not {property.name}"
     :compares(left, relation, right) =>
       "{to_text(store, left)} {relation.symbol} {to_text(store, right)}"
+    :nothing_else_applies => "nothing else applies"
   }
 }

@@ -11,6 +11,7 @@ test "a rule is written as it was read" {
     "subtract (grades 1-5): a - b -> [a - b] if a is whole, a >= b\n",
     "divide both sides (grades 6+): ax = b -> x = b/a if a != 0, x is not number\n",
     "reduce (grades 4+): a/b -> [a/gcd(a, b)]/[b/gcd(a, b)] if a/b is not whole\n",
+    "reduce last (grade 4): a/b -> [a/b] if nothing else applies, b > 0\n",
   )
   expect reread(line) == line
 }

@@ -27,11 +27,15 @@ pub table Relation | symbol: Str | if_less: Bool | if_equal: Bool | if_greater: 
 pub type Condition =
   | has(subject: Term, Property, is_wanted: Bool)
   | compares(left: Term, Relation, right: Term)
+  // The rule waits until there's no other step in the smallest sum that holds its place, or in the
+  // whole expression if no sum does.
+  | nothing_else_applies
 
 pub fn Condition.terms(self) -> List<Term> {
   match self {
     :has(subject, _, _) => [subject]
     :compares(left, _, right) => [left, right]
+    :nothing_else_applies => []
   }
 }
 
@@ -97,6 +101,7 @@ fn find_flaw(store: Store, rule: Rule) -> Flaw? {
   if has_kind(store, tested, :power) { return :power_in_condition }
 
   for condition in rule.conditions {
+    if condition is :nothing_else_applies { continue }
     if not condition.terms().any(term => store.has_letter(term)) { return :constant_condition }
     if condition is :has(subject, property, _)
         and property is not :whole

@@ -2,6 +2,10 @@
 //
 // Each step is at the deepest place where any rule applies, and at the leftmost of equally deep
 // ones. What was found in a term is remembered, so a step only searches the terms that it made.
+//
+// A match whose condition is that nothing else applies is passed outward as one that waits. Any
+// other step displaces it, until it reaches a sum or the whole expression, where the condition is
+// met.
 import ./bytecode { Program }
 import ./compiler { Machine }
 import ./matcher { Matcher, Rewrite }
@@ -57,6 +61,13 @@ fn take_steps(
 // This is where a term's next step is: `depth` levels down, by way of the part at `inside`.
 data Place { rewrite: Rewrite, depth: u32 = 0, inside: u32? = none }
 
+// Prefers a step that doesn't wait, then the deeper one, and then the one that was found earlier.
+fn first_of(earlier: Place?, later: Place) -> Place {
+  other = earlier else return later
+  is_better = (not later.rewrite.waits, later.depth) > (not other.rewrite.waits, other.depth)
+  if is_better { later } else { other }
+}
+
 type Finding = unknown | known(Place?)
 
 // `findings` is indexed by term.
@@ -67,21 +78,22 @@ fn Search.find(edit self, program: Program, edit store: Store, term: Term) -> Pl
 
   // A minus sign isn't a level of its own, so 6/2 - 8/4 is worked from the left.
   descent: u32 = if store.kind(term) is :negation { 0 } else { 1 }
-  var deepest: Place? = none
+  var best: Place? = none
   for position in 0..store.child_count(term) {
     inner = @find(program, edit store, store.child(term, position)) else continue
-    depth = inner.depth + descent
-    if deepest is some(other) and other.depth >= depth { continue }
-    deepest = Place { rewrite: inner.rewrite, depth, inside: u32(position) }
+    place = Place { rewrite: inner.rewrite, depth: inner.depth + descent, inside: u32(position) }
+    best = first_of(best, place)
   }
 
-  if deepest is none and @matcher.rewrite(program, edit store, term) is some(rewrite) {
-    deepest = Place { rewrite }
+  if best?.rewrite.waits != false and @matcher.rewrite(program, edit store, term) is some(rewrite) {
+    best = first_of(best, Place { rewrite })
   }
+
+  if store.kind(term) is :sum and edit best is some(place) { place.rewrite.waits = false }
 
   @findings.grow_to(store.node_count(), :unknown)
-  @findings[Int(term)] = :known(deepest)
-  deepest
+  @findings[Int(term)] = :known(best)
+  best
 }
 
 // Takes the step that `find` found in the term. Returns none if it makes too large a number.

@@ -22,6 +22,20 @@ test "the innermost place comes before the earliest rule" {
   expect work(["a/b -> [a/b]"], "6/2 - 8/4") == ("3 - 8/4; 3 - 2", :finished)
 }
 
+test "a rule can wait until nothing else applies" {
+  (exercise, steps) = each(
+    // It waits for steps beside it and around it.
+    ("6/2 + 2 * 2 + 1", "6/2 + 4 + 1; 6/2 + 5; 3 + 5; 8"),
+    ("6/2 * 2 * 2", "6/2 * 4; 3 * 4; 12"),
+    // It doesn't wait for any outside its own sum.
+    ("2 * 2 * (6/2 + 1)", "2 * 2(3 + 1); 2 * 2 * 4; 4 * 4; 16"),
+    // Of the places that wait, the innermost goes first, and then the leftmost.
+    ("6/2 + 8/2 + x^(4/2)", "6/2 + 8/2 + x^2; 3 + 8/2 + x^2; 3 + 4 + x^2; 7 + x^2"),
+  )
+  expect work(["a/b -> [a/b] if nothing else applies", add, multiply], exercise)
+    == (steps, :finished)
+}
+
 test "a step changes one copy of a shared term" {
   expect work([add], "(1 + 2)^(1 + 2)") == ("3^(1 + 2); 3^3", :finished)
 }

@@ -22,6 +22,7 @@ pub fn make_condition(edit store: Store, condition: Condition, places: Map<Term,
       :has(make(edit store, subject, places), property, is_wanted)
     :compares(left, relation, right) =>
       :compares(make(edit store, left, places), relation, make(edit store, right, places))
+    :nothing_else_applies => condition
   }
 }
 
@@ -84,6 +85,7 @@ pub fn holds(store: Store, condition: Condition, registers: [Term]) -> Bool {
         relation.if_greater
       }
     }
+    :nothing_else_applies => panic("the solver tests this, since it isn't about one place")
   }
 }
 
