@@ -8,10 +8,16 @@ const circular = """
 
   """
 
+const fractions = """
+  combine the numerators (grades 4+): a/c + b/c -> (a + b)/c if a > 0, c is whole, a + b >= 0
+  simplify the fraction (grades 4+): a/b -> [a/b] if a is whole, b is whole
+  """
+
 fn with_tool(scene: fn()) {
   files: List<(Str, Str)> = [
     ("circular", circular),
     ("from-notepad", "\u{feff}add (grades 1+): a + b -> [a + b]\r\n"),
+    ("fractions", fractions),
     ("mistaken", "# Mine\nadd (grade 1): a + b -> c\n"),
     ("sheet", "\u{feff}Grade 1:\r\n2 × 3\r\n\r\ngrade 3\r\n2 × 3 + 0.5 * 2 # harder\r\n"),
   ]
@@ -205,5 +211,12 @@ test "grade 4 simplifies fractions that it can't combine" with scenarios {
     """
   with_tool(() => {
     expect run_command("solve", input: input) == CommandResult { stdout }
+  })
+}
+
+test "a teacher's own rule for simplifying doesn't wait unless it says so" with scenarios {
+  with_tool(() => {
+    outcome = run_command("solve --grade 4 --rules fractions", input: "3/8 + 2/8")
+    expect outcome.stdout.ends_with("Result: 3/8 + 1/4\n")
   })
 }

@@ -16,11 +16,14 @@ add (grades 0+): a + b -> [a + b] if a is whole, a >= 0, b is whole, b >= 0
 subtract (grades 0+): a - b -> [a - b] if a is whole, a >= 0, b is whole, b >= 0, a >= b
 add signed numbers (grades 6+): a + b -> [a + b] if a is whole, b is whole
 combine the numerators (grades 4+): a/c + b/c -> (a + b)/c if a > 0, c is whole, a + b >= 0
+# To subtract a fraction that isn't in lowest terms, as in 5/8 - 2/8, a pattern needs a minus sign.
+combine the numerators (grade 4): a/c - b/c -> (a - b)/c if a is whole, b is whole, c is whole, b > 0, a >= b
 combine the numerators (grades 6+): a/c + b/c -> (a + b)/c
 use a common denominator (grades 5+): a/b + c/d -> ([a/b * lcm(b, d)] + [c/d * lcm(b, d)])/[lcm(b, d)] if a > 0, a/b + c/d >= 0
 use a common denominator (grades 6+): a/b + c/d -> ([a/b * lcm(b, d)] + [c/d * lcm(b, d)])/[lcm(b, d)]
 use a common denominator (grades 4+): n + a/b -> ([nb] + a)/b if n is whole, n > 0, n + a/b >= 0
 use a common denominator (grades 4+): n + a/b -> (a + [nb])/b if n is whole, n < 0, n + a/b >= 0
+use a common denominator (grade 4): n - a/b -> ([nb] - a)/b if n is whole, a is whole, b is whole, a > 0, b > 0, n >= a/b
 use a common denominator (grades 6+): n + a/b -> ([nb] + a)/b if n is whole, n != 0
 
 # Like terms
@@ -47,7 +50,10 @@ distribute (grades 6+): a(b + c) -> ab + ac
 
 # Dividing
 divide (grades 3+): a/b -> [a/b] if a is whole, b is whole, a/b is whole
-simplify the fraction (grades 4+): a/b -> [a/b] if a is whole, b is whole
+# Grade 4 can't add 3/8 + 1/4, so it leaves 2/8 as it is until the numerators have been combined.
+simplify the fraction (grade 4): a/b -> [a/b] if a is whole, b is whole, nothing else applies
+simplify the fraction (grade 4): a/b -> [a/b] if a is whole, b is whole, b < 0
+simplify the fraction (grades 5+): a/b -> [a/b] if a is whole, b is whole
 dividing by 1 changes nothing (grades 3+): a/1 -> a
 multiply by the reciprocal (grades 5+): x/(a/b) -> x * b/a if a is whole, b is whole
 divide the coefficient (grades 6+): ax/b -> (a/b)x if a is number, b is number

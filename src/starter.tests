@@ -191,6 +191,12 @@ test "each grade gets as far as its rules go" {
     (1, "2 * 3 + 1 + 1", "2 * 3 + 2"),
     (3, "20 - (2 + 3) * 12/4", "5"),
     (4, "1/2 + 1/3", "1/2 + 1/3"),
+    (4, "1 - 2/8 - 4/8", "1/4"),
+    (4, "2/8 + 3 × 1/8", "5/8"),
+    (4, "2/8 - 6/8", "1/4 - 3/4"),
+    (4, "3/4 + 2/8 - 6/8", "1/4"),
+    (4, "1 + 2/(-8)", "3/4"),
+    (4, "0 × 5/(2/4 - 1/2)", "0 * 5/0"),
     (4, "0 - (3/8 - 3/8)", "0"),
     (5, "1/2 + 1/3", "5/6"),
     (5, "3 - 5", "3 - 5"),

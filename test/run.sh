@@ -2,11 +2,14 @@
 # Takes the starter rules through text and a packed file, on the built program.
 set -e
 
-printf 'grade 7\n2(x + 3) = 5x - 4\n' > sheet
+printf 'grade 7\n2(x + 3) = 5x - 4\ngrade 4\n3/8 + 2/8\n' > sheet
 "$PROGRAM" solve sheet > expected
 grep -qx '  Result: x = 10/3' expected
+grep -qx '  Result: 5/8' expected
 
 "$PROGRAM" rules > mine.rules
+"$PROGRAM" solve --rules mine.rules sheet > printed
+diff expected printed
 "$PROGRAM" pack --rules mine.rules --out mine.bin
 "$PROGRAM" solve --rules mine.bin < sheet > packed
 diff expected packed
