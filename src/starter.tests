@@ -121,10 +121,14 @@ fn like_term(edit rng: Rng, denominator: Int, depth: Int) -> Amount {
   Amount { text, numerator: whole * factor.numerator }
 }
 
-// The sum isn't negative, though it may begin as 1/8 - 3/8 + 1 does.
+// The sum isn't negative, though it may begin as 1/8 - 3/8 + 1 and -1/8 + 1 do.
 fn like_sum(edit rng: Rng, denominator: Int, depth: Int) -> Amount {
   loop {
     var sum = like_term(edit rng, denominator, depth)
+    if rng.chance(0.2) {
+      sum = Amount { text: "-{sum.text}", numerator: -sum.numerator }
+    }
+
     for _ in 0..1 + rng.below(4) {
       (symbol, sign) = if rng.chance(0.5) { ("+", 1) } else { ("-", -1) }
       term = like_term(edit rng, denominator, depth)
@@ -198,6 +202,8 @@ test "each grade gets as far as its rules go" {
     (4, "1 + 2/(-8)", "3/4"),
     (4, "0 × 5/(2/4 - 1/2)", "0 * 5/0"),
     (4, "0 - (3/8 - 3/8)", "0"),
+    (4, "-(3/8 - 3/8) - 0", "0"),
+    (4, "5/8 - (2/8 - (-0/8 - 0))", "3/8"),
     (5, "1/2 + 1/3", "5/6"),
     (5, "3 - 5", "3 - 5"),
     (6, "3 - 5", "-2"),
