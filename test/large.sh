@@ -1,5 +1,5 @@
 #!/bin/sh
-# Checks every answer to a sheet of 20,000 exercises, and to a very long and a very deep one.
+# Checks every answer to a sheet of 20,000 exercises, and to very long and very deep ones.
 set -e
 
 awk 'BEGIN {
@@ -18,6 +18,11 @@ awk 'BEGIN {
   for (n = 0; n < 700; n++) printf "1^" > "sheet"
   print 2 > "sheet"
   print 1 > "expected"
+
+  print "grade 4" > "sheet"
+  for (n = 0; n < 495; n++) printf "6/10000 - 2/10000 + " > "sheet"
+  print 1 > "sheet"
+  print "599/500" > "expected"
 }'
 
 "$PROGRAM" solve sheet > solutions
