@@ -2,13 +2,10 @@
 
 ## Open questions
 
-- **Is the "byte file" of rules a binary format, or just a file?** Both are accepted. A teacher
-  writes rules as text, and can pack them into a compact binary file.
-- **Which place is innermost when rules apply in separate parts of an expression?** The one that's
-  nested deepest, and of those the leftmost. So brackets are worked out first, as in school.
-- **Is `y + x` a return to `x + y`?** Yes, since sums and products are handled in any order.
-- **What if rules go on for ever without repeating an expression?** The spec doesn't say. The
-  solution stops at a limit on its steps or its size, and says so. Options raise both limits.
+- **Should `0 - 0` end in 0 at grades 0 to 3 and 5?** It ends in `-0`, because those grades'
+  solutions were to stay as they are. Widening the grades of the rule `0 - 0 -> 0` would mend it.
+- **Should grade 4 combine like fractions even where that leaves unlike ones?** It does. So
+  `2/6 + 1/6 + 2/3` ends in `1/2 + 2/3`, though simplifying `2/6` first would lead to `7/6`.
 
 ## Rules that must always hold
 
@@ -19,6 +16,9 @@
 5. A rule finds its terms anywhere in a sum or a product, in any order.
 6. Returning to an earlier expression stops the solution and names the looping rules.
 7. The starter rules never change an exercise's value, wherever it has one.
+8. With the starter rules at grade 4, adding and subtracting whole numbers and fractions with one
+   denominator ends in the right single number, in lowest terms, unless the exercise or one of its
+   brackets is negative. Their numerators are combined before "simplify the fraction" is used.
 
 ## Other rules that a user would notice
 
@@ -31,7 +31,11 @@
   that a step changes is put in the usual order, as in `3xy(x + 1)`, unless it has several constants.
 - If a rule matches one place in several ways, its first part takes the leftmost term that works,
   and so on.
+- The innermost place is the one that's nested deepest, and of those the leftmost.
 - A minus sign doesn't make a place deeper, so `6/2 - 8/4` is worked from the left.
+- `y + x` is a return to `x + y`.
+- At grade 4, a fraction that's whole is divided at once, so `8/8 - 2/8` goes by way of `1 - 2/8`.
+  Fractions that can't be combined are still simplified, so `2/8 - 6/8` ends in `1/4 - 3/4`.
 - A solution ends as "undefined" once it shows a division by 0, or 0 to a power that isn't positive.
   That's an answer, so the exit code is still 0.
 - If an exercise divides by letters, its worked result adds "provided that x isn't 0". The pupil
