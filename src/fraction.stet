@@ -1,14 +1,9 @@
 // Exact fractions of any size.
 //
-// Nearly every number in an exercise is small, so those are worked out in machine words. The rest
-// use big integers.
+// Small ones are worked out in machine words, and the rest use big integers.
 import big { Integer, Nat }
+import ./ratio { Ratio, Small, SmallDenominator }
 
-// Two products of small numbers can be added without overflowing an Int.
-const max_small = (1 << 31) - 1
-
-type Small = Int where -max_small <= it <= max_small
-type SmallDenominator = Int where 1 <= it <= max_small
 type LargeDenominator = Integer where it.sign() > 0
 type Form = small(Small, SmallDenominator) | large(Integer, LargeDenominator)
 
@@ -41,10 +36,25 @@ pub fn Fraction.whole(value: Int) -> Fraction {
   Fraction { form: :large(Integer.from_int(value), Integer.from_int(1)) }
 }
 
+// The ratio has to be in lowest terms.
+pub fn Fraction.from_small(value: Ratio) -> Fraction {
+  claim result.top() == value.top and result.bottom() == value.bottom
+
+  Fraction { form: :small(value.top, value.bottom) }
+}
+
+// Returns none unless the fraction is small.
+pub fn Fraction.to_small(self) -> Ratio? {
+  claim if result is some(small) { small.top == @top() and small.bottom == @bottom() }
+
+  :small(top, bottom) = @form else return none
+  Ratio { top, bottom }
+}
+
 // Returns none if the denominator is zero.
 pub fn Fraction.ratio(numerator: Integer, denominator: Integer) -> Fraction? {
   claim (result is none) == (denominator.value() == 0)
-  claim if result is some(ratio) { ratio.equals(numerator.value(), denominator.value()) }
+  claim if result is some(value) { value.equals(numerator.value(), denominator.value()) }
 
   if denominator.is_zero() { return none }
   if denominator.negative { return reduce_large(numerator.neg(), denominator.neg()) }
@@ -221,21 +231,7 @@ pub fn Fraction.lcm(self, other: Fraction) -> Fraction? {
 
 // Counts the digits that `write` writes.
 pub fn Fraction.digit_count(self) -> Int {
-  match @form {
-    :small(top, 1) => count_digits(top)
-    :small(top, bottom) => count_digits(top) + count_digits(bottom)
-    :large(_, _) => @text().bytes.count(byte => byte.is_digit())
-  }
-}
-
-fn count_digits(number: Small) -> Int {
-  var count = 1, rest = number.abs()
-  while rest >= 10 {
-    rest /= 10
-    count += 1
-  }
-
-  count
+  @to_small()?.digit_count() else @text().bytes.count(byte => byte.is_digit())
 }
 
 // Equal fractions have equal fingerprints. The bits aren't mixed.

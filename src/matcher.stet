@@ -172,5 +172,5 @@ fn Matcher.accept(
     }
   }
 
-  Rewrite { rule, term: templates.build_tidily(edit store, store.kind(@registers[0]), @scratch) }
+  Rewrite { rule, term: store.build_tidily(store.kind(@registers[0]), @scratch) }
 }

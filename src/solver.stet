@@ -9,7 +9,6 @@
 import ./bytecode { Program }
 import ./compiler { Machine }
 import ./matcher { Matcher, Rewrite }
-import ./templates
 import ./terms { Store, Term }
 import ./trail { Loop, Trail }
 
@@ -103,5 +102,5 @@ fn Search.apply(self, edit store: Store, term: Term) -> Term? {
 
   var parts = copy store.children(term)
   parts[position] = try @apply(edit store, parts[position])
-  templates.build_tidily(edit store, store.kind(term), parts)
+  store.build_tidily(store.kind(term), parts)
 }

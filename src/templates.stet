@@ -3,8 +3,7 @@
 // A template is one of a rule's terms, with a register in place of each letter.
 import ./fraction { Fraction }
 import ./rules { Condition, Property }
-import ./terms { Kind, Store, Term }
-import ./writing
+import ./terms { Store, Term }
 
 // `places` gives the register that each letter's match is kept in.
 pub fn make(edit store: Store, term: Term, places: Map<Term, u8>) -> Term {
@@ -35,33 +34,15 @@ pub fn fill(edit store: Store, template: Term, registers: [Term], max_digits: In
     else => {
       var parts = copy store.children(template)
       for edit part in parts { part = try fill(edit store, part, registers, max_digits) }
-      build_tidily(edit store, store.kind(template), parts)
+      store.build_tidily(store.kind(template), parts)
     }
   }
-}
-
-// Builds a term, and puts a product in the usual order, as in 3xy(x + 1). One with several
-// constants is left alone, since 2x * 3x shows where its factors came from.
-pub fn build_tidily(edit store: Store, kind: Kind, parts: [Term]) -> Term {
-  term = store.build(kind, parts)
-  if store.kind(term) is not :product { return term }
-
-  factors = store.children(term)
-  if factors.count(factor => not store.has_letter(factor)) > 1 { return term }
-  store.build(:product, factors.sorted_by(factor => rank(store, factor)))
-}
-
-// Constants come first, then letters and their powers in alphabetical order, and then the rest.
-fn rank(store: Store, factor: Term) -> Int {
-  if not store.has_letter(factor) { return 0 }
-  base = writing.base_of(store, factor)
-  if store.kind(base) is :letter { store.symbol(base) } else { 256 }
 }
 
 pub fn has_property(store: Store, term: Term, property: Property) -> Bool {
   match property {
     :number => store.kind(term) is :number
-    :whole => store.value(term)?.is_whole() == true
+    :whole => store.is_whole(term)
     :letter => store.kind(term) is :letter
     :constant => not store.has_letter(term)
   }

@@ -1,5 +1,6 @@
 import ./reading
 import ./rule_text
+import ./writing
 
 // Returns what the end of a rule makes of `a` and `b`, or none if the rule doesn't apply.
 fn apply(ending: Str, a: Str, b: Str) -> Text? {

@@ -1,10 +1,14 @@
 // The store of expressions. Equal subexpressions are stored once, so comparing two takes one test.
 //
 // A sum or a product keeps its written order, so that a pupil never sees terms jump around. To
-// ignore that order, each node also links to the sorted form of itself.
+// ignore that order, each node also links to its *original*, which is the first term to be stored
+// that differs from it only in order.
 //
 // The constructors do no algebra. They only make two ways of writing one thing into one node.
+part interning
+
 import ./fraction { Fraction }
+import ./ratio { Ratio, max_small }
 
 pub type Term = distinct u32
 
@@ -27,46 +31,46 @@ pub table Kind | is_unordered: Bool {
 // Terms are walked by recursion, so whatever reads or rewrites them keeps them within this depth.
 pub const max_nesting = 800
 
-data Node {
-  kind: Kind,
-  is_undefined: Bool = false,
-  has_letter: Bool = false,
-  // This is the number's index, the letter's code, the register, or the index of the first child.
-  payload: u32,
-  child_count: u32 = 0,
-  hash: u32,
-  sorted: Term = Term(0),
-  depth: u32 = 0,
-  size: Int = 1,
-}
-
-const empty_slot: u32 = u32.max_value()
+// Every store begins with these whole numbers, in order, so they don't have to be looked up.
+const lowest_preset = -100
+const preset_count = 256
 
 pub type Store {
   nodes: List<Node> = [],
   links: List<Term> = [],
-  numbers: List<Fraction> = [],
-  // An open-addressed table of node indexes. Its size is a power of two, and it's under half full.
+  large_numbers: List<Fraction> = [],
+  // An open-addressed table of node indexes. Its size is a power of two.
   slots: List<u32>,
 }
 
-pub fn Store.new() -> Store { Store { slots: List.filled(64, empty_slot) } }
+pub fn Store.new() -> Store {
+  Store {
+    nodes: List.filled_by(preset_count, at => Node {
+      ..small_node(Ratio { top: lowest_preset + at, bottom: 1 }),
+      original: Term(u32(at)),
+    }),
+    slots: List.filled(min_slots, empty_slot),
+  }
+}
 
 pub fn Store.node_count(self) -> Size { @nodes.size }
 
-fn Store.node(self, term: Term) -> read Node { @nodes[Int(term)] }
+inline fn Store.node(self, term: Term) -> read Node { @nodes[Int(term)] }
 
 pub fn Store.kind(self, term: Term) -> Kind { @node(term).kind }
 
-pub fn Store.children(self, term: Term) -> [Term] {
+pub inline fn Store.children(self, term: Term) -> [Term] {
   node = @node(term)
-  if node.child_count == 0 { return @links[..0] }
-  @links[node.payload..node.payload + node.child_count]
+  if node.depth == 0 { return @links[..0] }
+  @links[node.payload..Int(node.payload) + node.count]
 }
 
-pub fn Store.child(self, term: Term, position: Int) -> Term { @children(term)[position] }
+// The term has to have a part at that position.
+pub fn Store.child(self, term: Term, position: Size) -> Term {
+  @links[@node(term).payload + position]
+}
 
-pub fn Store.child_count(self, term: Term) -> Int { @node(term).child_count }
+pub fn Store.child_count(self, term: Term) -> Int { @children(term).size }
 
 // Lists the term and everything inside it, in written order and with repeats.
 pub fn Store.subterms(self, term: Term) -> List<Term> {
@@ -76,9 +80,16 @@ pub fn Store.subterms(self, term: Term) -> List<Term> {
 }
 
 // Returns none unless the term is a number.
-pub fn Store.value(self, term: Term) -> read Fraction? {
-  if @kind(term) is not :number { return none }
-  @numbers[@node(term).payload]
+pub fn Store.value(self, term: Term) -> Fraction? {
+  if @small_value(term) is some(value) { return Fraction.from_small(value) }
+  if @kind(term) is :number { @large_numbers[@node(term).payload] } else { none }
+}
+
+// Returns none unless the term is a small number. The ratio is in lowest terms.
+pub inline fn Store.small_value(self, term: Term) -> Ratio? {
+  node = @node(term)
+  if node.kind is not :number or node.count == 0 { return none }
+  Ratio { top: Int(node.payload) - max_small, bottom: node.count }
 }
 
 pub fn Store.symbol(self, term: Term) -> u8 {
@@ -90,68 +101,84 @@ pub fn Store.symbol(self, term: Term) -> u8 {
 // Counts the digits, letters and operations in the term as it's written out.
 pub fn Store.size(self, term: Term) -> Int { @node(term).size }
 
-pub fn Store.has_letter(self, term: Term) -> Bool { @node(term).has_letter }
+pub fn Store.is_whole(self, term: Term) -> Bool { @node(term).has(whole_flag) }
+
+pub fn Store.has_letter(self, term: Term) -> Bool { @node(term).has(letter_flag) }
 
 pub fn Store.is_too_deep(self, term: Term) -> Bool { @node(term).depth > max_nesting }
 
 // Says whether any part of the term divides by 0, or raises 0 to a power that isn't positive.
-pub fn Store.is_undefined(self, term: Term) -> Bool { @node(term).is_undefined }
+pub fn Store.is_undefined(self, term: Term) -> Bool { @node(term).has(undefined_flag) }
+
+// Says whether the term is written with a minus sign in front, as -3, -3x and -(x + 1) are.
+pub fn Store.has_minus(self, term: Term) -> Bool { @node(term).has(minus_flag) }
 
 // Terms have the same key if they differ only in the order of their sums and products.
-pub fn Store.unordered_key(self, term: Term) -> u32 { u32(@node(term).sorted) }
+pub fn Store.unordered_key(self, term: Term) -> u32 { u32(@node(term).original) }
 
 pub fn Store.is_same(self, a: Term, b: Term) -> Bool { @unordered_key(a) == @unordered_key(b) }
 
-// Says whether the term is written with a minus sign in front, as -3, -3x and -(x + 1) are.
-pub fn Store.has_minus(self, term: Term) -> Bool {
-  @kind(term) is :negation or @leading_sign(term) == -1
-}
-
-// Returns the sign of a number, or of the number that a product begins with.
-fn Store.leading_sign(self, term: Term) -> Int? {
-  @value(if @kind(term) is :product { @child(term, 0) } else { term })?.sign()
-}
-
 pub fn Store.number(edit self, value: Fraction) -> Term {
-  hash = finish_hash(mix(0, value.fingerprint()))
-  slot = @probe(hash, term => @value(term) == value)
-  if @slots[slot] != empty_slot { return Term(@slots[slot]) }
-
-  payload = u32(@numbers.size)
-  @numbers.push(value)
-  @insert(slot, Node { kind: :number, payload, hash, size: value.digit_count() })
+  if value.to_small() is some(small) { @small_number(small) } else { @intern_large(value) }
 }
 
-pub fn Store.letter(edit self, letter: u8) -> Term { @leaf(:letter, letter) }
+// The ratio has to be in lowest terms.
+pub inline fn Store.small_number(edit self, value: Ratio) -> Term {
+  at = value.top - lowest_preset
+  if value.bottom == 1 and 0 <= at < preset_count { Term(u32(at)) } else { @intern_small(value) }
+}
 
-pub fn Store.register(edit self, register: u8) -> Term { @leaf(:register, register) }
+pub inline fn Store.whole(edit self, value: Int) -> Term {
+  top = ratio.Small.of(value) else return @intern_large(Fraction.whole(value))
+  @small_number(Ratio { top, bottom: 1 })
+}
+
+pub fn Store.letter(edit self, letter: u8) -> Term { @intern_symbol(:letter, letter) }
+
+pub fn Store.register(edit self, register: u8) -> Term { @intern_symbol(:register, register) }
 
 // Puts a minus sign in front of the term.
 pub fn Store.negate(edit self, term: Term) -> Term {
-  if @leading_sign(term) == 1 { @flip_leading_sign(term) } else { @branch(:negation, [term]) }
+  if @node(term).has(positive_flag) { return @flip_leading_sign(term) }
+  @intern_single(:negation, term)
 }
 
 // Takes the minus sign off the front of the term, or returns none if it has none.
 pub fn Store.without_minus(edit self, term: Term) -> Term? {
-  if @kind(term) is :negation { return @child(term, 0) }
-  if @leading_sign(term) == -1 { @flip_leading_sign(term) } else { none }
+  if not @has_minus(term) { return none }
+  if @kind(term) is :negation { @child(term, 0) } else { @flip_leading_sign(term) }
 }
 
 fn Store.flip_leading_sign(edit self, term: Term) -> Term {
-  if @value(term) is some(value) { return @number(value.negated()) }
+  if @kind(term) is :number { return @negated_number(term) }
 
-  var factors = copy @children(term)
-  factors[0] = @flip_leading_sign(factors[0])
-  @branch(:product, factors)
+  first = @negated_number(@child(term, 0))
+  if @node(term).count == 2 { return @intern_pair(:product, first, @child(term, 1)) }
+
+  draft = @begin()
+  @add(:product, term)
+  @links[draft.start] = first
+  @intern_draft(:product, draft)
+}
+
+inline fn Store.negated_number(edit self, number: Term) -> Term {
+  if @small_value(number) is some(value) {
+    return @small_number(Ratio { ..value, top: -value.top })
+  }
+
+  @intern_large(@large_numbers[@node(number).payload].negated())
 }
 
 // Returns the top and bottom of a quotient, or of a number that isn't whole.
-pub fn Store.split_quotient(edit self, term: Term) -> (Term, Term)? {
+pub inline fn Store.split_quotient(edit self, term: Term) -> (Term, Term)? {
   if @kind(term) is :quotient { return (@child(term, 0), @child(term, 1)) }
+  if @kind(term) is not :number or @is_whole(term) { return none }
+  if @small_value(term) is some(value) { return (@whole(value.top), @whole(value.bottom)) }
+  @split_large(term)
+}
 
-  value = try @value(term)
-  if value.is_whole() { return none }
-  (top, bottom) = value.split()
+fn Store.split_large(edit self, number: Term) -> (Term, Term) {
+  (top, bottom) = @large_numbers[@node(number).payload].split()
   (@number(top), @number(bottom))
 }
 
@@ -159,114 +186,86 @@ pub fn Store.split_quotient(edit self, term: Term) -> (Term, Term)? {
 pub fn Store.build(edit self, kind: Kind, parts: [Term]) -> Term {
   require not parts.is_empty()
 
-  match kind {
-    :sum | :product => @flatten(kind, parts)
-    :negation => @negate(parts[0])
-    :quotient if @fraction_of(parts[0], parts[1]) is some(value) => @number(value)
-    else => @branch(kind, parts)
+  if kind.is_unordered {
+    draft = @begin()
+    for part in parts { @add(kind, part) }
+    return @end(kind, draft)
   }
+
+  if kind is :negation { return @negate(parts[0]) }
+  if parts is [only] { @intern_single(kind, only) } else { @join(kind, parts[0], parts[1]) }
+}
+
+// Builds a term, and puts a product in the usual order.
+pub fn Store.build_tidily(edit self, kind: Kind, parts: [Term]) -> Term {
+  @tidy(@build(kind, parts))
+}
+
+// Builds a term that has two parts.
+pub fn Store.join(edit self, kind: Kind, first: Term, second: Term) -> Term {
+  if kind is :quotient {
+    if @fraction_of(first, second) is some(number) { return number }
+  } else if kind is :sum | :product and (@kind(first) == kind or @kind(second) == kind) {
+    draft = @begin()
+    @add(kind, first)
+    @add(kind, second)
+    return @intern_draft(kind, draft)
+  }
+
+  @intern_pair(kind, first, second)
 }
 
 // 3/4 is a number, but 6/8 and 3/1 are divisions that a rule still has to carry out.
-fn Store.fraction_of(self, top: Term, bottom: Term) -> Fraction? {
+inline fn Store.fraction_of(edit self, top: Term, bottom: Term) -> Term? {
+  if not @is_whole(top) or not @is_whole(bottom) { return none }
+  if @small_value(top) is some(above) and @small_value(bottom) is some(below) {
+    if below.top <= 1 or ratio.gcd(above.top, below.top) != 1 { return none }
+    return @intern_small(Ratio { top: above.top, bottom: below.top })
+  }
+
+  @large_fraction_of(top, bottom)
+}
+
+fn Store.large_fraction_of(edit self, top: Term, bottom: Term) -> Term? {
   numerator = try @value(top)
   denominator = try @value(bottom)
   one = Fraction.whole(1)
   if denominator.compare(one) <= 0 or numerator.gcd(denominator) != one { return none }
-  numerator.divided_by(denominator)
+  @number(try numerator.divided_by(denominator))
 }
 
-fn Store.flatten(edit self, kind: Kind, parts: [Term]) -> Term {
-  if parts is [only] { return only }
-  if not parts.any(part => @kind(part) == kind) { return @branch(kind, parts) }
+// A sum or a product that's being put together, at the end of the store's own list of parts. So
+// nothing else may be built between `begin` and `end`.
+pub type Draft { start: Size }
 
-  var flat = List<Term>()
-  for part in parts {
-    if @kind(part) == kind { flat.extend(@children(part)) } else { flat.push(part) }
-  }
+pub fn Store.begin(self) -> Draft { Draft { start: @links.size } }
 
-  @branch(kind, flat)
+// Adds a term to the draft. A sum inside a sum is flattened, and so is a product in a product.
+pub inline fn Store.add(edit self, kind: Kind, part: Term) {
+  if @kind(part) != kind { return @links.push(part) }
+  @add_parts(part, 0, @node(part).count)
 }
 
-fn Store.leaf(edit self, kind: Kind, payload: u8) -> Term {
-  hash = finish_hash(mix(seed(kind), payload))
-  slot = @probe(hash, term => @kind(term) == kind and @node(term).payload == payload)
-  if @slots[slot] != empty_slot { return Term(@slots[slot]) }
-  @insert(slot, Node { kind, payload, hash, has_letter: kind is :letter })
+// Adds some of a term's parts to the draft.
+pub inline fn Store.add_parts(edit self, term: Term, from: Size, to: Size) {
+  first = Int(@node(term).payload)
+  for at in first + from..first + to { @links.push(@links[at]) }
 }
 
-fn Store.branch(edit self, kind: Kind, parts: [Term]) -> Term {
-  var state = seed(kind)
-  for part in parts { state = mix(state, u32(part)) }
-  hash = finish_hash(state)
-  slot = @probe(hash, term => @kind(term) == kind and @children(term) == parts)
-  if @slots[slot] != empty_slot { return Term(@slots[slot]) }
-
-  var node = Node { kind, payload: u32(@links.size), child_count: u32(parts.size), hash }
-  node.is_undefined = @lacks_value(kind, parts)
-  for part in parts {
-    node.is_undefined |= @is_undefined(part)
-    node.has_letter |= @has_letter(part)
-    node.depth = max(node.depth, @node(part).depth + 1)
-    node.size += @size(part)
-  }
-
-  @links.extend(parts)
-  term = @insert(slot, node)
-  @link_to_sorted(term, kind, parts)
-  term
+pub inline fn Store.end(edit self, kind: Kind, draft: Draft) -> Term {
+  if @links.size > draft.start + 1 { return @intern_draft(kind, draft) }
+  @links.pop() else panic("a draft has a part")
 }
 
-fn Store.lacks_value(self, kind: Kind, parts: [Term]) -> Bool {
-  match kind {
-    :quotient => @value(parts[1])?.sign() == 0
-    :power => @value(parts[0])?.sign() == 0 and @value(parts[1])?.sign() is some(-1 | 0)
-    else => false
-  }
+// Puts a product in the usual order, as in 3xy(x + 1). One with several constants is left alone,
+// since 2x * 3x shows where its factors came from.
+pub inline fn Store.tidy(edit self, term: Term) -> Term {
+  if @node(term).has(untidy_flag) { @sort_factors(term) } else { term }
 }
 
-fn Store.link_to_sorted(edit self, term: Term, kind: Kind, parts: [Term]) {
-  is_in_order = not kind.is_unordered or parts.is_sorted()
-  if is_in_order and parts.all(part => @node(part).sorted == part) { return }
-
-  var sorted_parts = parts.map(part => @node(part).sorted)
-  if kind.is_unordered { sorted_parts.sort() }
-  sorted = @branch(kind, sorted_parts)
-  @nodes[Int(term)].sorted = sorted
+fn Store.sort_factors(edit self, product: Term) -> Term {
+  draft = @begin()
+  @add(:product, product)
+  @links[draft.start..].sort_by(factor => @nodes[Int(factor)].rank)
+  @intern_draft(:product, draft)
 }
-
-// Returns the slot that holds the wanted term, or else the empty slot where it belongs.
-inline fn Store.probe(self, hash: u32, is_wanted: fn(Term) -> Bool) -> Int {
-  mask = @slots.size - 1
-  var slot = Int(hash) & mask
-  loop {
-    index = @slots[slot]
-    if index == empty_slot or (@nodes[index].hash == hash and is_wanted(Term(index))) {
-      return slot
-    }
-
-    slot = (slot + 1) & mask
-  }
-}
-
-fn Store.insert(edit self, slot: Int, node: Node) -> Term {
-  index = u32(@nodes.size)
-  @nodes.push(Node { ..node, sorted: Term(index) })
-  @slots[slot] = index
-  if @nodes.size * 2 >= @slots.size { @grow() }
-  Term(index)
-}
-
-fn Store.grow(edit self) {
-  @slots = List.filled(@slots.size * 2, empty_slot)
-  for index in 0..@nodes.size {
-    slot = @probe(@nodes[index].hash, _ => false)
-    @slots[slot] = u32(index)
-  }
-}
-
-fn seed(kind: Kind) -> u64 { mix(0, u64(Int(kind))) }
-
-fn mix(state: u64, word: u64) -> u64 { (state.rotate_left(26) ^ word) *% 0x9e3779b97f4a7c15 }
-
-fn finish_hash(state: u64) -> u32 { u32(state >> 32) }

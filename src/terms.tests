@@ -1,12 +1,11 @@
-fn Store.whole(edit self, value: Int) -> Term { @number(Fraction.whole(value)) }
-
 test "equal terms are stored once, even after the table grows" {
   var store = Store()
   x = store.letter('x')
-  first = List.filled_by(5000, n => store.build(:power, [x, store.whole(n << 30)]))
-  again = List.filled_by(5000, n => store.build(:power, [x, store.whole(n << 30)]))
+  count_before = store.node_count()
+  first = List.filled_by(5000, n => store.build(:power, [x, store.whole((n + 1) << 30)]))
+  again = List.filled_by(5000, n => store.build(:power, [x, store.whole((n + 1) << 30)]))
   expect first == again
-  expect store.node_count() == 1 + 2 * 5000
+  expect store.node_count() == count_before + 2 * 5000
 }
 
 test "order is kept, and is ignored only in sums and products" {
@@ -43,4 +42,34 @@ test "only a quotient in lowest terms is a number" {
   expect (store.kind(quotient) is :number) == (top == 3 and bottom == 4)
   expect store.split_quotient(quotient) == (store.whole(top), store.whole(bottom))
   expect store.is_undefined(store.negate(quotient)) == (bottom == 0)
+}
+
+test "a number is one term, however it's reached" (top: i32, bottom: u8) {
+  var store = Store()
+  for whole in [Int(top), Int(top) % 300, Int(top) * 2] {
+    value = try Fraction.whole(whole).divided_by(Fraction.whole(Int(bottom) + 1))
+    term = store.number(value)
+    expect store.value(term) == value and store.size(term) == value.digit_count()
+    expect store.whole(whole) == store.number(Fraction.whole(whole))
+    expect store.build(:quotient, [store.whole(whole), store.whole(0)]) != term
+    if store.split_quotient(term) is some((above, below)) {
+      expect store.build(:quotient, [above, below]) == term
+    }
+
+    if value.sign() > 0 { expect store.negate(term) == store.number(value.negated()) }
+  }
+}
+
+test "every order of a product is its own term, and they all have one key" {
+  var store = Store()
+  orders = List.filled_by(4 * 4 * 4 * 4, n => [n & 3, (n >> 2) & 3, (n >> 4) & 3, n >> 6])
+  first = orders.map(order => store.build(:product, order.map(n => store.whole(n))))
+  for at, order in orders {
+    factors = order.map(n => store.whole(n))
+    term = store.build(:product, factors)
+    expect term == first[at] and store.children(term) == factors
+    for other in 0..at {
+      expect store.is_same(term, first[other]) == (order.sorted() == orders[other].sorted())
+    }
+  }
 }

@@ -1,0 +1,282 @@
+// Finds a term's node in the hash table, or adds it, with all that's often asked about it.
+//
+// A node's hash ignores the order of sums and products, so looking for a term also finds its
+// original. A term that isn't its own original is filed under a second hash, which follows its
+// order.
+part of terms
+
+import hint
+
+data Node {
+  size: Int = 1,
+  hash: u32,
+  original: Term = Term(0),
+  // For a small number, these are its top plus `max_small`, and its bottom. For a large one,
+  // they're its index and 0. A letter or a register has its code, and any other term has a run of
+  // links.
+  payload: u32,
+  count: u32 = 0,
+  depth: u16 = 0,
+  kind: Kind,
+  flags: u8 = 0,
+  // This is its place in a product. Constants come first, then letters and their powers in
+  // alphabetical order, and then the rest.
+  rank: u8 = constant_rank,
+}
+
+const constant_rank: u8 = 0
+const last_rank: u8 = 255
+
+// A term has these if any part of it does.
+const letter_flag: u8 = 1
+const undefined_flag: u8 = 2
+
+// These say that it's written with a minus sign in front, or that it begins with a positive number.
+const minus_flag: u8 = 4
+const positive_flag: u8 = 8
+
+const whole_flag: u8 = 16
+const untidy_flag: u8 = 32
+
+inline fn Node.has(self, flag: u8) -> Bool { (@flags & flag) != 0 }
+
+inline fn flag_if(condition: Bool, flag: u8) -> u8 { u8(Int(condition)) * flag }
+
+const zero = Term(u32(-lowest_preset))
+
+const empty_slot: u32 = u32.max_value()
+const min_slots = 256
+
+// Most terms that are looked for are new, and in a sparse table their first slot is usually empty.
+const slots_per_node = 4
+
+inline fn number_node(hash: u32, sign: Int, is_whole: Bool) -> Node {
+  flags =
+    flag_if(sign < 0, minus_flag) | flag_if(sign > 0, positive_flag) | flag_if(is_whole, whole_flag)
+  Node { kind: :number, hash, payload: 0, flags }
+}
+
+inline fn small_hash(value: Ratio) -> u32 {
+  scramble(:number, u64(value.top + max_small) | (u64(value.bottom) << 32))
+}
+
+inline fn small_node(value: Ratio) -> Node {
+  Node {
+    ..number_node(small_hash(value), value.top, value.bottom == 1),
+    size: value.digit_count(),
+    payload: u32(value.top + max_small),
+    count: u32(value.bottom),
+  }
+}
+
+fn Store.intern_small(edit self, value: Ratio) -> Term {
+  (slot, found) = @probe(small_hash(value), node => {
+    node.kind is :number and node.payload == value.top + max_small and node.count == value.bottom
+  })
+
+  found else @insert(slot, small_node(value))
+}
+
+fn Store.intern_large(edit self, value: Fraction) -> Term {
+  hash = scramble(:number, value.fingerprint())
+  (slot, found) = @probe(hash, node => {
+    node.kind is :number and node.count == 0 and @large_numbers[node.payload] == value
+  })
+
+  if found is some(term) { return term }
+
+  payload = u32(@large_numbers.size)
+  node = number_node(hash, value.sign(), value.is_whole())
+  size = value.digit_count()
+  @large_numbers.push(value)
+  @insert(slot, Node { ..node, payload, size })
+}
+
+fn Store.intern_symbol(edit self, kind: Kind, symbol: u8) -> Term {
+  hash = scramble(kind, symbol)
+  (slot, found) = @probe(hash, node => node.kind == kind and node.payload == symbol)
+  if found is some(term) { return term }
+
+  node = Node { kind, hash, payload: symbol }
+  @insert(
+    slot,
+    if kind is :letter { Node { ..node, flags: letter_flag, rank: symbol } } else { node },
+  )
+}
+
+fn Store.intern_single(edit self, kind: Kind, part: Term) -> Term {
+  draft = @begin()
+  @links.push(part)
+  @intern_draft(kind, draft)
+}
+
+// Most terms have two parts, so this copy of `intern` has no loops.
+fn Store.intern_pair(edit self, kind: Kind, first: Term, second: Term) -> Term {
+  draft = @begin()
+  @links.extend([first, second])
+  @intern(kind, draft.start, 2)
+}
+
+fn Store.intern_draft(edit self, kind: Kind, draft: Draft) -> Term {
+  @intern(kind, draft.start, @links.size - draft.start)
+}
+
+// The term's parts are the last `count` links, which begin at `start`.
+inline fn Store.intern(edit self, kind: Kind, start: Size, count: Size) -> Term {
+  parts = @links[start..start + count]
+  var total: u64 = 0, size = 1, depth: u16 = 0, flags: u8 = 0
+  for part in parts {
+    inner = @node(part)
+    total +%= inner.hash
+    size += inner.size
+    depth = max(depth, inner.depth)
+    flags |= inner.flags
+  }
+
+  // Counting the first part again tells a/b from b/a.
+  if kind is not :sum | :product { total +%= u64(@node(parts[0]).hash) << 32 }
+
+  hash = scramble(kind, total)
+  var (slot, found) = @probe(hash, node => node.hash == hash and node.kind == kind)
+  var original: Term? = none
+  if found is some(term) and not @has_parts(term, parts) {
+    (slot, found, original) = @find_reordered(kind, hash, parts)
+  }
+
+  if found is some(term) {
+    @links.truncate(start)
+    return term
+  }
+
+  flags = (flags & (letter_flag | undefined_flag)) | @own_flags(kind, parts)
+  rank = if (flags & letter_flag) == 0 {
+    constant_rank
+  } else if kind is :power and @kind(parts[0]) is :letter {
+    @node(parts[0]).rank
+  } else {
+    last_rank
+  }
+
+  (payload, part_count) = (u32(start), u32(count))
+  node = Node { size, hash, payload, count: part_count, depth: depth + 1, kind, flags, rank }
+  @insert(slot, node, original)
+}
+
+inline fn Store.has_parts(self, term: Term, parts: [Term]) -> Bool {
+  node = @node(term)
+  if node.count != parts.size { return false }
+
+  own = @links[node.payload..node.payload + parts.size]
+  for at, part in parts {
+    if own[at] != part { return false }
+  }
+
+  true
+}
+
+// Returns the slot for a term whose hash is also another's, the term if it's there, and its
+// original.
+fn Store.find_reordered(self, kind: Kind, hash: u32, parts: [Term]) -> (Size, Term?, Term?) {
+  (free_slot, similar) = @probe(hash, node => {
+    node.hash == hash and node.kind == kind and @is_reordering(kind, node.original, parts)
+  })
+
+  original = @node(similar else return (free_slot, none, none)).original
+  if @has_parts(original, parts) { return (free_slot, original, original) }
+
+  (slot, found) = @probe(ordered_hash(kind, parts), node => {
+    node.hash == hash and node.kind == kind and @links[node.payload..][..node.count] == parts
+  })
+
+  (slot, found, original)
+}
+
+fn Store.is_reordering(self, kind: Kind, term: Term, parts: [Term]) -> Bool {
+  own = @children(term)
+  if own.size != parts.size { return false }
+
+  var same_start = 0
+  while same_start < own.size and @is_same(own[same_start], parts[same_start]) { same_start += 1 }
+  if same_start == own.size or not kind.is_unordered { return same_start == own.size }
+
+  (left, right) = (own[same_start..], parts[same_start..])
+  if left is [a, b] and right is [c, d] { return @is_same(a, d) and @is_same(b, c) }
+  @sorted_keys(left) == @sorted_keys(right)
+}
+
+fn Store.sorted_keys(self, parts: [Term]) -> List<u32> {
+  parts.map(part => @unordered_key(part)).sorted()
+}
+
+inline fn Store.own_flags(self, kind: Kind, parts: [Term]) -> u8 {
+  match kind {
+    :negation => minus_flag
+    :quotient => flag_if(parts[1] == zero, undefined_flag)
+    :power if parts[0] == zero and @kind(parts[1]) is :number =>
+      flag_if(not @node(parts[1]).has(positive_flag), undefined_flag)
+    :product => {
+      var constants = 0, is_in_order = true, previous = constant_rank
+      for part in parts {
+        rank = @node(part).rank
+        constants += Int(rank == constant_rank)
+        is_in_order &= previous <= rank
+        previous = rank
+      }
+
+      first = @node(parts[0])
+      sign = first.flags & flag_if(first.kind is :number, minus_flag | positive_flag)
+      sign | flag_if((constants <= 1) & (not is_in_order), untidy_flag)
+    }
+    else => 0
+  }
+}
+
+// Returns the slot that holds the wanted term, and the term, or else the empty slot where it
+// belongs.
+inline fn Store.probe(self, hash: u32, is_wanted: fn(Node) -> Bool) -> (Size, Term?) {
+  mask = @slots.size - 1
+  var slot = Int(hash) & mask
+  loop {
+    index = @slots[slot]
+    if index == empty_slot { return (slot, none) }
+    if is_wanted(@nodes[index]) { return (slot, Term(index)) }
+    slot = (slot + 1) & mask
+  }
+}
+
+inline fn Store.insert(edit self, slot: Size, node: Node, original: Term? = none) -> Term {
+  term = Term(u32(@nodes.size))
+  @nodes.push(Node { ..node, original: original else term })
+  @slots[slot] = u32(term)
+  if (@nodes.size - preset_count) * slots_per_node > @slots.size { @grow() }
+  term
+}
+
+fn Store.grow(edit self) {
+  hint.no_inline()
+
+  @slots = List.filled(@slots.size * 2, empty_slot)
+  @fill_slots()
+}
+
+fn Store.fill_slots(edit self) {
+  for index in preset_count..@nodes.size {
+    (term, node) = (Term(u32(index)), @nodes[index])
+    hash = if node.original == term { node.hash } else { ordered_hash(node.kind, @children(term)) }
+    @slots[@probe(hash, _ => false).0] = u32(index)
+  }
+}
+
+const multiplier: u64 = 0x9e3779b97f4a7c15
+
+// A sum's hash is made from the total of its parts', so this mustn't be linear.
+inline fn scramble(kind: Kind, word: u64) -> u32 {
+  product = (word ^ (u64(Int(kind) + 1) << 56)) *% multiplier
+  u32(((product ^ (product >> 32)) *% multiplier) >> 32)
+}
+
+fn ordered_hash(kind: Kind, parts: [Term]) -> u32 {
+  var state: u64 = 0
+  for part in parts { state = (state.rotate_left(26) ^ u32(part)) *% multiplier }
+  scramble(kind, state)
+}
