@@ -89,6 +89,7 @@ fn Store.intern_large(edit self, value: Fraction) -> Term {
   node = number_node(hash, value.sign(), value.is_whole())
   size = value.digit_count()
   @large_numbers.push(value)
+  @large_digit_count += size
   @insert(slot, Node { ..node, payload, size })
 }
 

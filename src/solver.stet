@@ -1,14 +1,14 @@
 // Works an exercise, one rule at a time.
 //
 // Each step is at the deepest place where any rule applies, and at the leftmost of equally deep
-// ones. What was found in a term is remembered, so a step only searches the terms that it made.
+// ones. What a term's next step makes of it is remembered, so a step only searches the terms that
+// are new, and exercises that share a store share that work.
 //
 // A match whose condition is that nothing else applies is passed outward as one that waits. Any
 // other step displaces it, until it reaches a sum or the whole expression, where the condition is
 // met.
-import ./bytecode { Program }
 import ./compiler { Machine }
-import ./matcher { Matcher, Rewrite }
+import ./matcher { Matcher }
 import ./terms { Store, Term }
 import ./trail { Loop, Trail }
 
@@ -25,82 +25,94 @@ pub type Ending = finished | looped(Loop) | undefined | too_many_steps | too_lar
 
 pub data Solution { exercise: Term, steps: List<Step>, ending: Ending }
 
-// `store` has to have begun as a copy of the machine's.
-pub fn solve(machine: Machine, edit store: Store, exercise: Term, limits: Limits) -> Solution {
-  var steps = List<Step>()
-  ending = take_steps(machine.program, edit store, exercise, limits, edit steps)
-  Solution { exercise, steps, ending }
+// `findings` is indexed by term.
+pub type Solver {
+  limits: Limits,
+  matcher: Matcher,
+  findings: List<Finding> = [],
+  trail: Trail = Trail(0),
+  pub readonly solution: Solution = Solution { exercise: Term(0), steps: [], ending: :finished },
 }
 
-fn take_steps(
-  program: Program,
-  edit store: Store,
-  exercise: Term,
-  limits: Limits,
-  edit steps: List<Step>,
-) -> Ending {
-  var search = Search { matcher: Matcher(limits.max_size) }
-  var term = exercise, trail = Trail(store.unordered_key(exercise))
+pub fn Solver.new(limits: Limits) -> Solver { Solver { limits, matcher: Matcher(limits.max_size) } }
+
+// Call this before using another machine or store.
+pub fn Solver.forget(edit self) { @findings.clear() }
+
+// Sets `solution`. `store` has to have begun as a copy of the machine's.
+pub fn Solver.solve(edit self, machine: Machine, edit store: Store, exercise: Term) {
+  @solution.exercise = exercise
+  @solution.steps.clear()
+  @solution.ending = @take_steps(machine, edit store, exercise)
+}
+
+fn Solver.take_steps(edit self, machine: Machine, edit store: Store, exercise: Term) -> Ending {
+  var term = exercise
+  @trail.restart(store.unordered_key(exercise))
   loop {
     // This comes first, or a rule such as `0a -> 0` could hide a division by zero.
     if store.is_undefined(term) { return :undefined }
 
-    place = search.find(program, edit store, term) else return :finished
-    if steps.size >= limits.max_steps { return :too_many_steps }
+    found = @find(machine, edit store, term)
+    if found.priority == no_step { return :finished }
+    if @solution.steps.size >= @limits.max_steps { return :too_many_steps }
 
-    rule = place.rewrite.rule
-    term = search.apply(edit store, term) else return :too_large(rule)
-    if store.size(term) > limits.max_size or store.is_too_deep(term) { return :too_large(rule) }
+    rule = found.rule
+    term = found.next
+    if term == too_large or store.size(term) > @limits.max_size or store.is_too_deep(term) {
+      return :too_large(rule)
+    }
 
-    steps.push(Step { rule, term })
-    if trail.record(rule, store.unordered_key(term)) is some(found) { return :looped(found) }
+    @solution.steps.push(Step { rule, term })
+    if @trail.record(rule, store.unordered_key(term)) is some(back) { return :looped(back) }
   }
 }
 
-// This is where a term's next step is: `depth` levels down, by way of the part at `inside`.
-data Place { rewrite: Rewrite, depth: u32 = 0, inside: u32? = none }
+// This is a term's next step, and what the term becomes. The step with the higher priority goes
+// first, which is `ready` or `waiting`, plus the depth of its place.
+data Finding { priority: u32 = unknown, rule: u32 = 0, next: Term = too_large }
 
-// Prefers a step that doesn't wait, then the deeper one, and then the one that was found earlier.
-fn first_of(earlier: Place?, later: Place) -> Place {
-  other = earlier else return later
-  is_better = (not later.rewrite.waits, later.depth) > (not other.rewrite.waits, other.depth)
-  if is_better { later } else { other }
+const unknown: u32 = 0
+const no_step: u32 = 1
+const waiting: u32 = 2
+const ready: u32 = 1 << 30
+
+// This stands for the term that a step would make, if it calculates too large a number.
+const too_large = Term(u32.max_value())
+
+inline fn Solver.find(edit self, machine: Machine, edit store: Store, term: Term) -> Finding {
+  if @findings.get(Int(term)) is some(found) and found.priority != unknown { return found }
+  @search(machine, edit store, term)
+  @findings[Int(term)]
 }
 
-type Finding = unknown | known(Place?)
-
-// `findings` is indexed by term.
-type Search { matcher: Matcher, findings: List<Finding> = [] }
-
-fn Search.find(edit self, program: Program, edit store: Store, term: Term) -> Place? {
-  if @findings.get(Int(term)) is some(:known(place)) { return place }
-
-  // A minus sign isn't a level of its own, so 6/2 - 8/4 is worked from the left.
-  descent: u32 = if store.kind(term) is :negation { 0 } else { 1 }
-  var best: Place? = none
+fn Solver.search(edit self, machine: Machine, edit store: Store, term: Term) {
+  // The best part is the one with the highest priority, and then the lowest position.
+  var best: u64 = u64(no_step) << 32
   for position in 0..store.child_count(term) {
-    inner = @find(program, edit store, store.child(term, position)) else continue
-    place = Place { rewrite: inner.rewrite, depth: inner.depth + descent, inside: u32(position) }
-    best = first_of(best, place)
+    inner = @find(machine, edit store, store.child(term, position))
+    best = max(best, (u64(inner.priority) << 32) | ~u32(position))
   }
 
-  if best?.rewrite.waits != false and @matcher.rewrite(program, edit store, term) is some(rewrite) {
-    best = first_of(best, Place { rewrite })
+  (priority, position) = (u32(best >> 32), ~u32.wrap(best))
+  var found = Finding { priority: no_step }
+  if priority < ready
+      and @matcher.rewrite(machine.program, edit store, term) is some(own)
+      and (priority == no_step or not own.waits) {
+    next = own.term else too_large
+    found = Finding { priority: if own.waits { waiting } else { ready }, rule: own.rule, next }
+  } else if priority != no_step {
+    found = @findings[Int(store.child(term, position))]
+    if found.next != too_large { found.next = store.replace_part(term, position, found.next) }
+
+    // A minus sign isn't a level of its own, so 6/2 - 8/4 is worked from the left.
+    found.priority += u32(Int(store.kind(term) is not :negation))
   }
 
-  if store.kind(term) is :sum and edit best is some(place) { place.rewrite.waits = false }
+  if waiting <= found.priority < ready and store.kind(term) is :sum {
+    found.priority += ready - waiting
+  }
 
-  @findings.grow_to(store.node_count(), :unknown)
-  @findings[Int(term)] = :known(best)
-  best
-}
-
-// Takes the step that `find` found in the term. Returns none if it makes too large a number.
-fn Search.apply(self, edit store: Store, term: Term) -> Term? {
-  :known(some(place)) = @findings[Int(term)] else panic("a step was found in this term")
-  position = place.inside else return place.rewrite.term
-
-  var parts = copy store.children(term)
-  parts[position] = try @apply(edit store, parts[position])
-  store.build_tidily(store.kind(term), parts)
+  if Int(term) >= @findings.size { @findings.grow_to(store.node_count() + 256, Finding {}) }
+  @findings[Int(term)] = found
 }

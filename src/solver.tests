@@ -8,7 +8,9 @@ fn work(bodies: [Str], exercise: Str, limits: Limits = Limits {}) -> (Text, Endi
   machine = compiler.compile(book, 1)
   var store = copy machine.store
   term = reading.parse(exercise, edit store)
-  solution = solve(machine, edit store, term, limits)
+  var solver = Solver(limits)
+  solver.solve(machine, edit store, term)
+  solution = solver.solution
   (solution.steps.map(step => writing.to_text(store, step.term)).join("; "), solution.ending)
 }
 

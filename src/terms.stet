@@ -39,6 +39,7 @@ pub type Store {
   nodes: List<Node> = [],
   links: List<Term> = [],
   large_numbers: List<Fraction> = [],
+  large_digit_count: Int = 0,
   // An open-addressed table of node indexes. Its size is a power of two.
   slots: List<u32>,
 }
@@ -54,6 +55,25 @@ pub fn Store.new() -> Store {
 }
 
 pub fn Store.node_count(self) -> Size { @nodes.size }
+
+// Gives a rough measure of the memory that the terms take.
+pub fn Store.byte_count(self) -> Int { @nodes.size * 32 + @links.size * 4 + @large_digit_count }
+
+// Makes this a copy of `other`, in the memory that it already has.
+pub fn Store.reset_to(edit self, other: Store) {
+  @nodes.clear()
+  @nodes.extend(other.nodes)
+  @links.clear()
+  @links.extend(other.links)
+  @large_numbers = other.large_numbers
+  @large_digit_count = other.large_digit_count
+  if @slots.size <= other.slots.size {
+    @slots = other.slots
+  } else {
+    @slots.fill(empty_slot)
+    @fill_slots()
+  }
+}
 
 inline fn Store.node(self, term: Term) -> read Node { @nodes[Int(term)] }
 
@@ -199,6 +219,23 @@ pub fn Store.build(edit self, kind: Kind, parts: [Term]) -> Term {
 // Builds a term, and puts a product in the usual order.
 pub fn Store.build_tidily(edit self, kind: Kind, parts: [Term]) -> Term {
   @tidy(@build(kind, parts))
+}
+
+// Builds the term again with one part changed, and puts a product in the usual order.
+pub inline fn Store.replace_part(edit self, term: Term, position: Size, part: Term) -> Term {
+  (kind, count) = (@kind(term), @node(term).count)
+  if kind is :negation { return @tidy(@negate(part)) }
+  if count == 2 {
+    other = @child(term, 1 - position)
+    (first, second) = if position == 0 { (part, other) } else { (other, part) }
+    return @tidy(@join(kind, first, second))
+  }
+
+  draft = @begin()
+  @add_parts(term, 0, position)
+  @add(kind, part)
+  @add_parts(term, position + 1, count)
+  @tidy(@intern_draft(kind, draft))
 }
 
 // Builds a term that has two parts.

@@ -4,16 +4,24 @@
 pub data Loop { back_to_step: Size, rules: List<u32> }
 
 // An expression is known by a key. Rule `rules[n]` led from `keys[n]` to `keys[n + 1]`.
-pub type Trail { keys: List<u32>, rules: List<u32>, seen: Set<u32> }
+// A new expression nearly always has the highest key so far, and then there's nothing to look up.
+pub type Trail { keys: List<u32>, rules: List<u32>, highest: u32 }
   claim @keys.size == @rules.size + 1
-  claim every key: u32 { @seen.has(key) == @keys.has(key) }
+  claim every key in @keys { key <= @highest }
 
 pub fn Trail.new(first_key: u32) -> Trail {
   claim result.keys == [first_key]
 
-  var seen = Set<u32>()
-  seen.add(first_key)
-  Trail { keys: [first_key], rules: [], seen }
+  Trail { keys: [first_key], rules: [], highest: first_key }
+}
+
+pub fn Trail.restart(edit self, first_key: u32) {
+  claim @keys == [first_key]
+
+  @keys.clear()
+  @keys.push(first_key)
+  @rules.clear()
+  @highest = first_key
 }
 
 pub fn Trail.record(edit self, rule: u32, key: u32) -> Loop? {
@@ -29,10 +37,10 @@ pub fn Trail.record(edit self, rule: u32, key: u32) -> Loop? {
     }
   }
 
-  earlier = if @seen.has(key) { @keys.find(key) } else { none }
+  earlier = if key <= @highest { @keys.find(key) } else { none }
   @keys.push(key)
   @rules.push(rule)
-  @seen.add(key)
+  @highest = max(@highest, key)
 
   back_to_step = try earlier
   Loop { back_to_step, rules: without_repeats(@rules[back_to_step..]) }

@@ -5,7 +5,7 @@ import ./compiler { Machine }
 import ./reading { Reader }
 import ./rule_text
 import ./rules { Book, Grade }
-import ./solver { Limits, Solution }
+import ./solver { Limits, Solution, Solver }
 import ./terms { Store, Term }
 import ./writing { to_text }
 
@@ -14,14 +14,19 @@ const max_aligned_width = 60
 
 pub type Worksheet {
   book: Book,
-  limits: Limits,
   grade: Grade?,
   machines: Map<Grade, Machine> = Map(),
   exercise_count: Int = 0,
+  // Exercises share these until the grade changes or the store is full.
+  store: Store = Store(),
+  solver: Solver,
+  grade_in_store: Grade? = none,
 }
 
+const max_store_bytes = 200_000
+
 pub fn Worksheet.new(take book: Book, grade: Grade?, limits: Limits) -> Worksheet {
-  Worksheet { book, limits, grade }
+  Worksheet { book, grade, solver: Solver(limits) }
 }
 
 pub data Worked { text: Text, is_finished: Bool }
@@ -48,15 +53,21 @@ pub fn Worksheet.work_line(edit self, line: Str) -> Worked? {
     else fail reader.input.error("this has no grade, so put a line such as `grade 7` above it")
   machine = @machines.get_or_insert_by(grade, () => compiler.compile(@book, grade))
 
-  // Each exercise has its own store, so memory doesn't grow with the sheet.
-  var store = copy machine.store
-  exercise = reading.parse(line, edit store)
-  solution = solver.solve(machine, edit store, exercise, @limits)
+  if @grade_in_store != grade
+      or @store.byte_count() > machine.store.byte_count() + max_store_bytes {
+    @store.reset_to(machine.store)
+    @solver.forget()
+    @grade_in_store = grade
+  }
+
+  exercise = reading.parse(line, edit @store)
+  @solver.solve(machine, edit @store, exercise)
+  solution = @solver.solution
 
   var text = if @exercise_count == 1 { "" } else { "\n" }
   text.add("Exercise {@exercise_count} (grade {grade}): {line.cut('#').0.trim()}\n")
-  write_steps(machine, store, solution, edit text)
-  write_ending(machine, store, solution, edit text)
+  write_steps(machine, @store, solution, edit text)
+  write_ending(machine, @store, solution, edit text)
   Worked { text, is_finished: solution.ending is :finished | :undefined }
 }
 
