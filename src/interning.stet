@@ -30,13 +30,15 @@ const last_rank: u8 = 255
 // A term has these if any part of it does.
 const letter_flag: u8 = 1
 const undefined_flag: u8 = 2
+const letter_divisor_flag: u8 = 4
+const inherited_flags = letter_flag | undefined_flag | letter_divisor_flag
 
 // These say that it's written with a minus sign in front, or that it begins with a positive number.
-const minus_flag: u8 = 4
-const positive_flag: u8 = 8
+const minus_flag: u8 = 8
+const positive_flag: u8 = 16
 
-const whole_flag: u8 = 16
-const untidy_flag: u8 = 32
+const whole_flag: u8 = 32
+const untidy_flag: u8 = 64
 
 inline fn Node.has(self, flag: u8) -> Bool { (@flags & flag) != 0 }
 
@@ -149,7 +151,7 @@ inline fn Store.intern(edit self, kind: Kind, start: Size, count: Size) -> Term 
     return term
   }
 
-  flags = (flags & (letter_flag | undefined_flag)) | @own_flags(kind, parts)
+  flags = (flags & inherited_flags) | @own_flags(kind, parts)
   rank = if (flags & letter_flag) == 0 {
     constant_rank
   } else if kind is :power and @kind(parts[0]) is :letter {
@@ -212,9 +214,10 @@ fn Store.sorted_keys(self, parts: [Term]) -> List<u32> {
 inline fn Store.own_flags(self, kind: Kind, parts: [Term]) -> u8 {
   match kind {
     :negation => minus_flag
-    :quotient => flag_if(parts[1] == zero, undefined_flag)
-    :power if parts[0] == zero and @kind(parts[1]) is :number =>
-      flag_if(not @node(parts[1]).has(positive_flag), undefined_flag)
+    :quotient | :power if @divisor(kind, parts) is some(divisor) => {
+      is_undefined = divisor == zero and @kind(parts[1]) is :number
+      flag_if(is_undefined, undefined_flag) | flag_if(@has_letter(divisor), letter_divisor_flag)
+    }
     :product => {
       var constants = 0, is_in_order = true, previous = constant_rank
       for part in parts {

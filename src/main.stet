@@ -2,6 +2,7 @@
 import cli
 import io
 import scan { ParseError }
+import ./buffer { Buffer }
 import ./compiler
 import ./rule_bytes
 import ./rule_text
@@ -68,19 +69,19 @@ fn run(command: Command) -> u8 {
 fn solve(exercises: cli.File?, options: SolveOptions) -> u8 {
   limits = Limits { max_steps: options.max_steps, max_size: options.max_size }
   var sheet = Worksheet(load_rules(options.rules), options.grade, limits)
-  var exit_code: u8 = 0, line_number = 0
+  var exit_code: u8 = 0, line_number = 0, out = Buffer()
   source = exercises?.text() else "standard input"
   io.reader_or_stdin(exercises?.path()).each_line(line => {
     line_number += 1
-    outcome = sheet.work_line(line.utf8_lossy()) catch e {
+    out.size = 0
+    is_finished = sheet.work_line(line.utf8_lossy(), edit out) catch e {
       io.print_error("algebra: {locate(source, ParseError { ..e, line: line_number })}")
       exit_code = 1
       return
     }
 
-    worked = outcome else return
-    print(worked.text)
-    if not worked.is_finished { exit_code = 1 }
+    print(out.written())
+    if not is_finished { exit_code = 1 }
   })
 
   exit_code
@@ -116,4 +117,4 @@ fn locate(source: Str, error: ParseError) -> Text {
   "{source}, line {error.line}, column {error.column}: {error.message}"
 }
 
-fn print(text: Str) { io.with_stdout(add => add(text)) }
+fn print(text: [u8]) { io.with_stdout(add => add(text)) }

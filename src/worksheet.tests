@@ -2,6 +2,12 @@ import random
 import ./samples
 import ./starter
 
+fn Worksheet.printed(edit self, line: Str) -> Text {
+  var out = Buffer()
+  _ = @work_line(line, edit out)
+  out.written().utf8_lossy()
+}
+
 test "an exercise is worked the same way, whatever came before it" (seed: u32) {
   var rng = random.new(seed)
   book = starter.book()
@@ -9,12 +15,11 @@ test "an exercise is worked the same way, whatever came before it" (seed: u32) {
   var sheet = Worksheet(book, none, limits)
   for _ in 0..3 {
     grade = u8(3 + rng.below(7))
-    _ = sheet.work_line("grade {grade}")
+    _ = sheet.printed("grade {grade}")
     for _ in 0..6 {
       exercise = samples.algebra(edit rng, 2)
       var fresh = Worksheet(book, grade, limits)
-      alone = try fresh.work_line(exercise)
-      expect (try sheet.work_line(exercise)).text.cut(':').1 == alone.text.cut(':').1
+      expect sheet.printed(exercise).cut(':').1 == fresh.printed(exercise).cut(':').1
     }
   }
 }

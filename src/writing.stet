@@ -1,89 +1,170 @@
 // Writes expressions in school notation. Different terms are always written differently, so a
 // step always changes what the pupil sees.
+//
+// A step changes little of its line, so a term that has been written before is copied from there.
+import hint
+import ./buffer { Buffer, put, put_if, put_number }
 import ./terms { Store, Term }
 
 pub fn to_text(store: Store, term: Term) -> Text {
-  var out = ""
-  write(store, term, edit out)
-  out
+  var writer = Writer()
+  _ = writer.append(store, term)
+  writer.text.written().utf8_lossy()
 }
 
-pub fn write(store: Store, term: Term, edit out: Text) {
-  if store.has_minus(term) { out.push('-') }
-  write_unsigned(store, term, edit out)
+// This is a run of a writer's bytes.
+pub data Span { start: Size, size: Size }
+
+// This is where a term was written, without its minus sign. The size is 0 if it hasn't been.
+data Earlier { start: u32 = 0, size: u32 = 0 }
+
+// `earlier` is indexed by term.
+pub type Writer { pub readonly text: Buffer = Buffer(), earlier: List<Earlier> = [] }
+
+pub fn Writer.new() -> Writer { Writer {} }
+
+// Call this before using another store.
+pub fn Writer.forget(edit self) {
+  @text.size = 0
+  @earlier.clear()
+}
+
+// Adds the term to `text`, and returns where it is.
+pub inline fn Writer.write(edit self, store: Store, term: Term) -> Span {
+  if @earlier.size < store.node_count() { @earlier.grow_to(store.node_count() + 256, Earlier {}) }
+  @append(store, term)
+}
+
+// With its signs and parentheses, no symbol takes more than this.
+const max_symbol_bytes = 12
+
+inline fn Writer.append(edit self, store: Store, term: Term) -> Span {
+  start = @text.size
+  @text.make_room(store.size(term) * max_symbol_bytes)
+  @text.size = @signed(store, term, start)
+  Span { start, size: @text.size - start }
+}
+
+// Each of these writes at `at`, and returns where it ended.
+inline fn Writer.signed(edit self, store: Store, term: Term, at: Size) -> Size {
+  @unsigned(store, term, put_if(edit @text.bytes, at, store.has_minus(term), '-'))
 }
 
 // Writes the term without the minus sign in front, if it has one.
-fn write_unsigned(store: Store, term: Term, edit out: Text) {
+inline fn Writer.unsigned(edit self, store: Store, term: Term, at: Size) -> Size {
+  earlier = @earlier.get(Int(term)) else Earlier {}
+  if earlier.size == 0 { return @compose(store, term, at) }
+
+  if earlier.size <= 32 {
+    @text.bytes.copy32(earlier.start, at)
+  } else {
+    @text.bytes.copy_items(earlier.start, at, earlier.size)
+  }
+
+  at + earlier.size
+}
+
+inline fn Writer.operand(edit self, store: Store, term: Term, is_bare: Bool, at: Size) -> Size {
+  end = @signed(store, term, put_if(edit @text.bytes, at, not is_bare, '('))
+  put_if(edit @text.bytes, end, not is_bare, ')')
+}
+
+const plus_sign = " +  ".bytes.load_le32(0)
+const minus_sign = " -  ".bytes.load_le32(0)
+
+fn Writer.compose(edit self, store: Store, term: Term, start: Size) -> Size {
   parts = store.children(term)
+  var at = start
   match store.kind(term) {
-    :number => {
-      value = store.value(term) else panic("a number has a value")
-      if value.sign() < 0 { value.negated().write(edit out) } else { value.write(edit out) }
-    }
-    :letter => out.push_char(Char(store.symbol(term)))
-    :register => out.add("r{store.symbol(term)}")
     :sum => {
-      write(store, parts[0], edit out)
+      at = @signed(store, parts[0], at)
       for part in parts[1..] {
-        out.add(if store.has_minus(part) { " - " } else { " + " })
-        write_unsigned(store, part, edit out)
+        @text.bytes.store_le32(
+          at,
+          plus_sign + u32(Int(store.has_minus(part))) * (minus_sign - plus_sign),
+        )
+        at = @unsigned(store, part, at + 3)
       }
     }
-    :product => write_product(store, parts, edit out)
+    :product => at = @product(store, parts, at)
+    :number if store.small_value(term) is some(value) => {
+      at = put_number(edit @text.bytes, at, value.top.abs())
+      if value.bottom != 1 {
+        at = put(edit @text.bytes, at, "/")
+        at = put_number(edit @text.bytes, at, value.bottom)
+      }
+    }
     :negation => {
       is_bare = store.kind(parts[0]) is not :sum and not store.has_minus(parts[0])
-      write_operand(store, parts[0], is_bare, edit out)
+      at = @operand(store, parts[0], is_bare, at)
     }
     :quotient => {
-      write_operand(store, parts[0], is_monomial(store, parts[0]), edit out)
-      out.push('/')
-      write_operand(store, parts[1], is_atom_or_power(store, parts[1]), edit out)
+      at = @operand(store, parts[0], is_monomial(store, parts[0]), at)
+      at = put(edit @text.bytes, at, "/")
+      at = @operand(store, parts[1], is_atom_or_power(store, parts[1]), at)
     }
     :power => {
-      write_operand(store, parts[0], is_atom(store, parts[0]), edit out)
-      out.push('^')
-      write_operand(store, parts[1], is_atom(store, parts[1]), edit out)
+      at = @operand(store, parts[0], is_atom(store, parts[0]), at)
+      at = put(edit @text.bytes, at, "^")
+      at = @operand(store, parts[1], is_atom(store, parts[1]), at)
     }
     :equation => {
-      write(store, parts[0], edit out)
-      out.add(" = ")
-      write(store, parts[1], edit out)
+      at = @signed(store, parts[0], at)
+      at = put(edit @text.bytes, at, " = ")
+      at = @signed(store, parts[1], at)
     }
-    :calculation => out.add("[{to_text(store, parts[0])}]")
-    :gcd | :lcm => {
-      out.add("{store.kind(term).name}({to_text(store, parts[0])}, {to_text(store, parts[1])})")
-    }
+    :letter => at = put(edit @text.bytes, at, [store.symbol(term)])
+    :number | :register | :calculation | :gcd | :lcm =>
+      at = put(edit @text.bytes, at, rare_text(store, term))
+  }
+
+  if Int(term) < @earlier.size and at <= u32.max_value() {
+    @earlier[Int(term)] = Earlier { start: u32(start), size: u32(at - start) }
+  }
+
+  at
+}
+
+// Writes a large number, or something that only a rule has.
+fn rare_text(store: Store, term: Term) -> Text {
+  hint.no_inline()
+
+  if store.value(term) is some(value) { return value.text().trim_prefix("-") }
+
+  inside = store.children(term).map(part => to_text(store, part)).join(", ")
+  match store.kind(term) {
+    :register => "r{store.symbol(term)}"
+    :calculation => "[{inside}]"
+    else => "{store.kind(term).name}({inside})"
   }
 }
 
-fn write_operand(store: Store, term: Term, is_bare: Bool, edit out: Text) {
-  if not is_bare { out.push('(') }
-  write(store, term, edit out)
-  if not is_bare { out.push(')') }
-}
-
-fn write_product(store: Store, factors: [Term], edit out: Text) {
-  for at, factor in factors {
-    touches_next = at + 1 < factors.size and can_touch(store, factor, factors[at + 1])
-    if at == 0 and store.kind(factor) is :number {
+inline fn Writer.product(edit self, store: Store, factors: [Term], start: Size) -> Size {
+  var at = start
+  for position, factor in factors {
+    is_last = position + 1 == factors.size
+    touches_next = not is_last and can_touch(store, factor, factors[position + 1])
+    if position == 0 and store.kind(factor) is :number {
       // A first number's minus sign is the product's, which has been written already.
-      is_bare = not (touches_next and is_fraction(store, factor))
-      if not is_bare { out.push('(') }
-      write_unsigned(store, factor, edit out)
-      if not is_bare { out.push(')') }
+      is_bracketed = touches_next & (not store.is_whole(factor))
+      at = put_if(edit @text.bytes, at, is_bracketed, '(')
+      at = @unsigned(store, factor, at)
+      at = put_if(edit @text.bytes, at, is_bracketed, ')')
     } else {
       is_bare = is_atom_or_power(store, factor)
         or (is_fraction(store, factor) and not touches_next and not store.has_minus(factor))
-      write_operand(store, factor, is_bare, edit out)
+      at = @operand(store, factor, is_bare, at)
     }
 
     if touches_next {
-      if store.kind(factor) is :power { out.push(' ') }  // This ends the exponent, as in x^2 y.
-    } else if at + 1 < factors.size {
-      out.add(" * ")
+      // A space ends an exponent, as in x^2 y.
+      at = put_if(edit @text.bytes, at, store.kind(factor) is :power, ' ')
+    } else if not is_last {
+      at = put(edit @text.bytes, at, " * ")
     }
   }
+
+  at
 }
 
 // Says whether two factors are written with no sign between them, as in 2x but not in x * x.
@@ -97,16 +178,16 @@ fn can_touch(store: Store, left: Term, right: Term) -> Bool {
 }
 
 // Returns the base of a power, or else the term itself.
-pub fn base_of(store: Store, term: Term) -> Term {
+fn base_of(store: Store, term: Term) -> Term {
   if store.kind(term) is :power { store.child(term, 0) } else { term }
 }
 
 fn is_fraction(store: Store, term: Term) -> Bool {
-  store.kind(term) is :quotient or store.value(term)?.is_whole() == false
+  store.kind(term) is :quotient or (store.kind(term) is :number and not store.is_whole(term))
 }
 
 fn is_atom(store: Store, term: Term) -> Bool {
-  if store.value(term) is some(value) { return value.is_whole() and value.sign() >= 0 }
+  if store.is_whole(term) { return not store.has_minus(term) }
   store.kind(term) is :letter | :register | :calculation | :gcd | :lcm
 }
 

@@ -1,4 +1,5 @@
 import random
+import ./plain_writing
 import ./reading
 import ./samples
 
@@ -24,5 +25,18 @@ test "what's written reads back as the same term" (seed: u32) {
   for _ in 0..10 {
     term = reading.parse(samples.algebra(edit rng, 4), edit store)
     expect reading.parse(to_text(store, term), edit store) == term
+  }
+}
+
+test "copying from earlier lines gives what the plain writer does" (seed: u32) {
+  var rng = random.new(seed), store = Store(), writer = Writer()
+  leaves: List<Str> = [
+    "x", "y", "-x", "0", "12", "-1000", "-2/3", "-98765432109/2", "1234567890123",
+  ]
+  for depth in [1, 2, 3, 4, 3, 2, 1] {
+    term = reading.parse(samples.expression(edit rng, leaves, depth), edit store)
+    span = writer.write(store, term)
+    expect writer.text.written()[span.start..].utf8() == plain_writing.to_text(store, term)
+    expect span.start + span.size == writer.text.size
   }
 }

@@ -1,0 +1,36 @@
+import random
+import ./compiler
+import ./plain_writing
+import ./reading
+import ./rules { Book }
+import ./samples
+import ./solver { Limits, Solver }
+import ./starter
+
+fn compare(book: Book, exercises: [Text], max_steps: Int) {
+  machine = compiler.compile(book, 9)
+  var store = copy machine.store
+  var pupil = Solver(Limits { max_steps, max_size: 200 })
+  var layout = Layout()
+  layout.restart(machine)
+  for exercise in exercises {
+    term = reading.parse(exercise, edit store)
+    pupil.solve(machine, edit store, term)
+    var out = Buffer()
+    layout.write(machine, store, 12, exercise, pupil.solution, edit out)
+
+    taken = pupil.solution.steps.map(step => (step.term, machine.rules[step.rule].name))
+    start = "\nExercise 12 (grade 9): {exercise}\n{plain_writing.steps(store, term, taken)}"
+    expect out.written().utf8_lossy().first_bytes(start.size) == start
+  }
+}
+
+test "steps are laid out as the plain writer has them" (seed: u32) {
+  var rng = random.new(seed)
+  compare(starter.book(), List.filled_by(8, at => samples.algebra(edit rng, 1 + at % 3)), 30)
+}
+
+test "long names and step numbers are laid out as the plain writer has them" {
+  book = rule_text.parse("{"zählen ".repeat(each(1, 20))}(grade 9): a -> [a + 1]")
+  compare(book, ["0"], 10_010)
+}
