@@ -9,6 +9,13 @@ pub type SmallDenominator = Int where 1 <= it <= max_small
 // It needn't be in lowest terms.
 pub data Ratio { top: Small, bottom: SmallDenominator }
 
+pub inline fn Ratio.in_lowest_terms(self) -> Ratio {
+  if @bottom == 1 { return self }
+
+  divisor = i32(gcd(@top, @bottom))
+  Ratio { top: i32(@top) / divisor, bottom: i32(@bottom) / divisor }
+}
+
 // Counts the digits that it's written with.
 pub fn Ratio.digit_count(self) -> Int {
   count_digits(@top) + if @bottom == 1 { 0 } else { count_digits(@bottom) }

@@ -23,6 +23,11 @@ const function_names: List<Text> = [
   "sqrt", "sin", "cos", "tan", "log", "ln", "exp", "abs", "gcd", "lcm",
 ]
 
+// Returns the name of the function that the text begins with, if any.
+pub fn function_at(text: [u8]) -> read Text? {
+  function_names.first_where(name => text.starts_with(name))
+}
+
 // Reads a text that holds one expression or equation, and perhaps a comment after it.
 pub fn parse(text: Str, edit store: Store) -> Term {
   var reader = Reader(text)
@@ -179,7 +184,7 @@ fn Reader.atom(edit self, edit store: Store) -> Term {
   }
 
   if @input.skip_to_token() is some(letter) and letter.is_letter() {
-    if function_names.first_where(name => @input.rest.starts_with(name)) is some(name) {
+    if function_at(@input.rest) is some(name) {
       fail @input.error("functions such as {name} aren't supported")
     }
 

@@ -5,8 +5,9 @@ import ./compiler { Machine }
 import ./reading { Reader }
 import ./rule_text
 import ./rules { Book, Grade }
+import ./skimming
 import ./solver { Limits, Solver }
-import ./terms { Store }
+import ./terms { Store, Term }
 import ./layout { Layout }
 import ./buffer { Buffer }
 
@@ -17,6 +18,7 @@ pub type Worksheet {
   exercise_count: Int = 0,
   // Exercises share these until the grade changes or the store is full.
   store: Store = Store(),
+  pending: List<Term> = [],
   solver: Solver,
   layout: Layout = Layout(),
   grade_in_store: Grade? = none,
@@ -59,7 +61,7 @@ pub fn Worksheet.work_line(edit self, line: Str, edit out: Buffer) -> Bool {
     @grade_in_store = grade
   }
 
-  exercise = reading.parse(line, edit @store)
+  exercise = skimming.skim(line, edit @store, edit @pending) else reading.parse(line, edit @store)
   @solver.solve(machine, edit @store, exercise)
   @layout.write(
     machine,

@@ -1,0 +1,183 @@
+// Reads an ordinary exercise quickly. It has the grammar in reading.stet, function for function,
+// but gives up on a mistake or on anything unusual, and leaves that for the reader there.
+import ./ratio { Ratio, Small }
+import ./reading
+import ./terms { Kind, Store, Term }
+
+// Returns none if it gives up. `pending` is scratch space.
+pub fn skim(line: [u8], edit store: Store, edit pending: List<Term>) -> Term? {
+  var skimmer = Skimmer { line }
+  pending.clear()
+  skimmer.advance(0)
+  var term = try skimmer.sum(edit store, edit pending)
+  if skimmer.eat("=") {
+    right = try skimmer.sum(edit store, edit pending)
+    term = store.join(:equation, term, right)
+  }
+
+  if skimmer.next == comment and not store.is_too_deep(term) { term } else { none }
+}
+
+// `next` is the byte at `at`, which is never a space. A line ends as if it had a comment.
+type Skimmer { line: [u8], at: Size = 0, next: u8 = 0, depth: Int = 0 }
+
+const comment: u8 = '#'
+
+// This is far short of the depth that the reader refuses.
+const max_skimmed_depth = 50
+
+inline fn Skimmer.byte(self, at: Int) -> u8 { @line.get(at) else comment }
+
+inline fn Skimmer.advance(edit self, count: Size) {
+  var at = @at + count
+  at += Int(@byte(at) == ' ')
+  while @byte(at) == ' ' { at += 1 }
+  (@at, @next) = (at, @byte(at))
+}
+
+inline fn Skimmer.eat(edit self, token: [u8]) -> Bool {
+  if @next != token[0] or (token.size > 1 and not @line[@at..].starts_with(token)) { return false }
+  @advance(token.size)
+  true
+}
+
+// Builds a sum or a product of the terms that are pending from `start` on, and then `last`.
+inline fn gather(
+  edit store: Store,
+  kind: Kind,
+  edit pending: List<Term>,
+  start: Size,
+  last: Term,
+) -> Term {
+  if pending.size == start { return last }
+
+  pending.push(last)
+  parts = pending[start..]
+  term = if parts is [a, b] { store.join(kind, a, b) } else { store.build(kind, parts) }
+  pending.truncate(start)
+  term
+}
+
+fn Skimmer.sum(edit self, edit store: Store, edit pending: List<Term>) -> Term? {
+  start = pending.size
+  var is_subtracted = false
+  loop {
+    has_minus = @eat("-")
+    var term = try @term(edit store, edit pending)
+    if has_minus { term = store.negate(term) }
+    if is_subtracted { term = store.negate(term) }
+    if @next is not '+' | '-' { return gather(edit store, :sum, edit pending, start, term) }
+
+    pending.push(term)
+    is_subtracted = @next == '-'
+    @advance(1)
+  }
+}
+
+inline fn Skimmer.term(edit self, edit store: Store, edit pending: List<Term>) -> Term? {
+  if @next == '-' { return none }
+
+  start = pending.size
+  var last = try @fraction(edit store, edit pending, false)
+  loop {
+    if @eat("*") or @eat("×") {
+      pending.push(last)
+      last = try @fraction(edit store, edit pending, false)
+    } else if @eat("/") or @eat("÷") {
+      dividend = gather(edit store, :product, edit pending, start, last)
+      divisor = try @fraction(edit store, edit pending, true)
+      last = store.join(:quotient, dividend, divisor)
+      if store.is_too_deep(last) { return none }
+    } else {
+      return gather(edit store, :product, edit pending, start, last)
+    }
+  }
+}
+
+fn Skimmer.fraction(
+  edit self,
+  edit store: Store,
+  edit pending: List<Term>,
+  is_divisor: Bool,
+) -> Term? {
+  has_minus = @eat("-")
+  if @next == '-' { return none }
+
+  start = pending.size
+  var term = try @power(edit store, edit pending)
+  while not is_divisor and (@next == '(' or @next.is_letter()) {
+    pending.push(term)
+    term = try @power(edit store, edit pending)
+  }
+
+  term = gather(edit store, :product, edit pending, start, term)
+  while @next == '/' and @line[@at - 1] != ' ' and @byte(@at + 1) != ' ' {
+    @advance(1)
+    bottom = try @power(edit store, edit pending)
+    term = store.join(:quotient, term, bottom)
+    if store.is_too_deep(term) { return none }
+  }
+
+  if has_minus { store.negate(term) } else { term }
+}
+
+inline fn Skimmer.power(edit self, edit store: Store, edit pending: List<Term>) -> Term? {
+  base = try @atom(edit store, edit pending)
+  if @next != '^' and @next != "²".bytes[0] { return base }
+
+  exponent = try @exponent(edit store, edit pending)
+  store.join(:power, base, exponent)
+}
+
+fn Skimmer.exponent(edit self, edit store: Store, edit pending: List<Term>) -> Term? {
+  if @eat("²") { return store.whole(2) }
+  if @eat("³") { return store.whole(3) }
+  if not @eat("^") or @depth == max_skimmed_depth { return none }
+
+  @depth += 1
+  has_minus = @eat("-")
+  exponent = try @power(edit store, edit pending)
+  @depth -= 1
+  if has_minus { store.negate(exponent) } else { exponent }
+}
+
+inline fn Skimmer.atom(edit self, edit store: Store, edit pending: List<Term>) -> Term? {
+  if @next.is_digit() { return @number(edit store) }
+  if @next.is_letter() {
+    if @byte(@at + 1).is_letter() and reading.function_at(@line[@at..]) is not none { return none }
+    letter = store.letter(@next)
+    @advance(1)
+    return letter
+  }
+
+  if not @eat("(") or @depth == max_skimmed_depth { return none }
+  @depth += 1
+  inner = try @sum(edit store, edit pending)
+  @depth -= 1
+  if @eat(")") { inner } else { none }
+}
+
+inline fn Skimmer.number(edit self, edit store: Store) -> Term? {
+  var top: Small = @next - '0', at = @at + 1
+  while @byte(at).is_digit() {
+    top = try Small.of(top * 10 + (@byte(at) - '0'))
+    at += 1
+  }
+
+  if @byte(at) == '.' { return @decimal(edit store, top, at + 1) }
+  @advance(at - @at)
+  store.whole(top)
+}
+
+fn Skimmer.decimal(edit self, edit store: Store, units: Small, after_point: Size) -> Term? {
+  var top: Small = units, bottom: ratio.SmallDenominator = 1, at = after_point
+  while @byte(at).is_digit() {
+    top = try Small.of(top * 10 + (@byte(at) - '0'))
+    bottom = try ratio.SmallDenominator.of(bottom * 10)
+    at += 1
+  }
+
+  if at == after_point { return none }
+  @advance(at - @at)
+  store.small_number(Ratio { top, bottom }.in_lowest_terms())
+}
