@@ -5,6 +5,7 @@
 import ./bytecode { Instruction, Program }
 import ./patterns
 import ./rules { Book, Grade, Rule }
+import ./screen { Screen }
 import ./terms { Kind, Store }
 
 pub type Machine {
@@ -12,6 +13,8 @@ pub type Machine {
   pub readonly rules: List<Rule>,
   pub readonly store: Store,
   pub readonly program: Program,
+  // There's a screen for each Kind.
+  pub readonly screens: List<Screen>,
 }
   // A machine has no rule that's meant only for younger or older pupils.
   claim every rule in @rules {
@@ -26,8 +29,9 @@ pub fn compile(book: Book, grade: Grade) -> Machine {
 
   allowed = book.rules.filter(rule => rule.grades.has(grade))
   var store = book.store
-  program = build_program(edit store, allowed)
-  Machine { grade, rules: allowed, store, program }
+  paths = translate_all(edit store, allowed)
+  screens = paths.map(listed => build_screen(store, listed))
+  Machine { grade, rules: allowed, store, program: build_program(paths), screens }
 }
 
 pub fn Machine.listing(self) -> Text { @program.listing(@store, @rules) }
@@ -35,17 +39,35 @@ pub fn Machine.listing(self) -> Text { @program.listing(@store, @rules) }
 // Rules are added in order, so a node's branches are in order of their earliest rules.
 type Branch { instruction: Instruction, earliest_rule: u32, next: List<Branch> = [] }
 
-fn build_program(edit store: Store, allowed: [Rule]) -> Program {
-  var tries = List.filled(Kind.all.size, List<Branch>())
+data Path { rule: u32, code: List<Instruction> }
+
+// For each Kind, lists the rules that can match one.
+fn translate_all(edit store: Store, allowed: [Rule]) -> List<List<Path>> {
+  var paths = List.filled(Kind.all.size, List<Path>())
   for position, rule in allowed {
-    code = patterns.translate(edit store, rule, u32(position))
-    for kind in patterns.kinds_matched(store, rule.pattern) {
-      add_path(edit tries[Int(kind)], code, u32(position))
-    }
+    path = Path { rule: u32(position), code: patterns.translate(edit store, rule, u32(position)) }
+    for kind in patterns.kinds_matched(store, rule.pattern) { paths[Int(kind)].push(path) }
   }
 
+  paths
+}
+
+fn build_screen(store: Store, paths: [Path]) -> Screen {
+  var built = Screen()
+  if paths.size > screen.max_screened_rules {
+    built.add(1, screen.needs_of(store, []))  // This lets every term through.
+    return built
+  }
+
+  for at, path in paths { built.add(u64(1) << at, screen.needs_of(store, path.code)) }
+  built
+}
+
+fn build_program(paths: [List<Path>]) -> Program {
   var program = Program {}
-  for trie in tries {
+  for listed in paths {
+    var trie = List<Branch>()
+    for path in listed { add_path(edit trie, path.code, path.rule) }
     program.entries.push(if trie.is_empty() { none } else { u32(program.code.size) })
     lay_out(trie, edit program.code)
   }

@@ -5,6 +5,7 @@
 // order.
 part of terms
 
+import arrays
 import hint
 
 data Node {
@@ -17,7 +18,10 @@ data Node {
   payload: u32,
   count: u32 = 0,
   depth: u16 = 0,
+  // There's one for each Likeness. A product's are the sums of its factors'.
+  marks: [u8; 2],
   kind: Kind,
+  shape: Shape,
   flags: u8 = 0,
   // This is its place in a product. Constants come first, then letters and their powers in
   // alphabetical order, and then the rest.
@@ -39,6 +43,7 @@ const positive_flag: u8 = 16
 
 const whole_flag: u8 = 32
 const untidy_flag: u8 = 64
+const number_flag: u8 = 128
 
 inline fn Node.has(self, flag: u8) -> Bool { (@flags & flag) != 0 }
 
@@ -52,19 +57,43 @@ const min_slots = 256
 // Most terms that are looked for are new, and in a sparse table their first slot is usually empty.
 const slots_per_node = 4
 
-inline fn number_node(hash: u32, sign: Int, is_whole: Bool) -> Node {
-  flags =
-    flag_if(sign < 0, minus_flag) | flag_if(sign > 0, positive_flag) | flag_if(is_whole, whole_flag)
-  Node { kind: :number, hash, payload: 0, flags }
+// `magnitude` is a hash that ignores the sign.
+inline fn number_node(hash: u32, magnitude: u8, shape: Shape) -> Node {
+  Node {
+    kind: :number,
+    shape,
+    hash,
+    payload: 0,
+    marks: [magnitude, 0],
+    flags: number_flags[Int(shape)],
+  }
 }
+
+const number_flags: List<u8> = Shape.all.map(shape => {
+  number_flag
+    | flag_if(shape.sign == -1, minus_flag)
+    | flag_if(shape.sign == 1, positive_flag)
+    | flag_if(shapes.has(shapes.wholes, shape), whole_flag)
+})
+
+// Any whole number that's further from 0 than 2 has the shape of 2 or -2.
+inline fn number_shape(top: Int, is_whole: Bool) -> Shape {
+  number_shapes[Int(is_whole)][top.clamp(-2, 2) + 2]
+}
+
+const number_shapes: [[Shape; 5]; 2] = [
+  [:negative_fraction, :negative_fraction, :zero, :fraction, :fraction],
+  [:lesser_whole, :minus_one, :zero, :one, :larger_whole],
+]
 
 inline fn small_hash(value: Ratio) -> u32 {
   scramble(:number, u64(value.top + max_small) | (u64(value.bottom) << 32))
 }
 
 inline fn small_node(value: Ratio) -> Node {
+  magnitude = u8.wrap(value.top.abs() + 23 * (value.bottom - 1))
   Node {
-    ..number_node(small_hash(value), value.top, value.bottom == 1),
+    ..number_node(small_hash(value), magnitude, number_shape(value.top, value.bottom == 1)),
     size: value.digit_count(),
     payload: u32(value.top + max_small),
     count: u32(value.bottom),
@@ -87,9 +116,8 @@ fn Store.intern_large(edit self, value: Fraction) -> Term {
 
   if found is some(term) { return term }
 
-  payload = u32(@large_numbers.size)
-  node = number_node(hash, value.sign(), value.is_whole())
-  size = value.digit_count()
+  (payload, size) = (u32(@large_numbers.size), value.digit_count())
+  node = number_node(hash, u8.wrap(size), number_shape(2 * value.sign(), value.is_whole()))
   @large_numbers.push(value)
   @large_digit_count += size
   @insert(slot, Node { ..node, payload, size })
@@ -100,11 +128,9 @@ fn Store.intern_symbol(edit self, kind: Kind, symbol: u8) -> Term {
   (slot, found) = @probe(hash, node => node.kind == kind and node.payload == symbol)
   if found is some(term) { return term }
 
-  node = Node { kind, hash, payload: symbol }
-  @insert(
-    slot,
-    if kind is :letter { Node { ..node, flags: letter_flag, rank: symbol } } else { node },
-  )
+  node = Node { kind, shape: :other, hash, payload: symbol, marks: [symbol *% 13; 2] }
+  if kind is :register { return @insert(slot, node) }
+  @insert(slot, Node { ..node, shape: :letter, flags: letter_flag, rank: symbol })
 }
 
 fn Store.intern_single(edit self, kind: Kind, part: Term) -> Term {
@@ -151,18 +177,70 @@ inline fn Store.intern(edit self, kind: Kind, start: Size, count: Size) -> Term 
     return term
   }
 
-  flags = (flags & inherited_flags) | @own_flags(kind, parts)
-  rank = if (flags & letter_flag) == 0 {
-    constant_rank
-  } else if kind is :power and @kind(parts[0]) is :letter {
-    @node(parts[0]).rank
-  } else {
-    last_rank
+  has_letter = (flags & letter_flag) != 0
+  var node = Node {
+    size,
+    hash,
+    payload: u32(start),
+    count: u32(count),
+    depth: depth + 1,
+    marks: [u8.wrap(hash >> 24); 2],
+    kind,
+    shape: usual_shapes[Int(kind)][Int(has_letter)],
+    flags: flags & inherited_flags,
+    rank: flag_if(has_letter, last_rank),
   }
 
-  (payload, part_count) = (u32(start), u32(count))
-  node = Node { size, hash, payload, count: part_count, depth: depth + 1, kind, flags, rank }
+  match kind {
+    :product => @describe_product(edit node, parts, (flags & number_flag) != 0)
+    :negation => {
+      node.flags |= minus_flag
+      node.marks = @node(parts[0]).marks
+      if parts[0] == zero { node.shape = :negated_zero }
+    }
+    :quotient | :power => {
+      if kind is :power and @kind(parts[0]) is :letter { node.rank = @node(parts[0]).rank }
+      if @divisor(kind, parts) is some(divisor) {
+        node.flags |= flag_if(divisor == zero and @kind(parts[1]) is :number, undefined_flag)
+        node.flags |= flag_if(@has_letter(divisor), letter_divisor_flag)
+      }
+    }
+    else => {}
+  }
+
   @insert(slot, node, original)
+}
+
+// For each kind, these are the first shapes that are listed for it, without letters and with them.
+const usual_shapes: List<[Shape; 2]> = Kind.all.map(
+  kind => arrays.map([false, true], has_letter => {
+    Shape.all.first_where(shape => shape.kind == kind and shape.has_letter == has_letter)
+      else :other
+  })
+)
+
+const product_shapes: [[Shape; 2]; 3] = [
+  [:constant_product, :product],
+  [:constant_multiple, :multiple],
+  [:negative_constant_multiple, :negative_multiple],
+]
+
+inline fn Store.describe_product(self, edit node: Node, factors: [Term], has_number: Bool) {
+  var constants = 0, is_in_order = true, previous = constant_rank, marks = [u8(0); 2]
+  for factor in factors {
+    inner = @node(factor)
+    constants += Int(inner.rank == constant_rank)
+    is_in_order &= previous <= inner.rank
+    previous = inner.rank
+    marks = [marks[0] +% inner.marks[0], marks[1] +% inner.marks[1]]
+  }
+
+  first = @node(factors[0])
+  node.marks = marks
+  node.flags |= first.flags & flag_if(first.has(number_flag), minus_flag | positive_flag)
+  node.flags |= flag_if((constants <= 1) & (not is_in_order), untidy_flag)
+  node.shape =
+    product_shapes[Int(has_number) + Int(node.has(minus_flag))][Int(node.has(letter_flag))]
 }
 
 inline fn Store.has_parts(self, term: Term, parts: [Term]) -> Bool {
@@ -209,30 +287,6 @@ fn Store.is_reordering(self, kind: Kind, term: Term, parts: [Term]) -> Bool {
 
 fn Store.sorted_keys(self, parts: [Term]) -> List<u32> {
   parts.map(part => @unordered_key(part)).sorted()
-}
-
-inline fn Store.own_flags(self, kind: Kind, parts: [Term]) -> u8 {
-  match kind {
-    :negation => minus_flag
-    :quotient | :power if @divisor(kind, parts) is some(divisor) => {
-      is_undefined = divisor == zero and @kind(parts[1]) is :number
-      flag_if(is_undefined, undefined_flag) | flag_if(@has_letter(divisor), letter_divisor_flag)
-    }
-    :product => {
-      var constants = 0, is_in_order = true, previous = constant_rank
-      for part in parts {
-        rank = @node(part).rank
-        constants += Int(rank == constant_rank)
-        is_in_order &= previous <= rank
-        previous = rank
-      }
-
-      first = @node(parts[0])
-      sign = first.flags & flag_if(first.kind is :number, minus_flag | positive_flag)
-      sign | flag_if((constants <= 1) & (not is_in_order), untidy_flag)
-    }
-    else => 0
-  }
 }
 
 // Returns the slot that holds the wanted term, and the term, or else the empty slot where it

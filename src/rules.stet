@@ -24,6 +24,12 @@ pub table Relation | symbol: Str | if_less: Bool | if_equal: Bool | if_greater: 
   equal            | "="         | false         | true           | false
 }
 
+// `order` is negative, zero or positive, as the left side is less than, equal to or above the
+// right.
+pub fn Relation.holds(self, order: Int) -> Bool {
+  if order < 0 { @if_less } else if order == 0 { @if_equal } else { @if_greater }
+}
+
 pub type Condition =
   | has(subject: Term, Property, is_wanted: Bool)
   | compares(left: Term, Relation, right: Term)

@@ -97,6 +97,7 @@ fn Solver.search(edit self, machine: Machine, edit store: Store, term: Term) {
   (priority, position) = (u32(best >> 32), ~u32.wrap(best))
   var found = Finding { priority: no_step }
   if priority < ready
+      and machine.screens[Int(store.kind(term))].candidates(store, term).rules != 0
       and @matcher.rewrite(machine.program, edit store, term) is some(own)
       and (priority == no_step or not own.waits) {
     next = own.term else too_large

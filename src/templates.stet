@@ -57,14 +57,7 @@ pub fn holds(store: Store, condition: Condition, registers: [Term]) -> Bool {
     :compares(left, relation, right) => {
       left_value = tested_value(store, left, registers) else return false
       right_value = tested_value(store, right, registers) else return false
-      order = left_value.compare(right_value)
-      if order < 0 {
-        relation.if_less
-      } else if order == 0 {
-        relation.if_equal
-      } else {
-        relation.if_greater
-      }
+      relation.holds(left_value.compare(right_value))
     }
     :nothing_else_applies => panic("the solver tests this, since it isn't about one place")
   }

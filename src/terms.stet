@@ -9,6 +9,7 @@ part interning
 
 import ./fraction { Fraction }
 import ./ratio { Ratio, max_small }
+import ./shapes { Shape }
 
 pub type Term = distinct u32
 
@@ -78,6 +79,16 @@ pub fn Store.reset_to(edit self, other: Store) {
 inline fn Store.node(self, term: Term) -> read Node { @nodes[Int(term)] }
 
 pub fn Store.kind(self, term: Term) -> Kind { @node(term).kind }
+
+pub fn Store.shape(self, term: Term) -> Shape { @node(term).shape }
+
+// -3xy and 3yx are alike but for their sign, and -3xy and yx are alike but for numbers.
+pub type Likeness = but_for_sign | but_for_numbers
+
+// Returns a word with one bit set. Terms that are alike have the same mark, and others seldom do.
+pub inline fn Store.mark(self, term: Term, likeness: Likeness) -> u64 {
+  u64(1) << (@node(term).marks[Int(likeness)] % 64)
+}
 
 pub inline fn Store.children(self, term: Term) -> [Term] {
   node = @node(term)
