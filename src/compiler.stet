@@ -5,7 +5,7 @@
 import ./bytecode { Instruction, Program }
 import ./patterns
 import ./rules { Book, Grade, Rule }
-import ./screen { Screen }
+import ./shortcuts { Shortcuts }
 import ./terms { Kind, Store }
 
 pub type Machine {
@@ -13,8 +13,7 @@ pub type Machine {
   pub readonly rules: List<Rule>,
   pub readonly store: Store,
   pub readonly program: Program,
-  // There's a screen for each Kind.
-  pub readonly screens: List<Screen>,
+  pub readonly shortcuts: Shortcuts,
 }
   // A machine has no rule that's meant only for younger or older pupils.
   claim every rule in @rules {
@@ -30,8 +29,8 @@ pub fn compile(book: Book, grade: Grade) -> Machine {
   allowed = book.rules.filter(rule => rule.grades.has(grade))
   var store = book.store
   paths = translate_all(edit store, allowed)
-  screens = paths.map(listed => build_screen(store, listed))
-  Machine { grade, rules: allowed, store, program: build_program(paths), screens }
+  quick = Shortcuts(store, paths.map(listed => listed.map(path => path.code)))
+  Machine { grade, rules: allowed, store, program: build_program(paths), shortcuts: quick }
 }
 
 pub fn Machine.listing(self) -> Text { @program.listing(@store, @rules) }
@@ -50,17 +49,6 @@ fn translate_all(edit store: Store, allowed: [Rule]) -> List<List<Path>> {
   }
 
   paths
-}
-
-fn build_screen(store: Store, paths: [Path]) -> Screen {
-  var built = Screen()
-  if paths.size > screen.max_screened_rules {
-    built.add(1, screen.needs_of(store, []))  // This lets every term through.
-    return built
-  }
-
-  for at, path in paths { built.add(u64(1) << at, screen.needs_of(store, path.code)) }
-  built
 }
 
 fn build_program(paths: [List<Path>]) -> Program {

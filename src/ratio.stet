@@ -9,6 +9,49 @@ pub type SmallDenominator = Int where 1 <= it <= max_small
 // It needn't be in lowest terms.
 pub data Ratio { top: Small, bottom: SmallDenominator }
 
+// Returns none if either is too large.
+pub inline fn Ratio.from_parts(top: Int, bottom: Int) -> Ratio? {
+  Ratio { top: try Small.of(top), bottom: try SmallDenominator.of(bottom) }
+}
+
+// These return none if the result doesn't fit before it's reduced.
+pub inline fn Ratio.plus(self, other: Ratio) -> Ratio? {
+  Ratio.from_parts(@top * other.bottom + other.top * @bottom, @bottom * other.bottom)
+}
+
+pub inline fn Ratio.times(self, other: Ratio) -> Ratio? {
+  Ratio.from_parts(@top * other.top, @bottom * other.bottom)
+}
+
+pub fn Ratio.to_power(self, exponent: Small) -> Ratio? {
+  require exponent >= 0
+
+  var power = Ratio { top: 1, bottom: 1 }
+  for bit in reverse 0..u32(exponent).bit_width() {
+    power = try power.times(power)
+    if ((exponent >> bit) & 1) == 1 { power = try power.times(self) }
+  }
+
+  power
+}
+
+pub inline fn Ratio.negated(self) -> Ratio { Ratio { ..self, top: -@top } }
+
+// Returns none for zero.
+pub inline fn Ratio.reciprocal(self) -> Ratio? {
+  if @top == 0 { return none }
+  Ratio { top: if @top < 0 { -@bottom } else { @bottom }, bottom: @top.abs() }
+}
+
+// The result is negative, zero or positive, as this is less than, equal to or greater than `other`.
+pub inline fn Ratio.compare(self, other: Ratio) -> Int { @top * other.bottom - other.top * @bottom }
+
+// Returns none unless it's a whole number.
+pub inline fn Ratio.to_whole(self) -> Small? {
+  if @bottom == 1 { return @top }
+  if i32(@top) % i32(@bottom) == 0 { i32(@top) / i32(@bottom) } else { none }
+}
+
 pub inline fn Ratio.in_lowest_terms(self) -> Ratio {
   if @bottom == 1 { return self }
 

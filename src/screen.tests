@@ -10,7 +10,8 @@ fn try_rule(body: Str, expression: Str) -> (Bool, Bool) {
   machine = compiler.compile(rule_text.parse("r (grade 1): {body}"), 1)
   var store = copy machine.store, plain = Matcher(100)
   term = reading.parse(expression, edit store)
-  passes = machine.screens[Int(store.kind(term))].candidates(store, term).rules != 0
+  passes =
+    machine.shortcuts.entries[Int(store.kind(term))].screen.candidates(store, term).rules != 0
   (passes, plain.rewrite(machine.program, edit store, term) is not none)
 }
 

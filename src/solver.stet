@@ -8,7 +8,8 @@
 // other step displaces it, until it reaches a sum or the whole expression, where the condition is
 // met.
 import ./compiler { Machine }
-import ./matcher { Matcher }
+import ./matcher { Matcher, Rewrite }
+import ./runner { Runner }
 import ./terms { Store, Term }
 import ./trail { Loop, Trail }
 
@@ -29,12 +30,15 @@ pub data Solution { exercise: Term, steps: List<Step>, ending: Ending }
 pub type Solver {
   limits: Limits,
   matcher: Matcher,
+  runner: Runner,
   findings: List<Finding> = [],
   trail: Trail = Trail(0),
   pub readonly solution: Solution = Solution { exercise: Term(0), steps: [], ending: :finished },
 }
 
-pub fn Solver.new(limits: Limits) -> Solver { Solver { limits, matcher: Matcher(limits.max_size) } }
+pub fn Solver.new(limits: Limits) -> Solver {
+  Solver { limits, matcher: Matcher(limits.max_size), runner: Runner(limits.max_size) }
+}
 
 // Call this before using another machine or store.
 pub fn Solver.forget(edit self) { @findings.clear() }
@@ -97,8 +101,7 @@ fn Solver.search(edit self, machine: Machine, edit store: Store, term: Term) {
   (priority, position) = (u32(best >> 32), ~u32.wrap(best))
   var found = Finding { priority: no_step }
   if priority < ready
-      and machine.screens[Int(store.kind(term))].candidates(store, term).rules != 0
-      and @matcher.rewrite(machine.program, edit store, term) is some(own)
+      and @rewrite(machine, edit store, term) is some(own)
       and (priority == no_step or not own.waits) {
     next = own.term else too_large
     found = Finding { priority: if own.waits { waiting } else { ready }, rule: own.rule, next }
@@ -116,4 +119,12 @@ fn Solver.search(edit self, machine: Machine, edit store: Store, term: Term) {
 
   if Int(term) >= @findings.size { @findings.grow_to(store.node_count() + 256, Finding {}) }
   @findings[Int(term)] = found
+}
+
+inline fn Solver.rewrite(edit self, machine: Machine, edit store: Store, term: Term) -> Rewrite? {
+  match @runner.rewrite(machine.shortcuts, edit store, term) {
+    :no_match => none
+    :matched(rule, next, waits) => Rewrite { rule, term: next, waits }
+    :gave_up => @matcher.rewrite(machine.program, edit store, term)
+  }
 }

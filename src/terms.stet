@@ -206,9 +206,7 @@ fn Store.flip_leading_sign(edit self, term: Term) -> Term {
 }
 
 inline fn Store.negated_number(edit self, number: Term) -> Term {
-  if @small_value(number) is some(value) {
-    return @small_number(Ratio { ..value, top: -value.top })
-  }
+  if @small_value(number) is some(value) { return @small_number(value.negated()) }
 
   @intern_large(@large_numbers[@node(number).payload].negated())
 }
@@ -260,6 +258,37 @@ pub inline fn Store.replace_part(edit self, term: Term, position: Size, part: Te
   @add(kind, part)
   @add_parts(term, position + 1, count)
   @tidy(@intern_draft(kind, draft))
+}
+
+// Builds a sum or a product again, with `part` in place of the earlier of two and without the
+// later.
+pub inline fn Store.replace_pair(
+  edit self,
+  term: Term,
+  earlier: Size,
+  later: Size,
+  part: Term,
+) -> Term {
+  (kind, count) = (@kind(term), @node(term).count)
+  if count == 2 { return @tidy(part) }
+
+  draft = @begin()
+  @add_parts(term, 0, earlier)
+  @add(kind, part)
+  @add_parts(term, earlier + 1, later)
+  @add_parts(term, later + 1, count)
+  @tidy(@intern_draft(kind, draft))
+}
+
+// Returns the sum or the product of all of one's parts but the one at `position`.
+pub inline fn Store.without_part(edit self, term: Term, position: Size) -> Term {
+  (kind, count) = (@kind(term), @node(term).count)
+  if count == 2 { return @child(term, 1 - position) }
+
+  draft = @begin()
+  @add_parts(term, 0, position)
+  @add_parts(term, position + 1, count)
+  @intern_draft(kind, draft)
 }
 
 // Builds a term that has two parts.

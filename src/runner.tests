@@ -1,0 +1,79 @@
+import random { Rng }
+import ./compiler { Machine }
+import ./matcher { Matcher, Rewrite }
+import ./reading
+import ./rule_text
+import ./samples
+import ./starter
+
+// Compares the shortcuts with the whole machine, on every part of an expression and of some steps
+// that follow. Returns how often they gave up.
+fn compare(machine: Machine, expression: Str, max_digits: Int = 50) -> Int {
+  var store = copy machine.store, runner = Runner(max_digits), plain = Matcher(max_digits)
+  term = reading.parse(expression, edit store)
+  var waiting = store.subterms(term), give_ups = 0
+  for _ in 0..60 {
+    part = waiting.pop() else break
+    expected = plain.rewrite(machine.program, edit store, part)
+    match runner.rewrite(machine.shortcuts, edit store, part) {
+      :gave_up => give_ups += 1
+      :no_match => expect (expression, expected) is (_, none)
+      :matched(rule, next, waits) => {
+        expect (expression, expected) == (expression, Rewrite { rule, term: next, waits })
+        waiting.insert(0, next)
+      }
+    }
+  }
+
+  give_ups
+}
+
+test "the starter rules' shortcuts do all that the machine does with small numbers" (seed: u32) {
+  var rng = random.new(seed)
+  machine = compiler.compile(starter.book(), u8(3 + rng.below(7)))
+  for _ in 0..10 {
+    expect compare(machine, "{samples.algebra(edit rng, 2)} = {samples.algebra(edit rng, 1)}") == 0
+  }
+}
+
+fn calculating_rule(edit rng: Rng) -> Text {
+  pattern =
+    samples.pick(edit rng, ["a + b", "a - b", "ab", "a/b", "a^b", "a = b", "a/b + a", "(a + b)^2"])
+  leaves: List<Str> = ["a", "b", "-a", "2", "gcd(a, b)", "lcm(a, b)"]
+  (left, right) = (samples.pick(edit rng, leaves), samples.pick(edit rng, leaves))
+  relation = samples.pick(edit rng, ["<", "<=", "=", "!=", ">=", ">"])
+  condition = samples.pick(edit rng, [
+    "a is number",
+    "a {relation} 0",
+    "a {relation} {right}",
+    "{left}/b is whole",
+    "a - 1/{right} is not whole",
+    "nothing else applies",
+  ])
+
+  other_side = if pattern.has('=') { "= a" } else { "" }
+  "r (grade 1): {pattern} -> [{samples.expression(edit rng, leaves, 2)}] {other_side} if {condition}"
+}
+
+test "shortcuts calculate as the machine does, up to the edge of small numbers" (seed: u32) {
+  var rng = random.new(seed)
+  lines = List.filled_by(8, _ => calculating_rule(edit rng))
+  machine = compiler.compile(rule_text.parse(lines.join("\n")), 1)
+  numbers: List<Str> = [
+    "0", "1", "-1", "2", "-6", "9", "2/3", "-1/2", "46341", "2147483647", "-2147483648", "1/65536",
+  ]
+  for _ in 0..10 {
+    _ = compare(machine, samples.expression(edit rng, numbers, 2), [3, 50][rng.below(2)])
+  }
+}
+
+test "what has no shortcut is left to the machine" {
+  (bodies, count) = each(
+    ("a + b + c -> a", 1),
+    ("a + b -> [a + b]", 65),
+    ("a + b -> {"a + ".repeat(300)}b", 1),
+    ("a + b -> [{"a + ".repeat(300)}b]", 1),
+  )
+  machine = compiler.compile(rule_text.parse("r (grade 1): {bodies}\n".repeat(count)), 1)
+  expect compare(machine, "1 + 2 + 3") == 1
+}

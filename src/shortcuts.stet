@@ -1,0 +1,266 @@
+// Turns each rule's way through the machine into a shortcut, for the rules that pass the screen.
+//
+// A shortcut has the same registers as the rule's instructions. Its tests of shape are folded into
+// the moves that load them, and it goes on to calculate and build the replacement. There's none for
+// a sum or a product of over two parts in a pattern, so the whole machine is run in its place.
+import ./bytecode { Instruction, Register, no_pick }
+import ./rules { Condition, Relation }
+import ./screen { Needs, RuleSet, Screen }
+import ./shapes { Shapes }
+import ./terms { Kind, Likeness, Store, Term }
+
+// This names one of the small fractions that a shortcut calculates with.
+pub type Slot = u8
+
+pub type Move =
+  | next_rule
+  | give_up
+  // Picks any part with one of the shapes. If another pick follows, equal parts are tried once.
+  | pick(list: Register, target: Register, has_partner: Bool, Shapes)
+  // Picks a part that may be like another.
+  | pick_repeated(list: Register, target: Register, Likeness, Shapes)
+  // Picks any part but the one in `partner`.
+  | pick_other(list: Register, partner: Register, target: Register, Shapes)
+  // Picks a part that may be like the one in `partner`.
+  | pick_alike(list: Register, partner: Register, target: Register, Likeness, Shapes)
+  | rest(list: Register, partner: Register, target: Register, Shapes)
+  | open(Register, target: Register, first: Shapes, second: Shapes)
+  | split(Register, target: Register, top: Shapes, bottom: Shapes)
+  | unsign(Register, target: Register, Shapes)
+  | is_number(Register, number: Term)
+  | is_pair(Register)
+  | same(Register, Register)
+  // These calculate. The last operand of each is where its result goes.
+  | value(Register, Slot)
+  | negative(Slot, Slot)
+  | plus(Slot, Slot, Slot)
+  | times(Slot, Slot, Slot)
+  | over(Slot, Slot, Slot)
+  | power(Slot, Slot, Slot)
+  | divisor_or_multiple(is_multiple: Bool, Slot, Slot, Slot)
+  | compare(Slot, Relation, Slot)
+  | is_whole(Slot, is_wanted: Bool)
+  // These build terms, and the last operand is again the target.
+  | constant(Term, Register)
+  | number(Slot, Register)
+  | duplicate(Register, Register)
+  | negate(Register, Register)
+  | join(Kind, Register, Register, Register)
+  | build(Kind, first: Register, count: u8, Register)
+  // Replaces the whole term, or else the two parts that were picked.
+  | accept(Register, waits: Bool, rule: u32)
+  | accept_pair(Register, first: Register, second: Register, waits: Bool, rule: u32)
+
+// If the move fails, the pick at the address `retry` goes on from where `retried` was found.
+pub data Line { move: Move, retry: u16 = 0, retried: Register = no_pick }
+
+// This is for one Kind of term. `starts` has the address for each of the screen's rules.
+pub data Entry { screen: Screen, starts: List<u16> = [] }
+
+pub type Shortcuts { pub readonly entries: List<Entry>, pub readonly lines: List<Line> }
+
+pub const next_rule_address = 0
+const give_up_address = 1
+
+// For each Kind, `paths` has the instructions of each rule that can match one, in order.
+pub fn Shortcuts.new(store: Store, paths: [List<List<Instruction>>]) -> Shortcuts {
+  var lines: List<Line> = [Line { move: :next_rule }, Line { move: :give_up }]
+  entries = paths.map(listed => {
+    var entry = Entry { screen: Screen() }
+
+    // Instructions that ask nothing let every term through, to be given up on.
+    if listed.size > screen.max_screened_rules {
+      entry.screen.add(1, screen.needs_of(store, []))
+      entry.starts.push(give_up_address)
+      return entry
+    }
+
+    // A rule that waits gives way to any that doesn't.
+    for at, code in listed.sorted_by(code => code.last() is some(:accept(_, _, _, true))) {
+      needs = screen.needs_of(store, code)
+      entry.screen.add(RuleSet(1) << at, needs)
+      entry.starts.push(add_shortcut(store, code, needs, edit lines) else give_up_address)
+    }
+
+    entry
+  })
+
+  Shortcuts { entries, lines }
+}
+
+// Returns the shortcut's address, or none if the rule can't have one.
+fn add_shortcut(store: Store, code: [Instruction], needs: Needs, edit lines: List<Line>) -> u16? {
+  var draft = Draft { start: lines.size, register_count: count_registers(code) }
+  for instruction in code {
+    if screen.shape_test(store, instruction) is none {
+      draft.add_instruction(store, instruction, code, needs) catch TooLong(_) { return none }
+    }
+  }
+
+  lines.append(take draft.lines)
+  u16(draft.start)
+}
+
+fn count_registers(code: [Instruction]) -> Int {
+  counts = code.map(instruction => match instruction {
+    :open(_, target) | :split(_, target) => Int(target) + 2
+    :unsign(_, target) | :pick(_, _, target, _) | :rest(_, _, target) => Int(target) + 1
+    else => 1
+  })
+
+  counts.max() else 1
+}
+
+// The rule has too many parts for a shortcut.
+data TooLong {}
+
+// `registers` and `slots` say where each template has already been built or calculated.
+type Draft {
+  start: Size,
+  lines: List<Line> = [],
+  retry: u16 = next_rule_address,
+  retried: Register = no_pick,
+  register_count: Int,
+  registers: Map<Term, Register> = Map(),
+  slots: Map<Term, Slot> = Map(),
+  slot_count: Int = 0,
+}
+
+fn Draft.add(edit self, move: Move) {
+  address = u16.of(@start + @lines.size) else fail TooLong {}
+  @lines.push(Line { move, retry: @retry, retried: @retried })
+  if move is :pick(_, target, _, _)
+      | :pick_repeated(_, target, _, _)
+      | :pick_other(_, _, target, _)
+      | :pick_alike(_, _, target, _, _) {
+    (@retry, @retried) = (address, target)
+  }
+}
+
+fn Draft.add_instruction(
+  edit self,
+  store: Store,
+  instruction: Instruction,
+  code: [Instruction],
+  needs: Needs,
+) {
+  allowed = needs.shapes
+  move: Move = match instruction {
+    :is_number(source, number) => :is_number(source, number)
+    :same(first, second) => :same(first, second)
+    :count(list, 2, true) => :is_pair(list)
+    :count(_, _, _) => fail TooLong {}
+    :open(source, target) => :open(source, target, allowed[target], allowed[target + 1])
+    :split(source, target) => :split(source, target, allowed[target], allowed[target + 1])
+    :unsign(source, target) => :unsign(source, target, allowed[target])
+    :rest(list, partner, target) => :rest(list, partner, target, allowed[target])
+    :pick(0, partner, target, _) if needs.likeness is some(likeness) => if partner == no_pick {
+      :pick_repeated(0, target, likeness, allowed[target])
+    } else {
+      :pick_alike(0, partner, target, likeness, allowed[target])
+    }
+    :pick(list, partner, target, _) => if partner == no_pick {
+      has_partner = code.any(other => other is :pick(_, earlier, _, _) and earlier == target)
+      :pick(list, target, has_partner, allowed[target])
+    } else {
+      :pick_other(list, partner, target, allowed[target])
+    }
+    :check(condition) => @check(store, condition)
+    :accept(rule, template, last_pick, waits) => {
+      built = @build(store, template)
+      if last_pick == no_pick {
+        :accept(built, waits, rule)
+      } else {
+        :accept_pair(built, needs.parts[0], last_pick, waits, rule)
+      }
+    }
+    :fork(_, _) | :is_kind(_, _) | :has(_, _, _) =>
+      panic("a path's own tests of shape are left out")
+  }
+
+  @add(move)
+}
+
+fn Draft.check(edit self, store: Store, condition: Condition) -> Move {
+  match condition {
+    :has(subject, _, is_wanted) => :is_whole(@calculate(store, subject), is_wanted)
+    :compares(left, relation, right) => {
+      left_slot = @calculate(store, left)
+      :compare(left_slot, relation, @calculate(store, right))
+    }
+    :nothing_else_applies => panic("the solver tests this, since it isn't about one place")
+  }
+}
+
+// Returns the first of some new registers.
+fn Draft.new_registers(edit self, count: Int = 1) -> Register {
+  @register_count += count
+  if @register_count > rules.max_pattern_parts { fail TooLong {} }
+  u8(@register_count - count)
+}
+
+fn Draft.new_slot(edit self) -> Slot {
+  @slot_count += 1
+  u8.of(@slot_count - 1) else fail TooLong {}
+}
+
+// Adds the moves that fill in a template, and returns the register that will hold the result.
+fn Draft.build(edit self, store: Store, template: Term) -> Register {
+  kind = store.kind(template)
+  if kind is :register { return store.symbol(template) }
+  if @registers.get(template) is some(built) { return built }
+
+  target = @new_registers()
+  parts = if kind is :calculation {
+    []
+  } else {
+    store.children(template).map(part => @build(store, part))
+  }
+
+  move: Move = match parts {
+    [] if kind is :number => :constant(template, target)
+    [] => :number(@calculate(store, template), target)
+    [only] => :negate(only, target)
+    [first, second] => :join(kind, first, second, target)
+    else => {
+      first = @new_registers(parts.size)
+      for at, part in parts { @add(:duplicate(part, u8(first + at))) }
+      :build(kind, first, u8(parts.size), target)
+    }
+  }
+
+  @add(move)
+  @registers[template] = target
+  target
+}
+
+// Adds the moves that work out a template, and returns the slot that will hold the result.
+fn Draft.calculate(edit self, store: Store, template: Term) -> Slot {
+  if @slots.get(template) is some(known) { return known }
+
+  (kind, parts) = (store.kind(template), store.children(template))
+  var total = if parts.is_empty() { @new_slot() } else { @calculate(store, parts[0]) }
+  if parts.is_empty() {
+    source = @build(store, template)
+    @add(:value(source, total))
+  } else if kind is :negation {
+    positive = replace(edit total, @new_slot())
+    @add(:negative(positive, total))
+  }
+
+  for at in 1..parts.size {
+    right = @calculate(store, parts[at])
+    left = replace(edit total, @new_slot())
+    @add(match kind {
+      :sum => :plus(left, right, total)
+      :product => :times(left, right, total)
+      :quotient => :over(left, right, total)
+      :power => :power(left, right, total)
+      :gcd | :lcm => :divisor_or_multiple(kind is :lcm, left, right, total)
+      else => panic("a calculation has no equation in it")
+    })
+  }
+
+  @slots[template] = total
+  total
+}
