@@ -19,24 +19,22 @@ pub type Layout {
   longest_label: Size = 0,
 }
 
-pub fn Layout.new() -> Layout { Layout {} }
+pub fn Layout.new(machine: Machine) -> Layout {
+  var layout = Layout {}
+  for rule in machine.rules {
+    label = "   [{rule.name}]\n"
+    layout.labels.push(Span { start: layout.names.size, size: label.size })
+    layout.longest_label = max(layout.longest_label, label.size)
+    layout.names.add(label)
+  }
+
+  layout
+}
 
 pub fn Layout.byte_count(self) -> Int { @writer.text.size }
 
-// Call this before using another machine or store.
-pub fn Layout.restart(edit self, machine: Machine) {
-  @writer.forget()
-  @names.size = 0
-  @labels.clear()
-  for rule in machine.rules {
-    start = @names.size
-    @names.add("   [")
-    @names.add(rule.name)
-    @names.add("]\n")
-    @labels.push(Span { start, size: @names.size - start })
-    @longest_label = max(@longest_label, @names.size - start)
-  }
-}
+// Call this before using another store.
+pub fn Layout.forget(edit self) { @writer.forget() }
 
 // `number` is the exercise's, and `heading` is how it was typed.
 pub fn Layout.write(

@@ -11,8 +11,7 @@ fn compare(book: Book, exercises: [Text], max_steps: Int) {
   machine = compiler.compile(book, 9)
   var store = copy machine.store
   var pupil = Solver(Limits { max_steps, max_size: 200 })
-  var layout = Layout()
-  layout.restart(machine)
+  var layout = Layout(machine)
   for exercise in exercises {
     term = reading.parse(exercise, edit store)
     pupil.solve(machine, edit store, term)

@@ -1,15 +1,17 @@
 // The `algebra` command. This is the only module that reads or writes anything.
 import cli
+import cores
 import io
+import net { ThisCore }
 import scan { ParseError }
-import ./buffer { Buffer }
 import ./compiler
 import ./rule_bytes
 import ./rule_text
 import ./rules { Book, Grade }
+import ./sheet { Batch, Sheet }
 import ./solver { Limits }
 import ./starter
-import ./worksheet { Worksheet }
+import ./worksheet { Page, Worksheet }
 
 // Prints worked solutions to algebra exercises, one rule at a time.
 type Command =
@@ -65,26 +67,87 @@ fn run(command: Command) -> u8 {
   0
 }
 
+// Each core has a worksheet of its own.
+port Worksheets {
+  work(core: Int, batch: Batch) -> Page
+}
+
+locked type CoreWorksheet { worksheet: Worksheet }
+
+CoreWorksheet is Worksheets {
+  fn work(edit self, _core: Int, batch: Batch) -> Page { @worksheet.work(batch) }
+}
+
+// Other cores are only started once this much of the sheet has been read.
+const short_sheet_bytes = 8192
+
 // Returns 1 if any line couldn't be read or any solution was stopped. The rest are still printed.
 fn solve(exercises: cli.File?, options: SolveOptions) -> u8 {
   limits = Limits { max_steps: options.max_steps, max_size: options.max_size }
-  var sheet = Worksheet(load_rules(options.rules), options.grade, limits)
-  var exit_code: u8 = 0, line_number = 0, out = Buffer()
-  source = exercises?.text() else "standard input"
-  io.reader_or_stdin(exercises?.path()).each_line(line => {
-    line_number += 1
-    out.size = 0
-    is_finished = sheet.work_line(line.utf8_lossy(), edit out) catch e {
-      io.print_error("algebra: {locate(source, ParseError { ..e, line: line_number })}")
-      exit_code = 1
-      return
+  lines = Sheet(load_rules(options.rules), options.grade)
+  var input = Input { reader: io.reader_or_stdin(exercises?.path()), sheet: lines }
+  source: Text = exercises?.text() else "standard input"
+  with Worksheets =
+      List.filled_by(cores.count(), _ => CoreWorksheet { worksheet: Worksheet(limits) }) {
+    var exit_code: u8 = 0
+    while input.reader.position() < short_sheet_bytes {
+      batch = input.next_batch() else return exit_code
+      print_pages(work(batch), source, edit exit_code)
     }
 
-    print(out.written())
-    if not is_finished { exit_code = 1 }
-  })
+    (final_code, _) = cores.fold_stream(
+      input,
+      Input.next_batch,
+      :in_order,
+      exit_code,
+      batch => work(batch),
+      (edit code, take page) => print_pages(page, source, edit code),
+    )
 
-  exit_code
+    final_code
+  }
+}
+
+fn work(batch: Batch) -> Page { Worksheets.work(ThisCore.me(), batch) }
+
+type Input { reader: io.Reader, sheet: Sheet }
+
+const batch_bytes = 4096
+
+// This never waits for more than one line, so that someone who's typing gets each solution at once.
+fn Input.next_batch(edit self) -> Batch? {
+  var size = 0
+  while @reader.fill(size + 1) > size {
+    unsearched = @reader.buffered()[size..].first_items(batch_bytes)
+    if unsearched.find_last('\n') is some(at) {
+      size += at + 1
+      break
+    }
+
+    size += unsearched.size
+  }
+
+  if size == 0 { return none }
+  batch = @sheet.batch(@reader.buffered()[..size])
+  @reader.skip(size)
+  batch
+}
+
+// Prints the page, and then works and prints any of its batch that didn't fit.
+fn print_pages(take first: Page, source: Str, edit exit_code: u8) {
+  var page = first
+  loop {
+    var printed_size: Size = 0
+    for mistake in page.mistakes {
+      print(page.text.written()[printed_size..mistake.printed_size])
+      printed_size = mistake.printed_size
+      io.print_error("algebra: {locate(source, mistake.error)}")
+    }
+
+    print(page.text.written()[printed_size..])
+    if page.has_stopped_solution or not page.mistakes.is_empty() { exit_code = 1 }
+    page = work(page.rest else return)
+  }
 }
 
 fn pack(options: PackOptions) {

@@ -220,3 +220,24 @@ test "a teacher's own rule for simplifying doesn't wait unless it says so" with 
     expect outcome.stdout.ends_with("Result: 3/8 + 1/4\n")
   })
 }
+
+test "a long sheet is printed in order, though several cores work on it" with scenarios {
+  var input = "", stdout = "", stderr = ""
+  for number in 1..=400 {
+    grade = 1 + number % 3
+    exercise = if number % 70 == 0 { "{number} +" } else { "{number} + 1" }
+    input.add("grade {grade}\n{exercise}\n#{"-".repeat(if number == 300 { 9000 } else { 50 })}\n")
+    if number % 70 == 0 {
+      stderr.add("algebra: standard input, line {3 * number - 1}, column {exercise.size + 1}: ")
+      stderr.add("expected a number, a letter or a parenthesis\n")
+    } else {
+      stdout.add("\nExercise {number} (grade {grade}): {exercise}\n      {exercise}\n")
+      stdout.add("   1. {number + 1}   [add]\n  Result: {number + 1}\n")
+    }
+  }
+
+  with_tool(() => {
+    expect run_command("solve", input: input)
+      == CommandResult { exit_code: 1, stdout: stdout[1..], stderr }
+  })
+}

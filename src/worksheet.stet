@@ -1,75 +1,102 @@
-// Turns the lines of an exercise sheet into worked solutions.
-//
-// A line such as `grade 7` sets the grade of the exercises below it.
+// Turns a batch of an exercise sheet's lines into worked solutions.
+import scan { ParseError }
+import ./buffer { Buffer }
 import ./compiler { Machine }
-import ./reading { Reader }
-import ./rule_text
-import ./rules { Book, Grade }
+import ./layout { Layout }
+import ./reading
+import ./rules { Grade }
+import ./sheet { Batch }
 import ./skimming
 import ./solver { Limits, Solver }
 import ./terms { Store, Term }
-import ./layout { Layout }
-import ./buffer { Buffer }
 
-pub type Worksheet {
-  book: Book,
-  grade: Grade?,
-  machines: Map<Grade, Machine> = Map(),
-  exercise_count: Int = 0,
-  // Exercises share these until the grade changes or the store is full.
-  store: Store = Store(),
-  pending: List<Term> = [],
-  solver: Solver,
-  layout: Layout = Layout(),
-  grade_in_store: Grade? = none,
+// Exercises of one grade have many terms in common. So each grade has a desk, which keeps those
+// terms, their steps and their text until it's full. That never changes a solution.
+type Desk { grade: Grade, store: Store, solver: Solver, layout: Layout, pending: List<Term> = [] }
+
+const default_desk_bytes = 200_000
+
+// Grades take turns at a desk if they differ by a multiple of this.
+const desk_count = 16
+
+// A batch is left unfinished once it has printed this much, since a short line can print megabytes.
+const default_page_bytes = 1 << 19
+
+pub data Room { desk_bytes: Int = default_desk_bytes, page_bytes: Int = default_page_bytes }
+
+pub type Worksheet { limits: Limits, room: Room, desks: List<Box<Desk>?> }
+
+pub fn Worksheet.new(limits: Limits, room: Room = Room {}) -> Worksheet {
+  Worksheet { limits, room, desks: List.filled_by(desk_count, _ => none) }
 }
 
-const max_store_bytes = 200_000
+// A line that couldn't be read is reported after the first `printed_size` bytes of its page.
+pub data Mistake { printed_size: Size, error: ParseError }
 
-pub fn Worksheet.new(take book: Book, grade: Grade?, limits: Limits) -> Worksheet {
-  Worksheet { book, grade, solver: Solver(limits) }
+// `rest` has any lines of the batch that are still to be worked.
+pub data Page {
+  text: Buffer = Buffer(),
+  mistakes: List<Mistake> = [],
+  has_stopped_solution: Bool = false,
+  rest: Batch? = none,
 }
 
-// Returns false if a solution was stopped. An exercise that can't be read still takes up its
-// number.
-pub fn Worksheet.work_line(edit self, line: Str, edit out: Buffer) -> Bool {
-  var reader = Reader(line)
-  if reader.input.skip_to_token() is none { return true }
+pub fn Worksheet.work(edit self, batch: Batch) -> Page {
+  var page = Page {}, position = batch.start, at: Size = 0, current: Size = 0
+  page.text.bytes.reserve(batch.text.size * 32)
+  while at < batch.text.size {
+    line = sheet.next_line(batch.text, edit at)
+    {
+      grade = position.pass(line) else continue
+      if batch.machines[current].grade != grade {
+        current = batch.machines.find_where(machine => machine.grade == grade)
+          else panic("a batch has its grades' machines")
+      }
 
-  if reader.input.eat("grade") or reader.input.eat("Grade") or reader.input.eat("GRADE") {
-    @grade = none  // If this line is mistyped, the last grade's rules mustn't be used below it.
-    grade = rule_text.read_grade(edit reader.input)
-    _ = reader.input.eat_token(":")
-    if reader.input.skip_to_token() is not none {
-      fail reader.input.error("a grade goes on a line of its own")
+      machine = batch.machines[current]
+      edit place = @desks[Int(grade) % desk_count]
+      if place?.grade != grade { place = Box.of(Desk(machine, @limits)) }
+      edit desk = place else panic("the desk was just made")
+      if desk.byte_count() > machine.store.byte_count() + @room.desk_bytes { desk.clear(machine) }
+      desk.work(machine, position.exercise_count, line, edit page)
+    } catch e {
+      error = ParseError { ..e, line: position.line_number }
+      page.mistakes.push(Mistake { printed_size: page.text.size, error })
     }
 
-    @grade = grade
-    return true
+    if page.text.size > @room.page_bytes and at < batch.text.size {
+      page.rest = Batch { start: position, text: batch.text[at..], machines: batch.machines }
+      break
+    }
   }
 
-  @exercise_count += 1
-  grade = @grade
-    else fail reader.input.error("this has no grade, so put a line such as `grade 7` above it")
-  machine = @machines.get_or_insert_by(grade, () => compiler.compile(@book, grade))
+  page
+}
 
-  if @grade_in_store != grade
-      or @store.byte_count() + @layout.byte_count() > machine.store.byte_count() + max_store_bytes {
-    @store.reset_to(machine.store)
-    @solver.forget()
-    @layout.restart(machine)
-    @grade_in_store = grade
+fn Desk.new(machine: Machine, limits: Limits) -> Desk {
+  Desk {
+    grade: machine.grade,
+    store: machine.store,
+    solver: Solver(limits),
+    layout: Layout(machine),
   }
+}
 
-  exercise = skimming.skim(line, edit @store, edit @pending) else reading.parse(line, edit @store)
+fn Desk.byte_count(self) -> Int { @store.byte_count() + @layout.byte_count() }
+
+fn Desk.clear(edit self, machine: Machine) {
+  @store.reset_to(machine.store)
+  @solver.forget()
+  @layout.forget()
+}
+
+fn Desk.work(edit self, machine: Machine, number: Size, line: [u8], edit page: Page) {
+  exercise = skimming.skim(line, edit @store, edit @pending)
+    else reading.parse(line.utf8_lossy(), edit @store)
   @solver.solve(machine, edit @store, exercise)
-  @layout.write(
-    machine,
-    @store,
-    @exercise_count,
-    line.cut('#').0.trim(),
-    @solver.solution,
-    edit out,
-  )
-  @solver.solution.ending is :finished | :undefined
+
+  // What could be read has only whole characters, so this is UTF-8.
+  heading = line.cut('#').0.trim()
+  @layout.write(machine, @store, number, heading, @solver.solution, edit page.text)
+  page.has_stopped_solution |= @solver.solution.ending is not :finished | :undefined
 }

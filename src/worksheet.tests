@@ -1,25 +1,35 @@
 import random
 import ./samples
+import ./sheet { Sheet }
 import ./starter
 
-fn Worksheet.printed(edit self, line: Str) -> Text {
-  var out = Buffer()
-  _ = @work_line(line, edit out)
-  out.written().utf8_lossy()
+// Returns what's printed, with a note in the place of each mistake.
+fn printed(edit worksheet: Worksheet, batch: Batch) -> Text {
+  page = worksheet.work(batch)
+  var out = page.text.written().utf8_lossy()
+  for mistake in reverse page.mistakes { out.insert(mistake.printed_size, "{mistake.error}\n") }
+  if page.rest is some(rest) { out.add(printed(edit worksheet, rest)) }
+  out
 }
 
-test "an exercise is worked the same way, whatever came before it" (seed: u32) {
+test "a line is worked the same way, whatever its worksheet did before" (seed: u32) {
   var rng = random.new(seed)
-  book = starter.book()
+  grades = List.filled_by(2, _ => "grade {3 + rng.below(7) + desk_count * rng.below(2)}")
+  others: List<Str> = [grades[0], grades[1], grades[0], grades[1], "grade x", "", " # 1", "1 +"]
+  lines = List.filled_by(30, _ => {
+    if rng.chance(0.3) { samples.pick(edit rng, others) } else { samples.algebra(edit rng, 2) }
+  })
+
   limits = Limits { max_steps: 40, max_size: 80 }
-  var sheet = Worksheet(book, none, limits)
-  for _ in 0..3 {
-    grade = u8(3 + rng.below(7))
-    _ = sheet.printed("grade {grade}")
-    for _ in 0..6 {
-      exercise = samples.algebra(edit rng, 2)
-      var fresh = Worksheet(book, grade, limits)
-      expect sheet.printed(exercise).cut(':').1 == fresh.printed(exercise).cut(':').1
-    }
+  var alone = Sheet(starter.book(), 9), together = copy alone
+  expected = lines.map(line => {
+    var fresh = Worksheet(limits)
+    printed(edit fresh, alone.batch("{line}\n"))
+  })
+
+  batch = together.batch(lines.join("\r\n") + "\n")
+  for room in [Room {}, Room { desk_bytes: rng.below(5000), page_bytes: rng.below(2000) }] {
+    var worksheet = Worksheet(limits, room)
+    expect printed(edit worksheet, batch) == expected.join("")
   }
 }

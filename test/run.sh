@@ -20,3 +20,21 @@ code=0
 test "$code" = 1
 grep -q 'step 1 returns to the exercise' looped
 grep -qF 'swap (grades 0+)' looped
+
+# A solution is printed without waiting for the next line, at the start and after a long sheet.
+for count in 0 5000; do
+  rm -f typed
+  : > answers
+  mkfifo typed
+  "$PROGRAM" solve --grade 3 < typed > answers &
+  {
+    yes '1 + 1' | head -n "$count"
+    echo '6 * 7'
+    tries=0
+    until grep -qx '  Result: 42' answers; do
+      test $((tries += 1)) -lt 600
+      sleep 0.1
+    done
+  } > typed
+  wait $!
+done
