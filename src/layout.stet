@@ -2,6 +2,7 @@
 import ./buffer { Buffer, max_number_size, max_spill, put, put_first, put_if, put_number }
 import ./compiler { Machine }
 import ./rule_text
+import ./rules { Rule }
 import ./solver { Solution }
 import ./terms { Store, Term }
 import ./writing { Span, Writer }
@@ -9,58 +10,53 @@ import ./writing { Span, Writer }
 // Rules' names line up in a column, except after lines that are longer than this.
 const max_aligned_width = 60
 
-// `labels` says where in `names` to find what ends the line of a step by each rule.
-pub type Layout {
-  writer: Writer = Writer(),
-  lines: List<Span> = [],
-  divisors: List<Term> = [],
-  names: Buffer = Buffer(),
-  labels: List<Span> = [],
-  longest_label: Size = 0,
-}
+// This is what ends the line of a step, for each of a machine's rules.
+pub type Labels { text: Buffer = Buffer(), spans: List<Span> = [], longest: Size = 0 }
 
-pub fn Layout.new(machine: Machine) -> Layout {
-  var layout = Layout {}
-  for rule in machine.rules {
+pub fn Labels.new(listed: [Rule]) -> Labels {
+  var labels = Labels {}
+  for rule in listed {
     label = "   [{rule.name}]\n"
-    layout.labels.push(Span { start: layout.names.size, size: label.size })
-    layout.longest_label = max(layout.longest_label, label.size)
-    layout.names.add(label)
+    labels.spans.push(Span { start: labels.text.size, size: label.size })
+    labels.longest = max(labels.longest, label.size)
+    labels.text.add(label)
   }
 
-  layout
+  labels
 }
 
-pub fn Layout.byte_count(self) -> Int { @writer.text.size }
+// A solution's lines are written in `draft` first, to find how wide they are.
+pub type Layout { draft: Buffer = Buffer(), spans: List<Span> = [] }
 
-// Call this before using another store.
-pub fn Layout.forget(edit self) { @writer.forget() }
+pub fn Layout.new() -> Layout { Layout {} }
 
 // `number` is the exercise's, and `heading` is how it was typed.
 pub fn Layout.write(
   edit self,
   machine: Machine,
+  labels: Labels,
   store: Store,
+  edit writer: Writer,
   number: Size,
   heading: [u8],
   solution: Solution,
   edit out: Buffer,
 ) {
-  exercise = @writer.write(store, solution.exercise)
-  var width: Size = 0, last = exercise
-  @lines.clear()
-  for step in solution.steps {
-    last = @writer.write(store, step.term)
-    @lines.push(last)
-    width = max(width, if last.size <= max_aligned_width { last.size } else { 0 })
+  var width: Size = 0
+  @draft.size = 0
+  @spans.clear()
+  for index, line in solution.lines {
+    start = @draft.size
+    writer.write_parts(store, line.kind, line.parts(), edit @draft)
+    size = @draft.size - start
+    @spans.push(Span { start, size })
+    width = max(width, if (size <= max_aligned_width) & (index > 0) { size } else { 0 })
   }
 
   // Every line has a number and a few words at most, besides its expression and its label.
-  line_room = max_number_size + 2 * max_spill + @longest_label
-  text = @writer.text.bytes[..]
-  out.make_room(
-    heading.size + @writer.text.size - exercise.start + last.size + (@lines.size + 3) * line_room
-  )
+  line_room = max_number_size + 2 * max_spill + labels.longest
+  (text, last) = (@draft.bytes[..], @spans[@spans.size - 1])
+  out.make_room(heading.size + @draft.size + last.size + (@spans.size + 2) * line_room)
 
   edit page = out.bytes[..]
   var at = put_if(edit page, out.size, number != 1, '\n')
@@ -71,20 +67,19 @@ pub fn Layout.write(
   at = put(edit page, at, "): ")
   at = put(edit page, at, heading)
   at = put(edit page, at, "\n      ")
-  at = put_span(edit page, at, text, exercise)
+  at = put_span(edit page, at, text, @spans[0])
   at = put(edit page, at, "\n")
-  for index, line in @lines {
+  for index, rule in solution.rules {
     at = put_step_number(edit page, at, index + 1)
-    end = put_span(edit page, at, text, line)
+    end = put_span(edit page, at, text, @spans[index + 1])
     _ = put(edit page, end, spaces)
-    label = @labels[solution.steps[index].rule]
-    at = put_span(edit page, max(end, at + width), @names.bytes, label)
+    at = put_span(edit page, max(end, at + width), labels.text.bytes, labels.spans[rule])
   }
 
   if solution.ending is :finished {
     at = put(edit page, at, "  Result: ")
     at = put_span(edit page, at, text, last)
-    if @lines.is_empty() {
+    if solution.rules.is_empty() {
       at = put(edit page, at, ", since no rule for grade ")
       at = put_number(edit page, at, machine.grade)
       at = put(edit page, at, " applies")
@@ -93,7 +88,12 @@ pub fn Layout.write(
 
   out.size = at
   if solution.ending is not :finished { return out.add(other_ending(machine, store, solution)) }
-  if not @lines.is_empty() { @write_provisos(store, solution.exercise, edit out) }
+
+  exercise = solution.lines[0].parts()
+  if not solution.rules.is_empty() and exercise.any(part => store.divides_by_letter(part)) {
+    write_provisos(store, edit writer, exercise, edit out)
+  }
+
   out.add("\n")
 }
 
@@ -118,13 +118,12 @@ inline fn put_step_number(edit page: [u8], at: Size, number: Size) -> Size {
 }
 
 // Canceling hides the values for which an exercise is undefined, so its result has to name them.
-fn Layout.write_provisos(edit self, store: Store, exercise: Term, edit out: Buffer) {
-  @divisors.clear()
-  find_divisors(store, exercise, edit @divisors)
-  for at, divisor in @divisors {
+fn write_provisos(store: Store, edit writer: Writer, exercise: [Term], edit out: Buffer) {
+  var divisors = List<Term>()
+  for part in exercise { find_divisors(store, part, edit divisors) }
+  for at, divisor in divisors {
     out.add(if at == 0 { ", provided that " } else { " and " })
-    span = @writer.write(store, divisor)
-    out.add(@writer.text.written()[span.start..])
+    writer.write_parts(store, store.kind(divisor), [divisor], edit out)
     out.add(" isn't 0")
   }
 }
@@ -142,7 +141,7 @@ fn find_divisors(store: Store, term: Term, edit divisors: List<Term>) {
 }
 
 fn other_ending(machine: Machine, store: Store, solution: Solution) -> Text {
-  step_count = solution.steps.size
+  step_count = solution.rules.size
   match solution.ending {
     :finished => panic("this ends in a result")
     :undefined => "  Result: undefined, because it divides by 0 or has 0^0\n"

@@ -1,24 +1,42 @@
 import random
 import ./compiler
+import ./finder { Finder }
 import ./plain_writing
 import ./reading
 import ./rules { Book }
 import ./samples
-import ./solver { Limits, Solver }
+import ./solver { Limits }
+import ./solving
 import ./starter
 
 fn compare(book: Book, exercises: [Text], max_steps: Int) {
   machine = compiler.compile(book, 9)
-  var store = copy machine.store
-  var pupil = Solver(Limits { max_steps, max_size: 200 })
-  var layout = Layout(machine)
+  var store = copy machine.store, search = Finder(200), writer = Writer()
+  var layout = Layout(), solution = Solution {}
   for exercise in exercises {
     term = reading.parse(exercise, edit store)
-    pupil.solve(machine, edit store, term)
+    solver.solve(
+      machine,
+      edit store,
+      edit search,
+      term,
+      Limits { max_steps, max_size: 200 },
+      edit solution,
+    )
     var out = Buffer()
-    layout.write(machine, store, 12, exercise, pupil.solution, edit out)
+    layout.write(
+      machine,
+      Labels(machine.rules),
+      store,
+      edit writer,
+      12,
+      exercise,
+      solution,
+      edit out,
+    )
 
-    taken = pupil.solution.steps.map(step => (step.term, machine.rules[step.rule].name))
+    steps = solving.steps_of(edit store, solution)
+    taken = steps.map(step => (step.term, machine.rules[step.rule].name))
     start = "\nExercise 12 (grade 9): {exercise}\n{plain_writing.steps(store, term, taken)}"
     expect out.written().utf8_lossy().first_bytes(start.size) == start
   }

@@ -8,7 +8,8 @@ import ./reading
 import ./rule_text
 import ./rules { Book, Condition, Rule }
 import ./samples
-import ./solver { Limits, Solver }
+import ./solver { Limits }
+import ./solving
 import ./starter
 import ./terms { Kind, Store, Term }
 
@@ -286,9 +287,7 @@ fn compare(book: Book, grade: u8, exercise: Str) {
   machine = compiler.compile(book, grade)
   var store = copy machine.store
   term = reading.parse(exercise, edit store)
-  var fast = Solver(Limits { max_steps: 12, max_size: 60 })
-  fast.solve(machine, edit store, term)
-  solution = fast.solution
+  solution = solving.solve(machine, edit store, term, Limits { max_steps: 12, max_size: 60 })
 
   allowed = book.rules
     .filter(rule => rule.grades.lowest <= grade <= rule.grades.highest)

@@ -6,33 +6,66 @@ import ./ratio { Ratio }
 import ./rules { max_pattern_parts }
 import ./screen { Candidates }
 import ./shapes { Shapes }
-import ./shortcuts { Line, Shortcuts }
-import ./terms { Store, Term }
+import ./shortcuts { Op, Shortcuts }
+import ./terms { Kind, Store, Term }
 
-pub type Outcome = no_match | gave_up | matched(rule: u32, Term, waits: Bool)
+// `term` replaces the parts at `earlier` and `later`, or the whole term if `later` is 0.
+pub data Match { rule: u32, term: Term, earlier: u32 = 0, later: u32 = 0, waits: Bool }
 
-// `positions` says where in its list each register that was picked was found.
+pub inline fn Match.applied_to(self, edit store: Store, whole: Term) -> Term {
+  if @later == 0 { @term } else { store.replace_pair(whole, @earlier, @later, @term) }
+}
+
+pub type Outcome = no_match | gave_up | matched(Match)
+
+// `positions` says where in its list each register that was picked was found. No part is ever at
+// the position of `no_pick`.
 pub type Runner {
   max_digits: Int,
+  whole: Term? = none,
   registers: [Term; max_pattern_parts] = [Term(0); max_pattern_parts],
-  positions: [u32; max_pattern_parts] = [0; max_pattern_parts],
+  positions: [u32; max_pattern_parts] = [u32.max_value(); max_pattern_parts],
   values: [Ratio; 256] = [Ratio { top: 0, bottom: 1 }; 256],
 }
 
 pub fn Runner.new(max_digits: Int) -> Runner { Runner { max_digits } }
 
-pub inline fn Runner.rewrite(
+// `scratch` is for a copy of the term's parts.
+pub inline fn Runner.match_term(
   edit self,
   shortcuts: Shortcuts,
   edit store: Store,
   term: Term,
+  edit scratch: List<Term>,
 ) -> Outcome {
-  entry = shortcuts.entries[Int(store.kind(term))]
-  candidates = entry.screen.candidates(store, term)
+  (kind, parts) = (store.kind(term), store.children(term))
+  entry = shortcuts.entries[Int(kind)]
+  candidates = entry.screen.candidates(store, entry.screen.allowing(store.shape(term)), kind, parts)
   if candidates.rules == 0 { return :no_match }
 
-  @registers[0] = term
-  @run(shortcuts.lines, entry.starts, candidates, edit store)
+  @whole = term
+  scratch.clear()
+  for part in parts { scratch.push(part) }
+  @run(shortcuts.ops, entry.starts, candidates, edit store, scratch)
+}
+
+// Matches a sum or an equation that isn't in the store, or gives up if a rule needs it to be.
+pub inline fn Runner.match_parts(
+  edit self,
+  shortcuts: Shortcuts,
+  edit store: Store,
+  kind: Kind,
+  parts: [Term],
+) -> Outcome {
+  entry = shortcuts.entries[Int(kind)]
+  allowed = entry.screen.allowing(:sum)
+    | entry.screen.allowing(:constant_sum)
+    | entry.screen.allowing(:other)
+  candidates = entry.screen.candidates(store, allowed, kind, parts)
+  if candidates.rules == 0 { return :no_match }
+
+  @whole = none
+  @run(shortcuts.ops, entry.starts, candidates, edit store, parts)
 }
 
 // A small fraction has at most this many digits.
@@ -40,16 +73,17 @@ const max_small_digits = 20
 
 fn Runner.run(
   edit self,
-  lines: [Line],
+  ops: [Op],
   starts: [u16],
   candidates: Candidates,
   edit store: Store,
+  parts: [Term],
 ) -> Outcome {
   var address: Size = starts[candidates.rules.trailing_zeros()], from: Size = 0
   var untried = candidates.rules & (candidates.rules - 1)
   loop {
-    line = lines[address]
-    passed = match line.move {
+    op = ops[address]
+    passed = match op.move {
       :next_rule => {
         if untried == 0 { return :no_match }
         (address, from) = (starts[untried.trailing_zeros()], 0)
@@ -57,37 +91,52 @@ fn Runner.run(
         continue
       }
       :give_up => return :gave_up
-      :pick(list, target, has_partner, allowed) => {
-        (start, parts) = (replace(edit from, 0), store.children(@registers[list]))
+      :whole => @set(0, @whole else break)
+      :parts => @set(1, parts[0]) & @set(2, parts[parts.size - 1])
+      :first(target, has_second, allowed) => {
+        start = replace(edit from, 0)
         @pick(parts, target, start, (at, part) => {
           shapes.has(allowed, store.shape(part))
-            and not (start > 0 and has_partner and is_retry(parts, at))
+            and not (start > 0 and has_second and is_retry(parts, at))
         })
       }
-      :pick_repeated(list, target, likeness, allowed) => {
+      :second(first, target, allowed) => {
+        (start, taken) = (replace(edit from, 0), @positions[first])
+        @pick(
+          parts,
+          target,
+          start,
+          (at, part) => at != taken and shapes.has(allowed, store.shape(part)),
+        )
+      }
+      :first_repeated(target, likeness, allowed) => {
         (start, repeated) = (replace(edit from, 0), candidates.repeated[Int(likeness)])
-        parts = store.children(@registers[list])
         @pick(parts, target, start, (at, part) => {
-          shapes.has(allowed, store.shape(part)) & ((store.mark(part, likeness) & repeated) != 0)
+          (store.mark(part, likeness) & repeated) != 0
+            and shapes.has(allowed, store.shape(part))
             and not (start > 0 and is_retry(parts, at))
         })
       }
-      :pick_other(list, partner, target, allowed) => {
-        (start, taken) = (replace(edit from, 0), @positions[partner])
-        @pick(
-          store.children(@registers[list]),
-          target,
-          start,
-          (at, part) => shapes.has(allowed, store.shape(part)) & (at != taken),
-        )
+      :second_alike(first, target, likeness, allowed) => {
+        (start, taken) = (replace(edit from, 0), @positions[first])
+        mark = store.mark(@registers[first], likeness)
+        @pick(parts, target, start, (at, part) => {
+          at != taken
+            and store.mark(part, likeness) == mark
+            and shapes.has(allowed, store.shape(part))
+        })
       }
-      :pick_alike(list, partner, target, likeness, allowed) => {
-        (start, taken) = (replace(edit from, 0), @positions[partner])
-        mark = store.mark(@registers[partner], likeness)
-        @pick(store.children(@registers[list]), target, start, (at, part) => {
+      :all_but(kind, first, target, allowed) => {
+        rest = store.build_without(kind, parts, @positions[first])
+        @load(store, target, rest, allowed)
+      }
+      :pick(list, first, target, has_second, allowed) => {
+        (start, taken) = (replace(edit from, 0), @positions[first])
+        inner = store.children(@registers[list])
+        @pick(inner, target, start, (at, part) => {
           shapes.has(allowed, store.shape(part))
-            & (store.mark(part, likeness) == mark)
-            & (at != taken)
+            and at != taken
+            and not (start > 0 and has_second and is_retry(inner, at))
         })
       }
       :rest(list, partner, target, allowed) => {
@@ -144,15 +193,24 @@ fn Runner.run(
         @set(target, store.tidy(store.join(kind, @registers[first], @registers[second])))
       :build(kind, first, count, target) =>
         @set(target, store.build_tidily(kind, @registers[first..Int(first) + count]))
-      :accept(built, waits, rule) => return :matched(rule, @registers[built], waits)
+      :accept(built, waits, rule) => return :matched(Match { rule, term: @registers[built], waits })
       :accept_pair(built, first, second, waits, rule) => {
         (a, b) = (@positions[first], @positions[second])
-        term = store.replace_pair(@registers[0], min(a, b), max(a, b), @registers[built])
-        return :matched(rule, term, waits)
+        return :matched(Match {
+          rule,
+          term: @registers[built],
+          earlier: min(a, b),
+          later: max(a, b),
+          waits,
+        })
       }
     }
 
-    if passed { address += 1 } else { (address, from) = (line.retry, @positions[line.retried] + 1) }
+    if passed {
+      address += 1
+    } else {
+      (address, from) = (op.retry, Int(@positions[op.retried]) + 1)
+    }
   }
 
   :gave_up

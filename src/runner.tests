@@ -11,15 +11,17 @@ import ./starter
 fn compare(machine: Machine, expression: Str, max_digits: Int = 50) -> Int {
   var store = copy machine.store, runner = Runner(max_digits), plain = Matcher(max_digits)
   term = reading.parse(expression, edit store)
-  var waiting = store.subterms(term), give_ups = 0
+  var waiting = store.subterms(term), give_ups = 0, scratch = List<Term>()
   for _ in 0..60 {
     part = waiting.pop() else break
     expected = plain.rewrite(machine.program, edit store, part)
-    match runner.rewrite(machine.shortcuts, edit store, part) {
+    match runner.match_term(machine.shortcuts, edit store, part, edit scratch) {
       :gave_up => give_ups += 1
       :no_match => expect (expression, expected) is (_, none)
-      :matched(rule, next, waits) => {
-        expect (expression, expected) == (expression, Rewrite { rule, term: next, waits })
+      :matched(own) => {
+        next = own.applied_to(edit store, part)
+        expect (expression, expected)
+          == (expression, Rewrite { rule: own.rule, term: next, waits: own.waits })
         waiting.insert(0, next)
       }
     }

@@ -141,11 +141,19 @@ pub fn Screen.add(edit self, rule: RuleSet, needs: Needs) {
 // For each Likeness, `repeated` has a bit for each mark that two of the term's parts have.
 pub data Candidates { rules: RuleSet, repeated: [u64; 2] = [0; 2] }
 
-// Returns every rule that matches the term, and few others.
-pub inline fn Screen.candidates(self, store: Store, term: Term) -> Candidates {
-  var found = Candidates { rules: @rows[Int(store.shape(term))].whole }
-  parts = store.children(term)
-  if store.kind(term) is not :sum | :product {
+// Returns the rules that could match a term of this shape.
+pub inline fn Screen.allowing(self, shape: shapes.Shape) -> RuleSet { @rows[Int(shape)].whole }
+
+// Returns each of the `allowed` rules that matches a term with these parts, and few others.
+pub inline fn Screen.candidates(
+  self,
+  store: Store,
+  allowed: RuleSet,
+  kind: Kind,
+  parts: [Term],
+) -> Candidates {
+  var found = Candidates { rules: allowed }
+  if kind is not :sum | :product {
     if parts.is_empty() { return found }
     found.rules &= @rows[Int(store.shape(parts[0]))].first
     found.rules &= @rows[Int(store.shape(parts[parts.size - 1]))].second

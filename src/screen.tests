@@ -10,8 +10,9 @@ fn try_rule(body: Str, expression: Str) -> (Bool, Bool) {
   machine = compiler.compile(rule_text.parse("r (grade 1): {body}"), 1)
   var store = copy machine.store, plain = Matcher(100)
   term = reading.parse(expression, edit store)
-  passes =
-    machine.shortcuts.entries[Int(store.kind(term))].screen.candidates(store, term).rules != 0
+  screen = machine.shortcuts.entries[Int(store.kind(term))].screen
+  allowed = screen.allowing(store.shape(term))
+  passes = screen.candidates(store, allowed, store.kind(term), store.children(term)).rules != 0
   (passes, plain.rewrite(machine.program, edit store, term) is not none)
 }
 

@@ -15,15 +15,19 @@ pub type Slot = u8
 pub type Move =
   | next_rule
   | give_up
-  // Picks any part with one of the shapes. If another pick follows, equal parts are tried once.
-  | pick(list: Register, target: Register, has_partner: Bool, Shapes)
-  // Picks a part that may be like another.
-  | pick_repeated(list: Register, target: Register, Likeness, Shapes)
-  // Picks any part but the one in `partner`.
-  | pick_other(list: Register, partner: Register, target: Register, Shapes)
-  // Picks a part that may be like the one in `partner`.
-  | pick_alike(list: Register, partner: Register, target: Register, Likeness, Shapes)
-  | rest(list: Register, partner: Register, target: Register, Shapes)
+  // Loads the whole term into register 0, or its parts into 1 and 2.
+  | whole
+  | parts
+  // These pick from the whole term's parts. If a second pick follows, equal parts are tried once.
+  | first(target: Register, has_second: Bool, Shapes)
+  | second(first: Register, target: Register, Shapes)
+  // These only pick a part that may be like another, or like the first.
+  | first_repeated(target: Register, Likeness, Shapes)
+  | second_alike(first: Register, target: Register, Likeness, Shapes)
+  | all_but(Kind, first: Register, target: Register, Shapes)
+  // These do the same for an inner sum or product.
+  | pick(list: Register, first: Register, target: Register, has_second: Bool, Shapes)
+  | rest(list: Register, first: Register, target: Register, Shapes)
   | open(Register, target: Register, first: Shapes, second: Shapes)
   | split(Register, target: Register, top: Shapes, bottom: Shapes)
   | unsign(Register, target: Register, Shapes)
@@ -52,20 +56,21 @@ pub type Move =
   | accept_pair(Register, first: Register, second: Register, waits: Bool, rule: u32)
 
 // If the move fails, the pick at the address `retry` goes on from where `retried` was found.
-pub data Line { move: Move, retry: u16 = 0, retried: Register = no_pick }
+pub data Op { move: Move, retry: u16 = 0, retried: Register = no_pick }
 
 // This is for one Kind of term. `starts` has the address for each of the screen's rules.
 pub data Entry { screen: Screen, starts: List<u16> = [] }
 
-pub type Shortcuts { pub readonly entries: List<Entry>, pub readonly lines: List<Line> }
+pub type Shortcuts { pub readonly entries: List<Entry>, pub readonly ops: List<Op> }
 
 pub const next_rule_address = 0
 const give_up_address = 1
 
 // For each Kind, `paths` has the instructions of each rule that can match one, in order.
 pub fn Shortcuts.new(store: Store, paths: [List<List<Instruction>>]) -> Shortcuts {
-  var lines: List<Line> = [Line { move: :next_rule }, Line { move: :give_up }]
-  entries = paths.map(listed => {
+  var ops: List<Op> = [Op { move: :next_rule }, Op { move: :give_up }]
+  entries = Kind.all.map(kind => {
+    listed = paths[Int(kind)]
     var entry = Entry { screen: Screen() }
 
     // Instructions that ask nothing let every term through, to be given up on.
@@ -79,25 +84,36 @@ pub fn Shortcuts.new(store: Store, paths: [List<List<Instruction>>]) -> Shortcut
     for at, code in listed.sorted_by(code => code.last() is some(:accept(_, _, _, true))) {
       needs = screen.needs_of(store, code)
       entry.screen.add(RuleSet(1) << at, needs)
-      entry.starts.push(add_shortcut(store, code, needs, edit lines) else give_up_address)
+      entry.starts.push(add_shortcut(store, kind, code, needs, edit ops) else give_up_address)
     }
 
     entry
   })
 
-  Shortcuts { entries, lines }
+  Shortcuts { entries, ops }
 }
 
 // Returns the shortcut's address, or none if the rule can't have one.
-fn add_shortcut(store: Store, code: [Instruction], needs: Needs, edit lines: List<Line>) -> u16? {
-  var draft = Draft { start: lines.size, register_count: count_registers(code) }
-  for instruction in code {
-    if screen.shape_test(store, instruction) is none {
-      draft.add_instruction(store, instruction, code, needs) catch TooLong(_) { return none }
+fn add_shortcut(
+  store: Store,
+  kind: Kind,
+  code: [Instruction],
+  needs: Needs,
+  edit ops: List<Op>,
+) -> u16? {
+  var draft = Draft { kind, start: ops.size, register_count: count_registers(code) }
+  {
+    if needs.parts.is_empty() { draft.add(:whole) }
+    for instruction in code {
+      if screen.shape_test(store, instruction) is none {
+        draft.add_instruction(store, instruction, code, needs)
+      }
     }
+  } catch TooLong(_) {
+    return none
   }
 
-  lines.append(take draft.lines)
+  ops.append(take draft.ops)
   u16(draft.start)
 }
 
@@ -116,8 +132,9 @@ data TooLong {}
 
 // `registers` and `slots` say where each template has already been built or calculated.
 type Draft {
+  kind: Kind,
   start: Size,
-  lines: List<Line> = [],
+  ops: List<Op> = [],
   retry: u16 = next_rule_address,
   retried: Register = no_pick,
   register_count: Int,
@@ -127,12 +144,13 @@ type Draft {
 }
 
 fn Draft.add(edit self, move: Move) {
-  address = u16.of(@start + @lines.size) else fail TooLong {}
-  @lines.push(Line { move, retry: @retry, retried: @retried })
-  if move is :pick(_, target, _, _)
-      | :pick_repeated(_, target, _, _)
-      | :pick_other(_, _, target, _)
-      | :pick_alike(_, _, target, _, _) {
+  address = u16.of(@start + @ops.size) else fail TooLong {}
+  @ops.push(Op { move, retry: @retry, retried: @retried })
+  if move is :first(target, _, _)
+      | :second(_, target, _)
+      | :first_repeated(target, _, _)
+      | :second_alike(_, target, _, _)
+      | :pick(_, _, target, _, _) {
     (@retry, @retried) = (address, target)
   }
 }
@@ -150,20 +168,21 @@ fn Draft.add_instruction(
     :same(first, second) => :same(first, second)
     :count(list, 2, true) => :is_pair(list)
     :count(_, _, _) => fail TooLong {}
+    :open(0, _) | :split(0, _) | :unsign(0, _) => :parts  // The screen has tested their shapes.
     :open(source, target) => :open(source, target, allowed[target], allowed[target + 1])
     :split(source, target) => :split(source, target, allowed[target], allowed[target + 1])
     :unsign(source, target) => :unsign(source, target, allowed[target])
-    :rest(list, partner, target) => :rest(list, partner, target, allowed[target])
-    :pick(0, partner, target, _) if needs.likeness is some(likeness) => if partner == no_pick {
-      :pick_repeated(0, target, likeness, allowed[target])
-    } else {
-      :pick_alike(0, partner, target, likeness, allowed[target])
-    }
-    :pick(list, partner, target, _) => if partner == no_pick {
-      has_partner = code.any(other => other is :pick(_, earlier, _, _) and earlier == target)
-      :pick(list, target, has_partner, allowed[target])
-    } else {
-      :pick_other(list, partner, target, allowed[target])
+    :rest(0, first, target) => :all_but(@kind, first, target, allowed[target])
+    :rest(list, first, target) => :rest(list, first, target, allowed[target])
+    :pick(list, first, target, _) => {
+      has_second = code.any(other => other is :pick(_, earlier, _, _) and earlier == target)
+      match (list, first, needs.likeness) {
+        (0, 0, none) => :first(target, has_second, allowed[target])
+        (0, _, none) => :second(first, target, allowed[target])
+        (0, 0, some(likeness)) => :first_repeated(target, likeness, allowed[target])
+        (0, _, some(likeness)) => :second_alike(first, target, likeness, allowed[target])
+        else => :pick(list, first, target, has_second, allowed[target])
+      }
     }
     :check(condition) => @check(store, condition)
     :accept(rule, template, last_pick, waits) => {

@@ -1,5 +1,6 @@
 import ./reading
 import ./rule_text
+import ./solving
 import ./writing
 
 // Returns the expression after each step, and how the solution ended.
@@ -8,9 +9,7 @@ fn work(bodies: [Str], exercise: Str, limits: Limits = Limits {}) -> (Text, Endi
   machine = compiler.compile(book, 1)
   var store = copy machine.store
   term = reading.parse(exercise, edit store)
-  var solver = Solver(limits)
-  solver.solve(machine, edit store, term)
-  solution = solver.solution
+  solution = solving.solve(machine, edit store, term, limits)
   (solution.steps.map(step => writing.to_text(store, step.term)).join("; "), solution.ending)
 }
 
@@ -52,6 +51,12 @@ test "the same terms in another order are a return" {
   expect work(["a + b -> b + a"], "x + y") == ("y + x", back_to_start)
   expect work(["a -> a"], "x") == ("x", back_to_start)
   expect work(["a = b -> b = a"], "x = 1") == ("1 = x; x = 1", back_to_start)
+}
+
+test "a return is noticed after any number of steps, in a sum of any length" {
+  (count, padding) = (each(3, 40, 1500), " + y".repeat(each(0, 1, 15, 16)))
+  (_, ending) = work(["a -> [a + 1] if a < {count}", "{count} -> 2"], "0{padding}")
+  expect ending == :looped(Loop { back_to_step: 2, rules: [0, 1] })
 }
 
 test "a division by zero isn't hidden" {

@@ -3,7 +3,8 @@ import ./compiler { Machine }
 import ./fraction { Fraction }
 import ./reading
 import ./samples
-import ./solver { Ending, Limits, Solver }
+import ./solver { Ending, Limits }
+import ./solving
 import ./terms { Store, Term }
 import ./writing { to_text }
 
@@ -13,9 +14,7 @@ data Worked { store: Store, lines: List<Term>, labels: List<Text>, ending: Endin
 fn work(machine: Machine, exercise: Str) -> Worked {
   var store = machine.store
   term = reading.parse(exercise, edit store)
-  var pupil = Solver(Limits {})
-  pupil.solve(machine, edit store, term)
-  solution = pupil.solution
+  solution = solving.solve(machine, edit store, term, Limits {})
   lines = [term] + solution.steps.map(step => step.term)
   labels = solution.steps.map(step => machine.rules[step.rule].name)
   Worked { store, lines, labels, ending: solution.ending }

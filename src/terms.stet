@@ -136,6 +136,8 @@ pub fn Store.is_whole(self, term: Term) -> Bool { @node(term).has(whole_flag) }
 
 pub fn Store.has_letter(self, term: Term) -> Bool { @node(term).has(letter_flag) }
 
+pub fn Store.depth(self, term: Term) -> Int { @node(term).depth }
+
 pub fn Store.is_too_deep(self, term: Term) -> Bool { @node(term).depth > max_nesting }
 
 // Says whether any part of the term divides by 0, or raises 0 to a power that isn't positive.
@@ -159,6 +161,9 @@ pub fn Store.has_minus(self, term: Term) -> Bool { @node(term).has(minus_flag) }
 
 // Terms have the same key if they differ only in the order of their sums and products.
 pub fn Store.unordered_key(self, term: Term) -> u32 { u32(@node(term).original) }
+
+// Terms with the same key have the same hash.
+pub fn Store.unordered_hash(self, term: Term) -> u32 { @node(term).hash }
 
 pub fn Store.is_same(self, a: Term, b: Term) -> Bool { @unordered_key(a) == @unordered_key(b) }
 
@@ -278,6 +283,18 @@ pub inline fn Store.replace_pair(
   @add_parts(term, earlier + 1, later)
   @add_parts(term, later + 1, count)
   @tidy(@intern_draft(kind, draft))
+}
+
+// Returns the sum or the product of all the parts but the one at `position`.
+pub inline fn Store.build_without(edit self, kind: Kind, parts: [Term], position: Size) -> Term {
+  if parts.size == 2 { return parts[1 - position] }
+
+  draft = @begin()
+  for at, part in parts {
+    if at != position { @links.push(part) }
+  }
+
+  @intern_draft(kind, draft)
 }
 
 // Returns the sum or the product of all of one's parts but the one at `position`.

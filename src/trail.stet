@@ -15,14 +15,7 @@ pub fn Trail.new(first_key: u32) -> Trail {
   Trail { keys: [first_key], rules: [], highest: first_key }
 }
 
-pub fn Trail.restart(edit self, first_key: u32) {
-  claim @keys == [first_key]
-
-  @keys.clear()
-  @keys.push(first_key)
-  @rules.clear()
-  @highest = first_key
-}
+pub fn Trail.step_count(self) -> Size { @rules.size }
 
 pub fn Trail.record(edit self, rule: u32, key: u32) -> Loop? {
   claim @keys == old @keys + [key] and @rules == old @rules + [rule]

@@ -2,19 +2,21 @@
 import scan { ParseError }
 import ./buffer { Buffer }
 import ./compiler { Machine }
-import ./layout { Layout }
+import ./finder { Finder }
+import ./layout { Labels, Layout }
 import ./reading
 import ./rules { Grade }
 import ./sheet { Batch }
 import ./skimming
-import ./solver { Limits, Solver }
+import ./solver { Limits, Solution }
 import ./terms { Store, Term }
+import ./writing { Writer }
 
 // Exercises of one grade have many terms in common. So each grade has a desk, which keeps those
 // terms, their steps and their text until it's full. That never changes a solution.
-type Desk { grade: Grade, store: Store, solver: Solver, layout: Layout, pending: List<Term> = [] }
+type Desk { grade: Grade, store: Store, finder: Finder, writer: Writer = Writer(), labels: Labels }
 
-const default_desk_bytes = 200_000
+const default_desk_bytes = 100_000
 
 // Grades take turns at a desk if they differ by a multiple of this.
 const desk_count = 16
@@ -24,7 +26,14 @@ const default_page_bytes = 1 << 19
 
 pub data Room { desk_bytes: Int = default_desk_bytes, page_bytes: Int = default_page_bytes }
 
-pub type Worksheet { limits: Limits, room: Room, desks: List<Box<Desk>?> }
+pub type Worksheet {
+  limits: Limits,
+  room: Room,
+  desks: List<Box<Desk>?>,
+  pending: List<Term> = [],
+  solution: Solution = Solution {},
+  layout: Layout = Layout(),
+}
 
 pub fn Worksheet.new(limits: Limits, room: Room = Room {}) -> Worksheet {
   Worksheet { limits, room, desks: List.filled_by(desk_count, _ => none) }
@@ -53,12 +62,7 @@ pub fn Worksheet.work(edit self, batch: Batch) -> Page {
           else panic("a batch has its grades' machines")
       }
 
-      machine = batch.machines[current]
-      edit place = @desks[Int(grade) % desk_count]
-      if place?.grade != grade { place = Box.of(Desk(machine, @limits)) }
-      edit desk = place else panic("the desk was just made")
-      if desk.byte_count() > machine.store.byte_count() + @room.desk_bytes { desk.clear(machine) }
-      desk.work(machine, position.exercise_count, line, edit page)
+      @work_exercise(batch.machines[current], position.exercise_count, line, edit page)
     } catch e {
       error = ParseError { ..e, line: position.line_number }
       page.mistakes.push(Mistake { printed_size: page.text.size, error })
@@ -73,30 +77,44 @@ pub fn Worksheet.work(edit self, batch: Batch) -> Page {
   page
 }
 
+fn Worksheet.work_exercise(edit self, machine: Machine, number: Size, line: [u8], edit page: Page) {
+  edit place = @desks[Int(machine.grade) % desk_count]
+  if place?.grade != machine.grade { place = Box.of(Desk(machine, @limits)) }
+  edit desk = place else panic("the desk was just made")
+  if desk.byte_count() > machine.store.byte_count() + @room.desk_bytes { desk.clear(machine) }
+
+  exercise = skimming.skim(line, edit desk.store, edit @pending)
+    else reading.parse(line.utf8_lossy(), edit desk.store)
+  solver.solve(machine, edit desk.store, edit desk.finder, exercise, @limits, edit @solution)
+
+  // What could be read has only whole characters, so this is UTF-8.
+  heading = line.cut('#').0.trim()
+  @layout.write(
+    machine,
+    desk.labels,
+    desk.store,
+    edit desk.writer,
+    number,
+    heading,
+    @solution,
+    edit page.text,
+  )
+  page.has_stopped_solution |= @solution.ending is not :finished | :undefined
+}
+
 fn Desk.new(machine: Machine, limits: Limits) -> Desk {
   Desk {
     grade: machine.grade,
     store: machine.store,
-    solver: Solver(limits),
-    layout: Layout(machine),
+    finder: Finder(limits.max_size),
+    labels: Labels(machine.rules),
   }
 }
 
-fn Desk.byte_count(self) -> Int { @store.byte_count() + @layout.byte_count() }
+fn Desk.byte_count(self) -> Int { @store.byte_count() + @writer.text.size }
 
 fn Desk.clear(edit self, machine: Machine) {
   @store.reset_to(machine.store)
-  @solver.forget()
-  @layout.forget()
-}
-
-fn Desk.work(edit self, machine: Machine, number: Size, line: [u8], edit page: Page) {
-  exercise = skimming.skim(line, edit @store, edit @pending)
-    else reading.parse(line.utf8_lossy(), edit @store)
-  @solver.solve(machine, edit @store, exercise)
-
-  // What could be read has only whole characters, so this is UTF-8.
-  heading = line.cut('#').0.trim()
-  @layout.write(machine, @store, number, heading, @solver.solution, edit page.text)
-  page.has_stopped_solution |= @solver.solution.ending is not :finished | :undefined
+  @finder.forget()
+  @writer.forget()
 }

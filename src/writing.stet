@@ -3,13 +3,13 @@
 //
 // A step changes little of its line, so a term that has been written before is copied from there.
 import hint
-import ./buffer { Buffer, put, put_if, put_number }
-import ./terms { Store, Term }
+import ./buffer { Buffer, put, put_first, put_if, put_number }
+import ./terms { Kind, Store, Term }
 
 pub fn to_text(store: Store, term: Term) -> Text {
   var writer = Writer()
   _ = writer.append(store, term)
-  writer.text.written().utf8_lossy()
+  "{if store.has_minus(term) { "-" } else { "" }}{writer.text.written().utf8_lossy()}"
 }
 
 // This is a run of a writer's bytes.
@@ -29,8 +29,12 @@ pub fn Writer.forget(edit self) {
   @earlier.clear()
 }
 
-// Adds the term to `text`, and returns where it is.
-pub inline fn Writer.write(edit self, store: Store, term: Term) -> Span {
+// Returns where in `text` the term is, without the minus sign in front, if it has one.
+pub inline fn Writer.find(edit self, store: Store, term: Term) -> Span {
+  if @earlier.get(Int(term)) is some(earlier) and earlier.size != 0 {
+    return Span { start: earlier.start, size: earlier.size }
+  }
+
   if @earlier.size < store.node_count() { @earlier.grow_to(store.node_count() + 256, Earlier {}) }
   @append(store, term)
 }
@@ -41,8 +45,32 @@ const max_symbol_bytes = 12
 inline fn Writer.append(edit self, store: Store, term: Term) -> Span {
   start = @text.size
   @text.make_room(store.size(term) * max_symbol_bytes)
-  @text.size = @signed(store, term, start)
+  @text.size = @compose(store, term, start)
   Span { start, size: @text.size - start }
+}
+
+// Adds a sum or an equation with these parts to `out`, or just the part if there's only one.
+pub inline fn Writer.write_parts(
+  edit self,
+  store: Store,
+  kind: Kind,
+  parts: [Term],
+  edit out: Buffer,
+) {
+  for position, part in parts {
+    span = @find(store, part)
+    out.make_room(span.size + 4)
+    (has_minus, is_first) = (store.has_minus(part), position == 0)
+    var at = out.size
+    if kind is :sum and not is_first {
+      at = put_sign(edit out.bytes, at, has_minus)
+    } else {
+      if not is_first { at = put(edit out.bytes, at, " = ") }
+      at = put_if(edit out.bytes, at, has_minus, '-')
+    }
+
+    out.size = put_first(edit out.bytes, at, @text.bytes[span.start..], span.size)
+  }
 }
 
 // Each of these writes at `at`, and returns where it ended.
@@ -72,6 +100,11 @@ inline fn Writer.operand(edit self, store: Store, term: Term, is_bare: Bool, at:
 const plus_sign = " +  ".bytes.load_le32(0)
 const minus_sign = " -  ".bytes.load_le32(0)
 
+inline fn put_sign(edit out: [u8], at: Size, has_minus: Bool) -> Size {
+  out.store_le32(at, plus_sign + u32(Int(has_minus)) * (minus_sign - plus_sign))
+  at + 3
+}
+
 fn Writer.compose(edit self, store: Store, term: Term, start: Size) -> Size {
   parts = store.children(term)
   var at = start
@@ -79,11 +112,7 @@ fn Writer.compose(edit self, store: Store, term: Term, start: Size) -> Size {
     :sum => {
       at = @signed(store, parts[0], at)
       for part in parts[1..] {
-        @text.bytes.store_le32(
-          at,
-          plus_sign + u32(Int(store.has_minus(part))) * (minus_sign - plus_sign),
-        )
-        at = @unsigned(store, part, at + 3)
+        at = @unsigned(store, part, put_sign(edit @text.bytes, at, store.has_minus(part)))
       }
     }
     :product => at = @product(store, parts, at)

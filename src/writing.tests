@@ -1,4 +1,5 @@
 import random
+import ./lines { Line }
 import ./plain_writing
 import ./reading
 import ./samples
@@ -35,8 +36,9 @@ test "copying from earlier lines gives what the plain writer does" (seed: u32) {
   ]
   for depth in [1, 2, 3, 4, 3, 2, 1] {
     term = reading.parse(samples.expression(edit rng, leaves, depth), edit store)
-    span = writer.write(store, term)
-    expect writer.text.written()[span.start..].utf8() == plain_writing.to_text(store, term)
-    expect span.start + span.size == writer.text.size
+    line = Line(store, term)
+    var out = Buffer()
+    writer.write_parts(store, line.kind, line.parts(), edit out)
+    expect out.written().utf8() == plain_writing.to_text(store, term)
   }
 }

@@ -1,0 +1,163 @@
+// Finds the next step in a term or a line, and takes it.
+//
+// Each step is at the deepest place where any rule applies, and at the leftmost of equally deep
+// ones. What a term's next step makes of it is remembered, so a step only searches the terms that
+// are new, and exercises that share a store share that work.
+//
+// A match whose condition is that nothing else applies is passed outward as one that waits. Any
+// other step displaces it, until it reaches a sum or the whole expression, where the condition is
+// met.
+import hint
+import ./compiler { Machine }
+import ./lines { Line }
+import ./matcher { Matcher }
+import ./runner { Runner }
+import ./terms { Kind, Store, Term }
+
+// `findings` is indexed by term.
+pub type Finder {
+  matcher: Matcher,
+  runner: Runner,
+  findings: List<Finding> = [],
+  scratch: List<Term> = [],
+}
+
+pub fn Finder.new(max_digits: Int) -> Finder {
+  Finder { matcher: Matcher(max_digits), runner: Runner(max_digits) }
+}
+
+// Call this before using another machine or store.
+pub fn Finder.forget(edit self) { @findings.clear() }
+
+// This is a term's next step, and what the term becomes. The step with the higher priority goes
+// first, which is `ready` or `waiting`, plus the depth of its place.
+data Finding { priority: u32 = unknown, rule: u32 = 0, next: Term = too_large }
+
+const unknown: u32 = 0
+const no_step: u32 = 1
+const waiting: u32 = 2
+const ready: u32 = 1 << 30
+
+// This stands for the term that a step would make, if it calculates too large a number.
+const too_large = Term(u32.max_value())
+
+pub type Progress = finished | stepped(rule: u32) | too_large(rule: u32)
+
+// Takes the line's next step. `store` has to have begun as a copy of the machine's.
+pub inline fn Finder.step(
+  edit self,
+  machine: Machine,
+  edit store: Store,
+  edit line: Line,
+) -> Progress {
+  var best = nothing_yet
+  for position, part in line.parts() {
+    best = max(best, rank(@priority(machine, edit store, part), position))
+  }
+
+  var (priority, position) = unrank(best)
+  if priority < ready and line.count > 1 {
+    match @runner.match_parts(machine.shortcuts, edit store, line.kind, line.parts()) {
+      :matched(own) if priority == no_step or not own.waits => {
+        if own.later == 0 {
+          line.set(store, own.term)
+        } else {
+          line.replace_pair(edit store, own.earlier, own.later, own.term)
+        }
+
+        return :stepped(own.rule)
+      }
+      :gave_up => {
+        term = line.to_term(edit store)
+        priority = @priority(machine, edit store, term)
+        if priority == no_step { return :finished }
+        (line.slots[0], line.count, position) = (term, 1, 0)
+      }
+      else => {}
+    }
+  }
+
+  if priority == no_step { return :finished }
+
+  found = @findings[Int(line.slots[position])]
+  if found.next == too_large { return :too_large(found.rule) }
+  if line.count == 1 {
+    line.set(store, found.next)
+  } else {
+    line.replace(edit store, position, found.next)
+  }
+
+  :stepped(found.rule)
+}
+
+// The best part has the highest priority, and then the lowest position, and so the highest rank.
+inline fn rank(priority: u32, position: Size) -> u64 { (u64(priority) << 32) | ~u32(position) }
+
+inline fn unrank(ranked: u64) -> (u32, Size) { (u32(ranked >> 32), ~u32.wrap(ranked)) }
+
+const nothing_yet = rank(no_step, 0)
+
+// Returns the priority of the term's next step. Afterward, the term has a finding.
+inline fn Finder.priority(edit self, machine: Machine, edit store: Store, term: Term) -> u32 {
+  if @findings.get(Int(term)) is some(found) and found.priority != unknown { return found.priority }
+  @search(machine, edit store, term)
+}
+
+fn Finder.search(edit self, machine: Machine, edit store: Store, term: Term) -> u32 {
+  var best = nothing_yet
+  for position in 0..store.child_count(term) {
+    best = max(best, rank(@priority(machine, edit store, store.child(term, position)), position))
+  }
+
+  (priority, position) = unrank(best)
+  kind = store.kind(term)
+  var found = Finding { priority: no_step }
+  if priority < ready {
+    own = @match_itself(machine, edit store, term)
+    if priority == no_step or own.priority == ready { found = own }
+  }
+
+  if found.priority == no_step and priority != no_step {
+    found = @findings[Int(store.child(term, position))]
+    if found.next != too_large { found.next = store.replace_part(term, position, found.next) }
+
+    // A minus sign isn't a level of its own, so 6/2 - 8/4 is worked from the left.
+    found.priority += u32(Int(kind is not :negation))
+  }
+
+  if waiting <= found.priority < ready and kind is :sum { found.priority += ready - waiting }
+
+  if Int(term) >= @findings.size { @findings.grow_to(store.node_count() + 256, Finding {}) }
+  @findings[Int(term)] = found
+  found.priority
+}
+
+// Finds the earliest rule that matches the term itself, and not a place inside it.
+inline fn Finder.match_itself(
+  edit self,
+  machine: Machine,
+  edit store: Store,
+  term: Term,
+) -> Finding {
+  match @runner.match_term(machine.shortcuts, edit store, term, edit @scratch) {
+    :no_match => Finding { priority: no_step }
+    :matched(own) => Finding {
+      priority: if own.waits { waiting } else { ready },
+      rule: own.rule,
+      next: own.applied_to(edit store, term),
+    }
+    :gave_up => @run_machine(machine, edit store, term)
+  }
+}
+
+fn Finder.run_machine(edit self, machine: Machine, edit store: Store, term: Term) -> Finding {
+  hint.no_inline()
+
+  own = @matcher.rewrite(machine.program, edit store, term)
+    else return Finding { priority: no_step }
+  Finding {
+    priority: if own.waits { waiting } else { ready },
+    rule: own.rule,
+    next: own.term else too_large,
+  }
+}

@@ -1,0 +1,86 @@
+// A line of a solution is a whole expression. It changes at every step and is seldom seen again. So
+// an equation or a short sum is kept as a row of parts, and only those go into the store.
+import ./terms { Kind, Store, Term }
+
+const max_parts = 16
+
+pub type Position = Int where 0 <= it < max_parts
+type Count = Int where 1 <= it <= max_parts
+
+// A line with one part is just that term, whatever its kind. An expression always has the same
+// form.
+pub data Line { slots: [Term; max_parts], count: Count, kind: Kind }
+
+pub inline fn Line.new(store: Store, term: Term) -> Line {
+  var line = Line { slots: [term; max_parts], count: 1, kind: store.kind(term) }
+  line.set(store, term)
+  line
+}
+
+pub inline fn Line.set(edit self, store: Store, term: Term) {
+  (@slots[0], @count, @kind) = (term, 1, store.kind(term))
+  if @kind is :sum | :equation and Count.of(store.child_count(term)) is some(count) {
+    for at, part in store.children(term) { @slots[at] = part }
+    @count = count
+  }
+}
+
+pub inline fn Line.parts(self) -> [Term] { @slots[..@count] }
+
+pub fn Line.to_term(self, edit store: Store) -> Term {
+  if @count == 1 { @slots[0] } else { store.build(@kind, @parts()) }
+}
+
+// Puts `part` in the place of the one at `position`. The line has to have several.
+pub inline fn Line.replace(edit self, edit store: Store, position: Position, part: Term) {
+  @slots[position] = part
+  if @kind is :sum and store.kind(part) is :sum { @flatten(edit store, position) }
+}
+
+fn Line.flatten(edit self, edit store: Store, position: Position) {
+  inner = store.children(@slots[position])
+  count = Count.of(@count + inner.size - 1) else {
+    term = @to_term(edit store)
+    return @set(store, term)
+  }
+
+  for at in reverse position + 1..@count { @slots[at + inner.size - 1] = @slots[at] }
+  for at, part in inner { @slots[position + at] = part }
+  @count = count
+}
+
+// Puts `part` in the place of the earlier of a sum's two parts, and removes the later.
+pub inline fn Line.replace_pair(
+  edit self,
+  edit store: Store,
+  earlier: Position,
+  later: Position,
+  part: Term,
+) {
+  if @count == 2 {
+    tidied = store.tidy(part)
+    return @set(store, tidied)
+  }
+
+  for at in later + 1..@count { @slots[at - 1] = @slots[at] }
+  @count -= 1
+  @replace(edit store, earlier, part)
+}
+
+// This says of a line what the store would say of its term. Lines that differ only in the order of
+// their sums and products have the same hash.
+pub data Summary { size: Int, hash: u64, is_too_deep: Bool, is_undefined: Bool }
+
+pub inline fn Line.summary(self, store: Store) -> Summary {
+  around = Int(@count > 1)
+  var size = around, hash: u64 = 0, depth = 0, is_undefined = false
+  for part in @parts() {
+    size += store.size(part)
+    hash +%= store.unordered_hash(part)
+    depth = max(depth, store.depth(part))
+    is_undefined |= store.is_undefined(part)
+  }
+
+  if @kind is :equation { hash +%= store.unordered_hash(@slots[0]) }
+  Summary { size, hash, is_too_deep: depth + around > terms.max_nesting, is_undefined }
+}
