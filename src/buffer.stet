@@ -42,11 +42,18 @@ pub inline fn put_if(edit out: [u8], at: Size, condition: Bool, byte: u8) -> Siz
   at + Int(condition)
 }
 
-// Writes the first `count` bytes of `source`.
-pub inline fn put_first(edit out: [u8], at: Size, source: [u8], count: Size) -> Size {
-  if count > max_spill or source.size < max_spill { return put(edit out, at, source[..count]) }
-  out[at..at + max_spill].copy_from(source[..max_spill])
-  at + count
+const block_size = 32
+
+// Writes the `count` bytes at `start` in another Buffer's bytes.
+pub inline fn put_run(edit out: [u8], at: Size, source: [u8], start: Size, count: Size) -> Size {
+  var done = 0
+  loop {
+    out[at + done..at + done + block_size].copy_from(
+      source[start + done..start + done + block_size]
+    )
+    done += block_size
+    if done >= count { return at + count }
+  }
 }
 
 pub const max_number_size = 19

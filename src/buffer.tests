@@ -9,11 +9,12 @@ test "a number is written in decimal" (number: Size) {
 }
 
 test "only the bytes that are asked for are added" {
-  source = List.filled_by(each(0, 63, 64, 70), at => u8(at))
-  for count in 0..=source.size {
+  var source = Buffer()
+  source.add(List.filled_by(70, at => u8(at)))
+  for count in 0..=70 {
     var out = Buffer()
     out.make_room(count)
-    out.size = put_first(edit out.bytes, 0, source, count)
-    expect out.written() == source[..count]
+    out.size = put_run(edit out.bytes, 0, source.bytes, 70 - count, count)
+    expect out.written() == source.written()[70 - count..]
   }
 }

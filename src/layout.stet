@@ -1,5 +1,6 @@
 // Lays out a worked solution, with a heading, numbered steps and a result.
-import ./buffer { Buffer, max_number_size, max_spill, put, put_first, put_if, put_number }
+import hint
+import ./buffer { Buffer, max_number_size, max_spill, put, put_if, put_number, put_run }
 import ./compiler { Machine }
 import ./rule_text
 import ./rules { Rule }
@@ -25,14 +26,8 @@ pub fn Labels.new(listed: [Rule]) -> Labels {
   labels
 }
 
-// A solution's lines are written in `draft` first, to find how wide they are.
-pub type Layout { draft: Buffer = Buffer(), spans: List<Span> = [] }
-
-pub fn Layout.new() -> Layout { Layout {} }
-
 // `number` is the exercise's, and `heading` is how it was typed.
-pub fn Layout.write(
-  edit self,
+pub fn write(
   machine: Machine,
   labels: Labels,
   store: Store,
@@ -42,21 +37,19 @@ pub fn Layout.write(
   solution: Solution,
   edit out: Buffer,
 ) {
-  var width: Size = 0
-  @draft.size = 0
-  @spans.clear()
-  for index, line in solution.lines {
-    start = @draft.size
-    writer.write_parts(store, line.kind, line.parts(), edit @draft)
-    size = @draft.size - start
-    @spans.push(Span { start, size })
-    width = max(width, if (size <= max_aligned_width) & (index > 0) { size } else { 0 })
+  writer.catch_up(store)
+  (exercise, step_count) = (solution.lines[0], solution.rules.size)
+  var total = writer.measure(store, exercise.kind, exercise.parts()), width: Size = 0
+  for line in solution.lines[1..] {
+    size = writer.measure(store, line.kind, line.parts())
+    total += size
+    width = max(width, if size <= max_aligned_width { size } else { 0 })
   }
 
-  // Every line has a number and a few words at most, besides its expression and its label.
-  line_room = max_number_size + 2 * max_spill + labels.longest
-  (text, last) = (@draft.bytes[..], @spans[@spans.size - 1])
-  out.make_room(heading.size + @draft.size + last.size + (@spans.size + 2) * line_room)
+  // Every line has a number and a few words at most, besides its expression and its label. The
+  // result repeats a line.
+  line_room = max_number_size + max_spill + labels.longest
+  out.make_room(heading.size + 2 * total + (step_count + 3) * line_room)
 
   edit page = out.bytes[..]
   var at = put_if(edit page, out.size, number != 1, '\n')
@@ -67,41 +60,67 @@ pub fn Layout.write(
   at = put(edit page, at, "): ")
   at = put(edit page, at, heading)
   at = put(edit page, at, "\n      ")
-  at = put_span(edit page, at, text, @spans[0])
-  at = put(edit page, at, "\n")
+  end = writer.put_parts(store, exercise.kind, exercise.parts(), edit page, at)
+  var last = Span { start: at, size: end - at }
+  at = put(edit page, end, "\n")
+  if step_count > 0 {
+    (at, last) = put_steps(labels, store, writer, solution, width, edit page, at)
+  }
+
+  if solution.ending is not :finished {
+    out.size = at
+    return out.add(other_ending(machine, store, solution))
+  }
+
+  at = put(edit page, at, "  Result: ")
+  if last.size <= 32 {
+    page.copy32(last.start, at)
+  } else {
+    page.copy_items(last.start, at, last.size)
+  }
+
+  at += last.size
+  if step_count == 0 {
+    at = put(edit page, at, ", since no rule for grade ")
+    at = put_number(edit page, at, machine.grade)
+    at = put(edit page, at, " applies")
+  }
+
+  out.size = put(edit page, at, "\n")
+  if step_count > 0 and exercise.parts().any(part => store.divides_by_letter(part)) {
+    out.size -= 1
+    write_provisos(store, edit writer, exercise.parts(), edit out)
+    out.add("\n")
+  }
+}
+
+// Returns where the steps end, and where the last one's expression is.
+fn put_steps(
+  labels: Labels,
+  store: Store,
+  writer: Writer,
+  solution: Solution,
+  width: Size,
+  edit page: [u8],
+  start: Size,
+) -> (Size, Span) {
+  hint.no_inline()
+
+  var at = start, last = Span {}
   for index, rule in solution.rules {
+    line = solution.lines[index + 1]
     at = put_step_number(edit page, at, index + 1)
-    end = put_span(edit page, at, text, @spans[index + 1])
+    end = writer.put_parts(store, line.kind, line.parts(), edit page, at)
+    last = Span { start: at, size: end - at }
     _ = put(edit page, end, spaces)
-    at = put_span(edit page, max(end, at + width), labels.text.bytes, labels.spans[rule])
+    label = labels.spans[rule]
+    at = put_run(edit page, max(end, at + width), labels.text.bytes, label.start, label.size)
   }
 
-  if solution.ending is :finished {
-    at = put(edit page, at, "  Result: ")
-    at = put_span(edit page, at, text, last)
-    if solution.rules.is_empty() {
-      at = put(edit page, at, ", since no rule for grade ")
-      at = put_number(edit page, at, machine.grade)
-      at = put(edit page, at, " applies")
-    }
-  }
-
-  out.size = at
-  if solution.ending is not :finished { return out.add(other_ending(machine, store, solution)) }
-
-  exercise = solution.lines[0].parts()
-  if not solution.rules.is_empty() and exercise.any(part => store.divides_by_letter(part)) {
-    write_provisos(store, edit writer, exercise, edit out)
-  }
-
-  out.add("\n")
+  (at, last)
 }
 
 const spaces = [u8(' '); max_spill]
-
-inline fn put_span(edit page: [u8], at: Size, text: [u8], span: Span) -> Size {
-  put_first(edit page, at, text[span.start..], span.size)
-}
 
 const step_numbers: List<u64> =
   List.filled_by(100, n => "{"{n}".pad_start(4)}.   ".bytes.load_le64(0))
@@ -123,7 +142,8 @@ fn write_provisos(store: Store, edit writer: Writer, exercise: [Term], edit out:
   for part in exercise { find_divisors(store, part, edit divisors) }
   for at, divisor in divisors {
     out.add(if at == 0 { ", provided that " } else { " and " })
-    writer.write_parts(store, store.kind(divisor), [divisor], edit out)
+    out.make_room(writer.measure(store, store.kind(divisor), [divisor]))
+    out.size = writer.put_parts(store, store.kind(divisor), [divisor], edit out.bytes, out.size)
     out.add(" isn't 0")
   }
 }

@@ -12,7 +12,7 @@ import ./starter
 fn compare(book: Book, exercises: [Text], max_steps: Int) {
   machine = compiler.compile(book, 9)
   var store = copy machine.store, search = Finder(200), writer = Writer()
-  var layout = Layout(), solution = Solution {}
+  var solution = Solution {}
   for exercise in exercises {
     term = reading.parse(exercise, edit store)
     solver.solve(
@@ -24,16 +24,7 @@ fn compare(book: Book, exercises: [Text], max_steps: Int) {
       edit solution,
     )
     var out = Buffer()
-    layout.write(
-      machine,
-      Labels(machine.rules),
-      store,
-      edit writer,
-      12,
-      exercise,
-      solution,
-      edit out,
-    )
+    write(machine, Labels(machine.rules), store, edit writer, 12, exercise, solution, edit out)
 
     steps = solving.steps_of(edit store, solution)
     taken = steps.map(step => (step.term, machine.rules[step.rule].name))

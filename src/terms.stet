@@ -132,6 +132,12 @@ pub fn Store.symbol(self, term: Term) -> u8 {
 // Counts the digits, letters and operations in the term as it's written out.
 pub fn Store.size(self, term: Term) -> Int { @node(term).size }
 
+// Returns the x of x or of x^n.
+pub inline fn Store.base_letter(self, term: Term) -> u8? {
+  rank = @node(term).rank
+  if constant_rank < rank < last_rank { rank } else { none }
+}
+
 pub fn Store.is_whole(self, term: Term) -> Bool { @node(term).has(whole_flag) }
 
 pub fn Store.has_letter(self, term: Term) -> Bool { @node(term).has(letter_flag) }

@@ -3,7 +3,7 @@ import scan { ParseError }
 import ./buffer { Buffer }
 import ./compiler { Machine }
 import ./finder { Finder }
-import ./layout { Labels, Layout }
+import ./layout { Labels }
 import ./reading
 import ./rules { Grade }
 import ./sheet { Batch }
@@ -32,7 +32,6 @@ pub type Worksheet {
   desks: List<Box<Desk>?>,
   pending: List<Term> = [],
   solution: Solution = Solution {},
-  layout: Layout = Layout(),
 }
 
 pub fn Worksheet.new(limits: Limits, room: Room = Room {}) -> Worksheet {
@@ -89,7 +88,7 @@ fn Worksheet.work_exercise(edit self, machine: Machine, number: Size, line: [u8]
 
   // What could be read has only whole characters, so this is UTF-8.
   heading = line.cut('#').0.trim()
-  @layout.write(
+  layout.write(
     machine,
     desk.labels,
     desk.store,

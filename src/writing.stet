@@ -3,23 +3,22 @@
 //
 // A step changes little of its line, so a term that has been written before is copied from there.
 import hint
-import ./buffer { Buffer, put, put_first, put_if, put_number }
+import ./buffer { Buffer, put, put_if, put_number, put_run }
+import ./shapes
 import ./terms { Kind, Store, Term }
 
 pub fn to_text(store: Store, term: Term) -> Text {
   var writer = Writer()
-  _ = writer.append(store, term)
+  writer.append(store, term)
   "{if store.has_minus(term) { "-" } else { "" }}{writer.text.written().utf8_lossy()}"
 }
 
-// This is a run of a writer's bytes.
-pub data Span { start: Size, size: Size }
+// This is a run of bytes.
+pub data Span { start: Size = 0, size: Size = 0 }
 
-// This is where a term was written, without its minus sign. The size is 0 if it hasn't been.
-data Earlier { start: u32 = 0, size: u32 = 0 }
-
-// `earlier` is indexed by term.
-pub type Writer { pub readonly text: Buffer = Buffer(), earlier: List<Earlier> = [] }
+// For each term, `earlier` says where in `text` it was written, without its minus sign. The size is
+// 0 if it hasn't been.
+pub type Writer { pub readonly text: Buffer = Buffer(), earlier: List<Span> = [] }
 
 pub fn Writer.new() -> Writer { Writer {} }
 
@@ -29,48 +28,57 @@ pub fn Writer.forget(edit self) {
   @earlier.clear()
 }
 
-// Returns where in `text` the term is, without the minus sign in front, if it has one.
-pub inline fn Writer.find(edit self, store: Store, term: Term) -> Span {
-  if @earlier.get(Int(term)) is some(earlier) and earlier.size != 0 {
-    return Span { start: earlier.start, size: earlier.size }
+// Call this after adding terms to the store, and before measuring any.
+pub inline fn Writer.catch_up(edit self, store: Store) {
+  if @earlier.size < store.node_count() { @earlier.grow_to(store.node_count() + 64, Span {}) }
+}
+
+// Gets ready to write a sum or an equation with these parts, or just the part if there's only one.
+// Returns how many bytes that will take.
+pub inline fn Writer.measure(edit self, store: Store, kind: Kind, parts: [Term]) -> Size {
+  var size = Int(store.has_minus(parts[0])) - 3
+  for part in parts {
+    if @earlier[Int(part)].size == 0 { @append(store, part) }
+    size += 3 + @earlier[Int(part)].size
   }
 
-  if @earlier.size < store.node_count() { @earlier.grow_to(store.node_count() + 256, Earlier {}) }
-  @append(store, term)
+  if kind is :equation and parts is [_, right] { size += Int(store.has_minus(right)) }
+  size
+}
+
+// Writes what has been measured at `start`, and returns where it ended.
+pub inline fn Writer.put_parts(
+  self,
+  store: Store,
+  kind: Kind,
+  parts: [Term],
+  edit out: [u8],
+  start: Size,
+) -> Size {
+  var at = @put_part(parts[0], edit out, put_if(edit out, start, store.has_minus(parts[0]), '-'))
+  if kind is :equation and parts is [_, right] {
+    at = put(edit out, at, " = ")
+    return @put_part(right, edit out, put_if(edit out, at, store.has_minus(right), '-'))
+  }
+
+  for part in parts[1..] {
+    at = @put_part(part, edit out, put_sign(edit out, at, store.has_minus(part)))
+  }
+
+  at
+}
+
+inline fn Writer.put_part(self, part: Term, edit out: [u8], at: Size) -> Size {
+  span = @earlier[Int(part)]
+  put_run(edit out, at, @text.bytes, span.start, span.size)
 }
 
 // With its signs and parentheses, no symbol takes more than this.
 const max_symbol_bytes = 12
 
-inline fn Writer.append(edit self, store: Store, term: Term) -> Span {
-  start = @text.size
+inline fn Writer.append(edit self, store: Store, term: Term) {
   @text.make_room(store.size(term) * max_symbol_bytes)
-  @text.size = @compose(store, term, start)
-  Span { start, size: @text.size - start }
-}
-
-// Adds a sum or an equation with these parts to `out`, or just the part if there's only one.
-pub inline fn Writer.write_parts(
-  edit self,
-  store: Store,
-  kind: Kind,
-  parts: [Term],
-  edit out: Buffer,
-) {
-  for position, part in parts {
-    span = @find(store, part)
-    out.make_room(span.size + 4)
-    (has_minus, is_first) = (store.has_minus(part), position == 0)
-    var at = out.size
-    if kind is :sum and not is_first {
-      at = put_sign(edit out.bytes, at, has_minus)
-    } else {
-      if not is_first { at = put(edit out.bytes, at, " = ") }
-      at = put_if(edit out.bytes, at, has_minus, '-')
-    }
-
-    out.size = put_first(edit out.bytes, at, @text.bytes[span.start..], span.size)
-  }
+  @text.size = @compose(store, term, @text.size)
 }
 
 // Each of these writes at `at`, and returns where it ended.
@@ -80,7 +88,7 @@ inline fn Writer.signed(edit self, store: Store, term: Term, at: Size) -> Size {
 
 // Writes the term without the minus sign in front, if it has one.
 inline fn Writer.unsigned(edit self, store: Store, term: Term, at: Size) -> Size {
-  earlier = @earlier.get(Int(term)) else Earlier {}
+  earlier = @earlier.get(Int(term)) else Span {}
   if earlier.size == 0 { return @compose(store, term, at) }
 
   if earlier.size <= 32 {
@@ -93,8 +101,13 @@ inline fn Writer.unsigned(edit self, store: Store, term: Term, at: Size) -> Size
 }
 
 inline fn Writer.operand(edit self, store: Store, term: Term, is_bare: Bool, at: Size) -> Size {
-  end = @signed(store, term, put_if(edit @text.bytes, at, not is_bare, '('))
-  put_if(edit @text.bytes, end, not is_bare, ')')
+  if is_bare { return @unsigned(store, term, at) }  // A term with a minus sign is never bare.
+  @bracketed(store, term, at)
+}
+
+fn Writer.bracketed(edit self, store: Store, term: Term, at: Size) -> Size {
+  end = @signed(store, term, put(edit @text.bytes, at, "("))
+  put(edit @text.bytes, end, ")")
 }
 
 const plus_sign = " +  ".bytes.load_le32(0)
@@ -147,10 +160,7 @@ fn Writer.compose(edit self, store: Store, term: Term, start: Size) -> Size {
       at = put(edit @text.bytes, at, rare_text(store, term))
   }
 
-  if Int(term) < @earlier.size and at <= u32.max_value() {
-    @earlier[Int(term)] = Earlier { start: u32(start), size: u32(at - start) }
-  }
-
+  if Int(term) < @earlier.size { @earlier[Int(term)] = Span { start, size: at - start } }
   at
 }
 
@@ -169,63 +179,57 @@ fn rare_text(store: Store, term: Term) -> Text {
 }
 
 inline fn Writer.product(edit self, store: Store, factors: [Term], start: Size) -> Size {
-  var at = start
-  for position, factor in factors {
-    is_last = position + 1 == factors.size
-    touches_next = not is_last and can_touch(store, factor, factors[position + 1])
-    if position == 0 and store.kind(factor) is :number {
+  var at = start, factor = factors[0]
+  for position in 1..factors.size {
+    next = factors[position]
+    touches_next = can_touch(store, factor, next)
+    shape = store.shape(factor)
+    if position == 1 and shapes.has(shapes.numbers, shape) {
       // A first number's minus sign is the product's, which has been written already.
-      is_bracketed = touches_next & (not store.is_whole(factor))
-      at = put_if(edit @text.bytes, at, is_bracketed, '(')
-      at = @unsigned(store, factor, at)
-      at = put_if(edit @text.bytes, at, is_bracketed, ')')
+      if touches_next and not store.is_whole(factor) {
+        at = @unsigned(store, factor, put(edit @text.bytes, at, "("))
+        at = put(edit @text.bytes, at, ")")
+      } else {
+        at = @unsigned(store, factor, at)
+      }
     } else {
-      is_bare = is_atom_or_power(store, factor)
-        or (is_fraction(store, factor) and not touches_next and not store.has_minus(factor))
-      at = @operand(store, factor, is_bare, at)
+      at = @operand(
+        store,
+        factor,
+        shapes.has(if touches_next { tight } else { tight | fractions }, shape),
+        at,
+      )
     }
 
-    if touches_next {
-      // A space ends an exponent, as in x^2 y.
-      at = put_if(edit @text.bytes, at, store.kind(factor) is :power, ' ')
-    } else if not is_last {
-      at = put(edit @text.bytes, at, " * ")
-    }
+    // A space ends an exponent, as in x^2 y.
+    _ = put(edit @text.bytes, at, " *  ")
+    at += if touches_next { Int(shapes.has(powers, shape)) } else { 3 }
+    factor = next
   }
 
-  at
+  @operand(store, factor, shapes.has(tight | fractions, store.shape(factor)), at)
 }
 
 // Says whether two factors are written with no sign between them, as in 2x but not in x * x.
-fn can_touch(store: Store, left: Term, right: Term) -> Bool {
-  base = base_of(store, right)
-  match store.kind(base) {
-    :sum => true
-    :letter => base != base_of(store, left)
-    else => false
-  }
+inline fn can_touch(store: Store, left: Term, right: Term) -> Bool {
+  if store.base_letter(right) is some(letter) { return store.base_letter(left) != letter }
+  store.kind(if store.kind(right) is :power { store.child(right, 0) } else { right }) is :sum
 }
 
-// Returns the base of a power, or else the term itself.
-fn base_of(store: Store, term: Term) -> Term {
-  if store.kind(term) is :power { store.child(term, 0) } else { term }
-}
+// An atom needs no parentheses anywhere, and a power needs none except in another power.
+const atoms = shapes.of([:zero, :one, :larger_whole, :letter, :other])
+const powers = shapes.of([:constant_power, :power])
+const tight = atoms | powers
+const fractions = shapes.of([:fraction, :constant_quotient, :quotient])
 
-fn is_fraction(store: Store, term: Term) -> Bool {
-  store.kind(term) is :quotient or (store.kind(term) is :number and not store.is_whole(term))
-}
+inline fn is_atom(store: Store, term: Term) -> Bool { shapes.has(atoms, store.shape(term)) }
 
-fn is_atom(store: Store, term: Term) -> Bool {
-  if store.is_whole(term) { return not store.has_minus(term) }
-  store.kind(term) is :letter | :register | :calculation | :gcd | :lcm
-}
-
-fn is_atom_or_power(store: Store, term: Term) -> Bool {
-  store.kind(term) is :power or is_atom(store, term)
+inline fn is_atom_or_power(store: Store, term: Term) -> Bool {
+  shapes.has(tight, store.shape(term))
 }
 
 // Says whether the term is written with no sign in it, outside of parentheses.
-fn is_monomial(store: Store, term: Term) -> Bool {
+inline fn is_monomial(store: Store, term: Term) -> Bool {
   if store.kind(term) is not :product { return is_atom_or_power(store, term) }
 
   factors = store.children(term)

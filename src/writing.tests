@@ -35,10 +35,15 @@ test "copying from earlier lines gives what the plain writer does" (seed: u32) {
     "x", "y", "-x", "0", "12", "-1000", "-2/3", "-98765432109/2", "1234567890123",
   ]
   for depth in [1, 2, 3, 4, 3, 2, 1] {
-    term = reading.parse(samples.expression(edit rng, leaves, depth), edit store)
+    other_side = if rng.chance(0.3) { "= {samples.expression(edit rng, leaves, 1)}" } else { "" }
+    term = reading.parse(samples.expression(edit rng, leaves, depth) + other_side, edit store)
     line = Line(store, term)
     var out = Buffer()
-    writer.write_parts(store, line.kind, line.parts(), edit out)
+    writer.catch_up(store)
+    size = writer.measure(store, line.kind, line.parts())
+    out.make_room(size)
+    out.size = writer.put_parts(store, line.kind, line.parts(), edit out.bytes, 0)
+    expect out.size == size
     expect out.written().utf8() == plain_writing.to_text(store, term)
   }
 }
