@@ -18,8 +18,9 @@ data Node {
   payload: u32,
   count: u32 = 0,
   depth: u16 = 0,
-  // There's one for each Likeness. A product's are the sums of its factors'.
-  marks: [u8; 2],
+  // These are hashes that ignore a sign, and numbers too. A product's are the sums of its factors'.
+  sign_mark: u8,
+  number_mark: u8,
   kind: Kind,
   shape: Shape,
   flags: u8 = 0,
@@ -64,7 +65,8 @@ inline fn number_node(hash: u32, magnitude: u8, shape: Shape) -> Node {
     shape,
     hash,
     payload: 0,
-    marks: [magnitude, 0],
+    sign_mark: magnitude,
+    number_mark: 0,
     flags: number_flags[Int(shape)],
   }
 }
@@ -128,7 +130,8 @@ fn Store.intern_symbol(edit self, kind: Kind, symbol: u8) -> Term {
   (slot, found) = @probe(hash, node => node.kind == kind and node.payload == symbol)
   if found is some(term) { return term }
 
-  node = Node { kind, shape: :other, hash, payload: symbol, marks: [symbol *% 13; 2] }
+  mark = symbol *% 13
+  node = Node { kind, shape: :other, hash, payload: symbol, sign_mark: mark, number_mark: mark }
   if kind is :register { return @insert(slot, node) }
   @insert(slot, Node { ..node, shape: :letter, flags: letter_flag, rank: symbol })
 }
@@ -139,33 +142,31 @@ fn Store.intern_single(edit self, kind: Kind, part: Term) -> Term {
   @intern_draft(kind, draft)
 }
 
-// Most terms have two parts, so this copy of `intern` has no loops.
-fn Store.intern_pair(edit self, kind: Kind, first: Term, second: Term) -> Term {
+// Most terms have two parts, so this has no loops, and is copied for each kind.
+inline fn Store.intern_pair(edit self, kind: Kind, first: Term, second: Term) -> Term {
+  hash = @hash_of(kind, [first, second])
+  (slot, found) = @probe(hash, node => node.hash == hash)
+  if found is some(term) {
+    if @kind(term) == kind and @has_parts(term, [first, second]) { return term }
+    return @intern_other_pair(kind, first, second)
+  }
+
+  node = @describe(kind, hash, @links.size, [first, second])
+  @links.extend([first, second])
+  @insert(slot, node)
+}
+
+fn Store.intern_other_pair(edit self, kind: Kind, first: Term, second: Term) -> Term {
+  hint.no_inline()
+
   draft = @begin()
   @links.extend([first, second])
-  @intern(kind, draft.start, 2)
+  @intern_draft(kind, draft)
 }
 
 fn Store.intern_draft(edit self, kind: Kind, draft: Draft) -> Term {
-  @intern(kind, draft.start, @links.size - draft.start)
-}
-
-// The term's parts are the last `count` links, which begin at `start`.
-inline fn Store.intern(edit self, kind: Kind, start: Size, count: Size) -> Term {
-  parts = @links[start..start + count]
-  var total: u64 = 0, size = 1, depth: u16 = 0, flags: u8 = 0
-  for part in parts {
-    inner = @node(part)
-    total +%= inner.hash
-    size += inner.size
-    depth = max(depth, inner.depth)
-    flags |= inner.flags
-  }
-
-  // Counting the first part again tells a/b from b/a.
-  if kind is not :sum | :product { total +%= u64(@node(parts[0]).hash) << 32 }
-
-  hash = scramble(kind, total)
+  parts = @links[draft.start..]
+  hash = @hash_of(kind, parts)
   var (slot, found) = @probe(hash, node => node.hash == hash and node.kind == kind)
   var original: Term? = none
   if found is some(term) and not @has_parts(term, parts) {
@@ -173,8 +174,28 @@ inline fn Store.intern(edit self, kind: Kind, start: Size, count: Size) -> Term 
   }
 
   if found is some(term) {
-    @links.truncate(start)
+    @links.truncate(draft.start)
     return term
+  }
+
+  @insert(slot, @describe(kind, hash, draft.start, parts), original)
+}
+
+inline fn Store.hash_of(self, kind: Kind, parts: [Term]) -> u32 {
+  // Counting the first part again tells a/b from b/a.
+  var total = if kind is :sum | :product { 0 } else { u64(@node(parts[0]).hash) << 32 }
+  for part in parts { total +%= @node(part).hash }
+  scramble(kind, total)
+}
+
+// Makes the node for a term whose parts will be the links from `start` on.
+inline fn Store.describe(self, kind: Kind, hash: u32, start: Size, parts: [Term]) -> Node {
+  var size = 1, depth: u16 = 0, flags: u8 = 0
+  for part in parts {
+    inner = @node(part)
+    size += inner.size
+    depth = max(depth, inner.depth)
+    flags |= inner.flags
   }
 
   has_letter = (flags & letter_flag) != 0
@@ -182,9 +203,10 @@ inline fn Store.intern(edit self, kind: Kind, start: Size, count: Size) -> Term 
     size,
     hash,
     payload: u32(start),
-    count: u32(count),
+    count: u32(parts.size),
     depth: depth + 1,
-    marks: [u8.wrap(hash >> 24); 2],
+    sign_mark: u8(hash >> 24),
+    number_mark: u8(hash >> 24),
     kind,
     shape: usual_shapes[Int(kind)][Int(has_letter)],
     flags: flags & inherited_flags,
@@ -195,7 +217,7 @@ inline fn Store.intern(edit self, kind: Kind, start: Size, count: Size) -> Term 
     :product => @describe_product(edit node, parts, (flags & number_flag) != 0)
     :negation => {
       node.flags |= minus_flag
-      node.marks = @node(parts[0]).marks
+      (node.sign_mark, node.number_mark) = (@node(parts[0]).sign_mark, @node(parts[0]).number_mark)
       if parts[0] == zero { node.shape = :negated_zero }
     }
     :quotient | :power => {
@@ -208,7 +230,7 @@ inline fn Store.intern(edit self, kind: Kind, start: Size, count: Size) -> Term 
     else => {}
   }
 
-  @insert(slot, node, original)
+  node
 }
 
 // For each kind, these are the first shapes that are listed for it, without letters and with them.
@@ -226,17 +248,18 @@ const product_shapes: [[Shape; 2]; 3] = [
 ]
 
 inline fn Store.describe_product(self, edit node: Node, factors: [Term], has_number: Bool) {
-  var constants = 0, is_in_order = true, previous = constant_rank, marks = [u8(0); 2]
+  var constants = 0, is_in_order = true, previous = constant_rank
+  (node.sign_mark, node.number_mark) = (0, 0)
   for factor in factors {
     inner = @node(factor)
     constants += Int(inner.rank == constant_rank)
     is_in_order &= previous <= inner.rank
     previous = inner.rank
-    marks = [marks[0] +% inner.marks[0], marks[1] +% inner.marks[1]]
+    node.sign_mark +%= inner.sign_mark
+    node.number_mark +%= inner.number_mark
   }
 
   first = @node(factors[0])
-  node.marks = marks
   node.flags |= first.flags & flag_if(first.has(number_flag), minus_flag | positive_flag)
   node.flags |= flag_if((constants <= 1) & (not is_in_order), untidy_flag)
   node.shape =
@@ -329,8 +352,8 @@ const multiplier: u64 = 0x9e3779b97f4a7c15
 
 // A sum's hash is made from the total of its parts', so this mustn't be linear.
 inline fn scramble(kind: Kind, word: u64) -> u32 {
-  product = (word ^ (u64(Int(kind) + 1) << 56)) *% multiplier
-  u32(((product ^ (product >> 32)) *% multiplier) >> 32)
+  salted = word ^ ((u64(Int(kind)) + 1) *% 0xd6e8feb86659fd93)
+  u32.wrap(salted.mul_high(multiplier) ^ (salted *% multiplier))
 }
 
 fn ordered_hash(kind: Kind, parts: [Term]) -> u32 {

@@ -87,7 +87,8 @@ pub type Likeness = but_for_sign | but_for_numbers
 
 // Returns a word with one bit set. Terms that are alike have the same mark, and others seldom do.
 pub inline fn Store.mark(self, term: Term, likeness: Likeness) -> u64 {
-  u64(1) << (@node(term).marks[Int(likeness)] % 64)
+  node = @node(term)
+  u64(1) << ((if likeness is :but_for_sign { node.sign_mark } else { node.number_mark }) % 64)
 }
 
 pub inline fn Store.children(self, term: Term) -> [Term] {
@@ -208,7 +209,7 @@ fn Store.flip_leading_sign(edit self, term: Term) -> Term {
   if @kind(term) is :number { return @negated_number(term) }
 
   first = @negated_number(@child(term, 0))
-  if @node(term).count == 2 { return @intern_pair(:product, first, @child(term, 1)) }
+  if @node(term).count == 2 { return @join(:product, first, @child(term, 1)) }
 
   draft = @begin()
   @add(:product, term)
@@ -316,16 +317,26 @@ pub inline fn Store.without_part(edit self, term: Term, position: Size) -> Term 
 
 // Builds a term that has two parts.
 pub fn Store.join(edit self, kind: Kind, first: Term, second: Term) -> Term {
-  if kind is :quotient {
-    if @fraction_of(first, second) is some(number) { return number }
-  } else if kind is :sum | :product and (@kind(first) == kind or @kind(second) == kind) {
-    draft = @begin()
-    @add(kind, first)
-    @add(kind, second)
-    return @intern_draft(kind, draft)
+  match kind {
+    :sum if @kind(first) is not :sum and @kind(second) is not :sum =>
+      @intern_pair(:sum, first, second)
+    :product if @kind(first) is not :product and @kind(second) is not :product =>
+      @intern_pair(:product, first, second)
+    :sum | :product => @join_flat(kind, first, second)
+    :quotient => @fraction_of(first, second) else @intern_pair(:quotient, first, second)
+    :power => @intern_pair(:power, first, second)
+    :equation => @intern_pair(:equation, first, second)
+    else => @intern_other_pair(kind, first, second)
   }
+}
 
-  @intern_pair(kind, first, second)
+fn Store.join_flat(edit self, kind: Kind, first: Term, second: Term) -> Term {
+  hint.no_inline()
+
+  draft = @begin()
+  @add(kind, first)
+  @add(kind, second)
+  @intern_draft(kind, draft)
 }
 
 // 3/4 is a number, but 6/8 and 3/1 are divisions that a rule still has to carry out.
