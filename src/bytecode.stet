@@ -40,6 +40,20 @@ pub type Instruction =
   // has the condition that nothing else applies.
   | accept(rule: u32, template: Term, last_pick: Register, waits: Bool)
 
+// Returns the same instruction, with its terms copied into another store.
+pub fn Instruction.moved(self, from: Store, edit to: Store) -> Instruction {
+  match self {
+    :is_number(source, number) => :is_number(source, to.copy_in(from, number))
+    :check(:has(subject, property, is_wanted)) =>
+      :check(:has(to.copy_in(from, subject), property, is_wanted))
+    :check(:compares(left, relation, right)) =>
+      :check(:compares(to.copy_in(from, left), relation, to.copy_in(from, right)))
+    :accept(rule, template, last_pick, waits) =>
+      :accept(rule, to.copy_in(from, template), last_pick, waits)
+    else => self
+  }
+}
+
 pub data Program {
   code: List<Instruction> = [],
   // For each Kind, this is where the code for it starts, if any rule can match one.

@@ -3,17 +3,21 @@
 // Each rule's instructions are added to a trie, so the tests that rules begin with are run once
 // for all of them. The trie is then laid out depth first, with a `fork` wherever it branches.
 import ./bytecode { Instruction, Program }
+import ./labels { Labels }
 import ./patterns
 import ./rules { Book, Grade, Rule }
 import ./shortcuts { Shortcuts }
 import ./terms { Kind, Store }
 
+// The rules' terms are in their book's store. This one is copied often, so it has just the
+// program's.
 pub type Machine {
   pub readonly grade: Grade,
   pub readonly rules: List<Rule>,
   pub readonly store: Store,
   pub readonly program: Program,
   pub readonly shortcuts: Shortcuts,
+  pub readonly labels: Labels,
 }
   // A machine has no rule that's meant only for younger or older pupils.
   claim every rule in @rules {
@@ -27,10 +31,18 @@ pub fn compile(book: Book, grade: Grade) -> Machine {
     == book.rules.filter(rule => rule.grades.lowest <= grade <= rule.grades.highest)
 
   allowed = book.rules.filter(rule => rule.grades.has(grade))
-  var store = book.store
-  paths = translate_all(edit store, allowed)
+  var store = Store()
+  paths = translate_all(book, allowed, edit store)
   quick = Shortcuts(store, paths.map(listed => listed.map(path => path.code)))
-  Machine { grade, rules: allowed, store, program: build_program(paths), shortcuts: quick }
+  names = Labels(allowed)
+  Machine {
+    grade,
+    rules: allowed,
+    store,
+    program: build_program(paths),
+    shortcuts: quick,
+    labels: names,
+  }
 }
 
 pub fn Machine.listing(self) -> Text { @program.listing(@store, @rules) }
@@ -41,11 +53,13 @@ type Branch { instruction: Instruction, earliest_rule: u32, next: List<Branch> =
 data Path { rule: u32, code: List<Instruction> }
 
 // For each Kind, lists the rules that can match one.
-fn translate_all(edit store: Store, allowed: [Rule]) -> List<List<Path>> {
+fn translate_all(book: Book, allowed: [Rule], edit store: Store) -> List<List<Path>> {
+  var scratch = copy book.store
   var paths = List.filled(Kind.all.size, List<Path>())
   for position, rule in allowed {
-    path = Path { rule: u32(position), code: patterns.translate(edit store, rule, u32(position)) }
-    for kind in patterns.kinds_matched(store, rule.pattern) { paths[Int(kind)].push(path) }
+    code = patterns.translate(edit scratch, rule, u32(position))
+    path = Path { rule: u32(position), code: code.map(each => each.moved(scratch, edit store)) }
+    for kind in patterns.kinds_matched(scratch, rule.pattern) { paths[Int(kind)].push(path) }
   }
 
   paths

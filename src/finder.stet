@@ -27,7 +27,12 @@ pub fn Finder.new(max_digits: Int) -> Finder {
 }
 
 // Call this before using another machine or store.
-pub fn Finder.forget(edit self) { @findings.clear() }
+pub fn Finder.forget(edit self, machine: Machine) {
+  @findings.clear()
+  if not machine.shortcuts.can_match(:number) and not machine.shortcuts.can_match(:letter) {
+    @findings.grow_to(terms.preset_count, Finding { priority: no_step })
+  }
+}
 
 // This is a term's next step, and what the term becomes. The step with the higher priority goes
 // first, which is `ready` or `waiting`, plus the depth of its place.
@@ -127,7 +132,7 @@ fn Finder.search(edit self, machine: Machine, edit store: Store, term: Term) -> 
 
   if waiting <= found.priority < ready and kind is :sum { found.priority += ready - waiting }
 
-  if Int(term) >= @findings.size { @findings.grow_to(store.node_count() + 256, Finding {}) }
+  if Int(term) >= @findings.size { @findings.grow_to(store.node_count() + 64, Finding {}) }
   @findings[Int(term)] = found
   found.priority
 }

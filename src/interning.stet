@@ -19,8 +19,8 @@ data Node {
   count: u32 = 0,
   depth: u16 = 0,
   // These are hashes that ignore a sign, and numbers too. A product's are the sums of its factors'.
-  sign_mark: u8,
-  number_mark: u8,
+  sign_mark: u8 = 0,
+  number_mark: u8 = 0,
   kind: Kind,
   shape: Shape,
   flags: u8 = 0,
@@ -54,6 +54,7 @@ const zero = Term(u32(-lowest_preset))
 
 const empty_slot: u32 = u32.max_value()
 const min_slots = 256
+const max_kept_slots = 8192
 
 // Most terms that are looked for are new, and in a sparse table their first slot is usually empty.
 const slots_per_node = 4
@@ -66,7 +67,6 @@ inline fn number_node(hash: u32, magnitude: u8, shape: Shape) -> Node {
     hash,
     payload: 0,
     sign_mark: magnitude,
-    number_mark: 0,
     flags: number_flags[Int(shape)],
   }
 }
@@ -125,15 +125,24 @@ fn Store.intern_large(edit self, value: Fraction) -> Term {
   @insert(slot, Node { ..node, payload, size })
 }
 
-fn Store.intern_symbol(edit self, kind: Kind, symbol: u8) -> Term {
-  hash = scramble(kind, symbol)
-  (slot, found) = @probe(hash, node => node.kind == kind and node.payload == symbol)
-  if found is some(term) { return term }
+fn letter_node(letter: u8) -> Node {
+  mark = letter *% 13
+  Node {
+    hash: scramble(:letter, letter),
+    payload: letter,
+    sign_mark: mark,
+    number_mark: mark,
+    kind: :letter,
+    shape: :letter,
+    flags: letter_flag,
+    rank: letter,
+  }
+}
 
-  mark = symbol *% 13
-  node = Node { kind, shape: :other, hash, payload: symbol, sign_mark: mark, number_mark: mark }
-  if kind is :register { return @insert(slot, node) }
-  @insert(slot, Node { ..node, shape: :letter, flags: letter_flag, rank: symbol })
+fn Store.intern_register(edit self, register: u8) -> Term {
+  hash = scramble(:register, register)
+  (slot, found) = @probe(hash, node => node.kind is :register and node.payload == register)
+  found else @insert(slot, Node { hash, payload: register, kind: :register, shape: :other })
 }
 
 fn Store.intern_single(edit self, kind: Kind, part: Term) -> Term {

@@ -2,8 +2,9 @@
 import hint
 import ./buffer { Buffer, max_number_size, max_spill, put, put_if, put_number, put_run }
 import ./compiler { Machine }
+import ./labels { Labels }
 import ./rule_text
-import ./rules { Rule }
+import ./rules { Book }
 import ./solver { Solution }
 import ./terms { Store, Term }
 import ./writing { Span, Writer }
@@ -11,25 +12,10 @@ import ./writing { Span, Writer }
 // Rules' names line up in a column, except after lines that are longer than this.
 const max_aligned_width = 60
 
-// This is what ends the line of a step, for each of a machine's rules.
-pub type Labels { text: Buffer = Buffer(), spans: List<Span> = [], longest: Size = 0 }
-
-pub fn Labels.new(listed: [Rule]) -> Labels {
-  var labels = Labels {}
-  for rule in listed {
-    label = "   [{rule.name}]\n"
-    labels.spans.push(Span { start: labels.text.size, size: label.size })
-    labels.longest = max(labels.longest, label.size)
-    labels.text.add(label)
-  }
-
-  labels
-}
-
-// `number` is the exercise's, and `heading` is how it was typed.
+// `number` is the exercise's, and `heading` is how it was typed. If the solution isn't finished,
+// its `other_ending` has to follow.
 pub fn write(
   machine: Machine,
-  labels: Labels,
   store: Store,
   edit writer: Writer,
   number: Size,
@@ -37,6 +23,7 @@ pub fn write(
   solution: Solution,
   edit out: Buffer,
 ) {
+  labels = machine.labels
   writer.catch_up(store)
   (exercise, step_count) = (solution.lines[0], solution.rules.size)
   var total = writer.measure(store, exercise.kind, exercise.parts()), width: Size = 0
@@ -69,7 +56,7 @@ pub fn write(
 
   if solution.ending is not :finished {
     out.size = at
-    return out.add(other_ending(machine, store, solution))
+    return
   }
 
   at = put(edit page, at, "  Result: ")
@@ -160,7 +147,7 @@ fn find_divisors(store: Store, term: Term, edit divisors: List<Term>) {
   for part in parts { find_divisors(store, part, edit divisors) }
 }
 
-fn other_ending(machine: Machine, store: Store, solution: Solution) -> Text {
+pub fn other_ending(book: Book, machine: Machine, solution: Solution) -> Text {
   step_count = solution.rules.size
   match solution.ending {
     :finished => panic("this ends in a result")
@@ -173,7 +160,7 @@ fn other_ending(machine: Machine, store: Store, solution: Solution) -> Text {
       earlier = if found.back_to_step == 0 { "the exercise" } else { "step {found.back_to_step}" }
       var out = "  Stopped: step {step_count} returns to {earlier}. Looping rules:\n"
       for rule in found.rules {
-        out.add("      {rule_text.write_rule(store, machine.rules[rule])}\n")
+        out.add("      {rule_text.write_rule(book.store, machine.rules[rule])}\n")
       }
 
       out

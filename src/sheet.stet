@@ -53,19 +53,28 @@ pub inline fn next_line(text: [u8], edit at: Size) -> [u8] {
 }
 
 // `machines` has one for each grade that the batch's exercises have.
-pub data Batch { start: Position, text: List<u8>, machines: List<Frozen<Machine>> }
+pub data Batch {
+  start: Position,
+  text: List<u8>,
+  book: Frozen<Book>,
+  machines: List<Frozen<Machine>>,
+}
 
-pub type Sheet { book: Book, position: Position, machines: Map<Grade, Frozen<Machine>> = Map() }
+pub type Sheet {
+  book: Frozen<Book>,
+  position: Position,
+  machines: Map<Grade, Frozen<Machine>> = Map(),
+}
 
 // `grade` is for the exercises above the first `grade` line.
 pub fn Sheet.new(take book: Book, grade: Grade?) -> Sheet {
-  Sheet { book, position: Position { grade } }
+  Sheet { book: Frozen.of(book), position: Position { grade } }
 }
 
 // Makes a batch of the sheet's next lines. Only the very last may lack its line break.
 pub fn Sheet.batch(edit self, lines: [u8]) -> Batch {
   text = if @position.line_number == 0 { lines.strip_prefix("\u{feff}") else lines } else { lines }
-  var batch = Batch { start: @position, text, machines: [] }
+  var batch = Batch { start: @position, text, book: @book, machines: [] }
   var at: Size = 0, last_grade: Grade? = none
   while at < text.size {
     // A mistake is reported when the batch is worked.

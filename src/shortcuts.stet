@@ -93,6 +93,8 @@ pub fn Shortcuts.new(store: Store, paths: [List<List<Instruction>>]) -> Shortcut
   Shortcuts { entries, ops }
 }
 
+pub fn Shortcuts.can_match(self, kind: Kind) -> Bool { not @entries[Int(kind)].starts.is_empty() }
+
 // Returns the shortcut's address, or none if the rule can't have one.
 fn add_shortcut(
   store: Store,

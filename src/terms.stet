@@ -32,9 +32,20 @@ pub table Kind | is_unordered: Bool {
 // Terms are walked by recursion, so whatever reads or rewrites them keeps them within this depth.
 pub const max_nesting = 800
 
-// Every store begins with these whole numbers, in order, so they don't have to be looked up.
-const lowest_preset = -100
-const preset_count = 256
+// Every store begins with some whole numbers and then the letters, so they needn't be looked up.
+const lowest_preset = -128
+const preset_numbers = 384
+pub const preset_count = preset_numbers + ('z' - 'A') + 1
+
+const presets: List<Node> = List.filled_by(preset_count, at => {
+  node = if at < preset_numbers {
+    small_node(Ratio { top: lowest_preset + at, bottom: 1 })
+  } else {
+    letter_node(u8('A' + (at - preset_numbers)))
+  }
+
+  Node { ..node, original: Term(u32(at)) }
+})
 
 pub type Store {
   nodes: List<Node> = [],
@@ -46,13 +57,7 @@ pub type Store {
 }
 
 pub fn Store.new() -> Store {
-  Store {
-    nodes: List.filled_by(preset_count, at => Node {
-      ..small_node(Ratio { top: lowest_preset + at, bottom: 1 }),
-      original: Term(u32(at)),
-    }),
-    slots: List.filled(min_slots, empty_slot),
-  }
+  Store { nodes: presets, slots: List.filled(min_slots, empty_slot) }
 }
 
 pub fn Store.node_count(self) -> Size { @nodes.size }
@@ -62,13 +67,15 @@ pub fn Store.byte_count(self) -> Int { @nodes.size * 32 + @links.size * 4 + @lar
 
 // Makes this a copy of `other`, in the memory that it already has.
 pub fn Store.reset_to(edit self, other: Store) {
-  @nodes.clear()
-  @nodes.extend(other.nodes)
+  @nodes.truncate(preset_count)
+  @nodes.extend(other.nodes[preset_count..])
   @links.clear()
   @links.extend(other.links)
   @large_numbers = other.large_numbers
   @large_digit_count = other.large_digit_count
-  if @slots.size <= other.slots.size {
+
+  // A table that has grown is kept, unless it's so large that emptying it would be slow.
+  if @slots.size <= other.slots.size or @slots.size > max_kept_slots {
     @slots = other.slots
   } else {
     @slots.fill(empty_slot)
@@ -181,7 +188,7 @@ pub fn Store.number(edit self, value: Fraction) -> Term {
 // The ratio has to be in lowest terms.
 pub inline fn Store.small_number(edit self, value: Ratio) -> Term {
   at = value.top - lowest_preset
-  if value.bottom == 1 and 0 <= at < preset_count { Term(u32(at)) } else { @intern_small(value) }
+  if value.bottom == 1 and 0 <= at < preset_numbers { Term(u32(at)) } else { @intern_small(value) }
 }
 
 pub inline fn Store.whole(edit self, value: Int) -> Term {
@@ -189,9 +196,26 @@ pub inline fn Store.whole(edit self, value: Int) -> Term {
   @small_number(Ratio { top, bottom: 1 })
 }
 
-pub fn Store.letter(edit self, letter: u8) -> Term { @intern_symbol(:letter, letter) }
+pub inline fn Store.letter(self, letter: u8) -> Term {
+  require 'A' <= letter <= 'z'
 
-pub fn Store.register(edit self, register: u8) -> Term { @intern_symbol(:register, register) }
+  Term(u32(preset_numbers + Int(letter - 'A')))
+}
+
+pub fn Store.register(edit self, register: u8) -> Term { @intern_register(register) }
+
+// Returns this store's term for one that's in another.
+pub fn Store.copy_in(edit self, other: Store, term: Term) -> Term {
+  match other.kind(term) {
+    :letter => term
+    :register => @register(other.symbol(term))
+    :number => @number(other.value(term) else panic("a number has a value"))
+    else => {
+      parts = other.children(term).map(part => @copy_in(other, part))
+      @build(other.kind(term), parts)
+    }
+  }
+}
 
 // Puts a minus sign in front of the term.
 pub fn Store.negate(edit self, term: Term) -> Term {

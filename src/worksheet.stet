@@ -3,7 +3,7 @@ import scan { ParseError }
 import ./buffer { Buffer }
 import ./compiler { Machine }
 import ./finder { Finder }
-import ./layout { Labels }
+import ./layout
 import ./reading
 import ./rules { Grade }
 import ./sheet { Batch }
@@ -12,30 +12,29 @@ import ./solver { Limits, Solution }
 import ./terms { Store, Term }
 import ./writing { Writer }
 
-// Exercises of one grade have many terms in common. So each grade has a desk, which keeps those
-// terms, their steps and their text until it's full. That never changes a solution.
-type Desk { grade: Grade, store: Store, finder: Finder, writer: Writer = Writer(), labels: Labels }
-
-const default_desk_bytes = 100_000
-
-// Grades take turns at a desk if they differ by a multiple of this.
-const desk_count = 16
+// Exercises of one grade have many terms in common. So their terms, steps and text are kept until
+// the grade changes or they take this much, which is little enough to stay in the processor's
+// cache.
+const default_store_bytes = 40_000
 
 // A batch is left unfinished once it has printed this much, since a short line can print megabytes.
 const default_page_bytes = 1 << 19
 
-pub data Room { desk_bytes: Int = default_desk_bytes, page_bytes: Int = default_page_bytes }
+pub data Room { store_bytes: Int = default_store_bytes, page_bytes: Int = default_page_bytes }
 
 pub type Worksheet {
   limits: Limits,
   room: Room,
-  desks: List<Box<Desk>?>,
+  grade: Grade? = none,
+  store: Store = Store(),
+  finder: Finder,
+  writer: Writer = Writer(),
   pending: List<Term> = [],
   solution: Solution = Solution {},
 }
 
 pub fn Worksheet.new(limits: Limits, room: Room = Room {}) -> Worksheet {
-  Worksheet { limits, room, desks: List.filled_by(desk_count, _ => none) }
+  Worksheet { limits, room, finder: Finder(limits.max_size) }
 }
 
 // A line that couldn't be read is reported after the first `printed_size` bytes of its page.
@@ -61,14 +60,18 @@ pub fn Worksheet.work(edit self, batch: Batch) -> Page {
           else panic("a batch has its grades' machines")
       }
 
-      @work_exercise(batch.machines[current], position.exercise_count, line, edit page)
+      @work_exercise(batch.machines[current], position.exercise_count, line, edit page.text)
+      if @solution.ending is not :finished {
+        page.text.add(layout.other_ending(batch.book, batch.machines[current], @solution))
+        page.has_stopped_solution |= @solution.ending is not :undefined
+      }
     } catch e {
       error = ParseError { ..e, line: position.line_number }
       page.mistakes.push(Mistake { printed_size: page.text.size, error })
     }
 
     if page.text.size > @room.page_bytes and at < batch.text.size {
-      page.rest = Batch { start: position, text: batch.text[at..], machines: batch.machines }
+      page.rest = Batch { ..batch, start: position, text: batch.text[at..] }
       break
     }
   }
@@ -76,44 +79,26 @@ pub fn Worksheet.work(edit self, batch: Batch) -> Page {
   page
 }
 
-fn Worksheet.work_exercise(edit self, machine: Machine, number: Size, line: [u8], edit page: Page) {
-  edit place = @desks[Int(machine.grade) % desk_count]
-  if place?.grade != machine.grade { place = Box.of(Desk(machine, @limits)) }
-  edit desk = place else panic("the desk was just made")
-  if desk.byte_count() > machine.store.byte_count() + @room.desk_bytes { desk.clear(machine) }
+fn Worksheet.work_exercise(
+  edit self,
+  machine: Machine,
+  number: Size,
+  line: [u8],
+  edit out: Buffer,
+) {
+  used = @store.byte_count() - machine.store.byte_count() + @writer.text.size
+  if @grade != machine.grade or used > @room.store_bytes {
+    @grade = machine.grade
+    @store.reset_to(machine.store)
+    @finder.forget(machine)
+    @writer.forget(@store)
+  }
 
-  exercise = skimming.skim(line, edit desk.store, edit @pending)
-    else reading.parse(line.utf8_lossy(), edit desk.store)
-  solver.solve(machine, edit desk.store, edit desk.finder, exercise, @limits, edit @solution)
+  exercise = skimming.skim(line, edit @store, edit @pending)
+    else reading.parse(line.utf8_lossy(), edit @store)
+  solver.solve(machine, edit @store, edit @finder, exercise, @limits, edit @solution)
 
   // What could be read has only whole characters, so this is UTF-8.
   heading = line.cut('#').0.trim()
-  layout.write(
-    machine,
-    desk.labels,
-    desk.store,
-    edit desk.writer,
-    number,
-    heading,
-    @solution,
-    edit page.text,
-  )
-  page.has_stopped_solution |= @solution.ending is not :finished | :undefined
-}
-
-fn Desk.new(machine: Machine, limits: Limits) -> Desk {
-  Desk {
-    grade: machine.grade,
-    store: machine.store,
-    finder: Finder(limits.max_size),
-    labels: Labels(machine.rules),
-  }
-}
-
-fn Desk.byte_count(self) -> Int { @store.byte_count() + @writer.text.size }
-
-fn Desk.clear(edit self, machine: Machine) {
-  @store.reset_to(machine.store)
-  @finder.forget()
-  @writer.forget()
+  layout.write(machine, @store, edit @writer, number, heading, @solution, edit out)
 }

@@ -14,7 +14,7 @@ fn printed(edit worksheet: Worksheet, batch: Batch) -> Text {
 
 test "a line is worked the same way, whatever its worksheet did before" (seed: u32) {
   var rng = random.new(seed)
-  grades = List.filled_by(2, _ => "grade {3 + rng.below(7) + desk_count * rng.below(2)}")
+  grades = List.filled_by(2, _ => "grade {3 + rng.below(7)}")
   others: List<Str> = [grades[0], grades[1], grades[0], grades[1], "grade x", "", " # 1", "1 +"]
   lines = List.filled_by(30, _ => {
     if rng.chance(0.3) { samples.pick(edit rng, others) } else { samples.algebra(edit rng, 2) }
@@ -28,7 +28,7 @@ test "a line is worked the same way, whatever its worksheet did before" (seed: u
   })
 
   batch = together.batch(lines.join("\r\n") + "\n")
-  for room in [Room {}, Room { desk_bytes: rng.below(5000), page_bytes: rng.below(2000) }] {
+  for room in [Room {}, Room { store_bytes: rng.below(5000), page_bytes: rng.below(2000) }] {
     var worksheet = Worksheet(limits, room)
     expect printed(edit worksheet, batch) == expected.join("")
   }

@@ -22,10 +22,17 @@ pub type Writer { pub readonly text: Buffer = Buffer(), earlier: List<Span> = []
 
 pub fn Writer.new() -> Writer { Writer {} }
 
-// Call this before using another store.
-pub fn Writer.forget(edit self) {
-  @text.size = 0
-  @earlier.clear()
+// Call this before using each store, if there will be several.
+pub fn Writer.forget(edit self, store: Store) {
+  // What every store begins with is written first, and kept.
+  if @earlier.is_empty() {
+    @catch_up(store)
+    for index in 0..terms.preset_count { @append(store, Term(u32(index))) }
+  }
+
+  @earlier.truncate(terms.preset_count)
+  last = @earlier[terms.preset_count - 1]
+  @text.size = last.start + last.size
 }
 
 // Call this after adding terms to the store, and before measuring any.
