@@ -46,14 +46,9 @@ const block_size = 32
 
 // Writes the `count` bytes at `start` in another Buffer's bytes.
 pub inline fn put_run(edit out: [u8], at: Size, source: [u8], start: Size, count: Size) -> Size {
-  var done = 0
-  loop {
-    out[at + done..at + done + block_size].copy_from(
-      source[start + done..start + done + block_size]
-    )
-    done += block_size
-    if done >= count { return at + count }
-  }
+  if count > block_size { return put(edit out, at, source[start..start + count]) }
+  out[at..at + block_size].copy_from(source[start..start + block_size])
+  at + count
 }
 
 pub const max_number_size = 19

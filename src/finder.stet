@@ -7,10 +7,9 @@
 // A match whose condition is that nothing else applies is passed outward as one that waits. Any
 // other step displaces it, until it reaches a sum or the whole expression, where the condition is
 // met.
-import hint
 import ./compiler { Machine }
 import ./lines { Line }
-import ./matcher { Matcher }
+import ./matcher { Matcher, Rewrite }
 import ./runner { Runner }
 import ./terms { Kind, Store, Term }
 
@@ -109,6 +108,47 @@ inline fn Finder.priority(edit self, machine: Machine, edit store: Store, term: 
 }
 
 fn Finder.search(edit self, machine: Machine, edit store: Store, term: Term) -> u32 {
+  found = if store.children(term) is [first, second] {
+    @search_pair(machine, edit store, term, first, second)
+  } else {
+    @search_any(machine, edit store, term)
+  }
+
+  if Int(term) >= @findings.size { @findings.grow_to(store.node_count() + 64, Finding {}) }
+  @findings[Int(term)] = found
+  found.priority
+}
+
+// Most terms have two parts, so this does the job of `search_any` with no loops.
+inline fn Finder.search_pair(
+  edit self,
+  machine: Machine,
+  edit store: Store,
+  term: Term,
+  first: Term,
+  second: Term,
+) -> Finding {
+  kind = store.kind(term)
+  left = @priority(machine, edit store, first)
+  right = @priority(machine, edit store, second)
+  priority = max(left, right)
+  if priority < ready
+      and @match_itself(machine, edit store, term, kind, [first, second], priority) is some(own) {
+    return own
+  }
+
+  if priority == no_step { return Finding { priority } }
+
+  var found = copy @findings[Int(if left >= right { first } else { second })]
+  if found.next != too_large {
+    (a, b) = if left >= right { (found.next, second) } else { (first, found.next) }
+    found.next = store.tidy(store.join(kind, a, b))
+  }
+
+  Finding { ..found, priority: priority_in(kind, priority + 1) }
+}
+
+inline fn Finder.search_any(edit self, machine: Machine, edit store: Store, term: Term) -> Finding {
   var best = nothing_yet
   for position in 0..store.child_count(term) {
     best = max(best, rank(@priority(machine, edit store, store.child(term, position)), position))
@@ -116,53 +156,51 @@ fn Finder.search(edit self, machine: Machine, edit store: Store, term: Term) -> 
 
   (priority, position) = unrank(best)
   kind = store.kind(term)
-  var found = Finding { priority: no_step }
   if priority < ready {
-    own = @match_itself(machine, edit store, term)
-    if priority == no_step or own.priority == ready { found = own }
+    var parts = @scratch.take()
+    parts.clear()
+    for part in store.children(term) { parts.push(part) }
+    own = @match_itself(machine, edit store, term, kind, parts, priority)
+    @scratch = parts
+    if own is some(found) { return found }
   }
 
-  if found.priority == no_step and priority != no_step {
-    found = @findings[Int(store.child(term, position))]
-    if found.next != too_large { found.next = store.replace_part(term, position, found.next) }
+  if priority == no_step { return Finding { priority } }
 
-    // A minus sign isn't a level of its own, so 6/2 - 8/4 is worked from the left.
-    found.priority += u32(Int(kind is not :negation))
-  }
+  var found = copy @findings[Int(store.child(term, position))]
+  if found.next != too_large { found.next = store.replace_part(term, position, found.next) }
 
-  if waiting <= found.priority < ready and kind is :sum { found.priority += ready - waiting }
-
-  if Int(term) >= @findings.size { @findings.grow_to(store.node_count() + 64, Finding {}) }
-  @findings[Int(term)] = found
-  found.priority
+  // A minus sign isn't a level of its own, so 6/2 - 8/4 is worked from the left.
+  Finding { ..found, priority: priority_in(kind, priority + u32(Int(kind is not :negation))) }
 }
 
-// Finds the earliest rule that matches the term itself, and not a place inside it.
+// A step stops waiting once it's in a sum.
+inline fn priority_in(kind: Kind, priority: u32) -> u32 {
+  if priority < ready and kind is :sum { priority + (ready - waiting) } else { priority }
+}
+
+// Finds the earliest rule that matches the term itself, if it goes before the step with the
+// priority `inner`, which is the best in its parts.
 inline fn Finder.match_itself(
   edit self,
   machine: Machine,
   edit store: Store,
   term: Term,
-) -> Finding {
-  match @runner.match_term(machine.shortcuts, edit store, term, edit @scratch) {
-    :no_match => Finding { priority: no_step }
-    :matched(own) => Finding {
-      priority: if own.waits { waiting } else { ready },
-      rule: own.rule,
-      next: own.applied_to(edit store, term),
+  kind: Kind,
+  parts: [Term],
+  inner: u32,
+) -> Finding? {
+  own = match @runner.match_term(machine.shortcuts, edit store, term, kind, parts) {
+    :no_match => return none
+    :matched(quick) => Rewrite {
+      rule: quick.rule,
+      term: quick.applied_to(edit store, term),
+      waits: quick.waits,
     }
-    :gave_up => @run_machine(machine, edit store, term)
+    :gave_up => try @matcher.rewrite(machine.program, edit store, term)
   }
-}
 
-fn Finder.run_machine(edit self, machine: Machine, edit store: Store, term: Term) -> Finding {
-  hint.no_inline()
-
-  own = @matcher.rewrite(machine.program, edit store, term)
-    else return Finding { priority: no_step }
-  Finding {
-    priority: if own.waits { waiting } else { ready },
-    rule: own.rule,
-    next: own.term else too_large,
-  }
+  if own.waits and inner != no_step { return none }
+  priority = if own.waits { priority_in(kind, waiting) } else { ready }
+  Finding { priority, rule: own.rule, next: own.term else too_large }
 }

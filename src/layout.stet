@@ -14,7 +14,7 @@ const max_aligned_width = 60
 
 // `number` is the exercise's, and `heading` is how it was typed. If the solution isn't finished,
 // its `other_ending` has to follow.
-pub fn write(
+pub simd fn write(
   machine: Machine,
   store: Store,
   edit writer: Writer,
@@ -82,7 +82,7 @@ pub fn write(
 }
 
 // Returns where the steps end, and where the last one's expression is.
-fn put_steps(
+simd fn put_steps(
   labels: Labels,
   store: Store,
   writer: Writer,

@@ -30,23 +30,21 @@ pub type Runner {
 
 pub fn Runner.new(max_digits: Int) -> Runner { Runner { max_digits } }
 
-// `scratch` is for a copy of the term's parts.
+// `kind` and `parts` are the term's.
 pub inline fn Runner.match_term(
   edit self,
   shortcuts: Shortcuts,
   edit store: Store,
   term: Term,
-  edit scratch: List<Term>,
+  kind: Kind,
+  parts: [Term],
 ) -> Outcome {
-  (kind, parts) = (store.kind(term), store.children(term))
   entry = shortcuts.entries[Int(kind)]
   candidates = entry.screen.candidates(store, entry.screen.allowing(store.shape(term)), kind, parts)
   if candidates.rules == 0 { return :no_match }
 
   @whole = term
-  scratch.clear()
-  for part in parts { scratch.push(part) }
-  @run(shortcuts.ops, entry.starts, candidates, edit store, scratch)
+  @run(shortcuts.ops, entry.starts, candidates, edit store, parts)
 }
 
 // Matches a sum or an equation that isn't in the store, or gives up if a rule needs it to be.
@@ -79,6 +77,10 @@ fn Runner.run(
   edit store: Store,
   parts: [Term],
 ) -> Outcome {
+  if not parts.is_empty() {
+    (@registers[1], @registers[2]) = (parts[0], parts[parts.size - 1])
+  }
+
   var address: Size = starts[candidates.rules.trailing_zeros()], from: Size = 0
   var untried = candidates.rules & (candidates.rules - 1)
   loop {
@@ -92,7 +94,6 @@ fn Runner.run(
       }
       :give_up => return :gave_up
       :whole => @set(0, @whole else break)
-      :parts => @set(1, parts[0]) & @set(2, parts[parts.size - 1])
       :first(target, has_second, allowed) => {
         start = replace(edit from, 0)
         @pick(parts, target, start, (at, part) => {
@@ -157,6 +158,17 @@ fn Runner.run(
       :is_pair(list) => store.child_count(@registers[list]) == 2
       :same(first, second) => store.is_same(@registers[first], @registers[second])
       :value(source, slot) => @keep(slot, store.small_value(@registers[source]) else break)
+      :values(first, a, second, b) => @keep(a, store.small_value(@registers[first]) else break)
+        & @keep(b, store.small_value(@registers[second]) else break)
+      :whole_result(operation, first, second, target) => {
+        a = store.small_value(@registers[first]) else break
+        b = store.small_value(@registers[second]) else break
+        @set(target, store.whole(match operation {
+          :plus => a.top + b.top
+          :minus => a.top - b.top
+          :times => a.top * b.top
+        }))
+      }
       :negative(a, slot) => @keep(slot, @values[a].negated())
       :plus(a, b, slot) => @keep(slot, @values[a].plus(@values[b]) else break)
       :times(a, b, slot) => @keep(slot, @values[a].times(@values[b]) else break)

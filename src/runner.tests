@@ -11,11 +11,12 @@ import ./starter
 fn compare(machine: Machine, expression: Str, max_digits: Int = 50) -> Int {
   var store = copy machine.store, runner = Runner(max_digits), plain = Matcher(max_digits)
   term = reading.parse(expression, edit store)
-  var waiting = store.subterms(term), give_ups = 0, scratch = List<Term>()
+  var waiting = store.subterms(term), give_ups = 0
   for _ in 0..60 {
     part = waiting.pop() else break
     expected = plain.rewrite(machine.program, edit store, part)
-    match runner.match_term(machine.shortcuts, edit store, part, edit scratch) {
+    parts = copy store.children(part)
+    match runner.match_term(machine.shortcuts, edit store, part, store.kind(part), parts) {
       :gave_up => give_ups += 1
       :no_match => expect (expression, expected) is (_, none)
       :matched(own) => {

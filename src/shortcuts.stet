@@ -12,12 +12,13 @@ import ./terms { Kind, Likeness, Store, Term }
 // This names one of the small fractions that a shortcut calculates with.
 pub type Slot = u8
 
+pub type Operation = plus | minus | times
+
 pub type Move =
   | next_rule
   | give_up
-  // Loads the whole term into register 0, or its parts into 1 and 2.
+  // Loads the whole term into register 0. Its first and last parts begin in 1 and 2.
   | whole
-  | parts
   // These pick from the whole term's parts. If a second pick follows, equal parts are tried once.
   | first(target: Register, has_second: Bool, Shapes)
   | second(first: Register, target: Register, Shapes)
@@ -36,6 +37,7 @@ pub type Move =
   | same(Register, Register)
   // These calculate. The last operand of each is where its result goes.
   | value(Register, Slot)
+  | values(Register, Slot, Register, Slot)
   | negative(Slot, Slot)
   | plus(Slot, Slot, Slot)
   | times(Slot, Slot, Slot)
@@ -47,6 +49,7 @@ pub type Move =
   // These build terms, and the last operand is again the target.
   | constant(Term, Register)
   | number(Slot, Register)
+  | whole_result(Operation, Register, Register, Register)
   | duplicate(Register, Register)
   | negate(Register, Register)
   | join(Kind, Register, Register, Register)
@@ -103,7 +106,13 @@ fn add_shortcut(
   needs: Needs,
   edit ops: List<Op>,
 ) -> u16? {
-  var draft = Draft { kind, start: ops.size, register_count: count_registers(code) }
+  var draft = Draft {
+    kind,
+    shapes: needs.shapes,
+    start: ops.size,
+    register_count: count_registers(code),
+  }
+
   {
     if needs.parts.is_empty() { draft.add(:whole) }
     for instruction in code {
@@ -126,7 +135,7 @@ fn count_registers(code: [Instruction]) -> Int {
     else => 1
   })
 
-  counts.max() else 1
+  max(3, counts.max() else 0)
 }
 
 // The rule has too many parts for a shortcut.
@@ -135,6 +144,7 @@ data TooLong {}
 // `registers` and `slots` say where each template has already been built or calculated.
 type Draft {
   kind: Kind,
+  shapes: List<Shapes>,
   start: Size,
   ops: List<Op> = [],
   retry: u16 = next_rule_address,
@@ -146,6 +156,13 @@ type Draft {
 }
 
 fn Draft.add(edit self, move: Move) {
+  if move is :value(second, b)
+      and edit @ops.last() is some(last)
+      and last.move is :value(first, a) {
+    last.move = :values(first, a, second, b)
+    return
+  }
+
   address = u16.of(@start + @ops.size) else fail TooLong {}
   @ops.push(Op { move, retry: @retry, retried: @retried })
   if move is :first(target, _, _)
@@ -170,7 +187,7 @@ fn Draft.add_instruction(
     :same(first, second) => :same(first, second)
     :count(list, 2, true) => :is_pair(list)
     :count(_, _, _) => fail TooLong {}
-    :open(0, _) | :split(0, _) | :unsign(0, _) => :parts  // The screen has tested their shapes.
+    :open(0, _) | :split(0, _) | :unsign(0, _) => return  // The screen has tested their shapes.
     :open(source, target) => :open(source, target, allowed[target], allowed[target + 1])
     :split(source, target) => :split(source, target, allowed[target], allowed[target + 1])
     :unsign(source, target) => :unsign(source, target, allowed[target])
@@ -240,7 +257,8 @@ fn Draft.build(edit self, store: Store, template: Term) -> Register {
 
   move: Move = match parts {
     [] if kind is :number => :constant(template, target)
-    [] => :number(@calculate(store, template), target)
+    [] => @whole_result(store, store.child(template, 0), target)
+      else :number(@calculate(store, template), target)
     [only] => :negate(only, target)
     [first, second] => :join(kind, first, second, target)
     else => {
@@ -253,6 +271,27 @@ fn Draft.build(edit self, store: Store, template: Term) -> Register {
   @add(move)
   @registers[template] = target
   target
+}
+
+// Adding, subtracting or multiplying two whole numbers is so common that it takes just one move.
+fn Draft.whole_result(self, store: Store, formula: Term, target: Register) -> Move? {
+  [left, right] = store.children(formula) else return none
+  (operation, operand): (Operation, Term) = match (store.kind(formula), store.kind(right)) {
+    (:sum, :negation) => (:minus, store.child(right, 0))
+    (:sum, _) => (:plus, right)
+    (:product, _) => (:times, right)
+    else => return none
+  }
+
+  are_whole = [left, operand].all(term => {
+    store.kind(term) is :register and (@shapes[store.symbol(term)] & ~shapes.wholes) == 0
+  })
+
+  if are_whole {
+    :whole_result(operation, store.symbol(left), store.symbol(operand), target)
+  } else {
+    none
+  }
 }
 
 // Adds the moves that work out a template, and returns the slot that will hold the result.

@@ -26,13 +26,18 @@ const comment: u8 = '#'
 // This is far short of the depth that the reader refuses.
 const max_skimmed_depth = 50
 
-inline fn Skimmer.byte(self, at: Int) -> u8 { @line.get(at) else comment }
+inline fn Skimmer.byte(self, at: Size) -> u8 {
+  if at < @line.size { @line[at] } else { comment }
+}
 
 inline fn Skimmer.advance(edit self, count: Size) {
-  var at = @at + count
-  at += Int(@byte(at) == ' ')
-  while @byte(at) == ' ' { at += 1 }
-  (@at, @next) = (at, @byte(at))
+  var at = @at + count, next = @byte(at)
+  while next == ' ' {
+    at += 1
+    next = @byte(at)
+  }
+
+  (@at, @next) = (at, next)
 }
 
 inline fn Skimmer.eat(edit self, token: [u8]) -> Bool {
@@ -82,10 +87,10 @@ inline fn Skimmer.term(edit self, edit store: Store, edit pending: List<Term>) -
   loop {
     if @eat("*") or @eat("×") {
       pending.push(last)
-      last = try @fraction(edit store, edit pending, false)
+      last = try @later_fraction(edit store, edit pending, false)
     } else if @eat("/") or @eat("÷") {
       dividend = gather(edit store, :product, edit pending, start, last)
-      divisor = try @fraction(edit store, edit pending, true)
+      divisor = try @later_fraction(edit store, edit pending, true)
       last = store.join(:quotient, dividend, divisor)
       if store.is_too_deep(last) { return none }
     } else {
@@ -94,7 +99,17 @@ inline fn Skimmer.term(edit self, edit store: Store, edit pending: List<Term>) -
   }
 }
 
-fn Skimmer.fraction(
+// Most terms have one fraction, so only the first is read inline.
+fn Skimmer.later_fraction(
+  edit self,
+  edit store: Store,
+  edit pending: List<Term>,
+  is_divisor: Bool,
+) -> Term? {
+  @fraction(edit store, edit pending, is_divisor)
+}
+
+inline fn Skimmer.fraction(
   edit self,
   edit store: Store,
   edit pending: List<Term>,

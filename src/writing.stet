@@ -125,7 +125,7 @@ inline fn put_sign(edit out: [u8], at: Size, has_minus: Bool) -> Size {
   at + 3
 }
 
-fn Writer.compose(edit self, store: Store, term: Term, start: Size) -> Size {
+simd fn Writer.compose(edit self, store: Store, term: Term, start: Size) -> Size {
   parts = store.children(term)
   var at = start
   match store.kind(term) {
