@@ -8,7 +8,7 @@ import ./compiler
 import ./rule_bytes
 import ./rule_text
 import ./rules { Book, Grade }
-import ./sheet { Batch, Sheet }
+import ./sheet { Job, Sheet }
 import ./solver { Limits }
 import ./starter
 import ./worksheet { Page, Worksheet }
@@ -69,13 +69,13 @@ fn run(command: Command) -> u8 {
 
 // Each core has a worksheet of its own.
 port Worksheets {
-  work(core: Int, batch: Batch) -> Page
+  work(core: Int, job: Job) -> List<Page>
 }
 
 locked type CoreWorksheet { worksheet: Worksheet }
 
 CoreWorksheet is Worksheets {
-  fn work(edit self, _core: Int, batch: Batch) -> Page { @worksheet.work(batch) }
+  fn work(edit self, _core: Int, job: Job) -> List<Page> { @worksheet.work(job) }
 }
 
 // Other cores are only started once this much of the sheet has been read.
@@ -89,65 +89,75 @@ fn solve(exercises: cli.File?, options: SolveOptions) -> u8 {
   source: Text = exercises?.text() else "standard input"
   with Worksheets =
       List.filled_by(cores.count(), _ => CoreWorksheet { worksheet: Worksheet(limits) }) {
-    var exit_code: u8 = 0
+    var printer = Printer { source }
     while input.reader.position() < short_sheet_bytes {
-      batch = input.next_batch() else return exit_code
-      print_pages(work(batch), source, edit exit_code)
+      job = input.next_job() else return printer.exit_code
+      printer.add(work(job))
     }
 
-    (final_code, _) = cores.fold_stream(
-      input,
-      Input.next_batch,
-      :in_order,
-      exit_code,
-      batch => work(batch),
-      (edit code, take page) => print_pages(page, source, edit code),
-    )
-
-    final_code
+    (finished, _) =
+      cores.fold_stream(input, Input.next_job, :in_order, printer, job => work(job), Printer.add)
+    finished.exit_code
   }
 }
 
-fn work(batch: Batch) -> Page { Worksheets.work(ThisCore.me(), batch) }
+fn work(job: Job) -> List<Page> { Worksheets.work(ThisCore.me(), job) }
 
-type Input { reader: io.Reader, sheet: Sheet }
+// `jobs` has those that have been read and not started, last first.
+type Input { reader: io.Reader, sheet: Sheet, jobs: List<Job> = [] }
 
-const batch_bytes = 4096
+// Lines are gathered by grade within this much of the sheet, and their solutions wait for each
+// other.
+const round_bytes = 65_536
 
 // This never waits for more than one line, so that someone who's typing gets each solution at once.
-fn Input.next_batch(edit self) -> Batch? {
-  var size = 0
-  while @reader.fill(size + 1) > size {
-    unsearched = @reader.buffered()[size..].first_items(batch_bytes)
-    if unsearched.find_last('\n') is some(at) {
-      size += at + 1
-      break
+fn Input.next_job(edit self) -> Job? {
+  while @jobs.is_empty() {
+    var size = 0
+    while @reader.fill(size + 1) > size {
+      unsearched = @reader.buffered()[size..].first_items(round_bytes)
+      last_break = unsearched.find_last('\n')
+      size += (last_break else (unsearched.size - 1)) + 1
+      if last_break is not none { break }
     }
 
-    size += unsearched.size
+    if size == 0 { return none }
+    @jobs = @sheet.jobs(@reader.buffered()[..size])
+    @jobs.reverse()
+    @reader.skip(size)
   }
 
-  if size == 0 { return none }
-  batch = @sheet.batch(@reader.buffered()[..size])
-  @reader.skip(size)
-  batch
+  @jobs.pop()
 }
 
-// Prints the page, and then works and prints any of its batch that didn't fit.
-fn print_pages(take first: Page, source: Str, edit exit_code: u8) {
-  var page = first
-  loop {
-    var printed_size: Size = 0
-    for mistake in page.mistakes {
-      print(page.text.written()[printed_size..mistake.printed_size])
-      printed_size = mistake.printed_size
-      io.print_error("algebra: {locate(source, mistake.error)}")
-    }
+// Prints pages in the sheet's order. `waiting` has those that came early, by number.
+type Printer {
+  source: Text,
+  waiting: Map<Size, Page> = Map(),
+  next_number: Size = 0,
+  exit_code: u8 = 0,
+}
 
-    print(page.text.written()[printed_size..])
-    if page.has_stopped_solution or not page.mistakes.is_empty() { exit_code = 1 }
-    page = work(page.rest else return)
-  }
+fn Printer.add(edit self, take pages: List<Page>) {
+  for page in take pages { @waiting[page.number] = page }
+  io.with_stdout(add => {
+    while @waiting.swap_remove(@next_number) is some(page) {
+      var printed_size: Size = 0
+      for mistake in page.mistakes {
+        add(page.text[printed_size..mistake.printed_size])
+        printed_size = mistake.printed_size
+        io.print_error("algebra: {locate(@source, mistake.error)}")
+      }
+
+      add(page.text[printed_size..])
+      if page.has_stopped_solution or not page.mistakes.is_empty() { @exit_code = 1 }
+      if page.rest is some(rest) {
+        for more in take work(rest) { @waiting[more.number] = more }
+      } else {
+        @next_number += 1
+      }
+    }
+  })
 }
 
 fn pack(options: PackOptions) {

@@ -1,4 +1,5 @@
-// Cuts an exercise sheet into batches of whole lines, which can be worked in any order.
+// Cuts an exercise sheet into batches of whole lines, which can be worked in any order, and
+// gathers them by grade. Working one grade for longer is faster, since its exercises are alike.
 //
 // A line such as `grade 7` sets the grade of the exercises below it.
 import ./compiler { Machine }
@@ -52,17 +53,25 @@ pub inline fn next_line(text: [u8], edit at: Size) -> [u8] {
   rest[..size - Int(0 < size < rest.size and rest[size - 1] == '\r')]
 }
 
-// `machines` has one for each grade that the batch's exercises have.
-pub data Batch {
-  start: Position,
-  text: List<u8>,
+// These are consecutive lines, whose exercises all have one grade. Batches are numbered in order.
+pub data Batch { number: Size, start: Position, text: List<u8> }
+
+// These batches have the same grade. There's no machine if they have no exercises.
+pub data Job {
   book: Frozen<Book>,
-  machines: List<Frozen<Machine>>,
+  machine: Frozen<Machine>?,
+  batches: List<Batch> = [],
+  size: Size = 0,
 }
+
+// A batch or a job takes no more lines once it has this much of the sheet.
+const batch_bytes = 1024
+const job_bytes = 12_000
 
 pub type Sheet {
   book: Frozen<Book>,
   position: Position,
+  batch_count: Size = 0,
   machines: Map<Grade, Frozen<Machine>> = Map(),
 }
 
@@ -71,21 +80,46 @@ pub fn Sheet.new(take book: Book, grade: Grade?) -> Sheet {
   Sheet { book: Frozen.of(book), position: Position { grade } }
 }
 
-// Makes a batch of the sheet's next lines. Only the very last may lack its line break.
-pub fn Sheet.batch(edit self, lines: [u8]) -> Batch {
+// Makes jobs of the sheet's next lines. Only the very last may lack its line break.
+pub fn Sheet.jobs(edit self, lines: [u8]) -> List<Job> {
   text = if @position.line_number == 0 { lines.strip_prefix("\u{feff}") else lines } else { lines }
-  var batch = Batch { start: @position, text, book: @book, machines: [] }
-  var at: Size = 0, last_grade: Grade? = none
+  var jobs = List<Job>(), at: Size = 0
   while at < text.size {
-    // A mistake is reported when the batch is worked.
-    grade = (@position.pass(next_line(text, edit at)) catch _ { none }) else continue
-    if replace(edit last_grade, grade) == grade { continue }
-    if batch.machines.any(machine => machine.grade == grade) { continue }
+    (batch, grade) = @next_batch(text, edit at)
+    found = jobs.find_last_where(job => job.machine?.grade == grade and job.size < job_bytes)
+    if found is none {
+      machine = grade.map(each => @machine(each))
+      jobs.push(Job { book: @book, machine })
+    }
 
-    batch.machines.push(
-      @machines.get_or_insert_by(grade, () => Frozen.of(compiler.compile(@book, grade)))
-    )
+    edit job = jobs[found else (jobs.size - 1)]
+    job.size += batch.text.size
+    job.batches.push(batch)
   }
 
-  batch
+  jobs
+}
+
+// Returns the batch that begins at `at` and its exercises' grade, and moves `at` past it.
+fn Sheet.next_batch(edit self, text: [u8], edit at: Size) -> (Batch, Grade?) {
+  (start, first) = (@position, at)
+  var grade: Grade? = none
+  while at < min(text.size, first + batch_bytes) {
+    var position = @position, end = at
+
+    // A mistake is reported when the batch is worked.
+    if (position.pass(next_line(text, edit end)) catch _ { none }) is some(own) {
+      if grade is some(other) and other != own { break }
+      grade = own
+    }
+
+    (@position, at) = (position, end)
+  }
+
+  @batch_count += 1
+  (Batch { number: @batch_count - 1, start, text: text[first..at] }, grade)
+}
+
+fn Sheet.machine(edit self, grade: Grade) -> Frozen<Machine> {
+  @machines.get_or_insert_by(grade, () => Frozen.of(compiler.compile(@book, grade)))
 }

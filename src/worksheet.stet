@@ -1,4 +1,4 @@
-// Turns a batch of an exercise sheet's lines into worked solutions.
+// Turns batches of an exercise sheet's lines into worked solutions.
 import scan { ParseError }
 import ./buffer { Buffer }
 import ./compiler { Machine }
@@ -6,7 +6,7 @@ import ./finder { Finder }
 import ./layout
 import ./reading
 import ./rules { Grade }
-import ./sheet { Batch }
+import ./sheet { Batch, Job }
 import ./skimming
 import ./solver { Limits, Solution }
 import ./terms { Store, Term }
@@ -17,10 +17,10 @@ import ./writing { Writer }
 // cache.
 const default_store_bytes = 40_000
 
-// A batch is left unfinished once it has printed this much, since a short line can print megabytes.
-const default_page_bytes = 1 << 19
+// A job is left unfinished once it has printed this much, since a short line can print megabytes.
+const default_printed_bytes = 1 << 20
 
-pub data Room { store_bytes: Int = default_store_bytes, page_bytes: Int = default_page_bytes }
+pub data Room { store_bytes: Int = default_store_bytes, printed_bytes: Int = default_printed_bytes }
 
 pub type Worksheet {
   limits: Limits,
@@ -29,6 +29,7 @@ pub type Worksheet {
   store: Store = Store(),
   finder: Finder,
   writer: Writer = Writer(),
+  out: Buffer = Buffer(),
   pending: List<Term> = [],
   solution: Solution = Solution {},
 }
@@ -40,52 +41,54 @@ pub fn Worksheet.new(limits: Limits, room: Room = Room {}) -> Worksheet {
 // A line that couldn't be read is reported after the first `printed_size` bytes of its page.
 pub data Mistake { printed_size: Size, error: ParseError }
 
-// `rest` has any lines of the batch that are still to be worked.
+// This is what a batch prints, and has its number. `rest` has any of its lines that weren't worked.
 pub data Page {
-  text: Buffer = Buffer(),
+  number: Size,
+  text: List<u8> = [],
   mistakes: List<Mistake> = [],
   has_stopped_solution: Bool = false,
-  rest: Batch? = none,
+  rest: Job? = none,
 }
 
-pub fn Worksheet.work(edit self, batch: Batch) -> Page {
-  var page = Page {}, position = batch.start, at: Size = 0, current: Size = 0
-  page.text.bytes.reserve(batch.text.size * 32)
-  while at < batch.text.size {
+pub fn Worksheet.work(edit self, job: Job) -> List<Page> {
+  var room = @room.printed_bytes
+  job.batches.map(batch => {
+    page = @work_batch(job, batch, room)
+    room -= page.text.size
+    page
+  })
+}
+
+fn Worksheet.work_batch(edit self, job: Job, batch: Batch, room: Int) -> Page {
+  var page = Page { number: batch.number }, position = batch.start, at: Size = 0
+  @out.size = 0
+  while at < batch.text.size and @out.size <= room {
     line = sheet.next_line(batch.text, edit at)
     {
-      grade = position.pass(line) else continue
-      if batch.machines[current].grade != grade {
-        current = batch.machines.find_where(machine => machine.grade == grade)
-          else panic("a batch has its grades' machines")
-      }
+      if position.pass(line) is none { continue }
 
-      @work_exercise(batch.machines[current], position.exercise_count, line, edit page.text)
+      machine = job.machine else panic("a job with exercises has a machine")
+      @work_exercise(machine, position.exercise_count, line)
       if @solution.ending is not :finished {
-        page.text.add(layout.other_ending(batch.book, batch.machines[current], @solution))
+        @out.add(layout.other_ending(job.book, machine, @solution))
         page.has_stopped_solution |= @solution.ending is not :undefined
       }
     } catch e {
       error = ParseError { ..e, line: position.line_number }
-      page.mistakes.push(Mistake { printed_size: page.text.size, error })
-    }
-
-    if page.text.size > @room.page_bytes and at < batch.text.size {
-      page.rest = Batch { ..batch, start: position, text: batch.text[at..] }
-      break
+      page.mistakes.push(Mistake { printed_size: @out.size, error })
     }
   }
 
+  if at < batch.text.size {
+    rest = Batch { number: batch.number, start: position, text: batch.text[at..] }
+    page.rest = Job { book: job.book, machine: job.machine, batches: [rest] }
+  }
+
+  page.text = @out.written()
   page
 }
 
-fn Worksheet.work_exercise(
-  edit self,
-  machine: Machine,
-  number: Size,
-  line: [u8],
-  edit out: Buffer,
-) {
+fn Worksheet.work_exercise(edit self, machine: Machine, number: Size, line: [u8]) {
   used = @store.byte_count() - machine.store.byte_count() + @writer.text.size
   if @grade != machine.grade or used > @room.store_bytes {
     @grade = machine.grade
@@ -100,5 +103,5 @@ fn Worksheet.work_exercise(
 
   // What could be read has only whole characters, so this is UTF-8.
   heading = line.cut('#').0.trim()
-  layout.write(machine, @store, edit @writer, number, heading, @solution, edit out)
+  layout.write(machine, @store, edit @writer, number, heading, @solution, edit @out)
 }

@@ -4,12 +4,16 @@ import ./sheet { Sheet }
 import ./starter
 
 // Returns what's printed, with a note in the place of each mistake.
-fn printed(edit worksheet: Worksheet, batch: Batch) -> Text {
-  page = worksheet.work(batch)
-  var out = page.text.written().utf8_lossy()
-  for mistake in reverse page.mistakes { out.insert(mistake.printed_size, "{mistake.error}\n") }
-  if page.rest is some(rest) { out.add(printed(edit worksheet, rest)) }
-  out
+fn printed(edit worksheet: Worksheet, jobs: [Job]) -> Text {
+  var all = ""
+  for page in jobs.flat_map(job => worksheet.work(job)).sorted_by(page => page.number) {
+    var out = page.text.utf8_lossy()
+    for mistake in reverse page.mistakes { out.insert(mistake.printed_size, "{mistake.error}\n") }
+    all.add(out)
+    if page.rest is some(rest) { all.add(printed(edit worksheet, [rest])) }
+  }
+
+  all
 }
 
 test "a line is worked the same way, whatever its worksheet did before" (seed: u32) {
@@ -24,12 +28,12 @@ test "a line is worked the same way, whatever its worksheet did before" (seed: u
   var alone = Sheet(starter.book(), 9), together = copy alone
   expected = lines.map(line => {
     var fresh = Worksheet(limits)
-    printed(edit fresh, alone.batch("{line}\n"))
+    printed(edit fresh, alone.jobs("{line}\n"))
   })
 
-  batch = together.batch(lines.join("\r\n") + "\n")
-  for room in [Room {}, Room { store_bytes: rng.below(5000), page_bytes: rng.below(2000) }] {
+  jobs = together.jobs(lines.join("\r\n") + "\n")
+  for room in [Room {}, Room { store_bytes: rng.below(5000), printed_bytes: rng.below(2000) }] {
     var worksheet = Worksheet(limits, room)
-    expect printed(edit worksheet, batch) == expected.join("")
+    expect printed(edit worksheet, jobs) == expected.join("")
   }
 }
