@@ -54,7 +54,7 @@ const zero = Term(u32(-lowest_preset))
 
 const empty_slot: u32 = u32.max_value()
 const min_slots = 256
-const max_kept_slots = 8192
+const max_kept_slots = 32_768
 
 // Most terms that are looked for are new, and in a sparse table their first slot is usually empty.
 const slots_per_node = 4

@@ -135,29 +135,44 @@ type Printer {
   source: Text,
   waiting: Map<Size, Page> = Map(),
   next_number: Size = 0,
+  unwritten: List<u8> = [],
   exit_code: u8 = 0,
 }
 
 fn Printer.add(edit self, take pages: List<Page>) {
   for page in take pages { @waiting[page.number] = page }
-  io.with_stdout(add => {
-    while @waiting.swap_remove(@next_number) is some(page) {
-      var printed_size: Size = 0
-      for mistake in page.mistakes {
-        add(page.text[printed_size..mistake.printed_size])
-        printed_size = mistake.printed_size
-        io.print_error("algebra: {locate(@source, mistake.error)}")
-      }
-
-      add(page.text[printed_size..])
-      if page.has_stopped_solution or not page.mistakes.is_empty() { @exit_code = 1 }
-      if page.rest is some(rest) {
-        for more in take work(rest) { @waiting[more.number] = more }
-      } else {
-        @next_number += 1
-      }
+  while @waiting.swap_remove(@next_number) is some(page) {
+    var printed_size: Size = 0
+    for mistake in page.mistakes {
+      @write(page.text[printed_size..mistake.printed_size])
+      @flush()
+      printed_size = mistake.printed_size
+      io.print_error("algebra: {locate(@source, mistake.error)}")
     }
-  })
+
+    @write(page.text[printed_size..])
+    if page.has_stopped_solution or not page.mistakes.is_empty() { @exit_code = 1 }
+    if page.rest is some(rest) {
+      for more in take work(rest) { @waiting[more.number] = more }
+    } else {
+      @next_number += 1
+    }
+  }
+
+  @flush()
+}
+
+// A file takes a few large writes much faster than many small ones.
+const write_bytes = 1 << 17
+
+fn Printer.write(edit self, text: [u8]) {
+  if @unwritten.size + text.size > write_bytes { @flush() }
+  if text.size > write_bytes { print(text) } else { @unwritten.extend(text) }
+}
+
+fn Printer.flush(edit self) {
+  if not @unwritten.is_empty() { print(@unwritten) }
+  @unwritten.clear()
 }
 
 fn pack(options: PackOptions) {

@@ -15,7 +15,7 @@ import ./writing { Writer }
 // Exercises of one grade have many terms in common. So their terms, steps and text are kept until
 // the grade changes or they take this much, which is little enough to stay in the processor's
 // cache.
-const default_store_bytes = 40_000
+const default_store_bytes = 250_000
 
 // A job is left unfinished once it has printed this much, since a short line can print megabytes.
 const default_printed_bytes = 1 << 20
