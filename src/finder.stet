@@ -25,6 +25,8 @@ pub fn Finder.new(max_digits: Int) -> Finder {
   Finder { matcher: Matcher(max_digits), runner: Runner(max_digits) }
 }
 
+pub fn Finder.reserve(edit self, term_count: Int) { @findings.reserve(term_count) }
+
 // Call this before using another machine or store.
 pub fn Finder.forget(edit self, machine: Machine) {
   @findings.clear()

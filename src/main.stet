@@ -90,6 +90,7 @@ fn solve(exercises: cli.File?, options: SolveOptions) -> u8 {
   with Worksheets =
       List.filled_by(cores.count(), _ => CoreWorksheet { worksheet: Worksheet(limits) }) {
     var printer = Printer { source }
+    printer.unwritten.reserve(write_bytes)
     while input.reader.position() < short_sheet_bytes {
       job = input.next_job() else return printer.exit_code
       printer.add(work(job))
@@ -142,16 +143,18 @@ type Printer {
 fn Printer.add(edit self, take pages: List<Page>) {
   for page in take pages { @waiting[page.number] = page }
   while @waiting.swap_remove(@next_number) is some(page) {
-    var printed_size: Size = 0
-    for mistake in page.mistakes {
-      @write(page.text[printed_size..mistake.printed_size])
-      @flush()
-      printed_size = mistake.printed_size
-      io.print_error("algebra: {locate(@source, mistake.error)}")
+    for piece in page.pieces {
+      match piece {
+        :text(text) => @write(text)
+        :mistake(error) => {
+          @flush()
+          io.print_error("algebra: {locate(@source, error)}")
+          @exit_code = 1
+        }
+      }
     }
 
-    @write(page.text[printed_size..])
-    if page.has_stopped_solution or not page.mistakes.is_empty() { @exit_code = 1 }
+    if page.has_stopped_solution { @exit_code = 1 }
     if page.rest is some(rest) {
       for more in take work(rest) { @waiting[more.number] = more }
     } else {
@@ -167,7 +170,7 @@ const write_bytes = 1 << 17
 
 fn Printer.write(edit self, text: [u8]) {
   if @unwritten.size + text.size > write_bytes { @flush() }
-  if text.size > write_bytes { print(text) } else { @unwritten.extend(text) }
+  @unwritten.extend(text)
 }
 
 fn Printer.flush(edit self) {

@@ -62,8 +62,17 @@ pub fn Store.new() -> Store {
 
 pub fn Store.node_count(self) -> Size { @nodes.size }
 
+pub const node_bytes = 32
+
+pub fn Store.reserve(edit self, term_count: Int) {
+  @nodes.reserve(term_count)
+  @links.reserve(3 * term_count)
+}
+
 // Gives a rough measure of the memory that the terms take.
-pub fn Store.byte_count(self) -> Int { @nodes.size * 32 + @links.size * 4 + @large_digit_count }
+pub fn Store.byte_count(self) -> Int {
+  @nodes.size * node_bytes + @links.size * 4 + @large_digit_count
+}
 
 // Makes this a copy of `other`, in the memory that it already has.
 pub fn Store.reset_to(edit self, other: Store) {

@@ -15,7 +15,7 @@ import ./writing { Writer }
 // Exercises of one grade have many terms in common. So their terms, steps and text are kept until
 // the grade changes or they take this much, which is little enough to stay in the processor's
 // cache.
-const default_store_bytes = 250_000
+const default_store_bytes = 170_000
 
 // A job is left unfinished once it has printed this much, since a short line can print megabytes.
 const default_printed_bytes = 1 << 20
@@ -38,31 +38,38 @@ pub fn Worksheet.new(limits: Limits, room: Room = Room {}) -> Worksheet {
   Worksheet { limits, room, finder: Finder(limits.max_size) }
 }
 
-// A line that couldn't be read is reported after the first `printed_size` bytes of its page.
-pub data Mistake { printed_size: Size, error: ParseError }
+pub type Piece = text(List<u8>) | mistake(ParseError)
+
+// Pages wait in memory, and pieces of one size can reuse each other's.
+const piece_bytes = 2048
 
 // This is what a batch prints, and has its number. `rest` has any of its lines that weren't worked.
 pub data Page {
   number: Size,
-  text: List<u8> = [],
-  mistakes: List<Mistake> = [],
+  pieces: List<Piece> = [],
+  text_size: Size = 0,
   has_stopped_solution: Bool = false,
   rest: Job? = none,
+}
+
+fn Page.take_text(edit self, edit out: Buffer) {
+  for piece in out.written().chunks(piece_bytes) { @pieces.push(:text(piece)) }
+  @text_size += out.size
+  out.size = 0
 }
 
 pub fn Worksheet.work(edit self, job: Job) -> List<Page> {
   var room = @room.printed_bytes
   job.batches.map(batch => {
     page = @work_batch(job, batch, room)
-    room -= page.text.size
+    room -= page.text_size
     page
   })
 }
 
 fn Worksheet.work_batch(edit self, job: Job, batch: Batch, room: Int) -> Page {
   var page = Page { number: batch.number }, position = batch.start, at: Size = 0
-  @out.size = 0
-  while at < batch.text.size and @out.size <= room {
+  while at < batch.text.size and page.text_size + @out.size <= room {
     line = sheet.next_line(batch.text, edit at)
     {
       if position.pass(line) is none { continue }
@@ -74,8 +81,8 @@ fn Worksheet.work_batch(edit self, job: Job, batch: Batch, room: Int) -> Page {
         page.has_stopped_solution |= @solution.ending is not :undefined
       }
     } catch e {
-      error = ParseError { ..e, line: position.line_number }
-      page.mistakes.push(Mistake { printed_size: @out.size, error })
+      page.take_text(edit @out)
+      page.pieces.push(:mistake(ParseError { ..e, line: position.line_number }))
     }
   }
 
@@ -84,13 +91,23 @@ fn Worksheet.work_batch(edit self, job: Job, batch: Batch, room: Int) -> Page {
     page.rest = Job { book: job.book, machine: job.machine, batches: [rest] }
   }
 
-  page.text = @out.written()
+  page.take_text(edit @out)
   page
+}
+
+// Room that's never used costs nothing, while a list that grows leaves its old copies behind.
+fn Worksheet.reserve(edit self) {
+  term_count = @room.store_bytes / terms.node_bytes + terms.preset_count
+  @store.reserve(term_count)
+  @finder.reserve(term_count)
+  @writer.reserve(term_count, @room.store_bytes)
+  @out.bytes.reserve(@room.store_bytes)
 }
 
 fn Worksheet.work_exercise(edit self, machine: Machine, number: Size, line: [u8]) {
   used = @store.byte_count() - machine.store.byte_count() + @writer.text.size
   if @grade != machine.grade or used > @room.store_bytes {
+    if @grade is none { @reserve() }
     @grade = machine.grade
     @store.reset_to(machine.store)
     @finder.forget(machine)

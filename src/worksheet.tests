@@ -5,15 +5,19 @@ import ./starter
 
 // Returns what's printed, with a note in the place of each mistake.
 fn printed(edit worksheet: Worksheet, jobs: [Job]) -> Text {
-  var all = ""
+  var all = List<u8>()
   for page in jobs.flat_map(job => worksheet.work(job)).sorted_by(page => page.number) {
-    var out = page.text.utf8_lossy()
-    for mistake in reverse page.mistakes { out.insert(mistake.printed_size, "{mistake.error}\n") }
-    all.add(out)
-    if page.rest is some(rest) { all.add(printed(edit worksheet, [rest])) }
+    for piece in page.pieces {
+      match piece {
+        :text(text) => all.extend(text)
+        :mistake(error) => all.extend("{error}\n")
+      }
+    }
+
+    if page.rest is some(rest) { all.extend(printed(edit worksheet, [rest])) }
   }
 
-  all
+  all.into_text_lossy()
 }
 
 test "a line is worked the same way, whatever its worksheet did before" (seed: u32) {

@@ -22,6 +22,11 @@ pub type Writer { pub readonly text: Buffer = Buffer(), earlier: List<Span> = []
 
 pub fn Writer.new() -> Writer { Writer {} }
 
+pub fn Writer.reserve(edit self, term_count: Int, byte_count: Int) {
+  @earlier.reserve(term_count)
+  @text.bytes.reserve(byte_count)
+}
+
 // Call this before using each store, if there will be several.
 pub fn Writer.forget(edit self, store: Store) {
   // What every store begins with is written first, and kept.
