@@ -3,8 +3,6 @@
 // A write may spill past what it adds, and the next one covers that up. Pieces of any short length
 // then take the same instructions, with no branch to mispredict.
 
-import hint
-
 // A write spills at most this far.
 pub const max_spill = 64
 
@@ -21,8 +19,6 @@ pub inline fn Buffer.make_room(edit self, count: Int) {
 }
 
 fn Buffer.grow(edit self, count: Int) {
-  hint.no_inline()
-
   @bytes.grow_to(@size + count + max_spill + min(@size, 4096), 0)
 }
 

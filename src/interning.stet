@@ -5,9 +5,6 @@
 // order.
 part of terms
 
-import arrays
-import hint
-
 data Node {
   size: Int = 1,
   hash: u32,
@@ -166,8 +163,6 @@ inline fn Store.intern_pair(edit self, kind: Kind, first: Term, second: Term) ->
 }
 
 fn Store.intern_other_pair(edit self, kind: Kind, first: Term, second: Term) -> Term {
-  hint.no_inline()
-
   draft = @begin()
   @links.extend([first, second])
   @intern_draft(kind, draft)
@@ -243,12 +238,12 @@ inline fn Store.describe(self, kind: Kind, hash: u32, start: Size, parts: [Term]
 }
 
 // For each kind, these are the first shapes that are listed for it, without letters and with them.
-const usual_shapes: List<[Shape; 2]> = Kind.all.map(
-  kind => arrays.map([false, true], has_letter => {
-    Shape.all.first_where(shape => shape.kind == kind and shape.has_letter == has_letter)
-      else :other
-  })
-)
+const usual_shapes: List<[Shape; 2]> =
+  Kind.all.map(kind => [first_shape(kind, false), first_shape(kind, true)])
+
+fn first_shape(kind: Kind, has_letter: Bool) -> Shape {
+  Shape.all.first_where(shape => shape.kind == kind and shape.has_letter == has_letter) else :other
+}
 
 const product_shapes: [[Shape; 2]; 3] = [
   [:constant_product, :product],
@@ -343,8 +338,6 @@ inline fn Store.insert(edit self, slot: Size, node: Node, original: Term? = none
 }
 
 fn Store.grow(edit self) {
-  hint.no_inline()
-
   @slots = List.filled(@slots.size * 2, empty_slot)
   @fill_slots()
 }

@@ -1,5 +1,4 @@
 // Lays out a worked solution, with a heading, numbered steps and a result.
-import hint
 import ./buffer { Buffer, max_number_size, max_spill, put, put_if, put_number, put_run }
 import ./compiler { Machine }
 import ./labels { Labels }
@@ -91,8 +90,6 @@ simd fn put_steps(
   edit page: [u8],
   start: Size,
 ) -> (Size, Span) {
-  hint.no_inline()
-
   var at = start, last = Span {}
   for index, rule in solution.rules {
     line = solution.lines[index + 1]

@@ -283,11 +283,16 @@ fn candidates(store: Store, allowed: [PlainRule], tree: Tree, depth: Int) -> Lis
   if tree is :node(:sum, _) { settle(found) } else { found }
 }
 
-fn compare(book: Book, grade: u8, exercise: Str) {
+fn compare(
+  book: Book,
+  grade: u8,
+  exercise: Str,
+  limits: Limits = Limits { max_steps: 12, max_size: 60 },
+) {
   machine = compiler.compile(book, grade)
   var store = copy machine.store
   term = reading.parse(exercise, edit store)
-  solution = solving.solve(machine, edit store, term, Limits { max_steps: 12, max_size: 60 })
+  solution = solving.solve(machine, edit store, term, limits)
 
   allowed = book.rules
     .filter(rule => rule.grades.lowest <= grade <= rule.grades.highest)
@@ -350,6 +355,23 @@ test "random rules that wait take the same steps as in the plain solver" (seed: 
 test "a long pattern meets a sum of many equal terms" { compare_random_rules(4104033449) }
 
 test "a product whose sign changes is put in order" { compare_random_rules(1408812285) }
+
+test "a room's exercises take the same steps as in the plain solver" {
+  set_time_limit(120s)
+  (grade, exercise) = each(
+    (2, "(17 + 33) - 66 + 73"),
+    (3, "(46 × 1) - 90 ÷ 9 × 2"),
+    (4, "12/8 + 2 - 6/8 + 3/8"),
+    (5, "7/10 + 0.25 ÷ 8/3 - 2/6"),
+    (6, "11a + 17 - 10z - 9a + 12z + z - 4 - 2a"),
+    (6, "a + b + c + d + e + f + g + h + i + j + k + l + m + n + 2(o + p + a) - b"),
+    (7, "(x + 9)/8 = 2(3x - 16)"),
+    (8, "(7x^3 * 6a^9 b^9)/(4x^2 a)"),
+    (9, "(5x - 1)^3"),
+    (9, "(x + 46341)(46341x - 2147483647)"),
+  )
+  compare(starter.book(), u8(grade), exercise, Limits {})
+}
 
 // The plain solver is slow with so many rules, so this tries a fixed number of exercises.
 test "the starter rules take the same steps as in the plain solver" {

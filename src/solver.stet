@@ -1,5 +1,4 @@
 // Works an exercise one step at a time, until it's finished or has to be stopped.
-import hint
 import ./compiler { Machine }
 import ./finder { Finder }
 import ./lines { Line }
@@ -81,8 +80,6 @@ inline fn Seen.add(edit self, hash: u64) -> Bool {
 
 // Brings the trail up to the last line, and says whether that returns to an earlier one.
 fn find_loop(edit store: Store, solution: Solution, edit so_far: Trail?) -> Loop? {
-  hint.no_inline()
-
   if so_far is none { so_far = Trail(key(edit store, solution.lines[0])) }
   edit trail = so_far else panic("the trail has been started")
   for step in trail.step_count()..solution.rules.size {

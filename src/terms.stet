@@ -364,8 +364,6 @@ pub fn Store.join(edit self, kind: Kind, first: Term, second: Term) -> Term {
 }
 
 fn Store.join_flat(edit self, kind: Kind, first: Term, second: Term) -> Term {
-  hint.no_inline()
-
   draft = @begin()
   @add(kind, first)
   @add(kind, second)

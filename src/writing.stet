@@ -2,7 +2,6 @@
 // step always changes what the pupil sees.
 //
 // A step changes little of its line, so a term that has been written before is copied from there.
-import hint
 import ./buffer { Buffer, put, put_if, put_number, put_run }
 import ./shapes
 import ./terms { Kind, Store, Term }
@@ -178,8 +177,6 @@ simd fn Writer.compose(edit self, store: Store, term: Term, start: Size) -> Size
 
 // Writes a large number, or something that only a rule has.
 fn rare_text(store: Store, term: Term) -> Text {
-  hint.no_inline()
-
   if store.value(term) is some(value) { return value.text().trim_prefix("-") }
 
   inside = store.children(term).map(part => to_text(store, part)).join(", ")

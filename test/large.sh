@@ -15,9 +15,12 @@ awk 'BEGIN {
   print 2000 > "sheet"
   print 2001000 > "expected"
 
-  for (n = 0; n < 700; n++) printf "1^" > "sheet"
-  print 2 > "sheet"
-  print 1 > "expected"
+  # There are enough of these for every core to get some.
+  for (line = 0; line < 40; line++) {
+    for (n = 0; n < 700; n++) printf "1^" > "sheet"
+    print 2 > "sheet"
+    print 1 > "expected"
+  }
 
   print "grade 4" > "sheet"
   for (n = 0; n < 495; n++) printf "6/10000 - 2/10000 + " > "sheet"
