@@ -9,6 +9,9 @@ pub type SmallDenominator = Int where 1 <= it <= max_small
 // It needn't be in lowest terms.
 pub data Ratio { top: Small, bottom: SmallDenominator }
 
+// Says whether its value is exactly top / bottom.
+spec fn Ratio.equals(self, top: Int, bottom: Int) -> Bool { @top * bottom == top * @bottom }
+
 // Returns none if either is too large.
 pub inline fn Ratio.from_parts(top: Int, bottom: Int) -> Ratio? {
   Ratio { top: try Small.of(top), bottom: try SmallDenominator.of(bottom) }
@@ -16,10 +19,16 @@ pub inline fn Ratio.from_parts(top: Int, bottom: Int) -> Ratio? {
 
 // These return none if the result doesn't fit before it's reduced.
 pub inline fn Ratio.plus(self, other: Ratio) -> Ratio? {
+  claim if result is some(sum) {
+    sum.equals(@top * other.bottom + other.top * @bottom, @bottom * other.bottom)
+  }
+
   Ratio.from_parts(@top * other.bottom + other.top * @bottom, @bottom * other.bottom)
 }
 
 pub inline fn Ratio.times(self, other: Ratio) -> Ratio? {
+  claim if result is some(product) { product.equals(@top * other.top, @bottom * other.bottom) }
+
   Ratio.from_parts(@top * other.top, @bottom * other.bottom)
 }
 
@@ -35,16 +44,28 @@ pub fn Ratio.to_power(self, exponent: Small) -> Ratio? {
   power
 }
 
-pub inline fn Ratio.negated(self) -> Ratio { Ratio { ..self, top: -@top } }
+pub inline fn Ratio.negated(self) -> Ratio {
+  claim result.equals(-@top, @bottom)
+
+  Ratio { ..self, top: -@top }
+}
 
 // Returns none for zero.
 pub inline fn Ratio.reciprocal(self) -> Ratio? {
+  claim (result is none) == (@top == 0)
+  claim if result is some(flipped) { flipped.equals(@bottom, @top) }
+
   if @top == 0 { return none }
   Ratio { top: if @top < 0 { -@bottom } else { @bottom }, bottom: @top.abs() }
 }
 
 // The result is negative, zero or positive, as this is less than, equal to or greater than `other`.
-pub inline fn Ratio.compare(self, other: Ratio) -> Int { @top * other.bottom - other.top * @bottom }
+pub inline fn Ratio.compare(self, other: Ratio) -> Int {
+  claim (result < 0) == (@top * other.bottom < other.top * @bottom)
+  claim (result > 0) == (@top * other.bottom > other.top * @bottom)
+
+  @top * other.bottom - other.top * @bottom
+}
 
 // Returns none unless it's a whole number.
 pub inline fn Ratio.to_whole(self) -> Small? {
@@ -53,6 +74,8 @@ pub inline fn Ratio.to_whole(self) -> Small? {
 }
 
 pub inline fn Ratio.in_lowest_terms(self) -> Ratio {
+  claim result.equals(@top, @bottom)
+
   if @bottom == 1 { return self }
 
   divisor = i32(gcd(@top, @bottom))
@@ -76,16 +99,59 @@ fn count_digits(number: Small) -> Int {
 
 const table_side = 64
 
-const small_gcds: List<u8> =
-  List.filled_by(table_side * table_side, at => u8((at / table_side).gcd(at % table_side)))
+type GcdTable { rows: [[u8; table_side]; table_side] }
+  claim every a in 0..table_side {
+    every b in 0..table_side { is_common_divisor(@rows[a][b], a, b) }
+  }
+
+spec fn is_common_divisor(divisor: Int, a: Int, b: Int) -> Bool {
+  (a == 0 and b == 0) or (divisor > 0 and a % divisor == 0 and b % divisor == 0)
+}
+
+fn GcdTable.new() -> GcdTable {
+  var rows = [[u8(0); table_side]; table_side]
+  for a in 0..table_side {
+    invariant every done in 0..a {
+      every b in 0..table_side { is_common_divisor(rows[done][b], done, b) }
+    }
+
+    rows[a] = gcd_row(a)
+  }
+
+  GcdTable { rows }
+}
+
+fn gcd_row(a: Int) -> [u8; table_side] {
+  require 0 <= a < table_side
+  claim every b in 0..table_side { is_common_divisor(result[b], a, b) }
+
+  var row = [u8(0); table_side]
+  for b in 0..table_side {
+    invariant every done in 0..b { is_common_divisor(row[done], a, done) }
+
+    row[b] = u8(a.gcd(b))
+  }
+
+  row
+}
+
+const small_gcds = GcdTable()
 
 // Euclid's algorithm, with its last rounds looked up, since their number is hard to predict.
 pub fn gcd(first: Small, second: Small) -> Small {
+  claim result >= 0
+  claim if second != 0 { result > 0 and first % result == 0 and second % result == 0 }
+
   var a = u32(first.abs()), b = u32(second.abs())
   while (a | b) >= table_side {
+    invariant second == 0 or a > 0 or b > 0
+    invariant every d: Int {
+      if d > 0 and a % d == 0 and b % d == 0 { first % d == 0 and second % d == 0 }
+    }
+
     if b == 0 { return a }
     (a, b) = (b, a % b)
   }
 
-  small_gcds[a * table_side + b]
+  small_gcds.rows[a][b]
 }
