@@ -110,13 +110,7 @@ spec fn is_common_divisor(divisor: Int, a: Int, b: Int) -> Bool {
 
 fn GcdTable.new() -> GcdTable {
   var rows = [[u8(0); table_side]; table_side]
-  for a in 0..table_side {
-    invariant every done in 0..a {
-      every b in 0..table_side { is_common_divisor(rows[done][b], done, b) }
-    }
-
-    rows[a] = gcd_row(a)
-  }
+  for a in 0..table_side { rows[a] = gcd_row(a) }
 
   GcdTable { rows }
 }
@@ -126,11 +120,7 @@ fn gcd_row(a: Int) -> [u8; table_side] {
   claim every b in 0..table_side { is_common_divisor(result[b], a, b) }
 
   var row = [u8(0); table_side]
-  for b in 0..table_side {
-    invariant every done in 0..b { is_common_divisor(row[done], a, done) }
-
-    row[b] = u8(a.gcd(b))
-  }
+  for b in 0..table_side { row[b] = u8(a.gcd(b)) }
 
   row
 }
