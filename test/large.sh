@@ -30,3 +30,10 @@ awk 'BEGIN {
 
 "$PROGRAM" solve sheet > solutions
 sed -n 's/^  Result: //p' solutions | cmp - expected
+
+# These short lines print so much that their jobs are set aside partway, and finished in turn.
+echo 'count (grades 0+): a -> [a + 1]' > count.rules
+awk 'BEGIN { for (n = 1; n <= 600; n++) printf "grade %d\n%d # padding\n", n % 2, n }' > sheet
+"$PROGRAM" solve --rules count.rules --max-steps 500 sheet > solutions || test $? = 1
+seq 501 1100 > expected
+awk '$1 == "500." { print $2 }' solutions | cmp - expected
