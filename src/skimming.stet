@@ -15,7 +15,9 @@ pub fn skim(line: [u8], edit store: Store, edit pending: List<Term>) -> Term? {
     term = store.join(:equation, term, right)
   }
 
-  if skimmer.next == comment and not store.is_too_deep(term) { term } else { none }
+  // A comment only runs to a line break.
+  is_at_end = skimmer.at == line.size or (skimmer.next == comment and not line.has('\n'))
+  if is_at_end and not store.is_too_deep(term) { term } else { none }
 }
 
 // `next` is the byte at `at`, which is never a space. A line ends as if it had a comment.

@@ -47,6 +47,8 @@ test "what's skimmed is what the reader reads" (seed: u32) {
 
 test "any text is skimmed rightly or not at all" (line: Text) { _ = compare(line) }
 
+test "text after a comment's line is left to the reader" { expect not compare("a#\na") }
+
 test "deep nesting is left to the reader" {
   expect not compare(each("(", "-", "2^", "2/", "2 / ", "2*-(").repeat(70_000) + "1")
 }
