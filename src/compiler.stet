@@ -47,9 +47,6 @@ pub fn compile(book: Book, grade: Grade) -> Machine {
 
 pub fn Machine.listing(self) -> Text { @program.listing(@store, @rules) }
 
-// Rules are added in order, so a node's branches are in order of their earliest rules.
-type Branch { instruction: Instruction, earliest_rule: u32, next: List<Branch> = [] }
-
 data Path { rule: u32, code: List<Instruction> }
 
 // For each Kind, lists the rules that can match one.
@@ -68,34 +65,54 @@ fn translate_all(book: Book, allowed: [Rule], edit store: Store) -> List<List<Pa
 fn build_program(paths: [List<Path>]) -> Program {
   var program = Program {}
   for listed in paths {
-    var trie = List<Branch>()
-    for path in listed { add_path(edit trie, path.code, path.rule) }
-    program.entries.push(if trie.is_empty() { none } else { u32(program.code.size) })
-    lay_out(trie, edit program.code)
+    var trie = Trie {}
+    for path in listed { trie.add(path) }
+    program.entries.push(if listed.is_empty() { none } else { u32(program.code.size) })
+    trie.lay_out(edit program.code)
   }
 
   program
 }
 
-fn add_path(edit branches: List<Branch>, code: [Instruction], rule: u32) {
-  [instruction, ..] = code else return
-  at = branches.find_where(branch => branch.instruction == instruction) else branches.size
-  if at == branches.size { branches.push(Branch { instruction, earliest_rule: rule }) }
-  add_path(edit branches[at].next, code[1..], rule)
+// Each node is a list of branches, and the first is the root. Rules are added in order, so a node's
+// branches are in order of their earliest rules. A rule may have any number of conditions, so
+// nothing here recurses.
+type Trie { nodes: List<List<Branch>> = [[]] }
+
+data Branch { instruction: Instruction, earliest_rule: u32, next: Size }
+
+fn Trie.add(edit self, path: Path) {
+  var node: Size = 0
+  for instruction in path.code {
+    if @nodes[node].first_where(branch => branch.instruction == instruction) is some(shared) {
+      node = shared.next
+    } else {
+      next = @nodes.size
+      @nodes[node].push(Branch { instruction, earliest_rule: path.rule, next })
+      @nodes.push([])
+      node = next
+    }
+  }
 }
 
-fn lay_out(branches: [Branch], edit code: List<Instruction>) {
-  for at, branch in branches {
-    start = code.size
-    later_rule = branches.get(at + 1)?.earliest_rule
-    if later_rule is not none { code.push(:fork(0, 0)) }
+// This is a branch that's still to be laid out, and the address of the fork that will lead to it.
+data Postponed { node: Size, position: Size, fork: Size? }
+
+fn Trie.lay_out(self, edit code: List<Instruction>) {
+  var postponed: List<Postponed> = [Postponed { node: 0, position: 0, fork: none }]
+  while postponed.pop() is some(Postponed { node, position, fork }) {
+    branch = @nodes[node].get(position) else continue
+    if fork is some(address) { code[address] = :fork(u32(code.size), branch.earliest_rule) }
+    if position + 1 < @nodes[node].size {
+      postponed.push(Postponed { node, position: position + 1, fork: code.size })
+      code.push(:fork(0, 0))
+    }
 
     code.push(match branch.instruction {
       :pick(list, last_pick, target, _) => :pick(list, last_pick, target, branch.earliest_rule)
       else => branch.instruction
     })
 
-    lay_out(branch.next, edit code)
-    if later_rule is some(rule) { code[start] = :fork(u32(code.size), rule) }
+    postponed.push(Postponed { node: branch.next, position: 0, fork: none })
   }
 }

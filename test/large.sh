@@ -37,3 +37,12 @@ awk 'BEGIN { for (n = 1; n <= 600; n++) printf "grade %d\n%d # padding\n", n % 2
 "$PROGRAM" solve --rules count.rules --max-steps 500 sheet > solutions || test $? = 1
 seq 501 1100 > expected
 awk '$1 == "500." { print $2 }' solutions | cmp - expected
+
+# A rule's instructions make one long path through the compiler's trie.
+awk 'BEGIN {
+  printf "add (grade 1): a + b -> [a + b] if b > 0"
+  for (n = 0; n < 1000000; n++) printf ", a > 0"
+  print ""
+}' > long.rules
+echo '1 + 2' | "$PROGRAM" solve --rules long.rules --grade 1 > solutions
+grep -qx '  Result: 3' solutions
