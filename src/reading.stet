@@ -18,6 +18,10 @@ pub const letters = ascii_set_where(c => c.is_letter())
 
 const number_characters = ascii_set("0123456789.")
 
+// A level that's written as `-(` or `^(` takes two calls to read, and so does a last `(-3)`. This
+// only protects the stack. It's `combine` that keeps a term within the nesting limit.
+const max_calls = 2 * (terms.max_nesting + 1)
+
 // These would otherwise be read as products of letters, and give nonsense.
 const function_names: List<Text> = [
   "sqrt", "sin", "cos", "tan", "log", "ln", "exp", "abs", "gcd", "lcm",
@@ -30,6 +34,8 @@ pub fn function_at(text: [u8]) -> read Text? {
 
 // Reads a text that holds one expression or equation, and perhaps a comment after it.
 pub fn parse(text: Str, edit store: Store) -> Term {
+  claim if succeeds { store.depth(result) <= terms.max_nesting }
+
   var reader = Reader(text)
   term = reader.statement(edit store)
   reader.expect_end()
@@ -44,6 +50,8 @@ pub fn Reader.new(line: Str, is_rule: Bool = false) -> Reader {
 
 // Reads an expression or an equation, and stops at the first thing that can't continue it.
 pub fn Reader.statement(edit self, edit store: Store) -> Term {
+  claim if succeeds { store.depth(result) <= terms.max_nesting }
+
   left = @expression(edit store)
   if not @input.eat_token("=") { return left }
   right = @expression(edit store)
@@ -51,6 +59,8 @@ pub fn Reader.statement(edit self, edit store: Store) -> Term {
 }
 
 pub fn Reader.expression(edit self, edit store: Store) -> Term {
+  claim if succeeds { store.depth(result) <= terms.max_nesting }
+
   @sum(edit store) catch TooDeep(_) { fail @too_deep() }
 }
 
@@ -74,6 +84,8 @@ fn Reader.eat_minus(edit self) -> Bool {
 }
 
 fn Reader.sum(edit self, edit store: Store) -> Term {
+  claim if succeeds { store.depth(result) <= terms.max_nesting }
+
   var parts: List<Term> = [@term(edit store)]
   loop {
     if @input.eat_token("+") {
@@ -87,7 +99,7 @@ fn Reader.sum(edit self, edit store: Store) -> Term {
 }
 
 fn Reader.term(edit self, edit store: Store) -> Term {
-  max_depth terms.max_nesting
+  max_depth max_calls
 
   if @eat_minus() { return store.negate(@term(edit store)) }
 
@@ -109,7 +121,7 @@ fn Reader.term(edit self, edit store: Store) -> Term {
 }
 
 fn Reader.fraction(edit self, edit store: Store, is_divisor: Bool = false) -> Term {
-  max_depth terms.max_nesting
+  max_depth max_calls
 
   if @eat_minus() { return store.negate(@fraction(edit store, is_divisor)) }
 
@@ -142,7 +154,7 @@ fn Reader.starts_factor(edit self) -> Bool {
 }
 
 fn Reader.power(edit self, edit store: Store) -> Term {
-  max_depth terms.max_nesting
+  max_depth max_calls
 
   if @eat_minus() { return store.negate(@power(edit store)) }
 

@@ -6,6 +6,8 @@ import ./terms { Kind, Store, Term }
 
 // Returns none if it gives up. `pending` is scratch space.
 pub fn skim(line: [u8], edit store: Store, edit pending: List<Term>) -> Term? {
+  claim if result is some(term) { store.depth(term) <= terms.max_nesting }
+
   var skimmer = Skimmer { line }
   pending.clear()
   skimmer.advance(0)

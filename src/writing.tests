@@ -29,6 +29,19 @@ test "what's written reads back as the same term" (seed: u32) {
   }
 }
 
+test "a term reads back even if it's as deep as any can be" {
+  var store = Store()
+  (kind, is_on_left) = (each(Kind.negation, :power, :quotient), each(true, false))
+  var term = store.negate(store.build(:quotient, [store.whole(3), store.whole(4)]))
+  while store.depth(term) < terms.max_nesting {
+    other = store.letter('x')
+    term =
+      store.build(kind, if is_on_left or kind is :negation { [term, other] } else { [other, term] })
+  }
+
+  expect reading.parse(to_text(store, term), edit store) == term
+}
+
 test "copying from earlier lines gives what the plain writer does" (seed: u32) {
   var rng = random.new(seed), store = Store(), writer = Writer()
   leaves: List<Str> = [
