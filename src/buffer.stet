@@ -50,6 +50,7 @@ pub inline fn put_run(edit out: [u8], at: Size, source: [u8], start: Size, count
 pub const max_number_size = 19
 
 pub inline fn put_number(edit out: [u8], at: Size, number: Size) -> Size {
+  // allow(deep-input): each level takes three digits
   if number >= 1000 { return put_long_number(edit out, at, number) }
 
   zeros = Int(number < 10) + Int(number < 100)

@@ -106,6 +106,8 @@ const nothing_yet = rank(no_step, 0)
 // Returns the priority of the term's next step. Afterward, the term has a finding.
 inline fn Finder.priority(edit self, machine: Machine, edit store: Store, term: Term) -> u32 {
   if @findings.get(Int(term)) is some(found) and found.priority != unknown { return found.priority }
+
+  // allow(deep-input): the solver only searches lines that are within `max_nesting`
   @search(machine, edit store, term)
 }
 

@@ -141,6 +141,7 @@ fn find_divisors(store: Store, term: Term, edit divisors: List<Term>) {
     divisors.push_unique(divisor)
   }
 
+  // allow(deep-input): an exercise is at most `max_nesting` deep
   for part in parts { find_divisors(store, part, edit divisors) }
 }
 

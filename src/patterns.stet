@@ -70,6 +70,7 @@ fn Translation.match_term(
   if source != 0 and kind is :sum | :product | :power { @code.push(:is_kind(source, kind)) }
 
   match kind {
+    // allow(deep-input): a pattern has at most `max_pattern_parts` parts
     :sum | :product => return @match_in_any_order(edit store, pattern, source)
     :letter => @match_letter(edit store, pattern, source)
     :number => @code.push(:is_number(source, pattern))

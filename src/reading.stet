@@ -86,6 +86,7 @@ fn Reader.eat_minus(edit self) -> Bool {
 fn Reader.sum(edit self, edit store: Store) -> Term {
   claim if succeeds { store.depth(result) <= terms.max_nesting }
 
+  // allow(deep-input): `max_calls` levels fit on every core's stack, as test/deep.sh shows
   var parts: List<Term> = [@term(edit store)]
   loop {
     if @input.eat_token("+") {

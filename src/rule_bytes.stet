@@ -147,6 +147,8 @@ fn put_term(edit out: List<u8>, store: Store, term: Term) {
 
   if kind is :letter { out.push(store.symbol(term)) }
   if kind.is_unordered { leb128.put(edit out, u64(store.child_count(term))) }
+
+  // allow(deep-input): a rule's terms are at most `max_nesting` deep
   for child in store.children(term) { put_term(edit out, store, child) }
 }
 

@@ -132,6 +132,7 @@ fn has_bare_function(store: Store, term: Term) -> Bool {
   match store.kind(term) {
     :gcd | :lcm => true
     :calculation => false
+    // allow(deep-input): a rule's terms are at most `max_nesting` deep
     else => store.children(term).any(child => has_bare_function(store, child))
   }
 }

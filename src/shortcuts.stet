@@ -252,6 +252,7 @@ fn Draft.build(edit self, store: Store, template: Term) -> Register {
   parts = if kind is :calculation {
     []
   } else {
+    // allow(deep-input): a rule's terms are at most `max_nesting` deep
     store.children(template).map(part => @build(store, part))
   }
 

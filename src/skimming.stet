@@ -171,6 +171,8 @@ inline fn Skimmer.atom(edit self, edit store: Store, edit pending: List<Term>) -
 
   if not @eat("(") or @depth == max_skimmed_depth { return none }
   @depth += 1
+
+  // allow(deep-input): it gives up at `max_skimmed_depth`
   inner = try @sum(edit store, edit pending)
   @depth -= 1
   if @eat(")") { inner } else { none }

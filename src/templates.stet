@@ -11,6 +11,8 @@ pub fn make(edit store: Store, term: Term, places: Map<Term, u8>) -> Term {
   if store.child_count(term) == 0 { return term }
 
   var parts = copy store.children(term)
+
+  // allow(deep-input): a rule's terms are at most `max_nesting` deep
   for edit part in parts { part = make(edit store, part, places) }
   store.build(store.kind(term), parts)
 }
@@ -33,6 +35,8 @@ pub fn fill(edit store: Store, template: Term, registers: [Term], max_digits: In
     :calculation => store.number(try calculate(store, template, registers, max_digits))
     else => {
       var parts = copy store.children(template)
+
+      // allow(deep-input): a rule's terms are at most `max_nesting` deep
       for edit part in parts { part = try fill(edit store, part, registers, max_digits) }
       store.build_tidily(store.kind(template), parts)
     }
@@ -73,6 +77,8 @@ fn calculate(store: Store, template: Term, registers: [Term], max_digits: Int) -
   if kind is :register { return store.value(registers[store.symbol(template)]) }
 
   parts = store.children(template)
+
+  // allow(deep-input): a rule's terms are at most `max_nesting` deep
   var total = try calculate(store, parts[0], registers, max_digits)
   for part in parts[1..] {
     next = try calculate(store, part, registers, max_digits)

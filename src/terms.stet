@@ -123,6 +123,8 @@ pub fn Store.child_count(self, term: Term) -> Int { @children(term).size }
 // Lists the term and everything inside it, in written order and with repeats.
 pub fn Store.subterms(self, term: Term) -> List<Term> {
   var found: List<Term> = [term]
+
+  // allow(deep-input): it's given rules' terms, which are at most `max_nesting` deep
   for child in @children(term) { found.append(@subterms(child)) }
   found
 }
@@ -220,6 +222,7 @@ pub fn Store.copy_in(edit self, other: Store, term: Term) -> Term {
     :register => @register(other.symbol(term))
     :number => @number(other.value(term) else panic("a number has a value"))
     else => {
+      // allow(deep-input): it's given rules' terms, which are at most `max_nesting` deep
       parts = other.children(term).map(part => @copy_in(other, part))
       @build(other.kind(term), parts)
     }

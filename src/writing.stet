@@ -89,6 +89,8 @@ const max_symbol_bytes = 12
 
 inline fn Writer.append(edit self, store: Store, term: Term) {
   @text.make_room(store.size(term) * max_symbol_bytes)
+
+  // allow(deep-input): rules and a solution's lines are at most `max_nesting` deep
   @text.size = @compose(store, term, @text.size)
 }
 
