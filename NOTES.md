@@ -2,8 +2,9 @@
 
 ## Open questions
 
-- **Should `0 - 0` end in 0 at grades 0 to 3 and 5?** It ends in `-0`, because those grades'
-  solutions were to stay as they are. Widening the grades of the rule `0 - 0 -> 0` would mend it.
+- **Is it all right that `0 - 0` now ends in 0 at grades 0 to 3 and 5?** An earlier ticket kept those
+  grades' solutions as they were, and it ended in `-0`. That was the one thing that stopped them from
+  finishing their own arithmetic, so the rule `0 - 0 -> 0` now covers grades 0 to 5.
 - **Should grade 4 combine like fractions even where that leaves unlike ones?** It does. So
   `2/6 + 1/6 + 2/3` ends in `1/2 + 2/3`, though simplifying `2/6` first would lead to `7/6`.
 
@@ -19,6 +20,10 @@
 8. With the starter rules at grade 4, adding and subtracting whole numbers and fractions with one
    denominator ends in the right single number, in lowest terms, unless the exercise or one of its
    brackets is negative. Their numerators are combined before "simplify the fraction" is used.
+9. With the starter rules, a grade finishes its own arithmetic: adding and subtracting whole numbers
+   from grade 0, multiplying and even division from grade 3, and any fractions and decimals from
+   grade 5, unless the exercise or one of its brackets is negative. From grade 6 it may be negative,
+   like terms are collected, and an equation with x on one side is solved.
 
 ## Other rules that a user would notice
 
@@ -36,6 +41,8 @@
 - `y + x` is a return to `x + y`.
 - At grade 4, a fraction that's whole is divided at once, so `8/8 - 2/8` goes by way of `1 - 2/8`.
   Fractions that can't be combined are still simplified, so `2/8 - 6/8` ends in `1/4 - 3/4`.
+- Grade 6 leaves a bracket that's taken away, since changing its signs is grade 7's work. So
+  `5 - (x + 1)` takes no step, and `5 - (-2)(x + 1)` ends in `5 - (-2x - 2)`.
 - A solution ends as "undefined" once it shows a division by 0, or 0 to a power that isn't positive.
   That's an answer, so the exit code is still 0.
 - If an exercise divides by letters, its worked result adds "provided that x isn't 0". The pupil

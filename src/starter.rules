@@ -11,7 +11,7 @@ change the sign of each term (grades 7+): -(a + b) -> -a - b
 write the number first (grades 6+): -ax -> [-a]x
 
 # Adding and subtracting numbers
-subtracting 0 changes nothing (grade 4): 0 - 0 -> 0
+subtracting 0 changes nothing (grades 0-5): 0 - 0 -> 0
 adding 0 changes nothing (grades 0+): a + 0 -> a
 subtracting 0 changes nothing (grades 0+): a - 0 -> a
 add (grades 0+): a + b -> [a + b] if a is whole, a >= 0, b is whole, b >= 0

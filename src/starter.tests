@@ -194,6 +194,8 @@ test "each grade gets as far as its rules go" {
   (grade, exercise, answer) = each(
     (1, "10 - 3 + 2", "9"),
     (1, "2 * 3 + 1 + 1", "2 * 3 + 2"),
+    (1, "0 - 0", "0"),
+    (3, "5 × (0 - 0 ÷ 2)", "0"),
     (3, "20 - (2 + 3) * 12/4", "5"),
     (4, "1/2 + 1/3", "1/2 + 1/3"),
     (4, "1 - 2/8 - 4/8", "1/4"),
@@ -207,6 +209,7 @@ test "each grade gets as far as its rules go" {
     (4, "5/8 - (2/8 - (-0/8 - 0))", "3/8"),
     (5, "1/2 + 1/3", "5/6"),
     (5, "3 - 5", "3 - 5"),
+    (5, "3/2 - (0/4 - 0)", "3/2"),
     (6, "3 - 5", "-2"),
     (6, "0.1 + 0.2", "3/10"),
     (7, "2xy + z + 3yx", "5xy + z"),
