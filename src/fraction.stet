@@ -1,6 +1,8 @@
 // Exact fractions of any size.
 //
 // Small ones are worked out in machine words, and the rest use big integers.
+part proofs/fraction
+
 import big { Integer, Nat }
 import ./ratio { Ratio, Small, SmallDenominator }
 
@@ -63,10 +65,23 @@ pub fn Fraction.ratio(numerator: Integer, denominator: Integer) -> Fraction? {
 
 // Reads digits with an optional decimal point, so "0.25" is 1/4.
 pub fn Fraction.from_decimal(text: Str) -> Fraction? {
+  spec before = text.bytes.cut('.').0
+  spec after = text.bytes.cut('.').1
+  spec places = after else []
+  claim if result is some(value) {
+    value.equals(value_of_digits(before + places, 10), Int(10).power(places.size))
+  }
+
+  claim (result is not none)
+    == (after != some([]) and text.size > 0 and every c in before + places { '0' <= c <= '9' })
+
   (units, after_point) = text.cut('.')
   if after_point == "" { return none }
   decimals = after_point else ""
   digits = try Nat.parse_decimal(units + decimals, text.size)
+  prove units.bytes == before and decimals.bytes == places
+  prove digits.value() == value_of_digits(before + places, 10)
+  proof powers_agree(10, decimals.size)
   Fraction.ratio(digits.to_integer(), Integer.from_int(10).pow(decimals.size))
 }
 
@@ -126,6 +141,8 @@ pub fn Fraction.denominator(self) -> Integer {
 
 // Returns the numerator and the denominator, each as a whole number.
 pub fn Fraction.split(self) -> (Fraction, Fraction) {
+  claim result.0.equals(@top(), 1) and result.1.equals(@bottom(), 1)
+
   match @form {
     :small(top, bottom) => (Fraction.whole(top), Fraction.whole(bottom))
     :large(top, bottom) => (from_integer(top), from_integer(bottom))
@@ -135,6 +152,8 @@ pub fn Fraction.split(self) -> (Fraction, Fraction) {
 fn from_integer(value: Integer) -> Fraction { reduce_large(value, Integer.from_int(1)) }
 
 pub fn Fraction.sign(self) -> Int {
+  claim result == if @top() < 0 { -1 } else if @top() > 0 { 1 } else { 0 }
+
   match @form {
     :small(top, _) => top.sign()
     :large(top, _) => top.sign()
@@ -142,6 +161,8 @@ pub fn Fraction.sign(self) -> Int {
 }
 
 pub fn Fraction.is_whole(self) -> Bool {
+  claim result == (@bottom() == 1)
+
   match @form {
     :small(_, bottom) => bottom == 1
     :large(_, bottom) => bottom.to_int() == 1
@@ -203,21 +224,72 @@ pub data TooLarge {}
 // Returns none if the exponent isn't whole, or for zero to a power that isn't positive. Fails as
 // soon as it's clear that the result has more than `max_digits` digits.
 pub fn Fraction.to_power(self, exponent: Fraction, max_digits: Int) -> Fraction? {
+  spec n = exponent.top()
+  claim if succeeds {
+    (result is none) == (exponent.bottom() != 1 or (@top() == 0 and n <= 0))
+  }
+
+  claim if succeeds and result is some(power) {
+    if n >= 0 {
+      power.equals(@top().power(n), @bottom().power(n))
+    } else {
+      power.equals(@bottom().power(-n), @top().power(-n))
+    }
+  }
+
   if not exponent.is_whole() or (@sign() == 0 and exponent.sign() <= 0) { return none }
 
-  count = exponent.numerator().magnitude
+  power = @to_natural_power(exponent.numerator().magnitude, max_digits)
+  if exponent.sign() >= 0 { return power }
+
+  proof power_is_not_zero(@top(), -exponent.top())
+  prove power.top() != 0
+  inverse = Fraction.whole(1).divided_by(power)
+  proof if inverse is some(value) {
+    equals_in_turn(value, power.bottom(), power.top(), @bottom().power(-n), @top().power(-n))
+  }
+
+  inverse
+}
+
+fn Fraction.to_natural_power(self, count: Nat, max_digits: Int) -> Fraction {
+  claim if succeeds {
+    result.equals(@top().power(count.value()), @bottom().power(count.value()))
+  }
+
   var power = Fraction.whole(1)
+  spec var done = 0
   for bit in reverse 0..count.bit_length() {
+    invariant done == count.value() / big.power(2, bit) and done >= 0
+    invariant power.equals(@top().power(done), @bottom().power(done))
+
+    spec root = power
     power = power.times(power)
-    if count.has_bit(bit) { power = power.times(self) }
+    proof powers_multiply(self, root, done, root, done, power)
+    proof next_bit(count.value(), bit)
+    spec done = 2 * done
+    if count.has_bit(bit) {
+      spec square = power
+      power = power.times(self)
+      proof powers_multiply(self, square, done, self, 1, power)
+      spec done += 1
+    }
+
     if power.digit_count() > max_digits { fail TooLarge {} }
   }
 
-  if exponent.sign() < 0 { Fraction.whole(1).divided_by(power) } else { power }
+  power
 }
 
 // Returns none unless both are whole.
 pub fn Fraction.gcd(self, other: Fraction) -> Fraction? {
+  claim (result is none) == (@bottom() != 1 or other.bottom() != 1)
+
+  // For larger numbers, this rests on the library's gcd, which is only tested.
+  claim if result is some(divisor) and @to_small() is some(a) and other.to_small() is some(b) {
+    divisor.top() == a.top.gcd(b.top) and divisor.bottom() == 1
+  }
+
   if not @is_whole() or not other.is_whole() { return none }
   if @form is :small(a, _) and other.form is :small(b, _) { return Fraction.whole(a.gcd(b)) }
   from_integer(@numerator().magnitude.gcd(other.numerator().magnitude).to_integer())
@@ -225,7 +297,27 @@ pub fn Fraction.gcd(self, other: Fraction) -> Fraction? {
 
 // Returns none unless both are whole, or if both are zero.
 pub fn Fraction.lcm(self, other: Fraction) -> Fraction? {
-  multiple = try @times(other).divided_by(try @gcd(other))
+  claim (result is none) == (@gcd(other) is none or @gcd(other)?.top() == 0)
+
+  // It's the size of their product, over their greatest common divisor.
+  spec product = @top() * other.top()
+  claim if result is some(multiple) and @gcd(other) is some(common) {
+    multiple.top() >= 0
+      and (multiple.equals(product * common.bottom(), common.top())
+        or multiple.equals(-product * common.bottom(), common.top()))
+  }
+
+  divisor = try @gcd(other)
+  whole_product = @times(other)
+  multiple = try whole_product.divided_by(divisor)
+  proof equals_in_turn(
+    multiple,
+    whole_product.top() * divisor.bottom(),
+    whole_product.bottom() * divisor.top(),
+    product * divisor.bottom(),
+    divisor.top(),
+  )
+
   if multiple.sign() < 0 { multiple.negated() } else { multiple }
 }
 

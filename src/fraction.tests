@@ -38,3 +38,20 @@ test "a value has one form, however it's reached" (a: Int, b: Int, c: i32, d: i3
   expect top.divided_by(bottom) == x and top.gcd(bottom) == over(1, 1)
   expect x.digit_count() == x.text().bytes.count(byte => byte.is_digit())
 }
+
+fn plain_gcd(a: Nat, b: Nat) -> Nat {
+  if a.div_rem(b) is some(division) { plain_gcd(b, division.remainder) } else { a }
+}
+
+type Limbs = List<u64> where it.size <= 5
+
+// No proof covers the library's gcd, which is what reduces a large fraction.
+test "large fractions are in lowest terms" (a: Limbs, b: Limbs, shared: Limbs) {
+  [top, bottom] = [a, b].map(limbs => Nat.from_limbs(limbs).mul(Nat.from_limbs(shared)))
+    else panic("there are two")
+  expect from_integer(top.to_integer()).gcd(from_integer(bottom.to_integer()))
+    == from_integer(plain_gcd(top, bottom).to_integer())
+
+  value = Fraction.ratio(top.to_integer(), bottom.to_integer()) else return
+  expect plain_gcd(value.numerator().magnitude, value.denominator().magnitude) == Nat.from_u64(1)
+}

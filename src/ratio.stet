@@ -1,4 +1,5 @@
 // Fractions that fit in machine words, as nearly every number in an exercise does.
+part proofs/ratio
 
 // Two products of small numbers can be added without overflowing an Int.
 pub const max_small = (1 << 31) - 1
@@ -11,6 +12,28 @@ pub data Ratio { top: Small, bottom: SmallDenominator }
 
 // Says whether its value is exactly top / bottom.
 spec fn Ratio.equals(self, top: Int, bottom: Int) -> Bool { @top * bottom == top * @bottom }
+
+// Says whether a fraction is in lowest terms.
+pub spec fn is_reduced(top: Int, bottom: Int) -> Bool {
+  every divisor: Int {
+    if divisor > 1 { top % divisor != 0 or bottom % divisor != 0 }
+  }
+}
+
+pub proof fn dividing_by_gcd_reduces(top: Int, bottom: Int) {
+  require Int.min_value() < top <= Int.max_value(), 0 < bottom <= Int.max_value()
+  claim is_reduced(top / top.gcd(bottom), bottom / top.gcd(bottom))
+
+  g = top.gcd(bottom)
+  prove every d: Int {
+    if d > 1 { top / g % d != 0 or bottom / g % d != 0 }
+  } by {
+    multiple_of_product(top, g, d)
+    multiple_of_product(bottom, g, d)
+    prove g < g * d <= bottom
+    prove g % (g * d) == 0
+  }
+}
 
 // Returns none if either is too large.
 pub inline fn Ratio.from_parts(top: Int, bottom: Int) -> Ratio? {
@@ -34,9 +57,22 @@ pub inline fn Ratio.times(self, other: Ratio) -> Ratio? {
 
 pub fn Ratio.to_power(self, exponent: Small) -> Ratio? {
   require exponent >= 0
+  claim if result is some(power) {
+    power.top == @top.power(exponent) and power.bottom == @bottom.power(exponent)
+  }
 
   var power = Ratio { top: 1, bottom: 1 }
   for bit in reverse 0..u32(exponent).bit_width() {
+    invariant power.top == @top.power(exponent >> bit)
+    invariant power.bottom == @bottom.power(exponent >> bit)
+
+    spec half = exponent >> (bit + 1)
+    prove exponent >> bit == 2 * half + ((exponent >> bit) & 1)
+    proof {
+      power_of_sum(@top, half, half)
+      power_of_sum(@bottom, half, half)
+    }
+
     power = try power.times(power)
     if ((exponent >> bit) & 1) == 1 { power = try power.times(self) }
   }
@@ -69,16 +105,21 @@ pub inline fn Ratio.compare(self, other: Ratio) -> Int {
 
 // Returns none unless it's a whole number.
 pub inline fn Ratio.to_whole(self) -> Small? {
+  claim (result is none) == (@top % @bottom != 0)
+  claim if result is some(whole) { @equals(whole, 1) }
+
   if @bottom == 1 { return @top }
   if i32(@top) % i32(@bottom) == 0 { i32(@top) / i32(@bottom) } else { none }
 }
 
 pub inline fn Ratio.in_lowest_terms(self) -> Ratio {
   claim result.equals(@top, @bottom)
+  claim is_reduced(result.top, result.bottom)
 
   if @bottom == 1 { return self }
 
   divisor = i32(gcd(@top, @bottom))
+  proof dividing_by_gcd_reduces(@top, @bottom)
   Ratio { top: i32(@top) / divisor, bottom: i32(@bottom) / divisor }
 }
 
@@ -101,12 +142,8 @@ const table_side = 64
 
 type GcdTable { rows: [[u8; table_side]; table_side] }
   claim every a in 0..table_side {
-    every b in 0..table_side { is_common_divisor(@rows[a][b], a, b) }
+    every b in 0..table_side { @rows[a][b] == a.gcd(b) }
   }
-
-spec fn is_common_divisor(divisor: Int, a: Int, b: Int) -> Bool {
-  (a == 0 and b == 0) or (divisor > 0 and a % divisor == 0 and b % divisor == 0)
-}
 
 fn GcdTable.new() -> GcdTable {
   var rows = [[u8(0); table_side]; table_side]
@@ -117,7 +154,7 @@ fn GcdTable.new() -> GcdTable {
 
 fn gcd_row(a: Int) -> [u8; table_side] {
   require 0 <= a < table_side
-  claim every b in 0..table_side { is_common_divisor(result[b], a, b) }
+  claim every b in 0..table_side { result[b] == a.gcd(b) }
 
   var row = [u8(0); table_side]
   for b in 0..table_side { row[b] = u8(a.gcd(b)) }
@@ -129,19 +166,25 @@ const small_gcds = GcdTable()
 
 // Euclid's algorithm, with its last rounds looked up, since their number is hard to predict.
 pub fn gcd(first: Small, second: Small) -> Small {
-  claim result >= 0
-  claim if second != 0 { result > 0 and first % result == 0 and second % result == 0 }
+  claim result == first.gcd(second)
 
   var a = u32(first.abs()), b = u32(second.abs())
+  proof gcd_ignores_signs(first, second)
   while (a | b) >= table_side {
-    invariant second == 0 or a > 0 or b > 0
-    invariant every d: Int {
-      if d > 0 and a % d == 0 and b % d == 0 { first % d == 0 and second % d == 0 }
-    }
+    invariant Int(a).gcd(b) == first.gcd(second)
 
     if b == 0 { return a }
+    proof euclid_step(a, b)
     (a, b) = (b, a % b)
   }
 
   small_gcds.rows[a][b]
+}
+
+// Returns none if it's too large. One of the two mustn't be 0.
+pub inline fn lcm(first: Small, second: Small) -> Small? {
+  require first != 0 or second != 0
+  claim if result is some(multiple) { multiple * first.gcd(second) == (first * second).abs() }
+
+  Small.of((Int(i32(first) / i32(gcd(first, second))) * second).abs())
 }

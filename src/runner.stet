@@ -182,15 +182,11 @@ fn Runner.run(
       }
       :divisor_or_multiple(is_multiple, a, b, slot) => if @values[a].to_whole() is some(left)
           and @values[b].to_whole() is some(right) {
-        divisor = ratio.gcd(left, right)
-        if not is_multiple {
-          @keep(slot, Ratio { top: divisor, bottom: 1 })
+        if is_multiple {
+          (left != 0 or right != 0)
+            and @keep(slot, Ratio { top: ratio.lcm(left, right) else break, bottom: 1 })
         } else {
-          divisor != 0
-            and @keep(
-              slot,
-              Ratio.from_parts((Int(i32(left) / i32(divisor)) * right).abs(), 1) else break,
-            )
+          @keep(slot, Ratio { top: ratio.gcd(left, right), bottom: 1 })
         }
       } else {
         false
