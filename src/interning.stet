@@ -49,7 +49,6 @@ inline fn flag_if(condition: Bool, flag: u8) -> u8 { u8(Int(condition)) * flag }
 
 const zero = Term(u32(-lowest_preset))
 
-const empty_slot: u32 = u32.max_value()
 const min_slots = 256
 const max_kept_slots = 32_768
 
@@ -319,34 +318,36 @@ fn Store.sorted_keys(self, parts: [Term]) -> List<u32> {
 // Returns the slot that holds the wanted term, and the term, or else the empty slot where it
 // belongs.
 inline fn Store.probe(self, hash: u32, is_wanted: fn(Node) -> Bool) -> (Size, Term?) {
-  mask = @slots.size - 1
-  var slot = Int(hash) & mask
-  loop {
-    index = @slots[slot]
-    if index == empty_slot { return (slot, none) }
-    if is_wanted(@nodes[index]) { return (slot, Term(index)) }
-    slot = (slot + 1) & mask
-  }
+  (slot, index) = @slots.probe(hash, index => is_wanted(@nodes[index]))
+  (slot, index.map(found => Term(found)))
 }
 
 inline fn Store.insert(edit self, slot: Size, node: Node, original: Term? = none) -> Term {
   term = Term(u32(@nodes.size))
   @nodes.push(Node { ..node, original: original else term })
-  @slots[slot] = u32(term)
-  if (@nodes.size - preset_count) * slots_per_node > @slots.size { @grow() }
+  @slots.put(slot, u32(term))
+  if (@nodes.size - preset_count) * slots_per_node > @slots.size() {
+    grow(edit @slots, @nodes, @links)
+  }
+
   term
 }
 
-fn Store.grow(edit self) {
-  @slots = List.filled(@slots.size * 2, empty_slot)
-  @fill_slots()
+fn grow(edit table: Slots, nodes: [Node], links: [Term]) {
+  table = Slots(table.size() * 2)
+  file_all(edit table, nodes, links)
 }
 
-fn Store.fill_slots(edit self) {
-  for index in preset_count..@nodes.size {
-    (term, node) = (Term(u32(index)), @nodes[index])
-    hash = if node.original == term { node.hash } else { ordered_hash(node.kind, @children(term)) }
-    @slots[@probe(hash, _ => false).0] = u32(index)
+fn file_all(edit table: Slots, nodes: [Node], links: [Term]) {
+  for index in preset_count..nodes.size {
+    node = nodes[index]
+    hash = if Int(node.original) == index {
+      node.hash
+    } else {
+      ordered_hash(node.kind, links[node.payload..][..node.count])
+    }
+
+    table.put(table.probe(hash, _ => false).0, u32(index))
   }
 }
 

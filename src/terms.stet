@@ -10,6 +10,7 @@ part interning
 import ./fraction { Fraction }
 import ./ratio { Ratio, max_small }
 import ./shapes { Shape }
+import ./slots { Slots }
 
 pub type Term = distinct u32
 
@@ -52,13 +53,10 @@ pub type Store {
   links: List<Term> = [],
   large_numbers: List<Fraction> = [],
   large_digit_count: Int = 0,
-  // An open-addressed table of node indexes. Its size is a power of two.
-  slots: List<u32>,
+  slots: Slots,
 }
 
-pub fn Store.new() -> Store {
-  Store { nodes: presets, slots: List.filled(min_slots, empty_slot) }
-}
+pub fn Store.new() -> Store { Store { nodes: presets, slots: Slots(min_slots) } }
 
 pub fn Store.node_count(self) -> Size { @nodes.size }
 
@@ -84,11 +82,11 @@ pub fn Store.reset_to(edit self, other: Store) {
   @large_digit_count = other.large_digit_count
 
   // A table that has grown is kept, unless it's so large that emptying it would be slow.
-  if @slots.size <= other.slots.size or @slots.size > max_kept_slots {
+  if @slots.size() <= other.slots.size() or @slots.size() > max_kept_slots {
     @slots = other.slots
   } else {
-    @slots.fill(empty_slot)
-    @fill_slots()
+    @slots.clear()
+    file_all(edit @slots, @nodes, @links)
   }
 }
 
