@@ -8,7 +8,7 @@ part of terms
 data Node {
   size: Int = 1,
   hash: u32,
-  original: Term = Term(0),
+  original: Term,
   // For a small number, these are its top plus `max_small`, and its bottom. For a large one,
   // they're its index and 0. A letter or a register has its code, and any other term has a run of
   // links.
@@ -56,11 +56,12 @@ const max_kept_slots = 32_768
 const slots_per_node = 4
 
 // `magnitude` is a hash that ignores the sign.
-inline fn number_node(hash: u32, magnitude: u8, shape: Shape) -> Node {
+inline fn number_node(hash: u32, magnitude: u8, shape: Shape, term: Term) -> Node {
   Node {
     kind: :number,
     shape,
     hash,
+    original: term,
     payload: 0,
     sign_mark: magnitude,
     flags: number_flags[Int(shape)],
@@ -88,10 +89,10 @@ inline fn small_hash(value: Ratio) -> u32 {
   scramble(:number, u64(value.top + max_small) | (u64(value.bottom) << 32))
 }
 
-inline fn small_node(value: Ratio) -> Node {
+inline fn small_node(value: Ratio, term: Term) -> Node {
   magnitude = u8.wrap(value.top.abs() + 23 * (value.bottom - 1))
   Node {
-    ..number_node(small_hash(value), magnitude, number_shape(value.top, value.bottom == 1)),
+    ..number_node(small_hash(value), magnitude, number_shape(value.top, value.bottom == 1), term),
     size: value.digit_count(),
     payload: u32(value.top + max_small),
     count: u32(value.bottom),
@@ -103,7 +104,7 @@ fn Store.intern_small(edit self, value: Ratio) -> Term {
     node.kind is :number and node.payload == value.top + max_small and node.count == value.bottom
   })
 
-  found else @insert(slot, small_node(value))
+  found else @insert(slot, small_node(value, @next_term()))
 }
 
 fn Store.intern_large(edit self, value: Fraction) -> Term {
@@ -115,16 +116,18 @@ fn Store.intern_large(edit self, value: Fraction) -> Term {
   if found is some(term) { return term }
 
   (payload, size) = (u32(@large_numbers.size), value.digit_count())
-  node = number_node(hash, u8.wrap(size), number_shape(2 * value.sign(), value.is_whole()))
+  node =
+    number_node(hash, u8.wrap(size), number_shape(2 * value.sign(), value.is_whole()), @next_term())
   @large_numbers.push(value)
   @large_digit_count += size
   @insert(slot, Node { ..node, payload, size })
 }
 
-fn letter_node(letter: u8) -> Node {
+fn letter_node(letter: u8, term: Term) -> Node {
   mark = letter *% 13
   Node {
     hash: scramble(:letter, letter),
+    original: term,
     payload: letter,
     sign_mark: mark,
     number_mark: mark,
@@ -138,7 +141,13 @@ fn letter_node(letter: u8) -> Node {
 fn Store.intern_register(edit self, register: u8) -> Term {
   hash = scramble(:register, register)
   (slot, found) = @probe(hash, node => node.kind is :register and node.payload == register)
-  found else @insert(slot, Node { hash, payload: register, kind: :register, shape: :other })
+  found else @insert(slot, Node {
+    hash,
+    original: @next_term(),
+    payload: register,
+    kind: :register,
+    shape: :other,
+  })
 }
 
 fn Store.intern_single(edit self, kind: Kind, part: Term) -> Term {
@@ -156,7 +165,7 @@ inline fn Store.intern_pair(edit self, kind: Kind, first: Term, second: Term) ->
     return @intern_other_pair(kind, first, second)
   }
 
-  node = @describe(kind, hash, @links.size, [first, second])
+  node = @describe(kind, hash, @links.size, [first, second], @next_term())
   @links.extend([first, second])
   @insert(slot, node)
 }
@@ -168,6 +177,8 @@ fn Store.intern_other_pair(edit self, kind: Kind, first: Term, second: Term) -> 
 }
 
 fn Store.intern_draft(edit self, kind: Kind, draft: Draft) -> Term {
+  proved require draft.start >= @used_links.size
+
   parts = @links[draft.start..]
   hash = @hash_of(kind, parts)
   var (slot, found) = @probe(hash, node => node.hash == hash and node.kind == kind)
@@ -181,7 +192,7 @@ fn Store.intern_draft(edit self, kind: Kind, draft: Draft) -> Term {
     return term
   }
 
-  @insert(slot, @describe(kind, hash, draft.start, parts), original)
+  @insert(slot, @describe(kind, hash, draft.start, parts, original else @next_term()))
 }
 
 inline fn Store.hash_of(self, kind: Kind, parts: [Term]) -> u32 {
@@ -192,7 +203,18 @@ inline fn Store.hash_of(self, kind: Kind, parts: [Term]) -> u32 {
 }
 
 // Makes the node for a term whose parts will be the links from `start` on.
-inline fn Store.describe(self, kind: Kind, hash: u32, start: Size, parts: [Term]) -> Node {
+inline fn Store.describe(
+  self,
+  kind: Kind,
+  hash: u32,
+  start: Size,
+  parts: [Term],
+  original: Term,
+) -> Node {
+  claim result.kind == kind and result.hash == hash and result.original == original
+  claim result.payload == start and result.count == parts.size and result.depth > 0
+  claim every part in parts { @has(part) and @depth(part) < result.depth }
+
   var size = 1, depth: u16 = 0, flags: u8 = 0
   for part in parts {
     inner = @node(part)
@@ -205,6 +227,7 @@ inline fn Store.describe(self, kind: Kind, hash: u32, start: Size, parts: [Term]
   var node = Node {
     size,
     hash,
+    original,
     payload: u32(start),
     count: u32(parts.size),
     depth: depth + 1,
@@ -284,6 +307,10 @@ inline fn Store.has_parts(self, term: Term, parts: [Term]) -> Bool {
 // Returns the slot for a term whose hash is also another's, the term if it's there, and its
 // original.
 fn Store.find_reordered(self, kind: Kind, hash: u32, parts: [Term]) -> (Size, Term?, Term?) {
+  claim if result.1 is none {
+    @slots.is_next_for(if result.2 is none { hash } else { ordered_hash(kind, parts) }, result.0)
+  }
+
   (free_slot, similar) = @probe(hash, node => {
     node.hash == hash and node.kind == kind and @is_reordering(kind, node.original, parts)
   })
@@ -322,9 +349,18 @@ inline fn Store.probe(self, hash: u32, is_wanted: fn(Node) -> Bool) -> (Size, Te
   (slot, index.map(found => Term(found)))
 }
 
-inline fn Store.insert(edit self, slot: Size, node: Node, original: Term? = none) -> Term {
-  term = Term(u32(@nodes.size))
-  @nodes.push(Node { ..node, original: original else term })
+inline fn Store.next_term(self) -> Term { Term(u32(@nodes.size)) }
+
+// The node's parts have to be in the list already.
+inline fn Store.insert(edit self, slot: Size, node: Node) -> Term {
+  proved require is_linked(node, @nodes.size, @links)
+  proved require @slots.is_next_for(filing_hash(node, @nodes.size, @links), slot)
+  claim Int(result) == old @nodes.size and @nodes == old @nodes + [node]
+  claim @links == old @links and @used_links == @links
+
+  term = @next_term()
+  @nodes.push(node)
+  @used_links = proof_only(@links)
   @slots.put(slot, u32(term))
   if (@nodes.size - preset_count) * slots_per_node > @slots.size() {
     grow(edit @slots, @nodes, @links)
@@ -334,12 +370,20 @@ inline fn Store.insert(edit self, slot: Size, node: Node, original: Term? = none
 }
 
 fn grow(edit table: Slots, nodes: [Node], links: [Term]) {
+  claim if are_all_linked(nodes, links) { are_all_filed(nodes, links, table) }
+
   table = Slots(table.size() * 2)
   file_all(edit table, nodes, links)
 }
 
 fn file_all(edit table: Slots, nodes: [Node], links: [Term]) {
+  claim if are_all_linked(nodes, links) { are_all_filed(nodes, links, table) }
+
   for index in preset_count..nodes.size {
+    invariant if are_all_linked(nodes, links) {
+      every done in preset_count..index { table.has(filing_hash(nodes[done], done, links), done) }
+    }
+
     node = nodes[index]
     hash = if Int(node.original) == index {
       node.hash

@@ -5,7 +5,7 @@
 // that differs from it only in order.
 //
 // The constructors do no algebra. They only make two ways of writing one thing into one node.
-part interning
+part interning, invariants
 
 import ./fraction { Fraction }
 import ./ratio { Ratio, max_small }
@@ -38,15 +38,26 @@ const lowest_preset = -128
 const preset_numbers = 384
 pub const preset_count = preset_numbers + ('z' - 'A') + 1
 
-const presets: List<Node> = List.filled_by(preset_count, at => {
-  node = if at < preset_numbers {
-    small_node(Ratio { top: lowest_preset + at, bottom: 1 })
-  } else {
-    letter_node(u8('A' + (at - preset_numbers)))
-  }
+type Presets { nodes: List<Node> }
+  claim @nodes.size == preset_count
+  claim every at, node in @nodes { is_preset(node, at) }
 
-  Node { ..node, original: Term(u32(at)) }
-})
+fn Presets.new() -> Presets {
+  Presets { nodes: List.filled_by(preset_count, at => preset(at)) }
+}
+
+fn preset(at: Int) -> Node {
+  require 0 <= at < preset_count
+  claim is_preset(result, at)
+
+  if at < preset_numbers {
+    small_node(Ratio { top: lowest_preset + at, bottom: 1 }, Term(u32(at)))
+  } else {
+    letter_node(u8('A' + (at - preset_numbers)), Term(u32(at)))
+  }
+}
+
+const presets = Presets()
 
 pub type Store {
   nodes: List<Node> = [],
@@ -54,9 +65,16 @@ pub type Store {
   large_numbers: List<Fraction> = [],
   large_digit_count: Int = 0,
   slots: Slots,
+  used_links: ProofOnly<List<Term>> = proof_only([]),
 }
+  claim presets.nodes.is_prefix_of(@nodes) and @used_links.is_prefix_of(@links)
+  claim are_all_linked(@nodes, @used_links)
+  claim are_all_filed(@nodes, @used_links, @slots)
 
-pub fn Store.new() -> Store { Store { nodes: presets, slots: Slots(min_slots) } }
+  // A term never changes once it has been made.
+  claim every method except [reset_to] { @extends(old self) }
+
+pub fn Store.new() -> Store { Store { nodes: presets.nodes, slots: Slots(min_slots) } }
 
 pub fn Store.node_count(self) -> Size { @nodes.size }
 
@@ -78,6 +96,7 @@ pub fn Store.reset_to(edit self, other: Store) {
   @nodes.extend(other.nodes[preset_count..])
   @links.clear()
   @links.extend(other.links)
+  @used_links = other.used_links
   @large_numbers = other.large_numbers
   @large_digit_count = other.large_digit_count
 
@@ -392,24 +411,30 @@ fn Store.large_fraction_of(edit self, top: Term, bottom: Term) -> Term? {
 
 // A sum or a product that's being put together, at the end of the store's own list of parts. So
 // nothing else may be built between `begin` and `end`.
-pub type Draft { start: Size }
+type Draft { start: Size }
 
-pub fn Store.begin(self) -> Draft { Draft { start: @links.size } }
+fn Store.begin(self) -> Draft { Draft { start: @links.size } }
 
 // Adds a term to the draft. A sum inside a sum is flattened, and so is a product in a product.
-pub inline fn Store.add(edit self, kind: Kind, part: Term) {
+inline fn Store.add(edit self, kind: Kind, part: Term) {
+  claim @has_same_terms(old self) and (old @links).is_prefix_of(@links)
+
   if @kind(part) != kind { return @links.push(part) }
   @add_parts(part, 0, @node(part).count)
 }
 
 // Adds some of a term's parts to the draft.
-pub inline fn Store.add_parts(edit self, term: Term, from: Size, to: Size) {
+inline fn Store.add_parts(edit self, term: Term, from: Size, to: Size) {
+  claim @has_same_terms(old self) and (old @links).is_prefix_of(@links)
+
   first = Int(@node(term).payload)
   for at in first + from..first + to { @links.push(@links[at]) }
 }
 
-pub inline fn Store.end(edit self, kind: Kind, draft: Draft) -> Term {
-  if @links.size > draft.start + 1 { return @intern_draft(kind, draft) }
+inline fn Store.end(edit self, kind: Kind, draft: Draft) -> Term {
+  proved require draft.start >= @used_links.size
+
+  if @links.size != draft.start + 1 { return @intern_draft(kind, draft) }
   @links.pop() else panic("a draft has a part")
 }
 
