@@ -11,6 +11,10 @@ type Form = small(Small, SmallDenominator) | large(Integer, LargeDenominator)
 
 // A fraction is in lowest terms, and is small whenever it fits, so `==` compares values.
 pub type Fraction { form: Form }
+  claim if @form is :small(top, bottom) { ratio.is_reduced(top, bottom) }
+  claim if @form is :large(top, bottom) {
+    top.value().abs() > ratio.max_small or bottom.value() > ratio.max_small
+  }
 
 spec fn Fraction.top(self) -> Int {
   match @form {
@@ -38,8 +42,8 @@ pub fn Fraction.whole(value: Int) -> Fraction {
   Fraction { form: :large(Integer.from_int(value), Integer.from_int(1)) }
 }
 
-// The ratio has to be in lowest terms.
 pub fn Fraction.from_small(value: Ratio) -> Fraction {
+  proved require ratio.is_reduced(value.top, value.bottom)
   claim result.top() == value.top and result.bottom() == value.bottom
 
   Fraction { form: :small(value.top, value.bottom) }
@@ -48,6 +52,7 @@ pub fn Fraction.from_small(value: Ratio) -> Fraction {
 // Returns none unless the fraction is small.
 pub fn Fraction.to_small(self) -> Ratio? {
   claim if result is some(small) { small.top == @top() and small.bottom == @bottom() }
+  claim if result is some(small) { ratio.is_reduced(small.top, small.bottom) }
 
   :small(top, bottom) = @form else return none
   Ratio { top, bottom }
@@ -91,6 +96,7 @@ fn reduce_small(numerator: Int, denominator: Int) -> Fraction {
 
   if denominator == 1 { return Fraction.whole(numerator) }
   divisor = numerator.gcd(denominator)
+  proof ratio.dividing_by_gcd_reduces(numerator, denominator)
   (top, bottom) = (numerator / divisor, denominator / divisor)
   if Small.of(top) is some(small_top) and SmallDenominator.of(bottom) is some(small_bottom) {
     return Fraction { form: :small(small_top, small_bottom) }
@@ -105,7 +111,8 @@ fn reduce_large(numerator: Integer, denominator: Integer) -> Fraction {
   divisor = numerator.magnitude.gcd(denominator.magnitude).to_integer()
   (top, bottom) = (divide_exactly(numerator, divisor), divide_exactly(denominator, divisor))
   if to_small(top) is some(small_top) and to_small(bottom) is some(small_bottom) {
-    return Fraction { form: :small(small_top, small_bottom) }
+    // No proof covers the library's gcd, so a small result doesn't rely on it.
+    return reduce_small(small_top, small_bottom)
   }
 
   Fraction { form: :large(top, bottom) }

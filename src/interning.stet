@@ -100,6 +100,10 @@ inline fn small_node(value: Ratio, term: Term) -> Node {
 }
 
 fn Store.intern_small(edit self, value: Ratio) -> Term {
+  proved require ratio.is_reduced(value.top, value.bottom)
+  proved require not is_preset_number(value.top, value.bottom)
+  claim @has(result) and @small_value(result) == value
+
   (slot, found) = @probe(small_hash(value), node => {
     node.kind is :number and node.payload == value.top + max_small and node.count == value.bottom
   })
@@ -108,6 +112,9 @@ fn Store.intern_small(edit self, value: Ratio) -> Term {
 }
 
 fn Store.intern_large(edit self, value: Fraction) -> Term {
+  proved require value.to_small() is none
+  claim @has(result) and @value(result) == value
+
   hash = scramble(:number, value.fingerprint())
   (slot, found) = @probe(hash, node => {
     node.kind is :number and node.count == 0 and @large_numbers[node.payload] == value
@@ -158,6 +165,8 @@ fn Store.intern_single(edit self, kind: Kind, part: Term) -> Term {
 
 // Most terms have two parts, so this has no loops, and is copied for each kind.
 inline fn Store.intern_pair(edit self, kind: Kind, first: Term, second: Term) -> Term {
+  require not kind.is_leaf
+
   hash = @hash_of(kind, [first, second])
   (slot, found) = @probe(hash, node => node.hash == hash)
   if found is some(term) {
@@ -177,6 +186,7 @@ fn Store.intern_other_pair(edit self, kind: Kind, first: Term, second: Term) -> 
 }
 
 fn Store.intern_draft(edit self, kind: Kind, draft: Draft) -> Term {
+  require not kind.is_leaf
   proved require draft.start >= @used_links.size
 
   parts = @links[draft.start..]
@@ -345,6 +355,13 @@ fn Store.sorted_keys(self, parts: [Term]) -> List<u32> {
 // Returns the slot that holds the wanted term, and the term, or else the empty slot where it
 // belongs.
 inline fn Store.probe(self, hash: u32, is_wanted: fn(Node) -> Bool) -> (Size, Term?) {
+  claim if result.1 is some(term) { @has(term) and is_wanted(@nodes[Int(term)]) }
+  claim if result.1 is none {
+    @slots.is_next_for(hash, result.0) and every index in preset_count..@nodes.size {
+      if filing_hash(@nodes[index], index, @used_links) == hash { not is_wanted(@nodes[index]) }
+    }
+  }
+
   (slot, index) = @slots.probe(hash, index => is_wanted(@nodes[index]))
   (slot, index.map(found => Term(found)))
 }
@@ -354,9 +371,10 @@ inline fn Store.next_term(self) -> Term { Term(u32(@nodes.size)) }
 // The node's parts have to be in the list already.
 inline fn Store.insert(edit self, slot: Size, node: Node) -> Term {
   proved require is_linked(node, @nodes.size, @links)
+  proved require are_leaves_sound(@nodes + [node], @large_numbers)
   proved require @slots.is_next_for(filing_hash(node, @nodes.size, @links), slot)
   claim Int(result) == old @nodes.size and @nodes == old @nodes + [node]
-  claim @links == old @links and @used_links == @links
+  claim @links == old @links and @used_links == @links and @large_numbers == old @large_numbers
 
   term = @next_term()
   @nodes.push(node)

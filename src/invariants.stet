@@ -57,3 +57,52 @@ spec fn are_all_filed(nodes: [Node], links: [Term], table: Slots) -> Bool {
 spec fn are_all_linked(nodes: [Node], links: [Term]) -> Bool {
   every index, node in nodes { is_linked(node, index, links) }
 }
+
+spec fn is_small(node: Node) -> Bool { node.kind is :number and node.count > 0 }
+
+spec fn is_large(node: Node) -> Bool { node.kind is :number and node.count == 0 }
+
+// This is true of each number and register that isn't a preset, and no letter is added.
+spec fn is_sound_leaf(node: Node, large_numbers: [Fraction]) -> Bool {
+  top = Int(node.payload) - max_small
+  if is_small(node) {
+    ratio.is_reduced(top, node.count)
+      and not is_preset_number(top, node.count)
+      and node.hash == scramble(:number, u64(node.payload) | (u64(node.count) << 32))
+  } else if is_large(node) {
+    large_numbers.get(node.payload) is some(value)
+      and value.to_small() is none
+      and node.hash == scramble(:number, value.fingerprint())
+  } else {
+    node.kind is :register and node.hash == scramble(:register, node.payload)
+  }
+}
+
+spec fn is_preset_number(top: Int, bottom: Int) -> Bool {
+  bottom == 1 and lowest_preset <= top < lowest_preset + preset_numbers
+}
+
+spec fn are_equal_leaves(a: Node, b: Node, large_numbers: [Fraction]) -> Bool {
+  a.kind == b.kind
+    and if is_large(a) and is_large(b) {
+      large_numbers.get(a.payload) == large_numbers.get(b.payload)
+    } else {
+      a.payload == b.payload and (a.kind is not :number or a.count == b.count)
+    }
+}
+
+// No number, letter or register is stored twice, and each small number is in lowest terms.
+spec fn are_leaves_sound(nodes: [Node], large_numbers: [Fraction]) -> Bool {
+  opaque
+  every index in preset_count..nodes.size {
+    node = nodes[index]
+    (node.depth == 0) == node.kind.is_leaf
+      and if node.kind.is_leaf {
+        is_sound_leaf(node, large_numbers) and every earlier in 0..index {
+          not are_equal_leaves(nodes[earlier], node, large_numbers)
+        }
+      } else {
+        true
+      }
+  }
+}

@@ -14,20 +14,20 @@ import ./slots { Slots }
 
 pub type Term = distinct u32
 
-pub table Kind | is_unordered: Bool {
-  number       | false
-  letter       | false
-  sum          | true
-  product      | true
-  negation     | false
-  quotient     | false
-  power        | false
-  equation     | false
+pub table Kind | is_leaf: Bool | is_unordered: Bool {
+  number       | true          | false
+  letter       | true          | false
+  sum          | false         | true
+  product      | false         | true
+  negation     | false         | false
+  quotient     | false         | false
+  power        | false         | false
+  equation     | false         | false
   // The rest appear only in rules.
-  calculation  | false
-  gcd          | false
-  lcm          | false
-  register     | false  // A compiled rule has one of these in place of each letter.
+  calculation  | false         | false
+  gcd          | false         | false
+  lcm          | false         | false
+  register     | true          | false  // A compiled rule has one of these in place of each letter.
 }
 
 // Terms are walked by recursion, so whatever reads or rewrites them keeps them within this depth.
@@ -70,6 +70,7 @@ pub type Store {
   claim presets.nodes.is_prefix_of(@nodes) and @used_links.is_prefix_of(@links)
   claim are_all_linked(@nodes, @used_links)
   claim are_all_filed(@nodes, @used_links, @slots)
+  claim are_leaves_sound(@nodes, @large_numbers)
 
   // A term never changes once it has been made.
   claim every method except [reset_to] { @extends(old self) }
@@ -152,8 +153,10 @@ pub fn Store.value(self, term: Term) -> Fraction? {
   if @kind(term) is :number { @large_numbers[@node(term).payload] } else { none }
 }
 
-// Returns none unless the term is a small number. The ratio is in lowest terms.
+// Returns none unless the term is a small number.
 pub inline fn Store.small_value(self, term: Term) -> Ratio? {
+  claim if result is some(value) { ratio.is_reduced(value.top, value.bottom) }
+
   node = @node(term)
   if node.kind is not :number or node.count == 0 { return none }
   Ratio { top: Int(node.payload) - max_small, bottom: node.count }
@@ -210,11 +213,15 @@ pub fn Store.unordered_hash(self, term: Term) -> u32 { @node(term).hash }
 pub fn Store.is_same(self, a: Term, b: Term) -> Bool { @unordered_key(a) == @unordered_key(b) }
 
 pub fn Store.number(edit self, value: Fraction) -> Term {
+  claim @value(result) == value
+
   if value.to_small() is some(small) { @small_number(small) } else { @intern_large(value) }
 }
 
-// The ratio has to be in lowest terms.
 pub inline fn Store.small_number(edit self, value: Ratio) -> Term {
+  proved require ratio.is_reduced(value.top, value.bottom)
+  claim @has(result) and @small_value(result) == value
+
   at = value.top - lowest_preset
   if value.bottom == 1 and 0 <= at < preset_numbers { Term(u32(at)) } else { @intern_small(value) }
 }
@@ -273,7 +280,7 @@ fn Store.flip_leading_sign(edit self, term: Term) -> Term {
 inline fn Store.negated_number(edit self, number: Term) -> Term {
   if @small_value(number) is some(value) { return @small_number(value.negated()) }
 
-  @intern_large(@large_numbers[@node(number).payload].negated())
+  @number(@large_numbers[@node(number).payload].negated())
 }
 
 // Returns the top and bottom of a quotient, or of a number that isn't whole.
