@@ -166,9 +166,11 @@ fn Store.intern_single(edit self, kind: Kind, part: Term) -> Term {
 // Most terms have two parts, so this has no loops, and is copied for each kind.
 inline fn Store.intern_pair(edit self, kind: Kind, first: Term, second: Term) -> Term {
   require not kind.is_leaf
+  claim @is_made_of(result, kind, [first, second])
 
   hash = @hash_of(kind, [first, second])
   (slot, found) = @probe(hash, node => node.hash == hash)
+  proof originals_stand_for_all(self, kind, [first, second])
   if found is some(term) {
     if @kind(term) == kind and @has_parts(term, [first, second]) { return term }
     return @intern_other_pair(kind, first, second)
@@ -188,11 +190,13 @@ fn Store.intern_other_pair(edit self, kind: Kind, first: Term, second: Term) -> 
 fn Store.intern_draft(edit self, kind: Kind, draft: Draft) -> Term {
   require not kind.is_leaf
   proved require draft.start >= @used_links.size
+  claim @is_made_of(result, kind, (old @links)[draft.start..])
 
   parts = @links[draft.start..]
   hash = @hash_of(kind, parts)
   var (slot, found) = @probe(hash, node => node.hash == hash and node.kind == kind)
   var original: Term? = none
+  proof originals_stand_for_all(self, kind, parts)
   if found is some(term) and not @has_parts(term, parts) {
     (slot, found, original) = @find_reordered(kind, hash, parts)
   }
@@ -202,13 +206,24 @@ fn Store.intern_draft(edit self, kind: Kind, draft: Draft) -> Term {
     return term
   }
 
+  prove is_missing(@nodes, @used_links, kind, parts, original)
+
   @insert(slot, @describe(kind, hash, draft.start, parts, original else @next_term()))
 }
 
 inline fn Store.hash_of(self, kind: Kind, parts: [Term]) -> u32 {
+  claim result == hash_for(@nodes, kind, parts)
+  claim every part in parts { @has(part) }
+
   // Counting the first part again tells a/b from b/a.
   var total = if kind is :sum | :product { 0 } else { u64(@node(parts[0]).hash) << 32 }
-  for part in parts { total +%= @node(part).hash }
+  spec first = Int(total)
+  for at, part in parts {
+    invariant total == (first + parts[..at].sum(each => hash_at(@nodes, each))).floor_mod(1 << 64)
+
+    total +%= @node(part).hash
+  }
+
   scramble(kind, total)
 }
 
@@ -303,6 +318,9 @@ inline fn Store.describe_product(self, edit node: Node, factors: [Term], has_num
 }
 
 inline fn Store.has_parts(self, term: Term, parts: [Term]) -> Bool {
+  proved require @has(term) and @nodes[Int(term)].depth > 0
+  claim result == (@parts(term) == parts)
+
   node = @node(term)
   if node.count != parts.size { return false }
 
@@ -317,6 +335,11 @@ inline fn Store.has_parts(self, term: Term, parts: [Term]) -> Bool {
 // Returns the slot for a term whose hash is also another's, the term if it's there, and its
 // original.
 fn Store.find_reordered(self, kind: Kind, hash: u32, parts: [Term]) -> (Size, Term?, Term?) {
+  proved require not kind.is_leaf
+    and are_in(@nodes, parts)
+    and hash == hash_for(@nodes, kind, parts)
+  claim if result.1 is some(term) { @is_made_of(term, kind, parts) }
+  claim if result.1 is none { is_missing(@nodes, @used_links, kind, parts, result.2) }
   claim if result.1 is none {
     @slots.is_next_for(if result.2 is none { hash } else { ordered_hash(kind, parts) }, result.0)
   }
@@ -325,7 +348,13 @@ fn Store.find_reordered(self, kind: Kind, hash: u32, parts: [Term]) -> (Size, Te
     node.hash == hash and node.kind == kind and @is_reordering(kind, node.original, parts)
   })
 
+  proof originals_stand_for_all(self, kind, parts)
+  prove if similar is none {
+    every index in 0..@nodes.size { not is_original_for(@nodes, @used_links, index, kind, parts) }
+  }
+
   original = @node(similar else return (free_slot, none, none)).original
+  prove is_original_for(@nodes, @used_links, Int(original), kind, parts)
   if @has_parts(original, parts) { return (free_slot, original, original) }
 
   (slot, found) = @probe(ordered_hash(kind, parts), node => {
@@ -336,19 +365,39 @@ fn Store.find_reordered(self, kind: Kind, hash: u32, parts: [Term]) -> (Size, Te
 }
 
 fn Store.is_reordering(self, kind: Kind, term: Term, parts: [Term]) -> Bool {
+  require Int(term) < @nodes.size, every part in parts { Int(part) < @nodes.size }
+  claim result == are_alike(@nodes, kind, @parts(term), parts)
+  claim never panics
+  claim terminates
+
   own = @children(term)
+  prove own == @parts(term) and are_in(@nodes, own)
   if own.size != parts.size { return false }
 
   var same_start = 0
-  while same_start < own.size and @is_same(own[same_start], parts[same_start]) { same_start += 1 }
+  while same_start < own.size and @is_same(own[same_start], parts[same_start]) {
+    invariant 0 <= same_start <= own.size
+    invariant every at in 0..same_start { key_of(@nodes, own[at]) == key_of(@nodes, parts[at]) }
+
+    same_start += 1
+  }
+
+  proof alike_after_same_start(@nodes, kind, own, parts, same_start)
   if same_start == own.size or not kind.is_unordered { return same_start == own.size }
 
   (left, right) = (own[same_start..], parts[same_start..])
-  if left is [a, b] and right is [c, d] { return @is_same(a, d) and @is_same(b, c) }
+  if left is [a, b] and right is [c, d] {
+    proof pairs_in_any_order(keys_of(@nodes, left), keys_of(@nodes, right))
+    return @is_same(a, d) and @is_same(b, c)
+  }
+
+  proof sorting_tells_permutations(keys_of(@nodes, left), keys_of(@nodes, right))
   @sorted_keys(left) == @sorted_keys(right)
 }
 
 fn Store.sorted_keys(self, parts: [Term]) -> List<u32> {
+  claim result == keys_of(@nodes, parts).sorted()
+
   parts.map(part => @unordered_key(part)).sorted()
 }
 
@@ -372,10 +421,13 @@ inline fn Store.next_term(self) -> Term { Term(u32(@nodes.size)) }
 inline fn Store.insert(edit self, slot: Size, node: Node) -> Term {
   proved require is_linked(node, @nodes.size, @links)
   proved require are_leaves_sound(@nodes + [node], @large_numbers)
+  proved require node.depth == 0
+    or is_new_compound(@nodes, @used_links, node, parts_of(node, @links))
   proved require @slots.is_next_for(filing_hash(node, @nodes.size, @links), slot)
   claim Int(result) == old @nodes.size and @nodes == old @nodes + [node]
   claim @links == old @links and @used_links == @links and @large_numbers == old @large_numbers
 
+  proof adding_keeps_compounds_sound(@nodes, @used_links, node, @links)
   term = @next_term()
   @nodes.push(node)
   @used_links = proof_only(@links)

@@ -10,6 +10,19 @@ pub spec fn Store.extends(self, earlier: Store) -> Bool {
   earlier.nodes.is_prefix_of(@nodes) and earlier.used_links.is_prefix_of(@used_links)
 }
 
+pub spec fn Store.parts(self, term: Term) -> [Term] {
+  if @has(term) { parts_of(@nodes[Int(term)], @used_links) } else { [] }
+}
+
+// Says whether the term is the one with this kind and these parts, in this order.
+pub spec fn Store.is_made_of(self, term: Term, kind: Kind, parts: [Term]) -> Bool {
+  @has(term) and not kind.is_leaf and @nodes[Int(term)].kind == kind and @parts(term) == parts
+}
+
+pub spec fn Store.are_alike(self, kind: Kind, a: [Term], b: [Term]) -> Bool {
+  are_alike(@nodes, kind, a, b)
+}
+
 spec fn Store.has_same_terms(self, other: Store) -> Bool {
   @nodes == other.nodes and @used_links == other.used_links
 }
@@ -105,4 +118,122 @@ spec fn are_leaves_sound(nodes: [Node], large_numbers: [Fraction]) -> Bool {
         true
       }
   }
+}
+
+spec fn are_in(nodes: [Node], parts: [Term]) -> Bool {
+  every part in parts { Int(part) < nodes.size }
+}
+
+spec fn key_of(nodes: [Node], term: Term) -> u32 {
+  if Int(term) < nodes.size { u32(nodes[Int(term)].original) } else { 0 }
+}
+
+spec fn hash_at(nodes: [Node], term: Term) -> u32 {
+  if Int(term) < nodes.size { nodes[Int(term)].hash } else { 0 }
+}
+
+spec fn keys_of(nodes: [Node], parts: [Term]) -> [u32] { parts.map(part => key_of(nodes, part)) }
+
+// Says whether two lists of parts have the same keys, in any order if that's all right for the
+// kind.
+spec fn are_alike(nodes: [Node], kind: Kind, a: [Term], b: [Term]) -> Bool {
+  opaque
+  if kind.is_unordered {
+    is_permutation(keys_of(nodes, a), keys_of(nodes, b))
+  } else {
+    keys_of(nodes, a) == keys_of(nodes, b)
+  }
+}
+
+spec fn hash_for(nodes: [Node], kind: Kind, parts: [Term]) -> u32 {
+  opaque
+  first = if kind.is_unordered or parts.size == 0 { 0 } else { Int(hash_at(nodes, parts[0])) }
+  scramble(
+    kind,
+    u64((first * (1 << 32) + parts.sum(part => hash_at(nodes, part))).floor_mod(1 << 64)),
+  )
+}
+
+// A term's parts are older and shallower. Its original is alike, and is its own original.
+spec fn is_sound_compound(nodes: [Node], links: [Term], index: Int) -> Bool {
+  require 0 <= index < nodes.size
+
+  node = nodes[index]
+  parts = parts_of(node, links)
+  (every part in parts { Int(part) < index and nodes[Int(part)].depth < node.depth })
+    and node.hash == hash_for(nodes, node.kind, parts)
+    and Int(node.original) <= index
+    and is_original(nodes, Int(node.original))
+    and nodes[Int(node.original)].depth > 0
+    and nodes[Int(node.original)].kind == node.kind
+    and nodes[Int(node.original)].hash == node.hash
+    and are_alike(nodes, node.kind, parts_of(nodes[Int(node.original)], links), parts)
+}
+
+spec fn is_original(nodes: [Node], index: Int) -> Bool {
+  0 <= index < nodes.size and Int(nodes[index].original) == index
+}
+
+// Two terms differ in kind or in their parts, and two originals differ by more than order.
+spec fn are_distinct(nodes: [Node], links: [Term], a: Int, b: Int) -> Bool {
+  require 0 <= a < nodes.size, 0 <= b < nodes.size
+
+  (kind, left, right) = (nodes[a].kind, parts_of(nodes[a], links), parts_of(nodes[b], links))
+  kind != nodes[b].kind
+    or (left != right
+      and not (is_original(nodes, a)
+        and is_original(nodes, b)
+        and are_alike(nodes, kind, left, right)))
+}
+
+spec fn are_compounds_sound(nodes: [Node], links: [Term]) -> Bool {
+  opaque
+  every index in 0..nodes.size {
+    if nodes[index].depth > 0 {
+      is_sound_compound(nodes, links, index) and every earlier in 0..index {
+        if nodes[earlier].depth > 0 { are_distinct(nodes, links, earlier, index) }
+      }
+    }
+  }
+}
+
+// Says whether a node with these parts would be sound, and unlike all the others.
+spec fn is_new_compound(nodes: [Node], links: [Term], node: Node, parts: [Term]) -> Bool {
+  (every part in parts {
+    Int(part) < nodes.size and nodes[Int(part)].depth < node.depth
+  })
+    and node.hash == hash_for(nodes, node.kind, parts)
+    and is_missing(nodes, links, node.kind, parts, nodes.get(Int(node.original))?.original)
+    and (Int(node.original) == nodes.size or is_original(nodes, Int(node.original)))
+}
+
+// Says that no term has this kind and these parts, and which original is alike, if any is.
+spec fn is_missing(
+  nodes: [Node],
+  links: [Term],
+  kind: Kind,
+  parts: [Term],
+  original: Term?,
+) -> Bool {
+  opaque
+  (every node in nodes {
+    node.depth == 0 or node.kind != kind or parts_of(node, links) != parts
+  })
+    and match original {
+      some(term) => is_original_for(nodes, links, Int(term), kind, parts)
+      none => every index in 0..nodes.size { not is_original_for(nodes, links, index, kind, parts) }
+    }
+}
+
+spec fn is_original_for(
+  nodes: [Node],
+  links: [Term],
+  index: Int,
+  kind: Kind,
+  parts: [Term],
+) -> Bool {
+  is_original(nodes, index)
+    and nodes[index].depth > 0
+    and nodes[index].kind == kind
+    and are_alike(nodes, kind, parts_of(nodes[index], links), parts)
 }

@@ -5,7 +5,7 @@
 // that differs from it only in order.
 //
 // The constructors do no algebra. They only make two ways of writing one thing into one node.
-part interning, invariants
+part interning, invariants, proofs/terms
 
 import ./fraction { Fraction }
 import ./ratio { Ratio, max_small }
@@ -71,6 +71,7 @@ pub type Store {
   claim are_all_linked(@nodes, @used_links)
   claim are_all_filed(@nodes, @used_links, @slots)
   claim are_leaves_sound(@nodes, @large_numbers)
+  claim are_compounds_sound(@nodes, @used_links)
 
   // A term never changes once it has been made.
   claim every method except [reset_to] { @extends(old self) }
@@ -126,6 +127,8 @@ pub inline fn Store.mark(self, term: Term, likeness: Likeness) -> u64 {
 }
 
 pub inline fn Store.children(self, term: Term) -> [Term] {
+  claim result == @parts(term)
+
   node = @node(term)
   if node.depth == 0 { return @links[..0] }
   @links[node.payload..Int(node.payload) + node.count]
@@ -456,4 +459,42 @@ fn Store.sort_factors(edit self, product: Term) -> Term {
   @add(:product, product)
   @links[draft.start..].sort_by(factor => @nodes[Int(factor)].rank)
   @intern_draft(:product, draft)
+}
+
+// Equal subexpressions are stored once: two terms with the same kind and parts are one term.
+pub proof fn equal_terms_are_one(store: Store, a: Term, b: Term, kind: Kind, parts: [Term]) {
+  require store.is_made_of(a, kind, parts), store.is_made_of(b, kind, parts)
+  claim a == b
+}
+
+// So are two numbers with the same numerator and denominator.
+pub proof fn equal_numbers_are_one(store: Store, a: Term, b: Term) {
+  require store.has(a), store.has(b)
+  claim if store.value(a) is some(value) and store.value(b) == value { a == b }
+}
+
+// Two terms have the same key exactly when their parts' keys are the same, in any order in a sum or
+// a product. A number or a letter has a key of its own.
+pub proof fn keys_ignore_only_order(store: Store, a: Term, b: Term) {
+  require store.has(a), store.has(b)
+  claim store.is_same(a, b)
+    == if store.kind(a).is_leaf {
+      a == b
+    } else {
+      store.kind(a) == store.kind(b)
+        and store.are_alike(store.kind(a), store.parts(a), store.parts(b))
+    }
+
+  claim if store.is_same(a, b) { store.unordered_hash(a) == store.unordered_hash(b) }
+
+  (nodes, links, kind) = (store.nodes, store.used_links, store.kind(a))
+  (left, right) = (store.parts(a), store.parts(b))
+  if not kind.is_leaf and not store.kind(b).is_leaf {
+    prove is_sound_compound(nodes, links, Int(a)) and is_sound_compound(nodes, links, Int(b))
+    original = store.parts(nodes[Int(a)].original)
+    originals_stand_for_all(store, kind, right)
+    alike_is_symmetric(nodes, kind, original, left)
+    alike_is_transitive(nodes, kind, left, original, right)
+    alike_is_transitive(nodes, kind, original, left, right)
+  }
 }
