@@ -56,6 +56,8 @@ pub inline fn Finder.step(
   edit store: Store,
   edit line: Line,
 ) -> Progress {
+  claim store.extends(old store)
+
   var best = nothing_yet
   for position, part in line.parts() {
     best = max(best, rank(@priority(machine, edit store, part), position))
@@ -112,6 +114,8 @@ inline fn Finder.priority(edit self, machine: Machine, edit store: Store, term: 
 }
 
 fn Finder.search(edit self, machine: Machine, edit store: Store, term: Term) -> u32 {
+  claim store.extends(old store)
+
   found = if store.children(term) is [first, second] {
     @search_pair(machine, edit store, term, first, second)
   } else {

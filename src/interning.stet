@@ -211,9 +211,9 @@ fn Store.intern_draft(edit self, kind: Kind, draft: Draft) -> Term {
   @insert(slot, @describe(kind, hash, draft.start, parts, original else @next_term()))
 }
 
-inline fn Store.hash_of(self, kind: Kind, parts: [Term]) -> u32 {
-  claim result == hash_for(@nodes, kind, parts)
-  claim every part in parts { @has(part) }
+// Returns the hash that a term with these parts has, or would have.
+pub inline fn Store.hash_of(self, kind: Kind, parts: [Term]) -> u32 {
+  claim result == @hash_for(kind, parts) and @has_all(parts)
 
   // Counting the first part again tells a/b from b/a.
   var total = if kind is :sum | :product { 0 } else { u64(@node(parts[0]).hash) << 32 }

@@ -23,6 +23,17 @@ pub spec fn Store.are_alike(self, kind: Kind, a: [Term], b: [Term]) -> Bool {
   are_alike(@nodes, kind, a, b)
 }
 
+pub spec fn Store.has_all(self, parts: [Term]) -> Bool { are_in(@nodes, parts) }
+
+// These say what `kind`, `unordered_key` and `unordered_hash` do, for any term.
+pub spec fn Store.kind_of(self, term: Term) -> Kind { @nodes.get(Int(term))?.kind else :number }
+
+pub spec fn Store.key_of(self, term: Term) -> u32 { key_of(@nodes, term) }
+
+pub spec fn Store.hash_at(self, term: Term) -> u32 { hash_at(@nodes, term) }
+
+pub spec fn Store.hash_for(self, kind: Kind, parts: [Term]) -> u32 { hash_for(@nodes, kind, parts) }
+
 spec fn Store.has_same_terms(self, other: Store) -> Bool {
   @nodes == other.nodes and @used_links == other.used_links
 }

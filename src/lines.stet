@@ -1,5 +1,7 @@
 // A line of a solution is a whole expression. It changes at every step and is seldom seen again. So
 // an equation or a short sum is kept as a row of parts, and only those go into the store.
+part proofs/lines
+
 import ./terms { Kind, Store, Term }
 
 const max_parts = 16
@@ -28,7 +30,42 @@ pub inline fn Line.set(edit self, store: Store, term: Term) {
 pub inline fn Line.parts(self) -> [Term] { @slots[..@count] }
 
 pub fn Line.to_term(self, edit store: Store) -> Term {
-  if @count == 1 { @slots[0] } else { store.build(@kind, @parts()) }
+  claim store.extends(old store)
+  claim @is_term(store, result)
+
+  if @count == 1 { @slots[0] } else { store.assemble(@kind, @parts()) }
+}
+
+pub spec fn Line.is_in(self, store: Store) -> Bool { store.has_all(@slots[..@count]) }
+
+pub spec fn Line.is_term(self, store: Store, term: Term) -> Bool {
+  if @count == 1 { term == @slots[0] } else { store.is_made_of(term, @kind, @slots[..@count]) }
+}
+
+// These give the kind and the parts of the line's expression, in either form.
+spec fn Line.whole_kind(self, store: Store) -> Kind {
+  if @count == 1 { store.kind_of(@slots[0]) } else { @kind }
+}
+
+spec fn Line.whole_parts(self, store: Store) -> [Term] {
+  if @count == 1 { store.parts(@slots[0]) } else { @slots[..@count] }
+}
+
+// Says whether two lines show one expression, apart from the order of its sums and products.
+pub spec fn Line.is_same(self, store: Store, other: Line) -> Bool {
+  opaque
+  kind = @whole_kind(store)
+  kind == other.whole_kind(store)
+    and if kind.is_leaf {
+      @count == 1 and other.count == 1 and @slots[0] == other.slots[0]
+    } else {
+      store.are_alike(kind, @whole_parts(store), other.whole_parts(store))
+    }
+}
+
+pub spec fn Line.hash(self, store: Store) -> u32 {
+  opaque
+  if @count == 1 { store.hash_at(@slots[0]) } else { store.hash_for(@kind, @slots[..@count]) }
 }
 
 // Puts `part` in the place of the one at `position`. The line has to have several.
@@ -40,7 +77,7 @@ pub inline fn Line.replace(edit self, edit store: Store, position: Position, par
 fn Line.flatten(edit self, edit store: Store, position: Position) {
   inner = store.children(@slots[position])
   count = Count.of(@count + inner.size - 1) else {
-    term = @to_term(edit store)
+    term = store.build(:sum, @parts())
     return @set(store, term)
   }
 
@@ -67,20 +104,20 @@ pub inline fn Line.replace_pair(
   @replace(edit store, earlier, part)
 }
 
-// This says of a line what the store would say of its term. Lines that differ only in the order of
-// their sums and products have the same hash.
-pub data Summary { size: Int, hash: u64, is_too_deep: Bool, is_undefined: Bool }
+// This says of a line what the store would say of its term.
+pub data Summary { size: Int, hash: u32, is_too_deep: Bool, is_undefined: Bool }
 
 pub inline fn Line.summary(self, store: Store) -> Summary {
+  claim @is_in(store) and result.hash == @hash(store)
+
   around = Int(@count > 1)
-  var size = around, hash: u64 = 0, depth = 0, is_undefined = false
+  var size = around, depth = 0, is_undefined = false
   for part in @parts() {
     size += store.size(part)
-    hash +%= store.unordered_hash(part)
     depth = max(depth, store.depth(part))
     is_undefined |= store.is_undefined(part)
   }
 
-  if @kind is :equation { hash +%= store.unordered_hash(@slots[0]) }
+  hash = if @count == 1 { store.unordered_hash(@slots[0]) } else { store.hash_of(@kind, @parts()) }
   Summary { size, hash, is_too_deep: depth + around > terms.max_nesting, is_undefined }
 }

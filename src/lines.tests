@@ -21,6 +21,7 @@ test "a line changes as its term does" (seed: u32) {
     expect line.to_term(edit store) == term and line.parts() == Line(store, term).parts()
     summary = line.summary(store)
     expect summary.size == store.size(term) and summary.is_undefined == store.is_undefined(term)
+    expect summary.hash == store.unordered_hash(term)
     if rng.chance(0.1) { break }
   }
 }

@@ -31,10 +31,14 @@ pub fn Matcher.new(max_digits: Int) -> Matcher { Matcher { max_digits } }
 // Applies the earliest rule that matches the term itself. It doesn't look for places inside it.
 // A rule that waits gives way to any that doesn't.
 pub fn Matcher.rewrite(edit self, program: Program, edit store: Store, term: Term) -> Rewrite? {
+  claim store.extends(old store)
+
   var address = try program.entries[Int(store.kind(term))]
   var best: Rewrite? = none, best_waiting: Rewrite? = none, first_position: u32 = 0
   @registers[0] = term
   loop {
+    invariant store.extends(old store)
+
     passed = match program.code[address] {
       :fork(other, earliest_rule) => {
         @choices.push(Choice { address: other, earliest_rule })

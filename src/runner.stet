@@ -77,6 +77,8 @@ fn Runner.run(
   edit store: Store,
   parts: [Term],
 ) -> Outcome {
+  claim store.extends(old store)
+
   if not parts.is_empty() {
     (@registers[1], @registers[2]) = (parts[0], parts[parts.size - 1])
   }
@@ -84,6 +86,8 @@ fn Runner.run(
   var address: Size = starts[candidates.rules.trailing_zeros()], from: Size = 0
   var untried = candidates.rules & (candidates.rules - 1)
   loop {
+    invariant store.extends(old store)
+
     op = ops[address]
     passed = match op.move {
       :next_rule => {

@@ -2,8 +2,9 @@
 import ./compiler { Machine }
 import ./finder { Finder }
 import ./lines { Line }
+import ./returns { Lookout }
 import ./terms { Store, Term }
-import ./trail { Loop, Trail }
+import ./trail { Loop }
 
 pub const default_max_steps = 2000
 pub const default_max_size = 10_000
@@ -17,6 +18,16 @@ pub type Ending = finished | looped(Loop) | undefined | too_many_steps | too_lar
 // rules, leads from `lines[n]` to the next.
 pub data Solution { lines: List<Line> = [], rules: List<u32> = [], ending: Ending = :finished }
 
+// No line repeats an earlier one, unless it's the last, and then the solution ends as a loop back
+// to that one. Nothing else ends as a loop, and it names just the rules that were used in between.
+spec fn stops_at_first_return(store: Store, lines: [Line], rules: [u32], ending: Ending) -> Bool {
+  if ending is :looped(found) {
+    returns.is_first_return(store, lines, rules, found)
+  } else {
+    returns.has_no_return(store, lines)
+  }
+}
+
 // Works out `solution` afresh, in the memory that it has. `store` has to have begun as a copy of
 // the machine's, and `finder` must have been used with no other.
 pub fn solve(
@@ -27,6 +38,9 @@ pub fn solve(
   limits: Limits,
   edit solution: Solution,
 ) {
+  claim solution.lines.size == solution.rules.size + 1
+  claim stops_at_first_return(store, solution.lines, solution.rules, solution.ending)
+
   solution.lines.clear()
   solution.rules.clear()
   solution.ending = take_steps(machine, edit store, edit finder, exercise, limits, edit solution)
@@ -40,15 +54,24 @@ inline fn take_steps(
   limits: Limits,
   edit solution: Solution,
 ) -> Ending {
-  var line = Line(store, exercise), seen = Seen {}, trail: Trail? = none
-  var summary = line.summary(store)
-  _ = seen.add(summary.hash)
+  proved require solution.lines.is_empty() and solution.rules.is_empty()
+  claim solution.lines.size == solution.rules.size + 1
+  claim stops_at_first_return(store, solution.lines, solution.rules, result)
+
+  var line = Line(store, exercise), summary = line.summary(store)
+  var lookout = Lookout(proof_only(store), proof_only(line), summary.hash)
   solution.lines.push(line)
   loop {
+    invariant solution.lines.size == solution.rules.size + 1
+    invariant lookout.has_seen(store, solution.lines, solution.rules)
+    invariant returns.has_no_return(store, solution.lines)
+
     // This comes first, or a rule such as `0a -> 0` could hide a division by zero.
     if summary.is_undefined { return :undefined }
 
+    spec before = store
     progress = finder.step(machine, edit store, edit line)
+    proof returns.growing_changes_nothing(lookout, before, store, solution.lines, solution.rules)
     if progress is :finished { return :finished }
     if solution.rules.size >= limits.max_steps { return :too_many_steps }
 
@@ -58,41 +81,12 @@ inline fn take_steps(
       return :too_large(rule)
     }
 
+    spec (shown, used) = (solution.lines, solution.rules)
     solution.lines.push(line)
     solution.rules.push(rule)
-    if seen.add(summary.hash) and find_loop(edit store, solution, edit trail) is some(found) {
+    prove solution.lines[..solution.rules.size] == shown and solution.rules[..used.size] == used
+    if lookout.check(edit store, solution.lines, solution.rules, summary.hash) is some(found) {
       return :looped(found)
     }
   }
-}
-
-// This is a Bloom filter of the lines' hashes, which shows that most lines are new.
-type Seen { words: [u64; 16] = [0; 16] }
-
-// Returns true if the hash may have been added before.
-inline fn Seen.add(edit self, hash: u64) -> Bool {
-  bits = (u64(1) << (hash % 64)) | (u64(1) << ((hash >> 6) % 64)) | (u64(1) << ((hash >> 12) % 64))
-  edit word = @words[(hash >> 18) % 16]
-  was_there = (word & bits) == bits
-  word |= bits
-  was_there
-}
-
-// Brings the trail up to the last line, and says whether that returns to an earlier one.
-fn find_loop(edit store: Store, solution: Solution, edit so_far: Trail?) -> Loop? {
-  if so_far is none { so_far = Trail(key(edit store, solution.lines[0])) }
-  edit trail = so_far else panic("the trail has been started")
-  for step in trail.step_count()..solution.rules.size {
-    if trail.record(solution.rules[step], key(edit store, solution.lines[step + 1]))
-        is some(found) {
-      return found
-    }
-  }
-
-  none
-}
-
-fn key(edit store: Store, line: Line) -> u32 {
-  term = line.to_term(edit store)
-  store.unordered_key(term)
 }

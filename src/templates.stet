@@ -29,6 +29,8 @@ pub fn make_condition(edit store: Store, condition: Condition, places: Map<Term,
 
 // Returns none if a calculation has no exact answer, and then the rule doesn't apply.
 pub fn fill(edit store: Store, template: Term, registers: [Term], max_digits: Int) -> Term? {
+  claim store.extends(old store)
+
   match store.kind(template) {
     :number => template
     :register => registers[store.symbol(template)]

@@ -313,6 +313,15 @@ pub fn Store.build(edit self, kind: Kind, parts: [Term]) -> Term {
   if parts is [only] { @intern_single(kind, only) } else { @join(kind, parts[0], parts[1]) }
 }
 
+// Returns the term that has just these parts, so none of a sum's may be a sum.
+pub fn Store.assemble(edit self, kind: Kind, parts: [Term]) -> Term {
+  claim @is_made_of(result, kind, parts)
+
+  draft = @begin()
+  @links.extend(parts)
+  @intern_draft(kind, draft)
+}
+
 // Builds a term, and puts a product in the usual order.
 pub fn Store.build_tidily(edit self, kind: Kind, parts: [Term]) -> Term {
   @tidy(@build(kind, parts))
@@ -477,19 +486,20 @@ pub proof fn equal_numbers_are_one(store: Store, a: Term, b: Term) {
 // a product. A number or a letter has a key of its own.
 pub proof fn keys_ignore_only_order(store: Store, a: Term, b: Term) {
   require store.has(a), store.has(b)
-  claim store.is_same(a, b)
-    == if store.kind(a).is_leaf {
+
+  spec kind = store.kind_of(a)
+  claim (store.key_of(a) == store.key_of(b))
+    == if kind.is_leaf {
       a == b
     } else {
-      store.kind(a) == store.kind(b)
-        and store.are_alike(store.kind(a), store.parts(a), store.parts(b))
+      kind == store.kind_of(b) and store.are_alike(kind, store.parts(a), store.parts(b))
     }
 
-  claim if store.is_same(a, b) { store.unordered_hash(a) == store.unordered_hash(b) }
+  claim store.is_same(a, b) == (store.key_of(a) == store.key_of(b))
 
-  (nodes, links, kind) = (store.nodes, store.used_links, store.kind(a))
+  (nodes, links) = (store.nodes, store.used_links)
   (left, right) = (store.parts(a), store.parts(b))
-  if not kind.is_leaf and not store.kind(b).is_leaf {
+  if not kind.is_leaf and not store.kind_of(b).is_leaf {
     prove is_sound_compound(nodes, links, Int(a)) and is_sound_compound(nodes, links, Int(b))
     original = store.parts(nodes[Int(a)].original)
     originals_stand_for_all(store, kind, right)

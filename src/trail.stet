@@ -5,7 +5,7 @@ pub data Loop { back_to_step: Size, rules: List<u32> }
 
 // An expression is known by a key. Rule `rules[n]` led from `keys[n]` to `keys[n + 1]`.
 // A new expression nearly always has the highest key so far, and then there's nothing to look up.
-pub type Trail { keys: List<u32>, rules: List<u32>, highest: u32 }
+pub type Trail { pub readonly keys: List<u32>, pub readonly rules: List<u32>, highest: u32 }
   claim @keys.size == @rules.size + 1
   claim every key in @keys { key <= @highest }
 

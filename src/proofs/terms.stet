@@ -214,3 +214,33 @@ proof fn sorting_tells_permutations(a: [u32], b: [u32]) {
   require a.size <= 1 << 48, b.size <= 1 << 48
   claim is_permutation(a, b) == (a.sorted() == b.sorted())
 }
+
+pub proof fn hashes_ignore_order(store: Store, kind: Kind, a: [Term], b: [Term]) {
+  require store.has_all(a), store.has_all(b)
+  claim if store.are_alike(kind, a, b) { store.hash_for(kind, a) == store.hash_for(kind, b) }
+
+  alike_have_one_hash(store.nodes, store.used_links, kind, a, b)
+}
+
+pub proof fn hash_comes_from_parts(store: Store, term: Term) {
+  require store.has(term)
+  claim store.has_all(store.parts(term))
+  claim store.kind_of(term).is_leaf
+    or store.hash_at(term) == store.hash_for(store.kind_of(term), store.parts(term))
+}
+
+pub proof fn term_is_kept(earlier: Store, later: Store, term: Term) {
+  require later.extends(earlier), earlier.has(term)
+  claim later.has(term) and later.kind_of(term) == earlier.kind_of(term)
+  claim later.key_of(term) == earlier.key_of(term) and later.hash_at(term) == earlier.hash_at(term)
+  claim later.parts(term) == earlier.parts(term)
+}
+
+pub proof fn likeness_is_kept(earlier: Store, later: Store, kind: Kind, a: [Term], b: [Term]) {
+  require later.extends(earlier), earlier.has_all(a), earlier.has_all(b)
+  claim later.are_alike(kind, a, b) == earlier.are_alike(kind, a, b)
+  claim later.hash_for(kind, a) == earlier.hash_for(kind, a)
+
+  growing_keeps_alike(earlier.nodes, later.nodes, kind, a, b)
+  growing_keeps_keys(earlier.nodes, later.nodes, kind, a)
+}
