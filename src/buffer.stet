@@ -23,6 +23,9 @@ fn Buffer.grow(edit self, count: Int) {
 }
 
 pub fn Buffer.add(edit self, piece: [u8]) {
+  claim @size == old @size + piece.size and @size <= @bytes.size
+  claim if old @size <= old @bytes.size { @bytes[..@size] == (old @bytes)[..old @size] + piece }
+
   @make_room(piece.size)
   @size = put(edit @bytes, @size, piece)
 }

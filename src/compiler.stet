@@ -23,12 +23,16 @@ pub type Machine {
   claim every rule in @rules {
     rule.grades.lowest <= @grade and @grade <= rule.grades.highest
   }
+  claim @labels.are_for(@rules)
+
+// Says whether it has every one of the book's rules for the grade, in the teacher's order.
+pub spec fn Machine.is_for(self, book: Book, grade: Grade) -> Bool {
+  @grade == grade
+    and @rules == book.rules.filter(rule => rule.grades.lowest <= grade <= rule.grades.highest)
+}
 
 pub fn compile(book: Book, grade: Grade) -> Machine {
-  // Every rule for the grade is kept, in the teacher's order.
-  claim result.grade == grade
-  claim result.rules
-    == book.rules.filter(rule => rule.grades.lowest <= grade <= rule.grades.highest)
+  claim result.is_for(book, grade)
 
   allowed = book.rules.filter(rule => rule.grades.has(grade))
   var store = Store()

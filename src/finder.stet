@@ -10,16 +10,19 @@
 import ./compiler { Machine }
 import ./lines { Line }
 import ./matcher { Matcher, Rewrite }
+import ./rules { Grade }
 import ./runner { Runner }
 import ./terms { Kind, Store, Term }
 
-// `findings` is indexed by term.
+// `findings` is indexed by term, and is for the rules of `grade`.
 pub type Finder {
+  pub readonly grade: Grade? = none,
   matcher: Matcher,
   runner: Runner,
   findings: List<Finding> = [],
   scratch: List<Term> = [],
 }
+  claim every method except [forget] { @grade == old @grade }
 
 pub fn Finder.new(max_digits: Int) -> Finder {
   Finder { matcher: Matcher(max_digits), runner: Runner(max_digits) }
@@ -29,6 +32,9 @@ pub fn Finder.reserve(edit self, term_count: Int) { @findings.reserve(term_count
 
 // Call this before using another machine or store.
 pub fn Finder.forget(edit self, machine: Machine) {
+  claim @grade == machine.grade and every found in @findings { found.priority <= no_step }
+
+  @grade = machine.grade
   @findings.clear()
   if not machine.shortcuts.can_match(:number) and not machine.shortcuts.can_match(:letter) {
     @findings.grow_to(terms.preset_count, Finding { priority: no_step })
@@ -56,6 +62,8 @@ pub inline fn Finder.step(
   edit store: Store,
   edit line: Line,
 ) -> Progress {
+  // A step that was remembered for one grade is never given to another.
+  proved require @grade == machine.grade
   claim store.extends(old store)
 
   var best = nothing_yet
@@ -107,6 +115,8 @@ const nothing_yet = rank(no_step, 0)
 
 // Returns the priority of the term's next step. Afterward, the term has a finding.
 inline fn Finder.priority(edit self, machine: Machine, edit store: Store, term: Term) -> u32 {
+  claim store.extends(old store)
+
   if @findings.get(Int(term)) is some(found) and found.priority != unknown { return found.priority }
 
   // allow(deep-input): the solver only searches lines that are within `max_nesting`
@@ -136,6 +146,8 @@ inline fn Finder.search_pair(
   first: Term,
   second: Term,
 ) -> Finding {
+  claim store.extends(old store)
+
   kind = store.kind(term)
   left = @priority(machine, edit store, first)
   right = @priority(machine, edit store, second)
@@ -157,6 +169,8 @@ inline fn Finder.search_pair(
 }
 
 inline fn Finder.search_any(edit self, machine: Machine, edit store: Store, term: Term) -> Finding {
+  claim store.extends(old store)
+
   var best = nothing_yet
   for position in 0..store.child_count(term) {
     best = max(best, rank(@priority(machine, edit store, store.child(term, position)), position))

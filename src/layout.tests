@@ -13,6 +13,7 @@ fn compare(book: Book, exercises: [Text], max_steps: Int) {
   machine = compiler.compile(book, 9)
   var store = copy machine.store, search = Finder(200), writer = Writer()
   var solution = Solution {}
+  search.forget(machine)
   for exercise in exercises {
     term = reading.parse(exercise, edit store)
     solver.solve(

@@ -57,11 +57,16 @@ pub inline fn next_line(text: [u8], edit at: Size) -> [u8] {
 pub data Batch { number: Size, start: Position, text: List<u8> }
 
 // These batches have the same grade. There's no machine if they have no exercises.
-pub data Job {
-  book: Frozen<Book>,
-  machine: Frozen<Machine>?,
-  batches: List<Batch> = [],
+pub type Job {
+  pub readonly book: Frozen<Book>,
+  pub readonly machine: Frozen<Machine>?,
+  pub readonly batches: List<Batch> = [],
   size: Size = 0,
+}
+  claim if @machine is some(machine) { machine.is_for(@book, machine.grade) }
+
+pub fn Job.with_only(self, take batch: Batch) -> Job {
+  Job { book: @book, machine: @machine, size: batch.text.size, batches: [batch] }
 }
 
 // A batch or a job takes no more lines once it has this much of the sheet.
@@ -74,6 +79,7 @@ pub type Sheet {
   batch_count: Size = 0,
   machines: Map<Grade, Frozen<Machine>> = Map(),
 }
+  claim every grade, machine in @machines { machine.is_for(@book, grade) }
 
 // `grade` is for the exercises above the first `grade` line.
 pub fn Sheet.new(take book: Book, grade: Grade?) -> Sheet {
@@ -121,5 +127,7 @@ fn Sheet.next_batch(edit self, text: [u8], edit at: Size) -> (Batch, Grade?) {
 }
 
 fn Sheet.machine(edit self, grade: Grade) -> Frozen<Machine> {
+  claim result.is_for(@book, grade) and identical(@book, old @book)
+
   @machines.get_or_insert_by(grade, () => Frozen.of(compiler.compile(@book, grade)))
 }

@@ -38,6 +38,7 @@ pub fn solve(
   limits: Limits,
   edit solution: Solution,
 ) {
+  proved require finder.grade == machine.grade
   claim solution.lines.size == solution.rules.size + 1
   claim stops_at_first_return(store, solution.lines, solution.rules, solution.ending)
 
@@ -55,6 +56,7 @@ inline fn take_steps(
   edit solution: Solution,
 ) -> Ending {
   proved require solution.lines.is_empty() and solution.rules.is_empty()
+  proved require finder.grade == machine.grade
   claim solution.lines.size == solution.rules.size + 1
   claim stops_at_first_return(store, solution.lines, solution.rules, result)
 

@@ -10,6 +10,7 @@ pub data Solved { steps: List<Step>, ending: Ending }
 
 pub fn solve(machine: Machine, edit store: Store, exercise: Term, limits: Limits) -> Solved {
   var search = Finder(limits.max_size), solution = Solution {}
+  search.forget(machine)
   solver.solve(machine, edit store, edit search, exercise, limits, edit solution)
   Solved { steps: steps_of(edit store, solution), ending: solution.ending }
 }

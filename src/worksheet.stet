@@ -5,7 +5,6 @@ import ./compiler { Machine }
 import ./finder { Finder }
 import ./layout
 import ./reading
-import ./rules { Grade }
 import ./sheet { Batch, Job }
 import ./skimming
 import ./solver { Limits, Solution }
@@ -25,7 +24,6 @@ pub data Room { store_bytes: Int = default_store_bytes, printed_bytes: Int = def
 pub type Worksheet {
   limits: Limits,
   room: Room,
-  grade: Grade? = none,
   store: Store = Store(),
   finder: Finder,
   writer: Writer = Writer(),
@@ -68,13 +66,19 @@ pub fn Worksheet.work(edit self, job: Job) -> List<Page> {
 }
 
 fn Worksheet.work_batch(edit self, job: Job, batch: Batch, room: Int) -> Page {
+  // An exercise is solved with the book's rules for its own grade, and no others.
+  claim before solver.solve(machine) {
+    last sheet.Position.pass returned some(grade) and machine.is_for(job.book, grade)
+  }
+
   var page = Page { number: batch.number }, position = batch.start, at: Size = 0
   while at < batch.text.size and page.text_size + @out.size <= room {
     line = sheet.next_line(batch.text, edit at)
     {
-      if position.pass(line) is none { continue }
-
+      grade = position.pass(line) else continue
       machine = job.machine else panic("a job with exercises has a machine")
+      if machine.grade != grade { panic("a job's exercises all have its grade") }
+
       @work_exercise(machine, position.exercise_count, line)
       if @solution.ending is not :finished {
         @out.add(layout.other_ending(job.book, machine, @solution))
@@ -88,7 +92,7 @@ fn Worksheet.work_batch(edit self, job: Job, batch: Batch, room: Int) -> Page {
 
   if at < batch.text.size {
     rest = Batch { number: batch.number, start: position, text: batch.text[at..] }
-    page.rest = Job { book: job.book, machine: job.machine, batches: [rest] }
+    page.rest = job.with_only(rest)
   }
 
   page.take_text(edit @out)
@@ -106,9 +110,8 @@ fn Worksheet.reserve(edit self) {
 
 fn Worksheet.work_exercise(edit self, machine: Machine, number: Size, line: [u8]) {
   used = @store.byte_count() - machine.store.byte_count() + @writer.text.size
-  if @grade != machine.grade or used > @room.store_bytes {
-    if @grade is none { @reserve() }
-    @grade = machine.grade
+  if @finder.grade != machine.grade or used > @room.store_bytes {
+    if @finder.grade is none { @reserve() }
     @store.reset_to(machine.store)
     @finder.forget(machine)
     @writer.forget(@store)
