@@ -7,6 +7,8 @@
 // A match whose condition is that nothing else applies is passed outward as one that waits. Any
 // other step displaces it, until it reaches a sum or the whole expression, where the condition is
 // met.
+part places, proofs/finder
+
 import ./compiler { Machine }
 import ./lines { Line }
 import ./matcher { Matcher, Rewrite }
@@ -25,6 +27,8 @@ pub type Finder {
   claim every method except [forget] { @grade == old @grade }
 
 pub fn Finder.new(max_digits: Int) -> Finder {
+  claim every store: Store { result.agrees_with(store) }
+
   Finder { matcher: Matcher(max_digits), runner: Runner(max_digits) }
 }
 
@@ -33,6 +37,7 @@ pub fn Finder.reserve(edit self, term_count: Int) { @findings.reserve(term_count
 // Call this before using another machine or store.
 pub fn Finder.forget(edit self, machine: Machine) {
   claim @grade == machine.grade and every found in @findings { found.priority <= no_step }
+  claim every store: Store { @agrees_with(store) } by { terms.presets_have_no_parts(store) }
 
   @grade = machine.grade
   @findings.clear()
@@ -64,14 +69,25 @@ pub inline fn Finder.step(
 ) -> Progress {
   // A step that was remembered for one grade is never given to another.
   proved require @grade == machine.grade
-  claim store.extends(old store)
+  proved require @agrees_with(store)
+  claim store.extends(old store) and @agrees_with(store)
 
-  var best = nothing_yet
-  for position, part in line.parts() {
-    best = max(best, rank(@priority(machine, edit store, part), position))
+  // A step inside the line goes before any rule for the whole line, and is never left untaken.
+  spec parts = (old line).slots[..old line.count]
+  claim every at, part in parts {
+    if goes_first(@findings, parts, at) and priority_of(@findings, part) >= ready {
+      result is :stepped(rule) | :too_large(rule) and rule == finding_of(@findings, part).rule
+    }
   }
 
-  var (priority, position) = unrank(best)
+  claim if result is :finished {
+    every part in parts { priority_of(@findings, part) == no_step }
+  }
+
+  var (priority, position) = @first_part(machine, edit store, line.parts())
+  proof first_part_decides(@findings, line.kind, parts, position)
+  spec (ranked, inner) = (@findings, priority)
+  prove every part in parts { no_step <= priority_of(ranked, part) <= inner }
   if priority < ready and line.count > 1 {
     match @runner.match_parts(machine.shortcuts, edit store, line.kind, line.parts()) {
       :matched(own) if priority == no_step or not own.waits => {
@@ -85,7 +101,10 @@ pub inline fn Finder.step(
       }
       :gave_up => {
         term = line.to_term(edit store)
+        spec built = store
         priority = @priority(machine, edit store, term)
+        proof terms.term_is_kept(built, store, term)
+        proof step_inside_is_kept(@findings, ranked, store, term, position)
         if priority == no_step { return :finished }
         (line.slots[0], line.count, position) = (term, 1, 0)
       }
@@ -106,16 +125,54 @@ pub inline fn Finder.step(
   :stepped(found.rule)
 }
 
-// The best part has the highest priority, and then the lowest position, and so the highest rank.
-inline fn rank(priority: u32, position: Size) -> u64 { (u64(priority) << 32) | ~u32(position) }
+// Returns the priority and the position of the part whose step goes first.
+inline fn Finder.first_part(
+  edit self,
+  machine: Machine,
+  edit store: Store,
+  parts: [Term],
+) -> (u32, Size) {
+  proved require @agrees_with(store) and not parts.is_empty()
+  claim store.extends(old store) and @agrees_with(store) and are_known(@findings, parts)
+  claim goes_first(@findings, parts, result.1)
+    and result.0 == priority_of(@findings, parts[result.1])
 
-inline fn unrank(ranked: u64) -> (u32, Size) { (u32(ranked >> 32), ~u32.wrap(ranked)) }
+  var best = nothing_yet
+  for position, part in parts {
+    invariant store.extends(old store) and @agrees_with(store)
+    invariant ranks_first(@findings, parts[..position], best)
+
+    spec (earlier, leader) = (@findings, best)
+    best = max(best, rank(@priority(machine, edit store, part), position))
+    proof rank_next_part(@findings, earlier, Int(part) + 1, parts, position, leader)
+  }
+
+  unrank(best)
+}
+
+// The best part has the highest priority, and then the lowest position, and so the highest rank.
+inline fn rank(priority: u32, position: Size) -> u64 {
+  claim result == (Int(priority) << 32) + (u32.max_value() - position)
+    and position <= u32.max_value()
+
+  (u64(priority) << 32) | ~u32(position)
+}
+
+inline fn unrank(ranked: u64) -> (u32, Size) {
+  claim ranked == (Int(result.0) << 32) + (u32.max_value() - result.1)
+    and result.1 <= u32.max_value()
+
+  (u32(ranked >> 32), ~u32.wrap(ranked))
+}
 
 const nothing_yet = rank(no_step, 0)
 
 // Returns the priority of the term's next step. Afterward, the term has a finding.
 inline fn Finder.priority(edit self, machine: Machine, edit store: Store, term: Term) -> u32 {
-  claim store.extends(old store)
+  proved require @agrees_with(store)
+  claim store.extends(old store) and @agrees_with(store)
+  claim only_learns(@findings, old @findings, Int(term) + 1)
+  claim result == priority_of(@findings, term) and result != unknown
 
   if @findings.get(Int(term)) is some(found) and found.priority != unknown { return found.priority }
 
@@ -124,7 +181,10 @@ inline fn Finder.priority(edit self, machine: Machine, edit store: Store, term: 
 }
 
 fn Finder.search(edit self, machine: Machine, edit store: Store, term: Term) -> u32 {
-  claim store.extends(old store)
+  proved require @agrees_with(store) and priority_of(@findings, term) == unknown
+  claim store.extends(old store) and @agrees_with(store)
+  claim only_learns(@findings, old @findings, Int(term) + 1)
+  claim result == priority_of(@findings, term) and result != unknown
 
   found = if store.children(term) is [first, second] {
     @search_pair(machine, edit store, term, first, second)
@@ -132,8 +192,11 @@ fn Finder.search(edit self, machine: Machine, edit store: Store, term: Term) -> 
     @search_any(machine, edit store, term)
   }
 
+  spec earlier = @findings
   if Int(term) >= @findings.size { @findings.grow_to(store.node_count() + 64, Finding {}) }
   @findings[Int(term)] = found
+  proof terms.term_is_kept(old store, store, term)
+  proof remembering_keeps_innermost(@findings, earlier, store, term)
   found.priority
 }
 
@@ -146,12 +209,17 @@ inline fn Finder.search_pair(
   first: Term,
   second: Term,
 ) -> Finding {
-  claim store.extends(old store)
+  proved require @agrees_with(store) and store.has(term) and store.parts(term) == [first, second]
+  claim store.extends(old store) and @agrees_with(store)
+  claim only_learns(@findings, old @findings, Int(term)) and result.priority != unknown
+  claim is_innermost(@findings, (old store).kind_of(term), (old store).parts(term), result)
 
+  proof terms.parts_are_older(store, term)
   kind = store.kind(term)
   left = @priority(machine, edit store, first)
   right = @priority(machine, edit store, second)
   priority = max(left, right)
+  proof first_part_decides(@findings, kind, [first, second], if left >= right { 0 } else { 1 })
   if priority < ready
       and @match_itself(machine, edit store, term, kind, [first, second], priority) is some(own) {
     return own
@@ -165,19 +233,33 @@ inline fn Finder.search_pair(
     found.next = store.tidy(store.join(kind, a, b))
   }
 
-  Finding { ..found, priority: priority_in(kind, priority + 1) }
+  Finding { ..found, priority: priority_around(kind, priority) }
 }
 
 inline fn Finder.search_any(edit self, machine: Machine, edit store: Store, term: Term) -> Finding {
-  claim store.extends(old store)
+  proved require @agrees_with(store) and store.has(term)
+  claim store.extends(old store) and @agrees_with(store)
+  claim only_learns(@findings, old @findings, Int(term)) and result.priority != unknown
+  claim is_innermost(@findings, (old store).kind_of(term), (old store).parts(term), result)
 
+  proof terms.parts_are_older(store, term)
+  spec children = store.parts(term)
   var best = nothing_yet
   for position in 0..store.child_count(term) {
+    invariant store.extends(old store) and @agrees_with(store)
+    invariant only_learns(@findings, old @findings, Int(term))
+    invariant ranks_first(@findings, children[..position], best)
+
+    spec (earlier, leader) = (@findings, best)
+    proof terms.term_is_kept(old store, store, term)
     best = max(best, rank(@priority(machine, edit store, store.child(term, position)), position))
+    proof rank_next_part(@findings, earlier, Int(term), children, position, leader)
   }
 
   (priority, position) = unrank(best)
   kind = store.kind(term)
+  proof terms.term_is_kept(old store, store, term)
+  proof if not children.is_empty() { first_part_decides(@findings, kind, children, position) }
   if priority < ready {
     var parts = @scratch.take()
     parts.clear()
@@ -192,8 +274,12 @@ inline fn Finder.search_any(edit self, machine: Machine, edit store: Store, term
   var found = copy @findings[Int(store.child(term, position))]
   if found.next != too_large { found.next = store.replace_part(term, position, found.next) }
 
-  // A minus sign isn't a level of its own, so 6/2 - 8/4 is worked from the left.
-  Finding { ..found, priority: priority_in(kind, priority + u32(Int(kind is not :negation))) }
+  Finding { ..found, priority: priority_around(kind, priority) }
+}
+
+// A minus sign isn't a level of its own, so 6/2 - 8/4 is worked from the left.
+inline fn priority_around(kind: Kind, inner: u32) -> u32 {
+  priority_in(kind, inner + u32(Int(kind is not :negation)))
 }
 
 // A step stops waiting once it's in a sum.
@@ -212,6 +298,10 @@ inline fn Finder.match_itself(
   parts: [Term],
   inner: u32,
 ) -> Finding? {
+  proved require inner < ready
+  claim store.extends(old store) and @findings == old @findings
+  claim if result is some(own) { is_own_step(kind, inner, own) }
+
   own = match @runner.match_term(machine.shortcuts, edit store, term, kind, parts) {
     :no_match => return none
     :matched(quick) => Rewrite {

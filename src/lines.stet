@@ -70,6 +70,8 @@ pub spec fn Line.hash(self, store: Store) -> u32 {
 
 // Puts `part` in the place of the one at `position`. The line has to have several.
 pub inline fn Line.replace(edit self, edit store: Store, position: Position, part: Term) {
+  claim store.extends(old store)
+
   @slots[position] = part
   if @kind is :sum and store.kind(part) is :sum { @flatten(edit store, position) }
 }
@@ -94,6 +96,8 @@ pub inline fn Line.replace_pair(
   later: Position,
   part: Term,
 ) {
+  claim store.extends(old store)
+
   if @count == 2 {
     tidied = store.tidy(part)
     return @set(store, tidied)

@@ -84,6 +84,7 @@ fn Reader.eat_minus(edit self) -> Bool {
 }
 
 fn Reader.sum(edit self, edit store: Store) -> Term {
+  claim store.extends(old store)
   claim if succeeds { store.depth(result) <= terms.max_nesting }
 
   // allow(deep-input): `max_calls` levels fit on every core's stack, as test/deep.sh shows
@@ -101,6 +102,7 @@ fn Reader.sum(edit self, edit store: Store) -> Term {
 
 fn Reader.term(edit self, edit store: Store) -> Term {
   max_depth max_calls
+  claim store.extends(old store)
 
   if @eat_minus() { return store.negate(@term(edit store)) }
 
@@ -123,6 +125,7 @@ fn Reader.term(edit self, edit store: Store) -> Term {
 
 fn Reader.fraction(edit self, edit store: Store, is_divisor: Bool = false) -> Term {
   max_depth max_calls
+  claim store.extends(old store)
 
   if @eat_minus() { return store.negate(@fraction(edit store, is_divisor)) }
 
@@ -156,6 +159,7 @@ fn Reader.starts_factor(edit self) -> Bool {
 
 fn Reader.power(edit self, edit store: Store) -> Term {
   max_depth max_calls
+  claim store.extends(old store)
 
   if @eat_minus() { return store.negate(@power(edit store)) }
 
@@ -174,6 +178,8 @@ fn Reader.power(edit self, edit store: Store) -> Term {
 }
 
 fn Reader.atom(edit self, edit store: Store) -> Term {
+  claim store.extends(old store)
+
   if @input.eat_token("(") {
     inner = @sum(edit store)
     @input.expect_token(")")

@@ -102,6 +102,7 @@ pub inline fn Lookout.check(
   proved require @has_seen(store, shown[..count], rules[..count - 1])
   proved require has_no_return(store, shown[..count])
   proved require shown[count].is_in(store) and hash == shown[count].hash(store)
+  claim store.extends(old store)
   claim if result is some(found) {
     is_first_return(store, shown, rules, found)
   } else {
@@ -119,6 +120,7 @@ fn Lookout.catch_up(edit self, edit store: Store, shown: [Line], rules: [u32]) -
   proved require shown.size == rules.size + 1 and @has_seen(store, shown, rules)
   proved require has_no_return(store, shown[..rules.size])
   proved require rules.size > 0 and (@trail?.keys.size else 0) < shown.size
+  claim store.extends(old store)
   claim if result is some(found) {
     is_first_return(store, shown, rules, found)
   } else {
@@ -135,7 +137,7 @@ fn Lookout.catch_up(edit self, edit store: Store, shown: [Line], rules: [u32]) -
 
   edit trail = @trail else panic("the trail has been started")
   for step in trail.step_count()..rules.size {
-    invariant trail.rules == rules[..step]
+    invariant store.extends(old store) and trail.rules == rules[..step]
     invariant are_in_filter(@seen, store, shown) and are_keys_of(trail.keys, @terms, store, shown)
     invariant has_no_return(store, shown[..rules.size])
     invariant step < rules.size or has_no_return(store, shown)

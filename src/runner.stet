@@ -39,6 +39,8 @@ pub inline fn Runner.match_term(
   kind: Kind,
   parts: [Term],
 ) -> Outcome {
+  claim store.extends(old store)
+
   entry = shortcuts.entries[Int(kind)]
   candidates = entry.screen.candidates(store, entry.screen.allowing(store.shape(term)), kind, parts)
   if candidates.rules == 0 { return :no_match }
@@ -55,6 +57,8 @@ pub inline fn Runner.match_parts(
   kind: Kind,
   parts: [Term],
 ) -> Outcome {
+  claim store.extends(old store)
+
   entry = shortcuts.entries[Int(kind)]
   allowed = entry.screen.allowing(:sum)
     | entry.screen.allowing(:constant_sum)

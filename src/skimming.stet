@@ -68,6 +68,8 @@ inline fn gather(
 }
 
 fn Skimmer.sum(edit self, edit store: Store, edit pending: List<Term>) -> Term? {
+  claim store.extends(old store)
+
   start = pending.size
   var is_subtracted = false
   loop {
@@ -84,6 +86,8 @@ fn Skimmer.sum(edit self, edit store: Store, edit pending: List<Term>) -> Term? 
 }
 
 inline fn Skimmer.term(edit self, edit store: Store, edit pending: List<Term>) -> Term? {
+  claim store.extends(old store)
+
   if @next == '-' { return none }
 
   start = pending.size
@@ -110,6 +114,8 @@ fn Skimmer.later_fraction(
   edit pending: List<Term>,
   is_divisor: Bool,
 ) -> Term? {
+  claim store.extends(old store)
+
   @fraction(edit store, edit pending, is_divisor)
 }
 
@@ -119,6 +125,8 @@ inline fn Skimmer.fraction(
   edit pending: List<Term>,
   is_divisor: Bool,
 ) -> Term? {
+  claim store.extends(old store)
+
   has_minus = @eat("-")
   if @next == '-' { return none }
 
@@ -141,6 +149,8 @@ inline fn Skimmer.fraction(
 }
 
 inline fn Skimmer.power(edit self, edit store: Store, edit pending: List<Term>) -> Term? {
+  claim store.extends(old store)
+
   base = try @atom(edit store, edit pending)
   if @next != '^' and @next != "²".bytes[0] { return base }
 
@@ -149,6 +159,8 @@ inline fn Skimmer.power(edit self, edit store: Store, edit pending: List<Term>) 
 }
 
 fn Skimmer.exponent(edit self, edit store: Store, edit pending: List<Term>) -> Term? {
+  claim store.extends(old store)
+
   if @eat("²") { return store.whole(2) }
   if @eat("³") { return store.whole(3) }
   if not @eat("^") or @depth == max_skimmed_depth { return none }
@@ -161,6 +173,8 @@ fn Skimmer.exponent(edit self, edit store: Store, edit pending: List<Term>) -> T
 }
 
 inline fn Skimmer.atom(edit self, edit store: Store, edit pending: List<Term>) -> Term? {
+  claim store.extends(old store)
+
   if @next.is_digit() { return @number(edit store) }
   if @next.is_letter() {
     if @byte(@at + 1).is_letter() and reading.function_at(@line[@at..]) is not none { return none }

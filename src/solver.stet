@@ -38,7 +38,8 @@ pub fn solve(
   limits: Limits,
   edit solution: Solution,
 ) {
-  proved require finder.grade == machine.grade
+  proved require finder.grade == machine.grade and finder.agrees_with(store)
+  claim finder.agrees_with(store)
   claim solution.lines.size == solution.rules.size + 1
   claim stops_at_first_return(store, solution.lines, solution.rules, solution.ending)
 
@@ -56,7 +57,8 @@ inline fn take_steps(
   edit solution: Solution,
 ) -> Ending {
   proved require solution.lines.is_empty() and solution.rules.is_empty()
-  proved require finder.grade == machine.grade
+  proved require finder.grade == machine.grade and finder.agrees_with(store)
+  claim finder.agrees_with(store)
   claim solution.lines.size == solution.rules.size + 1
   claim stops_at_first_return(store, solution.lines, solution.rules, result)
 
@@ -65,6 +67,7 @@ inline fn take_steps(
   solution.lines.push(line)
   loop {
     invariant solution.lines.size == solution.rules.size + 1
+    invariant finder.agrees_with(store)
     invariant lookout.has_seen(store, solution.lines, solution.rules)
     invariant returns.has_no_return(store, solution.lines)
 

@@ -136,6 +136,8 @@ pub inline fn Store.children(self, term: Term) -> [Term] {
 
 // The term has to have a part at that position.
 pub fn Store.child(self, term: Term, position: Size) -> Term {
+  claim if position < @parts(term).size { result == @parts(term)[position] }
+
   @links[@node(term).payload + position]
 }
 

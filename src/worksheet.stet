@@ -31,6 +31,8 @@ pub type Worksheet {
   pending: List<Term> = [],
   solution: Solution = Solution {},
 }
+  // The steps that it remembers are never those of an earlier store's terms.
+  claim @finder.agrees_with(@store)
 
 pub fn Worksheet.new(limits: Limits, room: Room = Room {}) -> Worksheet {
   Worksheet { limits, room, finder: Finder(limits.max_size) }

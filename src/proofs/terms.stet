@@ -244,3 +244,14 @@ pub proof fn likeness_is_kept(earlier: Store, later: Store, kind: Kind, a: [Term
   growing_keeps_alike(earlier.nodes, later.nodes, kind, a, b)
   growing_keeps_keys(earlier.nodes, later.nodes, kind, a)
 }
+
+pub proof fn parts_are_older(store: Store, term: Term) {
+  require store.has(term)
+  claim every part in store.parts(term) { Int(part) < Int(term) }
+}
+
+pub proof fn presets_have_no_parts(store: Store) {
+  claim every term: Term {
+    if Int(term) < preset_count { store.has(term) and store.parts(term) == [] }
+  }
+}
