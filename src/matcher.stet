@@ -12,6 +12,11 @@ import ./terms { Store, Term }
 // still has to test the rule's condition that nothing else applies.
 pub data Rewrite { rule: u32, term: Term?, waits: Bool = false }
 
+// A rule that waits gives way to any that doesn't, and otherwise the earlier one wins.
+spec fn Rewrite.beats(self, other: Rewrite) -> Bool {
+  if @waits == other.waits { @rule < other.rule } else { other.waits }
+}
+
 // This is where to resume, and for a pick, the first position that's left to try.
 data Choice { address: u32, earliest_rule: u32, position: u32 = 0 }
 
@@ -29,15 +34,41 @@ pub type Matcher {
 pub fn Matcher.new(max_digits: Int) -> Matcher { Matcher { max_digits } }
 
 // Applies the earliest rule that matches the term itself. It doesn't look for places inside it.
-// A rule that waits gives way to any that doesn't.
 pub fn Matcher.rewrite(edit self, program: Program, edit store: Store, term: Term) -> Rewrite? {
   claim store.extends(old store)
+
+  // Of the matches that it reaches, it returns the best, named by the rule whose template it used.
+  claim every Matcher.accept returned found {
+    if found is some(other) { result is some(winner) and not other.beats(winner) }
+  }
+
+  claim if result is not none {
+    any Matcher.accept returned found { found == result }
+  }
+
+  claim before Matcher.accept(_, _, rule, template, last_pick, waits) {
+    program.code.has(:accept(rule, template, last_pick, waits))
+  }
 
   var address = try program.entries[Int(store.kind(term))]
   var best: Rewrite? = none, best_waiting: Rewrite? = none, first_position: u32 = 0
   @registers[0] = term
   loop {
     invariant store.extends(old store)
+    invariant best?.waits != true and best_waiting?.waits != false
+    invariant if best is not none {
+      any Matcher.accept returned found { found == best }
+    }
+
+    invariant if best_waiting is not none {
+      any Matcher.accept returned found { found == best_waiting }
+    }
+
+    invariant every Matcher.accept returned found {
+      if found is some(other) {
+        (if other.waits { best_waiting } else { best }) is some(kept) and kept.rule <= other.rule
+      }
+    }
 
     passed = match program.code[address] {
       :fork(other, earliest_rule) => {
@@ -72,10 +103,10 @@ pub fn Matcher.rewrite(edit self, program: Program, edit store: Store, term: Ter
         @load(target, parts.get(position))
       }
       :rest(list, last_pick, target) => @load(target, @gather(edit store, list, last_pick))
-      :accept(rule, _, _, true) if best_waiting is some(other) and other.rule <= rule => false
       :accept(rule, template, last_pick, waits) => {
-        if @accept(edit store, rule, template, last_pick) is some(found) {
-          if waits { best_waiting = Rewrite { ..found, waits } } else { best = found }
+        edit kept = if waits { best_waiting } else { best }
+        if not (kept is some(other) and other.rule <= rule) {
+          kept = @accept(edit store, rule, template, last_pick, waits) else kept
         }
 
         false
@@ -95,7 +126,24 @@ pub fn Matcher.rewrite(edit self, program: Program, edit store: Store, term: Ter
 
 // Returns the latest choice that could lead to a rule before `best_rule`.
 inline fn Matcher.backtrack(edit self, best_rule: u32?) -> Choice? {
+  // It only drops choices that couldn't.
+  claim if result is some(choice) {
+    (@choices + [choice]).is_prefix_of(old @choices)
+  } else {
+    @choices.is_empty()
+  }
+
+  claim every at, choice in old @choices {
+    at < @choices.size + Int(result is not none)
+      or (best_rule is some(to_beat) and choice.earliest_rule >= to_beat)
+  }
+
   loop {
+    invariant @choices.is_prefix_of(old @choices)
+    invariant every choice in (old @choices)[@choices.size..] {
+      best_rule is some(to_beat) and choice.earliest_rule >= to_beat
+    }
+
     choice = try @choices.pop()
     to_beat = best_rule else return choice
     if choice.earliest_rule < to_beat { return choice }
@@ -154,18 +202,22 @@ fn Matcher.accept(
   rule: u32,
   template: Term,
   last_pick: Register,
+  waits: Bool,
 ) -> Rewrite? {
+  claim store.extends(old store)
+  claim if result is some(found) { found.rule == rule and found.waits == waits }
+
   var replacement = templates.fill(
     edit store,
     template,
     @registers,
     @max_digits,
   ) catch fraction.TooLarge(_) {
-    return Rewrite { rule, term: none }
+    return Rewrite { rule, term: none, waits }
   }
 
   if replacement is none { return none }
-  if last_pick == no_pick { return Rewrite { rule, term: replacement } }
+  if last_pick == no_pick { return Rewrite { rule, term: replacement, waits } }
 
   @scratch.clear()
   for position, part in store.children(@registers[0]) {
@@ -176,5 +228,5 @@ fn Matcher.accept(
     }
   }
 
-  Rewrite { rule, term: store.build_tidily(store.kind(@registers[0]), @scratch) }
+  Rewrite { rule, term: store.build_tidily(store.kind(@registers[0]), @scratch), waits }
 }

@@ -4,7 +4,7 @@
 import ./bytecode { Register }
 import ./ratio { Ratio }
 import ./rules { max_pattern_parts }
-import ./screen { Candidates }
+import ./screen { Candidates, RuleSet }
 import ./shapes { Shapes }
 import ./shortcuts { Op, Shortcuts }
 import ./terms { Kind, Store, Term }
@@ -87,8 +87,8 @@ fn Runner.run(
     (@registers[1], @registers[2]) = (parts[0], parts[parts.size - 1])
   }
 
-  var address: Size = starts[candidates.rules.trailing_zeros()], from: Size = 0
-  var untried = candidates.rules & (candidates.rules - 1)
+  var untried = candidates.rules
+  var address: Size = starts[take_earliest(edit untried)], from: Size = 0
   loop {
     invariant store.extends(old store)
 
@@ -96,8 +96,7 @@ fn Runner.run(
     passed = match op.move {
       :next_rule => {
         if untried == 0 { return :no_match }
-        (address, from) = (starts[untried.trailing_zeros()], 0)
-        untried &= untried - 1
+        (address, from) = (starts[take_earliest(edit untried)], 0)
         continue
       }
       :give_up => return :gave_up
@@ -232,6 +231,17 @@ fn Runner.run(
   :gave_up
 }
 
+// Removes just the earliest rule from the set, and returns its number in the screen.
+inline fn take_earliest(edit untried: RuleSet) -> Int {
+  require untried != 0
+  claim 0 <= result < 64 and (old untried ^ untried) == u64(1) << result
+  claim (old untried & ((u64(1) << result) - 1)) == 0 and untried < old untried
+
+  earliest = untried.trailing_zeros()
+  untried &= untried - 1
+  earliest
+}
+
 // Loads the first part that's wanted, from the position `start` on.
 inline fn Runner.pick(
   edit self,
@@ -240,6 +250,15 @@ inline fn Runner.pick(
   start: Size,
   is_wanted: fn(Size, Term) -> Bool,
 ) -> Bool {
+  claim result == any at in start..parts.size { is_wanted(at, parts[at]) }
+  claim if result {
+    found = Int(@positions[target])
+    start <= found < parts.size
+      and @registers[target] == parts[found]
+      and is_wanted(found, parts[found])
+      and every at in start..found { not is_wanted(at, parts[at]) }
+  }
+
   for at in start..parts.size {
     if is_wanted(at, parts[at]) {
       @positions[target] = u32(at)

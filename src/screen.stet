@@ -144,6 +144,24 @@ pub data Candidates { rules: RuleSet, repeated: [u64; 2] = [0; 2] }
 // Returns the rules that could match a term of this shape.
 pub inline fn Screen.allowing(self, shape: shapes.Shape) -> RuleSet { @rows[Int(shape)].whole }
 
+spec fn includes(set: u64, subset: u64) -> Bool { (set & subset) == subset }
+
+// These are the rules whose first and second parts could match these two terms.
+spec fn Screen.rules_for(self, store: Store, first: Term, second: Term) -> RuleSet {
+  @rows[Int(store.shape(first))].first & @rows[Int(store.shape(second))].second
+}
+
+// These are the rules that the two terms don't suit, for want of this likeness.
+spec fn Screen.needing_likeness(
+  self,
+  store: Store,
+  a: Term,
+  b: Term,
+  likeness: Likeness,
+) -> RuleSet {
+  if store.mark(a, likeness) == store.mark(b, likeness) { 0 } else { @needing[Int(likeness)] }
+}
+
 // Returns each of the `allowed` rules that matches a term with these parts, and few others.
 pub inline fn Screen.candidates(
   self,
@@ -152,6 +170,20 @@ pub inline fn Screen.candidates(
   kind: Kind,
   parts: [Term],
 ) -> Candidates {
+  claim includes(allowed, result.rules)
+
+  // A rule gets through if any two terms of a sum or a product suit it, wherever they are, and
+  // whichever comes first.
+  claim if kind is :sum | :product {
+    every a, first in parts {
+      every b, second in parts {
+        unlike = @needing_likeness(store, first, second, :but_for_sign)
+          | @needing_likeness(store, first, second, :but_for_numbers)
+        a == b or includes(result.rules, allowed & @rules_for(store, first, second) & ~unlike)
+      }
+    }
+  }
+
   var found = Candidates { rules: allowed }
   if kind is not :sum | :product {
     if parts.is_empty() { return found }
@@ -161,7 +193,27 @@ pub inline fn Screen.candidates(
   }
 
   var firsts: RuleSet = 0, seconds: RuleSet = 0, pairs: RuleSet = 0, seen = [u64(0); 2]
-  for part in parts {
+  for at, part in parts {
+    invariant found.rules == allowed
+    invariant every done in parts[..at] {
+      store.has(done)
+        and includes(firsts, @rows[Int(store.shape(done))].first)
+        and includes(seconds, @rows[Int(store.shape(done))].second)
+        and includes(seen[0], store.mark(done, :but_for_sign))
+        and includes(seen[1], store.mark(done, :but_for_numbers))
+    }
+
+    invariant every a in 0..at {
+      every b in 0..at {
+        a == b
+          or (includes(pairs, @rules_for(store, parts[a], parts[b]))
+            and (store.mark(parts[a], :but_for_sign) != store.mark(parts[b], :but_for_sign)
+              or found.repeated[0] != 0)
+            and (store.mark(parts[a], :but_for_numbers) != store.mark(parts[b], :but_for_numbers)
+              or found.repeated[1] != 0))
+      }
+    }
+
     row = @rows[Int(store.shape(part))]
     pairs |= (firsts & row.second) | (seconds & row.first)
     firsts |= row.first
