@@ -192,9 +192,47 @@ inline fn Skimmer.atom(edit self, edit store: Store, edit pending: List<Term>) -
   if @eat(")") { inner } else { none }
 }
 
+// Says that the digits from `start` run up to `end`, and no further.
+spec fn is_digit_run(line: [u8], start: Int, end: Int) -> Bool {
+  0 <= start < end <= line.size
+    and (every at in start..end { '0' <= line[at] <= '9' })
+    and (end == line.size or not '0' <= line[end] <= '9')
+}
+
+// Says that the term is exactly the decimal that has these digits before and after its point.
+spec fn is_decimal(store: Store, term: Term, units: Int, places: [u8]) -> Bool {
+  scale = Int(10).power(places.size)
+  store.has(term)
+    and store.small_value(term) is some(value)
+    and value.top * scale == (units * scale + value_of_digits(places, 10)) * value.bottom
+}
+
 inline fn Skimmer.number(edit self, edit store: Store) -> Term? {
+  spec line = old @line
+  spec start = old @at
+  claim every point: Size {
+    if result is some(term) and is_digit_run(line, start, point) and old @next == line[start] {
+      units = value_of_digits(line[start..point], 10)
+      if line.get(point) == '.' {
+        every end: Size {
+          if is_digit_run(line, point + 1, end) {
+            is_decimal(store, term, units, line[point + 1..end])
+          }
+        }
+      } else {
+        is_decimal(store, term, units, [])
+      }
+    }
+  }
+
   var top: Small = @next - '0', at = @at + 1
   while @byte(at).is_digit() {
+    invariant if line.get(start) == @next and @next.is_digit() {
+      start < at <= line.size
+        and top == value_of_digits(line[start..at], 10)
+        and every done in start..at { '0' <= line[done] <= '9' }
+    }
+
     top = try Small.of(top * 10 + (@byte(at) - '0'))
     at += 1
   }
@@ -205,14 +243,31 @@ inline fn Skimmer.number(edit self, edit store: Store) -> Term? {
 }
 
 fn Skimmer.decimal(edit self, edit store: Store, units: Small, after_point: Size) -> Term? {
+  claim every end: Size {
+    if result is some(term) and is_digit_run(old @line, after_point, end) {
+      is_decimal(store, term, units, (old @line)[after_point..end])
+    }
+  }
+
   var top: Small = units, bottom: ratio.SmallDenominator = 1, at = after_point
   while @byte(at).is_digit() {
+    invariant at == after_point or after_point < at <= @line.size
+    invariant every done in after_point..at { '0' <= @line[done] <= '9' }
+    invariant bottom == Int(10).power(at - after_point)
+    invariant top
+      == units * bottom
+        + if at == after_point { 0 } else { value_of_digits(@line[after_point..at], 10) }
+
     top = try Small.of(top * 10 + (@byte(at) - '0'))
     bottom = try ratio.SmallDenominator.of(bottom * 10)
     at += 1
   }
 
   if at == after_point { return none }
+  prove every end: Size {
+    if is_digit_run(@line, after_point, end) { end == at }
+  }
+
   @advance(at - @at)
   store.small_number(Ratio { top, bottom }.in_lowest_terms())
 }
