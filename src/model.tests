@@ -8,10 +8,12 @@ import ./reading
 import ./rule_text
 import ./rules { Book, Condition, Rule }
 import ./samples
+import ./sheet { Sheet }
 import ./solver { Limits }
 import ./solving
 import ./starter
 import ./terms { Kind, Store, Term }
+import ./worksheet { Room, Worksheet }
 
 type Tree = number(Fraction) | letter(u8) | node(Kind, List<Tree>)
 
@@ -283,6 +285,16 @@ fn candidates(store: Store, allowed: [PlainRule], tree: Tree, depth: Int) -> Lis
   if tree is :node(:sum, _) { settle(found) } else { found }
 }
 
+fn rules_for(book: Book, grade: u8) -> List<PlainRule> {
+  book.rules
+    .filter(rule => rule.grades.lowest <= grade <= rule.grades.highest)
+    .map(rule => plain_rule(book.store, rule))
+}
+
+fn next_step(book: Book, allowed: [PlainRule], tree: Tree) -> Candidate? {
+  settle(candidates(book.store, allowed, tree, 0)).sorted_by(each => -each.depth).first()
+}
+
 fn compare(
   book: Book,
   grade: u8,
@@ -294,14 +306,12 @@ fn compare(
   term = reading.parse(exercise, edit store)
   solution = solving.solve(machine, edit store, term, limits)
 
-  allowed = book.rules
-    .filter(rule => rule.grades.lowest <= grade <= rule.grades.highest)
-    .map(rule => plain_rule(book.store, rule))
+  allowed = rules_for(book, grade)
   var tree = tree_of(store, term), seen = List<Text>()
   for step in solution.steps {
     expect not seen.has(tree.spelling(true))
     seen.push(tree.spelling(true))
-    best = settle(candidates(book.store, allowed, tree, 0)).sorted_by(each => -each.depth)[0]
+    best = next_step(book, allowed, tree) else panic("the plain solver has no step here")
     tree = best.tree
     expect (machine.rules[step.rule], tree_of(store, step.term).spelling(false))
       == (allowed[best.rule].rule, tree.spelling(false))
@@ -312,7 +322,7 @@ fn compare(
   expect back_to == seen.find(tree.spelling(true))
 }
 
-fn some_rule(edit rng: Rng) -> Text {
+fn some_rule(edit rng: Rng, name: Str = "r") -> Text {
   pattern = samples.expression(edit rng, ["a", "a", "b", "b", "c", "2"], 1 + rng.below(2))
   var leaves: List<Str> = ["a", "b", "c"].filter(letter => pattern.contains(letter))
   tests = [
@@ -327,7 +337,7 @@ fn some_rule(edit rng: Rng) -> Text {
   leaves.push("3")
   var replacement = samples.expression(edit rng, leaves, 1)
   if rng.chance(0.3) and not replacement.contains("^") { replacement = "[{replacement}]" }
-  "r (grades {rng.below(2)}-{1 + rng.below(2)}): {pattern} -> {replacement} {condition}"
+  "{name} (grades {rng.below(2)}-{1 + rng.below(2)}): {pattern} -> {replacement} {condition}"
 }
 
 fn compare_random_rules(seed: u32) {
@@ -387,4 +397,68 @@ test "the starter rules take the same steps as in the plain solver" {
 
     compare(book, u8(3 + rng.below(7)), exercise)
   }
+}
+
+fn read_tree(expression: Str) -> Tree {
+  var store = Store()
+  term = reading.parse(expression, edit store)
+  tree_of(store, term)
+}
+
+// Marks a printed solution, as a teacher would, from just its text and the rules.
+fn mark(book: Book, grade: u8, exercise: Str, solution: Str) {
+  (allowed, printed) = (rules_for(book, grade), solution.lines())
+  expect printed[0].ends_with(" (grade {grade}): {exercise}")
+
+  var tree = read_tree(exercise), seen = List<Text>(), used = List<Rule>()
+  expect read_tree(printed[1]) == tree
+  for line in printed[2..] {
+    (number, some(rest)) = line.cut('.') else break
+    if number.trim() != "{used.size + 1}" { break }
+
+    expect not seen.has(tree.spelling(true))
+    seen.push(tree.spelling(true))
+    best = next_step(book, allowed, tree) else panic("the plain solver has no step here")
+    tree = best.tree
+    used.push(allowed[best.rule].rule)
+    (expression, label) = rest.cut('[')
+    expect (read_tree(expression).spelling(false), label)
+      == (tree.spelling(false), "{allowed[best.rule].rule.name}]")
+  }
+
+  (ending, below) = (printed[2 + used.size], printed[3 + used.size..])
+  if seen.find(tree.spelling(true)) is some(back_to) {
+    earlier = if back_to == 0 { "the exercise" } else { "step {back_to}" }
+    expect ending == "  Stopped: step {used.size} returns to {earlier}. Looping rules:"
+    expect below.map(line => line.cut('(').0.trim()).join(", ")
+      == Set.of(used[back_to..].map(rule => rule.name)).keys().join(", ")
+  } else if ending.strip_prefix("  Result: ") is some(answer)
+      and not answer.starts_with("undefined") {
+    expect next_step(book, allowed, tree) is none
+    expect read_tree(answer.cut(',').0) == tree
+  } else {
+    expect below.is_empty()
+  }
+}
+
+// The same few exercises come up in every grade, so a step that's wrongly remembered would show.
+test "a sheet of several grades is printed as the plain solver works it" (seed: u32) {
+  var rng = random.new(seed)
+  book = rule_text.parse(
+    List.filled_by(2 + rng.below(8), at => some_rule(edit rng, "rule {at}")).join("\n")
+  )
+  exercises = List.filled_by(3, _ => {
+    other_side = if rng.chance(0.3) { " = {samples.algebra(edit rng, 1)}" } else { "" }
+    samples.algebra(edit rng, 1) + other_side
+  })
+
+  set = List.filled_by(10, _ => (u8(rng.below(3)), exercises[rng.below(3)]))
+  var lines = Sheet(book, none)
+  jobs = lines.jobs(set.map(((grade, exercise)) => "grade {grade}\n{exercise}\n").join(""))
+  room = Room { store_bytes: [300, 100_000][rng.below(2)], printed_bytes: rng.below(2000) }
+  var worksheet = Worksheet(Limits { max_steps: 6, max_size: 30 }, room)
+  page = solving.printed(edit worksheet, jobs)
+  solutions = page.split_text("\n\n").list()
+  expect solutions.size == set.size
+  for at, (grade, exercise) in set { mark(book, grade, exercise, solutions[at]) }
 }

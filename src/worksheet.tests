@@ -1,24 +1,8 @@
 import random
 import ./samples
 import ./sheet { Sheet }
+import ./solving
 import ./starter
-
-// Returns what's printed, with a note in the place of each mistake.
-fn printed(edit worksheet: Worksheet, jobs: [Job]) -> Text {
-  var all = List<u8>()
-  for page in jobs.flat_map(job => worksheet.work(job)).sorted_by(page => page.number) {
-    for piece in page.pieces {
-      match piece {
-        :text(text) => all.extend(text)
-        :mistake(error) => all.extend("{error}\n")
-      }
-    }
-
-    if page.rest is some(rest) { all.extend(printed(edit worksheet, [rest])) }
-  }
-
-  all.into_text_lossy()
-}
 
 test "a line is worked the same way, whatever its worksheet did before" (seed: u32) {
   var rng = random.new(seed)
@@ -32,12 +16,12 @@ test "a line is worked the same way, whatever its worksheet did before" (seed: u
   var alone = Sheet(starter.book(), 9), together = copy alone
   expected = lines.map(line => {
     var fresh = Worksheet(limits)
-    printed(edit fresh, alone.jobs("{line}\n"))
+    solving.printed(edit fresh, alone.jobs("{line}\n"))
   })
 
   jobs = together.jobs(lines.join("\r\n") + "\n")
   for room in [Room {}, Room { store_bytes: rng.below(5000), printed_bytes: rng.below(2000) }] {
     var worksheet = Worksheet(limits, room)
-    expect printed(edit worksheet, jobs) == expected.join("")
+    expect solving.printed(edit worksheet, jobs) == expected.join("")
   }
 }
