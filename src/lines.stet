@@ -98,10 +98,7 @@ pub inline fn Line.replace_pair(
 ) {
   claim store.extends(old store)
 
-  if @count == 2 {
-    tidied = store.tidy(part)
-    return @set(store, tidied)
-  }
+  if @count == 2 { return @set(store, part) }
 
   for at in later + 1..@count { @slots[at - 1] = @slots[at] }
   @count -= 1

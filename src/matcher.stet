@@ -228,5 +228,6 @@ fn Matcher.accept(
     }
   }
 
+  if @scratch is [only] { return Rewrite { rule, term: only, waits } }
   Rewrite { rule, term: store.build_tidily(store.kind(@registers[0]), @scratch), waits }
 }

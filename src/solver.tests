@@ -41,6 +41,12 @@ test "a step changes one copy of a shared term" {
   expect work([add], "(1 + 2)^(1 + 2)") == ("3^(1 + 2); 3^3", :finished)
 }
 
+test "a product that a step only moves keeps its written order" {
+  expect work(["a + a -> a"], "x * 2 + x * 2") == ("x * 2", :finished)
+  expect work(["a + a -> a"], "(x * 2 + x * 2)^3") == ("(x * 2)^3", :finished)
+  expect work(["a + a + a -> a"], "x * 2 + x * 2 + x * 2") == ("x * 2", :finished)
+}
+
 test "a loop names only its own rules" {
   expect work(["a(b + c) -> ab + ac", add, "ab + ac -> a(b + c)"], "(1 + 1)(x + y)")
     == ("2(x + y); 2x + 2y; 2(x + y)", :looped(Loop { back_to_step: 1, rules: [0, 2] }))

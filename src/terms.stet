@@ -356,7 +356,7 @@ pub inline fn Store.replace_pair(
   part: Term,
 ) -> Term {
   (kind, count) = (@kind(term), @node(term).count)
-  if count == 2 { return @tidy(part) }
+  if count == 2 { return part }
 
   draft = @begin()
   @add_parts(term, 0, earlier)
