@@ -366,6 +366,25 @@ test "a long pattern meets a sum of many equal terms" { compare_random_rules(410
 
 test "a product whose sign changes is put in order" { compare_random_rules(1408812285) }
 
+test "cases that random rules seldom reach take the same steps as in the plain solver" {
+  (bodies, exercise): (List<Str>, Str) = each(
+    (["(a + b)^2 -> a if a > b"], "(1 + 2)^2"),
+    (["a -> 0 if a is constant, a is not number"], "1 + 2"),
+    (["a + b -> b if nothing else applies", "a/b -> [a/b] if nothing else applies"], "6/2 + x"),
+    (["a + a -> a"], "x * 2 + x * 2"),
+    (["a - a -> 0"], "12345678901 + y - 12345678901"),
+    (["a - a -> 0"], "x * 12345678901 + y - 12345678901x"),
+  )
+  compare(rule_text.parse(bodies.map(body => "r (grade 1): {body}").join("\n")), 1, exercise)
+}
+
+test "the starter rules take the plain solver's steps with large numbers too" (seed: u16) {
+  var rng = random.new(seed)
+  leaves: List<Str> = ["x", "2", "-1/2", "2147483647", "2147483648", "-2147483648", "1/4294967296"]
+  exercise = List.filled_by(2, _ => samples.expression(edit rng, leaves, 1)).join(" + ")
+  compare(starter.book(), u8(3 + rng.below(7)), exercise.replace("^", "*"))
+}
+
 test "a room's exercises take the same steps as in the plain solver" {
   set_time_limit(120s)
   (grade, exercise) = each(

@@ -75,6 +75,7 @@ test "rules that run away are stopped" {
   expect work([add], "1 + 2 + 3", Limits { max_steps: 2 }) == ("3 + 3; 6", :finished)
   expect work(["a -> [10a]"], "1", Limits { max_size: 3 }) == ("10; 100", :too_large(0))
   expect work(["a^b -> [a^b]"], "9^9^9") == ("9^387420489", :too_large(0))
+  expect work(["a^b -> [a^b]"], each("-9^99999", "2x * 9^99999")) == ("", :too_large(0))
   expect work(["a = b -> a^a = b"], "x = 1").1 == :too_large(0)
   expect work(["a = b -> a^b = b"], "x = 2").1 == :too_large(0)
 }

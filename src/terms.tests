@@ -44,6 +44,15 @@ test "only a quotient in lowest terms is a number" {
   expect store.is_undefined(store.negate(quotient)) == (bottom == 0)
 }
 
+test "only a quotient in lowest terms is a number, however large" {
+  var store = Store()
+  large = 1 << 40
+  (top, bottom) = each((3, large), (large, 3), (6, large), (large, 1), (3, -large), (large, 0))
+  quotient = store.build(:quotient, [store.whole(top), store.whole(bottom)])
+  expect (store.kind(quotient) is :number) == (top * bottom == 3 * large)
+  expect store.split_quotient(quotient) == (store.whole(top), store.whole(bottom))
+}
+
 test "a number is one term, however it's reached" (top: i32, bottom: u8) {
   var store = Store()
   for whole in [Int(top), Int(top) % 300, Int(top) * 2] {
