@@ -37,7 +37,7 @@ pub fn Finder.reserve(edit self, term_count: Int) { @findings.reserve(term_count
 // Call this before using another machine or store.
 pub fn Finder.forget(edit self, machine: Machine) {
   claim @grade == machine.grade and every found in @findings { found.priority <= no_step }
-  claim every store: Store { @agrees_with(store) } by { terms.presets_have_no_parts(store) }
+  claim every store: Store { @agrees_with(store) }
 
   @grade = machine.grade
   @findings.clear()
@@ -85,7 +85,6 @@ pub inline fn Finder.step(
   }
 
   var (priority, position) = @first_part(machine, edit store, line.parts())
-  proof first_part_decides(@findings, line.kind, parts, position)
   spec (ranked, inner) = (@findings, priority)
   prove every part in parts { no_step <= priority_of(ranked, part) <= inner }
   if priority < ready and line.count > 1 {
@@ -101,9 +100,7 @@ pub inline fn Finder.step(
       }
       :gave_up => {
         term = line.to_term(edit store)
-        spec built = store
         priority = @priority(machine, edit store, term)
-        proof terms.term_is_kept(built, store, term)
         proof step_inside_is_kept(@findings, ranked, store, term, position)
         if priority == no_step { return :finished }
         (line.slots[0], line.count, position) = (term, 1, 0)
@@ -139,12 +136,9 @@ inline fn Finder.first_part(
 
   var best = nothing_yet
   for position, part in parts {
-    invariant store.extends(old store) and @agrees_with(store)
     invariant ranks_first(@findings, parts[..position], best)
 
-    spec (earlier, leader) = (@findings, best)
     best = max(best, rank(@priority(machine, edit store, part), position))
-    proof rank_next_part(@findings, earlier, Int(part) + 1, parts, position, leader)
   }
 
   unrank(best)
@@ -214,12 +208,10 @@ inline fn Finder.search_pair(
   claim only_learns(@findings, old @findings, Int(term)) and result.priority != unknown
   claim is_innermost(@findings, (old store).kind_of(term), (old store).parts(term), result)
 
-  proof terms.parts_are_older(store, term)
   kind = store.kind(term)
   left = @priority(machine, edit store, first)
   right = @priority(machine, edit store, second)
   priority = max(left, right)
-  proof first_part_decides(@findings, kind, [first, second], if left >= right { 0 } else { 1 })
   if priority < ready
       and @match_itself(machine, edit store, term, kind, [first, second], priority) is some(own) {
     return own
@@ -247,18 +239,15 @@ inline fn Finder.search_any(edit self, machine: Machine, edit store: Store, term
   var best = nothing_yet
   for position in 0..store.child_count(term) {
     invariant store.extends(old store) and @agrees_with(store)
-    invariant only_learns(@findings, old @findings, Int(term))
     invariant ranks_first(@findings, children[..position], best)
 
     spec (earlier, leader) = (@findings, best)
-    proof terms.term_is_kept(old store, store, term)
     best = max(best, rank(@priority(machine, edit store, store.child(term, position)), position))
     proof rank_next_part(@findings, earlier, Int(term), children, position, leader)
   }
 
   (priority, position) = unrank(best)
   kind = store.kind(term)
-  proof terms.term_is_kept(old store, store, term)
   proof if not children.is_empty() { first_part_decides(@findings, kind, children, position) }
   if priority < ready {
     var parts = @scratch.take()

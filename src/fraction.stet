@@ -84,8 +84,6 @@ pub fn Fraction.from_decimal(text: Str) -> Fraction? {
   if after_point == "" { return none }
   decimals = after_point else ""
   digits = try Nat.parse_decimal(units + decimals, text.size)
-  prove units.bytes == before and decimals.bytes == places
-  prove digits.value() == value_of_digits(before + places, 10)
   proof powers_agree(10, decimals.size)
   Fraction.ratio(digits.to_integer(), Integer.from_int(10).pow(decimals.size))
 }
@@ -250,11 +248,7 @@ pub fn Fraction.to_power(self, exponent: Fraction, max_digits: Int) -> Fraction?
   if exponent.sign() >= 0 { return power }
 
   proof power_is_not_zero(@top(), -exponent.top())
-  prove power.top() != 0
   inverse = Fraction.whole(1).divided_by(power)
-  proof if inverse is some(value) {
-    equals_in_turn(value, power.bottom(), power.top(), @bottom().power(-n), @top().power(-n))
-  }
 
   inverse
 }
@@ -268,12 +262,13 @@ fn Fraction.to_natural_power(self, count: Nat, max_digits: Int) -> Fraction {
   spec var done = 0
   for bit in reverse 0..count.bit_length() {
     invariant done == count.value() / big.power(2, bit) and done >= 0
+
+    // The bits above this one have been multiplied in.
     invariant power.equals(@top().power(done), @bottom().power(done))
 
     spec root = power
     power = power.times(power)
     proof powers_multiply(self, root, done, root, done, power)
-    proof next_bit(count.value(), bit)
     spec done = 2 * done
     if count.has_bit(bit) {
       spec square = power

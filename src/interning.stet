@@ -450,10 +450,6 @@ fn file_all(edit table: Slots, nodes: [Node], links: [Term]) {
   claim if are_all_linked(nodes, links) { are_all_filed(nodes, links, table) }
 
   for index in preset_count..nodes.size {
-    invariant if are_all_linked(nodes, links) {
-      every done in preset_count..index { table.has(filing_hash(nodes[done], done, links), done) }
-    }
-
     node = nodes[index]
     hash = if Int(node.original) == index {
       node.hash

@@ -18,9 +18,7 @@ pub fn Labels.new(listed: [Rule]) -> Labels {
   claim result.are_for(listed)
 
   var labels = Labels {}
-  for at, rule in listed {
-    invariant labels.are_for(listed[..at])
-
+  for rule in listed {
     label = "   [{rule.name}]\n"
     labels.spans.push(Span { start: labels.text.size, size: label.size })
     labels.longest = max(labels.longest, label.size)

@@ -54,16 +54,9 @@ pub fn Matcher.rewrite(edit self, program: Program, edit store: Store, term: Ter
   var best: Rewrite? = none, best_waiting: Rewrite? = none, first_position: u32 = 0
   @registers[0] = term
   loop {
-    invariant store.extends(old store)
     invariant best?.waits != true and best_waiting?.waits != false
-    invariant if best is not none {
-      any Matcher.accept returned found { found == best }
-    }
 
-    invariant if best_waiting is not none {
-      any Matcher.accept returned found { found == best_waiting }
-    }
-
+    // Each match so far is no earlier than the best of its kind.
     invariant every Matcher.accept returned found {
       if found is some(other) {
         (if other.waits { best_waiting } else { best }) is some(kept) and kept.rule <= other.rule
@@ -139,11 +132,6 @@ inline fn Matcher.backtrack(edit self, best_rule: u32?) -> Choice? {
   }
 
   loop {
-    invariant @choices.is_prefix_of(old @choices)
-    invariant every choice in (old @choices)[@choices.size..] {
-      best_rule is some(to_beat) and choice.earliest_rule >= to_beat
-    }
-
     choice = try @choices.pop()
     to_beat = best_rule else return choice
     if choice.earliest_rule < to_beat { return choice }

@@ -20,21 +20,6 @@ pub spec fn is_reduced(top: Int, bottom: Int) -> Bool {
   }
 }
 
-pub proof fn dividing_by_gcd_reduces(top: Int, bottom: Int) {
-  require Int.min_value() < top <= Int.max_value(), 0 < bottom <= Int.max_value()
-  claim is_reduced(top / top.gcd(bottom), bottom / top.gcd(bottom))
-
-  g = top.gcd(bottom)
-  prove every d: Int {
-    if d > 1 { top / g % d != 0 or bottom / g % d != 0 }
-  } by {
-    multiple_of_product(top, g, d)
-    multiple_of_product(bottom, g, d)
-    prove g < g * d <= bottom
-    prove g % (g * d) == 0
-  }
-}
-
 // Returns none if either is too large.
 pub inline fn Ratio.from_parts(top: Int, bottom: Int) -> Ratio? {
   Ratio { top: try Small.of(top), bottom: try SmallDenominator.of(bottom) }
@@ -174,7 +159,6 @@ pub fn gcd(first: Small, second: Small) -> Small {
     invariant Int(a).gcd(b) == first.gcd(second)
 
     if b == 0 { return a }
-    proof euclid_step(a, b)
     (a, b) = (b, a % b)
   }
 

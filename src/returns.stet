@@ -128,24 +128,19 @@ fn Lookout.catch_up(edit self, edit store: Store, shown: [Line], rules: [u32]) -
   }
 
   if @trail is none {
-    spec before = store
     term = shown[0].to_term(edit store)
-    proof growing_changes_nothing(self, before, store, shown, rules)
-    proof growing_adds_no_return(before, store, shown[..rules.size])
     (@trail, @terms) = (Trail(store.unordered_key(term)), proof_only([term]))
   }
 
   edit trail = @trail else panic("the trail has been started")
   for step in trail.step_count()..rules.size {
     invariant store.extends(old store) and trail.rules == rules[..step]
-    invariant are_in_filter(@seen, store, shown) and are_keys_of(trail.keys, @terms, store, shown)
     invariant has_no_return(store, shown[..rules.size])
     invariant step < rules.size or has_no_return(store, shown)
 
     spec before = store
     term = shown[step + 1].to_term(edit store)
     proof growing_keeps_filter(@seen, before, store, shown)
-    proof growing_keeps_keys(trail.keys, @terms, before, store, shown)
     proof growing_adds_no_return(before, store, shown[..rules.size])
     proof keys_tell_returns(trail.keys, @terms, store, shown, term)
     @terms = proof_only(@terms + [term])

@@ -90,8 +90,6 @@ fn Runner.run(
   var untried = candidates.rules
   var address: Size = starts[take_earliest(edit untried)], from: Size = 0
   loop {
-    invariant store.extends(old store)
-
     op = ops[address]
     passed = match op.move {
       :next_rule => {

@@ -194,7 +194,6 @@ pub inline fn Screen.candidates(
 
   var firsts: RuleSet = 0, seconds: RuleSet = 0, pairs: RuleSet = 0, seen = [u64(0); 2]
   for at, part in parts {
-    invariant found.rules == allowed
     invariant every done in parts[..at] {
       store.has(done)
         and includes(firsts, @rows[Int(store.shape(done))].first)

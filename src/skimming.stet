@@ -251,7 +251,6 @@ fn Skimmer.decimal(edit self, edit store: Store, units: Small, after_point: Size
 
   var top: Small = units, bottom: ratio.SmallDenominator = 1, at = after_point
   while @byte(at).is_digit() {
-    invariant at == after_point or after_point < at <= @line.size
     invariant every done in after_point..at { '0' <= @line[done] <= '9' }
     invariant bottom == Int(10).power(at - after_point)
     invariant top

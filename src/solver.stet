@@ -66,10 +66,11 @@ inline fn take_steps(
   var lookout = Lookout(proof_only(store), proof_only(line), summary.hash)
   solution.lines.push(line)
   loop {
-    invariant solution.lines.size == solution.rules.size + 1
     invariant finder.agrees_with(store)
-    invariant lookout.has_seen(store, solution.lines, solution.rules)
     invariant returns.has_no_return(store, solution.lines)
+
+    // This is why a repeat of any earlier line will be noticed.
+    invariant lookout.has_seen(store, solution.lines, solution.rules)
 
     // This comes first, or a rule such as `0a -> 0` could hide a division by zero.
     if summary.is_undefined { return :undefined }
@@ -86,10 +87,8 @@ inline fn take_steps(
       return :too_large(rule)
     }
 
-    spec (shown, used) = (solution.lines, solution.rules)
     solution.lines.push(line)
     solution.rules.push(rule)
-    prove solution.lines[..solution.rules.size] == shown and solution.rules[..used.size] == used
     if lookout.check(edit store, solution.lines, solution.rules, summary.hash) is some(found) {
       return :looped(found)
     }

@@ -502,11 +502,8 @@ pub proof fn keys_ignore_only_order(store: Store, a: Term, b: Term) {
   (nodes, links) = (store.nodes, store.used_links)
   (left, right) = (store.parts(a), store.parts(b))
   if not kind.is_leaf and not store.kind_of(b).is_leaf {
-    prove is_sound_compound(nodes, links, Int(a)) and is_sound_compound(nodes, links, Int(b))
     original = store.parts(nodes[Int(a)].original)
     originals_stand_for_all(store, kind, right)
-    alike_is_symmetric(nodes, kind, original, left)
-    alike_is_transitive(nodes, kind, left, original, right)
     alike_is_transitive(nodes, kind, original, left, right)
   }
 }

@@ -1,28 +1,11 @@
 // Lemmas about what stays true of the findings as they and the store grow.
 part of finder
 
-pub proof fn growing_keeps_findings(finder: Finder, earlier: Store, later: Store) {
-  require later.extends(earlier), finder.agrees_with(earlier)
-  claim finder.agrees_with(later)
-
-  growing_keeps_innermost(finder.findings, earlier, later)
-}
-
 proof fn growing_keeps_innermost(findings: [Finding], earlier: Store, later: Store) {
   require later.extends(earlier), are_innermost(findings, earlier)
 
   about are_innermost(findings, earlier), are_innermost(findings, later)
   claim are_innermost(findings, later)
-
-  prove every term: Term {
-    if earlier.has(term) {
-      later.has(term)
-        and later.kind_of(term) == earlier.kind_of(term)
-        and later.parts(term) == earlier.parts(term)
-    }
-  } by {
-    terms.term_is_kept(earlier, later, term)
-  }
 }
 
 proof fn learning_keeps_innermost(
@@ -35,13 +18,6 @@ proof fn learning_keeps_innermost(
 ) {
   require only_learns(findings, earlier, limit)
   claim if is_innermost(earlier, kind, parts, found) { is_innermost(findings, kind, parts, found) }
-
-  if are_known(earlier, parts) {
-    prove every part in parts { finding_of(findings, part) == finding_of(earlier, part) }
-    prove every position in 0..parts.size {
-      goes_first(findings, parts, position) == goes_first(earlier, parts, position)
-    }
-  }
 }
 
 // `findings` differs from `earlier` only in having one for the term.
@@ -91,8 +67,6 @@ proof fn rank_next_part(
     parts[..at + 1],
     max(best, rank(priority_of(findings, parts[at]), at)),
   )
-
-  prove every part in parts[..at] { finding_of(findings, part) == finding_of(earlier, part) }
 }
 
 proof fn first_part_decides(findings: [Finding], kind: Kind, parts: [Term], position: Int) {
@@ -125,6 +99,5 @@ proof fn step_inside_is_kept(
     priority_of(earlier, parts[position]) == no_step
   }
 
-  prove every part in parts { finding_of(findings, part) == finding_of(earlier, part) }
   first_part_decides(findings, store.kind_of(term), parts, position)
 }

@@ -6,11 +6,6 @@ proof fn powers_agree(base: Int, exponent: Int) {
   claim big.power(base, exponent) == base.power(exponent)
 }
 
-proof fn next_bit(number: Int, bit: Int) {
-  require number >= 0, bit >= 0
-  claim number / big.power(2, bit + 1) == number / big.power(2, bit) / 2
-}
-
 proof fn power_is_not_zero(base: Int, exponent: Int) {
   require base != 0
   claim base.power(exponent) != 0
@@ -20,8 +15,6 @@ proof fn power_is_not_zero(base: Int, exponent: Int) {
 proof fn equals_in_turn(value: Fraction, a: Int, b: Int, c: Int, d: Int) {
   require value.equals(a, b), b != 0, a * d == c * b
   claim value.equals(c, d)
-
-  prove (value.top() * d) * b == (c * value.bottom()) * b
 }
 
 proof fn powers_multiply(
@@ -40,8 +33,6 @@ proof fn powers_multiply(
   (top, bottom) = (base.top(), base.bottom())
   power_of_sum(top, m, n)
   power_of_sum(bottom, m, n)
-  prove (x.top() * bottom.power(m)) * (y.top() * bottom.power(n))
-    == (top.power(m) * x.bottom()) * (top.power(n) * y.bottom())
   equals_in_turn(
     product,
     x.top() * y.top(),

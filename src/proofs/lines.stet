@@ -5,8 +5,6 @@ pub proof fn same_lines_have_one_hash(store: Store, a: Line, b: Line) {
   require a.is_in(store), b.is_in(store)
   claim if a.is_same(store, b) { a.hash(store) == b.hash(store) }
 
-  terms.hash_comes_from_parts(store, a.slots[0])
-  terms.hash_comes_from_parts(store, b.slots[0])
   terms.hashes_ignore_order(store, a.whole_kind(store), a.whole_parts(store), b.whole_parts(store))
 }
 
@@ -21,25 +19,13 @@ pub proof fn line_is_kept(earlier: Store, later: Store, line: Line) {
   require later.extends(earlier), line.is_in(earlier)
   claim line.is_in(later) and line.hash(later) == line.hash(earlier)
 
-  terms.term_is_kept(earlier, later, line.slots[0])
   terms.likeness_is_kept(earlier, later, line.kind, line.slots[..line.count], [])
-}
-
-pub proof fn its_term_is_kept(earlier: Store, later: Store, line: Line, term: Term) {
-  require later.extends(earlier), line.is_in(earlier), line.is_term(earlier, term)
-  claim line.is_term(later, term) and later.key_of(term) == earlier.key_of(term)
-
-  terms.term_is_kept(earlier, later, term)
 }
 
 pub proof fn sameness_is_kept(earlier: Store, later: Store, a: Line, b: Line) {
   require later.extends(earlier), a.is_in(earlier), b.is_in(earlier)
   claim a.is_same(later, b) == a.is_same(earlier, b)
 
-  terms.term_is_kept(earlier, later, a.slots[0])
-  terms.term_is_kept(earlier, later, b.slots[0])
-  terms.hash_comes_from_parts(earlier, a.slots[0])
-  terms.hash_comes_from_parts(earlier, b.slots[0])
   terms.likeness_is_kept(
     earlier,
     later,

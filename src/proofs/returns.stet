@@ -61,12 +61,6 @@ proof fn growing_keeps_keys(
   require later.extends(earlier), every line in shown { line.is_in(earlier) }
   require are_keys_of(keys, their_terms, earlier, shown)
   claim are_keys_of(keys, their_terms, later, shown)
-
-  prove every at, term in their_terms {
-    shown[at].is_term(later, term) and keys[at] == later.key_of(term)
-  } by {
-    lines.its_term_is_kept(earlier, later, shown[at], term)
-  }
 }
 
 proof fn growing_adds_no_return(earlier: Store, later: Store, shown: [Line]) {

@@ -1,20 +1,10 @@
 // Lemmas about terms that are alike, and about what stays true as a store grows.
 part of terms
 
-proof fn alike_is_reflexive(nodes: [Node], kind: Kind, parts: [Term]) {
-  claim are_alike(nodes, kind, parts, parts)
-}
-
-proof fn alike_is_symmetric(nodes: [Node], kind: Kind, a: [Term], b: [Term]) {
-  claim are_alike(nodes, kind, a, b) == are_alike(nodes, kind, b, a)
-}
-
 proof fn alike_is_transitive(nodes: [Node], kind: Kind, a: [Term], b: [Term], c: [Term]) {
   claim if are_alike(nodes, kind, a, b) and are_alike(nodes, kind, b, c) {
     are_alike(nodes, kind, a, c)
   }
-
-  permutation_transitive(keys_of(nodes, a), keys_of(nodes, b), keys_of(nodes, c))
 }
 
 proof fn alike_have_one_hash(nodes: [Node], links: [Term], kind: Kind, a: [Term], b: [Term]) {
@@ -24,7 +14,6 @@ proof fn alike_have_one_hash(nodes: [Node], links: [Term], kind: Kind, a: [Term]
 
   hashes_follow_keys(nodes, links, a)
   hashes_follow_keys(nodes, links, b)
-  permutation_sum(keys_of(nodes, a), keys_of(nodes, b), key => Int(hash_at(nodes, Term(key))))
 }
 
 proof fn hashes_follow_keys(nodes: [Node], links: [Term], parts: [Term]) {
@@ -42,7 +31,6 @@ proof fn growing_keeps_keys(nodes: [Node], more: [Node], kind: Kind, parts: [Ter
   claim keys_of(more, parts) == keys_of(nodes, parts)
   claim hash_for(more, kind, parts) == hash_for(nodes, kind, parts)
 
-  prove every part in parts { hash_at(more, part) == hash_at(nodes, part) }
   prove parts.sum(part => hash_at(more, part)) == parts.sum(part => hash_at(nodes, part))
 }
 
@@ -115,9 +103,7 @@ proof fn old_compound_stays_sound(
   claim is_sound_compound(more, more_links, index)
 
   node = nodes[index]
-  prove is_sound_compound(nodes, links, index)
   growing_keeps_parts(nodes, links, more_links, index)
-  growing_keeps_parts(nodes, links, more_links, Int(node.original))
   growing_keeps_keys(nodes, more, node.kind, parts_of(node, links))
   growing_keeps_alike(
     nodes,
@@ -136,12 +122,8 @@ proof fn new_compound_is_sound(nodes: [Node], links: [Term], node: Node, more_li
 
   (more, parts, original) = (nodes + [node], parts_of(node, more_links), Int(node.original))
   growing_keeps_keys(nodes, more, node.kind, parts)
-  if original == nodes.size {
-    alike_is_reflexive(more, node.kind, parts)
-  } else {
-    prove is_original_for(nodes, links, original, node.kind, parts)
+  if original != nodes.size {
     prove is_sound_compound(nodes, links, original)
-    growing_keeps_parts(nodes, links, more_links, original)
     growing_keeps_alike(nodes, more, node.kind, parts_of(nodes[original], links), parts)
     alike_have_one_hash(nodes, links, node.kind, parts_of(nodes[original], links), parts)
   }
@@ -158,7 +140,6 @@ proof fn originals_stand_for_all(store: Store, kind: Kind, parts: [Term]) {
       index >= preset_count and nodes[index].hash == hash_for(nodes, kind, parts)
     }
   } by {
-    growing_keeps_parts(nodes, links, links, index)
     alike_have_one_hash(nodes, links, kind, parts_of(nodes[index], links), parts)
   }
 
@@ -175,7 +156,6 @@ proof fn originals_stand_for_all(store: Store, kind: Kind, parts: [Term]) {
         and is_original_for(nodes, links, b, kind, parts))
     }
   } by {
-    alike_is_symmetric(nodes, kind, parts_of(nodes[a], links), parts)
     alike_is_transitive(nodes, kind, parts_of(nodes[b], links), parts, parts_of(nodes[a], links))
   }
 }
@@ -195,19 +175,11 @@ proof fn alike_after_same_start(nodes: [Node], kind: Kind, a: [Term], b: [Term],
   same = keys_of(nodes, a[..start])
   prove keys_of(nodes, a) == same + keys_of(nodes, a[start..])
   prove keys_of(nodes, b) == same + keys_of(nodes, b[start..])
-  permutations_after_same_start(same, keys_of(nodes, a[start..]), keys_of(nodes, b[start..]))
-  if start < a.size { prove keys_of(nodes, a)[start] != keys_of(nodes, b)[start] }
-}
-
-proof fn permutations_after_same_start(same: [u32], a: [u32], b: [u32]) {
-  claim is_permutation(same + a, same + b) == is_permutation(a, b)
 }
 
 proof fn pairs_in_any_order(a: [u32], b: [u32]) {
   require a.size == 2, b.size == 2, a[0] != b[0]
   claim is_permutation(a, b) == (a[0] == b[1] and a[1] == b[0])
-
-  prove a == [a[0], a[1]] and b == [b[0], b[1]]
 }
 
 proof fn sorting_tells_permutations(a: [u32], b: [u32]) {
@@ -220,13 +192,6 @@ pub proof fn hashes_ignore_order(store: Store, kind: Kind, a: [Term], b: [Term])
   claim if store.are_alike(kind, a, b) { store.hash_for(kind, a) == store.hash_for(kind, b) }
 
   alike_have_one_hash(store.nodes, store.used_links, kind, a, b)
-}
-
-pub proof fn hash_comes_from_parts(store: Store, term: Term) {
-  require store.has(term)
-  claim store.has_all(store.parts(term))
-  claim store.kind_of(term).is_leaf
-    or store.hash_at(term) == store.hash_for(store.kind_of(term), store.parts(term))
 }
 
 pub proof fn term_is_kept(earlier: Store, later: Store, term: Term) {
@@ -248,10 +213,4 @@ pub proof fn likeness_is_kept(earlier: Store, later: Store, kind: Kind, a: [Term
 pub proof fn parts_are_older(store: Store, term: Term) {
   require store.has(term)
   claim every part in store.parts(term) { Int(part) < Int(term) }
-}
-
-pub proof fn presets_have_no_parts(store: Store) {
-  claim every term: Term {
-    if Int(term) < preset_count { store.has(term) and store.parts(term) == [] }
-  }
 }
