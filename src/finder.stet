@@ -16,9 +16,10 @@ import ./rules { Grade }
 import ./runner { Runner }
 import ./terms { Kind, Store, Term }
 
-// `findings` is indexed by term, and is for the rules of `grade`.
+// `findings` is indexed by term, and is for the rules of `grade`. Storing that here for real made a
+// room's sheet 8% slower, apparently by moving the other fields.
 pub type Finder {
-  pub readonly grade: Grade? = none,
+  pub readonly grade: ProofOnly<Grade?> = proof_only(none),
   matcher: Matcher,
   runner: Runner,
   findings: List<Finding> = [],
@@ -27,7 +28,7 @@ pub type Finder {
   claim every method except [forget] { @grade == old @grade }
 
 pub fn Finder.new(max_digits: Int) -> Finder {
-  claim every store: Store { result.agrees_with(store) }
+  claim result.grade is none and every store: Store { result.agrees_with(store) }
 
   Finder { matcher: Matcher(max_digits), runner: Runner(max_digits) }
 }
@@ -39,7 +40,7 @@ pub fn Finder.forget(edit self, machine: Machine) {
   claim @grade == machine.grade and every found in @findings { found.priority <= no_step }
   claim every store: Store { @agrees_with(store) }
 
-  @grade = machine.grade
+  @grade = proof_only(machine.grade)
   @findings.clear()
   if not machine.shortcuts.can_match(:number) and not machine.shortcuts.can_match(:letter) {
     @findings.grow_to(terms.preset_count, Finding { priority: no_step })

@@ -211,20 +211,27 @@ fn Store.intern_draft(edit self, kind: Kind, draft: Draft) -> Term {
   @insert(slot, @describe(kind, hash, draft.start, parts, original else @next_term()))
 }
 
-// Returns the hash that a term with these parts has, or would have.
-pub inline fn Store.hash_of(self, kind: Kind, parts: [Term]) -> u32 {
+inline fn Store.hash_of(self, kind: Kind, parts: [Term]) -> u32 {
   claim result == @hash_for(kind, parts) and @has_all(parts)
 
-  // Counting the first part again tells a/b from b/a.
-  var total = if kind is :sum | :product { 0 } else { u64(@node(parts[0]).hash) << 32 }
-  spec first = Int(total)
+  var total: u64 = 0
   for at, part in parts {
-    invariant total == (first + parts[..at].sum(each => hash_at(@nodes, each))).floor_mod(1 << 64)
+    invariant total == parts[..at].sum(each => @hash_at(each)).floor_mod(1 << 64)
 
     total +%= @node(part).hash
   }
 
-  scramble(kind, total)
+  @hash_from_total(kind, parts, total)
+}
+
+// Returns the hash that a term with these parts has, or would have, given the total of theirs.
+pub inline fn Store.hash_from_total(self, kind: Kind, parts: [Term], total: u64) -> u32 {
+  proved require total == parts.sum(part => @hash_at(part)).floor_mod(1 << 64)
+  claim result == @hash_for(kind, parts)
+
+  // Counting the first part again tells a/b from b/a.
+  first = if kind is :sum | :product { 0 } else { u64(@node(parts[0]).hash) << 32 }
+  scramble(kind, first +% total)
 }
 
 // Makes the node for a term whose parts will be the links from `start` on.

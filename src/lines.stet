@@ -112,13 +112,16 @@ pub inline fn Line.summary(self, store: Store) -> Summary {
   claim @is_in(store) and result.hash == @hash(store)
 
   around = Int(@count > 1)
-  var size = around, depth = 0, is_undefined = false
-  for part in @parts() {
+  var size = around, total: u64 = 0, depth = 0, is_undefined = false
+  for at, part in @parts() {
+    invariant total == @slots[..at].sum(each => store.hash_at(each)).floor_mod(1 << 64)
+
     size += store.size(part)
+    total +%= store.unordered_hash(part)
     depth = max(depth, store.depth(part))
     is_undefined |= store.is_undefined(part)
   }
 
-  hash = if @count == 1 { store.unordered_hash(@slots[0]) } else { store.hash_of(@kind, @parts()) }
+  hash = if @count == 1 { u32.wrap(total) } else { store.hash_from_total(@kind, @parts(), total) }
   Summary { size, hash, is_too_deep: depth + around > terms.max_nesting, is_undefined }
 }

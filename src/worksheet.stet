@@ -5,6 +5,7 @@ import ./compiler { Machine }
 import ./finder { Finder }
 import ./layout
 import ./reading
+import ./rules { Grade }
 import ./sheet { Batch, Job }
 import ./skimming
 import ./solver { Limits, Solution }
@@ -24,6 +25,7 @@ pub data Room { store_bytes: Int = default_store_bytes, printed_bytes: Int = def
 pub type Worksheet {
   limits: Limits,
   room: Room,
+  grade: Grade? = none,
   store: Store = Store(),
   finder: Finder,
   writer: Writer = Writer(),
@@ -31,8 +33,8 @@ pub type Worksheet {
   pending: List<Term> = [],
   solution: Solution = Solution {},
 }
-  // The steps that it remembers are never those of an earlier store's terms.
-  claim @finder.agrees_with(@store)
+  // The steps that it remembers are never for another grade, or an earlier store's terms.
+  claim @finder.grade == @grade and @finder.agrees_with(@store)
 
 pub fn Worksheet.new(limits: Limits, room: Room = Room {}) -> Worksheet {
   Worksheet { limits, room, finder: Finder(limits.max_size) }
@@ -112,8 +114,9 @@ fn Worksheet.reserve(edit self) {
 
 fn Worksheet.work_exercise(edit self, machine: Machine, number: Size, line: [u8]) {
   used = @store.byte_count() - machine.store.byte_count() + @writer.text.size
-  if @finder.grade != machine.grade or used > @room.store_bytes {
-    if @finder.grade is none { @reserve() }
+  if @grade != machine.grade or used > @room.store_bytes {
+    if @grade is none { @reserve() }
+    @grade = machine.grade
     @store.reset_to(machine.store)
     @finder.forget(machine)
     @writer.forget(@store)
