@@ -24,6 +24,7 @@
    from grade 0, multiplying and even division from grade 3, and any fractions and decimals from
    grade 5, unless the exercise or one of its brackets is negative. From grade 6 it may be negative,
    like terms are collected, and an equation with x on one side is solved.
+10. Equal subexpressions are stored once.
 
 ## Other rules that a user would notice
 
