@@ -241,3 +241,11 @@ test "a long sheet is printed in order, though several cores work on it" with sc
       == CommandResult { exit_code: 1, stdout: stdout[1..], stderr }
   })
 }
+
+test "no exercise is worked at the old grade after a misspelled grade line" with scenarios {
+  line = each("Garde 1", "gRADE 1", "1st grade", "\u{feff}grade 1")
+  with_tool(() => {
+    outcome = run_command("solve", input: "grade 9\n{line}\n3 - 5\n")
+    expect (outcome.exit_code, outcome.stdout) == (1, "")
+  })
+}
