@@ -49,6 +49,7 @@
 - If an exercise divides by letters, its worked result adds "provided that x isn't 0". The pupil
   still has to check that, and so reject the `x = 0` that `x^2/x = 0` ends in.
 - `--grade` applies only until the first `grade` line. After a mistyped `grade` line, exercises are
-  refused until the next good one.
+  refused until the next good one. That's any line with "grade" in it outside a comment, in any
+  capitals and with up to one slip, as in `Garde 3` or `3rd grade`.
 - One bad rule refuses the whole rule file. Rules may share a name.
 - A grade is at most 255, a pattern has at most 256 parts, and an expression nests at most 800 deep.

@@ -14,7 +14,7 @@ pub data Position { line_number: Size = 0, exercise_count: Size = 0, grade: Grad
 // takes up its number.
 pub inline fn Position.pass(edit self, line: [u8]) -> Grade? {
   @line_number += 1
-  if line.first() is some(first) and exercise_starts.has(first) and @grade is some(grade) {
+  if is_plain_exercise(line) and @grade is some(grade) {
     @exercise_count += 1
     return grade
   }
@@ -22,15 +22,23 @@ pub inline fn Position.pass(edit self, line: [u8]) -> Grade? {
   @pass_any(line.utf8_lossy())
 }
 
-// A line that begins with one of these can only be an exercise.
-const exercise_starts = ascii_set_where(c => c is '$'..='~' and c is not 'g' | 'G')
+// Says that the line can only be an exercise. Even a mistyped "grade" has a g or an r.
+inline fn is_plain_exercise(line: [u8]) -> Bool {
+  line.first() is some('$'..='~') and line.find_in(g_or_r) is none
+}
+
+const g_or_r = ascii_set("gGrR")
 
 fn Position.pass_any(edit self, line: Str) -> Grade? {
   var reader = Reader(line)
   if reader.input.skip_to_token() is none { return none }
 
-  if reader.input.eat("grade") or reader.input.eat("Grade") or reader.input.eat("GRADE") {
+  if mentions_grade(line.cut('#').0) {
     @grade = none  // If this line is mistyped, the last grade's rules mustn't be used below it.
+    if not (reader.input.eat("grade") or reader.input.eat("Grade") or reader.input.eat("GRADE")) {
+      fail reader.input.error("to set the grade, write a line such as `grade 7`")
+    }
+
     grade = rule_text.read_grade(edit reader.input)
     _ = reader.input.eat_token(":")
     if reader.input.skip_to_token() is not none {
@@ -43,6 +51,31 @@ fn Position.pass_any(edit self, line: Str) -> Grade? {
 
   @exercise_count += 1
   @grade else fail reader.input.error("this has no grade, so put a line such as `grade 7` above it")
+}
+
+const grade_word = "grade".char_list()
+
+fn mentions_grade(text: Str) -> Bool {
+  typed = text.lower_ascii().char_list()
+  for at in 0..typed.size {
+    if nearly_starts_with(typed[at..], grade_word) { return true }
+  }
+
+  false
+}
+
+// Allows one character to be missing, extra, wrong or swapped with the next.
+fn nearly_starts_with(typed: [Char], word: [Char]) -> Bool {
+  var same = 0
+  while same < word.size and typed.get(same) == word[same] { same += 1 }
+
+  (rest, wanted) = (typed[same..], word[same..])
+  if wanted.size <= 1 { return true }
+  if rest.is_empty() { return false }
+  rest.starts_with(wanted[1..])
+    or rest[1..].starts_with(wanted)
+    or rest[1..].starts_with(wanted[1..])
+    or (rest.starts_with([wanted[1], wanted[0]]) and rest[2..].starts_with(wanted[2..]))
 }
 
 // Returns the line that begins at `at`, without its LF or CR LF, and moves `at` past it.
