@@ -249,3 +249,14 @@ test "no exercise is worked at the old grade after a misspelled grade line" with
     expect (outcome.exit_code, outcome.stdout) == (1, "")
   })
 }
+
+test "lines that end in a lone CR are neither joined nor lost" with scenarios {
+  with_tool(() => {
+    outcome = run_command("solve --grade 6", input: "1 + 1\r-2 + 3 # easy\r4 + 4\r")
+    expect outcome.stdout.lines().filter_map(line => line.strip_prefix("  Result: ")).join(" ")
+      == "2 1 8"
+
+    scenarios.write_file("from-a-mac", "# Mine\radd (grades 1+): a + b -> [a + b]\r")
+    expect run_command("rules --rules from-a-mac").stdout == "add (grades 1+): a + b -> [a + b]\n"
+  })
+}
