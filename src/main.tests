@@ -1,5 +1,7 @@
 // These tests run the real main on a simulated machine.
+import random
 import server/scenarios { CommandResult, run_command }
+import ./samples
 
 const circular = """
   expand (grades 6+): a(b + c) -> ab + ac
@@ -258,5 +260,25 @@ test "lines that end in a lone CR are neither joined nor lost" with scenarios {
 
     scenarios.write_file("from-a-mac", "# Mine\radd (grades 1+): a + b -> [a + b]\r")
     expect run_command("rules --rules from-a-mac").stdout == "add (grades 1+): a + b -> [a + b]\n"
+  })
+}
+
+test "a file means the same however its lines end" (seed: u32) with scenarios {
+  var rng = random.new(seed)
+  (arguments, choices): (Str, List<Str>) = if rng.chance(0.5) {
+    ("solve lines --grade 6", ["", "# Mine", "grade 1", "3 - 5", "-2 + 3 # easy", "1 +"])
+  } else {
+    ("rules --rules lines", ["", "# Mine", "r (grade 1): a + 0 -> a", "r (grade 2): a -> b"])
+  }
+
+  lines = List.filled_by(rng.below(8), _ => samples.pick(edit rng, choices))
+  with_tool(() => {
+    outcomes = ["\n", "\r\n", "\r"].map(ending => {
+      scenarios.write_file("lines", lines.join(ending))
+      run_command(arguments)
+    })
+
+    expect outcomes[1] == outcomes[0]
+    expect outcomes[2] == outcomes[0]
   })
 }
