@@ -51,5 +51,6 @@
 - `--grade` applies only until the first `grade` line. After a mistyped `grade` line, exercises are
   refused until the next good one. That's any line with "grade" in it outside a comment, in any
   capitals and with up to one slip, as in `Garde 3` or `3rd grade`.
+- A line of a sheet or a rule file may end in LF, CR LF or CR.
 - One bad rule refuses the whole rule file. Rules may share a name.
 - A grade is at most 255, a pattern has at most 256 parts, and an expression nests at most 800 deep.

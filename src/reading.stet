@@ -32,6 +32,16 @@ pub fn function_at(text: [u8]) -> read Text? {
   function_names.first_where(name => text.starts_with(name))
 }
 
+const line_breaks = ascii_set("\n\r")
+
+// Returns the line that begins at `at`, without its LF, CR LF or CR, and moves `at` past it.
+pub inline fn next_line(text: [u8], edit at: Size) -> [u8] {
+  rest = text[at..]
+  size = rest.find_in(line_breaks) else rest.size
+  at += min(size + 1 + Int(rest[size..].starts_with("\r\n")), rest.size)
+  rest[..size]
+}
+
 // Reads a text that holds one expression or equation, and perhaps a comment after it.
 pub fn parse(text: Str, edit store: Store) -> Term {
   claim if succeeds { store.depth(result) <= terms.max_nesting }

@@ -10,9 +10,11 @@ import ./writing { to_text }
 const digits = ascii_set("0123456789")
 
 pub fn parse(text: Str) -> Book {
-  var book = Book()
-  for index, line in text.lines() {
-    read_line(line, edit book) catch e { fail ParseError { ..e, line: index + 1 } }
+  var book = Book(), at: Size = 0, line_number = 0
+  while at < text.size {
+    line = reading.next_line(text, edit at).utf8_lossy()
+    line_number += 1
+    read_line(line, edit book) catch e { fail ParseError { ..e, line: line_number } }
   }
 
   book

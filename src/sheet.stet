@@ -3,7 +3,7 @@
 //
 // A line such as `grade 7` sets the grade of the exercises below it.
 import ./compiler { Machine }
-import ./reading { Reader }
+import ./reading { Reader, next_line }
 import ./rule_text
 import ./rules { Book, Grade }
 
@@ -76,14 +76,6 @@ fn nearly_starts_with(typed: [Char], word: [Char]) -> Bool {
     or rest[1..].starts_with(wanted)
     or rest[1..].starts_with(wanted[1..])
     or (rest.starts_with([wanted[1], wanted[0]]) and rest[2..].starts_with(wanted[2..]))
-}
-
-// Returns the line that begins at `at`, without its LF or CR LF, and moves `at` past it.
-pub inline fn next_line(text: [u8], edit at: Size) -> [u8] {
-  rest = text[at..]
-  size = rest.find_or_end('\n')
-  at += min(size + 1, rest.size)
-  rest[..size - Int(0 < size < rest.size and rest[size - 1] == '\r')]
 }
 
 // These are consecutive lines, whose exercises all have one grade. Batches are numbered in order.

@@ -77,7 +77,7 @@ fn Worksheet.work_batch(edit self, job: Job, batch: Batch, room: Int) -> Page {
 
   var page = Page { number: batch.number }, position = batch.start, at: Size = 0
   while at < batch.text.size and page.text_size + @out.size <= room {
-    line = sheet.next_line(batch.text, edit at)
+    line = reading.next_line(batch.text, edit at)
     {
       grade = position.pass(line) else continue
       machine = job.machine else panic("a job with exercises has a machine")
