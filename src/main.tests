@@ -282,3 +282,16 @@ test "a file means the same however its lines end" (seed: u32) with scenarios {
     expect outcomes[2] == outcomes[0]
   })
 }
+
+test "a result's proviso goes by an exponent's value, and not by how it's written" with scenarios {
+  (input, result) = each(
+    ("x^(-(-1)) = 0", "x = 0"),
+    ("x^(-2 * -1)", "x^2"),
+    ("x^(1 - 1)", "1, provided that x isn't 0"),
+    ("x^(2 - 3) * x^2 = 0", "x = 0, provided that x isn't 0"),
+  )
+  with_tool(() => {
+    expect run_command("solve --grade 8", input: input).stdout.lines().last()
+      == "  Result: {result}"
+  })
+}
