@@ -3,9 +3,11 @@ import ./compiler { Machine }
 import ./fraction { Fraction }
 import ./reading
 import ./samples
+import ./sheet { Sheet }
 import ./solver { Ending, Limits }
 import ./solving
 import ./terms { Store, Term }
+import ./worksheet { Worksheet }
 import ./writing { to_text }
 
 // `lines` begins with the exercise, and `labels` has the name of each step's rule.
@@ -84,6 +86,32 @@ test "every step keeps the exercise's value, and no solution loops" (seed: u32) 
 
     value = evaluate(worked.store, worked.lines[0], values) else continue
     for line in worked.lines { expect evaluate(worked.store, line, values) == value }
+  }
+}
+
+fn has_value(expression: Str, values: [Fraction]) -> Bool {
+  var store = Store()
+  term = reading.parse(expression, edit store)
+  evaluate(store, term, values) is not none
+}
+
+test "a result's provisos hold just where its exercise has a value" (seed: u32) {
+  var rng = random.new(seed), lines = Sheet(book(), 8), worksheet = Worksheet(Limits {})
+  for _ in 0..10 {
+    base = samples.pick(edit rng, ["x", "2x", "x - 1", "xy", "1/x", "x/(y + 1)"])
+    exponent = samples.expression(edit rng, ["0", "1", "2", "-1", "-2"], rng.below(3))
+    if exponent.has('/') or exponent.has('^') { continue }  // Only a whole power has a value here.
+
+    // Adding 0 makes sure that there's a step.
+    exercise = "({base})^({exponent}) {samples.pick(edit rng, ["+", "*", "/"])} y + 0"
+    printed = solving.printed(edit worksheet, lines.jobs("{exercise}\n"))
+    provisos = printed.cut_text(", provided that ").1 else ""
+    divisors = provisos.split_text(" isn't 0").map(each => each.trim().trim_prefix("and "))
+    for _ in 0..10 {
+      values = List.filled_by(26, _ => Fraction.whole(rng.below(3) - 1))
+      hold = divisors.all(each => each.is_empty() or has_value("1/({each})", values))
+      expect (exercise, hold) == (exercise, has_value(exercise, values))
+    }
   }
 }
 
