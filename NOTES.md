@@ -47,7 +47,9 @@
 - A solution ends as "undefined" once it shows a division by 0, or 0 to a power that isn't positive.
   That's an answer, so the exit code is still 0.
 - If an exercise divides by letters, its worked result adds "provided that x isn't 0". The pupil
-  still has to check that, and so reject the `x = 0` that `x^2/x = 0` ends in.
+  still has to check that, and so reject the `x = 0` that `x^2/x = 0` ends in. A power divides by
+  its base if its exponent works out to 0 or less. An exponent that can't be worked out, because it
+  has a letter, a root or a power of over 20 digits, counts only if it has a minus sign in front.
 - `--grade` applies only until the first `grade` line. After a mistyped `grade` line, exercises are
   refused until the next good one. That's any line with "grade" in it outside a comment, in any
   capitals and with up to one slip, as in `Garde 3` or `3rd grade`.

@@ -280,7 +280,7 @@ inline fn Store.describe(
     }
     :quotient | :power => {
       if kind is :power and @kind(parts[0]) is :letter { node.rank = @node(parts[0]).rank }
-      if @divisor(kind, parts) is some(divisor) {
+      if @possible_divisor(kind, parts) is some(divisor) {
         node.flags |= flag_if(divisor == zero and @kind(parts[1]) is :number, undefined_flag)
         node.flags |= flag_if(@has_letter(divisor), letter_divisor_flag)
       }

@@ -2,6 +2,7 @@
 import ./buffer { Buffer, max_number_size, max_spill, put, put_if, put_number, put_run }
 import ./compiler { Machine }
 import ./labels { Labels }
+import ./provisos
 import ./rule_text
 import ./rules { Book }
 import ./solver { Solution }
@@ -73,7 +74,7 @@ pub simd fn write(
   }
 
   out.size = put(edit page, at, "\n")
-  if step_count > 0 and exercise.parts().any(part => store.divides_by_letter(part)) {
+  if step_count > 0 and exercise.parts().any(part => store.may_divide_by_letter(part)) {
     out.size -= 1
     write_provisos(store, edit writer, exercise.parts(), edit out)
     out.add("\n")
@@ -120,29 +121,13 @@ inline fn put_step_number(edit page: [u8], at: Size, number: Size) -> Size {
   put(edit page, end, ". ")
 }
 
-// Canceling hides the values for which an exercise is undefined, so its result has to name them.
 fn write_provisos(store: Store, edit writer: Writer, exercise: [Term], edit out: Buffer) {
-  var divisors = List<Term>()
-  for part in exercise { find_divisors(store, part, edit divisors) }
-  for at, divisor in divisors {
+  for at, divisor in provisos.divisors(store, exercise) {
     out.add(if at == 0 { ", provided that " } else { " and " })
     out.make_room(writer.measure(store, store.kind(divisor), [divisor]))
     out.size = writer.put_parts(store, store.kind(divisor), [divisor], edit out.bytes, out.size)
     out.add(" isn't 0")
   }
-}
-
-// Adds the divisors that have letters, in written order.
-fn find_divisors(store: Store, term: Term, edit divisors: List<Term>) {
-  if not store.divides_by_letter(term) { return }
-
-  parts = store.children(term)
-  if store.divisor(store.kind(term), parts) is some(divisor) and store.has_letter(divisor) {
-    divisors.push_unique(divisor)
-  }
-
-  // allow(deep-input): an exercise is at most `max_nesting` deep
-  for part in parts { find_divisors(store, part, edit divisors) }
 }
 
 pub fn other_ending(book: Book, machine: Machine, solution: Solution) -> Text {

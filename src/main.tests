@@ -287,6 +287,7 @@ test "a result's proviso goes by an exponent's value, and not by how it's writte
   (input, result) = each(
     ("x^(-(-1)) = 0", "x = 0"),
     ("x^(-2 * -1)", "x^2"),
+    ("x^(-n) * y^n + 0", "x^(-n) y^n, provided that x isn't 0"),
     ("x^(1 - 1)", "1, provided that x isn't 0"),
     ("x^(2 - 3) * x^2 = 0", "x = 0, provided that x isn't 0"),
   )

@@ -73,7 +73,9 @@ fn tested_value(store: Store, template: Term, registers: [Term]) -> Fraction? {
   calculate(store, template, registers, 0) catch _ { panic("a condition has no powers") }
 }
 
-fn calculate(store: Store, template: Term, registers: [Term], max_digits: Int) -> Fraction? {
+// Works out a term whose leaves are numbers and registers, or returns none if it has no exact
+// value.
+pub fn calculate(store: Store, template: Term, registers: [Term], max_digits: Int) -> Fraction? {
   kind = store.kind(template)
   if kind is :number { return store.value(template) }
   if kind is :register { return store.value(registers[store.symbol(template)]) }

@@ -193,15 +193,15 @@ pub fn Store.is_too_deep(self, term: Term) -> Bool { @node(term).depth > max_nes
 // Says whether any part of the term divides by 0, or raises 0 to a power that isn't positive.
 pub fn Store.is_undefined(self, term: Term) -> Bool { @node(term).has(undefined_flag) }
 
-// Says whether any part of the term has a divisor with a letter in it.
-pub fn Store.divides_by_letter(self, term: Term) -> Bool { @node(term).has(letter_divisor_flag) }
+// Says whether any part of the term has a possible divisor with a letter in it.
+pub fn Store.may_divide_by_letter(self, term: Term) -> Bool { @node(term).has(letter_divisor_flag) }
 
-// Returns what mustn't be 0 for a term with these parts to have a value: the bottom of a quotient,
-// or the base of a power whose exponent is 0 or has a minus sign.
-pub inline fn Store.divisor(self, kind: Kind, parts: [Term]) -> Term? {
+// Returns what a term with these parts may divide by: the bottom of a quotient, or the base of a
+// power whose exponent isn't a positive number.
+pub inline fn Store.possible_divisor(self, kind: Kind, parts: [Term]) -> Term? {
   match kind {
     :quotient => parts[1]
-    :power if parts[1] == zero or @has_minus(parts[1]) => parts[0]
+    :power if @shape(parts[1]) is not :one | :larger_whole | :fraction => parts[0]
     else => none
   }
 }
