@@ -296,3 +296,15 @@ test "a result's proviso goes by an exponent's value, and not by how it's writte
       == "  Result: {result}"
   })
 }
+
+test "letters that are multiplied aren't printed as a word that means something else"
+    with scenarios {
+  with_tool(() => {
+    expect run_command("solve --grade 3", input: "1 * l * n").stdout.ends_with("Result: l n\n")
+
+    scenarios.write_file("spelling", "r (grade 1): 2 * i * f -> f")
+    scenarios.write_file("printed", run_command("rules --rules spelling").stdout)
+    expect run_command("rules --rules printed")
+      == CommandResult { stdout: "r (grade 1): 2i f -> f\n" }
+  })
+}
