@@ -23,7 +23,7 @@ const number_characters = ascii_set("0123456789.")
 const max_calls = 2 * (terms.max_nesting + 1)
 
 // These would otherwise be read as products of letters, and give nonsense.
-const function_names: List<Text> = [
+pub const function_names: List<Text> = [
   "sqrt", "sin", "cos", "tan", "log", "ln", "exp", "abs", "gcd", "lcm",
 ]
 

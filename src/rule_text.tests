@@ -46,3 +46,18 @@ test "a rule that makes no sense is refused" {
   flaw = each(Flaw.all)
   expect reread(flawed_rule(flaw)) == "1:1: {flaw.message}"
 }
+
+// A rule is read with all of an exercise's notation, and has keywords besides.
+test "a product of any letters is written so that it reads back" {
+  alphabet = List.filled_by(26, at => "{Char(u8('a' + at))}")
+  pairs = alphabet.flat_map(first => alphabet.map(second => first + second))
+  triples = pairs.flat_map(pair => alphabet.map(third => pair + third))
+  var store = Store()
+  for word in pairs + triples + reading.function_names {
+    factors = word.char_list().map(letter => "{letter}").join(" * ")
+    term = reading.parse("2 * {factors}^2 + {factors}", edit store)
+    written = to_text(store, term)
+    var reader = Reader(written, is_rule: true)
+    expect (written, reader.statement(edit store) catch _ { none }) == (written, term)
+  }
+}
