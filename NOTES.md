@@ -35,6 +35,7 @@
   slash. So `1/2 / 3/4` divides one half by three quarters.
 - Terms keep their written order, and a replacement goes where its leftmost term was. But a product
   that a step changes is put in the usual order, as in `3xy(x + 1)`, unless it has several constants.
+- Letters that would spell a function, `if` or `is` are printed with a space, as in `l n`.
 - If a rule matches one place in several ways, its first part takes the leftmost term that works,
   and so on.
 - The innermost place is the one that's nested deepest, and of those the leftmost.

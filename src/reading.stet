@@ -27,6 +27,18 @@ pub const function_names: List<Text> = [
   "sqrt", "sin", "cos", "tan", "log", "ln", "exp", "abs", "gcd", "lcm",
 ]
 
+// In a rule, these end an expression.
+const keywords: List<Text> = ["if", "is"]
+
+const words = function_names + keywords
+const word_endings = ascii_set_where(c => words.any(word => word.bytes.last() == c))
+
+// Says whether a letter that's written right after the text would make a word, and not be a factor.
+pub inline fn would_spell_word(text: [u8], letter: u8) -> Bool {
+  word_endings.has(letter)
+    and words.any(word => word.bytes.last() == letter and text.ends_with(word[..word.size - 1]))
+}
+
 // Returns the name of the function that the text begins with, if any.
 pub fn function_at(text: [u8]) -> read Text? {
   function_names.first_where(name => text.starts_with(name))
@@ -160,9 +172,7 @@ fn Reader.eat_fraction_bar(edit self) -> Bool {
 fn Reader.starts_factor(edit self) -> Bool {
   next = @input.skip_to_token() else return false
   var ahead = copy @input
-  if @is_rule and (ahead.eat_keyword("if", letters) or ahead.eat_keyword("is", letters)) {
-    return false
-  }
+  if @is_rule and keywords.any(keyword => ahead.eat_keyword(keyword, letters)) { return false }
 
   next is '(' | '[' or next.is_letter()
 }

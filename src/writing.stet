@@ -3,6 +3,7 @@
 //
 // A step changes little of its line, so a term that has been written before is copied from there.
 import ./buffer { Buffer, put, put_if, put_number, put_run }
+import ./reading
 import ./shapes
 import ./terms { Kind, Store, Term }
 
@@ -212,9 +213,12 @@ inline fn Writer.product(edit self, store: Store, factors: [Term], start: Size) 
       )
     }
 
-    // A space ends an exponent, as in x^2 y.
+    // A space ends an exponent, as in x^2 y, and keeps l n from being a logarithm.
+    breaks_word = shape is :letter
+      and store.base_letter(next) is some(letter)
+      and reading.would_spell_word(@text.bytes[start..at], letter)
     _ = put(edit @text.bytes, at, " *  ")
-    at += if touches_next { Int(shapes.has(powers, shape)) } else { 3 }
+    at += if touches_next { Int(shapes.has(powers, shape) or breaks_word) } else { 3 }
     factor = next
   }
 
