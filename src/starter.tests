@@ -249,6 +249,12 @@ test "each grade gets as far as its rules go" {
   expect work(compiler.compile(book(), u8(grade)), exercise).answer() == answer
 }
 
+test "a product that loses a factor is put in the usual order" {
+  (exercise, answer) =
+    each(("(y + y) * (1/2)/(-3)", "-(1/3)y"), ("1 * x * 2", "2x"), ("zyx/y", "xz"))
+  expect work(compiler.compile(book(), 8), exercise).answer() == answer
+}
+
 test "a high power of a sum takes few steps" {
   worked = work(compiler.compile(book(), 9), "(x + 1)^12")
   expect worked.ending == :finished and worked.lines.size < 600
