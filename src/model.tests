@@ -295,6 +295,13 @@ fn next_step(book: Book, allowed: [PlainRule], tree: Tree) -> Candidate? {
   settle(candidates(book.store, allowed, tree, 0)).sorted_by(each => -each.depth).first()
 }
 
+// Spells each of the tree's products that isn't in the usual order, without its minus sign.
+fn untidy_products(tree: Tree) -> List<Text> {
+  tree.everything()
+    .filter(part => in_usual_order(part) != part)
+    .map(part => (part.flipped(-1) else part).spelling(false))
+}
+
 fn compare(
   book: Book,
   grade: u8,
@@ -312,6 +319,10 @@ fn compare(
     expect not seen.has(tree.spelling(true))
     seen.push(tree.spelling(true))
     best = next_step(book, allowed, tree) else panic("the plain solver has no step here")
+
+    // A product is only out of order if it was written so, and no step has changed it.
+    for product in untidy_products(best.tree) { expect untidy_products(tree).has(product) }
+
     tree = best.tree
     expect (machine.rules[step.rule], tree_of(store, step.term).spelling(false))
       == (allowed[best.rule].rule, tree.spelling(false))
