@@ -6,7 +6,7 @@ import ./bytecode { Program, Register, no_pick }
 import ./fraction
 import ./rules
 import ./templates
-import ./terms { Store, Term }
+import ./terms { Kind, Store, Term }
 
 // `term` is none if the rule calculates a number with too many digits. `waits` says that the caller
 // still has to test the rule's condition that nothing else applies.
@@ -180,7 +180,12 @@ fn Matcher.gather(edit self, edit store: Store, list: Register, last_pick: Regis
     if not @is_picked(last_pick, position) { @scratch.push(part) }
   }
 
-  store.build(store.kind(@registers[list]), @scratch)
+  combine(edit store, store.kind(@registers[list]), @scratch)
+}
+
+// Several factors make a new product, which is put in order. A lone term stays as it was written.
+fn combine(edit store: Store, kind: Kind, parts: [Term]) -> Term {
+  if parts is [only] { only } else { store.build_tidily(kind, parts) }
 }
 
 // The replacement takes the place of the leftmost term that it replaces.
@@ -216,6 +221,5 @@ fn Matcher.accept(
     }
   }
 
-  if @scratch is [only] { return Rewrite { rule, term: only, waits } }
-  Rewrite { rule, term: store.build_tidily(store.kind(@registers[0]), @scratch), waits }
+  Rewrite { rule, term: combine(edit store, store.kind(@registers[0]), @scratch), waits }
 }

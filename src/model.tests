@@ -229,9 +229,10 @@ fn PlainRule.unordered_matches(
   }
 
   last = collector else return found.filter(way => way.left.is_empty() or not is_inner)
-  found
-    .filter(way => not way.left.is_empty())
-    .flat_map(way => @matches(wanted[last], join(kind, way.left.map(at => parts[at])), way.bound))
+  found.filter(way => not way.left.is_empty()).flat_map(way => {
+    rest = way.left.map(at => parts[at])
+    @matches(wanted[last], if rest is [only] { only } else { build(kind, rest) }, way.bound)
+  })
 }
 
 fn PlainRule.apply(self, store: Store, tree: Tree) -> Tree? {

@@ -366,7 +366,7 @@ pub inline fn Store.replace_pair(
   @tidy(@intern_draft(kind, draft))
 }
 
-// Returns the sum or the product of all the parts but the one at `position`.
+// Returns the sum or the product of all the parts but the one at `position`, in the usual order.
 pub inline fn Store.build_without(edit self, kind: Kind, parts: [Term], position: Size) -> Term {
   if parts.size == 2 { return parts[1 - position] }
 
@@ -375,10 +375,10 @@ pub inline fn Store.build_without(edit self, kind: Kind, parts: [Term], position
     if at != position { @links.push(part) }
   }
 
-  @intern_draft(kind, draft)
+  @tidy(@intern_draft(kind, draft))
 }
 
-// Returns the sum or the product of all of one's parts but the one at `position`.
+// Returns the sum or the product of one's parts but the one at `position`, in the usual order.
 pub inline fn Store.without_part(edit self, term: Term, position: Size) -> Term {
   (kind, count) = (@kind(term), @node(term).count)
   if count == 2 { return @child(term, 1 - position) }
@@ -386,7 +386,7 @@ pub inline fn Store.without_part(edit self, term: Term, position: Size) -> Term 
   draft = @begin()
   @add_parts(term, 0, position)
   @add_parts(term, position + 1, count)
-  @intern_draft(kind, draft)
+  @tidy(@intern_draft(kind, draft))
 }
 
 // Builds a term that has two parts.
