@@ -16,14 +16,14 @@ pub type Fraction { form: Form }
     top.value().abs() > ratio.max_small or bottom.value() > ratio.max_small
   }
 
-spec fn Fraction.top(self) -> Int {
+pub spec fn Fraction.top(self) -> Int {
   match @form {
     :small(top, _) => top
     :large(top, _) => top.value()
   }
 }
 
-spec fn Fraction.bottom(self) -> Int {
+pub spec fn Fraction.bottom(self) -> Int {
   claim result > 0
 
   match @form {
@@ -33,7 +33,9 @@ spec fn Fraction.bottom(self) -> Int {
 }
 
 // Says whether the fraction's value is exactly top / bottom.
-spec fn Fraction.equals(self, top: Int, bottom: Int) -> Bool { @top() * bottom == top * @bottom() }
+pub spec fn Fraction.equals(self, top: Int, bottom: Int) -> Bool {
+  @top() * bottom == top * @bottom()
+}
 
 pub fn Fraction.whole(value: Int) -> Fraction {
   claim result.top() == value and result.bottom() == 1

@@ -62,6 +62,14 @@ inline fn take_steps(
   claim solution.lines.size == solution.rules.size + 1
   claim stops_at_first_return(store, solution.lines, solution.rules, result)
 
+  // A solution that was cut short is never called finished.
+  claim if result is :finished { last Finder.step returned :finished }
+
+  // Each step is recorded with the rule that the finder used for it.
+  claim before Lookout.check(rules: recorded) {
+    last Finder.step returned :stepped(used) and recorded.last() == used
+  }
+
   var line = Line(store, exercise), summary = line.summary(store)
   var lookout = Lookout(proof_only(store), proof_only(line), summary.hash)
   solution.lines.push(line)

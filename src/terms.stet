@@ -167,6 +167,11 @@ pub inline fn Store.small_value(self, term: Term) -> Ratio? {
   Ratio { top: Int(node.payload) - max_small, bottom: node.count }
 }
 
+// Says that the term is a number whose value is top / bottom.
+spec fn Store.is_exactly(self, term: Term, top: Int, bottom: Int) -> Bool {
+  @value(term) is some(value) and value.equals(top, bottom)
+}
+
 pub fn Store.symbol(self, term: Term) -> u8 {
   require @kind(term) is :letter | :register
 
@@ -232,6 +237,8 @@ pub inline fn Store.small_number(edit self, value: Ratio) -> Term {
 }
 
 pub inline fn Store.whole(edit self, value: Int) -> Term {
+  claim @has(result) and @is_exactly(result, value, 1)
+
   top = ratio.Small.of(value) else return @intern_large(Fraction.whole(value))
   @small_number(Ratio { top, bottom: 1 })
 }
@@ -283,6 +290,10 @@ fn Store.flip_leading_sign(edit self, term: Term) -> Term {
 }
 
 inline fn Store.negated_number(edit self, number: Term) -> Term {
+  claim if (old self).has(number) and (old self).value(number) is some(value) {
+    @is_exactly(result, -value.top(), value.bottom())
+  }
+
   if @small_value(number) is some(value) { return @small_number(value.negated()) }
 
   @number(@large_numbers[@node(number).payload].negated())
@@ -413,6 +424,12 @@ fn Store.join_flat(edit self, kind: Kind, first: Term, second: Term) -> Term {
 
 // 3/4 is a number, but 6/8 and 3/1 are divisions that a rule still has to carry out.
 inline fn Store.fraction_of(edit self, top: Term, bottom: Term) -> Term? {
+  claim if result is some(term)
+      and (old self).value(top) is some(above)
+      and (old self).value(bottom) is some(below) {
+    @is_exactly(term, above.top(), below.top())
+  }
+
   if not @is_whole(top) or not @is_whole(bottom) { return none }
   if @small_value(top) is some(above) and @small_value(bottom) is some(below) {
     if below.top <= 1 or ratio.gcd(above.top, below.top) != 1 { return none }
