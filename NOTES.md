@@ -2,11 +2,24 @@
 
 ## Open questions
 
+- **Should grade 6 take away a bracket?** It doesn't, since "change the sign of each term" begins at
+  grade 7. So `3x - (x + 1) = 5` takes no step and `5 - (-2)(x + 1)` ends in `5 - (-2x - 2)`, though
+  `5 - 2(x + 1)` is finished. Giving that rule to grade 6 would finish them all.
 - **Is it all right that `0 - 0` now ends in 0 at grades 0 to 3 and 5?** An earlier ticket kept those
   grades' solutions as they were, and it ended in `-0`. That was the one thing that stopped them from
   finishing their own arithmetic, so the rule `0 - 0 -> 0` now covers grades 0 to 5.
 - **Should grade 4 combine like fractions even where that leaves unlike ones?** It does. So
   `2/6 + 1/6 + 2/3` ends in `1/2 + 2/3`, though simplifying `2/6` first would lead to `7/6`.
+- **Should a line of words be refused?** A heading such as `Fractions` or `Kindergarten` is worked as
+  a product of letters, and so is `Sqrt(4)`. `Year 3` is a mistake, but doesn't end the grade above
+  it. Refusing long runs of letters would catch these, and also a product such as `abcde`.
+- **Should roots be worked out?** No starter rule takes one. So `((-4)^(1/2))^2` ends in -4, and
+  `(4^(1/2) - 2)/(4^(1/2) - 2)` in 1, though neither has a value.
+- **Should a very long exercise be refused?** None is. At grade 4, a sum of 1,000 unlike fractions
+  that all have to be simplified takes about 30 seconds, and a sum of 30,000 powers takes 10 at
+  grade 9. Refusing an exercise that's already over `--max-size` would stop the second kind.
+- **Should `--max-size` have a ceiling?** It has none. With a huge one, rules that run away can use
+  up memory or overflow the count of symbols, which ends the whole run.
 
 ## Rules that must always hold
 
@@ -23,7 +36,8 @@
 9. With the starter rules, a grade finishes its own arithmetic: adding and subtracting whole numbers
    from grade 0, multiplying and even division from grade 3, and any fractions and decimals from
    grade 5, unless the exercise or one of its brackets is negative. From grade 6 it may be negative,
-   like terms are collected, and an equation with x on one side is solved.
+   like terms are collected, and a linear equation with x on one side is solved, unless at grade 6
+   that means taking away a bracket.
 10. Equal subexpressions are stored once.
 
 ## Other rules that a user would notice
@@ -43,8 +57,6 @@
 - `y + x` is a return to `x + y`.
 - At grade 4, a fraction that's whole is divided at once, so `8/8 - 2/8` goes by way of `1 - 2/8`.
   Fractions that can't be combined are still simplified, so `2/8 - 6/8` ends in `1/4 - 3/4`.
-- Grade 6 leaves a bracket that's taken away, since changing its signs is grade 7's work. So
-  `5 - (x + 1)` takes no step, and `5 - (-2)(x + 1)` ends in `5 - (-2x - 2)`.
 - A solution ends as "undefined" once it shows a division by 0, or 0 to a power that isn't positive.
   That's an answer, so the exit code is still 0.
 - If an exercise divides by letters, its worked result adds "provided that x isn't 0". The pupil
