@@ -308,3 +308,74 @@ test "letters that are multiplied aren't printed as a word that means something 
       == CommandResult { stdout: "r (grade 1): 2i f -> f\n" }
   })
 }
+
+test "no exercise below a heading is worked until a grade line says whose it is" with scenarios {
+  input = "grade 7\n5 - 8\nKindergarten\n5 - 8\ngrade 0\n5 - 3\n"
+  stdout = """
+    Exercise 1 (grade 7): 5 - 8
+          5 - 8
+       1. -3   [add signed numbers]
+      Result: -3
+
+    Exercise 3 (grade 0): 5 - 3
+          5 - 3
+       1. 2   [subtract]
+      Result: 2
+
+    """
+  stderr = """
+    algebra: standard input, line 3, column 1: this looks like a heading, but a title begins with `#`, and kindergarten is `grade 0`
+    algebra: standard input, line 4, column 1: this has no grade, so put a line such as `grade 7` above it
+
+    """
+  with_tool(() => {
+    expect run_command("solve", input: input) == CommandResult { exit_code: 1, stdout, stderr }
+  })
+}
+
+test "a heading ends the grade that --grade gave" with scenarios {
+  input = "2^3\n  YEAR 3 - times tables\n2^3\n4 + 4\ngrade 3\n2 * 3\n"
+  stdout = """
+    Exercise 1 (grade 9): 2^3
+          2^3
+       1. 8   [work out the power]
+      Result: 8
+
+    Exercise 4 (grade 3): 2 * 3
+          2 * 3
+       1. 6   [multiply]
+      Result: 6
+
+    """
+  with_tool(() => {
+    outcome = run_command("solve --grade 9", input: input)
+    expect (outcome.exit_code, outcome.stdout) == (1, stdout)
+    expect outcome.stderr.contains("line 2, column 3: this looks like a heading")
+  })
+}
+
+test "products of letters and comments aren't headings" with scenarios {
+  input = "Grade 8\n# Products\nxyz\n2abcd\na b c d + 1\n2 + 3  # Kindergarten could do this\n"
+  stdout = """
+    Exercise 1 (grade 8): xyz
+          xyz
+      Result: xyz, since no rule for grade 8 applies
+
+    Exercise 2 (grade 8): 2abcd
+          2abcd
+      Result: 2abcd, since no rule for grade 8 applies
+
+    Exercise 3 (grade 8): a b c d + 1
+          abcd + 1
+      Result: abcd + 1, since no rule for grade 8 applies
+
+    Exercise 4 (grade 8): 2 + 3
+          2 + 3
+       1. 5   [add]
+      Result: 5
+
+    """
+  with_tool(() => {
+    expect run_command("solve", input: input) == CommandResult { stdout }
+  })
+}
