@@ -379,3 +379,34 @@ test "products of letters and comments aren't headings" with scenarios {
     expect run_command("solve", input: input) == CommandResult { stdout }
   })
 }
+
+test "each exercise is worked at the grade above it, unless a heading is nearer" (seed: u32)
+    with scenarios {
+  var rng = random.new(seed)
+  var input = "", expected = List<Text>(), grade: Int? = 9, number = 0
+  for _ in 0..rng.below(60) {
+    match rng.below(5) {
+      0 => {
+        stated = rng.below(10)
+        input.add("grade {stated}\n")
+        grade = stated
+      }
+      1 => {
+        input.add(samples.pick(edit rng, ["Kindergarten\n", " Year 3\n", "Sums\n", "Zählen:\n"]))
+        grade = none
+      }
+      2 => input.add("# Fractions {"-".repeat(rng.below(3000))}\n")  // This may begin a new batch.
+      else => {
+        input.add("5 - 8\n")
+        number += 1
+        if grade is some(own) { expected.push("Exercise {number} (grade {own}): 5 - 8") }
+      }
+    }
+  }
+
+  with_tool(() => {
+    printed = run_command("solve --grade 9", input: input).stdout
+    expect printed.lines().filter(line => line.starts_with("Exercise")).join("\n")
+      == expected.join("\n")
+  })
+}

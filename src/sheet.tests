@@ -50,3 +50,42 @@ test "any other line leaves the grade as it was" (seed: u32) {
     expect (line, grade_after(line)) == (line, 9)
   }
 }
+
+test "a line is a heading just if it begins with four letters that no bracket follows" (seed: u32) {
+  var rng = random.new(seed)
+  letters = ["x", "y", "K", "x", "y", "K", "g", "R", "é", "Ж"]
+  indent = samples.pick(edit rng, ["", "", "", "  ", "\t", "\u{a0}", "\u{feff}"])
+  for count in 0..=7 {
+    word = List.filled_by(count, _ => samples.pick(edit rng, letters)).join("")
+    for ending in [" 3", "3", ":", " + 1", "²", "×y", " (x)", "2abcd", "(x)", "[x]", "(x)yyyy"] {
+      line = indent + word + ending
+      var position = Position { grade: 9 }
+      is_reported = {
+        _ = position.pass(line)
+        false
+      } catch _ {
+        true
+      }
+
+      is_heading = count >= 4 and ending[0] is not '(' | '['
+      expect (line, is_reported, position.exercise_count, position.grade)
+        == if is_heading { (line, true, 0, none) } else { (line, false, 1, 9) }
+    }
+  }
+}
+
+test "a mistyped grade line keeps its own message, though it begins as a heading does" {
+  (line, message) = each(
+    ("Garde 1", "to set the grade, write a line such as `grade 7`"),
+    ("First grade", "to set the grade, write a line such as `grade 7`"),
+    ("grade one", "expected a grade from 0 to 255"),
+    ("Grade 1 fractions", "a grade goes on a line of its own"),
+  )
+  var position = Position { grade: 9 }
+  _ = position.pass(line) catch e {
+    expect e.message == message
+    return
+  }
+
+  panic("the line wasn't reported")
+}
