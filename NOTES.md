@@ -10,9 +10,6 @@
   finishing their own arithmetic, so the rule `0 - 0 -> 0` now covers grades 0 to 5.
 - **Should grade 4 combine like fractions even where that leaves unlike ones?** It does. So
   `2/6 + 1/6 + 2/3` ends in `1/2 + 2/3`, though simplifying `2/6` first would lead to `7/6`.
-- **Should a line of words be refused?** A heading such as `Fractions` or `Kindergarten` is worked as
-  a product of letters, and so is `Sqrt(4)`. `Year 3` is a mistake, but doesn't end the grade above
-  it. Refusing long runs of letters would catch these, and also a product such as `abcde`.
 - **Should roots be worked out?** No starter rule takes one. So `((-4)^(1/2))^2` ends in -4, and
   `(4^(1/2) - 2)/(4^(1/2) - 2)` in 1, though neither has a value.
 - **Should a very long exercise be refused?** None is. At grade 4, a sum of 1,000 unlike fractions
@@ -39,6 +36,7 @@
    like terms are collected, and a linear equation with x on one side is solved, unless at grade 6
    that means taking away a bracket.
 10. Equal subexpressions are stored once.
+11. No exercise below a heading is worked until a `grade` line says whose it is.
 
 ## Other rules that a user would notice
 
@@ -66,6 +64,7 @@
 - `--grade` applies only until the first `grade` line. After a mistyped `grade` line, exercises are
   refused until the next good one. That's any line with "grade" in it outside a comment, in any
   capitals and with up to one slip, as in `Garde 3` or `3rd grade`.
+- A heading's letters may be of any alphabet, so `Übungen` is one.
 - A line of a sheet or a rule file may end in LF, CR LF or CR.
 - One bad rule refuses the whole rule file. Rules may share a name.
 - A grade is at most 255, a pattern has at most 256 parts, and an expression nests at most 800 deep.

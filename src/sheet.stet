@@ -1,7 +1,8 @@
 // Cuts an exercise sheet into batches of whole lines, which can be worked in any order, and
 // gathers them by grade. Working one grade for longer is faster, since its exercises are alike.
 //
-// A line such as `grade 7` sets the grade of the exercises below it.
+// A line such as `grade 7` sets the grade of the exercises below it, and a heading ends it.
+import unicode
 import ./compiler { Machine }
 import ./reading { Reader, next_line }
 import ./rule_text
@@ -22,9 +23,12 @@ pub inline fn Position.pass(edit self, line: [u8]) -> Grade? {
   @pass_any(line.utf8_lossy())
 }
 
-// Says that the line can only be an exercise. Even a mistyped "grade" has a g or an r.
+// Says that the line can only be an exercise. Even a mistyped "grade" has a g or an r, and a
+// heading's first bytes are all letters or parts of them.
 inline fn is_plain_exercise(line: [u8]) -> Bool {
-  line.first() is some('$'..='~') and line.find_in(g_or_r) is none
+  line.first() is some('$'..='~')
+    and line.find_in(g_or_r) is none
+    and line.first_items(min_heading_letters).any(byte => byte < 0x80 and not byte.is_letter())
 }
 
 const g_or_r = ascii_set("gGrR")
@@ -49,8 +53,25 @@ fn Position.pass_any(edit self, line: Str) -> Grade? {
     return none
   }
 
+  if is_heading(line) {
+    @grade = none  // The exercises below it may be for other pupils.
+    fail reader.input.error(
+      "this looks like a heading, but a title begins with `#`, and kindergarten is `grade 0`"
+    )
+  }
+
   @exercise_count += 1
   @grade else fail reader.input.error("this has no grade, so put a line such as `grade 7` above it")
+}
+
+const min_heading_letters = 4
+
+// Letters with a bracket straight after them are a function or a product, as in sqrt(4).
+fn is_heading(line: Str) -> Bool {
+  // Joining two files can leave a byte-order mark, which is as invisible as a space.
+  text = unicode.trim_where(line, c => c.is_space() or c == '\u{feff}')
+  (word, rest) = unicode.split_prefix_where(text, unicode.is_letter)
+  word.char_count() >= min_heading_letters and rest.get(0) is not some('(' | '[')
 }
 
 const grade_word = "grade".char_list()

@@ -89,3 +89,6 @@ test "a mistyped grade line keeps its own message, though it begins as a heading
 
   panic("the line wasn't reported")
 }
+
+expect grade_after("abcd + 1") is none
+expect grade_after("Yr 3") == 9
