@@ -410,3 +410,34 @@ test "each exercise is worked at the grade above it, unless a heading is nearer"
       == expected.join("\n")
   })
 }
+
+test "grade 6 takes away a bracket, and grade 5 doesn't" with scenarios {
+  input = "grade 6\n3x - (x + 1) = 5\n10 - (x - 3)\ngrade 5\n10 - (x - 3)\n"
+  stdout = """
+    Exercise 1 (grade 6): 3x - (x + 1) = 5
+          3x - (x + 1) = 5
+       1. 3x - x - 1 = 5     [change the sign of each term]
+       2. (3 - 1)x - 1 = 5   [collect like terms]
+       3. 2x - 1 = 5         [subtract]
+       4. 2x = 5 + 1         [add to both sides]
+       5. 2x = 6             [add]
+       6. x = 6/2            [divide both sides]
+       7. x = 3              [divide]
+      Result: x = 3
+
+    Exercise 2 (grade 6): 10 - (x - 3)
+          10 - (x - 3)
+       1. 10 - x - (-3)   [change the sign of each term]
+       2. 10 - x + 3      [two minus signs make a plus]
+       3. 13 - x          [add]
+      Result: 13 - x
+
+    Exercise 3 (grade 5): 10 - (x - 3)
+          10 - (x - 3)
+      Result: 10 - (x - 3), since no rule for grade 5 applies
+
+    """
+  with_tool(() => {
+    expect run_command("solve", input: input) == CommandResult { stdout }
+  })
+}
