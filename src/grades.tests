@@ -111,29 +111,39 @@ fn coefficient(edit rng: Rng) -> Drawn {
   Drawn { ..number, text: "({number.text})" }
 }
 
-fn linear_term(edit rng: Rng, grade: u8, depth: Int) -> Linear {
-  factor = coefficient(edit rng)
-
-  // Taking away a bracket is grade 7's work, and 5 - 1(x + 1) and 5 - (-2)(x + 1) lead to that.
-  is_known = grade >= 7 or (factor.value.sign() >= 0 and factor.value != over(1, 1))
-  if depth > 0 and is_known and rng.chance(0.3) {
-    inner = linear_sum(edit rng, grade, if grade >= 7 { depth - 1 } else { 0 })
-    amounts = inner.amounts.map(amount => amount.times(factor.value))
-    return Linear { text: "{factor.text}({inner.text})", amounts }
+// Puts the sum in brackets, and perhaps negates, multiplies or divides it.
+fn bracketed(edit rng: Rng, sum: Linear, factor: Drawn) -> Linear {
+  inner = if rng.chance(0.8) { "({sum.text})" } else { "[{sum.text}]" }
+  (text, scale) = match rng.below(6) {
+    0 => (inner, over(1, 1))
+    1 => ("-{inner}", over(-1, 1))
+    2 => ("{inner} × {factor.text}", factor.value)
+    3 if over(1, 1).divided_by(factor.value) is some(part) => ("{inner}/{factor.text}", part)
+    else => (factor.text + inner, factor.value)
   }
 
-  at = rng.below(3)
+  Linear { text, amounts: sum.amounts.map(amount => amount.times(scale)) }
+}
+
+fn linear_term(edit rng: Rng, has_y: Bool, depth: Int) -> Linear {
+  factor = coefficient(edit rng)
+  if depth > 0 and rng.chance(0.3) {
+    inner = linear_sum(edit rng, has_y, depth - 1)
+    return bracketed(edit rng, inner, factor)
+  }
+
+  at = if has_y { rng.below(3) } else { 2 * rng.below(2) }
   is_bare = at < 2 and rng.chance(0.3)
   var amounts = List.filled(3, over(0, 1))
   amounts[at] = if is_bare { over(1, 1) } else { factor.value }
   Linear { text: if is_bare { unknowns[at] } else { factor.text + unknowns[at] }, amounts }
 }
 
-fn linear_sum(edit rng: Rng, grade: u8, depth: Int) -> Linear {
-  var sum = linear_term(edit rng, grade, depth)
+fn linear_sum(edit rng: Rng, has_y: Bool, depth: Int) -> Linear {
+  var sum = linear_term(edit rng, has_y, depth)
   for _ in 0..1 + rng.below(6) {
     (symbol, sign) = if rng.chance(0.5) { ("+", 1) } else { ("-", -1) }
-    term = linear_term(edit rng, grade, depth)
+    term = linear_term(edit rng, has_y, depth)
     sum.text.add(" {symbol} {term.text}")
     for at, amount in term.amounts {
       sum.amounts[at] = sum.amounts[at].plus(amount.times(over(sign, 1)))
@@ -166,7 +176,7 @@ fn sorted_terms(expression: Str) -> List<Text> {
 test "from grade 6, like terms are all collected" (seed: u32) {
   var rng = random.new(seed)
   for machine in machines[6..] {
-    drawn = linear_sum(edit rng, machine.grade, 1 + rng.below(2))
+    drawn = linear_sum(edit rng, has_y: true, depth: 1 + rng.below(2))
     expect (machine.grade, drawn.text, sorted_terms(answer(machine, drawn.text)))
       == (machine.grade, drawn.text, sorted_terms(simplest_form(drawn.amounts)))
   }
@@ -192,5 +202,26 @@ test "from grade 6, an equation with x on one side ends in its solution" (seed: 
       expect (machine.grade, equation, answer(machine, equation))
         == (machine.grade, equation, "x = {root.text()}")
     }
+  }
+}
+
+test "from grade 6, a linear equation with x on one side is solved, whatever its brackets" (
+  seed: u32,
+) {
+  var rng = random.new(seed)
+  for machine in machines[6..] {
+    var side = linear_sum(edit rng, has_y: false, depth: rng.below(3))
+    while rng.chance(0.4) { side = bracketed(edit rng, side, coefficient(edit rng)) }
+
+    other = Topic.signs.sum(edit rng, 1)
+    root = other.value.plus(side.amounts[2].negated()).divided_by(side.amounts[0]) else continue
+    equation = if rng.chance(0.5) {
+      "{side.text} = {other.text}"
+    } else {
+      "{other.text} = {side.text}"
+    }
+
+    expect (machine.grade, equation, answer(machine, equation))
+      == (machine.grade, equation, "x = {root.text()}")
   }
 }
