@@ -2,9 +2,6 @@
 
 ## Open questions
 
-- **Should grade 6 take away a bracket?** It doesn't, since "change the sign of each term" begins at
-  grade 7. So `3x - (x + 1) = 5` takes no step and `5 - (-2)(x + 1)` ends in `5 - (-2x - 2)`, though
-  `5 - 2(x + 1)` is finished. Giving that rule to grade 6 would finish them all.
 - **Is it all right that `0 - 0` now ends in 0 at grades 0 to 3 and 5?** An earlier ticket kept those
   grades' solutions as they were, and it ended in `-0`. That was the one thing that stopped them from
   finishing their own arithmetic, so the rule `0 - 0 -> 0` now covers grades 0 to 5.
@@ -33,8 +30,8 @@
 9. With the starter rules, a grade finishes its own arithmetic: adding and subtracting whole numbers
    from grade 0, multiplying and even division from grade 3, and any fractions and decimals from
    grade 5, unless the exercise or one of its brackets is negative. From grade 6 it may be negative,
-   like terms are collected, and a linear equation with x on one side is solved, unless at grade 6
-   that means taking away a bracket.
+   like terms are collected, and a linear equation with x on one side is solved, whatever its
+   brackets.
 10. Equal subexpressions are stored once.
 11. No exercise below a heading is worked until a `grade` line says whose it is.
 

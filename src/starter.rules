@@ -7,7 +7,7 @@ two minus signs make a plus (grades 6+): -(-a) -> a
 zero has no sign (grades 6+): -0 -> 0
 zero has no sign (grade 4): -(-0) -> 0
 zero has no sign (grade 4): -0 -> 0 if nothing else applies
-change the sign of each term (grades 7+): -(a + b) -> -a - b
+change the sign of each term (grades 6+): -(a + b) -> -a - b
 write the number first (grades 6+): -ax -> [-a]x
 
 # Adding and subtracting numbers
