@@ -441,3 +441,27 @@ test "grade 6 takes away a bracket, and grade 5 doesn't" with scenarios {
     expect run_command("solve", input: input) == CommandResult { stdout }
   })
 }
+
+test "a function with a capital letter is refused" with scenarios {
+  stdout = """
+    Exercise 1 (grade 9): 2 + 3
+          2 + 3
+       1. 5   [add]
+      Result: 5
+
+    Exercise 4 (grade 9): 4 + 4
+          4 + 4
+       1. 8   [add]
+      Result: 8
+
+    """
+  stderr = """
+    algebra: standard input, line 3, column 1: functions such as sqrt aren't supported
+    algebra: standard input, line 4, column 2: functions such as sin aren't supported
+
+    """
+  with_tool(() => {
+    expect run_command("solve", input: "grade 9\n2 + 3\nSqrt(4)\n2SIN(x)\n4 + 4\n")
+      == CommandResult { exit_code: 1, stdout, stderr }
+  })
+}
