@@ -1,4 +1,5 @@
 import ./rules { Flaw }
+import ./samples
 
 fn reread(text: Str) -> Text {
   book = parse(text) catch e { return "{e.line}:{e.column}: {e.message}" }
@@ -45,6 +46,15 @@ fn flawed_rule(flaw: Flaw) -> Text {
 test "a rule that makes no sense is refused" {
   flaw = each(Flaw.all)
   expect reread(flawed_rule(flaw)) == "1:1: {flaw.message}"
+}
+
+test "in a rule, capitals that spell a function are a product" {
+  for name in reading.function_names {
+    for word in samples.in_any_capitals(name).filter(word => word != name) {
+      spaced = word.char_list().map(letter => "{letter}").join(" ")
+      expect write_book(parse("r (grade 1): {word} -> 0")) == reread("r (grade 1): {spaced} -> 0")
+    }
+  }
 }
 
 // A rule is read with all of an exercise's notation, and has keywords besides.

@@ -29,3 +29,14 @@ pub fn algebra(edit rng: Rng, depth: Int) -> Text {
     depth,
   )
 }
+
+// Lists every way to write the word in small letters and capitals.
+pub fn in_any_capitals(word: Str) -> List<Text> {
+  var spellings: List<Text> = [""]
+  for letter in word.chars {
+    spellings =
+      spellings.flat_map(start => { ["{start}{letter}", start + "{letter}".upper_ascii()] })
+  }
+
+  spellings
+}

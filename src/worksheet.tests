@@ -1,4 +1,5 @@
 import random
+import ./reading
 import ./samples
 import ./sheet { Sheet }
 import ./solving
@@ -24,4 +25,17 @@ test "a line is worked the same way, whatever its worksheet did before" (seed: u
     var worksheet = Worksheet(limits, room)
     expect solving.printed(edit worksheet, jobs) == expected.join("")
   }
+}
+
+fn printed(line: Str) -> Text {
+  var lines = Sheet(starter.book(), 3), worksheet = Worksheet(Limits {})
+  solving.printed(edit worksheet, lines.jobs(line))
+}
+
+test "a function is refused in the same way in any capitals" {
+  // Square brackets are too unusual to be skimmed, so this tries both readers.
+  (name, form) = (each(reading.function_names), each("_(4)", "2_ x", "1 + y_(x)", "[1 + _(x)]"))
+  refusal = printed(form.replace("_", name))
+  expect refusal.starts_with("functions such as {name} aren't supported")
+  for word in samples.in_any_capitals(name) { expect printed(form.replace("_", word)) == refusal }
 }

@@ -60,3 +60,15 @@ test "copying from earlier lines gives what the plain writer does" (seed: u32) {
     expect out.written().utf8() == plain_writing.to_text(store, term)
   }
 }
+
+test "a product never spells a function, in any capitals" {
+  var store = Store()
+  (name, form) = (each(reading.function_names), each("_", "2 * _^2", "y * _ * z", "_/(x + 1)"))
+  for word in samples.in_any_capitals(name) {
+    factors = word.char_list().map(letter => "{letter}").join(" * ")
+    term = reading.parse(form.replace("_", factors), edit store)
+    written = to_text(store, term)
+    expect (written, written.lower_ascii().contains(name)) == (written, false)
+    expect reading.parse(written, edit store) == term
+  }
+}
