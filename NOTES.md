@@ -44,7 +44,9 @@
   slash. So `1/2 / 3/4` divides one half by three quarters.
 - Terms keep their written order, and a replacement goes where its leftmost term was. But a product
   that a step changes is put in the usual order, as in `3xy(x + 1)`, unless it has several constants.
-- Letters that would spell a function, `if` or `is` are printed with a space, as in `l n`.
+- Letters that would spell `if`, `is` or a function in any capitals are printed with a space, as in
+  `l n` and `L n`.
+- In a rule file, a function's name with a capital in it, such as `Ln`, is a product of letters.
 - If a rule matches one place in several ways, its first part takes the leftmost term that works,
   and so on.
 - The innermost place is the one that's nested deepest, and of those the leftmost.

@@ -31,17 +31,22 @@ pub const function_names: List<Text> = [
 const keywords: List<Text> = ["if", "is"]
 
 const words = function_names + keywords
-const word_endings = ascii_set_where(c => words.any(word => word.bytes.last() == c))
+const word_endings = ascii_set_where(c => words.any(word => word.bytes.last() == c.lower_ascii()))
 
 // Says whether a letter that's written right after the text would make a word, and not be a factor.
 pub inline fn would_spell_word(text: [u8], letter: u8) -> Bool {
-  word_endings.has(letter)
-    and words.any(word => word.bytes.last() == letter and text.ends_with(word[..word.size - 1]))
+  if not word_endings.has(letter) { return false }
+
+  keywords.any(word => word.bytes.last() == letter and text.ends_with(word[..word.size - 1]))
+    or function_names.any(name => {
+      name.bytes.last() == letter.lower_ascii()
+        and text.last_items(name.size - 1).equals_no_case_ascii(name[..name.size - 1])
+    })
 }
 
-// Returns the name of the function that the text begins with, if any.
+// Returns the name of the function that the text begins with, in any capitals.
 pub fn function_at(text: [u8]) -> read Text? {
-  function_names.first_where(name => text.starts_with(name))
+  function_names.first_where(name => text.first_items(name.size).equals_no_case_ascii(name))
 }
 
 const line_breaks = ascii_set("\n\r")
@@ -223,7 +228,8 @@ fn Reader.atom(edit self, edit store: Store) -> Term {
   }
 
   if @input.skip_to_token() is some(letter) and letter.is_letter() {
-    if function_at(@input.rest) is some(name) {
+    // In a rule, a name with a capital is a product, as teachers' files may already have it.
+    if function_at(@input.rest) is some(name) and (not @is_rule or @input.rest.starts_with(name)) {
       fail @input.error("functions such as {name} aren't supported")
     }
 
