@@ -20,6 +20,7 @@ fn with_tool(scene: fn()) {
     ("circular", circular),
     ("from-notepad", "\u{feff}add (grades 1+): a + b -> [a + b]\r\n"),
     ("fractions", fractions),
+    ("growing", "grow (grades 0+): a^2 -> (a/a)^2\n"),
     ("mistaken", "# Mine\nadd (grade 1): a + b -> c\n"),
     ("sheet", "\u{feff}Grade 1:\r\n2 × 3\r\n\r\ngrade 3\r\n2 × 3 + 0.5 * 2 # harder\r\n"),
   ]
@@ -463,5 +464,23 @@ test "a function with a capital letter is refused" with scenarios {
   with_tool(() => {
     expect run_command("solve", input: "grade 9\n2 + 3\nSqrt(4)\n2SIN(x)\n4 + 4\n")
       == CommandResult { exit_code: 1, stdout, stderr }
+  })
+}
+
+test "a --max-size that's out of range is refused, with the range" with scenarios {
+  size = each("9000000000000000000", "90000000000000000000", "100001", "0")
+  stderr = "algebra: --max-size must be 1 to 100000 (see --help)\n"
+  with_tool(() => {
+    input = "grade 1\n2 + 3\nx^2 = 1\n4 + 4\n"
+    expect run_command("solve --rules growing --max-size {size}", input: input)
+      == CommandResult { exit_code: 2, stderr }
+  })
+}
+
+test "a --max-size of 100,000 is accepted" with scenarios {
+  stdout = "Exercise 1 (grade 1): 2 + 3\n      2 + 3\n   1. 5   [add]\n  Result: 5\n"
+  with_tool(() => {
+    expect run_command("solve --max-size 100000", input: "grade 1\n2 + 3\n")
+      == CommandResult { stdout }
   })
 }
