@@ -484,3 +484,28 @@ test "a --max-size of 100,000 is accepted" with scenarios {
       == CommandResult { stdout }
   })
 }
+
+test "at any --max-size that's accepted, a solution that keeps doubling stops alone"
+    with scenarios {
+  (rule, exercise) = each(
+    ("a^2 -> (a/a)^2", "x^2 = 1"),
+    ("a^2 -> (a^a)^2", "x^2"),
+    ("a = b -> a + a = b + b", "x = y"),
+    ("a = b -> a * a = b", "x + 1 = y"),
+    ("x = a -> x = [a * a]", "x = 3"),
+    ("x = a -> x = [a^a]", "x = 3"),
+  )
+  size = each(1, 100, solver.largest_max_size, solver.largest_max_size + 1, Int.max_value())
+  with_tool(() => {
+    scenarios.write_file("doubling", "add (grade 1): a + b -> [a + b]\ngrow (grade 1): {rule}")
+    input = "grade 1\n2 + 3\n{exercise}\n4 + 4\n"
+    outcome = run_command("solve --rules doubling --max-size {size}", input: input)
+    endings = outcome.stdout.lines().filter(line => {
+      line.starts_with("  Result") or line.starts_with("  Stopped")
+    })
+
+    stopped = "  Stopped: the next step, [grow], is too large to write."
+    expect (outcome.exit_code, endings.join("\n"))
+      == if size > 100_000 { (2, "") } else { (1, "  Result: 5\n{stopped}\n  Result: 8") }
+  })
+}

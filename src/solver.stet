@@ -9,8 +9,13 @@ import ./trail { Loop }
 pub const default_max_steps = 2000
 pub const default_max_size = 10_000
 
+// A step is built before it's measured, so even one past this has to be cheap to count and to keep.
+pub const largest_max_size = 100_000
+
+pub type MaxSize = Int where 1 <= it <= largest_max_size
+
 // These stop rules that never finish and never repeat themselves, such as `a -> a + 0`.
-pub data Limits { max_steps: Int = default_max_steps, max_size: Int = default_max_size }
+pub data Limits { max_steps: Int = default_max_steps, max_size: MaxSize = default_max_size }
 
 pub type Ending = finished | looped(Loop) | undefined | too_many_steps | too_large(rule: u32)
 
