@@ -12,8 +12,6 @@
 - **Should a very long exercise be refused?** None is. At grade 4, a sum of 1,000 unlike fractions
   that all have to be simplified takes about 30 seconds, and a sum of 30,000 powers takes 10 at
   grade 9. Refusing an exercise that's already over `--max-size` would stop the second kind.
-- **Should `--max-size` have a ceiling?** It has none. With a huge one, rules that run away can use
-  up memory or overflow the count of symbols, which ends the whole run.
 
 ## Rules that must always hold
 
@@ -34,6 +32,8 @@
    brackets.
 10. Equal subexpressions are stored once.
 11. No exercise below a heading is worked until a `grade` line says whose it is.
+12. At any `--max-size` that's accepted, a solution that keeps doubling stops alone, and the others
+    are printed.
 
 ## Other rules that a user would notice
 

@@ -9,7 +9,7 @@ import ./rule_bytes
 import ./rule_text
 import ./rules { Book, Grade }
 import ./sheet { Job, Sheet }
-import ./solver { Limits }
+import ./solver { Limits, MaxSize }
 import ./starter
 import ./worksheet { Page, Worksheet }
 
@@ -23,8 +23,8 @@ type Command =
 data SolveOptions {
   rules: cli.File?,  // use these rules in place of the starter set
   grade: Grade?,  // the grade of exercises with no `grade` line above them
-  max_steps: Limit = solver.default_max_steps,  // stop a solution after this many steps
-  max_size: Limit = solver.default_max_size,  // stop before a step with more symbols than this
+  max_steps: MaxSteps = solver.default_max_steps,  // stop a solution after this many steps
+  max_size: MaxSize = solver.default_max_size,  // stop before a step with more symbols than this
 }
 
 data RuleOptions {
@@ -36,7 +36,7 @@ data PackOptions {
   out: cli.File,     // the file to write
 }
 
-type Limit = Int where it >= 1
+type MaxSteps = Int where it >= 1
 
 Command is cli.Cli
 
@@ -44,7 +44,7 @@ Command is cli.Cli
 data Unusable { message: Text }
 
 fn main() -> u8 {
-  command = cli.read<Command>("algebra") catch e { return cli.report(e) }
+  command = cli.read<Command>("algebra") catch e { return report_usage(e) }
   run(command) catch e {
     io.print_error(match e {
       Unusable(problem) => "algebra: {problem.message}"
@@ -53,6 +53,15 @@ fn main() -> u8 {
 
     2
   }
+}
+
+fn report_usage(error: cli.Error) -> u8 {
+  // The library's own message leaves out the range if the number is too large for an Int.
+  if error.reason is :invalid and error.name == "--max-size" {
+    return cli.report(cli.invalid("algebra", "--max-size must be 1 to {solver.largest_max_size}"))
+  }
+
+  cli.report(error)
 }
 
 fn run(command: Command) -> u8 {

@@ -46,3 +46,13 @@ awk 'BEGIN {
 }' > long.rules
 echo '1 + 2' | "$PROGRAM" solve --rules long.rules --grade 1 > solutions
 grep -qx '  Result: 3' solutions
+
+# At the largest --max-size, solutions that keep doubling stop alone, on every core.
+printf 'grow (grade 1): a^2 -> (a/a)^2\nadd (grade 1): a + b -> [a + b]\n' > grow.rules
+awk 'BEGIN { for (n = 1; n <= 40; n++) printf "x^2 = %d # %1000s\n%d + 1\n", n, "", n }' > sheet
+code=0
+"$PROGRAM" solve --rules grow.rules --grade 1 --max-size 100000 sheet > solutions || code=$?
+test "$code" = 1
+test "$(grep -c '^  Stopped: the next step, \[grow\], is too large' solutions)" = 40
+seq 2 41 > expected
+sed -n 's/^  Result: //p' solutions | cmp - expected
