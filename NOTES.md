@@ -2,16 +2,7 @@
 
 ## Open questions
 
-- **Is it all right that `0 - 0` now ends in 0 at grades 0 to 3 and 5?** An earlier ticket kept those
-  grades' solutions as they were, and it ended in `-0`. That was the one thing that stopped them from
-  finishing their own arithmetic, so the rule `0 - 0 -> 0` now covers grades 0 to 5.
-- **Should grade 4 combine like fractions even where that leaves unlike ones?** It does. So
-  `2/6 + 1/6 + 2/3` ends in `1/2 + 2/3`, though simplifying `2/6` first would lead to `7/6`.
-- **Should roots be worked out?** No starter rule takes one. So `((-4)^(1/2))^2` ends in -4, and
-  `(4^(1/2) - 2)/(4^(1/2) - 2)` in 1, though neither has a value.
-- **Should a very long exercise be refused?** None is. At grade 4, a sum of 1,000 unlike fractions
-  that all have to be simplified takes about 30 seconds, and a sum of 30,000 powers takes 10 at
-  grade 9. Refusing an exercise that's already over `--max-size` would stop the second kind.
+None.
 
 ## Rules that must always hold
 
@@ -54,6 +45,9 @@
 - `y + x` is a return to `x + y`.
 - At grade 4, a fraction that's whole is divided at once, so `8/8 - 2/8` goes by way of `1 - 2/8`.
   Fractions that can't be combined are still simplified, so `2/8 - 6/8` ends in `1/4 - 3/4`.
+- Grade 4 combines like fractions even where that leaves unlike ones, so `2/6 + 1/6 + 2/3` ends in
+  `1/2 + 2/3`.
+- With the starter rules, `0 - 0` ends in 0 at every grade.
 - A solution ends as "undefined" once it shows a division by 0, or 0 to a power that isn't positive.
   That's an answer, so the exit code is still 0.
 - If an exercise divides by letters, its worked result adds "provided that x isn't 0". The pupil
@@ -66,4 +60,6 @@
 - A heading's letters may be of any alphabet, so `Übungen` is one.
 - A line of a sheet or a rule file may end in LF, CR LF or CR.
 - One bad rule refuses the whole rule file. Rules may share a name.
+- An exercise isn't refused for its length, though a very long one is slow. At grade 4, a sum of 1,000
+  unlike fractions that all have to be simplified takes about 30 seconds.
 - A grade is at most 255, a pattern has at most 256 parts, and an expression nests at most 800 deep.

@@ -229,6 +229,7 @@ test "each grade gets as far as its rules go" {
     (4, "1 - 2/8 - 4/8", "1/4"),
     (4, "2/8 + 3 × 1/8", "5/8"),
     (4, "2/8 - 6/8", "1/4 - 3/4"),
+    (4, "2/6 + 1/6 + 2/3", "1/2 + 2/3"),
     (4, "3/4 + 2/8 - 6/8", "1/4"),
     (4, "1 + 2/(-8)", "3/4"),
     (4, "0 × 5/(2/4 - 1/2)", "0 * 5/0"),
@@ -245,8 +246,14 @@ test "each grade gets as far as its rules go" {
     (8, "(-x)/x", "-1"),
     (8, "(x - 3)^2", "(x - 3)^2"),
     (9, "(x - 3)^2", "x^2 - 6x + 9"),
+    (9, "4^(1/2)", "4^(1/2)"),
+    (9, "((-4)^(1/2))^2", "-4"),
   )
   expect work(compiler.compile(book(), u8(grade)), exercise).answer() == answer
+}
+
+test "0 - 0 ends in 0 at every grade" {
+  expect work(compiler.compile(book(), u8(each(0..=12))), "0 - 0").answer() == "0"
 }
 
 test "a product that loses a factor is put in the usual order" {
