@@ -25,6 +25,12 @@ None.
 11. No exercise below a heading is worked until a `grade` line says whose it is.
 12. At any `--max-size` that's accepted, a solution that keeps doubling stops alone, and the others
     are printed.
+13. With any rules, every value in a checked result fits the exercise exactly.
+14. With the starter rules and whole exponents, a checked result or "every x" gives all of the
+    equation's real solutions, and no others.
+15. From grade 9, the starter rules finish every quadratic equation, and every equation whose sides
+    are each linear, or a number or linear expression over a linear one, unless its solutions are
+    irrational.
 
 ## Other rules that a user would notice
 
@@ -50,10 +56,16 @@ None.
 - With the starter rules, `0 - 0` ends in 0 at every grade.
 - A solution ends as "undefined" once it shows a division by 0, or 0 to a power that isn't positive.
   That's an answer, so the exit code is still 0.
-- If an exercise divides by letters, its worked result adds "provided that x isn't 0". The pupil
-  still has to check that, and so reject the `x = 0` that `x^2/x = 0` ends in. A power divides by
-  its base if its exponent works out to 0 or less. An exponent that can't be worked out, because it
-  has a letter, a root or a power of over 20 digits, counts only if it has a minus sign in front.
+- If an exercise divides by letters, a worked result that isn't checked adds "provided that x isn't
+  0", and so does "every x". A power divides by its base if its exponent works out to 0 or less. An
+  exponent that can't be worked out, because it has a letter, a root or a power of over 20 digits,
+  counts only if it has a minus sign in front.
+- An exponent is fractional if it has no letters and works out to a number that isn't whole. In a
+  check, any such power is a root, even `4^(1/2)`, and a power is too large past `--max-size` digits.
+  If checking any value meets one, nothing is checked, whatever else is undefined or doesn't fit.
+- The same alternatives in another order are a return.
+- In a rule file, a line that makes sense with `or` or `no solution` as a product of letters is read
+  that way. In an exercise they're always products.
 - `--grade` applies only until the first `grade` line. After a mistyped `grade` line, exercises are
   refused until the next good one. That's any line with "grade" in it outside a comment, in any
   capitals and with up to one slip, as in `Garde 3` or `3rd grade`.
