@@ -285,6 +285,17 @@ fn Fraction.to_natural_power(self, count: Nat, max_digits: Int) -> Fraction {
   power
 }
 
+// Returns the root that isn't negative, or none if that isn't an exact fraction.
+pub fn Fraction.square_root(self) -> Fraction? {
+  claim if result is some(root) {
+    root.top() >= 0 and @equals(root.top() * root.top(), root.bottom() * root.bottom())
+  }
+
+  (top, bottom) = (@numerator().magnitude.sqrt(), @denominator().magnitude.sqrt())
+  root = try Fraction.ratio(top.to_integer(), bottom.to_integer())
+  if root.times(root) == self { root } else { none }
+}
+
 // Returns none unless both are whole.
 pub fn Fraction.gcd(self, other: Fraction) -> Fraction? {
   claim (result is none) == (@bottom() != 1 or other.bottom() != 1)

@@ -27,6 +27,18 @@ test "powers are exact, or are refused" {
   expect over(0, 1).to_power(over(each(0, -1), 1), 9) is none
 }
 
+test "a square root is exact, or there's none" (a: Int, b: Int) {
+  if a == 0 or b == 0 { return }
+  value = over(a, b)
+  square = value.times(value)
+  expect square.square_root() == if value.sign() < 0 { value.negated() } else { value }
+  for factor in [over(-1, 1), over(2, 1), over(1, 3)] {
+    expect square.times(factor).square_root() is none
+  }
+}
+
+expect over(0, 1).square_root() == over(0, 1)
+
 test "a value has one form, however it's reached" (a: Int, b: Int, c: i32, d: i32) {
   if b == 0 or c == 0 or d == 0 { return }
   (x, y) = (over(a, b), over(c, d))

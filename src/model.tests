@@ -89,6 +89,7 @@ fn value_of(tree: Tree, bound: Bindings) -> Fraction? {
   if tree is :letter(letter) and bound.get(letter) is some(:number(value)) { return value }
   :node(kind, parts) = tree else return none
   a = try value_of(parts[0], bound)
+  if kind is :sqrt { return a.square_root() }
   if parts.size == 1 {
     return if kind is :negation { a.negated() } else { a }
   }

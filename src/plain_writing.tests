@@ -64,6 +64,7 @@ fn write_unsigned(store: Store, term: Term, edit out: Text) {
       write(store, parts[1], edit out)
     }
     :calculation => out.add("[{to_text(store, parts[0])}]")
+    :sqrt => out.add("sqrt({to_text(store, parts[0])})")
     :gcd | :lcm => {
       out.add("{store.kind(term).name}({to_text(store, parts[0])}, {to_text(store, parts[1])})")
     }
@@ -120,7 +121,7 @@ fn is_fraction(store: Store, term: Term) -> Bool {
 
 fn is_atom(store: Store, term: Term) -> Bool {
   if store.value(term) is some(value) { return value.is_whole() and value.sign() >= 0 }
-  store.kind(term) is :letter | :register | :calculation | :gcd | :lcm
+  store.kind(term) is :letter | :register | :calculation | :gcd | :lcm | :sqrt
 }
 
 fn is_atom_or_power(store: Store, term: Term) -> Bool {

@@ -65,6 +65,20 @@ pub fn Ratio.to_power(self, exponent: Small) -> Ratio? {
   power
 }
 
+// Returns the root that isn't negative, or none if that isn't an exact fraction.
+pub fn Ratio.square_root(self) -> Ratio? {
+  claim if result is some(root) {
+    root.top >= 0 and @equals(root.top * root.top, root.bottom * root.bottom)
+  }
+
+  if @top < 0 { return none }
+
+  // This is the top of the same fraction over the square of its bottom.
+  scaled = @top * @bottom
+  top = scaled.isqrt()
+  if top * top == scaled { Ratio { top, bottom: @bottom } } else { none }
+}
+
 pub inline fn Ratio.negated(self) -> Ratio {
   claim result.equals(-@top, @bottom)
 

@@ -6,7 +6,8 @@
 //     fraction  = "-" fraction | monomial {"/" power}
 //     monomial  = power {power}
 //     power     = "-" power | atom ["^" power]
-//     atom      = number | letter | "(" sum ")" | "[" sum "]" | ("gcd" | "lcm") "(" sum "," sum ")"
+//     atom      = number | letter | "(" sum ")" | "[" sum "]" | function
+//     function  = "sqrt" "(" sum ")" | ("gcd" | "lcm") "(" sum "," sum ")"
 //
 // A slash with no space beside it is a fraction bar, so `1/2 / 3/4` divides one half by three
 // quarters. Square brackets mark a calculation in a rule, and are just parentheses in an exercise.
@@ -217,14 +218,17 @@ fn Reader.atom(edit self, edit store: Store) -> Term {
     return if @is_rule { @combine(edit store, :calculation, [inner]) } else { inner }
   }
 
-  for kind in [Kind.gcd, Kind.lcm] {
+  for kind in [Kind.gcd, Kind.lcm, Kind.sqrt] {
     if not (@is_rule and @input.eat_token(kind.name)) { continue }
     @input.expect_token("(")
-    first = @sum(edit store)
-    @input.expect_token(",")
-    second = @sum(edit store)
+    var operands: List<Term> = [@sum(edit store)]
+    if kind is not :sqrt {
+      @input.expect_token(",")
+      operands.push(@sum(edit store))
+    }
+
     @input.expect_token(")")
-    return @combine(edit store, kind, [first, second])
+    return @combine(edit store, kind, operands)
   }
 
   if @input.skip_to_token() is some(letter) and letter.is_letter() {

@@ -37,6 +37,7 @@ const kinds: List<Kind> = [
   :calculation,
   :gcd,
   :lcm,
+  :sqrt,
 ]
 
 const properties: List<Property> = [:number, :whole, :letter, :constant]
@@ -164,7 +165,7 @@ fn read_term(edit input: Cursor, edit store: Store) -> Term {
 
   count = match kind {
     :sum | :product => input.varint_size()
-    :negation | :calculation => 1
+    :negation | :calculation | :sqrt => 1
     else => 2
   }
 

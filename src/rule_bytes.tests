@@ -7,6 +7,7 @@ const sample = """
   größer (grades 3-5): ax + b^2 = -3/4 -> x = [lcm(a, 98765432109876543210987)] if a <= b, x is not letter
   swap (grade 1): -a/b -> (-a)/b
   last (grade 4): a/b -> [a/b] if nothing else applies, b > 0
+  root (grade 4): x^2 = a -> x = [sqrt(a)]
   """
 
 fn with_checksum(take body: List<u8>) -> List<u8> {

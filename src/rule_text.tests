@@ -13,6 +13,7 @@ test "a rule is written as it was read" {
     "divide both sides (grades 6+): ax = b -> x = b/a if a != 0, x is not number\n",
     "reduce (grades 4+): a/b -> [a/gcd(a, b)]/[b/gcd(a, b)] if a/b is not whole\n",
     "reduce last (grade 4): a/b -> [a/b] if nothing else applies, b > 0\n",
+    "root (grade 9): x^2 = a -> x = [-sqrt(a)] if sqrt(a) is whole\n",
   )
   expect reread(line) == line
 }
@@ -47,6 +48,9 @@ test "a rule that makes no sense is refused" {
   flaw = each(Flaw.all)
   expect reread(flawed_rule(flaw)) == "1:1: {flaw.message}"
 }
+
+expect reread("r (grade 1): a -> sqrt(a)") == "1:1: {Flaw.bare_function.message}"
+expect reread("r (grade 1): sqrt(a) -> a") == "1:1: {Flaw.pattern_calculates.message}"
 
 test "in a rule, capitals that spell a function are a product" {
   for name in reading.function_names {

@@ -62,8 +62,8 @@ pub table Flaw       | message: Str {
   no_grades          | "the lower grade has to come first"
   large_pattern      | "a pattern can have at most 256 parts"
   lone_equation      | "a rule has an equation on both sides of its arrow, or has none at all"
-  pattern_calculates | "a pattern can't have [ ], gcd or lcm"
-  bare_function      | "gcd and lcm have to be inside [ ]"
+  pattern_calculates | "a pattern can't have [ ], sqrt, gcd or lcm"
+  bare_function      | "sqrt, gcd and lcm have to be inside [ ]"
   unknown_letter     | "every letter of a rule has to be in its pattern"
   power_in_condition | "a condition can't have a power, so write a * a for a^2"
   constant_condition | "a condition has to test a letter"
@@ -86,7 +86,7 @@ fn find_flaw(store: Store, rule: Rule) -> Flaw? {
 
   pattern = store.subterms(rule.pattern)
   if pattern.size > max_pattern_parts { return :large_pattern }
-  if pattern.any(part => store.kind(part) is :calculation | :gcd | :lcm) {
+  if pattern.any(part => store.kind(part) is :calculation | :gcd | :lcm | :sqrt) {
     return :pattern_calculates
   }
 
@@ -130,7 +130,7 @@ fn has_kind(store: Store, parts: [Term], kind: Kind) -> Bool {
 
 fn has_bare_function(store: Store, term: Term) -> Bool {
   match store.kind(term) {
-    :gcd | :lcm => true
+    :gcd | :lcm | :sqrt => true
     :calculation => false
     // allow(deep-input): a rule's terms are at most `max_nesting` deep
     else => store.children(term).any(child => has_bare_function(store, child))

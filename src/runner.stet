@@ -175,6 +175,7 @@ fn Runner.run(
         }))
       }
       :negative(a, slot) => @keep(slot, @values[a].negated())
+      :square_root(a, slot) => @values[a].square_root() is some(root) and @keep(slot, root)
       :plus(a, b, slot) => @keep(slot, @values[a].plus(@values[b]) else break)
       :times(a, b, slot) => @keep(slot, @values[a].times(@values[b]) else break)
       :over(a, b, slot) => @values[b].reciprocal() is some(flipped)

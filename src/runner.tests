@@ -42,7 +42,7 @@ test "the starter rules' shortcuts do all that the machine does with small numbe
 fn calculating_rule(edit rng: Rng) -> Text {
   pattern =
     samples.pick(edit rng, ["a + b", "a - b", "ab", "a/b", "a^b", "a = b", "a/b + a", "(a + b)^2"])
-  leaves: List<Str> = ["a", "b", "-a", "2", "gcd(a, b)", "lcm(a, b)"]
+  leaves: List<Str> = ["a", "b", "-a", "2", "gcd(a, b)", "lcm(a, b)", "sqrt(a)", "sqrt(a/b)"]
   (left, right) = (samples.pick(edit rng, leaves), samples.pick(edit rng, leaves))
   relation = samples.pick(edit rng, ["<", "<=", "=", "!=", ">=", ">"])
   condition = samples.pick(edit rng, [

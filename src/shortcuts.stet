@@ -39,6 +39,7 @@ pub type Move =
   | value(Register, Slot)
   | values(Register, Slot, Register, Slot)
   | negative(Slot, Slot)
+  | square_root(Slot, Slot)
   | plus(Slot, Slot, Slot)
   | times(Slot, Slot, Slot)
   | over(Slot, Slot, Slot)
@@ -304,9 +305,9 @@ fn Draft.calculate(edit self, store: Store, template: Term) -> Slot {
   if parts.is_empty() {
     source = @build(store, template)
     @add(:value(source, total))
-  } else if kind is :negation {
-    positive = replace(edit total, @new_slot())
-    @add(:negative(positive, total))
+  } else if kind is :negation | :sqrt {
+    operand = replace(edit total, @new_slot())
+    @add(if kind is :sqrt { :square_root(operand, total) } else { :negative(operand, total) })
   }
 
   for at in 1..parts.size {

@@ -44,6 +44,7 @@ fn evaluate(store: Store, term: Term, values: [Fraction]) -> Fraction? {
     :power => parts[0].to_power(parts[1], 100_000)
     :equation => parts[0].plus(parts[1].negated())
     :calculation => parts[0]
+    :sqrt => parts[0].square_root()
     :gcd => parts[0].gcd(parts[1])
     :lcm => parts[0].lcm(parts[1])
   }

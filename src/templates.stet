@@ -97,5 +97,9 @@ pub fn calculate(store: Store, template: Term, registers: [Term], max_digits: In
     }
   }
 
-  if kind is :negation { total.negated() } else { total }
+  match kind {
+    :negation => total.negated()
+    :sqrt => total.square_root()
+    else => total
+  }
 }

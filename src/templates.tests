@@ -23,11 +23,14 @@ test "only what's in square brackets is worked out" {
   expect apply("[a - b]", "1/2", "-1/3") == "5/6"
   expect apply("[a^b] + [a * b/4]", "2", "-3") == "1/8 - 3/2"
   expect apply("[gcd(a, b)]/[lcm(a, b)]", "4", "6") == "2/12"
+  expect apply("[sqrt(a)] + [-2sqrt(b + 1)]", "9/4", "15") == "3/2 - 8"
 }
 
 test "a calculation with no exact answer doesn't apply" {
   expect apply("[a/b]", "1", "0") is none
   expect apply("[a^b]", "2", "1/2") is none
+  expect apply("[sqrt(a)]", each("2", "-4", "4/3"), "1") is none
+  expect apply("a if sqrt(a) >= 0", "2", "1") is none
   expect apply("[a + b]", "x", "1") is none
   expect apply("[a^b]", "10", "50") fails fraction.TooLarge {}
 }

@@ -27,6 +27,7 @@ pub table Kind | is_leaf: Bool | is_unordered: Bool {
   calculation  | false         | false
   gcd          | false         | false
   lcm          | false         | false
+  sqrt         | false         | false
   register     | true          | false  // A compiled rule has one of these in place of each letter.
 }
 

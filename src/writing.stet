@@ -170,7 +170,7 @@ simd fn Writer.compose(edit self, store: Store, term: Term, start: Size) -> Size
       at = @signed(store, parts[1], at)
     }
     :letter => at = put(edit @text.bytes, at, [store.symbol(term)])
-    :number | :register | :calculation | :gcd | :lcm =>
+    :number | :register | :calculation | :gcd | :lcm | :sqrt =>
       at = put(edit @text.bytes, at, rare_text(store, term))
   }
 
