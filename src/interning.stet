@@ -230,7 +230,7 @@ pub inline fn Store.hash_from_total(self, kind: Kind, parts: [Term], total: u64)
   claim result == @hash_for(kind, parts)
 
   // Counting the first part again tells a/b from b/a.
-  first = if kind is :sum | :product { 0 } else { u64(@node(parts[0]).hash) << 32 }
+  first = if kind is :sum | :product | :alternatives { 0 } else { u64(@node(parts[0]).hash) << 32 }
   scramble(kind, first +% total)
 }
 

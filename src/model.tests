@@ -29,7 +29,7 @@ fn Tree.spelling(self, in_any_order: Bool) -> Text {
     :letter(letter) => "{Char(letter)}"
     :node(kind, parts) => {
       var spelled = parts.map(part => part.spelling(in_any_order))
-      if in_any_order and kind is :sum | :product { spelled.sort() }
+      if in_any_order and kind is :sum | :product | :alternatives { spelled.sort() }
       "{kind.name}({spelled.join(" ")})"
     }
   }
@@ -70,6 +70,7 @@ fn build(kind: Kind, parts: [Tree]) -> Tree {
     return :number(value)
   }
 
+  if kind is :alternatives { return join(kind, parts) }
   if kind is :sum | :product { in_usual_order(join(kind, parts)) } else { :node(kind, parts) }
 }
 
@@ -237,7 +238,7 @@ fn PlainRule.unordered_matches(
 }
 
 fn PlainRule.apply(self, store: Store, tree: Tree) -> Tree? {
-  if @pattern is :letter(_) and tree is :node(:equation, _) { return none }
+  if @pattern is :letter(_) and tree is :node(:equation | :alternatives, _) { return none }
   for way in @matches(@pattern, tree, Map()) {
     if not @rule.conditions.all(condition => is_met(store, condition, way.bound)) { continue }
     replacement = substitute(@replacement, way.bound) else continue
@@ -373,6 +374,37 @@ test "random rules that wait take the same steps as in the plain solver" (seed: 
 
   book = rule_text.parse(lines.join("\n"))
   for grade in 0..3 { compare(book, u8(grade), samples.algebra(edit rng, 2)) }
+}
+
+fn some_equation_rule(edit rng: Rng) -> Text {
+  pattern = samples.pick(edit rng, ["a = b", "ab = c", "a + b = c", "a^2 = b", "a/b = c", "-a = b"])
+  sides: List<Str> = ["a", "a", "b", "b", "0", "a + 1", "[2b]", "[sqrt(b)]"]
+  outcomes = List.filled_by(rng.below(4), _ => {
+    "{samples.pick(edit rng, sides)} = {samples.pick(edit rng, sides)}"
+  })
+
+  replacement: Text = if outcomes.is_empty() { "no solution" } else { outcomes.join(" or ") }
+  condition = samples.pick(edit rng, [
+    "b is number",
+    "a is not letter",
+    "a is constant",
+    "a > b",
+    "nothing else applies",
+  ])
+
+  "r (grades 0+): {pattern} -> {replacement} if {condition}"
+}
+
+test "random rules with alternatives take the same steps as in the plain solver" (seed: u32) {
+  var rng = random.new(seed)
+  lines = List.filled_by(1 + rng.below(10), _ => {
+    if rng.chance(0.7) { some_equation_rule(edit rng) } else { some_rule(edit rng) }
+  })
+
+  book = rule_text.parse(lines.join("\n"))
+  for _ in 0..3 {
+    compare(book, 1, "{samples.algebra(edit rng, 2)} = {samples.algebra(edit rng, rng.below(2))}")
+  }
 }
 
 test "a long pattern meets a sum of many equal terms" { compare_random_rules(4104033449) }

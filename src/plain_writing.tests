@@ -63,6 +63,8 @@ fn write_unsigned(store: Store, term: Term, edit out: Text) {
       out.add(" = ")
       write(store, parts[1], edit out)
     }
+    :alternatives if parts.is_empty() => out.add("no solution")
+    :alternatives => out.add(parts.map(part => to_text(store, part)).join(" or "))
     :calculation => out.add("[{to_text(store, parts[0])}]")
     :sqrt => out.add("sqrt({to_text(store, parts[0])})")
     :gcd | :lcm => {

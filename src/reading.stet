@@ -70,7 +70,7 @@ pub fn parse(text: Str, edit store: Store) -> Term {
   term
 }
 
-pub type Reader { pub input: Scanner, is_rule: Bool }
+pub type Reader { pub input: Scanner, is_rule: Bool, stops_at_or: Bool = false }
 
 pub fn Reader.new(line: Str, is_rule: Bool = false) -> Reader {
   Reader { input: scan.new(line, scan.Comments { line: "#" }), is_rule }
@@ -84,6 +84,21 @@ pub fn Reader.statement(edit self, edit store: Store) -> Term {
   if not @input.eat_token("=") { return left }
   right = @expression(edit store)
   @combine(edit store, :equation, [left, right])
+}
+
+// Reads a rule's replacement that may be several statements joined by `or`, or be `no solution`.
+pub fn Reader.alternatives(edit self, edit store: Store) -> Term {
+  claim if succeeds { store.depth(result) <= terms.max_nesting }
+
+  var parts = List<Term>()
+  @stops_at_or = true
+  loop {
+    if not @input.eat_keyword("no solution", letters) { parts.push(@statement(edit store)) }
+    if not @input.eat_keyword("or", letters) { break }
+  }
+
+  @stops_at_or = false
+  @combine(edit store, :alternatives, parts)
 }
 
 pub fn Reader.expression(edit self, edit store: Store) -> Term {
@@ -179,6 +194,7 @@ fn Reader.starts_factor(edit self) -> Bool {
   next = @input.skip_to_token() else return false
   var ahead = copy @input
   if @is_rule and keywords.any(keyword => ahead.eat_keyword(keyword, letters)) { return false }
+  if @stops_at_or and ahead.eat_keyword("or", letters) { return false }
 
   next is '(' | '[' or next.is_letter()
 }

@@ -7,7 +7,7 @@
 //               | 2 (nothing else applies)
 //     term      = 0, is negative: u8, numerator: bytes, denominator: bytes
 //               | 1, letter: u8
-//               | kind: u8, count: varint (only in a sum or a product), term...
+//               | kind: u8, count: varint (only in a sum, a product or alternatives), term...
 //     bytes     = size: varint, u8...
 //
 // Numbers are big-endian. A kind, a property or a relation is its position in a list below.
@@ -38,6 +38,7 @@ const kinds: List<Kind> = [
   :gcd,
   :lcm,
   :sqrt,
+  :alternatives,
 ]
 
 const properties: List<Property> = [:number, :whole, :letter, :constant]
@@ -164,12 +165,12 @@ fn read_term(edit input: Cursor, edit store: Store) -> Term {
   }
 
   count = match kind {
-    :sum | :product => input.varint_size()
+    :sum | :product | :alternatives => input.varint_size()
     :negation | :calculation | :sqrt => 1
     else => 2
   }
 
-  if count == 0 { fail Problem.damaged }
+  if count == 0 and kind is not :alternatives { fail Problem.damaged }
   var parts = List<Term>()
   for _ in 0..count { parts.push(read_term(edit input, edit store)) }
   store.build(kind, parts)

@@ -7,7 +7,8 @@ const sample = """
   größer (grades 3-5): ax + b^2 = -3/4 -> x = [lcm(a, 98765432109876543210987)] if a <= b, x is not letter
   swap (grade 1): -a/b -> (-a)/b
   last (grade 4): a/b -> [a/b] if nothing else applies, b > 0
-  root (grade 4): x^2 = a -> x = [sqrt(a)]
+  root (grade 4): x^2 = a -> x = [sqrt(a)] or x = [-sqrt(a)]
+  never (grade 4): x^2 = a -> no solution if a < 0
   """
 
 fn with_checksum(take body: List<u8>) -> List<u8> {
@@ -29,6 +30,21 @@ test "the layout is the documented one" {
 test "the condition that nothing else applies is one byte" {
   body = try codec.from_hex("89414c47 01 0172 0404 0161 0161 01 02".replace(" ", ""))
   expect pack(rule_text.parse("r (grade 4): a -> a if nothing else applies")) == with_checksum(body)
+}
+
+test "alternatives have a count, and are refused anywhere but as a replacement" {
+  (start, equation, no_solution) = ("89414c47 01 0172 0404", "07 0161 0161", "0c 00")
+  body = try codec.from_hex("{start} {equation} {no_solution} 00".replace(" ", ""))
+  expect pack(rule_text.parse("r (grade 4): a = a -> no solution")) == with_checksum(body)
+
+  misplaced = each(
+    "{no_solution} {no_solution} 00",
+    "{no_solution} 0161 00",
+    "{equation} 07 0161 {no_solution} 00",
+    "{equation} {equation} 01 01 0161 00 {no_solution}",
+  )
+  forged = try codec.from_hex("{start} {misplaced}".replace(" ", ""))
+  expect unpack(with_checksum(forged)) fails Problem.damaged
 }
 
 test "a file that's cut short or has a changed byte is refused" {

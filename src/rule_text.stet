@@ -4,7 +4,7 @@
 import scan { ParseError, Scanner }
 import ./reading { Reader, letters }
 import ./rules { Book, Condition, Grade, Grades, Property, Relation, Rule }
-import ./terms { Store }
+import ./terms { Store, Term }
 import ./writing { to_text }
 
 const digits = ascii_set("0123456789")
@@ -20,7 +20,14 @@ pub fn parse(text: Str) -> Book {
   book
 }
 
+// Teachers' files may already have `or` for o times r, so that reading is tried first.
 fn read_line(line: Str, edit book: Book) {
+  read_rule(line, edit book, has_alternatives: false) catch _ {
+    read_rule(line, edit book, has_alternatives: true)
+  }
+}
+
+fn read_rule(line: Str, edit book: Book, has_alternatives: Bool) {
   var reader = Reader(line, is_rule: true)
   if reader.input.skip_to_token() is none { return }
 
@@ -29,7 +36,11 @@ fn read_line(line: Str, edit book: Book) {
   reader.input.expect_token(":")
   pattern = reader.statement(edit book.store)
   reader.input.expect_token("->")
-  replacement = reader.statement(edit book.store)
+  replacement = if has_alternatives {
+    reader.alternatives(edit book.store)
+  } else {
+    reader.statement(edit book.store)
+  }
 
   var conditions = List<Condition>()
   if reader.input.eat_keyword("if", letters) {
@@ -103,13 +114,23 @@ pub fn write_book(book: Book) -> Text {
 
 pub fn write_rule(store: Store, rule: Rule) -> Text {
   var out = "{rule.name} ({write_grades(rule.grades)}): "
-  out.add("{to_text(store, rule.pattern)} -> {to_text(store, rule.replacement)}")
+  out.add("{to_text(store, rule.pattern)} -> {write_replacement(store, rule.replacement)}")
   for at, condition in rule.conditions {
     out.add(if at == 0 { " if " } else { ", " })
     out.add(write_condition(store, condition))
   }
 
   out
+}
+
+// Among alternatives, o times r is written with a space, so that it reads back.
+fn write_replacement(store: Store, replacement: Term) -> Text {
+  equations = store.children(replacement)
+  if store.kind(replacement) is not :alternatives or equations.is_empty() {
+    return to_text(store, replacement)
+  }
+
+  equations.map(equation => to_text(store, equation).replace("or", "o r")).join(" or ")
 }
 
 fn write_grades(grades: Grades) -> Text {

@@ -14,6 +14,10 @@ test "a rule is written as it was read" {
     "reduce (grades 4+): a/b -> [a/gcd(a, b)]/[b/gcd(a, b)] if a/b is not whole\n",
     "reduce last (grade 4): a/b -> [a/b] if nothing else applies, b > 0\n",
     "root (grade 9): x^2 = a -> x = [-sqrt(a)] if sqrt(a) is whole\n",
+    "split (grades 9+): ab = 0 -> a = 0 or -b = 0 or a = b if a is letter\n",
+    "never (grades 9+): a^2 = b -> no solution if b < 0\n",
+    "product (grade 9): a = o + r -> a = or + 2or\n",
+    "both (grade 9): or = a -> o r = a or r = 2o r if or > 0\n",
   )
   expect reread(line) == line
 }
@@ -51,6 +55,20 @@ test "a rule that makes no sense is refused" {
 
 expect reread("r (grade 1): a -> sqrt(a)") == "1:1: {Flaw.bare_function.message}"
 expect reread("r (grade 1): sqrt(a) -> a") == "1:1: {Flaw.pattern_calculates.message}"
+
+test "only an equation's replacement has alternatives, and they're all equations" {
+  body = each("a + b -> a or b", "ab -> a = 0 or b = 0", "a -> no solution", "a = b -> a = 0 or b")
+  expect reread("r (grade 1): {body}") == "1:1: {Flaw.lone_equation.message}"
+}
+
+test "a pattern or an exercise has no alternatives" {
+  var store = Store()
+  expect reread("r (grade 1): a = 0 or b = 0 -> ab = 0").starts_with("1:25: expected")
+  expect reread("r (grade 1): no solution -> n = 0") == "1:1: {Flaw.lone_equation.message}"
+  expect reading.parse("x = 1 or x = 2", edit store) fails ParseError { .. }
+}
+
+expect reread("r (grade 1): a = b -> no solution or a = 0") == "r (grade 1): a = b -> a = 0\n"
 
 test "in a rule, capitals that spell a function are a product" {
   for name in reading.function_names {

@@ -92,8 +92,13 @@ fn find_flaw(store: Store, rule: Rule) -> Flaw? {
 
   replacement = store.subterms(rule.replacement)
   tested = rule.conditions.flat_map(each => each.terms()).flat_map(term => store.subterms(term))
-  if (store.kind(rule.pattern) is :equation) != (store.kind(rule.replacement) is :equation)
-      or has_kind(store, pattern[1..] + replacement[1..] + tested, :equation) {
+  is_equation = store.kind(rule.pattern) is :equation
+  outcomes = store.alternatives(rule.replacement)
+  inner = pattern[1..] + outcomes.flat_map(outcome => store.subterms(outcome).split_off(1)) + tested
+  if (store.kind(rule.replacement) is :alternatives and not is_equation)
+      or outcomes.any(outcome => (store.kind(outcome) is :equation) != is_equation)
+      or has_kind(store, inner, :equation)
+      or has_kind(store, pattern + inner, :alternatives) {
     return :lone_equation
   }
 

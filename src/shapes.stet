@@ -27,7 +27,7 @@ pub table Shape              | kind: Kind | has_letter: Bool | sign: Int? {
   quotient                   | :quotient  | true             | none
   constant_power             | :power     | false            | none
   power                      | :power     | true             | none
-  // This is an equation, or part of a rule. It's never in a sum, or tested for letters.
+  // This is an equation, several, or part of a rule. It's never in a sum, or tested for letters.
   other                      | :equation  | true             | none
 }
 

@@ -258,7 +258,7 @@ fn Draft.build(edit self, store: Store, template: Term) -> Register {
   }
 
   move: Move = match parts {
-    [] if kind is :number => :constant(template, target)
+    [] if kind is :number | :alternatives => :constant(template, target)
     [] => @whole_result(store, store.child(template, 0), target)
       else :number(@calculate(store, template), target)
     [only] => :negate(only, target)

@@ -47,6 +47,30 @@ test "a product that a step only moves keeps its written order" {
   expect work(["a + a + a -> a"], "x * 2 + x * 2 + x * 2") == ("x * 2", :finished)
 }
 
+const split = "ab = 0 -> a = 0 or b = 0"
+
+test "new alternatives go where their equation was, and the deepest place in the line is next" {
+  expect work([split], "(xy)^2 * yz = 0").0 == "(xy)^2 = 0 or yz = 0; (xy)^2 = 0 or y = 0 or z = 0"
+  expect work(["x = 4 -> 2x = 0 or x = 1 + 2 or x = 2 + 3", split, add], "x = 4").0
+      .split_text("; ")
+      .list()[1..]
+    == [
+      "2x = 0 or x = 3 or x = 2 + 3",
+      "2x = 0 or x = 3 or x = 5",
+      "2 = 0 or x = 0 or x = 3 or x = 5",
+    ]
+}
+
+test "no solution vanishes beside another alternative" {
+  expect work([split, "a = 0 -> no solution if a is letter"], "xyz = 0")
+    == ("x = 0 or yz = 0; yz = 0; y = 0 or z = 0; z = 0; no solution", :finished)
+}
+
+test "a return to the same alternatives is a loop" {
+  expect work([split, "x = 0 -> x = 1", "x = 1 -> x = 0"], "xy = 0").1
+    == :looped(Loop { back_to_step: 1, rules: [1, 2] })
+}
+
 test "a loop names only its own rules" {
   expect work(["a(b + c) -> ab + ac", add, "ab + ac -> a(b + c)"], "(1 + 1)(x + y)")
     == ("2(x + y); 2x + 2y; 2(x + y)", :looped(Loop { back_to_step: 1, rules: [0, 2] }))
@@ -78,4 +102,5 @@ test "rules that run away are stopped" {
   expect work(["a^b -> [a^b]"], each("-9^99999", "2x * 9^99999")) == ("", :too_large(0))
   expect work(["a = b -> a^a = b"], "x = 1").1 == :too_large(0)
   expect work(["a = b -> a^b = b"], "x = 2").1 == :too_large(0)
+  expect work(["a = b -> a = b or a = b"], "x = 2", Limits { max_size: 99 }).1 == :too_large(0)
 }

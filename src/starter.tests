@@ -24,16 +24,17 @@ fn work(machine: Machine, exercise: Str) -> Worked {
 
 fn Worked.answer(self) -> Text { to_text(@store, @lines[@lines.size - 1]) }
 
-// Works out a term directly, with no rules. An equation's value is its left side minus its right.
+// Works out a term directly, with no rules. An equation's value is its left side minus its right,
+// and that of alternatives is the product of theirs. So both are 0 just where they hold.
 fn evaluate(store: Store, term: Term, values: [Fraction]) -> Fraction? {
   var parts = List<Fraction>()
   for child in store.children(term) { parts.push(try evaluate(store, child, values)) }
   match store.kind(term) {
     :number => store.value(term)
     :letter | :register => values[store.symbol(term) - 'a']
-    :sum | :product => {
-      var total = parts[0]
-      for part in parts[1..] {
+    :sum | :product | :alternatives => {
+      var total = Fraction.whole(Int(store.kind(term) is not :sum))
+      for part in parts {
         total = if store.kind(term) is :sum { total.plus(part) } else { total.times(part) }
       }
 

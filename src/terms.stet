@@ -23,6 +23,8 @@ pub table Kind | is_leaf: Bool | is_unordered: Bool {
   quotient     | false         | false
   power        | false         | false
   equation     | false         | false
+  // These are equations joined by `or`. With no parts, it's `no solution`.
+  alternatives | false         | true
   // The rest appear only in rules.
   calculation  | false         | false
   gcd          | false         | false
@@ -143,6 +145,11 @@ pub fn Store.child(self, term: Term, position: Size) -> Term {
 }
 
 pub fn Store.child_count(self, term: Term) -> Int { @children(term).size }
+
+// Lists the equations that `or` joins, or else just the term.
+pub fn Store.alternatives(self, term: Term) -> List<Term> {
+  if @kind(term) is :alternatives { @children(term) } else { [term] }
+}
 
 // Lists the term and everything inside it, in written order and with repeats.
 pub fn Store.subterms(self, term: Term) -> List<Term> {
@@ -313,9 +320,9 @@ fn Store.split_large(edit self, number: Term) -> (Term, Term) {
   (@number(top), @number(bottom))
 }
 
-// Builds any term that has parts.
+// Builds any term that isn't a leaf.
 pub fn Store.build(edit self, kind: Kind, parts: [Term]) -> Term {
-  require not parts.is_empty()
+  require kind is :alternatives or not parts.is_empty()
 
   if kind.is_unordered {
     draft = @begin()
@@ -412,6 +419,7 @@ pub fn Store.join(edit self, kind: Kind, first: Term, second: Term) -> Term {
     :quotient => @fraction_of(first, second) else @intern_pair(:quotient, first, second)
     :power => @intern_pair(:power, first, second)
     :equation => @intern_pair(:equation, first, second)
+    :alternatives => @join_flat(kind, first, second)
     else => @intern_other_pair(kind, first, second)
   }
 }
@@ -420,7 +428,7 @@ fn Store.join_flat(edit self, kind: Kind, first: Term, second: Term) -> Term {
   draft = @begin()
   @add(kind, first)
   @add(kind, second)
-  @intern_draft(kind, draft)
+  @end(kind, draft)
 }
 
 // 3/4 is a number, but 6/8 and 3/1 are divisions that a rule still has to carry out.
@@ -454,7 +462,7 @@ type Draft { start: Size }
 
 fn Store.begin(self) -> Draft { Draft { start: @links.size } }
 
-// Adds a term to the draft. A sum inside a sum is flattened, and so is a product in a product.
+// Adds a term to the draft. One of the draft's own kind is flattened, so `no solution` vanishes.
 inline fn Store.add(edit self, kind: Kind, part: Term) {
   claim @has_same_terms(old self) and (old @links).is_prefix_of(@links)
 

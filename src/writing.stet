@@ -169,6 +169,13 @@ simd fn Writer.compose(edit self, store: Store, term: Term, start: Size) -> Size
       at = put(edit @text.bytes, at, " = ")
       at = @signed(store, parts[1], at)
     }
+    :alternatives => {
+      if parts.is_empty() { at = put(edit @text.bytes, at, "no solution") }
+      for position, part in parts {
+        if position > 0 { at = put(edit @text.bytes, at, " or ") }
+        at = @unsigned(store, part, at)
+      }
+    }
     :letter => at = put(edit @text.bytes, at, [store.symbol(term)])
     :number | :register | :calculation | :gcd | :lcm | :sqrt =>
       at = put(edit @text.bytes, at, rare_text(store, term))
