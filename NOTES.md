@@ -63,6 +63,8 @@ None.
 - An exponent is fractional if it has no letters and works out to a number that isn't whole. In a
   check, any such power is a root, even `4^(1/2)`, and a power is too large past `--max-size` digits.
   If checking any value meets one, nothing is checked, whatever else is undefined or doesn't fit.
+- An equation whose sides come out equal ends as "undefined", and not in "every x", if a part with no
+  letters makes it divide by 0 or have 0^0, as in `0 * x/(1/2 - 1/2) = 0` at grade 3.
 - The same alternatives in another order are a return.
 - In a rule file, a line that makes sense with `or` or `no solution` as a product of letters is read
   that way. In an exercise they're always products.

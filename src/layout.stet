@@ -1,19 +1,21 @@
 // Lays out a worked solution, with a heading, numbered steps and a result.
 import ./buffer { Buffer, max_number_size, max_spill, put, put_if, put_number, put_run }
 import ./compiler { Machine }
+import ./fraction { Fraction }
 import ./labels { Labels }
 import ./provisos
 import ./rule_text
 import ./rules { Book }
 import ./solver { Solution }
 import ./terms { Store, Term }
+import ./verdicts { Verdict }
 import ./writing { Span, Writer }
 
 // Rules' names line up in a column, except after lines that are longer than this.
 const max_aligned_width = 60
 
-// `number` is the exercise's, and `heading` is how it was typed. If the solution isn't finished,
-// its `other_ending` has to follow.
+// `number` is the exercise's, and `heading` is how it was typed. Unless the last line
+// `is_result`, a verdict or the solution's `other_ending` has to follow.
 pub simd fn write(
   machine: Machine,
   store: Store,
@@ -21,6 +23,7 @@ pub simd fn write(
   number: Size,
   heading: [u8],
   solution: Solution,
+  is_result: Bool,
   edit out: Buffer,
 ) {
   labels = machine.labels
@@ -54,7 +57,7 @@ pub simd fn write(
     (at, last) = put_steps(labels, store, writer, solution, width, edit page, at)
   }
 
-  if solution.ending is not :finished {
+  if not is_result {
     out.size = at
     return
   }
@@ -130,11 +133,51 @@ fn write_provisos(store: Store, edit writer: Writer, exercise: [Term], edit out:
   }
 }
 
+const undefined_result = "  Result: undefined, because it divides by 0 or has 0^0\n"
+
+pub fn write_verdict(
+  machine: Machine,
+  store: Store,
+  edit writer: Writer,
+  exercise: [Term],
+  verdict: Verdict,
+  edit out: Buffer,
+) {
+  match verdict {
+    :not_solved => out.add("  Not solved: no rule for grade {machine.grade} goes further.\n")
+    :always(letter) => {
+      out.add("  Result: every {Char(letter)} is a solution")
+      write_provisos(store, edit writer, exercise, edit out)
+      out.add("\n")
+    }
+    :undefined => out.add(undefined_result)
+    :misfit(letter, value) =>
+      out.add("  Stopped: {write_value(letter, value)} doesn't fit the exercise.\n")
+    :checked(letter, rejected, solutions) => {
+      for value in rejected {
+        out.add(
+          "  Rejected: {write_value(letter, value)}, since the exercise is undefined there.\n"
+        )
+      }
+
+      out.add(if solutions.is_empty() { "  Result: no solution" } else { "  Result: " })
+      for at, value in solutions {
+        if at > 0 { out.add(" or ") }
+        out.add(write_value(letter, value))
+      }
+
+      out.add("\n")
+    }
+  }
+}
+
+fn write_value(letter: u8, value: Fraction) -> Text { "{Char(letter)} = {value.text()}" }
+
 pub fn other_ending(book: Book, machine: Machine, solution: Solution) -> Text {
   step_count = solution.rules.size
   match solution.ending {
     :finished => panic("this ends in a result")
-    :undefined => "  Result: undefined, because it divides by 0 or has 0^0\n"
+    :undefined => undefined_result
     :too_many_steps =>
       "  Stopped: still not finished after {step_count.with_noun("step", "steps")}.\n"
     :too_large(rule) =>

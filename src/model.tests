@@ -465,8 +465,95 @@ test "the starter rules take the same steps as in the plain solver" {
 
 fn read_tree(expression: Str) -> Tree {
   var store = Store()
-  term = reading.parse(expression, edit store)
-  tree_of(store, term)
+  equations = expression.split_text(" or ").filter(each => each.trim() != "no solution")
+  read = equations.map(equation => reading.parse(equation, edit store))
+  join(:alternatives, read.map(term => tree_of(store, term)))
+}
+
+fn value_at(tree: Tree, letter: u8, value: Fraction) -> Fraction? {
+  value_of(tree, Map.of_pairs([(letter, Tree.number(value))]))
+}
+
+const sheet_limits = Limits { max_steps: 6, max_size: 30 }
+
+fn meets_root_or_large_power(tree: Tree, letter: u8, value: Fraction) -> Bool {
+  tree.everything().any(part => {
+    :node(:power, [base, exponent]) = part else return false
+    a = value_at(base, letter, value) else return false
+    n = value_at(exponent, letter, value) else return false
+    _ = a.to_power(n, sheet_limits.max_size) catch _ { return true }
+    not n.is_whole()
+  })
+}
+
+// Returns the lines that end a finished solution, without any proviso, or none if its last line is
+// the result.
+fn plain_ending(exercise: Tree, last: Tree, grade: u8) -> Text? {
+  :node(:equation, [left, right]) = exercise else return none
+  found = exercise.everything().filter_map(part => if part is :letter(own) { own } else { none })
+  [x] = Set.of(found).keys() else return none
+  for part in last.everything() {
+    :node(:power, [_, exponent]) = part else continue
+    if value_of(exponent, Map())?.is_whole() == false { return none }
+  }
+
+  var values = List<Fraction>(), is_always_true = false
+  for equation in last.everything().filter(part => part is :node(:equation, _)) {
+    match equation {
+      :node(_, [:number(a), :number(b)]) => is_always_true |= a == b
+      :node(_, [:letter(_), :number(value)])
+        | :node(_, [:number(value), :letter(_)]) => if not values.has(value) {
+          values.insert(values.count(other => other.compare(value) < 0), value)
+        }
+      else => return "  Not solved: no rule for grade {grade} goes further."
+    }
+  }
+
+  name = Char(x)
+  if is_always_true {
+    zero = Fraction.whole(0)
+    never_has_value = exercise.everything().any(part => {
+      probe = if part is :node(:quotient, [_, bottom]) {
+        build(:quotient, [bottom, bottom])
+      } else {
+        part
+      }
+
+      probe.is_constant()
+        and not meets_root_or_large_power(probe, x, zero)
+        and value_at(probe, x, zero) is none
+    })
+
+    if never_has_value {
+      return "  Result: undefined, because it divides by 0 or has 0^0"
+    }
+
+    return "  Result: every {name} is a solution"
+  }
+
+  if values.any(value => meets_root_or_large_power(exercise, x, value)) { return none }
+
+  var printed = "", solutions = List<Text>()
+  for value in values {
+    (a, b, shown) = (value_at(left, x, value), value_at(right, x, value), "{name} = {value.text()}")
+    if a is none or b is none {
+      printed.add("  Rejected: {shown}, since the exercise is undefined there.\n")
+    } else if a == b {
+      solutions.push(shown)
+    } else {
+      return "  Stopped: {shown} doesn't fit the exercise."
+    }
+  }
+
+  printed + "  Result: {if solutions.is_empty() { "no solution" } else { solutions.join(" or ") }}"
+}
+
+fn shows_division_by_zero(tree: Tree) -> Bool {
+  tree.everything().any(part => match part {
+    :node(:quotient, [_, :number(bottom)]) => bottom.sign() == 0
+    :node(:power, [:number(base), :number(n)]) => base.sign() == 0 and n.sign() <= 0
+    else => false
+  })
 }
 
 // Marks a printed solution, as a teacher would, from just its text and the rules.
@@ -496,12 +583,19 @@ fn mark(book: Book, grade: u8, exercise: Str, solution: Str) {
     expect ending == "  Stopped: step {used.size} returns to {earlier}. Looping rules:"
     expect below.map(line => line.cut('(').0.trim()).join(", ")
       == Set.of(used[back_to..].map(rule => rule.name)).keys().join(", ")
-  } else if ending.strip_prefix("  Result: ") is some(answer)
-      and not answer.starts_with("undefined") {
-    expect next_step(book, allowed, tree) is none
-    expect read_tree(answer.cut(',').0) == tree
-  } else {
+  } else if shows_division_by_zero(tree) {
+    expect ending.starts_with("  Result: undefined") and below.is_empty()
+  } else if ending.starts_with("  Stopped: still") or ending.starts_with("  Stopped: the next") {
     expect below.is_empty()
+  } else {
+    expect next_step(book, allowed, tree) is none
+    if plain_ending(read_tree(exercise), tree, grade) is some(expected) {
+      shown = printed[2 + used.size..].join("\n")
+      expect (if shown.contains("every") { shown.cut(',').0 } else { shown }) == expected
+    } else {
+      answer = ending.strip_prefix("  Result: ") else panic("the last line is the result")
+      expect read_tree(answer.cut(',').0) == tree and below.is_empty()
+    }
   }
 }
 
@@ -520,9 +614,31 @@ test "a sheet of several grades is printed as the plain solver works it" (seed: 
   var lines = Sheet(book, none)
   jobs = lines.jobs(set.map(((grade, exercise)) => "grade {grade}\n{exercise}\n").join(""))
   room = Room { store_bytes: [300, 100_000][rng.below(2)], printed_bytes: rng.below(2000) }
-  var worksheet = Worksheet(Limits { max_steps: 6, max_size: 30 }, room)
+  var worksheet = Worksheet(sheet_limits, room)
   page = solving.printed(edit worksheet, jobs)
   solutions = page.split_text("\n\n").list()
   expect solutions.size == set.size
   for at, (grade, exercise) in set { mark(book, grade, exercise, solutions[at]) }
+}
+
+// These rules are false, and leap to values that may or may not fit.
+test "with any rules, an equation ends as the plain solver ends it" (seed: u32) {
+  var rng = random.new(seed)
+  leaps = List.filled_by(1 + rng.below(3), _ => {
+    samples.pick(edit rng, [
+      "x = 0", "x = 0", "1 = x", "x = -1", "x = 1/2", "x = 2", "1 = 2", "2 = 2",
+    ])
+  })
+
+  book = rule_text.parse("""
+    leap (grade 1): x + a = b -> {leaps.join(" or ")} if x is letter
+    {some_equation_rule(edit rng)}
+    """)
+  var lines = Sheet(book, 1), worksheet = Worksheet(sheet_limits)
+  leaves: List<Str> = ["x", "x", "x", "-x", "0", "1", "2", "1/2"]
+  for _ in 0..10 {
+    rest = samples.expression(edit rng, leaves, rng.below(3))
+    exercise = "x + {rest} = {samples.expression(edit rng, leaves, rng.below(2))}"
+    mark(book, 1, exercise, solving.printed(edit worksheet, lines.jobs(exercise)).trim())
+  }
 }

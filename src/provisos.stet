@@ -1,6 +1,6 @@
 // Finds what mustn't be 0 for an exercise to have a value. Canceling hides that, so the exercise's
 // result has to name it.
-import ./fraction
+import ./fraction { Fraction }
 import ./templates
 import ./terms { Store, Term }
 
@@ -30,11 +30,12 @@ const max_power_digits = 20
 
 // Says whether the exponent is 0 or negative. One that can't be worked out goes by its minus sign.
 fn makes_a_divisor(store: Store, exponent: Term) -> Bool {
-  if store.has_letter(exponent) { return store.has_minus(exponent) }
+  known = exponent_value(store, exponent) else return store.has_minus(exponent)
+  known.sign() <= 0
+}
 
-  value = templates.calculate(store, exponent, [], max_power_digits) catch fraction.TooLarge(_) {
-    none
-  }
-
-  if value is some(known) { known.sign() <= 0 } else { store.has_minus(exponent) }
+// Returns none if the exponent can't be worked out.
+pub fn exponent_value(store: Store, exponent: Term) -> Fraction? {
+  if store.has_letter(exponent) { return none }
+  templates.calculate(store, exponent, [], max_power_digits) catch fraction.TooLarge(_) { none }
 }

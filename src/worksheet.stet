@@ -10,6 +10,7 @@ import ./sheet { Batch, Job }
 import ./skimming
 import ./solver { Limits, Solution }
 import ./terms { Store, Term }
+import ./verdicts { Verdict }
 import ./writing { Writer }
 
 // Exercises of one grade have many terms in common. So their terms, steps and text are kept until
@@ -83,7 +84,8 @@ fn Worksheet.work_batch(edit self, job: Job, batch: Batch, room: Int) -> Page {
       machine = job.machine else panic("a job with exercises has a machine")
       if machine.grade != grade { panic("a job's exercises all have its grade") }
 
-      @work_exercise(machine, position.exercise_count, line)
+      verdict = @work_exercise(machine, position.exercise_count, line)
+      page.has_stopped_solution |= verdict is some(:misfit(_, _))
       if @solution.ending is not :finished {
         @out.add(layout.other_ending(job.book, machine, @solution))
         page.has_stopped_solution |= @solution.ending is not :undefined
@@ -112,7 +114,8 @@ fn Worksheet.reserve(edit self) {
   @out.bytes.reserve(@room.store_bytes)
 }
 
-fn Worksheet.work_exercise(edit self, machine: Machine, number: Size, line: [u8]) {
+// Returns the verdict, if that's how the solution ends.
+fn Worksheet.work_exercise(edit self, machine: Machine, number: Size, line: [u8]) -> Verdict? {
   used = @store.byte_count() - machine.store.byte_count() + @writer.text.size
   if @grade != machine.grade or used > @room.store_bytes {
     if @grade is none { @reserve() }
@@ -126,7 +129,17 @@ fn Worksheet.work_exercise(edit self, machine: Machine, number: Size, line: [u8]
     else reading.parse(line.utf8_lossy(), edit @store)
   solver.solve(machine, edit @store, edit @finder, exercise, @limits, edit @solution)
 
+  (first, last) = (@solution.lines[0], @solution.lines[@solution.rules.size])
+  is_finished = @solution.ending is :finished
+  verdict = if is_finished { verdicts.judge(@store, first, last, @limits.max_size) } else { none }
+
   // What could be read has only whole characters, so this is UTF-8.
   heading = line.cut('#').0.trim()
-  layout.write(machine, @store, edit @writer, number, heading, @solution, edit @out)
+  is_result = is_finished and verdict is none
+  layout.write(machine, @store, edit @writer, number, heading, @solution, is_result, edit @out)
+  if verdict is some(found) {
+    layout.write_verdict(machine, @store, edit @writer, first.parts(), found, edit @out)
+  }
+
+  verdict
 }

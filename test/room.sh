@@ -6,7 +6,7 @@
 set -e
 
 awk -v count=300000 -f "$(dirname "$0")/room.awk" > sheet
-expected='1114627986 130214991'
+expected='4268858629 130220322'
 
 "$PROGRAM" solve sheet > solutions
 test "$(cksum < solutions)" = "$expected"

@@ -1,0 +1,69 @@
+import ./rule_text
+import ./sheet { Sheet }
+import ./solver { Limits }
+import ./solving
+import ./worksheet { Worksheet }
+
+// Returns what's printed after a rule has turned the exercise into `last`, which may use its
+// first term as a. The exercise has to be a sum that equals 7.
+fn ending(exercise: Str, last: Str) -> Text {
+  var lines = Sheet(rule_text.parse("r (grade 1): a + b = 7 -> {last}"), 1)
+  var worksheet = Worksheet(Limits {})
+  printed = solving.printed(edit worksheet, lines.jobs(exercise))
+  printed.lines()[3..].map(line => line.trim()).join("\n")
+}
+
+const not_solved = "Not solved: no rule for grade 1 goes further."
+
+test "the first ending that fits is the one that's printed" {
+  (last, expected) = each(
+    ("a = 5 or 1 = 1 or a = a", not_solved),
+    ("a = 6/2", not_solved),
+    ("-a = 5", not_solved),
+    ("a = 9 or 1/2 = 1/2", "Result: every x is a solution"),
+    ("a = 9 or a = 5 or -1/2 = a or a = 0", "Stopped: x = -1/2 doesn't fit the exercise."),
+    ("5 = a or 1 = 2 or a = 5", "Result: x = 5"),
+    ("1 = 2", "Result: no solution"),
+    ("no solution", "Result: no solution"),
+  )
+  expect ending("x + 2 = 7", last) == expected
+}
+
+test "rejected values and solutions both ascend, without repeats" {
+  expect ending("n + 0/(n(n + 1)) + n^2 - n + 3 = 7", "a = 2 or a = 0 or a = -2 or a = -1 or a = 0")
+    == """
+      Rejected: n = -1, since the exercise is undefined there.
+      Rejected: n = 0, since the exercise is undefined there.
+      Result: n = -2 or n = 2
+      """
+}
+
+test "0 to a power that isn't positive is undefined" {
+  expect ending("x + {each("x^0", "x^(-1)", "x^x", "0^x")} = 7", "a = 0")
+    == "Rejected: x = 0, since the exercise is undefined there.\nResult: no solution"
+}
+
+test "a value that doesn't fit goes before one that's rejected" {
+  expect ending("x + 1/x = 7", "a = 0 or a = 1") == "Stopped: x = 1 doesn't fit the exercise."
+}
+
+test "the last line stays the result if it can't be checked" {
+  (exercise, last, expected) = each(
+    ("x + X = 7", "a = 1", "x = 1"),
+    ("x + y = 7", "no solution", "no solution"),
+    ("3 + 4 = 7", "a = 3", "3 = 3"),
+    ("x + 2 = 7", "a = 25^(1/2)", "x = 25^(1/2)"),
+    ("x + 2 = 7", "1 = 1 or a^(1 - 2/4) = 5", "1 = 1 or x^(1 - 2/4) = 5"),
+    ("x + 4^x = 7", "a = 0 or a = 1/2", "x = 0 or x = 1/2"),
+    ("x + 1/x + 2^(1/2) = 7", "a = 0", "x = 0, provided that x isn't 0"),
+    ("x + 9^x = 7", "a = 99999", "x = 99999"),
+  )
+  expect ending(exercise, last) == "Result: {expected}"
+}
+
+expect ending("x + 2 = 7", "a^(4/2) = 2^(a/2)") == not_solved
+
+test "every x isn't a solution of an exercise that never has a value" {
+  expect ending("x + {each("x/(1 - 1)", "2^(1/2) * x * (1 - 1)^0")} = 7", "0 = 0")
+    == "Result: undefined, because it divides by 0 or has 0^0"
+}
