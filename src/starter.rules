@@ -45,10 +45,17 @@ multiply tops and bottoms (grades 5+): a/b * c/d -> (a * c)/(b * d) if b is whol
 multiplying by -1 gives the opposite (grades 6+): -1a -> -a
 two minus signs make a plus (grades 6+): (-a)(-b) -> ab
 move the minus sign to the front (grades 6+): a(-b) -> -ab if b is not number
-difference of squares (grades 9+): (a + b)(a - b) -> a^2 - b^2
 # Taking two sums at a time keeps a product of many sums from doubling at every step.
-distribute (grades 6+): (a + b)(c + d) -> a(c + d) + b(c + d)
-distribute (grades 6+): a(b + c) -> ab + ac
+distribute (grades 6-8): (a + b)(c + d) -> a(c + d) + b(c + d)
+distribute (grades 6-8): a(b + c) -> ab + ac
+# From grade 9, multiplying letters by letters waits, so that (x - 2)(x + 3) = 0 keeps its factors.
+difference of squares (grades 9+): (a + b)(a - b) -> a^2 - b^2 if a is constant, b is constant
+difference of squares (grades 9+): (a + b)(a - b) -> a^2 - b^2 if nothing else applies
+distribute (grades 9+): (a + b)(c + d) -> a(c + d) + b(c + d) if a is constant, b is constant
+distribute (grades 9+): (a + b)(c + d) -> a(c + d) + b(c + d) if nothing else applies
+distribute (grades 9+): a(b + c) -> ab + ac if a is constant
+distribute (grades 9+): a(b + c) -> ab + ac if b is constant, c is constant
+distribute (grades 9+): a(b + c) -> ab + ac if nothing else applies
 
 # Dividing
 divide (grades 3+): a/b -> [a/b] if a is whole, b is whole, a/b is whole
@@ -69,11 +76,19 @@ a negative power is a reciprocal (grades 8+): a^n -> 1/a^[-n] if a is number, n 
 multiply the exponents (grades 8+): (x^m)^n -> x^(m * n) if n is whole
 raise each factor (grades 8+): (ab)^n -> a^n b^n if n is whole
 raise each factor (grades 8+): (-a)^n -> (-1)^n a^n if n is whole
-square the sum (grades 9+): (a + b)^2 -> a^2 + 2ab + b^2
+square the sum (grades 9+): (a + b)^2 -> a^2 + 2ab + b^2 if a is constant, b is constant
+square the sum (grades 9+): (a + b)^2 -> a^2 + 2ab + b^2 if nothing else applies
 split off one factor (grades 9+): (a + b)^n -> (a + b)(a + b)^[n - 1] if n is whole, n > 2
 add the exponents (grades 8+): x^m * x^n -> x^(m + n)
-add the exponents (grades 6+): x^m * x -> x^(m + 1)
-write it as a square (grades 6+): x * x -> x^2
+add the exponents (grades 6-8): x^m * x -> x^(m + 1)
+write it as a square (grades 6-8): x * x -> x^2
+# These wait if x may be a sum, or they'd undo "split off one factor" before it was multiplied out.
+add the exponents (grades 9+): x^m * x -> x^(m + 1) if x is constant
+add the exponents (grades 9+): x^m * x -> x^(m + 1) if x is letter
+add the exponents (grades 9+): x^m * x -> x^(m + 1) if nothing else applies
+write it as a square (grades 9+): x * x -> x^2 if x is constant
+write it as a square (grades 9+): x * x -> x^2 if x is letter
+write it as a square (grades 9+): x * x -> x^2 if nothing else applies
 
 # Dividing by letters
 cancel a nonzero factor (grades 8+): x/x -> 1
@@ -108,3 +123,9 @@ divide both sides (grades 6+): ax = b -> x = b/a if a is whole, a != 0, b is con
 multiply both sides by the reciprocal (grades 6+): ax = b -> x = b * [1/a] if b is constant
 take the opposite of both sides (grades 6+): -x = b -> x = -b if b is constant
 multiply both sides by the denominator (grades 7+): a/x = b -> a = bx if a != 0, b is number
+
+# Products and squares in equations
+set each factor to 0 (grades 9+): ab = 0 -> a = 0 or b = 0 if a is not constant, b is not constant
+take square roots (grades 9+): x^2 = 0 -> x = 0 if x is not constant
+take square roots (grades 9+): x^2 = a -> x = [sqrt(a)] or x = [-sqrt(a)] if x is not constant
+a square is never negative (grades 9+): x^2 = a -> no solution if x is not constant, a < 0

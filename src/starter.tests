@@ -2,6 +2,7 @@ import random { Rng }
 import ./compiler { Machine }
 import ./fraction { Fraction }
 import ./reading
+import ./rules { Rule }
 import ./samples
 import ./sheet { Sheet }
 import ./solver { Ending, Limits }
@@ -55,6 +56,15 @@ fn some_values(edit rng: Rng) -> List<Fraction> {
   List.filled_by(26, _ => Fraction.whole(rng.below(13) - 6))
 }
 
+fn meets_comparisons(store: Store, rule: Rule, values: [Fraction]) -> Bool {
+  rule.conditions.all(condition => {
+    :compares(left, relation, right) = condition else return true
+    evaluate(store, left, values) is some(a)
+      and evaluate(store, right, values) is some(b)
+      and relation.holds(a.compare(b))
+  })
+}
+
 test "every rule is true, wherever both of its sides have a value" {
   starter = book()
   var rng = random.new(1)
@@ -64,7 +74,12 @@ test "every rule is true, wherever both of its sides have a value" {
       values = some_values(edit rng)
       before = evaluate(starter.store, rule.pattern, values) else continue
       after = evaluate(starter.store, rule.replacement, values) else continue
-      if starter.store.kind(rule.pattern) is :equation {
+      if starter.store.alternatives(rule.replacement).is_empty() {
+        // Only `no solution` rests on its conditions.
+        if not meets_comparisons(starter.store, rule, values) { continue }
+        expect (rule.name, before.sign() == 0) == (rule.name, false)
+        compared += 1
+      } else if starter.store.kind(rule.pattern) is :equation {
         expect (rule.name, before.sign() == 0) == (rule.name, after.sign() == 0)
         compared += Int(before.sign() == 0)
       } else {
@@ -268,4 +283,67 @@ test "a high power of a sum takes few steps" {
   worked = work(compiler.compile(book(), 9), "(x + 1)^12")
   expect worked.ending == :finished and worked.lines.size < 600
   expect worked.answer().contains(" + 924x^6 + ")
+}
+
+test "from grade 9, a product that's 0 or a square that's a number isn't expanded first" {
+  (exercise, label, answer) = each(
+    ("(x - 2)(x + 3) = 0", "set each factor to 0", "x = 2 or x = -3"),
+    ("(x - 2)(x + 2) = 0", "set each factor to 0", "x = 2 or x = -2"),
+    ("0 = -3x(x + 1)", "set each factor to 0", "x = 0 or x = -1"),
+    ("(x - 1)(x - 2)^2 (x - 3) = 0", "set each factor to 0", "x = 1 or x = 2 or x = 3"),
+    ("(x - 1)^2 = 4", "take square roots", "x = 3 or x = -1"),
+    ("4(x - 1)^2 = 5 + 4", "take square roots", "x = 5/2 or x = -1/2"),
+    ("(x - 1)^2 = -4", "a square is never negative", "no solution"),
+  )
+  worked = work(compiler.compile(book(), 9), exercise)
+  expect worked.answer() == answer and worked.labels.has(label)
+  for expanding in ["distribute", "square the sum", "difference of squares"] {
+    expect not worked.labels.has(expanding)
+  }
+}
+
+// Grade 8 has no rule that waits, and solves these as grade 9 always has.
+test "a linear equation takes the same steps at grade 9 as at grade 8" (seed: u32) {
+  var rng = random.new(seed)
+  machines = [8, 9].map(grade => compiler.compile(book(), u8(grade)))
+  for _ in 0..10 {
+    right: Text = if rng.chance(0.3) { "0" } else { linear_side(edit rng) }
+    exercise = "{linear_side(edit rng)} = {right}"
+    shown = machines.map(machine => {
+      worked = work(machine, exercise)
+      (worked.lines.map(line => to_text(worked.store, line)), worked.labels)
+    })
+
+    expect shown[0] == shown[1]
+  }
+}
+
+fn polynomial(edit rng: Rng, depth: Int) -> Text {
+  if depth == 0 {
+    return samples.pick(edit rng, ["x", "x", "(x + 1)", "(x - 1)", "2", "(-1/2)"])
+  }
+
+  (a, b) = (polynomial(edit rng, depth - 1), polynomial(edit rng, rng.below(depth)))
+  samples.pick(edit rng, ["({a} + {b})", "({a} - {b})", "({a} * {b})", "({a})^2", "({b})^3"])
+}
+
+test "from grade 9, an expression is expanded and collected" (seed: u32) {
+  var rng = random.new(seed)
+  machine = compiler.compile(book(), 9)
+  for _ in 0..10 {
+    // Without the 1, a product such as x^3 * 2 would take no step, and so keep its written order.
+    exercise = "1 * {polynomial(edit rng, 2)} * {polynomial(edit rng, rng.below(2))}"
+    worked = work(machine, exercise)
+    expect (exercise, worked.ending) == (exercise, :finished)
+
+    // Each term is a number times its own power of x.
+    monomials = worked.answer().replace(" - ", " + ").split_text(" + ").map(term => {
+      (coefficient, power) = term.cut('x')
+      expect coefficient.trim_chars(ascii_set("-(0123456789/)")) == ""
+      expect (power else "").trim_chars(ascii_set("^0123456789")) == ""
+      "{power else "none"}"
+    })
+
+    expect (exercise, Set.of(monomials).size) == (exercise, monomials.size)
+  }
 }

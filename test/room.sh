@@ -6,7 +6,7 @@
 set -e
 
 awk -v count=300000 -f "$(dirname "$0")/room.awk" > sheet
-expected='4268858629 130220322'
+expected='3789336614 129869532'
 
 "$PROGRAM" solve sheet > solutions
 test "$(cksum < solutions)" = "$expected"
