@@ -149,6 +149,11 @@ fn Runner.run(
         rest = store.without_part(@registers[list], @positions[partner])
         @load(store, target, rest, allowed)
       }
+      :rest_of_pair(list, first, second, target, allowed) => {
+        (a, b) = (@positions[first], @positions[second])
+        rest = store.without_pair(@registers[list], min(a, b), max(a, b))
+        @load(store, target, rest, allowed)
+      }
       :open(source, target, first, second) => {
         term = @registers[source]
         @load(store, target, store.child(term, 0), first)
@@ -160,7 +165,8 @@ fn Runner.run(
       :unsign(source, target, allowed) => store.without_minus(@registers[source]) is some(term)
         and @load(store, target, term, allowed)
       :is_number(source, number) => @registers[source] == number
-      :is_pair(list) => store.child_count(@registers[list]) == 2
+      :count(list, count, true) => store.child_count(@registers[list]) == count
+      :count(list, count, false) => store.child_count(@registers[list]) >= count
       :same(first, second) => store.is_same(@registers[first], @registers[second])
       :value(source, slot) => @keep(slot, store.small_value(@registers[source]) else break)
       :values(first, a, second, b) => @keep(a, store.small_value(@registers[first]) else break)

@@ -70,6 +70,24 @@ test "shortcuts calculate as the machine does, up to the edge of small numbers" 
   }
 }
 
+test "shortcuts match an inner sum or product of three parts as the machine does" (seed: u32) {
+  var rng = random.new(seed)
+  joint = samples.pick(edit rng, [" + ", " * "])
+  wanted: List<Str> = ["a", "a", "b", "c", "(-a)", "(-b)", "(a^2)", "(b/c)", "2"]
+  lines = List.filled_by(4, _ => {
+    parts = List.filled_by(3, _ => samples.pick(edit rng, wanted))
+    condition = samples.pick(edit rng, ["", "", "if d is letter", "if a is number"])
+    "r (grade 1): {parts.join(joint)} = d + a -> {parts.join("^")} = d {condition}"
+  })
+
+  machine = compiler.compile(rule_text.parse(lines.join("\n")), 1)
+  offered: List<Str> = ["x", "x", "y", "(-x)", "(x^2)", "(1/2)", "2", "2"]
+  for _ in 0..30 {
+    parts = List.filled_by(2 + rng.below(4), _ => samples.pick(edit rng, offered))
+    expect compare(machine, "{parts.join(joint)} = x + 2") == 0
+  }
+}
+
 test "what has no shortcut is left to the machine" {
   (bodies, count) = each(
     ("a + b + c -> a", 1),

@@ -2,7 +2,8 @@
 //
 // A shortcut has the same registers as the rule's instructions. Its tests of shape are folded into
 // the moves that load them, and it goes on to calculate and build the replacement. There's none for
-// a sum or a product of over two parts in a pattern, so the whole machine is run in its place.
+// a pattern that's a sum or a product of over two parts, or has one of over three inside it, so the
+// whole machine is run in its place.
 import ./bytecode { Instruction, Register, no_pick }
 import ./rules { Condition, Relation }
 import ./screen { Needs, RuleSet, Screen }
@@ -29,11 +30,12 @@ pub type Move =
   // These do the same for an inner sum or product.
   | pick(list: Register, first: Register, target: Register, has_second: Bool, Shapes)
   | rest(list: Register, first: Register, target: Register, Shapes)
+  | rest_of_pair(list: Register, first: Register, second: Register, target: Register, Shapes)
   | open(Register, target: Register, first: Shapes, second: Shapes)
   | split(Register, target: Register, top: Shapes, bottom: Shapes)
   | unsign(Register, target: Register, Shapes)
   | is_number(Register, number: Term)
-  | is_pair(Register)
+  | count(Register, parts: u8, is_exact: Bool)
   | same(Register, Register)
   // These calculate. The last operand of each is where its result goes.
   | value(Register, Slot)
@@ -186,8 +188,12 @@ fn Draft.add_instruction(
   move: Move = match instruction {
     :is_number(source, number) => :is_number(source, number)
     :same(first, second) => :same(first, second)
-    :count(list, 2, true) => :is_pair(list)
+    :count(list, parts, is_exact) if list != 0 and parts <= 3 => :count(list, parts, is_exact)
     :count(_, _, _) => fail TooLong {}
+    // A third pick has only one part left to take.
+    :pick(list, second, target, _) | :rest(list, second, target)
+      if pick_before(code, second) is some(first) =>
+        :rest_of_pair(list, first, second, target, allowed[target])
     :open(0, _) | :split(0, _) | :unsign(0, _) => return  // The screen has tested their shapes.
     :open(source, target) => :open(source, target, allowed[target], allowed[target + 1])
     :split(source, target) => :split(source, target, allowed[target], allowed[target + 1])
@@ -195,7 +201,8 @@ fn Draft.add_instruction(
     :rest(0, first, target) => :all_but(@kind, first, target, allowed[target])
     :rest(list, first, target) => :rest(list, first, target, allowed[target])
     :pick(list, first, target, _) => {
-      has_second = code.any(other => other is :pick(_, earlier, _, _) and earlier == target)
+      has_second = first == no_pick
+        and code.any(other => other is :pick(_, earlier, _, _) and earlier == target)
       match (list, first, needs.likeness) {
         (0, 0, none) => :first(target, has_second, allowed[target])
         (0, _, none) => :second(first, target, allowed[target])
@@ -218,6 +225,17 @@ fn Draft.add_instruction(
   }
 
   @add(move)
+}
+
+// Returns the pick that's made just before this one from the same sum or product, if there is one.
+fn pick_before(code: [Instruction], pick: Register) -> Register? {
+  for instruction in code {
+    if instruction is :pick(_, earlier, target, _) and target == pick and earlier != no_pick {
+      return earlier
+    }
+  }
+
+  none
 }
 
 fn Draft.check(edit self, store: Store, condition: Condition) -> Move {

@@ -408,6 +408,18 @@ pub inline fn Store.without_part(edit self, term: Term, position: Size) -> Term 
   @tidy(@intern_draft(kind, draft))
 }
 
+// Does the same without two of its parts. It has to have at least three.
+pub fn Store.without_pair(edit self, term: Term, earlier: Size, later: Size) -> Term {
+  (kind, count) = (@kind(term), @node(term).count)
+  if count == 3 { return @child(term, 3 - earlier - later) }
+
+  draft = @begin()
+  @add_parts(term, 0, earlier)
+  @add_parts(term, earlier + 1, later)
+  @add_parts(term, later + 1, count)
+  @tidy(@intern_draft(kind, draft))
+}
+
 // Builds a term that has two parts.
 pub fn Store.join(edit self, kind: Kind, first: Term, second: Term) -> Term {
   match kind {
