@@ -19,8 +19,8 @@ fn some_parts(edit rng: Rng, choices: [Str], count: Int) -> List<Text> {
   List.filled_by(count, _ => "({samples.pick(edit rng, choices)})")
 }
 
-// This asks nothing of the plain solver. Patterns of three parts need the whole machine, and so do
-// over 64 rules. A sum of over 16 terms isn't kept as a row.
+// This asks nothing of the plain solver. Patterns of three parts need the whole machine, and over
+// 64 rules need a second screen. A sum of over 16 terms isn't kept as a row.
 test "the earliest rule that matches alone wins, in any order of the terms" (seed: u32) {
   var rng = random.new(seed)
   joint = samples.pick(edit rng, [" + ", " * "])

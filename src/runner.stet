@@ -4,9 +4,9 @@
 import ./bytecode { Register }
 import ./ratio { Ratio }
 import ./rules { max_pattern_parts }
-import ./screen { Candidates, RuleSet }
+import ./screen { Candidates, RuleSet, Screen }
 import ./shapes { Shapes }
-import ./shortcuts { Op, Shortcuts }
+import ./shortcuts { Shortcuts, next_rule_address }
 import ./terms { Kind, Store, Term }
 
 // `term` replaces the parts at `earlier` and `later`, or the whole term if `later` is 0.
@@ -46,7 +46,7 @@ pub inline fn Runner.match_term(
   if candidates.rules == 0 { return :no_match }
 
   @whole = term
-  @run(shortcuts.ops, entry.starts, candidates, edit store, parts)
+  @run(shortcuts, entry.starts, candidates, edit store, parts)
 }
 
 // Matches a sum or an equation that isn't in the store, or gives up if a rule needs it to be.
@@ -60,14 +60,22 @@ pub inline fn Runner.match_parts(
   claim store.extends(old store)
 
   entry = shortcuts.entries[Int(kind)]
-  allowed = entry.screen.allowing(:sum)
-    | entry.screen.allowing(:constant_sum)
-    | entry.screen.allowing(:other)
-  candidates = entry.screen.candidates(store, allowed, kind, parts)
+  candidates = entry.screen.candidates(store, allowing_row(entry.screen), kind, parts)
   if candidates.rules == 0 { return :no_match }
 
   @whole = none
-  @run(shortcuts.ops, entry.starts, candidates, edit store, parts)
+  @run(shortcuts, entry.starts, candidates, edit store, parts)
+}
+
+// Returns the rules that could match a sum or an equation, whatever its shape.
+inline fn allowing_row(screen: Screen) -> RuleSet {
+  screen.allowing(:sum) | screen.allowing(:constant_sum) | screen.allowing(:other)
+}
+
+// Returns the rules of a later screen that could match.
+fn Runner.rescreen(self, screen: Screen, store: Store, kind: Kind, parts: [Term]) -> RuleSet {
+  allowed = @whole.map(term => screen.allowing(store.shape(term))) else allowing_row(screen)
+  screen.candidates(store, allowed, kind, parts).rules
 }
 
 // A small fraction has at most this many digits.
@@ -75,8 +83,8 @@ const max_small_digits = 20
 
 fn Runner.run(
   edit self,
-  ops: [Op],
-  starts: [u16],
+  shortcuts: Shortcuts,
+  first_starts: [u16],
   candidates: Candidates,
   edit store: Store,
   parts: [Term],
@@ -87,7 +95,8 @@ fn Runner.run(
     (@registers[1], @registers[2]) = (parts[0], parts[parts.size - 1])
   }
 
-  var untried = candidates.rules
+  ops = shortcuts.ops[..]
+  var starts = first_starts, untried = candidates.rules
   var address: Size = starts[take_earliest(edit untried)], from: Size = 0
   loop {
     op = ops[address]
@@ -98,6 +107,13 @@ fn Runner.run(
         continue
       }
       :give_up => return :gave_up
+      :next_screen(kind, at) => {
+        entry = shortcuts.entries[at]
+        untried = @rescreen(entry.screen, store, kind, parts)
+        starts = entry.starts
+        address = next_rule_address
+        continue
+      }
       :whole => @set(0, @whole else break)
       :first(target, has_second, allowed) => {
         start = replace(edit from, 0)

@@ -88,10 +88,17 @@ test "shortcuts match an inner sum or product of three parts as the machine does
   }
 }
 
+test "shortcuts go on through as many screens as the rules need" {
+  count = each(64, 65, 127, 128, 200)
+  lines = List.filled_by(count, at => "r (grade 1): a + {at} -> [a - {at}]")
+  machine = compiler.compile(rule_text.parse(lines.join("\n")), 1)
+  for at in 0..=count { expect compare(machine, "1000 + {at}") == 0 }
+}
+
 test "what has no shortcut is left to the machine" {
   (bodies, count) = each(
     ("a + b + c -> a", 1),
-    ("a + b -> [a + b]", 65),
+    ("a + b -> [a + b] if a > b, a < b", 20_000),
     ("a + b -> {"a + ".repeat(300)}b", 1),
     ("a + b -> [{"a + ".repeat(300)}b]", 1),
   )

@@ -18,6 +18,8 @@ pub type Operation = plus | minus | times
 pub type Move =
   | next_rule
   | give_up
+  // Goes on to the rules that didn't fit in this screen.
+  | next_screen(Kind, entry: u32)
   // Loads the whole term into register 0. Its first and last parts begin in 1 and 2.
   | whole
   // These pick from the whole term's parts. If a second pick follows, equal parts are tried once.
@@ -67,6 +69,12 @@ pub data Op { move: Move, retry: u16 = 0, retried: Register = no_pick }
 // This is for one Kind of term. `starts` has the address for each of the screen's rules.
 pub data Entry { screen: Screen, starts: List<u16> = [] }
 
+fn Entry.add(edit self, needs: Needs, start: u16) {
+  @screen.add(RuleSet(1) << @starts.size, needs)
+  @starts.push(start)
+}
+
+// `entries` has one for each Kind, and then any more that those lead to.
 pub type Shortcuts { pub readonly entries: List<Entry>, pub readonly ops: List<Op> }
 
 pub const next_rule_address = 0
@@ -75,26 +83,28 @@ const give_up_address = 1
 // For each Kind, `paths` has the instructions of each rule that can match one, in order.
 pub fn Shortcuts.new(store: Store, paths: [List<List<Instruction>>]) -> Shortcuts {
   var ops: List<Op> = [Op { move: :next_rule }, Op { move: :give_up }]
-  entries = Kind.all.map(kind => {
-    listed = paths[Int(kind)]
-    var entry = Entry { screen: Screen() }
-
-    // Instructions that ask nothing let every term through, to be given up on.
-    if listed.size > screen.max_screened_rules {
-      entry.screen.add(1, screen.needs_of(store, []))
-      entry.starts.push(give_up_address)
-      return entry
-    }
-
+  var entries = List.filled_by(Kind.all.size, _ => Entry { screen: Screen() })
+  for kind in Kind.all {
     // A rule that waits gives way to any that doesn't.
-    for at, code in listed.sorted_by(code => code.last() is some(:accept(_, _, _, true))) {
-      needs = screen.needs_of(store, code)
-      entry.screen.add(RuleSet(1) << at, needs)
-      entry.starts.push(add_shortcut(store, kind, code, needs, edit ops) else give_up_address)
-    }
+    listed = paths[Int(kind)].sorted_by(code => code.last() is some(:accept(_, _, _, true)))
+    var current = Int(kind)
+    for at, code in listed {
+      if entries[current].starts.size == screen.max_screened_rules - 1 and at + 1 < listed.size {
+        // Instructions that ask nothing let every term through, to the next screen.
+        link = u16.of(ops.size)
+        entries[current].add(screen.needs_of(store, []), link else give_up_address)
+        if link is none { break }
 
-    entry
-  })
+        current = entries.size
+        ops.push(Op { move: :next_screen(kind, u32(current)) })
+        entries.push(Entry { screen: Screen() })
+      }
+
+      needs = screen.needs_of(store, code)
+      start = add_shortcut(store, kind, code, needs, edit ops) else give_up_address
+      entries[current].add(needs, start)
+    }
+  }
 
   Shortcuts { entries, ops }
 }
