@@ -680,3 +680,67 @@ test "a root or a second letter leaves the last line as the result" with scenari
     expect run_command("solve --rules mine.rules", input: input) == CommandResult { stdout }
   })
 }
+
+test "grade 9 factors a quadratic, and doesn't expand one that's factored" with scenarios {
+  input = "grade 9\nx^2 + 5x + 6 = 0\n(x - 2)(x + 3) = 0\n"
+  stdout = """
+    Exercise 1 (grade 9): x^2 + 5x + 6 = 0
+          x^2 + 5x + 6 = 0
+       1. (x + 2)(x + 3) = 0       [factor]
+       2. x + 2 = 0 or x + 3 = 0   [set each factor to 0]
+       3. x = 0 - 2 or x + 3 = 0   [subtract from both sides]
+       4. x = -2 or x + 3 = 0      [adding 0 changes nothing]
+       5. x = -2 or x = 0 - 3      [subtract from both sides]
+       6. x = -2 or x = -3         [adding 0 changes nothing]
+      Result: x = -3 or x = -2
+
+    Exercise 2 (grade 9): (x - 2)(x + 3) = 0
+          (x - 2)(x + 3) = 0
+       1. x - 2 = 0 or x + 3 = 0   [set each factor to 0]
+       2. x = 0 + 2 or x + 3 = 0   [add to both sides]
+       3. x = 2 or x + 3 = 0       [adding 0 changes nothing]
+       4. x = 2 or x = 0 - 3       [subtract from both sides]
+       5. x = 2 or x = -3          [adding 0 changes nothing]
+      Result: x = -3 or x = 2
+
+    """
+  with_tool(() => {
+    expect run_command("solve", input: input) == CommandResult { stdout }
+  })
+}
+
+test "grade 9 takes square roots, and says when there's no solution or no rule" with scenarios {
+  input = "grade 9\n(x - 1)^2 = 4\nx^2 = -4\nx^2 + x + 1 = 0\nx^2 = 2\ngrade 8\nx^2 = 9\n"
+  stdout = """
+    Exercise 1 (grade 9): (x - 1)^2 = 4
+          (x - 1)^2 = 4
+       1. x - 1 = 2 or x - 1 = -2   [take square roots]
+       2. x = 2 + 1 or x - 1 = -2   [add to both sides]
+       3. x = 3 or x - 1 = -2       [add]
+       4. x = 3 or x = -2 + 1       [add to both sides]
+       5. x = 3 or x = -1           [add signed numbers]
+      Result: x = -1 or x = 3
+
+    Exercise 2 (grade 9): x^2 = -4
+          x^2 = -4
+       1. no solution   [a square is never negative]
+      Result: no solution
+
+    Exercise 3 (grade 9): x^2 + x + 1 = 0
+          x^2 + x + 1 = 0
+       1. no solution   [the discriminant is negative]
+      Result: no solution
+
+    Exercise 4 (grade 9): x^2 = 2
+          x^2 = 2
+      Not solved: no rule for grade 9 goes further.
+
+    Exercise 5 (grade 8): x^2 = 9
+          x^2 = 9
+      Not solved: no rule for grade 8 goes further.
+
+    """
+  with_tool(() => {
+    expect run_command("solve", input: input) == CommandResult { stdout }
+  })
+}

@@ -39,6 +39,17 @@ test "the starter rules' shortcuts do all that the machine does with small numbe
   }
 }
 
+test "a quadratic's shortcuts do all that the machine does" {
+  machine = compiler.compile(starter.book(), 9)
+  for square in ["x^2", "-x^2", "2x^2", "-6x^2", "(1/2)x^2"] {
+    for middle in ["x", "-x", "5x", "-4x", "(3/2)x"] {
+      for rest in ["+ 6 = 0", "- 2 = 0", "+ 1/4 = 0", "= 0", "= 1", "= -6"] {
+        expect compare(machine, "{middle} + {square} {rest}") == 0
+      }
+    }
+  }
+}
+
 fn calculating_rule(edit rng: Rng) -> Text {
   pattern =
     samples.pick(edit rng, ["a + b", "a - b", "ab", "a/b", "a^b", "a = b", "a/b + a", "(a + b)^2"])

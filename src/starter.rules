@@ -111,6 +111,43 @@ subtract the exponents (grades 8+): ax^m/(bx^n) -> (a/b)x^(m - n)
 subtract the exponents (grades 8+): ax^m/(bx) -> (a/b)x^(m - 1)
 subtract the exponents (grades 8+): ax/(bx^n) -> (a/b)x^(1 - n)
 
+# Quadratic equations with all three terms on the left. These come before the rules that would move
+# the number away. Most are listed again for x^2, x and -x, which show no coefficient.
+the discriminant is negative (grades 9+): x^2 + bx + c = 0 -> no solution if x is letter, b * b < 4c
+the discriminant is negative (grades 9+): x^2 + x + c = 0 -> no solution if x is letter, 1 < 4c
+the discriminant is negative (grades 9+): x^2 - x + c = 0 -> no solution if x is letter, 1 < 4c
+the discriminant is negative (grades 9+): ax^2 + bx + c = 0 -> no solution if x is letter, b * b < 4ac
+the discriminant is negative (grades 9+): ax^2 + x + c = 0 -> no solution if x is letter, 1 < 4ac
+the discriminant is negative (grades 9+): ax^2 - x + c = 0 -> no solution if x is letter, 1 < 4ac
+# Before it's factored, it gets whole coefficients with no common factor, and a positive first one.
+multiply both sides by the denominator (grades 9+): (p/q)x^2 + r = n -> px^2 + qr = [qn] if x is letter
+multiply both sides by the denominator (grades 9+): x^2 + (p/q)x + c = 0 -> qx^2 + px + [qc] = 0 if x is letter
+multiply both sides by the denominator (grades 9+): ax^2 + (p/q)x + c = 0 -> [qa]x^2 + px + [qc] = 0 if x is letter
+multiply both sides by the denominator (grades 9+): x^2 + r + p/q = 0 -> qx^2 + qr + p = 0 if x is letter, q is whole
+multiply both sides by the denominator (grades 9+): ax^2 + r + p/q = 0 -> [qa]x^2 + qr + p = 0 if x is letter
+take the opposite of both sides (grades 9+): -x^2 + bx + c = 0 -> x^2 + [-b]x + [-c] = 0 if x is letter
+take the opposite of both sides (grades 9+): -x^2 + x + c = 0 -> x^2 - x + [-c] = 0 if x is letter
+take the opposite of both sides (grades 9+): -x^2 - x + c = 0 -> x^2 + x + [-c] = 0 if x is letter
+take the opposite of both sides (grades 9+): ax^2 + bx + c = 0 -> [-a]x^2 + [-b]x + [-c] = 0 if x is letter, a < 0
+take the opposite of both sides (grades 9+): ax^2 + x + c = 0 -> [-a]x^2 - x + [-c] = 0 if x is letter, a < 0
+take the opposite of both sides (grades 9+): ax^2 - x + c = 0 -> [-a]x^2 + x + [-c] = 0 if x is letter, a < 0
+divide both sides (grades 9+): ax^2 + bx + c = 0 -> [a/gcd(a, gcd(b, c))]x^2 + [b/gcd(a, gcd(b, c))]x + [c/gcd(a, gcd(b, c))] = 0 if x is letter, gcd(a, gcd(b, c)) > 1
+# The factors come from the quadratic formula, so none of these applies if the roots are irrational.
+factor (grades 9+): x^2 + bx + c = 0 -> (x + [(b - sqrt(b * b - 4c))/2])(x + [(b + sqrt(b * b - 4c))/2]) = 0 if x is letter
+factor (grades 9+): x^2 + x + c = 0 -> (x + [(1 - sqrt(1 - 4c))/2])(x + [(1 + sqrt(1 - 4c))/2]) = 0 if x is letter
+factor (grades 9+): x^2 - x + c = 0 -> (x + [(-1 - sqrt(1 - 4c))/2])(x + [(-1 + sqrt(1 - 4c))/2]) = 0 if x is letter
+# With one whole root, its factor begins with a plain x.
+factor (grades 9+): ax^2 + bx + c = 0 -> (ax + [(b - sqrt(b * b - 4ac))/2])(x + [(b + sqrt(b * b - 4ac))/(2a)]) = 0 if x is letter, (b + sqrt(b * b - 4ac))/(2a) is whole
+factor (grades 9+): ax^2 + bx + c = 0 -> (ax + [(b + sqrt(b * b - 4ac))/2])(x + [(b - sqrt(b * b - 4ac))/(2a)]) = 0 if x is letter, (b - sqrt(b * b - 4ac))/(2a) is whole
+factor (grades 9+): ax^2 + x + c = 0 -> (ax + [(1 - sqrt(1 - 4ac))/2])(x + [(1 + sqrt(1 - 4ac))/(2a)]) = 0 if x is letter, (1 + sqrt(1 - 4ac))/(2a) is whole
+factor (grades 9+): ax^2 + x + c = 0 -> (ax + [(1 + sqrt(1 - 4ac))/2])(x + [(1 - sqrt(1 - 4ac))/(2a)]) = 0 if x is letter, (1 - sqrt(1 - 4ac))/(2a) is whole
+factor (grades 9+): ax^2 - x + c = 0 -> (ax + [(-1 - sqrt(1 - 4ac))/2])(x + [(-1 + sqrt(1 - 4ac))/(2a)]) = 0 if x is letter, (-1 + sqrt(1 - 4ac))/(2a) is whole
+factor (grades 9+): ax^2 - x + c = 0 -> (ax + [(-1 + sqrt(1 - 4ac))/2])(x + [(-1 - sqrt(1 - 4ac))/(2a)]) = 0 if x is letter, (-1 - sqrt(1 - 4ac))/(2a) is whole
+# Otherwise each factor is 2ax + b, less or plus the discriminant's root, in lowest terms.
+factor (grades 9+): ax^2 + bx + c = 0 -> ([2a/gcd(2a, b - sqrt(b * b - 4ac))]x + [(b - sqrt(b * b - 4ac))/gcd(2a, b - sqrt(b * b - 4ac))])([2a/gcd(2a, b + sqrt(b * b - 4ac))]x + [(b + sqrt(b * b - 4ac))/gcd(2a, b + sqrt(b * b - 4ac))]) = 0 if x is letter
+factor (grades 9+): ax^2 + x + c = 0 -> ([2a/gcd(2a, 1 - sqrt(1 - 4ac))]x + [(1 - sqrt(1 - 4ac))/gcd(2a, 1 - sqrt(1 - 4ac))])([2a/gcd(2a, 1 + sqrt(1 - 4ac))]x + [(1 + sqrt(1 - 4ac))/gcd(2a, 1 + sqrt(1 - 4ac))]) = 0 if x is letter
+factor (grades 9+): ax^2 - x + c = 0 -> ([2a/gcd(2a, -1 - sqrt(1 - 4ac))]x + [(-1 - sqrt(1 - 4ac))/gcd(2a, -1 - sqrt(1 - 4ac))])([2a/gcd(2a, -1 + sqrt(1 - 4ac))]x + [(-1 + sqrt(1 - 4ac))/gcd(2a, -1 + sqrt(1 - 4ac))]) = 0 if x is letter
+
 # Linear equations in one unknown
 swap the sides (grades 6+): a = x -> x = a if a is constant, x is not constant
 add to both sides (grades 7+): l = -x + r -> l + x = r if x is not constant
@@ -129,3 +166,30 @@ set each factor to 0 (grades 9+): ab = 0 -> a = 0 or b = 0 if a is not constant,
 take square roots (grades 9+): x^2 = 0 -> x = 0 if x is not constant
 take square roots (grades 9+): x^2 = a -> x = [sqrt(a)] or x = [-sqrt(a)] if x is not constant
 a square is never negative (grades 9+): x^2 = a -> no solution if x is not constant, a < 0
+
+# Quadratic equations with two terms on the left
+take the opposite of both sides (grades 9+): -x^2 + bx = n -> x^2 + [-b]x = [-n] if x is letter
+take the opposite of both sides (grades 9+): -x^2 + x = n -> x^2 - x = [-n] if x is letter
+take the opposite of both sides (grades 9+): -x^2 - x = n -> x^2 + x = [-n] if x is letter
+multiply both sides by the denominator (grades 9+): x^2 + (p/q)x = 0 -> qx^2 + px = 0 if x is letter, q is whole
+multiply both sides by the denominator (grades 9+): ax^2 + (p/q)x = 0 -> [qa]x^2 + px = 0 if x is letter
+divide both sides (grades 9+): ax^2 + bx = 0 -> [a/gcd(a, b)]x^2 + [b/gcd(a, b)]x = 0 if x is letter, gcd(a, b) > 1
+factor (grades 9+): x^2 + bx = 0 -> x(x + b) = 0 if x is letter, b is whole
+factor (grades 9+): x^2 + x = 0 -> x(x + 1) = 0 if x is letter
+factor (grades 9+): x^2 - x = 0 -> x(x - 1) = 0 if x is letter
+factor (grades 9+): ax^2 + bx = 0 -> x(ax + b) = 0 if x is letter, a is whole, b is whole
+factor (grades 9+): ax^2 + x = 0 -> x(ax + 1) = 0 if x is letter, a is whole
+factor (grades 9+): ax^2 - x = 0 -> x(ax - 1) = 0 if x is letter, a is whole
+# The number stays on the right if the roots are irrational, or it would only be moved back.
+move every term to one side (grades 9+): x^2 + bx = n -> x^2 + bx + [-n] = 0 if x is letter, sqrt(b * b + 4n) >= 0
+move every term to one side (grades 9+): x^2 + bx = n -> x^2 + bx + [-n] = 0 if x is letter, b * b + 4n < 0
+move every term to one side (grades 9+): x^2 + x = n -> x^2 + x + [-n] = 0 if x is letter, sqrt(1 + 4n) >= 0
+move every term to one side (grades 9+): x^2 + x = n -> x^2 + x + [-n] = 0 if x is letter, 1 + 4n < 0
+move every term to one side (grades 9+): x^2 - x = n -> x^2 - x + [-n] = 0 if x is letter, sqrt(1 + 4n) >= 0
+move every term to one side (grades 9+): x^2 - x = n -> x^2 - x + [-n] = 0 if x is letter, 1 + 4n < 0
+move every term to one side (grades 9+): ax^2 + bx = n -> ax^2 + bx + [-n] = 0 if x is letter, sqrt(b * b + 4an) >= 0
+move every term to one side (grades 9+): ax^2 + bx = n -> ax^2 + bx + [-n] = 0 if x is letter, b * b + 4an < 0
+move every term to one side (grades 9+): ax^2 + x = n -> ax^2 + x + [-n] = 0 if x is letter, sqrt(1 + 4an) >= 0
+move every term to one side (grades 9+): ax^2 + x = n -> ax^2 + x + [-n] = 0 if x is letter, 1 + 4an < 0
+move every term to one side (grades 9+): ax^2 - x = n -> ax^2 - x + [-n] = 0 if x is letter, sqrt(1 + 4an) >= 0
+move every term to one side (grades 9+): ax^2 - x = n -> ax^2 - x + [-n] = 0 if x is letter, 1 + 4an < 0
