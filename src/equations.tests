@@ -1,4 +1,5 @@
 // Draws equations whose solutions are known, and sees how the starter rules end them.
+import arrays
 import random { Rng }
 import ./fraction { Fraction }
 import ./samples
@@ -141,4 +142,49 @@ test "factors are a textbook's, and setting them to 0 is the next step" {
   at = try printed.lines().find_where(line => line.ends_with("[factor]"))
   expect printed.lines()[at].contains(". {factored} = 0 ")
   expect printed.lines()[at + 1].ends_with("[set each factor to 0]")
+}
+
+// `text` is `top` over `bottom`, which may be 1.
+data Quotient { text: Text, top: Drawn, bottom: Drawn }
+
+fn quotient(edit rng: Rng) -> Quotient {
+  (top, bottom, k) = (linear(edit rng), linear(edit rng), rng.below(7) - 3)
+  match rng.below(5) {
+    0 => Quotient { text: top.text, top, bottom: Drawn { text: "1", amounts: [1, 0, 0] } }
+    1 => Quotient { text: "-{top.text}/{bottom.text}", top: top.times(-1), bottom }
+    2 => Quotient { text: "{k} * {top.text}/{bottom.text}", top: top.times(k), bottom }
+    else => Quotient { text: "{top.text}/{bottom.text}", top, bottom }
+  }
+}
+
+fn Drawn.times(self, factor: Int) -> Drawn {
+  Drawn { ..self, amounts: arrays.map(@amounts, amount => factor * amount) }
+}
+
+fn Drawn.is_zero_at(self, x: Fraction) -> Bool {
+  x.times(over(@amounts[1], 1)) == over(-@amounts[0], 1)
+}
+
+test "an equation with linear tops and bottoms is solved, unless its roots are irrational" (
+  seed: u32,
+) {
+  var rng = random.new(seed), pupil = Pupil(9)
+  for _ in 0..20 {
+    (left, right) = (quotient(edit rng), quotient(edit rng))
+    (p, q) = (product(left.top, right.bottom, ""), product(right.top, left.bottom, ""))
+    [c, b, a] = [0, 1, 2].map(at => p.amounts[at] - q.amounts[at]) else panic("it has three")
+    bottoms = [left.bottom, right.bottom]
+    expected: Text = if bottoms.any(bottom => bottom.amounts == [0, 0, 0]) {
+      "Result: undefined"
+    } else if (a, b, c) == (0, 0, 0) {
+      "Result: every x is a solution"
+    } else if roots_of(a, b, c) is some(roots) {
+      checked_result(roots.filter(root => not bottoms.any(bottom => bottom.is_zero_at(root))))
+    } else {
+      not_solved
+    }
+
+    exercise = "{left.text} = {right.text}"
+    expect (exercise, pupil.ending(exercise).cut(',').0) == (exercise, expected[..])
+  }
 }

@@ -744,3 +744,42 @@ test "grade 9 takes square roots, and says when there's no solution or no rule" 
     expect run_command("solve", input: input) == CommandResult { stdout }
   })
 }
+
+test "grade 9 clears a denominator, and rejects a value that makes it 0" with scenarios {
+  input = "grade 9\n(3x - 3)/(x - 1) = 2\n5/(x + 2) = 3/(x - 2)\n"
+  stdout = """
+    Exercise 1 (grade 9): (3x - 3)/(x - 1) = 2
+          (3x - 3)/(x - 1) = 2
+       1. 3x - 3 = 2(x - 1)        [multiply both sides by the denominator]
+       2. 3x - 3 = 2x + 2 * (-1)   [distribute]
+       3. 3x - 3 = 2x - 2          [multiply]
+       4. 3x - 3 - 2x = -2         [subtract from both sides]
+       5. (3 - 2)x - 3 = -2        [collect like terms]
+       6. 1x - 3 = -2              [subtract]
+       7. x - 3 = -2               [multiplying by 1 changes nothing]
+       8. x = -2 + 3               [add to both sides]
+       9. x = 1                    [subtract]
+      Rejected: x = 1, since the exercise is undefined there.
+      Result: no solution
+
+    Exercise 2 (grade 9): 5/(x + 2) = 3/(x - 2)
+          5/(x + 2) = 3/(x - 2)
+       1. 5(x - 2) = 3(x + 2)        [cross-multiply]
+       2. 5x + 5 * (-2) = 3(x + 2)   [distribute]
+       3. 5x - 10 = 3(x + 2)         [multiply]
+       4. 5x - 10 = 3x + 3 * 2       [distribute]
+       5. 5x - 10 = 3x + 6           [multiply]
+       6. 5x - 10 - 3x = 6           [subtract from both sides]
+       7. (5 - 3)x - 10 = 6          [collect like terms]
+       8. 2x - 10 = 6                [subtract]
+       9. 2x = 6 + 10                [add to both sides]
+      10. 2x = 16                    [add]
+      11. x = 16/2                   [divide both sides]
+      12. x = 8                      [divide]
+      Result: x = 8
+
+    """
+  with_tool(() => {
+    expect run_command("solve", input: input) == CommandResult { stdout }
+  })
+}

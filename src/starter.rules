@@ -148,6 +148,17 @@ factor (grades 9+): ax^2 + bx + c = 0 -> ([2a/gcd(2a, b - sqrt(b * b - 4ac))]x +
 factor (grades 9+): ax^2 + x + c = 0 -> ([2a/gcd(2a, 1 - sqrt(1 - 4ac))]x + [(1 - sqrt(1 - 4ac))/gcd(2a, 1 - sqrt(1 - 4ac))])([2a/gcd(2a, 1 + sqrt(1 - 4ac))]x + [(1 + sqrt(1 - 4ac))/gcd(2a, 1 + sqrt(1 - 4ac))]) = 0 if x is letter
 factor (grades 9+): ax^2 - x + c = 0 -> ([2a/gcd(2a, -1 - sqrt(1 - 4ac))]x + [(-1 - sqrt(1 - 4ac))/gcd(2a, -1 - sqrt(1 - 4ac))])([2a/gcd(2a, -1 + sqrt(1 - 4ac))]x + [(-1 + sqrt(1 - 4ac))/gcd(2a, -1 + sqrt(1 - 4ac))]) = 0 if x is letter
 
+# Equations with a letter in a denominator. These come before the rules that would move it. They can
+# let in a value that makes a denominator 0, and the final check rejects that.
+multiply the numerator (grades 9+): k * a/b = c -> (ka)/b = c if b is not constant
+multiply the numerator (grades 9+): c = k * a/b -> c = (ka)/b if b is not constant
+take the opposite of both sides (grades 9+): -a/b = c -> a/b = -c if b is not constant
+cross-multiply (grades 9+): a/b = c/d -> ad = cb if b is not constant
+cross-multiply (grades 9+): a/b = -c/d -> ad = -cb if b is not constant
+multiply both sides by the denominator (grades 9+): a/b = c -> a = cb if b is not constant
+multiply both sides by the denominator (grades 9+): c = a/b -> cb = a if c is not constant, b is not constant
+multiply both sides by the denominator (grades 9+): c = -a/b -> cb = -a if c is not constant, b is not constant
+
 # Linear equations in one unknown
 swap the sides (grades 6+): a = x -> x = a if a is constant, x is not constant
 add to both sides (grades 7+): l = -x + r -> l + x = r if x is not constant

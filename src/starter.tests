@@ -106,6 +106,43 @@ test "every step keeps the exercise's value, and no solution loops" (seed: u32) 
   }
 }
 
+// Says whether the expression has a value with this one for x, and it's 0.
+fn is_zero_at(expression: Str, x: Fraction) -> Bool? {
+  var store = Store()
+  term = reading.parse(expression, edit store)
+  evaluate(store, term, List.filled(26, x)).map(value => value.sign() == 0)
+}
+
+test "at any grade, a checked result or every x has all the solutions and no others" (seed: u32) {
+  var rng = random.new(seed), worksheet = Worksheet(Limits {})
+  var lines = Sheet(book(), u8(if rng.chance(0.5) { 9 } else { rng.below(9) }))
+  leaves: List<Str> = ["x", "x", "x", "x^2", "x^(-1)", "x^0", "0", "0", "1", "2", "-1", "1/2"]
+  for _ in 0..10 {
+    // The samples' own exponents needn't be whole, so their powers are made into quotients.
+    sides = [2, rng.below(2)].map(depth => {
+      samples.expression(edit rng, leaves, depth).replace(")^(", ")/(")
+    })
+
+    exercise = sides.join(" = ")
+    printed = solving.printed(edit worksheet, lines.jobs("{exercise}\n"))
+    expect (exercise, printed.contains("Stopped")) == (exercise, false)
+    result = printed.cut_text("  Result: ").1?.trim() else continue
+    if not exercise.has('x') { continue }
+
+    divisors = (result.cut_text(", provided that ").1 else "").split_text(" isn't 0").list()
+    for sixths in -18..=18 {
+      x = try Fraction.whole(sixths).divided_by(Fraction.whole(6))
+      is_given = if result.starts_with("every x") {
+        divisors.all(each => each.is_empty() or is_zero_at(each.trim_prefix(" and "), x) == false)
+      } else {
+        result.split_text(" or ").has("x = {x.text()}")
+      }
+
+      expect (exercise, x, is_given) == (exercise, x, is_zero_at(exercise, x) == true)
+    }
+  }
+}
+
 fn has_value(expression: Str, values: [Fraction]) -> Bool {
   var store = Store()
   term = reading.parse(expression, edit store)
