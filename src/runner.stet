@@ -148,6 +148,10 @@ fn Runner.run(
             and shapes.has(allowed, store.shape(part))
         })
       }
+      // Otherwise a product of many sums would be built without each in turn, only to be refused.
+      :all_but(_, first, _, allowed)
+        if (allowed & ~shapes.constants) == 0
+          and has_other_letters(store, parts, @positions[first]) => false
       :all_but(kind, first, target, allowed) => {
         rest = store.build_without(kind, parts, @positions[first])
         @load(store, target, rest, allowed)
@@ -292,6 +296,15 @@ inline fn Runner.pick(
 
 // Says whether an equal part has been tried already, so that this one would find nothing new.
 inline fn is_retry(parts: [Term], position: Size) -> Bool { parts[..position].has(parts[position]) }
+
+// Says whether any part has a letter, besides the one at `position`.
+inline fn has_other_letters(store: Store, parts: [Term], position: Size) -> Bool {
+  for at, part in parts {
+    if at != position and store.has_letter(part) { return true }
+  }
+
+  false
+}
 
 inline fn Runner.load(
   edit self,

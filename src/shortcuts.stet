@@ -177,7 +177,15 @@ fn Draft.add(edit self, move: Move) {
   }
 
   address = u16.of(@start + @ops.size) else fail TooLong {}
-  @ops.push(Op { move, retry: @retry, retried: @retried })
+  @ops.push(
+    if move is :all_but(_, first, _, _) {
+      // Only another first pick leaves other parts, so there's no use in retrying those inside it.
+      Op { move, retry: u16(@start), retried: first }
+    } else {
+      Op { move, retry: @retry, retried: @retried }
+    }
+  )
+
   if move is :first(target, _, _)
       | :second(_, target, _)
       | :first_repeated(target, _, _)
