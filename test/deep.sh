@@ -20,7 +20,7 @@ check() {
   for _ in $(seq 24); do echo "$exercise # $(repeat - 4000)"; done > sheet
   code=0
   "$PROGRAM" solve --grade 9 "$@" sheet > printed 2> mistakes || code=$?
-  grep -E '^  (Result|Stopped):' printed | cat - mistakes | sed 's/^algebra: [^:]*:/ /' > endings
+  grep -E '^  (Result|Stopped|Not solved):' printed | cat - mistakes | sed 's/^algebra: [^:]*:/ /' > endings
   test "$code" = "$expected_code"
   for _ in $(seq 24); do echo "  $ending"; done | cmp - endings
 }
@@ -67,6 +67,13 @@ check_rule "a + b -> $(nest 'a^' 'b' '' 799)" 1 'Stopped: the next step, [r], is
 echo 'r (grade 9): a + b -> [a + b]' > add.rules
 quotient=$(nest '' '(1 + 1)' '/x' 799)
 check "$quotient" 0 "Result: $(nest '(' '2/x' ')/x' 798), provided that x isn't 0" --rules add.rules
+
+# An equation's answer is checked at every level, and so are the sides that came out equal.
+check "$(nest '(' 'x' ')^1' 799) = 1" 0 'Result: x = 1'
+check "$(nest '' 'x' '/1' 799) = x" 0 'Result: every x is a solution'
+echo 'r (grade 9): a = 0 -> a = 1 or a = 2' > split.rules
+check "${tower}x^x^2 = 0" 1 'Stopped: the next step, [r], is too large to write.' --rules split.rules
+check "${tower}x^2 = 0" 0 'Not solved: no rule for grade 9 goes further.' --rules split.rules
 
 # A rule that's too deep refuses its file.
 echo "r (grade 9): a -> $(nest '' a '/a' 801)" > deep.rules

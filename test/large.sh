@@ -1,5 +1,5 @@
 #!/bin/sh
-# Checks every answer to a sheet of 20,000 exercises, and to very long and very deep ones.
+# Checks every answer to a sheet of 30,000 exercises, and to very long and very deep ones.
 set -e
 
 awk 'BEGIN {
@@ -10,6 +10,24 @@ awk 'BEGIN {
     printf "1/%d - 1/%d\n", n, n + 1 > "sheet"
     printf "1/%d\n", n * (n + 1) > "expected"
   }
+
+  for (n = 1; n <= 5000; n++) {
+    printf "x^2 + %d = %dx\n", n * (n + 7), 2 * n + 7 > "sheet"
+    printf "x = %d or x = %d\n", n, n + 7 > "expected"
+    printf "x/(x - %d) = %d/(x - %d)\n", n, n, n > "sheet"
+    print "no solution" > "expected"
+  }
+
+  # This has 300 alternatives.
+  for (n = 300; n >= 1; n--) printf "(x - %d)", n > "sheet"
+  print " = 0" > "sheet"
+  for (n = 1; n < 300; n++) printf "x = %d or ", n > "expected"
+  print "x = 300" > "expected"
+
+  # The discriminant has 6,000 digits.
+  for (n = 0; n < 3000; n++) zeros = zeros "0"
+  print "x^2 + x = 1" zeros "x + 1" zeros > "sheet"
+  print "x = -1 or x = 1" zeros > "expected"
 
   for (n = 1; n < 2000; n++) printf "%d + ", n > "sheet"
   print 2000 > "sheet"
