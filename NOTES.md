@@ -2,7 +2,13 @@
 
 ## Open questions
 
-None.
+- Is it all right that one kind of linear equation takes other steps from grade 9? A bracket with
+  letters times a later bracket with a root, as in `(x + 1)(2^(1/2) + 1) = 3`, now has the second
+  bracket distributed over the first. A pattern can't tell the two orders apart, and
+  `(x - 2)(x + 3) = 0` has to wait.
+- Should "every x" be withheld where its "provided that" can't be worked out? It keeps today's, so
+  `x^(x - x) = 1` and `x^(0 * 10^30) = 1` don't leave out 0. A constant divisor that's too large to
+  work out is taken not to be 0.
 
 ## Rules that must always hold
 
@@ -65,6 +71,11 @@ None.
   If checking any value meets one, nothing is checked, whatever else is undefined or doesn't fit.
 - An equation whose sides come out equal ends as "undefined", and not in "every x", if a part with no
   letters makes it divide by 0 or have 0^0, as in `0 * x/(1/2 - 1/2) = 0` at grade 3.
+- Before "factor", grade 9 clears a quadratic's fractions, divides out its common factor and moves
+  every term to the left. A double root is factored as `(x - 1)(x - 1)`. With no x term, it takes
+  square roots instead. If the roots are irrational, the number is left on the right.
+- From grade 9, canceling and the rules for powers go before multiplying letters out, so
+  `x(x + 1)/x` ends in `x + 1`, and `(x(x + 1))^(-1)` in `x^(-1) (x + 1)^(-1)`.
 - The same alternatives in another order are a return.
 - In a rule file, a line that makes sense with `or` or `no solution` as a product of letters is read
   that way. In an exercise they're always products.
@@ -75,5 +86,6 @@ None.
 - A line of a sheet or a rule file may end in LF, CR LF or CR.
 - One bad rule refuses the whole rule file. Rules may share a name.
 - An exercise isn't refused for its length, though a very long one is slow. At grade 4, a sum of 1,000
-  unlike fractions that all have to be simplified takes about 30 seconds.
+  unlike fractions that all have to be simplified takes about 30 seconds. So does setting 1,000
+  factors to 0.
 - A grade is at most 255, a pattern has at most 256 parts, and an expression nests at most 800 deep.

@@ -20,3 +20,5 @@ grade 9
 (x + 2)(x - 5)
 (2x - 3)^2
 12x^5 y/(8x^2 y)
+2x^2 + 3x = 2
+5/(x + 2) = 3/(x - 2)
