@@ -3,12 +3,12 @@
 ## Open questions
 
 - Is it all right that one kind of linear equation takes other steps from grade 9? A bracket with
-  letters times a later bracket with a root, as in `(x + 1)(2^(1/2) + 1) = 3`, now has the second
-  bracket distributed over the first. A pattern can't tell the two orders apart, and
+  letters times a later bracket with a root, as in `(x + 1)(2^(1/2) + 1) = 3`, is now multiplied
+  out by the terms of the later one. A pattern can't tell the two orders apart, and
   `(x - 2)(x + 3) = 0` has to wait.
-- Should "every x" be withheld where its "provided that" can't be worked out? It keeps today's, so
-  `x^(x - x) = 1` and `x^(0 * 10^30) = 1` don't leave out 0. A constant divisor that's too large to
-  work out is taken not to be 0.
+- Should "every x" be withheld where its "provided that" can't be worked out? An exponent with a
+  letter isn't counted as whole, so `x^(x - x) = 1` doesn't leave out 0. A constant divisor with a
+  power of over `--max-size` digits is taken not to be 0.
 
 ## Rules that must always hold
 
@@ -64,8 +64,8 @@
   That's an answer, so the exit code is still 0.
 - If an exercise divides by letters, a worked result that isn't checked adds "provided that x isn't
   0", and so does "every x". A power divides by its base if its exponent works out to 0 or less. An
-  exponent that can't be worked out, because it has a letter, a root or a power of over 20 digits,
-  counts only if it has a minus sign in front.
+  exponent that can't be worked out, because it has a letter, a root or a power of over 20 digits
+  (`--max-size` for "every x"), counts only if it has a minus sign in front.
 - An exponent is fractional if it has no letters and works out to a number that isn't whole. In a
   check, any such power is a root, even `4^(1/2)`, and a power is too large past `--max-size` digits.
   If checking any value meets one, nothing is checked, whatever else is undefined or doesn't fit.

@@ -79,7 +79,7 @@ pub simd fn write(
   out.size = put(edit page, at, "\n")
   if step_count > 0 and exercise.parts().any(part => store.may_divide_by_letter(part)) {
     out.size -= 1
-    write_provisos(store, edit writer, exercise.parts(), edit out)
+    write_provisos(store, edit writer, provisos.divisors(store, exercise.parts()), edit out)
     out.add("\n")
   }
 }
@@ -124,8 +124,8 @@ inline fn put_step_number(edit page: [u8], at: Size, number: Size) -> Size {
   put(edit page, end, ". ")
 }
 
-fn write_provisos(store: Store, edit writer: Writer, exercise: [Term], edit out: Buffer) {
-  for at, divisor in provisos.divisors(store, exercise) {
+fn write_provisos(store: Store, edit writer: Writer, divisors: [Term], edit out: Buffer) {
+  for at, divisor in divisors {
     out.add(if at == 0 { ", provided that " } else { " and " })
     out.make_room(writer.measure(store, store.kind(divisor), [divisor]))
     out.size = writer.put_parts(store, store.kind(divisor), [divisor], edit out.bytes, out.size)
@@ -139,15 +139,14 @@ pub fn write_verdict(
   machine: Machine,
   store: Store,
   edit writer: Writer,
-  exercise: [Term],
   verdict: Verdict,
   edit out: Buffer,
 ) {
   match verdict {
     :not_solved => out.add("  Not solved: no rule for grade {machine.grade} goes further.\n")
-    :always(letter) => {
+    :always(letter, divisors) => {
       out.add("  Result: every {Char(letter)} is a solution")
-      write_provisos(store, edit writer, exercise, edit out)
+      write_provisos(store, edit writer, divisors, edit out)
       out.add("\n")
     }
     :undefined => out.add(undefined_result)

@@ -8,7 +8,7 @@ import ./terms { Kind, Store, Term }
 
 pub type Verdict =
   | not_solved
-  | always(letter: u8)
+  | always(letter: u8, divisors: List<Term>)
   // The sides came out equal, but only because a rule dropped a part that has no value.
   | undefined
   | misfit(letter: u8, Fraction)
@@ -34,8 +34,8 @@ pub fn judge(store: Store, exercise: Line, last: Line, max_digits: Int) -> Verdi
   }
 
   if reached.has_equal_numbers {
-    is_undefined = exercise.parts().any(side => never_has_value(store, side, max_digits))
-    return if is_undefined { :undefined } else { :always(letter) }
+    if exercise.parts().any(side => never_has_value(store, side, max_digits)) { return :undefined }
+    return :always(letter, provisos.divisors(store, exercise.parts(), max_digits))
   }
 
   check(store, exercise, letter, reached.values, max_digits)

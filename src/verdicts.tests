@@ -67,3 +67,8 @@ test "every x isn't a solution of an exercise that never has a value" {
   expect ending("x + {each("x/(1 - 1)", "2^(1/2) * x * (1 - 1)^0")} = 7", "0 = 0")
     == "Result: undefined, because it divides by 0 or has 0^0"
 }
+
+test "every x has the right proviso, even if an exponent has a long power in it" {
+  (exponent, proviso) = each(("0 * 10^30", ", provided that x isn't 0"), ("-(1 - 10^30)", ""))
+  expect ending("x + x^({exponent}) = 7", "0 = 0") == "Result: every x is a solution{proviso}"
+}

@@ -138,7 +138,7 @@ fn Worksheet.work_exercise(edit self, machine: Machine, number: Size, line: [u8]
   is_result = is_finished and verdict is none
   layout.write(machine, @store, edit @writer, number, heading, @solution, is_result, edit @out)
   if verdict is some(found) {
-    layout.write_verdict(machine, @store, edit @writer, first.parts(), found, edit @out)
+    layout.write_verdict(machine, @store, edit @writer, found, edit @out)
   }
 
   verdict
