@@ -1,5 +1,4 @@
 // Draws equations whose solutions are known, and sees how the starter rules end them.
-import arrays
 import random { Rng }
 import ./fraction { Fraction }
 import ./samples
@@ -158,7 +157,7 @@ fn quotient(edit rng: Rng) -> Quotient {
 }
 
 fn Drawn.times(self, factor: Int) -> Drawn {
-  Drawn { ..self, amounts: arrays.map(@amounts, amount => factor * amount) }
+  product(self, Drawn { text: "", amounts: [factor, 0, 0] }, @text)
 }
 
 fn Drawn.is_zero_at(self, x: Fraction) -> Bool {
