@@ -2,13 +2,9 @@
 
 ## Open questions
 
-- Is it all right that one kind of linear equation takes other steps from grade 9? A bracket with
-  letters times a later bracket with a root, as in `(x + 1)(2^(1/2) + 1) = 3`, is now multiplied
-  out by the terms of the later one. A pattern can't tell the two orders apart, and
-  `(x - 2)(x + 3) = 0` has to wait.
-- Should "every x" be withheld where its "provided that" can't be worked out? An exponent with a
-  letter isn't counted as whole, so `x^(x - x) = 1` doesn't leave out 0. A constant divisor with a
-  power of over `--max-size` digits is taken not to be 0.
+- How should a decimal exercise show an answer whose decimal never ends, as in `0.1 ÷ 0.3`? The ticket
+  asks for a decimal, but rule 3 forbids rounding and no way to mark repeating digits is given. So it
+  stays the fraction `1/3`, even beside a decimal, as in `x = 1/3 or x = 0.5`.
 
 ## Rules that must always hold
 
@@ -33,16 +29,24 @@
     are printed.
 13. With any rules, every value in a checked result fits the exercise exactly.
 14. With the starter rules and whole exponents, a checked result or "every x" gives all of the
-    equation's real solutions, and no others.
+    equation's real solutions, and no others. The one exception is an "every x" whose "provided that"
+    can't be worked out, as in `x^(x - x) = 1`.
 15. From grade 9, the starter rules finish every quadratic equation, and every equation whose sides
     are each linear, or a number or linear expression over a linear one, unless its solutions are
     irrational.
+16. Typing a number as a decimal changes no step or label. The working stays in fractions.
+17. An exercise that's typed without a decimal is never answered in decimals.
 
 ## Other rules that a user would notice
 
 - A change of notation isn't a step. `0.5` is `1/2`, `3 ÷ 4` is the number `3/4`, `5 + (-3)` is
   `5 - 3`, and `(a + b) + c` is `a + b + c`. The heading shows the exercise as it was typed, and the
   line below shows how it was read. Reducing `6/8` is a step.
+- If an exercise is typed with a decimal, outside its comment, a result that's a single number is
+  written as a decimal. So are the values in a checked result, a "Rejected" line and a "doesn't fit"
+  line. A decimal has a digit before its point and no zeros at its end, and a whole number has no point.
+- A decimal is written in full, however long. `--max-size` only measures the working.
+- A division that's still to be done isn't a single number, so `2.0/4` ends in `2/4` at grade 3.
 - A slash with no space beside it is a fraction bar, and binds tighter than `*`, `÷` or a spaced
   slash. So `1/2 / 3/4` divides one half by three quarters.
 - Terms keep their written order, and a replacement goes where its leftmost term was. But a product
@@ -76,6 +80,8 @@
   square roots instead. If the roots are irrational, the number is left on the right.
 - From grade 9, canceling and the rules for powers go before multiplying letters out, so
   `x(x + 1)/x` ends in `x + 1`, and `(x(x + 1))^(-1)` in `x^(-1) (x + 1)^(-1)`.
+- From grade 9, a bracket with letters times a later bracket with a root, as in
+  `(x + 1)(2^(1/2) + 1) = 3`, is multiplied out by the terms of the later one.
 - The same alternatives in another order are a return.
 - In a rule file, a line that makes sense with `or` or `no solution` as a product of letters is read
   that way. In an exercise they're always products.
