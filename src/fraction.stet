@@ -369,3 +369,36 @@ pub fn Fraction.text(self) -> Text {
   @write(edit out)
   out
 }
+
+const zero_digit = ascii_set("0")
+
+// Writes the exact value as in -0.05 or 9. Returns none if its decimal never ends, as with 1/3.
+pub fn Fraction.to_decimal(self) -> Text? {
+  (digits, places) = try @decimal_digits()
+  padded = digits.decimal().pad_start(places + 1, '0')
+  point = padded.size - places
+  decimals = padded[point..].trim_end_chars(zero_digit)
+
+  var out: Text = if @sign() < 0 { "-" } else { "" }
+  out.add(padded[..point])
+  if not decimals.is_empty() { out.add(".{decimals}") }
+  out
+}
+
+// Returns a decimal's digits as one number, and how many of them come after its point. The last
+// of those may be zeros.
+fn Fraction.decimal_digits(self) -> (Nat, Size)? {
+  // Nothing is rounded.
+  claim if result is some((digits, places)) {
+    digits.value() * @bottom() == @top().abs() * Int(10).power(places)
+  }
+
+  // A decimal that ends has a place for each 2 in its denominator, or for each 5 if those are more.
+  // Every one of them adds a bit.
+  bottom = @denominator().magnitude
+  places = bottom.bit_length() - 1
+  proof powers_agree(10, places)
+  scaled = @numerator().magnitude.mul(Nat.from_u64(10).pow(places))
+  division = scaled.div_rem(bottom) else panic("a denominator isn't zero")
+  if division.remainder.is_zero() { (division.quotient, places) } else { none }
+}

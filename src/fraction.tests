@@ -17,6 +17,44 @@ test "decimals are exact" {
   expect Fraction.from_decimal(each("", ".", "1.", "1.2.3")) is none
 }
 
+test "a decimal is written as it is on the board" {
+  (top, bottom, written) = each(
+    (3, 4, "0.75"),
+    (-1, 20, "-0.05"),
+    (3897, 100, "38.97"),
+    (201, 2, "100.5"),
+    (0, 1, "0"),
+    (-900, 1, "-900"),
+    (1, 1024, "0.0009765625"),
+    (1, 10_000_000_000, "0.0000000001"),
+  )
+  expect over(top, bottom).to_decimal() == written
+}
+
+expect over(1, each(3, 6, 70, 3 << 40)).to_decimal() is none
+
+test "a decimal reads back as its value, and only one that never ends is withheld" (
+  top: Int,
+  twos: u8,
+  fives: u8,
+  other: u8,
+) {
+  bottom = Integer.from_int(2).pow(twos).mul(Integer.from_int(5).pow(fives))
+  prime_to_ten = [1, 1, 1, 3, 7, 99][other % 6]
+  value = try Fraction.ratio(Integer.from_int(top), bottom.mul_int(prime_to_ten))
+  expect (value.to_decimal() is none) == (top % prime_to_ten != 0)
+
+  written = value.to_decimal() else return
+  unsigned = written.trim_prefix("-")
+  size = try Fraction.from_decimal(unsigned)
+  expect value == if top < 0 { size.negated() } else { size }
+  expect written.starts_with("-") == (top < 0)
+
+  (units, places) = unsigned.cut('.')
+  expect units == "0" or units.get(0) is some('1'..='9')
+  expect places?.ends_with("0") != true and (places is none) == value.is_whole()
+}
+
 test "powers are exact, or are refused" {
   expect (try over(2, 1).to_power(over(100, 1), 31)).text() == "1267650600228229401496703205376"
   expect over(2, 1).to_power(over(100, 1), 30) fails TooLarge {}
