@@ -3,6 +3,7 @@ import ./buffer { Buffer, max_number_size, max_spill, put, put_if, put_number, p
 import ./compiler { Machine }
 import ./fraction { Fraction }
 import ./labels { Labels }
+import ./lines { Line }
 import ./provisos
 import ./rule_text
 import ./rules { Book }
@@ -14,6 +15,9 @@ import ./writing { Span, Writer }
 // Rules' names line up in a column, except after lines that are longer than this.
 const max_aligned_width = 60
 
+// This is how an answer's numbers are written. The working is always in fractions.
+pub type Notation = fractions | decimals
+
 // `number` is the exercise's, and `heading` is how it was typed. Unless the last line
 // `is_result`, a verdict or the solution's `other_ending` has to follow.
 pub simd fn write(
@@ -24,6 +28,7 @@ pub simd fn write(
   heading: [u8],
   solution: Solution,
   is_result: Bool,
+  notation: Notation,
   edit out: Buffer,
 ) {
   labels = machine.labels
@@ -36,10 +41,16 @@ pub simd fn write(
     width = max(width, if size <= max_aligned_width { size } else { 0 })
   }
 
+  answer: Text? = if is_result and notation is :decimals {
+    single_number(store, solution.lines[step_count])?.to_decimal()
+  } else {
+    none
+  }
+
   // Every line has a number and a few words at most, besides its expression and its label. The
-  // result repeats a line.
+  // result repeats a line, or is a decimal that may be longer.
   line_room = max_number_size + max_spill + labels.longest
-  out.make_room(heading.size + 2 * total + (step_count + 3) * line_room)
+  out.make_room(heading.size + 2 * total + (answer?.size else 0) + (step_count + 3) * line_room)
 
   edit page = out.bytes[..]
   var at = put_if(edit page, out.size, number != 1, '\n')
@@ -63,13 +74,18 @@ pub simd fn write(
   }
 
   at = put(edit page, at, "  Result: ")
-  if last.size <= 32 {
-    page.copy32(last.start, at)
+  if answer is some(text) {
+    at = put(edit page, at, text)
   } else {
-    page.copy_items(last.start, at, last.size)
+    if last.size <= 32 {
+      page.copy32(last.start, at)
+    } else {
+      page.copy_items(last.start, at, last.size)
+    }
+
+    at += last.size
   }
 
-  at += last.size
   if step_count == 0 {
     at = put(edit page, at, ", since no rule for grade ")
     at = put_number(edit page, at, machine.grade)
@@ -82,6 +98,10 @@ pub simd fn write(
     write_provisos(store, edit writer, provisos.divisors(store, exercise.parts()), edit out)
     out.add("\n")
   }
+}
+
+fn single_number(store: Store, line: Line) -> Fraction? {
+  if line.parts() is [only] { store.value(only) } else { none }
 }
 
 // Returns where the steps end, and where the last one's expression is.

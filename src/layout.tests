@@ -25,7 +25,17 @@ fn compare(book: Book, exercises: [Text], max_steps: Int) {
       edit solution,
     )
     var out = Buffer()
-    write(machine, store, edit writer, 12, exercise, solution, is_result: true, edit out)
+    write(
+      machine,
+      store,
+      edit writer,
+      12,
+      exercise,
+      solution,
+      is_result: true,
+      :fractions,
+      edit out,
+    )
 
     steps = solving.steps_of(edit store, solution)
     taken = steps.map(step => (step.term, machine.rules[step.rule].name))

@@ -783,3 +783,97 @@ test "grade 9 clears a denominator, and rejects a value that makes it 0" with sc
     expect run_command("solve", input: input) == CommandResult { stdout }
   })
 }
+
+test "a decimal exercise is worked in fractions, and answered in decimals" with scenarios {
+  input = "grade 5\n1.25 + 0.5\n12.99 * 3\n3.6 ÷ 0.4\n"
+  stdout = """
+    Exercise 1 (grade 5): 1.25 + 0.5
+          5/4 + 1/2
+       1. (5 + 2)/4   [use a common denominator]
+       2. 7/4         [add]
+      Result: 1.75
+
+    Exercise 2 (grade 5): 12.99 * 3
+          1299/100 * 3
+       1. (3 * 1299)/100   [multiply the numerator]
+       2. 3897/100         [multiply]
+      Result: 38.97
+
+    Exercise 3 (grade 5): 3.6 ÷ 0.4
+          (18/5)/(2/5)
+       1. 18/5 * 5/2         [multiply by the reciprocal]
+       2. (18 * 5)/(5 * 2)   [multiply tops and bottoms]
+       3. 90/(5 * 2)         [multiply]
+       4. 90/10              [multiply]
+       5. 9                  [divide]
+      Result: 9
+
+    """
+  with_tool(() => {
+    expect run_command("solve", input: input) == CommandResult { stdout }
+  })
+}
+
+test "any decimal counts, even 2.0 or one beside a fraction" with scenarios {
+  input = "grade 6\n0.2 - 0.25\n.5 + 1/4\n2.0 + 1/2\n10.50\n"
+  stdout = """
+    Exercise 1 (grade 6): 0.2 - 0.25
+          1/5 - 1/4
+       1. (4 - 5)/20   [use a common denominator]
+       2. -1/20        [add signed numbers]
+      Result: -0.05
+
+    Exercise 2 (grade 6): .5 + 1/4
+          1/2 + 1/4
+       1. (2 + 1)/4   [use a common denominator]
+       2. 3/4         [add]
+      Result: 0.75
+
+    Exercise 3 (grade 6): 2.0 + 1/2
+          2 + 1/2
+       1. (4 + 1)/2   [use a common denominator]
+       2. 5/2         [add]
+      Result: 2.5
+
+    Exercise 4 (grade 6): 10.50
+          21/2
+      Result: 10.5, since no rule for grade 6 applies
+
+    """
+  with_tool(() => {
+    expect run_command("solve", input: input) == CommandResult { stdout }
+  })
+}
+
+test "other results stay in fractions, and a decimal in a comment doesn't count" with scenarios {
+  input =
+    "grade 4\n0.3 + 0.25\ngrade 6\n0.5x + 0.25x\n0.5 + 0.25\n1/2 + 1/4  # the same as 0.5 + 0.25\n"
+  stdout = """
+    Exercise 1 (grade 4): 0.3 + 0.25
+          3/10 + 1/4
+      Result: 3/10 + 1/4, since no rule for grade 4 applies
+
+    Exercise 2 (grade 6): 0.5x + 0.25x
+          (1/2)x + (1/4)x
+       1. (1/2 + 1/4)x   [collect like terms]
+       2. ((2 + 1)/4)x   [use a common denominator]
+       3. (3/4)x         [add]
+      Result: (3/4)x
+
+    Exercise 3 (grade 6): 0.5 + 0.25
+          1/2 + 1/4
+       1. (2 + 1)/4   [use a common denominator]
+       2. 3/4         [add]
+      Result: 0.75
+
+    Exercise 4 (grade 6): 1/2 + 1/4
+          1/2 + 1/4
+       1. (2 + 1)/4   [use a common denominator]
+       2. 3/4         [add]
+      Result: 3/4
+
+    """
+  with_tool(() => {
+    expect run_command("solve", input: input) == CommandResult { stdout }
+  })
+}

@@ -3,7 +3,7 @@ import scan { ParseError }
 import ./buffer { Buffer }
 import ./compiler { Machine }
 import ./finder { Finder }
-import ./layout
+import ./layout { Notation }
 import ./reading
 import ./rules { Grade }
 import ./sheet { Batch, Job }
@@ -136,7 +136,20 @@ fn Worksheet.work_exercise(edit self, machine: Machine, number: Size, line: [u8]
   // What could be read has only whole characters, so this is UTF-8.
   heading = line.cut('#').0.trim()
   is_result = is_finished and verdict is none
-  layout.write(machine, @store, edit @writer, number, heading, @solution, is_result, edit @out)
+
+  // In an exercise that could be read, a point can only be part of a decimal.
+  notation: Notation = if heading.has('.') { :decimals } else { :fractions }
+  layout.write(
+    machine,
+    @store,
+    edit @writer,
+    number,
+    heading,
+    @solution,
+    is_result,
+    notation,
+    edit @out,
+  )
   if verdict is some(found) {
     layout.write_verdict(machine, @store, edit @writer, found, edit @out)
   }

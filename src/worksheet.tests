@@ -39,3 +39,31 @@ test "a function is refused in the same way in any capitals" {
   expect refusal.starts_with("functions such as {name} aren't supported")
   for word in samples.in_any_capitals(name) { expect printed(form.replace("_", word)) == refusal }
 }
+
+fn ending(grade: Grade, exercise: Str) -> Text {
+  var lines = Sheet(starter.book(), grade), worksheet = Worksheet(Limits {})
+  printed = solving.printed(edit worksheet, lines.jobs(exercise))
+  (printed.lines().last() else panic("a solution has an ending")).trim()
+}
+
+test "only a result that's a single number, with a decimal that ends, is written as one" {
+  (grade, exercise, result) = each(
+    (5, "0.1 ÷ 0.3", "1/3"),
+    (6, "-0.5/3", "-1/6"),
+    (5, "0.5 - 0.5", "0"),
+    (8, "0.1^12", "0.000000000001"),
+    (5, "12345678901234567890.5 + 1", "12345678901234567891.5"),
+    (8, "(x - 0.5)/(x - 0.5) - 0.5", "0.5, provided that x - 1/2 isn't 0"),
+    (6, "0.5 + 0.25 + x", "3/4 + x"),
+    (5, "0.5 + 0.25 = 0.75", "3/4 = 3/4"),
+    (7, "x + 0y = 0.5", "x = 1/2"),
+    (3, "2.0/4", "2/4, since no rule for grade 3 applies"),
+    (5, "0.5/0", "undefined, because it divides by 0 or has 0^0"),
+  )
+  expect ending(u8(grade), exercise) == "Result: {result}"
+}
+
+test "a decimal that's far longer than its working is written in full" {
+  decimal = ending(8, "0.5^4000").trim_prefix("Result: ")
+  expect decimal.size == 4002 and decimal.starts_with("0.000") and decimal.ends_with("625")
+}
