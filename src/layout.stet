@@ -15,7 +15,8 @@ import ./writing { Span, Writer }
 // Rules' names line up in a column, except after lines that are longer than this.
 const max_aligned_width = 60
 
-// This is how an answer's numbers are written. The working is always in fractions.
+// This is how an answer's numbers are written. The working is always in fractions, and so is a
+// number whose decimal never ends, since nothing is rounded.
 pub type Notation = fractions | decimals
 
 // `number` is the exercise's, and `heading` is how it was typed. Unless the last line
@@ -160,6 +161,7 @@ pub fn write_verdict(
   store: Store,
   edit writer: Writer,
   verdict: Verdict,
+  notation: Notation,
   edit out: Buffer,
 ) {
   match verdict {
@@ -171,18 +173,17 @@ pub fn write_verdict(
     }
     :undefined => out.add(undefined_result)
     :misfit(letter, value) =>
-      out.add("  Stopped: {write_value(letter, value)} doesn't fit the exercise.\n")
+      out.add("  Stopped: {write_value(letter, value, notation)} doesn't fit the exercise.\n")
     :checked(letter, rejected, solutions) => {
       for value in rejected {
-        out.add(
-          "  Rejected: {write_value(letter, value)}, since the exercise is undefined there.\n"
-        )
+        shown = write_value(letter, value, notation)
+        out.add("  Rejected: {shown}, since the exercise is undefined there.\n")
       }
 
       out.add(if solutions.is_empty() { "  Result: no solution" } else { "  Result: " })
       for at, value in solutions {
         if at > 0 { out.add(" or ") }
-        out.add(write_value(letter, value))
+        out.add(write_value(letter, value, notation))
       }
 
       out.add("\n")
@@ -190,7 +191,10 @@ pub fn write_verdict(
   }
 }
 
-fn write_value(letter: u8, value: Fraction) -> Text { "{Char(letter)} = {value.text()}" }
+fn write_value(letter: u8, value: Fraction, notation: Notation) -> Text {
+  decimal = if notation is :decimals { value.to_decimal() } else { none }
+  "{Char(letter)} = {decimal else value.text()}"
+}
 
 pub fn other_ending(book: Book, machine: Machine, solution: Solution) -> Text {
   step_count = solution.rules.size

@@ -877,3 +877,82 @@ test "other results stay in fractions, and a decimal in a comment doesn't count"
     expect run_command("solve", input: input) == CommandResult { stdout }
   })
 }
+
+test "a decimal equation's checked result is in decimals" with scenarios {
+  input = "grade 7\n0.4x + 1.2 = 3\ngrade 9\nx^2 = 2.25\n"
+  stdout = """
+    Exercise 1 (grade 7): 0.4x + 1.2 = 3
+          (2/5)x + 6/5 = 3
+       1. (2/5)x = 3 - 6/5      [subtract from both sides]
+       2. (2/5)x = (15 - 6)/5   [use a common denominator]
+       3. (2/5)x = 9/5          [subtract]
+       4. x = 9/5 * 5/2         [multiply both sides by the reciprocal]
+       5. x = (9 * 5)/(5 * 2)   [multiply tops and bottoms]
+       6. x = 45/(5 * 2)        [multiply]
+       7. x = 45/10             [multiply]
+       8. x = 9/2               [simplify the fraction]
+      Result: x = 4.5
+
+    Exercise 2 (grade 9): x^2 = 2.25
+          x^2 = 9/4
+       1. x = 3/2 or x = -3/2   [take square roots]
+      Result: x = -1.5 or x = 1.5
+
+    """
+  with_tool(() => {
+    expect run_command("solve", input: input) == CommandResult { stdout }
+  })
+}
+
+test "a rejected value is a decimal, and a result keeps its proviso" with scenarios {
+  input = "grade 8\n0.5x/x\ngrade 9\n(2x - 1)/(x - 0.5) = 1\n"
+  stdout = """
+    Exercise 1 (grade 8): 0.5x/x
+          (1/2)x/x
+       1. 1/2   [cancel a nonzero factor]
+      Result: 0.5, provided that x isn't 0
+
+    Exercise 2 (grade 9): (2x - 1)/(x - 0.5) = 1
+          (2x - 1)/(x - 1/2) = 1
+       1. 2x - 1 = 1(x - 1/2)   [multiply both sides by the denominator]
+       2. 2x - 1 = x - 1/2      [multiplying by 1 changes nothing]
+       3. 2x - 1 - x = -1/2     [subtract from both sides]
+       4. (2 - 1)x - 1 = -1/2   [collect like terms]
+       5. 1x - 1 = -1/2         [subtract]
+       6. x - 1 = -1/2          [multiplying by 1 changes nothing]
+       7. x = -1/2 + 1          [add to both sides]
+       8. x = (2 - 1)/2         [use a common denominator]
+       9. x = 1/2               [subtract]
+      Rejected: x = 0.5, since the exercise is undefined there.
+      Result: no solution
+
+    """
+  with_tool(() => {
+    expect run_command("solve", input: input) == CommandResult { stdout }
+  })
+}
+
+test "a value that doesn't fit is a decimal, and a rule's decimal doesn't count" with scenarios {
+  mine = """
+    slip (grades 0+): ax = b -> x = [b - a]
+    halve (grades 0+): a + b -> [0.5 * (a + b)]
+    """
+  input = "grade 6\n2x = 4.5\n3 + 4\n"
+  stdout = """
+    Exercise 1 (grade 6): 2x = 4.5
+          2x = 9/2
+       1. x = 5/2   [slip]
+      Stopped: x = 2.5 doesn't fit the exercise.
+
+    Exercise 2 (grade 6): 3 + 4
+          3 + 4
+       1. 7/2   [halve]
+      Result: 7/2
+
+    """
+  with_tool(() => {
+    scenarios.write_file("mine.rules", mine)
+    expect run_command("solve --rules mine.rules", input: input)
+      == CommandResult { exit_code: 1, stdout }
+  })
+}

@@ -38,6 +38,30 @@ test "rejected values and solutions both ascend, without repeats" {
       """
 }
 
+test "a decimal exercise's values are decimals, unless they never end" {
+  (exercise, last, expected) = each(
+    ("x + (x - 0.5)(3x - 1) - x + 7 = 7", "a = 1/2 or a = 1/3", "Result: x = 1/3 or x = 0.5"),
+    ("x + (x - 9.5)(x - 10) - x + 7 = 7", "a = 10 or a = 19/2", "Result: x = 9.5 or x = 10"),
+    ("x + 2.0 = 7", "a = 5 or a = -1/3", "Stopped: x = -1/3 doesn't fit the exercise."),
+    (
+      "x + 0.1/((3x - 1)(4x + 1)) = 7",
+      "a = 1/3 or a = -1/4",
+      """
+        Rejected: x = -0.25, since the exercise is undefined there.
+        Rejected: x = 1/3, since the exercise is undefined there.
+        Result: no solution
+        """,
+    ),
+  )
+  expect ending(exercise, last) == expected
+}
+
+test "a proviso or an unchecked result stays in fractions" {
+  expect ending("x + 1/(x - 0.5) = 7", "0 = 0")
+    == "Result: every x is a solution, provided that x - 1/2 isn't 0"
+  expect ending("x + 4^0.5 = 7", "a = 0.5") == "Result: x = 1/2"
+}
+
 test "0 to a power that isn't positive is undefined" {
   expect ending("x + {each("x^0", "x^(-1)", "x^x", "0^x")} = 7", "a = 0")
     == "Rejected: x = 0, since the exercise is undefined there.\nResult: no solution"

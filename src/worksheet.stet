@@ -151,7 +151,7 @@ fn Worksheet.work_exercise(edit self, machine: Machine, number: Size, line: [u8]
     edit @out,
   )
   if verdict is some(found) {
-    layout.write_verdict(machine, @store, edit @writer, found, edit @out)
+    layout.write_verdict(machine, @store, edit @writer, found, notation, edit @out)
   }
 
   verdict
