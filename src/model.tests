@@ -486,9 +486,26 @@ fn meets_root_or_large_power(tree: Tree, letter: u8, value: Fraction) -> Bool {
   })
 }
 
+// A decimal exercise's answer has its point moved until it's whole, if that ever happens.
+fn plain_answer(value: Fraction, is_decimal: Bool) -> Text {
+  if not is_decimal or value.is_whole() { return value.text() }
+
+  var moved = copy value, places = 0
+  while not moved.is_whole() {
+    next = moved.times(Fraction.whole(10))
+    if next.denominator() == moved.denominator() { return value.text() }
+    (moved, places) = (next, places + 1)
+  }
+
+  var digits: Text = moved.text().trim_prefix("-")
+  while digits.size <= places { digits.insert(0, "0") }
+  digits.insert(digits.size - places, ".")
+  if value.sign() < 0 { "-{digits}" } else { digits }
+}
+
 // Returns the lines that end a finished solution, without any proviso, or none if its last line is
 // the result.
-fn plain_ending(exercise: Tree, last: Tree, grade: u8) -> Text? {
+fn plain_ending(exercise: Tree, last: Tree, grade: u8, is_decimal: Bool) -> Text? {
   :node(:equation, [left, right]) = exercise else return none
   found = exercise.everything().filter_map(part => if part is :letter(own) { own } else { none })
   [x] = Set.of(found).keys() else return none
@@ -535,7 +552,8 @@ fn plain_ending(exercise: Tree, last: Tree, grade: u8) -> Text? {
 
   var printed = "", solutions = List<Text>()
   for value in values {
-    (a, b, shown) = (value_at(left, x, value), value_at(right, x, value), "{name} = {value.text()}")
+    (a, b) = (value_at(left, x, value), value_at(right, x, value))
+    shown = "{name} = {plain_answer(value, is_decimal)}"
     if a is none or b is none {
       printed.add("  Rejected: {shown}, since the exercise is undefined there.\n")
     } else if a == b {
@@ -589,12 +607,18 @@ fn mark(book: Book, grade: u8, exercise: Str, solution: Str) {
     expect below.is_empty()
   } else {
     expect next_step(book, allowed, tree) is none
-    if plain_ending(read_tree(exercise), tree, grade) is some(expected) {
+    is_decimal = exercise.has('.')
+    if plain_ending(read_tree(exercise), tree, grade, is_decimal) is some(expected) {
       shown = printed[2 + used.size..].join("\n")
       expect (if shown.contains("every") { shown.cut(',').0 } else { shown }) == expected
     } else {
       answer = ending.strip_prefix("  Result: ") else panic("the last line is the result")
       expect read_tree(answer.cut(',').0) == tree and below.is_empty()
+      if tree is :number(value) {
+        expect answer.cut(',').0 == plain_answer(value, is_decimal)
+      } else {
+        expect not answer.has('.')
+      }
     }
   }
 }
@@ -607,7 +631,8 @@ test "a sheet of several grades is printed as the plain solver works it" (seed: 
   )
   exercises = List.filled_by(3, _ => {
     other_side = if rng.chance(0.3) { " = {samples.algebra(edit rng, 1)}" } else { "" }
-    samples.algebra(edit rng, 1) + other_side
+    exercise = samples.algebra(edit rng, 1) + other_side
+    if rng.chance(0.3) { exercise.replace("1/2", "0.5").replace("(2)", "(2.0)") } else { exercise }
   })
 
   set = List.filled_by(10, _ => (u8(rng.below(3)), exercises[rng.below(3)]))
@@ -626,7 +651,8 @@ test "with any rules, an equation ends as the plain solver ends it" (seed: u32) 
   var rng = random.new(seed)
   leaps = List.filled_by(1 + rng.below(3), _ => {
     samples.pick(edit rng, [
-      "x = 0", "x = 0", "1 = x", "x = -1", "x = 1/2", "x = 2", "1 = 2", "2 = 2",
+      "x = 0", "x = 0", "1 = x", "x = -1", "x = 1/2", "x = -0.05", "x = 1/3", "x = 2", "1 = 2",
+      "2 = 2",
     ])
   })
 
@@ -635,10 +661,26 @@ test "with any rules, an equation ends as the plain solver ends it" (seed: u32) 
     {some_equation_rule(edit rng)}
     """)
   var lines = Sheet(book, 1), worksheet = Worksheet(sheet_limits)
-  leaves: List<Str> = ["x", "x", "x", "-x", "0", "1", "2", "1/2"]
+  leaves: List<Str> = ["x", "x", "x", "-x", "0", "1", "2", "1/2", "0.5"]
   for _ in 0..10 {
     rest = samples.expression(edit rng, leaves, rng.below(3))
     exercise = "x + {rest} = {samples.expression(edit rng, leaves, rng.below(2))}"
+    mark(book, 1, exercise, solving.printed(edit worksheet, lines.jobs(exercise)).trim())
+  }
+}
+
+test "decimal arithmetic is answered as the plain solver answers it" (seed: u32) {
+  var rng = random.new(seed)
+  book = rule_text.parse("""
+    work out (grade 1): a + b -> [a + b]
+    work out (grade 1): ab -> [ab]
+    work out (grade 1): a/b -> [a/b]
+    work out (grade 1): a^b -> [a^b]
+    """)
+  var lines = Sheet(book, 1), worksheet = Worksheet(sheet_limits)
+  leaves: List<Str> = ["0", "3", "-2", "1/4", "1/3", "0.0", "2.0", ".5", "-0.04", "12.80"]
+  for _ in 0..10 {
+    exercise = samples.expression(edit rng, leaves, rng.below(3))
     mark(book, 1, exercise, solving.printed(edit worksheet, lines.jobs(exercise)).trim())
   }
 }

@@ -1,4 +1,5 @@
 import random
+import ./fraction { Fraction }
 import ./reading
 import ./samples
 import ./sheet { Sheet }
@@ -66,4 +67,33 @@ test "only a result that's a single number, with a decimal that ends, is written
 test "a decimal that's far longer than its working is written in full" {
   decimal = ending(8, "0.5^4000").trim_prefix("Result: ")
   expect decimal.size == 4002 and decimal.starts_with("0.000") and decimal.ends_with("625")
+}
+
+// Returns a solution's lines from below its heading, with each answer's decimals as fractions.
+fn in_fractions(printed: Str) -> List<Text> {
+  printed.trim().lines()[1..].map(line => {
+    if not line.starts_with("  Re") and not line.starts_with("  Stopped: x") { return "{line}" }
+    line.split(' ')
+      .map(word => {
+        number = word.trim_prefix("-").trim_suffix(",")
+        value = Fraction.from_decimal(number) else return "{word}"
+        word.replace(number, value.text())
+      })
+      .join(" ")
+  })
+}
+
+test "typing decimals changes nothing but how an answer's numbers are written" (seed: u32) {
+  var rng = random.new(seed), worksheet = Worksheet(Limits { max_steps: 40, max_size: 80 })
+  var lines = Sheet(starter.book(), u8(rng.below(10)))
+  for _ in 0..10 {
+    leaves: List<Str> = ["x", "0", "3", "-2", "1/2", "-5/4", "1/3"]
+    sides = List.filled_by(1 + rng.below(2), at => samples.expression(edit rng, leaves, 2 - at))
+    exercise = sides.join(" = ")
+    typed = exercise.replace("1/2", "0.5").replace("5/4", "1.250").replace("(3)", "(3.0)")
+
+    plain = solving.printed(edit worksheet, lines.jobs("{exercise} # 0.5\n"))
+    decimal = solving.printed(edit worksheet, lines.jobs("{typed}\n"))
+    expect in_fractions(decimal).join("\n") == plain.trim().lines()[1..].join("\n")
+  }
 }
