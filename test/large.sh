@@ -74,3 +74,10 @@ test "$code" = 1
 test "$(grep -c '^  Stopped: the next step, \[grow\], is too large' solutions)" = 40
 seq 2 41 > expected
 sed -n 's/^  Result: //p' solutions | cmp - expected
+
+# At the largest --max-size, a decimal is written in full, and reads back as the working's fraction.
+echo '0.5^330000' | "$PROGRAM" solve --grade 8 --max-size 100000 > solutions
+sed -n 's/^  Result: //p' solutions > decimal
+test "$(wc -c < decimal)" -eq 330003
+awk '$1 == "1." { print $2 }' solutions > expected
+"$PROGRAM" solve --grade 0 decimal | awk 'NR == 2 { print $1 }' | cmp - expected
