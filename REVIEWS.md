@@ -1,0 +1,61 @@
+# Reviews
+
+## 2027-01-08, at 832dcf0
+
+One small bug was found.
+
+**Tried,** against exact arithmetic in Python:
+
+- 210,000 random expressions and equations at grades 3 to 9, for wrong results, provisos and loops.
+- 120,000 linear, quadratic and fraction equations against their known solutions, some with decimals
+  and numbers of over 20 digits.
+- 80,000 arithmetic exercises that a grade should finish, with their decimal answers.
+- 1,500 random rule files, as text, packed, printed back, forced through the whole machine, and with
+  the sheet reversed. All five ways gave the same solutions.
+- Odd notation and headings, line endings, one core and four, typing a line at a time, sums of 2,000
+  terms, a decimal of a million digits and huge powers. Nothing crashed, or took over 3 seconds.
+- A packed file cut short, packing over the rules through a link, a full disk, and piping the output
+  back in.
+
+### Bug: an expression that divides by 0 can get a number as its result
+
+It was seen where the grade can't work out the part that's 0. With the starter rules:
+
+| Grade | Exercise | The program's result |
+|-|-|-|
+| 4 | `0 × (6 ÷ (1/2 + 1/4 - 3/4))` | `0` |
+| 5 | `0 × (6 ÷ (5^0 - 1))` | `0` |
+| 7 | `(2^(-1) - 0.5)^0` | `1` |
+| 7 | `(2^(-1) - 0.5)^0 + 1/x` | `1 + 1/x, provided that x isn't 0` |
+| 3 | `0 * x/(1/2 - 1/2)` | `0` |
+
+None of these has a value, since each divides by 0 or has 0^0, so each should end in "undefined". The
+pupil gets no warning, and the exit code is 0. README.md allows a result with no value only for a
+fractional exponent, and says that with whole ones a "provided that" holds just where the exercise has
+a value. The program itself says "undefined" for the second at grade 6, for the third at grade 8, and
+for `0 * x/(1/2 - 1/2) = 0` at grade 3.
+
+### For the owner to decide
+
+README.md or NOTES.md names each of these gaps, but they could hurt a pupil.
+
+1. **A short heading leaves the last grade in force.** After `grade 9`, the line `Pre-K`, `KG`,
+   `1st class` or `The little ones` is worked as algebra, with no error. Then `3 - 5` below it gets
+   grade 9's `-2`. So it does below the comment `# Grade 1`. `Gr 3` and `**Kindergarten**` are reported,
+   but don't end the grade either.
+2. **An unchecked result looks just like a checked one.** At grade 9, `(x^(1/2))^2 = -4` ends in
+   `Result: x = -4`, though it has no real solution. `x^(1/2) - x^(1/2) = 0` ends in "every x", though no
+   negative x fits.
+3. **The check can't notice a lost solution.** With the teacher's rule `x^2 = a -> x = [sqrt(a)]`,
+   `x^2 = 4` ends in `x = 2`. With `ax = bx -> a = b`, `2x = 3x` ends in `no solution`, though 0 fits.
+4. **A letter in an exponent can hide a proviso.** At grade 9, `x^(n - 1) * x` ends in `x^n` with none,
+   and `x^(x - x) = 1` in "every x". The owner has already accepted the second.
+5. **Some decimal exercises still end in fractions.** `0.1 ÷ 0.3` ends in `1/3`, which is the open
+   question in NOTES.md. The unchecked `(x^0.5)^2 = 1.5` ends in `x = 3/2`. Grade 4 leaves `0.3 + 0.4` as
+   `3/10 + 2/5`, though it finishes `3/10 + 4/10`.
+
+These two aren't named anywhere, and aren't wrong, but may surprise:
+
+6. At grade 9, `3/x + 1/x` ends in `4/x`, but no rule applies to `3/x - 1/x` or `3x/y - x/y`. So
+   `3/x - 1/x = 1` is "Not solved", while `2/x + 3/x = 1` is solved.
+7. At grade 7, `1.25 + 0.5 = 1.75` ends in `Result: 7 = 7`, since its denominator is cleared.
