@@ -59,3 +59,64 @@ These two aren't named anywhere, and aren't wrong, but may surprise:
 6. At grade 9, `3/x + 1/x` ends in `4/x`, but no rule applies to `3/x - 1/x` or `3x/y - x/y`. So
    `3/x - 1/x = 1` is "Not solved", while `2/x + 3/x = 1` is solved.
 7. At grade 7, `1.25 + 0.5 = 1.75` ends in `Result: 7 = 7`, since its denominator is cleared.
+
+## 2027-01-08, second review, at c661948
+
+Two bugs were found, and neither gives a wrong number. No code has changed since the review above, so
+its bug is still open.
+
+**Tried,** where that review didn't look:
+
+- Every step, and not just the result, of 100,000 random exercises at grades 4 to 9, with up to four
+  letters, letters in exponents and repeated parts. All 500,000 steps were read back in Python, and
+  none changed a value or a solution at the points tried. None looped.
+- 200,000 linear, quadratic and fraction equations in deeply nested forms. All got the right solutions.
+- Teachers' rules with a fixed number or a limit in them, on the same terms in other orders.
+- Sheets of 15,000 lines with headings, mistakes and mixed line endings, piped in a few bytes at a
+  time. Each solution, its number and each error's line were right. Typing after a long paste works.
+- Thirty heavy exercises, such as `(x + 1)^1000`, compound interest and 500 unlike fractions. The
+  slowest took 3 seconds, and the largest 182 MB.
+- Textbook notation, headings in other scripts, and wrong or swapped files and options.
+
+### Bug 1: a rule misses a subtracted product, depending on the order of its factors
+
+It was seen with a teacher's rules, at grade 3:
+
+| Rule | Exercise | The right first step | The program |
+|-|-|-|-|
+| `2a -> a + a` | `20 - 2 × 7` | Double the 7, as it does in `20 - 7 × 2` | No rule applies |
+| `ab -> [ab] if a >= 0, b >= 0` | `20 - (2 × 7)` | `20 - 14` | No rule applies |
+| `ab -> [ab] if a <= 10, b <= 10` | `100 - 25 × 3` | None, as for `100 - 3 × 25` | `100 - 75` |
+
+SPEC.md and NOTES.md's rule 5 say that a rule finds its terms anywhere in a product, in any order. In
+the second row, the rule does apply to `20 + (2 × 7)`. In the third, the pupil is shown a step that the
+teacher's limit rules out. The exit code is 0 each time.
+
+The starter rules show it too. At grade 5, `5 - x × 1` ends in `5 - x`, but `5 - 1 × x` gets "no rule
+for grade 5 applies".
+
+### Bug 2: a heading with a combining mark leaves the last grade in force
+
+The input has `Übungen` with its dots stored as a separate character, as text pasted from a PDF may:
+
+    printf 'grade 9\nU\314\210bungen\n3 - 5\n' | tmp/main solve
+
+NOTES.md says that `Übungen` is a heading, in "any alphabet", so by rule 11 `3 - 5` should be refused.
+It is refused if the `Ü` is one character, which looks the same. Here the heading is reported as a
+mistyped exercise, with exit code 1, and `3 - 5` gets grade 9's `-2`. The ordinary words for "exercise"
+in Hindi (`अभ्यास`), Bengali and Tamil leave the grade in force too.
+
+### For the owner to decide
+
+1. **Grades 4 and 5 are shown negative numbers** when a product with a fraction is subtracted. At
+   grade 5, `10 - 1.5 × 2` goes by way of `10 + (2 * (-3))/2` and `10 + (-6)/2`. The result is right,
+   but signed numbers otherwise begin at grade 6.
+2. **Only ten functions' names are refused,** and README.md doesn't say so. Any other is a product of
+   letters, with no warning: `sec(0)` ends in `0`, `cbrt(8) + cbrt(27)` in `35bcrt`, and `f(2) + f(3)`
+   in `5f`.
+3. **Some worksheet notation is worked as algebra,** with no warning. The numbered `(2) x + 3 = 7` ends
+   in `x = 2`, `3 x (4 + 2)` in `18x`, and `2e-3 + 1e-3` in `3e - 6`.
+4. **`pack --out mine.rules`, with `--rules` forgotten, replaces the teacher's text rules** with the
+   packed starter set, and says nothing. It refuses only when `--rules` names the same file.
+5. At grades 6 and 7, `x^2 * x^2` ends in `(x^2)^2`, though `x * x * x * x` ends in `x^4`. So
+   `x^2 * x^2 + x^4` isn't collected.
