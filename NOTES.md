@@ -2,9 +2,7 @@
 
 ## Open questions
 
-- How should a decimal exercise show an answer whose decimal never ends, as in `0.1 ÷ 0.3`? The ticket
-  asks for a decimal, but rule 3 forbids rounding and no way to mark repeating digits is given. So it
-  stays the fraction `1/3`, even beside a decimal, as in `x = 1/3 or x = 0.5`.
+None.
 
 ## Rules that must always hold
 
@@ -45,6 +43,7 @@
 - If an exercise is typed with a decimal, outside its comment, a result that's a single number is
   written as a decimal. So are the values in a checked result, a "Rejected" line and a "doesn't fit"
   line. A decimal has a digit before its point and no zeros at its end, and a whole number has no point.
+- An answer whose decimal never ends stays a fraction even beside a decimal, as in `x = 1/3 or x = 0.5`.
 - A decimal is written in full, however long. `--max-size` only measures the working.
 - A division that's still to be done isn't a single number, so `2.0/4` ends in `2/4` at grade 3.
 - A slash with no space beside it is a fraction bar, and binds tighter than `*`, `÷` or a spaced
