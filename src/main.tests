@@ -956,3 +956,13 @@ test "a value that doesn't fit is a decimal, and a rule's decimal doesn't count"
       == CommandResult { exit_code: 1, stdout }
   })
 }
+
+test "pack leaves the teacher's rules alone when --rules is forgotten" with scenarios {
+  mine = "times tables (grades 3+): ab -> [ab] if a >= 0, a <= 10, b >= 0, b <= 10\n"
+  stderr = "algebra: mine.rules: --out would overwrite a file that pack didn't write\n"
+  with_tool(() => {
+    scenarios.write_file("mine.rules", mine)
+    expect run_command("pack --out mine.rules") == CommandResult { exit_code: 2, stderr }
+    expect scenarios.read_file("mine.rules") == mine
+  })
+}
