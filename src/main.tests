@@ -966,3 +966,41 @@ test "pack leaves the teacher's rules alone when --rules is forgotten" with scen
     expect scenarios.read_file("mine.rules") == mine
   })
 }
+
+test "whatever it packs, pack replaces no text but an empty file" (text: Text) with scenarios {
+  with_tool(() => {
+    for rules in ["", "--rules circular", "--rules mistaken", "--rules out"] {
+      scenarios.write_file("out", text)
+      outcome = run_command("pack {rules} --out out")
+      if not text.is_empty() {
+        expect (rules, outcome.exit_code, scenarios.read_file("out")) == (rules, 2, text)
+        expect outcome.stderr.contains("--out")
+      } else if rules is "" | "--rules circular" {
+        expect outcome == CommandResult {}
+      }
+    }
+  })
+}
+
+test "pack replaces a file of its own, even a damaged one, and no other bytes" with scenarios {
+  with_tool(() => {
+    expect run_command("pack --rules fractions --out out") == CommandResult {}
+    packed = scenarios.read_file_bytes("out") else panic("it was just written")
+    (contents, is_replaced): (List<u8>, Bool) = each(
+      (packed, true),
+      (packed[..packed.size - 1], true),
+      (packed[..3], false),
+      (concat(["# Mine\n", packed]), false),
+      (concat([packed[..1], "PNG"]), false),
+      ([0xff, 0xfe, '#', 0], false),
+    )
+    scenarios.write_file("out", contents)
+    outcome = run_command("pack --rules circular --out out")
+    if is_replaced {
+      expect outcome == CommandResult {}
+      expect run_command("rules --rules out") == CommandResult { stdout: circular }
+    } else {
+      expect (outcome.exit_code, scenarios.read_file_bytes("out")) == (2, contents)
+    }
+  })
+}
