@@ -34,6 +34,7 @@ None.
     irrational.
 16. Typing a number as a decimal changes no step or label. The working stays in fractions.
 17. An exercise that's typed without a decimal is never answered in decimals.
+18. `pack` never overwrites a file of the teacher's own text.
 
 ## Other rules that a user would notice
 
@@ -89,6 +90,8 @@ None.
   capitals and with up to one slip, as in `Garde 3` or `3rd grade`.
 - A heading's letters may be of any alphabet, so `Übungen` is one.
 - A line of a sheet or a rule file may end in LF, CR LF or CR.
+- `pack` knows its own files by their first four bytes, so it replaces one that's damaged. It refuses a
+  file that it can't read, and the one that `--rules` names.
 - One bad rule refuses the whole rule file. Rules may share a name.
 - An exercise isn't refused for its length, though a very long one is slow. At grade 4, a sum of 1,000
   unlike fractions that all have to be simplified takes about 30 seconds. So does setting 1,000

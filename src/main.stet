@@ -195,7 +195,25 @@ fn pack(options: PackOptions) {
     }
   }
 
+  if not may_replace(options.out.path()) {
+    fail Unusable {
+      message: "{options.out.text()}: --out would overwrite a file that pack didn't write",
+    }
+  }
+
   io.save(options.out.path(), rule_bytes.pack(load_rules(options.rules)))
+}
+
+// A packed file that's damaged may be replaced too, since packing again is how it's mended.
+fn may_replace(path: Path) -> Bool {
+  existing = io.stat(path) else return true
+  if existing.kind is not :file or existing.size == 0 { return true }
+
+  start = io.open(path).read_exact(0, rule_bytes.magic.size) catch e {
+    fail Unusable { message: "{e.unquoted()}, so --out can't be checked" }
+  }
+
+  start is some(bytes) and rule_bytes.is_packed(bytes)
 }
 
 fn load_rules(named: cli.File?) -> Book {

@@ -20,7 +20,7 @@ import ./rules { Book, Condition, Grades, Property, Relation, Rule }
 import ./terms { Kind, Store, Term }
 
 // No UTF-8 text begins with this first byte.
-const magic: [u8; 4] = [0x89, 'A', 'L', 'G']
+pub const magic: [u8; 4] = [0x89, 'A', 'L', 'G']
 const version: u8 = 1
 const checksum_size = 4
 

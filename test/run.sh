@@ -38,3 +38,16 @@ for count in 0 5000; do
   } > typed
   wait $!
 done
+
+# Packing refuses to overwrite text, even through a link, but still writes to a device or a pipe.
+cp mine.rules kept.rules
+ln -s mine.rules link
+for out in mine.rules link; do
+  code=0
+  "$PROGRAM" pack --out "$out" 2> mistakes || code=$?
+  test "$code" = 2
+  grep -qF -- --out mistakes
+  cmp mine.rules kept.rules
+done
+"$PROGRAM" pack --out /dev/null
+"$PROGRAM" pack --out /dev/stdout | cmp - mine.bin
