@@ -1004,3 +1004,81 @@ test "pack replaces a file of its own, even a damaged one, and no other bytes" w
     }
   })
 }
+
+test "a rule with limits applies to a subtracted product, and keeps its limits" with scenarios {
+  mine = "times tables (grades 3+): ab -> [ab] if a >= 0, a <= 10, b >= 0, b <= 10\n"
+  input = "grade 3\n20 - (2 × 7)\n100 - 25 × 3\n100 - 3 × 25\n"
+  stdout = """
+    Exercise 1 (grade 3): 20 - (2 × 7)
+          20 - 2 * 7
+       1. 20 - 14   [times tables]
+      Result: 20 - 14
+
+    Exercise 2 (grade 3): 100 - 25 × 3
+          100 - 25 * 3
+      Result: 100 - 25 * 3, since no rule for grade 3 applies
+
+    Exercise 3 (grade 3): 100 - 3 × 25
+          100 - 3 * 25
+      Result: 100 - 3 * 25, since no rule for grade 3 applies
+
+    """
+  with_tool(() => {
+    scenarios.write_file("mine.rules", mine)
+    expect run_command("solve --rules mine.rules", input: input) == CommandResult { stdout }
+  })
+}
+
+test "the earliest packed rule wins, with a product's sign or without" with scenarios {
+  mine = "double (grades 3+): 2a -> a + a\nmultiply (grades 3+): ab -> [ab]\n"
+  input = "grade 3\n20 - 2 × 7\n20 - 7 × 2\n20 - 3 × 5\n"
+  stdout = """
+    Exercise 1 (grade 3): 20 - 2 × 7
+          20 - 2 * 7
+       1. 20 - (7 + 7)   [double]
+      Result: 20 - (7 + 7)
+
+    Exercise 2 (grade 3): 20 - 7 × 2
+          20 - 7 * 2
+       1. 20 - 7 - 7   [double]
+      Result: 20 - 7 - 7
+
+    Exercise 3 (grade 3): 20 - 3 × 5
+          20 - 3 * 5
+       1. 20 - 15   [multiply]
+      Result: 20 - 15
+
+    """
+  with_tool(() => {
+    scenarios.write_file("mine.rules", mine)
+    scenarios.write_file("mine.bin", "")
+    expect run_command("pack --rules mine.rules --out mine.bin") == CommandResult {}
+    expect run_command("solve --rules mine.bin", input: input) == CommandResult { stdout }
+  })
+}
+
+test "from grade 6, a sign goes with its number unless a rule needs it left off" with scenarios {
+  input = "grade 6\n5 - 2(x + 3)\n(-2) × (-7)\ngrade 8\n5 - 2 × 2^n\n"
+  stdout = """
+    Exercise 1 (grade 6): 5 - 2(x + 3)
+          5 - 2(x + 3)
+       1. 5 - 2x - 2 * 3   [distribute]
+       2. 5 - 2x - 6       [multiply]
+       3. -1 - 2x          [add signed numbers]
+      Result: -1 - 2x
+
+    Exercise 2 (grade 6): (-2) × (-7)
+          -2 * (-7)
+       1. 14   [multiply]
+      Result: 14
+
+    Exercise 3 (grade 8): 5 - 2 × 2^n
+          5 - 2 * 2^n
+       1. 5 - 2^(n + 1)   [add the exponents]
+      Result: 5 - 2^(n + 1)
+
+    """
+  with_tool(() => {
+    expect run_command("solve", input: input) == CommandResult { stdout }
+  })
+}

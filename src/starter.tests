@@ -292,6 +292,7 @@ test "each grade gets as far as its rules go" {
     (4, "5/8 - (2/8 - (-0/8 - 0))", "3/8"),
     (5, "1/2 + 1/3", "5/6"),
     (5, "3 - 5", "3 - 5"),
+    (5, "5 - 1 × x", "5 - x"),
     (5, "3/2 - (0/4 - 0)", "3/2"),
     (6, "3 - 5", "-2"),
     (6, "0.1 + 0.2", "3/10"),
