@@ -59,3 +59,26 @@ test "the last of many rules is found" {
   expect first_rule(listed, "x + {count - 1}") == "rule {count - 1}"
   expect first_rule(listed, "{count - 1} + x + {count - 2}") == "rule {count - 2}"
 }
+
+// This asks nothing of the plain solver either, which stores a minus sign as the program does.
+test "a rule that applies to a product that's added applies to it when it's subtracted" (
+  seed: u32,
+) {
+  var rng = random.new(seed)
+  wanted: List<Str> = ["a", "b", "-b", "b/c", "b^c", "b + c", "1", "2", "1/2", "-2"]
+  offered: List<Str> = ["x", "-x", "2^x", "x + 1", "0", "1", "2", "7", "1/2", "-2", "12345678901"]
+  conditions: List<Str> = ["a >= 0", "a > 1", "a < 0", "a is whole", "nothing else applies"]
+  for _ in 0..30 {
+    pattern = "a * {some_parts(edit rng, wanted, 1 + rng.below(2)).join(" * ")}"
+    replacement = samples.pick(edit rng, ["a", "0", "[a + 1]", "[sqrt(a)]"])
+    condition: Text = if rng.chance(0.3) { "" } else { "if {samples.pick(edit rng, conditions)}" }
+    rule = "r (grade 1): {pattern} -> {replacement} {condition}"
+    product = some_parts(edit rng, offered, 2 + rng.below(3)).join(" * ")
+    if first_rule([rule], "20 + {product}") is none { continue }
+
+    for form in ["20 - _", "20 - (_)", "-_ + 20", "y = 1/(20 - _)"] {
+      exercise = form.replace("_", product)
+      expect (rule, exercise, first_rule([rule], exercise)) == (rule, exercise, "r")
+    }
+  }
+}

@@ -237,7 +237,14 @@ fn PlainRule.unordered_matches(
   })
 }
 
+// A rule for a product is tried again without a minus sign in front, which stays in front.
 fn PlainRule.apply(self, store: Store, tree: Tree) -> Tree? {
+  if @apply_as_written(store, tree) is some(next) { return next }
+  if @pattern is not :node(:product, _) { return none }
+  build(:negation, [try @apply_as_written(store, try tree.flipped(-1))])
+}
+
+fn PlainRule.apply_as_written(self, store: Store, tree: Tree) -> Tree? {
   if @pattern is :letter(_) and tree is :node(:equation | :alternatives, _) { return none }
   for way in @matches(@pattern, tree, Map()) {
     if not @rule.conditions.all(condition => is_met(store, condition, way.bound)) { continue }
@@ -374,6 +381,26 @@ test "random rules that wait take the same steps as in the plain solver" (seed: 
 
   book = rule_text.parse(lines.join("\n"))
   for grade in 0..3 { compare(book, u8(grade), samples.algebra(edit rng, 2)) }
+}
+
+// Random rules seldom tell a product from its opposite, and these mostly do.
+test "rules for products take the plain solver's steps in a subtracted one" (seed: u32) {
+  var rng = random.new(seed)
+  patterns: List<Str> = ["ab", "ab", "2a", "-2a", "1a", "a * b/c", "a * a", "a(-b)", "2ab", "a"]
+  replacements: List<Str> = ["a", "-a", "0", "a + a", "3a", "[3a]", "[-a]", "[sqrt(a)]"]
+  conditions: List<Str> = ["a >= 0", "a > 1", "a < 0", "a is not number", "a is constant"]
+  lines = List.filled_by(1 + rng.below(5), _ => {
+    body = "{samples.pick(edit rng, patterns)} -> {samples.pick(edit rng, replacements)}"
+    waits = if rng.chance(0.25) { ", nothing else applies" } else { "" }
+    "r (grade 1): {body} if {samples.pick(edit rng, conditions)}{waits}"
+  })
+
+  book = rule_text.parse(lines.join("\n"))
+  factors: List<Str> = ["1", "2", "2", "4", "1/2", "x", "y", "(-2)", "12345678901"]
+  for _ in 0..5 {
+    product = List.filled_by(2 + rng.below(2), _ => samples.pick(edit rng, factors)).join(" * ")
+    compare(book, 1, samples.pick(edit rng, ["z - _", "-_", "z^(-_)"]).replace("_", product))
+  }
 }
 
 fn some_equation_rule(edit rng: Rng) -> Text {
