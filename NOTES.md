@@ -35,6 +35,7 @@ None.
 16. Typing a number as a decimal changes no step or label. The working stays in fractions.
 17. An exercise that's typed without a decimal is never answered in decimals.
 18. `pack` never overwrites a file of the teacher's own text.
+19. A rule for a product that applies where the product is added also applies where it's subtracted.
 
 ## Other rules that a user would notice
 
@@ -56,6 +57,8 @@ None.
 - In a rule file, a function's name with a capital in it, such as `Ln`, is a product of letters.
 - If a rule matches one place in several ways, its first part takes the leftmost term that works,
   and so on.
+- A product that begins with a negative number has a minus sign in front, even as `(-2) × 7`. So
+  `-1x` becomes `-x` by "multiplying by 1 changes nothing", which is listed before the rule for -1.
 - The innermost place is the one that's nested deepest, and of those the leftmost.
 - A minus sign doesn't make a place deeper, so `6/2 - 8/4` is worked from the left.
 - `y + x` is a return to `x + y`.

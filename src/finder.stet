@@ -24,6 +24,7 @@ pub type Finder {
   runner: Runner,
   findings: List<Finding> = [],
   scratch: List<Term> = [],
+  factors: List<Term> = [],
 }
   claim every method except [forget] { @grade == old @grade }
 
@@ -292,17 +293,62 @@ inline fn Finder.match_itself(
   claim store.extends(old store) and @findings == old @findings
   claim if result is some(own) { is_own_step(kind, inner, own) }
 
-  own = match @runner.match_term(machine.shortcuts, edit store, term, kind, parts) {
-    :no_match => return none
+  var best = @rewrite(machine, edit store, term, kind, parts)
+  if kind is :product and store.has_minus(term) {
+    best = @rewrite_without_minus(machine, edit store, term, best)
+  }
+
+  own = try best
+  if own.waits and inner != no_step { return none }
+  priority = if own.waits { priority_in(kind, waiting) } else { ready }
+  Finding { priority, rule: own.rule, next: own.term else too_large }
+}
+
+// Applies the earliest rule that matches the term as it's stored.
+inline fn Finder.rewrite(
+  edit self,
+  machine: Machine,
+  edit store: Store,
+  term: Term,
+  kind: Kind,
+  parts: [Term],
+) -> Rewrite? {
+  claim store.extends(old store) and @findings == old @findings
+
+  match @runner.match_term(machine.shortcuts, edit store, term, kind, parts) {
+    :no_match => none
     :matched(quick) => Rewrite {
       rule: quick.rule,
       term: quick.applied_to(edit store, term),
       waits: quick.waits,
     }
-    :gave_up => try @matcher.rewrite(machine.program, edit store, term)
+    :gave_up => @matcher.rewrite(machine.program, edit store, term)
+  }
+}
+
+// The minus sign of 20 - 2 * 7 is stored on the 2, where it hides that from a rule. So this tries
+// 2 * 7, and keeps the sign in front. `signed` is the match with the sign, which wins a tie. A
+// pattern that's just a letter matches both ways or neither, so it never wins here.
+fn Finder.rewrite_without_minus(
+  edit self,
+  machine: Machine,
+  edit store: Store,
+  product: Term,
+  signed: Rewrite?,
+) -> Rewrite? {
+  claim store.extends(old store) and @findings == old @findings
+  claim if signed is some(first) {
+    result is some(best) and (best == first or best.beats(first))
   }
 
-  if own.waits and inner != no_step { return none }
-  priority = if own.waits { priority_in(kind, waiting) } else { ready }
-  Finding { priority, rule: own.rule, next: own.term else too_large }
+  unsigned = store.without_minus(product) else panic("the product has a minus sign")
+  var factors = @factors.take()
+  factors.clear()
+  factors.extend(store.children(unsigned))
+  rewritten = @rewrite(machine, edit store, unsigned, :product, factors)
+  @factors = factors
+
+  found = rewritten else return signed
+  if signed is some(first) and not found.beats(first) { return signed }
+  Rewrite { ..found, term: found.term.map(term => store.tidy(store.negate(term))) }
 }
