@@ -1082,3 +1082,58 @@ test "from grade 6, a sign goes with its number unless a rule needs it left off"
     expect run_command("solve", input: input) == CommandResult { stdout }
   })
 }
+
+test "grades 4 and 5 keep a subtraction's sign in front of the product" with scenarios {
+  input = """
+    grade 5
+    10 - 3 × 1.25
+    10 - 1.5 × 2
+    3 - 1/2 × 1/4
+    5 - 1 × x
+    grade 4
+    7/8 - 2 × 2/8
+    """
+  stdout = """
+    Exercise 1 (grade 5): 10 - 3 × 1.25
+          10 - 3 * 5/4
+       1. 10 - (3 * 5)/4   [multiply the numerator]
+       2. 10 - 15/4        [multiply]
+       3. (40 - 15)/4      [use a common denominator]
+       4. 25/4             [subtract]
+      Result: 6.25
+
+    Exercise 2 (grade 5): 10 - 1.5 × 2
+          10 - 3/2 * 2
+       1. 10 - (2 * 3)/2   [multiply the numerator]
+       2. 10 - 6/2         [multiply]
+       3. 10 - 3           [divide]
+       4. 7                [subtract]
+      Result: 7
+
+    Exercise 3 (grade 5): 3 - 1/2 × 1/4
+          3 - 1/2 * 1/4
+       1. 3 - (1 * 1)/(2 * 4)   [multiply tops and bottoms]
+       2. 3 - 1/(2 * 4)         [multiply]
+       3. 3 - 1/8               [multiply]
+       4. (24 - 1)/8            [use a common denominator]
+       5. 23/8                  [subtract]
+      Result: 23/8
+
+    Exercise 4 (grade 5): 5 - 1 × x
+          5 - 1x
+       1. 5 - x   [multiplying by 1 changes nothing]
+      Result: 5 - x
+
+    Exercise 5 (grade 4): 7/8 - 2 × 2/8
+          7/8 - 2 * 2/8
+       1. 7/8 - (2 * 2)/8   [multiply the numerator]
+       2. 7/8 - 4/8         [multiply]
+       3. (7 - 4)/8         [combine the numerators]
+       4. 3/8               [subtract]
+      Result: 3/8
+
+    """
+  with_tool(() => {
+    expect run_command("solve", input: input) == CommandResult { stdout }
+  })
+}
