@@ -4,6 +4,7 @@ import random { Rng }
 import ./compiler { Machine }
 import ./fraction { Fraction }
 import ./reading
+import ./samples
 import ./solver { Limits }
 import ./solving
 import ./starter
@@ -97,6 +98,38 @@ test "each grade works out its own arithmetic, and that of the grades below" (se
       drawn = topic.sum(edit rng, rng.below(3))
       expect (machine.grade, drawn.text, answer(machine, drawn.text))
         == (machine.grade, drawn.text, drawn.value.text())
+    }
+  }
+}
+
+// Counts the minus signs that don't subtract, as in 2 * (-3). One that begins the line is left out,
+// since 0 - 3 becomes -3.
+fn signs_shown(line: Str) -> Int { line.trim_prefix("-").replace(" - ", " ").count("-") }
+
+// Each _ in a form is a number, and only a negative one can make a bracket negative.
+fn some_factor(edit rng: Rng, numbers: Topic) -> Text {
+  form = samples.pick(edit rng, ["_", "_", "_", "_", "_", "x", "x/_", "(_ + _)", "(200 - _ × _)"])
+  form.char_list()
+    .map(c => if c == '_' { "({numbers.number(edit rng).text})" } else { "{c}" })
+    .join("")
+}
+
+test "below grade 6, no step shows more signed numbers than its exercise has" (seed: u32) {
+  var rng = random.new(seed)
+  for machine in machines[..6] {
+    numbers = if rng.chance(0.7) { Topic.fractions } else { Topic.signs }
+    var exercise = some_factor(edit rng, numbers)
+    for _ in 0..2 + rng.below(6) {
+      exercise.add(samples.pick(edit rng, [" + ", " - ", " - ", " × ", " × ", " × ", " ÷ "]))
+      exercise.add(some_factor(edit rng, numbers))
+    }
+
+    var store = copy machine.store
+    term = reading.parse(exercise, edit store)
+    for step in solving.solve(machine, edit store, term, Limits {}).steps {
+      line = writing.to_text(store, step.term)
+      expect (machine.grade, exercise, line, signs_shown(line) <= signs_shown(exercise))
+        is (_, _, _, true)
     }
   }
 }
