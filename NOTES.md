@@ -36,6 +36,8 @@ None.
 17. An exercise that's typed without a decimal is never answered in decimals.
 18. `pack` never overwrites a file of the teacher's own text.
 19. A rule for a product that applies where the product is added also applies where it's subtracted.
+20. Below grade 6, the starter rules never move a subtraction's minus sign onto a number inside the
+    product that's subtracted.
 
 ## Other rules that a user would notice
 
@@ -66,6 +68,8 @@ None.
   Fractions that can't be combined are still simplified, so `2/8 - 6/8` ends in `1/4 - 3/4`.
 - Grade 4 combines like fractions even where that leaves unlike ones, so `2/6 + 1/6 + 2/3` ends in
   `1/2 + 2/3`.
+- At grades 4 and 5, multiplying with a fraction cancels two minus signs in the same step, so
+  `10 - 2 × (-3/4)` goes to `10 + (2 * 3)/4`.
 - With the starter rules, `0 - 0` ends in 0 at every grade.
 - A solution ends as "undefined" once it shows a division by 0, or 0 to a power that isn't positive.
   That's an answer, so the exit code is still 0.

@@ -40,7 +40,13 @@ collect like terms (grades 6+): x + x -> 2x
 multiply (grades 3+): ab -> [ab] if a is whole, b is whole
 multiplying by 0 gives 0 (grades 3+): 0a -> 0
 multiplying by 1 changes nothing (grades 3+): 1a -> a
+# Below grade 6, a subtraction's minus sign mustn't end up in a numerator. So the first rule of each
+# name takes the product in 10 - 3 * 5/4 without its sign, and the second cancels two signs.
+multiply the numerator (grades 4-5): n * a/b -> (n * a)/b if n is whole, a is whole, b is whole, n >= 0, a >= 0
+multiply the numerator (grades 4-5): (-n) * (-a)/b -> (n * a)/b if n is whole, a is whole, b is whole, n > 0, a > 0
 multiply the numerator (grades 4+): n * a/b -> (n * a)/b if n is whole, a is whole, b is whole
+multiply tops and bottoms (grade 5): a/b * c/d -> (a * c)/(b * d) if b is whole, d is whole, a >= 0, c >= 0
+multiply tops and bottoms (grade 5): (-a)/b * (-c)/d -> (a * c)/(b * d) if b is whole, d is whole, a > 0, c > 0
 multiply tops and bottoms (grades 5+): a/b * c/d -> (a * c)/(b * d) if b is whole, d is whole
 multiplying by -1 gives the opposite (grades 6+): -1a -> -a
 two minus signs make a plus (grades 6+): (-a)(-b) -> ab

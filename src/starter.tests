@@ -293,6 +293,10 @@ test "each grade gets as far as its rules go" {
     (5, "1/2 + 1/3", "5/6"),
     (5, "3 - 5", "3 - 5"),
     (5, "5 - 1 × x", "5 - x"),
+    (5, "10 - 1/2 × x/3", "10 - (1/6)x"),
+    (5, "2 × (-3/4)", "-3/2"),
+    (5, "10 - 2 × (-3/4)", "23/2"),
+    (5, "10 - 1/2 × (-3/4)", "83/8"),
     (5, "3/2 - (0/4 - 0)", "3/2"),
     (6, "3 - 5", "-2"),
     (6, "0.1 + 0.2", "3/10"),

@@ -6,14 +6,14 @@
 set -e
 
 awk -v count=300000 -f "$(dirname "$0")/room.awk" > sheet
-expected='2400321663 129832268'
+expected='1947230734 129821625'
 
 "$PROGRAM" solve sheet > solutions
 test "$(cksum < solutions)" = "$expected"
 
 # This one leaves out decimal exercises' results, so it doesn't change with how those are written.
 awk '/^Exercise/ { is_decimal = /\./ } !(is_decimal && /^  Result/)' solutions > rest
-test "$(cksum < rest)" = '482425510 129417758'
+test "$(cksum < rest)" = '2122881308 129407115'
 rm solutions rest
 
 test "$(cat sheet | "$PROGRAM" solve | cksum)" = "$expected"
