@@ -1137,3 +1137,53 @@ test "grades 4 and 5 keep a subtraction's sign in front of the product" with sce
     expect run_command("solve", input: input) == CommandResult { stdout }
   })
 }
+
+test "an exercise that hides a division by 0 ends as undefined" with scenarios {
+  input = """
+    grade 5
+    0 × (6 ÷ (5^0 - 1))
+    0 × (6 ÷ (5^0 + 1))
+    0 × (6 ÷ (5^0 - 1)) = 0
+    x + 0 × (6 ÷ (5^0 - 1)) = 2
+    grade 7
+    (2^(-1) - 0.5)^0 + 1/x
+    grade 3
+    6 ÷ (1/2 - 1/2)
+    """
+  stdout = """
+    Exercise 1 (grade 5): 0 × (6 ÷ (5^0 - 1))
+          0 * 6/(5^0 - 1)
+       1. 0   [multiplying by 0 gives 0]
+      Result: undefined, because it divides by 0 or has 0^0
+
+    Exercise 2 (grade 5): 0 × (6 ÷ (5^0 + 1))
+          0 * 6/(5^0 + 1)
+       1. 0   [multiplying by 0 gives 0]
+      Result: 0
+
+    Exercise 3 (grade 5): 0 × (6 ÷ (5^0 - 1)) = 0
+          0 * 6/(5^0 - 1) = 0
+       1. 0 = 0   [multiplying by 0 gives 0]
+      Result: undefined, because it divides by 0 or has 0^0
+
+    Exercise 4 (grade 5): x + 0 × (6 ÷ (5^0 - 1)) = 2
+          x + 0 * 6/(5^0 - 1) = 2
+       1. x + 0 = 2   [multiplying by 0 gives 0]
+       2. x = 2       [adding 0 changes nothing]
+      Rejected: x = 2, since the exercise is undefined there.
+      Result: no solution
+
+    Exercise 5 (grade 7): (2^(-1) - 0.5)^0 + 1/x
+          (2^(-1) - 1/2)^0 + 1/x
+       1. 1 + 1/x   [a nonzero base to the power 0 is 1]
+      Result: undefined, because it divides by 0 or has 0^0
+
+    Exercise 6 (grade 3): 6 ÷ (1/2 - 1/2)
+          6/(1/2 - 1/2)
+      Result: undefined, because it divides by 0 or has 0^0
+
+    """
+  with_tool(() => {
+    expect run_command("solve", input: input) == CommandResult { stdout }
+  })
+}
