@@ -530,9 +530,33 @@ fn plain_answer(value: Fraction, is_decimal: Bool) -> Text {
   if value.sign() < 0 { "-{digits}" } else { digits }
 }
 
+// Returns none for a part with a letter, a root or too large a power.
+fn constant_sign(tree: Tree) -> Int? {
+  zero = Fraction.whole(0)
+  if not tree.is_constant() or meets_root_or_large_power(tree, 'x', zero) { return none }
+  value_at(tree, 'x', zero)?.sign()
+}
+
+fn hides_division_by_zero(tree: Tree) -> Bool {
+  tree.everything().any(part => match part {
+    :node(:quotient, [_, bottom]) => constant_sign(bottom) == 0
+    :node(:power, [base, n]) => constant_sign(base) == 0 and constant_sign(n) is some(-1 | 0)
+    else => false
+  })
+}
+
 // Returns the lines that end a finished solution, without any proviso, or none if its last line is
 // the result.
 fn plain_ending(exercise: Tree, last: Tree, grade: u8, is_decimal: Bool) -> Text? {
+  ending = equation_ending(exercise, last, grade, is_decimal)
+  if ending?.contains("every") != false and hides_division_by_zero(exercise) {
+    return "  Result: undefined, because it divides by 0 or has 0^0"
+  }
+
+  ending
+}
+
+fn equation_ending(exercise: Tree, last: Tree, grade: u8, is_decimal: Bool) -> Text? {
   :node(:equation, [left, right]) = exercise else return none
   found = exercise.everything().filter_map(part => if part is :letter(own) { own } else { none })
   [x] = Set.of(found).keys() else return none
@@ -554,26 +578,7 @@ fn plain_ending(exercise: Tree, last: Tree, grade: u8, is_decimal: Bool) -> Text
   }
 
   name = Char(x)
-  if is_always_true {
-    zero = Fraction.whole(0)
-    never_has_value = exercise.everything().any(part => {
-      probe = if part is :node(:quotient, [_, bottom]) {
-        build(:quotient, [bottom, bottom])
-      } else {
-        part
-      }
-
-      probe.is_constant()
-        and not meets_root_or_large_power(probe, x, zero)
-        and value_at(probe, x, zero) is none
-    })
-
-    if never_has_value {
-      return "  Result: undefined, because it divides by 0 or has 0^0"
-    }
-
-    return "  Result: every {name} is a solution"
-  }
+  if is_always_true { return "  Result: every {name} is a solution" }
 
   if values.any(value => meets_root_or_large_power(exercise, x, value)) { return none }
 

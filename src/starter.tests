@@ -169,6 +169,23 @@ test "a result's provisos hold just where its exercise has a value" (seed: u32) 
   }
 }
 
+// The leap is false, and hides all that it can.
+test "with any rules, a result is undefined just if its parts with no letters leave it no value" (
+  seed: u32,
+) {
+  var rng = random.new(seed), worksheet = Worksheet(Limits {})
+  leap = rule_text.parse("leap (grades 3+): a -> 7 if a is not number")
+  var lines = Sheet(if rng.chance(0.8) { book() } else { leap }, u8(rng.below(10)))
+  forms: List<Str> = ["_", "0 × (_)", "(_)^0", "x/(_) + 1/y", "0 × (_) = 0", "x + 0/(_) = y"]
+  for _ in 0..20 {
+    part = samples.expression(edit rng, ["0", "1", "1", "2", "-1", "1 - 1"], 1 + rng.below(3))
+    exercise = samples.pick(edit rng, forms).replace("_", part)
+    printed = solving.printed(edit worksheet, lines.jobs("{exercise}\n"))
+    expect (exercise, printed.contains("Result: undefined"))
+      == (exercise, not has_value(exercise, List.filled(26, Fraction.whole(1))))
+  }
+}
+
 test "arithmetic ends in one number" (seed: u32) {
   var rng = random.new(seed)
   machine = compiler.compile(book(), 8)

@@ -96,3 +96,27 @@ test "every x has the right proviso, even if an exponent has a long power in it"
   (exponent, proviso) = each(("0 * 10^30", ", provided that x isn't 0"), ("-(1 - 10^30)", ""))
   expect ending("x + x^({exponent}) = 7", "0 = 0") == "Result: every x is a solution{proviso}"
 }
+
+const undefined = "Result: undefined, because it divides by 0 or has 0^0"
+
+test "a hidden division by 0 takes the place of an unchecked result, and of no other ending" {
+  (exercise, last, expected) = each(
+    ("x + 1/(1 - 1) = 7", "a = 2^(1/2)", undefined),
+    ("x + 2^(1/2)/(1 - 1) = 7", "a = 1", undefined),
+    ("x + y/(1 - 1) = 7", "no solution", undefined),
+    ("x + 1/(1 - 1) = 7", "no solution", "Result: no solution"),
+    ("x + 1/(1 - 1) = 7", "-a = 5", not_solved),
+  )
+  expect ending(exercise, last) == expected
+}
+
+test "0 to a power that isn't positive is undefined, however either is written" {
+  part = each("(1 - 1)^(-1/2)", "0^(1 - 2)", "(-0)^(-0)", "(0^2)^(-(10^30))", "2^(1/2 + 0^(1 - 1))")
+  expect ending("3 + {part} = 7", "0 = 0") == undefined
+}
+
+test "a part with a root, too large a power or a letter is taken not to be 0" {
+  part = each("1/(4^(1/2) - 2)", "(0^(1/2))^0", "1/(0 * 9^99999)", "0^(2 - 1)", "0^(4^(1/2) - 2)")
+  expect ending("3 + {part} = 7", "0 = 0") == "Result: 0 = 0"
+  expect ending("y + {part}/(0x) = 7", "0 = 0").starts_with("Result: 0 = 0, provided that ")
+}
