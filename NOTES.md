@@ -38,6 +38,8 @@ None.
 19. A rule for a product that applies where the product is added also applies where it's subtracted.
 20. Below grade 6, the starter rules never move a subtraction's minus sign onto a number inside the
     product that's subtracted.
+21. An expression with no letters, whole exponents and no value never gets a number as its result,
+    unless a power in it is too large to work out.
 
 ## Other rules that a user would notice
 
@@ -80,8 +82,8 @@ None.
 - An exponent is fractional if it has no letters and works out to a number that isn't whole. In a
   check, any such power is a root, even `4^(1/2)`, and a power is too large past `--max-size` digits.
   If checking any value meets one, nothing is checked, whatever else is undefined or doesn't fit.
-- An equation whose sides come out equal ends as "undefined", and not in "every x", if a part with no
-  letters makes it divide by 0 or have 0^0, as in `0 * x/(1/2 - 1/2) = 0` at grade 3.
+- In looking for a hidden division by 0, a divisor or an exponent with a letter isn't worked out, even
+  `0x`. An exponent with a root or too large a power is taken to be positive.
 - Before "factor", grade 9 clears a quadratic's fractions, divides out its common factor and moves
   every term to the left. A double root is factored as `(x - 1)(x - 1)`. With no x term, it takes
   square roots instead. If the roots are irrational, the number is left on the right.

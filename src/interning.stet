@@ -32,8 +32,8 @@ const last_rank: u8 = 255
 // A term has these if any part of it does.
 const letter_flag: u8 = 1
 const undefined_flag: u8 = 2
-const letter_divisor_flag: u8 = 4
-const inherited_flags = letter_flag | undefined_flag | letter_divisor_flag
+const doubtful_divisor_flag: u8 = 4
+const inherited_flags = letter_flag | undefined_flag | doubtful_divisor_flag
 
 // These say that it's written with a minus sign in front, or that it begins with a positive number.
 const minus_flag: u8 = 8
@@ -282,7 +282,10 @@ inline fn Store.describe(
       if kind is :power and @kind(parts[0]) is :letter { node.rank = @node(parts[0]).rank }
       if @possible_divisor(kind, parts) is some(divisor) {
         node.flags |= flag_if(divisor == zero and @kind(parts[1]) is :number, undefined_flag)
-        node.flags |= flag_if(@has_letter(divisor), letter_divisor_flag)
+        node.flags |= flag_if(
+          divisor == zero or @kind(divisor) is not :number,
+          doubtful_divisor_flag,
+        )
       }
     }
     else => {}

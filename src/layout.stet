@@ -94,7 +94,7 @@ pub simd fn write(
   }
 
   out.size = put(edit page, at, "\n")
-  if step_count > 0 and exercise.parts().any(part => store.may_divide_by_letter(part)) {
+  if step_count > 0 and exercise.parts().any(part => store.may_divide_by_zero(part)) {
     out.size -= 1
     write_provisos(store, edit writer, provisos.divisors(store, exercise.parts()), edit out)
     out.add("\n")

@@ -15,7 +15,7 @@ pub fn divisors(store: Store, exercise: [Term], max_digits: Int = quick_digits) 
 }
 
 fn add_divisors(store: Store, term: Term, max_digits: Int, edit found: List<Term>) {
-  if not store.may_divide_by_letter(term) { return }
+  if not store.may_divide_by_zero(term) { return }
 
   (kind, parts) = (store.kind(term), store.children(term))
   if store.possible_divisor(kind, parts) is some(divisor)

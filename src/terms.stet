@@ -206,8 +206,8 @@ pub fn Store.is_too_deep(self, term: Term) -> Bool { @node(term).depth > max_nes
 // Says whether any part of the term divides by 0, or raises 0 to a power that isn't positive.
 pub fn Store.is_undefined(self, term: Term) -> Bool { @node(term).has(undefined_flag) }
 
-// Says whether any part of the term has a possible divisor with a letter in it.
-pub fn Store.may_divide_by_letter(self, term: Term) -> Bool { @node(term).has(letter_divisor_flag) }
+// Says whether any part of the term has a possible divisor that's 0 or isn't a number.
+pub fn Store.may_divide_by_zero(self, term: Term) -> Bool { @node(term).has(doubtful_divisor_flag) }
 
 // Returns what a term with these parts may divide by: the bottom of a quotient, or the base of a
 // power whose exponent isn't a positive number.

@@ -1,6 +1,7 @@
-// Says how an equation in one letter ends, once no rule applies to it.
+// Says how an exercise ends, once no rule applies to it.
 //
-// A teacher's rules needn't be true, so each value that they reach is put into the exercise itself.
+// A teacher's rules needn't be true, so each value that they reach for an equation's one letter is
+// put into the exercise itself.
 import ./fraction { Fraction }
 import ./lines { Line }
 import ./provisos
@@ -9,7 +10,7 @@ import ./terms { Kind, Store, Term }
 pub type Verdict =
   | not_solved
   | always(letter: u8, divisors: List<Term>)
-  // The sides came out equal, but only because a rule dropped a part that has no value.
+  // The exercise has no value, though no step showed that.
   | undefined
   | misfit(letter: u8, Fraction)
   // Both lists ascend, without repeats.
@@ -18,6 +19,19 @@ pub type Verdict =
 // Returns none if the last line has to stand as the result, unchecked.
 pub fn judge(store: Store, exercise: Line, last: Line, max_digits: Int) -> Verdict? {
   // Whatever the rules did, a checked result has only values that fit the exercise.
+  claim if result is some(:checked(_, _, solutions)) {
+    every value in solutions { try_value(store, exercise, value, max_digits) is :fits }
+  }
+
+  verdict = judge_equation(store, exercise, last, max_digits)
+  if verdict is none | some(:always(_, _)) and never_has_value(store, exercise, max_digits) {
+    return :undefined
+  }
+
+  verdict
+}
+
+fn judge_equation(store: Store, exercise: Line, last: Line, max_digits: Int) -> Verdict? {
   claim if result is some(:checked(_, _, solutions)) {
     every value in solutions { try_value(store, exercise, value, max_digits) is :fits }
   }
@@ -34,7 +48,6 @@ pub fn judge(store: Store, exercise: Line, last: Line, max_digits: Int) -> Verdi
   }
 
   if reached.has_equal_numbers {
-    if exercise.parts().any(side => never_has_value(store, side, max_digits)) { return :undefined }
     return :always(letter, provisos.divisors(store, exercise.parts(), max_digits))
   }
 
@@ -91,20 +104,45 @@ fn has_fractional_exponent(store: Store, term: Term) -> Bool {
   parts.any(part => has_fractional_exponent(store, part))
 }
 
-// A proviso only names divisors that have letters, so it would miss the 0 in x/(1/2 - 1/2).
-fn never_has_value(store: Store, term: Term, max_digits: Int) -> Bool {
-  (parts, zero) = (store.children(term), Fraction.whole(0))
-  is_undefined = match store.kind(term) {
-    :quotient if not store.has_letter(parts[1]) =>
-      value_at(store, parts[1], zero, max_digits) == zero
-    :power if not store.has_letter(term) => value_at(store, term, zero, max_digits) is none
-    else => false
-  } catch _ {
-    false
+// Says whether parts with no letters make the exercise divide by 0, or raise 0 to a power that
+// isn't positive. A rule may have dropped them, or the grade may have no rule to work them out.
+fn never_has_value(store: Store, exercise: Line, max_digits: Int) -> Bool {
+  for part in exercise.parts() {
+    if not store.may_divide_by_zero(part) { continue }
+    _ = test_divisors(store, part, false, max_digits) catch NoValue(_) { return true }
   }
 
+  false
+}
+
+data NoValue {}
+
+// Fails if any divisor in the term works out to 0. So that each part is worked out at most once, it
+// also returns the term's value, if that `is_needed` and has no letter, root or too large a power.
+fn test_divisors(store: Store, term: Term, is_needed: Bool, max_digits: Int) -> Fraction? {
+  (kind, parts) = (store.kind(term), store.children(term))
+  calculates = is_needed and not store.has_letter(term)
+  if not calculates and not store.may_divide_by_zero(term) { return none }
+  if kind is :number { return store.value(term) }
+
+  may_be_reciprocal = kind is :power and store.possible_divisor(kind, parts) is not none
+
   // allow(deep-input): an exercise is at most `max_nesting` deep
-  is_undefined or parts.any(part => never_has_value(store, part, max_digits))
+  var total = test_divisors(store, parts[0], calculates or may_be_reciprocal, max_digits)
+  for part in parts[1..] {
+    raises_zero = kind is :power and total?.sign() == 0
+    next = test_divisors(store, part, calculates or raises_zero or kind is :quotient, max_digits)
+    if kind is :quotient and next?.sign() == 0 { fail NoValue {} }
+    if raises_zero and next is some(exponent) and exponent.sign() <= 0 { fail NoValue {} }
+
+    total = if calculates and total is some(a) and next is some(b) {
+      apply(kind, a, b, max_digits) catch _ { none }
+    } else {
+      none
+    }
+  }
+
+  if kind is :negation { total?.negated() } else { total }
 }
 
 fn check(

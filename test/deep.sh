@@ -68,6 +68,11 @@ echo 'r (grade 9): a + b -> [a + b]' > add.rules
 quotient=$(nest '' '(1 + 1)' '/x' 799)
 check "$quotient" 0 "Result: $(nest '(' '2/x' ')/x' 798), provided that x isn't 0" --rules add.rules
 
+# No step shows the 0 at the bottom of these, and every level is a divisor to work out.
+undefined='Result: undefined, because it divides by 0 or has 0^0'
+check "$(nest '1/(' '2 * 3 - 6' ')' 798)" 0 "$undefined" --rules add.rules
+check "$(nest '(' '2 * 3 - 6' ')^(-1)' 798)" 0 "$undefined" --rules add.rules
+
 # An equation's answer is checked at every level, and so are the sides that came out equal.
 check "$(nest '(' 'x' ')^1' 799) = 1" 0 'Result: x = 1'
 check "$(nest '' 'x' '/1' 799) = x" 0 'Result: every x is a solution'
