@@ -1187,3 +1187,24 @@ test "an exercise that hides a division by 0 ends as undefined" with scenarios {
     expect run_command("solve", input: input) == CommandResult { stdout }
   })
 }
+
+test "a heading with a combining mark ends the grade" with scenarios {
+  input = "grade 9\n2 + 3\nU\u{308}bungen\n3 - 5\ngrade 9\nअभ्यास\n3 - 5\ngrade 1\n2 + 2\n"
+  stdout = """
+    Exercise 1 (grade 9): 2 + 3
+          2 + 3
+       1. 5   [add]
+      Result: 5
+
+    Exercise 4 (grade 1): 2 + 2
+          2 + 2
+       1. 4   [add]
+      Result: 4
+
+    """
+  with_tool(() => {
+    outcome = run_command("solve", input: input)
+    expect (outcome.exit_code, outcome.stdout) == (1, stdout)
+    expect outcome.stderr.count("this looks like a heading") == 2
+  })
+}
