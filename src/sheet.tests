@@ -1,4 +1,5 @@
 import random { Rng }
+import unicode
 import ./samples
 
 // Returns the grade of an exercise below the line, where grade 9 was set above it.
@@ -53,7 +54,7 @@ test "any other line leaves the grade as it was" (seed: u32) {
 
 test "a line is a heading just if it begins with four letters that no bracket follows" (seed: u32) {
   var rng = random.new(seed)
-  letters = ["x", "y", "K", "x", "y", "K", "g", "R", "é", "Ж"]
+  letters = ["x", "y", "K", "x", "y", "K", "g", "R", "é", "Ж", "\u{308}", "\u{93e}"]
   indent = samples.pick(edit rng, ["", "", "", "  ", "\t", "\u{a0}", "\u{feff}"])
   for count in 0..=7 {
     word = List.filled_by(count, _ => samples.pick(edit rng, letters)).join("")
@@ -71,6 +72,23 @@ test "a line is a heading just if it begins with four letters that no bracket fo
       expect (line, is_reported, position.exercise_count, position.grade)
         == if is_heading { (line, true, 0, none) } else { (line, false, 1, 9) }
     }
+  }
+}
+
+test "a word of any alphabet's letters and marks ends the grade, however it's stored" (seed: u32) {
+  var rng = random.new(seed)
+  word = List
+    .filled_by(4 + rng.below(3), _ => {
+      category = samples.pick(edit rng, ["Lu", "Ll", "Lo", "Mn", "Mc", "Me"])
+      ranges = unicode.category_ranges(category) else panic("it's a category")
+      at = 2 * rng.below(ranges.size / 2)
+      code = ranges[at] + rng.below(ranges[at + 1] - ranges[at] + 1)
+      "{Char.of(u32(code)) else panic("it's a character")}"
+    })
+    .join("")
+
+  for line in [word, unicode.nfd(word), "{word} 3"] {
+    expect (line, grade_after(line)) == (line, none)
   }
 }
 
