@@ -97,7 +97,7 @@ None.
 - `--grade` applies only until the first `grade` line. After a mistyped `grade` line, exercises are
   refused until the next good one. That's any line with "grade" in it outside a comment, in any
   capitals and with up to one slip, as in `Garde 3` or `3rd grade`.
-- A heading's letters may be of any alphabet, so `Übungen` is one.
+- A heading's letters may be of any alphabet, so `Übungen` and `अभ्यास` are headings.
 - A line of a sheet or a rule file may end in LF, CR LF or CR.
 - `pack` knows its own files by their first four bytes, so it replaces one that's damaged. It refuses a
   file that it can't read, and the one that `--rules` names.

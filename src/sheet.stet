@@ -70,8 +70,13 @@ const min_heading_letters = 4
 fn is_heading(line: Str) -> Bool {
   // Joining two files can leave a byte-order mark, which is as invisible as a space.
   text = unicode.trim_where(line, c => c.is_space() or c == '\u{feff}')
-  (word, rest) = unicode.split_prefix_where(text, unicode.is_letter)
+  (word, rest) = unicode.split_prefix_where(text, is_letter_or_mark)
   word.char_count() >= min_heading_letters and rest.get(0) is not some('(' | '[')
+}
+
+// An accent may be stored apart from its letter, and many alphabets write their vowels as marks.
+fn is_letter_or_mark(c: Char) -> Bool {
+  unicode.is_letter(c) or unicode.category(c) is :nonspacing_mark | :spacing_mark | :enclosing_mark
 }
 
 const grade_word = "grade".char_list()
