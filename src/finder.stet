@@ -337,6 +337,8 @@ fn Finder.rewrite_without_minus(
   signed: Rewrite?,
 ) -> Rewrite? {
   claim store.extends(old store) and @findings == old @findings
+
+  // The match with the sign only gives way to a better one.
   claim if signed is some(first) {
     result is some(best) and (best == first or best.beats(first))
   }
@@ -349,6 +351,9 @@ fn Finder.rewrite_without_minus(
   @factors = factors
 
   found = rewritten else return signed
-  if signed is some(first) and not found.beats(first) { return signed }
+  if signed is some(first) and (first.waits, first.rule) <= (found.waits, found.rule) {
+    return signed
+  }
+
   Rewrite { ..found, term: found.term.map(term => store.tidy(store.negate(term))) }
 }

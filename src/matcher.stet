@@ -13,7 +13,7 @@ import ./terms { Kind, Store, Term }
 pub data Rewrite { rule: u32, term: Term?, waits: Bool = false }
 
 // A rule that waits gives way to any that doesn't, and otherwise the earlier one wins.
-pub fn Rewrite.beats(self, other: Rewrite) -> Bool {
+pub spec fn Rewrite.beats(self, other: Rewrite) -> Bool {
   if @waits == other.waits { @rule < other.rule } else { other.waits }
 }
 
