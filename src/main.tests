@@ -1208,3 +1208,198 @@ test "a heading with a combining mark ends the grade" with scenarios {
     expect outcome.stderr.count("this looks like a heading") == 2
   })
 }
+
+test "a loop back to the exercise or to a step lists its rules with their grades" with scenarios {
+  mine = """
+    expand (grades 6+): a(b + c) -> ab + ac
+    add (grades 1+): a + b -> [a + b]
+    factor (grade 9): ab + ac -> a(b + c)
+    swap (grade 2): a + b -> b + a
+    """
+  input = "grade 9\n(1 + 2)(m + n)\ngrade 8\n(1 + 2)(m + n)\ngrade 2\nm + n\n"
+  stdout = """
+    Exercise 1 (grade 9): (1 + 2)(m + n)
+          (1 + 2)(m + n)
+       1. 3(m + n)   [add]
+       2. 3m + 3n    [expand]
+       3. 3(m + n)   [factor]
+      Stopped: step 3 returns to step 1. Looping rules:
+          expand (grades 6+): a(b + c) -> ab + ac
+          factor (grade 9): ab + ac -> a(b + c)
+
+    Exercise 2 (grade 8): (1 + 2)(m + n)
+          (1 + 2)(m + n)
+       1. 3(m + n)   [add]
+       2. 3m + 3n    [expand]
+      Result: 3m + 3n
+
+    Exercise 3 (grade 2): m + n
+          m + n
+       1. n + m   [swap]
+      Stopped: step 1 returns to the exercise. Looping rules:
+          swap (grade 2): a + b -> b + a
+
+    """
+  with_tool(() => {
+    scenarios.write_file("mine.rules", mine)
+    expect run_command("solve --rules mine.rules", input: input)
+      == CommandResult { exit_code: 1, stdout }
+  })
+}
+
+test "a limit stops only the solutions that pass it" with scenarios {
+  input = "1 + 2 + 3 + 4\n1 + 2 + 3\n2^40\n5/(3 - 3)\n"
+  stdout = """
+    Exercise 1 (grade 5): 1 + 2 + 3 + 4
+          1 + 2 + 3 + 4
+       1. 3 + 3 + 4   [add]
+       2. 6 + 4       [add]
+      Stopped: still not finished after 2 steps.
+
+    Exercise 2 (grade 5): 1 + 2 + 3
+          1 + 2 + 3
+       1. 3 + 3   [add]
+       2. 6       [add]
+      Result: 6
+
+    Exercise 3 (grade 5): 2^40
+          2^40
+      Stopped: the next step, [work out the power], is too large to write.
+
+    Exercise 4 (grade 5): 5/(3 - 3)
+          5/(3 - 3)
+       1. 5/0   [subtract]
+      Result: undefined, because it divides by 0 or has 0^0
+
+    """
+  with_tool(() => {
+    expect run_command("solve --grade 5 --max-steps 2 --max-size 9", input: input)
+      == CommandResult { exit_code: 1, stdout }
+  })
+}
+
+test "a result has all of its provisos and digits, and is never rounded" with scenarios {
+  input = "grade 8\nx/x + y/y\n2^64\n0.5^10\ngrade 5\n0.1 ÷ 0.3\n"
+  stdout = """
+    Exercise 1 (grade 8): x/x + y/y
+          x/x + y/y
+       1. 1 + y/y   [cancel a nonzero factor]
+       2. 1 + 1     [cancel a nonzero factor]
+       3. 2         [add]
+      Result: 2, provided that x isn't 0 and y isn't 0
+
+    Exercise 2 (grade 8): 2^64
+          2^64
+       1. 18446744073709551616   [work out the power]
+      Result: 18446744073709551616
+
+    Exercise 3 (grade 8): 0.5^10
+          (1/2)^10
+       1. 1/1024   [work out the power]
+      Result: 0.0009765625
+
+    Exercise 4 (grade 5): 0.1 ÷ 0.3
+          (1/10)/(3/10)
+       1. 1/10 * 10/3         [multiply by the reciprocal]
+       2. (1 * 10)/(10 * 3)   [multiply tops and bottoms]
+       3. 10/(10 * 3)         [multiply]
+       4. 10/30               [multiply]
+       5. 1/3                 [simplify the fraction]
+      Result: 1/3
+
+    """
+  with_tool(() => {
+    expect run_command("solve", input: input) == CommandResult { stdout }
+  })
+}
+
+test "a hidden 0 leaves Not solved as it is, and isn't looked for in a root" with scenarios {
+  input = "grade 0\nx + y = 1/(2 × 3 - 6)\nx = 1/(2 × 3 - 6)\n(2 × 3 - 6)^0\ngrade 5\n0 × (6 ÷ (4^(1/2) - 2))\n"
+  stdout = """
+    Exercise 1 (grade 0): x + y = 1/(2 × 3 - 6)
+          x + y = 1/(2 * 3 - 6)
+      Result: undefined, because it divides by 0 or has 0^0
+
+    Exercise 2 (grade 0): x = 1/(2 × 3 - 6)
+          x = 1/(2 * 3 - 6)
+      Not solved: no rule for grade 0 goes further.
+
+    Exercise 3 (grade 0): (2 × 3 - 6)^0
+          (2 * 3 - 6)^0
+      Result: undefined, because it divides by 0 or has 0^0
+
+    Exercise 4 (grade 5): 0 × (6 ÷ (4^(1/2) - 2))
+          0 * 6/(4^(1/2) - 2)
+       1. 0   [multiplying by 0 gives 0]
+      Result: 0
+
+    """
+  with_tool(() => {
+    expect run_command("solve", input: input) == CommandResult { stdout }
+  })
+}
+
+test "an exercise that's refused keeps its number, and the rest of the file is worked"
+    with scenarios {
+  typed = "# Monday\r\ngrade 3\r\n6 × 7\r\n1/2x\r\nGarde 1\r\n6 × 7\r\ngrade 1\r\n9 - 4\r\n"
+  stdout = """
+    Exercise 1 (grade 3): 6 × 7
+          6 * 7
+       1. 42   [multiply]
+      Result: 42
+
+    Exercise 4 (grade 1): 9 - 4
+          9 - 4
+       1. 5   [subtract]
+      Result: 5
+
+    """
+  with_tool(() => {
+    scenarios.write_file("sheet.txt", typed)
+    outcome = run_command("solve sheet.txt")
+    expect (outcome.exit_code, outcome.stdout) == (1, stdout)
+    expect outcome.stderr.contains("parentheses")
+  })
+}
+
+test "a teacher's rules are printed tidily, and share their bytecode" with scenarios {
+  mine = """
+    # Mine
+      add(grades 1+):p+q->[p+q]   # sums
+    drop zero (grades 2-5): n+0 -> n if n is number
+    square (grade 7): a^2 -> a*a
+    """
+  tidied = """
+    add (grades 1+): p + q -> [p + q]
+    drop zero (grades 2-5): n + 0 -> n if n is number
+    square (grade 7): a^2 -> a * a
+
+    """
+  listing = """
+    sum:
+        0  pick   r0 -> r1
+        1  test   r1 is number
+        2  pick   r0 -> r2
+        3  fork   6
+        4  test   r2 is number
+        5  accept add: [r1 + r2]
+        6  test   r2 is 0
+        7  accept drop zero: r1
+
+    """
+  with_tool(() => {
+    scenarios.write_file("mine.rules", mine)
+    expect run_command("rules --rules mine.rules") == CommandResult { stdout: tidied }
+    expect run_command("bytecode 2 --rules mine.rules") == CommandResult { stdout: listing }
+  })
+}
+
+test "a bad rule refuses its file, even if it's for another grade" with scenarios {
+  mine = "add (grades 1+): a + b -> [a + b]\nslip (grade 9): a + 0 -> c\n"
+  with_tool(() => {
+    scenarios.write_file("mine.rules", mine)
+    outcome = run_command("solve --grade 1 --rules mine.rules", input: "2 + 3\n")
+    expect (outcome.exit_code, outcome.stdout) == (2, "")
+    expect outcome.stderr.contains("pattern")
+  })
+}
