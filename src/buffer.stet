@@ -22,7 +22,7 @@ fn Buffer.grow(edit self, count: Int) {
   @bytes.grow_to(@size + count + max_spill + min(@size, 4096), 0)
 }
 
-pub fn Buffer.add(edit self, piece: [u8]) {
+pub inline fn Buffer.add(edit self, piece: [u8]) {
   claim @size == old @size + piece.size and @size <= @bytes.size
   claim if old @size <= old @bytes.size { @bytes[..@size] == (old @bytes)[..old @size] + piece }
 

@@ -8,10 +8,11 @@ import ./samples
 import ./solver { Limits }
 import ./solving
 import ./starter
+import ./rule_text
 
 fn compare(book: Book, exercises: [Text], max_steps: Int) {
   machine = compiler.compile(book, 9)
-  var store = copy machine.store, search = Finder(200), writer = Writer()
+  var store = copy machine.store, search = Finder(200), page = Layout()
   var solution = Solution {}
   search.forget(machine)
   for exercise in exercises {
@@ -24,23 +25,13 @@ fn compare(book: Book, exercises: [Text], max_steps: Int) {
       Limits { max_steps, max_size: 200 },
       edit solution,
     )
-    var out = Buffer()
-    write(
-      machine,
-      store,
-      edit writer,
-      12,
-      exercise,
-      solution,
-      is_result: true,
-      :fractions,
-      edit out,
-    )
+    page.out.size = 0
+    page.write(machine, store, 12, exercise, solution)
 
     steps = solving.steps_of(edit store, solution)
     taken = steps.map(step => (step.term, machine.rules[step.rule].name))
-    start = "\nExercise 12 (grade 9): {exercise}\n{plain_writing.steps(store, term, taken)}"
-    expect out.written().utf8_lossy().first_bytes(start.size) == start
+    expect page.out.written().utf8_lossy()
+      == "\nExercise 12 (grade 9): {exercise}\n{plain_writing.steps(store, term, taken)}"
   }
 }
 

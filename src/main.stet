@@ -163,7 +163,7 @@ fn Printer.add(edit self, take pages: List<Page>) {
       }
     }
 
-    if page.has_stopped_solution { @exit_code = 1 }
+    if page.has_failure { @exit_code = 1 }
     if page.rest is some(rest) {
       for more in take work(rest) { @waiting[more.number] = more }
     } else {

@@ -1,5 +1,6 @@
 // Works an exercise one step at a time, until it's finished or has to be stopped.
 import ./compiler { Machine }
+import ./endings { Ending }
 import ./finder { Finder }
 import ./lines { Line }
 import ./returns { Lookout }
@@ -16,8 +17,6 @@ pub type MaxSize = Int where 1 <= it <= largest_max_size
 
 // These stop rules that never finish and never repeat themselves, such as `a -> a + 0`.
 pub data Limits { max_steps: Int = default_max_steps, max_size: MaxSize = default_max_size }
-
-pub type Ending = finished | looped(Loop) | undefined | too_many_steps | too_large(rule: u32)
 
 // `lines` begins with the exercise. The rule `rules[n]`, which is a position in the machine's
 // rules, leads from `lines[n]` to the next.
@@ -68,7 +67,9 @@ inline fn take_steps(
   claim stops_at_first_return(store, solution.lines, solution.rules, result)
 
   // A solution that was cut short is never called finished.
-  claim if result is :finished { last Finder.step returned :finished }
+  claim if result is not :undefined | :looped(_) | :too_many_steps | :too_large(_) {
+    result is :finished and last Finder.step returned :finished
+  }
 
   // Each step is recorded with the rule that the finder used for it.
   claim before Lookout.check(rules: recorded) {

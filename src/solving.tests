@@ -1,8 +1,9 @@
 // Solves exercises for the other tests.
 import ./compiler { Machine }
+import ./endings { Ending }
 import ./finder { Finder }
 import ./sheet { Job }
-import ./solver { Ending, Limits, Solution }
+import ./solver { Limits, Solution }
 import ./terms { Store, Term }
 import ./worksheet { Worksheet }
 

@@ -1,11 +1,12 @@
 import random { Rng }
 import ./compiler { Machine }
+import ./endings { Ending }
 import ./fraction { Fraction }
 import ./reading
 import ./rules { Rule }
 import ./samples
 import ./sheet { Sheet }
-import ./solver { Ending, Limits }
+import ./solver { Limits }
 import ./solving
 import ./terms { Store, Term }
 import ./worksheet { Worksheet }

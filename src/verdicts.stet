@@ -2,49 +2,41 @@
 //
 // A teacher's rules needn't be true, so each value that they reach for an equation's one letter is
 // put into the exercise itself.
+import ./endings { Ending }
 import ./fraction { Fraction }
 import ./lines { Line }
 import ./provisos
 import ./terms { Kind, Store, Term }
 
-pub type Verdict =
-  | not_solved
-  | always(letter: u8, divisors: List<Term>)
-  // The exercise has no value, though no step showed that.
-  | undefined
-  | misfit(letter: u8, Fraction)
-  // Both lists ascend, without repeats.
-  | checked(letter: u8, rejected: List<Fraction>, solutions: List<Fraction>)
-
-// Returns none if the last line has to stand as the result, unchecked.
-pub fn judge(store: Store, exercise: Line, last: Line, max_digits: Int) -> Verdict? {
+// Returns `finished` if the last line has to stand as the result, unchecked.
+pub fn judge(store: Store, exercise: Line, last: Line, max_digits: Int) -> Ending {
   // Whatever the rules did, a checked result has only values that fit the exercise.
-  claim if result is some(:checked(_, _, solutions)) {
+  claim if result is :checked(_, _, solutions) {
     every value in solutions { try_value(store, exercise, value, max_digits) is :fits }
   }
 
-  verdict = judge_equation(store, exercise, last, max_digits)
-  if verdict is none | some(:always(_, _)) and never_has_value(store, exercise, max_digits) {
+  ending = judge_equation(store, exercise, last, max_digits)
+  if ending is :finished | :always(_, _) and never_has_value(store, exercise, max_digits) {
     return :undefined
   }
 
-  verdict
+  ending
 }
 
-fn judge_equation(store: Store, exercise: Line, last: Line, max_digits: Int) -> Verdict? {
-  claim if result is some(:checked(_, _, solutions)) {
+fn judge_equation(store: Store, exercise: Line, last: Line, max_digits: Int) -> Ending {
+  claim if result is :checked(_, _, solutions) {
     every value in solutions { try_value(store, exercise, value, max_digits) is :fits }
   }
 
-  if exercise.kind is not :equation { return none }
+  if exercise.kind is not :equation { return :finished }
 
   var letters = List<u8>()
   for side in exercise.parts() { add_letters(store, side, edit letters) }
-  [letter] = letters else return none
+  [letter] = letters else return :finished
 
   reached = read_off(store, last) else {
     has_root = last.parts().any(part => has_fractional_exponent(store, part))
-    return if has_root { none } else { :not_solved }
+    return if has_root { :finished } else { :not_solved }
   }
 
   if reached.has_equal_numbers {
@@ -145,15 +137,9 @@ fn test_divisors(store: Store, term: Term, is_needed: Bool, max_digits: Int) -> 
   if kind is :negation { total?.negated() } else { total }
 }
 
-fn check(
-  store: Store,
-  exercise: Line,
-  letter: u8,
-  values: [Fraction],
-  max_digits: Int,
-) -> Verdict? {
+fn check(store: Store, exercise: Line, letter: u8, values: [Fraction], max_digits: Int) -> Ending {
   // No value that fits is lost, and only those where the exercise is undefined are rejected.
-  claim if result is some(:checked(_, rejected, solutions)) {
+  claim if result is :checked(_, rejected, solutions) {
     solutions == values.filter(value => try_value(store, exercise, value, max_digits) is :fits)
       and rejected
         == values.filter(value => try_value(store, exercise, value, max_digits) is :undefined)
@@ -165,7 +151,7 @@ fn check(
       :fits => solutions.push(value)
       :undefined => rejected.push(value)
       :differs => if misfit is none { misfit = copy value }
-      :unknown => return none
+      :unknown => return :finished
     }
   }
 

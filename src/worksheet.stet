@@ -2,16 +2,16 @@
 import scan { ParseError }
 import ./buffer { Buffer }
 import ./compiler { Machine }
+import ./endings { Notation }
 import ./finder { Finder }
-import ./layout { Notation }
+import ./layout { Layout }
 import ./reading
-import ./rules { Grade }
+import ./rules { Book, Grade }
 import ./sheet { Batch, Job }
 import ./skimming
 import ./solver { Limits, Solution }
 import ./terms { Store, Term }
-import ./verdicts { Verdict }
-import ./writing { Writer }
+import ./verdicts
 
 // Exercises of one grade have many terms in common. So their terms, steps and text are kept until
 // the grade changes or they take this much, which is little enough to stay in the processor's
@@ -29,8 +29,7 @@ pub type Worksheet {
   grade: Grade? = none,
   store: Store = Store(),
   finder: Finder,
-  writer: Writer = Writer(),
-  out: Buffer = Buffer(),
+  layout: Layout = Layout(),
   pending: List<Term> = [],
   solution: Solution = Solution {},
 }
@@ -51,7 +50,7 @@ pub data Page {
   number: Size,
   pieces: List<Piece> = [],
   text_size: Size = 0,
-  has_stopped_solution: Bool = false,
+  has_failure: Bool = false,
   rest: Job? = none,
 }
 
@@ -77,21 +76,17 @@ fn Worksheet.work_batch(edit self, job: Job, batch: Batch, room: Int) -> Page {
   }
 
   var page = Page { number: batch.number }, position = batch.start, at: Size = 0
-  while at < batch.text.size and page.text_size + @out.size <= room {
+  while at < batch.text.size and page.text_size + @layout.out.size <= room {
     line = reading.next_line(batch.text, edit at)
     {
       grade = position.pass(line) else continue
       machine = job.machine else panic("a job with exercises has a machine")
       if machine.grade != grade { panic("a job's exercises all have its grade") }
 
-      verdict = @work_exercise(machine, position.exercise_count, line)
-      page.has_stopped_solution |= verdict is some(:misfit(_, _))
-      if @solution.ending is not :finished {
-        @out.add(layout.other_ending(job.book, machine, @solution))
-        page.has_stopped_solution |= @solution.ending is not :undefined
-      }
+      @work_exercise(job.book, machine, position.exercise_count, line)
+      page.has_failure |= @solution.ending.is_failure()
     } catch e {
-      page.take_text(edit @out)
+      page.take_text(edit @layout.out)
       page.pieces.push(:mistake(ParseError { ..e, line: position.line_number }))
     }
   }
@@ -101,7 +96,7 @@ fn Worksheet.work_batch(edit self, job: Job, batch: Batch, room: Int) -> Page {
     page.rest = job.with_only(rest)
   }
 
-  page.take_text(edit @out)
+  page.take_text(edit @layout.out)
   page
 }
 
@@ -110,49 +105,39 @@ fn Worksheet.reserve(edit self) {
   term_count = @room.store_bytes / terms.node_bytes + terms.preset_count
   @store.reserve(term_count)
   @finder.reserve(term_count)
-  @writer.reserve(term_count, @room.store_bytes)
-  @out.bytes.reserve(@room.store_bytes)
+  @layout.writer.reserve(term_count, @room.store_bytes)
+  @layout.out.bytes.reserve(@room.store_bytes)
 }
 
-// Returns the verdict, if that's how the solution ends.
-fn Worksheet.work_exercise(edit self, machine: Machine, number: Size, line: [u8]) -> Verdict? {
-  used = @store.byte_count() - machine.store.byte_count() + @writer.text.size
+inline fn Worksheet.work_exercise(
+  edit self,
+  book: Book,
+  machine: Machine,
+  number: Size,
+  line: [u8],
+) {
+  used = @store.byte_count() - machine.store.byte_count() + @layout.writer.text.size
   if @grade != machine.grade or used > @room.store_bytes {
     if @grade is none { @reserve() }
     @grade = machine.grade
     @store.reset_to(machine.store)
     @finder.forget(machine)
-    @writer.forget(@store)
+    @layout.writer.forget(@store)
   }
 
   exercise = skimming.skim(line, edit @store, edit @pending)
     else reading.parse(line.utf8_lossy(), edit @store)
   solver.solve(machine, edit @store, edit @finder, exercise, @limits, edit @solution)
-
-  (first, last) = (@solution.lines[0], @solution.lines[@solution.rules.size])
-  is_finished = @solution.ending is :finished
-  verdict = if is_finished { verdicts.judge(@store, first, last, @limits.max_size) } else { none }
+  if @solution.ending is :finished {
+    (first, last) = (@solution.lines[0], @solution.lines[@solution.rules.size])
+    @solution.ending = verdicts.judge(@store, first, last, @limits.max_size)
+  }
 
   // What could be read has only whole characters, so this is UTF-8.
   heading = line.cut('#').0.trim()
-  is_result = is_finished and verdict is none
+  @layout.write(machine, @store, number, heading, @solution)
 
   // In an exercise that could be read, a point can only be part of a decimal.
   notation: Notation = if heading.has('.') { :decimals } else { :fractions }
-  layout.write(
-    machine,
-    @store,
-    edit @writer,
-    number,
-    heading,
-    @solution,
-    is_result,
-    notation,
-    edit @out,
-  )
-  if verdict is some(found) {
-    layout.write_verdict(machine, @store, edit @writer, found, notation, edit @out)
-  }
-
-  verdict
+  endings.write(book, machine, @store, @solution, notation, edit @layout)
 }
