@@ -5,7 +5,7 @@
 import ./compiler { Machine }
 import ./fraction { Fraction }
 import ./layout { Layout }
-import ./provisos
+import ./divisors
 import ./rule_text
 import ./rules { Book }
 import ./solver { Solution }
@@ -23,7 +23,7 @@ pub type Ending =
   | too_large(rule: u32)
   // These are for an equation in one letter, once no rule applies to it.
   | not_solved
-  | always(letter: u8, divisors: List<Term>)
+  | always(letter: u8, nonzero: List<Term>)
   | misfit(letter: u8, Fraction)
   // Both lists ascend, without repeats.
   | checked(letter: u8, rejected: List<Fraction>, solutions: List<Fraction>)
@@ -72,7 +72,7 @@ pub inline fn write(
         out.add_number(machine.grade)
         out.add(" applies")
       } else if exercise.any(part => store.may_divide_by_zero(part)) {
-        write_provisos(store, provisos.divisors(store, exercise), edit out)
+        write_provisos(store, divisors.with_letters(store, exercise), edit out)
       }
     }
     :undefined => out.add("  Result: undefined, because it divides by 0 or has 0^0")
@@ -88,22 +88,26 @@ pub inline fn write(
     :too_large(rule) =>
       out.add("  Stopped: the next step, [{machine.rules[rule].name}], is too large to write.")
     :not_solved => out.add("  Not solved: no rule for grade {machine.grade} goes further.")
-    :always(letter, divisors) => {
+    :always(letter, nonzero) => {
       out.add("  Result: every {Char(letter)} is a solution")
-      write_provisos(store, divisors, edit out)
+      write_provisos(store, nonzero, edit out)
     }
-    :misfit(letter, value) =>
-      out.add("  Stopped: {value_text(letter, value, notation)} doesn't fit the exercise.")
+    :misfit(letter, value) => {
+      out.add("  Stopped: ")
+      write_value(letter, value, notation, edit out)
+      out.add(" doesn't fit the exercise.")
+    }
     :checked(letter, rejected, solutions) => {
       for value in rejected {
-        shown = value_text(letter, value, notation)
-        out.add("  Rejected: {shown}, since the exercise is undefined there.\n")
+        out.add("  Rejected: ")
+        write_value(letter, value, notation, edit out)
+        out.add(", since the exercise is undefined there.\n")
       }
 
       out.add(if solutions.is_empty() { "  Result: no solution" } else { "  Result: " })
       for at, value in solutions {
         if at > 0 { out.add(" or ") }
-        out.add(value_text(letter, value, notation))
+        write_value(letter, value, notation, edit out)
       }
     }
   }
@@ -111,12 +115,14 @@ pub inline fn write(
   out.add("\n")
 }
 
-fn value_text(letter: u8, value: Fraction, notation: Notation) -> Text {
-  "{Char(letter)} = {notation.decimal(value) else value.text()}"
+fn write_value(letter: u8, value: Fraction, notation: Notation, edit out: Layout) {
+  out.add([letter])
+  out.add(" = ")
+  out.add(notation.decimal(value) else value.text())
 }
 
-fn write_provisos(store: Store, divisors: [Term], edit out: Layout) {
-  for at, divisor in divisors {
+fn write_provisos(store: Store, nonzero: [Term], edit out: Layout) {
+  for at, divisor in nonzero {
     out.add(if at == 0 { ", provided that " } else { " and " })
     out.add_term(store, divisor)
     out.add(" isn't 0")

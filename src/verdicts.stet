@@ -1,12 +1,13 @@
-// Says how an exercise ends, once no rule applies to it.
+// Says how an exercise ends once no rule applies to it, which is mostly by checking an equation.
 //
 // A teacher's rules needn't be true, so each value that they reach for an equation's one letter is
 // put into the exercise itself.
 import ./endings { Ending }
+import ./evaluation { Value }
 import ./fraction { Fraction }
 import ./lines { Line }
-import ./provisos
-import ./terms { Kind, Store, Term }
+import ./divisors
+import ./terms { Store, Term }
 
 // Returns `finished` if the last line has to stand as the result, unchecked.
 pub fn judge(store: Store, exercise: Line, last: Line, max_digits: Int) -> Ending {
@@ -16,7 +17,8 @@ pub fn judge(store: Store, exercise: Line, last: Line, max_digits: Int) -> Endin
   }
 
   ending = judge_equation(store, exercise, last, max_digits)
-  if ending is :finished | :always(_, _) and never_has_value(store, exercise, max_digits) {
+  if ending is :finished | :always(_, _)
+      and divisors.has_zero(store, exercise.parts(), max_digits) {
     return :undefined
   }
 
@@ -40,7 +42,7 @@ fn judge_equation(store: Store, exercise: Line, last: Line, max_digits: Int) -> 
   }
 
   if reached.has_equal_numbers {
-    return :always(letter, provisos.divisors(store, exercise.parts(), max_digits))
+    return :always(letter, divisors.with_letters(store, exercise.parts(), max_digits))
   }
 
   check(store, exercise, letter, reached.values, max_digits)
@@ -88,53 +90,14 @@ fn Reached.add(edit self, store: Store, sides: [Term]) -> Bool {
 
 fn has_fractional_exponent(store: Store, term: Term) -> Bool {
   parts = store.children(term)
-  if store.kind(term) is :power and provisos.exponent_value(store, parts[1])?.is_whole() == false {
+  if store.kind(term) is :power
+      and divisors.exponent_value(store, parts[1]) is :number(exponent)
+      and not exponent.is_whole() {
     return true
   }
 
   // allow(deep-input): a solution's lines are at most `max_nesting` deep
   parts.any(part => has_fractional_exponent(store, part))
-}
-
-// Says whether parts with no letters make the exercise divide by 0, or raise 0 to a power that
-// isn't positive. A rule may have dropped them, or the grade may have no rule to work them out.
-fn never_has_value(store: Store, exercise: Line, max_digits: Int) -> Bool {
-  for part in exercise.parts() {
-    if not store.may_divide_by_zero(part) { continue }
-    _ = test_divisors(store, part, false, max_digits) catch NoValue(_) { return true }
-  }
-
-  false
-}
-
-data NoValue {}
-
-// Fails if any divisor in the term works out to 0. So that each part is worked out at most once, it
-// also returns the term's value, if that `is_needed` and has no letter, root or too large a power.
-fn test_divisors(store: Store, term: Term, is_needed: Bool, max_digits: Int) -> Fraction? {
-  (kind, parts) = (store.kind(term), store.children(term))
-  calculates = is_needed and not store.has_letter(term)
-  if not calculates and not store.may_divide_by_zero(term) { return none }
-  if kind is :number { return store.value(term) }
-
-  may_be_reciprocal = kind is :power and store.possible_divisor(kind, parts) is not none
-
-  // allow(deep-input): an exercise is at most `max_nesting` deep
-  var total = test_divisors(store, parts[0], calculates or may_be_reciprocal, max_digits)
-  for part in parts[1..] {
-    raises_zero = kind is :power and total?.sign() == 0
-    next = test_divisors(store, part, calculates or raises_zero or kind is :quotient, max_digits)
-    if kind is :quotient and next?.sign() == 0 { fail NoValue {} }
-    if raises_zero and next is some(exponent) and exponent.sign() <= 0 { fail NoValue {} }
-
-    total = if calculates and total is some(a) and next is some(b) {
-      apply(kind, a, b, max_digits) catch _ { none }
-    } else {
-      none
-    }
-  }
-
-  if kind is :negation { total?.negated() } else { total }
 }
 
 fn check(store: Store, exercise: Line, letter: u8, values: [Fraction], max_digits: Int) -> Ending {
@@ -161,37 +124,19 @@ fn check(store: Store, exercise: Line, letter: u8, values: [Fraction], max_digit
 type Fit = fits | differs | undefined | unknown
 
 fn try_value(store: Store, exercise: Line, value: Fraction, max_digits: Int) -> Fit {
-  left = value_at(store, exercise.slots[0], value, max_digits) catch _ { return :unknown }
-  right = value_at(store, exercise.slots[1], value, max_digits) catch _ { return :unknown }
-  if left is none or right is none { :undefined } else if left == right { :fits } else { :differs }
+  left = value_at(store, exercise.slots[0], value, max_digits)
+  if left is :unknown { return :unknown }
+
+  match (left, value_at(store, exercise.slots[1], value, max_digits)) {
+    (:number(a), :number(b)) => if a == b { :fits } else { :differs }
+    (_, :unknown) => :unknown
+    else => :undefined
+  }
 }
 
-data HasRoot {}
-
-// Works out the term with `value` for its letter, or returns none if it's undefined there. Fails if
-// it meets a root or too large a power, even beside a part that's undefined.
-fn value_at(store: Store, term: Term, value: Fraction, max_digits: Int) -> Fraction? {
-  (kind, parts) = (store.kind(term), store.children(term))
-  if kind is :letter { return copy value }
-  if kind is :number { return store.value(term) }
-
-  // allow(deep-input): an exercise is at most `max_nesting` deep
-  var total = value_at(store, parts[0], value, max_digits)
-  for part in parts[1..] {
-    next = value_at(store, part, value, max_digits)
-    total = if total is some(a) and next is some(b) { apply(kind, a, b, max_digits) } else { none }
-  }
-
-  if kind is :negation { total?.negated() } else { total }
-}
-
-fn apply(kind: Kind, a: Fraction, b: Fraction, max_digits: Int) -> Fraction? {
-  match kind {
-    :sum => a.plus(b)
-    :product => a.times(b)
-    :quotient => a.divided_by(b)
-    :power if b.is_whole() => a.to_power(b, max_digits)
-    :power => fail HasRoot {}
-    else => panic("an exercise's sides have no other operation")
-  }
+// Works out one side of the exercise, with `value` for its letter.
+fn value_at(store: Store, side: Term, value: Fraction, max_digits: Int) -> Value {
+  evaluation.work_out(store, side, max_digits, part => {
+    if store.kind(part) is :letter { :number(copy value) } else { none }
+  })
 }
