@@ -1,4 +1,4 @@
-// Finds the next step in a term or a line, and takes it.
+// Finds where a line's next step goes, and takes it. The rewriter chooses the rule at each place.
 //
 // Each step is at the deepest place where any rule applies, and at the leftmost of equally deep
 // ones. What a term's next step makes of it is remembered, so a step only searches the terms that
@@ -11,27 +11,24 @@ part places, proofs/finder
 
 import ./compiler { Machine }
 import ./lines { Line }
-import ./matcher { Matcher, Rewrite }
+import ./matcher { Rewrite }
+import ./rewriter { Rewriter }
 import ./rules { Grade }
-import ./runner { Runner }
 import ./terms { Kind, Store, Term }
 
-// `findings` is indexed by term, and is for the rules of `grade`. Storing that here for real made a
-// room's sheet 8% slower, apparently by moving the other fields.
+// `findings` is indexed by term, and is for the rules of `grade`. Only proofs have the grade.
+// Keeping it at run time made a room's sheet 8% slower, apparently by moving the other fields.
 pub type Finder {
   pub readonly grade: ProofOnly<Grade?> = proof_only(none),
-  matcher: Matcher,
-  runner: Runner,
+  rewriter: Rewriter,
   findings: List<Finding> = [],
-  scratch: List<Term> = [],
-  factors: List<Term> = [],
 }
   claim every method except [forget] { @grade == old @grade }
 
 pub fn Finder.new(max_digits: Int) -> Finder {
   claim result.grade is none and every store: Store { result.agrees_with(store) }
 
-  Finder { matcher: Matcher(max_digits), runner: Runner(max_digits) }
+  Finder { rewriter: Rewriter(max_digits) }
 }
 
 pub fn Finder.reserve(edit self, term_count: Int) { @findings.reserve(term_count) }
@@ -90,7 +87,7 @@ pub inline fn Finder.step(
   spec (ranked, inner) = (@findings, priority)
   prove every part in parts { no_step <= priority_of(ranked, part) <= inner }
   if priority < ready and line.count > 1 {
-    match @runner.match_parts(machine.shortcuts, edit store, line.kind, line.parts()) {
+    match @rewriter.match_row(machine, edit store, line.kind, line.parts()) {
       :matched(own) if priority == no_step or not own.waits => {
         if own.later == 0 {
           line.set(store, own.term)
@@ -215,7 +212,8 @@ inline fn Finder.search_pair(
   right = @priority(machine, edit store, second)
   priority = max(left, right)
   if priority < ready
-      and @match_itself(machine, edit store, term, kind, [first, second], priority) is some(own) {
+      and @rewriter.rewrite_pair(machine, edit store, term, kind, [first, second]) is some(rewrite)
+      and own_step(kind, priority, rewrite) is some(own) {
     return own
   }
 
@@ -251,13 +249,10 @@ inline fn Finder.search_any(edit self, machine: Machine, edit store: Store, term
   (priority, position) = unrank(best)
   kind = store.kind(term)
   proof if not children.is_empty() { first_part_decides(@findings, kind, children, position) }
-  if priority < ready {
-    var parts = @scratch.take()
-    parts.clear()
-    for part in store.children(term) { parts.push(part) }
-    own = @match_itself(machine, edit store, term, kind, parts, priority)
-    @scratch = parts
-    if own is some(found) { return found }
+  if priority < ready
+      and @rewriter.rewrite(machine, edit store, term, kind) is some(rewrite)
+      and own_step(kind, priority, rewrite) is some(own) {
+    return own
   }
 
   if priority == no_step { return Finding { priority } }
@@ -278,82 +273,13 @@ inline fn priority_in(kind: Kind, priority: u32) -> u32 {
   if priority < ready and kind is :sum { priority + (ready - waiting) } else { priority }
 }
 
-// Finds the earliest rule that matches the term itself, if it goes before the step with the
-// priority `inner`, which is the best in its parts.
-inline fn Finder.match_itself(
-  edit self,
-  machine: Machine,
-  edit store: Store,
-  term: Term,
-  kind: Kind,
-  parts: [Term],
-  inner: u32,
-) -> Finding? {
+// Returns the step that rewrites a term itself, if it goes before the step with the priority
+// `inner`, which is the best in its parts.
+inline fn own_step(kind: Kind, inner: u32, rewrite: Rewrite) -> Finding? {
   proved require inner < ready
-  claim store.extends(old store) and @findings == old @findings
   claim if result is some(own) { is_own_step(kind, inner, own) }
 
-  var best = @rewrite(machine, edit store, term, kind, parts)
-  if kind is :product and store.has_minus(term) {
-    best = @rewrite_without_minus(machine, edit store, term, best)
-  }
-
-  own = try best
-  if own.waits and inner != no_step { return none }
-  priority = if own.waits { priority_in(kind, waiting) } else { ready }
-  Finding { priority, rule: own.rule, next: own.term else too_large }
-}
-
-// Applies the earliest rule that matches the term as it's stored.
-inline fn Finder.rewrite(
-  edit self,
-  machine: Machine,
-  edit store: Store,
-  term: Term,
-  kind: Kind,
-  parts: [Term],
-) -> Rewrite? {
-  claim store.extends(old store) and @findings == old @findings
-
-  match @runner.match_term(machine.shortcuts, edit store, term, kind, parts) {
-    :no_match => none
-    :matched(quick) => Rewrite {
-      rule: quick.rule,
-      term: quick.applied_to(edit store, term),
-      waits: quick.waits,
-    }
-    :gave_up => @matcher.rewrite(machine.program, edit store, term)
-  }
-}
-
-// The minus sign of 20 - 2 * 7 is stored on the 2, where it hides that from a rule. So this tries
-// 2 * 7, and keeps the sign in front. `signed` is the match with the sign, which wins a tie. A
-// pattern that's just a letter matches both ways or neither, so it never wins here.
-fn Finder.rewrite_without_minus(
-  edit self,
-  machine: Machine,
-  edit store: Store,
-  product: Term,
-  signed: Rewrite?,
-) -> Rewrite? {
-  claim store.extends(old store) and @findings == old @findings
-
-  // The match with the sign only gives way to a better one.
-  claim if signed is some(first) {
-    result is some(best) and (best == first or best.beats(first))
-  }
-
-  unsigned = store.without_minus(product) else panic("the product has a minus sign")
-  var factors = @factors.take()
-  factors.clear()
-  factors.extend(store.children(unsigned))
-  rewritten = @rewrite(machine, edit store, unsigned, :product, factors)
-  @factors = factors
-
-  found = rewritten else return signed
-  if signed is some(first) and (first.waits, first.rule) <= (found.waits, found.rule) {
-    return signed
-  }
-
-  Rewrite { ..found, term: found.term.map(term => store.tidy(store.negate(term))) }
+  if rewrite.waits and inner != no_step { return none }
+  priority = if rewrite.waits { priority_in(kind, waiting) } else { ready }
+  Finding { priority, rule: rewrite.rule, next: rewrite.term else too_large }
 }
