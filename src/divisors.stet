@@ -54,9 +54,13 @@ pub inline fn has_zero(store: Store, exercise: [Term], max_digits: Int) -> Bool 
   false
 }
 
-// `known` has the divisors and exponents that have been worked out. Inner ones come first, so in
-// 1/(1/(1/(2 - 2))) and the like, no part is worked out again for each division around it.
-type ZeroSearch { max_digits: Int, known: Map<Term, Value> = Map() }
+// Inner divisors are worked out first, and remembered, so that none is worked out again for each
+// division around it. Usually only the `latest` is needed, which spares the cost of a map.
+type ZeroSearch {
+  max_digits: Int,
+  latest: (Term, Value)? = none,
+  earlier: Map<Term, Value> = Map(),
+}
 
 fn ZeroSearch.finds_in(edit self, store: Store, term: Term) -> Bool {
   if not store.may_divide_by_zero(term) { return false }
@@ -75,8 +79,14 @@ fn ZeroSearch.finds_in(edit self, store: Store, term: Term) -> Bool {
 inline fn ZeroSearch.sign(edit self, store: Store, term: Term) -> Int? {
   if store.has_letter(term) { return none }
 
-  value = evaluation.work_out(store, term, @max_digits, part => @known.get(part))
+  value = evaluation.work_out(store, term, @max_digits, part => {
+    if @latest?.0 == part { @latest.take()?.1 } else { @earlier.get(part) }
+  })
+
   sign = value.sign()
-  @known[term] = value
+  if replace(edit @latest, (term, value)) is some((other, its_value)) {
+    @earlier[other] = its_value
+  }
+
   sign
 }
