@@ -63,12 +63,10 @@ type ZeroSearch {
 }
 
 fn ZeroSearch.finds_in(edit self, store: Store, term: Term) -> Bool {
-  if not store.may_divide_by_zero(term) { return false }
-
   (kind, parts) = (store.kind(term), store.children(term))
   for part in parts {
     // allow(deep-input): an exercise is at most `max_nesting` deep
-    if @finds_in(store, part) { return true }
+    if store.may_divide_by_zero(part) and @finds_in(store, part) { return true }
   }
 
   divisor = store.possible_divisor(kind, parts) else return false
@@ -76,7 +74,7 @@ fn ZeroSearch.finds_in(edit self, store: Store, term: Term) -> Bool {
 }
 
 // Returns none if the term has a letter, or can't be worked out.
-inline fn ZeroSearch.sign(edit self, store: Store, term: Term) -> Int? {
+fn ZeroSearch.sign(edit self, store: Store, term: Term) -> Int? {
   if store.has_letter(term) { return none }
 
   value = evaluation.work_out(store, term, @max_digits, part => {

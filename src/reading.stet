@@ -172,10 +172,13 @@ fn Reader.fraction(edit self, edit store: Store, is_divisor: Bool = false) -> Te
 
   if @eat_minus() { return store.negate(@fraction(edit store, is_divisor)) }
 
-  var factors: List<Term> = [@power(edit store)]
-  while not is_divisor and @starts_factor() { factors.push(@power(edit store)) }
+  var term = @power(edit store)
+  if not is_divisor and @starts_factor() {
+    var factors: List<Term> = [term]
+    while @starts_factor() { factors.push(@power(edit store)) }
+    term = store.build(:product, factors)
+  }
 
-  var term = store.build(:product, factors)
   while @eat_fraction_bar() {
     bottom = @power(edit store)
     term = @combine(edit store, :quotient, [term, bottom])
