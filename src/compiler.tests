@@ -1,4 +1,5 @@
 import ./rule_text
+import ./samples
 
 const sample = """
   add (grades 1+): a + b -> [a + b]
@@ -44,6 +45,6 @@ test "a machine has just the rules for its grade" {
 }
 
 test "the largest pattern fits in the registers" {
-  book = rule_text.parse("r (grade 1): {"a + ".repeat(252)}b^c -> a")
+  book = samples.book(["{"a + ".repeat(252)}b^c -> a"])
   expect compile(book, 1).listing().contains("-> r254, r255")
 }

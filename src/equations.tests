@@ -1,7 +1,7 @@
 // Draws equations whose solutions are known, and sees how the starter rules end them.
 import random { Rng }
 import ./fraction { Fraction }
-import ./samples
+import ./samples { over }
 import ./sheet { Sheet }
 import ./solver { Limits }
 import ./solving
@@ -24,10 +24,6 @@ fn Pupil.ending(edit self, exercise: Str) -> Text {
 }
 
 const not_solved = "Not solved: no rule for grade 9 goes further."
-
-fn over(top: Int, bottom: Int) -> Fraction {
-  Fraction.whole(top).divided_by(Fraction.whole(bottom)) else panic("a denominator isn't 0")
-}
 
 fn checked_result(roots: [Fraction]) -> Text {
   var listed = copy roots

@@ -38,11 +38,13 @@ test "the earliest rule that matches alone wins, in any order of the terms" (see
 
   listed = List.filled_by(6, at => {
     pattern = some_parts(edit rng, wanted, if rng.chance(0.15) { 3 } else { 2 }).join(joint)
-    "rule {at} (grade 1): {pattern} -> 7"
+    samples.rule("{pattern} -> 7", "rule {at}")
   })
 
-  unused =
-    List.filled_by([0, 0, 58, 59][rng.below(4)], at => "unused (grade 1): a{joint}{100 + at} -> 7")
+  unused = List.filled_by(
+    [0, 0, 58, 59][rng.below(4)],
+    at => samples.rule("a{joint}{100 + at} -> 7", "unused"),
+  )
   padding = List.filled_by([0, 0, 12][rng.below(3)], at => "{Char(u8('A' + at))}")
   var parts = some_parts(edit rng, offered, 2 + rng.below(5)) + padding
   earliest = listed.filter_map(rule => first_rule([rule], parts.join(joint))).first()
@@ -55,7 +57,7 @@ test "the earliest rule that matches alone wins, in any order of the terms" (see
 
 test "the last of many rules is found" {
   count = each(63, 64, 65)
-  listed = List.filled_by(count, at => "rule {at} (grade 1): a + {at} -> a")
+  listed = List.filled_by(count, at => samples.rule("a + {at} -> a", "rule {at}"))
   expect first_rule(listed, "x + {count - 1}") == "rule {count - 1}"
   expect first_rule(listed, "{count - 1} + x + {count - 2}") == "rule {count - 2}"
 }
@@ -72,7 +74,7 @@ test "a rule that applies to a product that's added applies to it when it's subt
     pattern = "a * {some_parts(edit rng, wanted, 1 + rng.below(2)).join(" * ")}"
     replacement = samples.pick(edit rng, ["a", "0", "[a + 1]", "[sqrt(a)]"])
     condition: Text = if rng.chance(0.3) { "" } else { "if {samples.pick(edit rng, conditions)}" }
-    rule = "r (grade 1): {pattern} -> {replacement} {condition}"
+    rule = samples.rule("{pattern} -> {replacement} {condition}")
     product = some_parts(edit rng, offered, 2 + rng.below(3)).join(" * ")
     if first_rule([rule], "20 + {product}") is none { continue }
 

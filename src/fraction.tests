@@ -1,6 +1,4 @@
-fn over(top: Int, bottom: Int) -> Fraction {
-  Fraction.ratio(Integer.from_int(top), Integer.from_int(bottom)) else panic("a zero denominator")
-}
+import ./samples { over }
 
 expect over(6, -8).text() == "-3/4"
 expect over(0, -5).text() == "0"

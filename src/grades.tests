@@ -4,7 +4,7 @@ import random { Rng }
 import ./compiler { Machine }
 import ./fraction { Fraction }
 import ./reading
-import ./samples
+import ./samples { over }
 import ./solver { Limits }
 import ./solving
 import ./starter
@@ -27,10 +27,6 @@ table Topic | first_grade: u8 | multiplies: Bool | has_fractions: Bool | has_neg
 }
 
 data Drawn { text: Text, value: Fraction }
-
-fn over(top: Int, bottom: Int) -> Fraction {
-  Fraction.whole(top).divided_by(Fraction.whole(bottom)) else panic("a denominator isn't 0")
-}
 
 // Small numbers are favored, so that zeros and ones turn up in every position.
 fn Topic.number(self, edit rng: Rng) -> Drawn {

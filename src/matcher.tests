@@ -1,12 +1,10 @@
-import ./compiler
 import ./reading
-import ./rule_text
+import ./samples
 import ./writing
 
 // Returns the winning rule's position and what it makes of the expression.
-fn rewrite(bodies: [Str], expression: Str) -> Text {
-  book = rule_text.parse(bodies.map(body => "r (grade 1): {body}").join("\n"))
-  machine = compiler.compile(book, 1)
+fn rewrite(bodies: [Text], expression: Str) -> Text {
+  machine = samples.machine(bodies)
   var store = machine.store, matcher = Matcher(20)
   term = reading.parse(expression, edit store)
   found = matcher.rewrite(machine.program, edit store, term) else return "no match"
@@ -58,7 +56,10 @@ test "the earliest rule wins, even if a later one matches first" {
 }
 
 test "the earliest rule that waits wins only if no other kind matches" {
-  waiting = ["a + a -> [2a] if nothing else applies", "a + b -> [a + b] if nothing else applies"]
+  waiting: List<Text> = [
+    "a + a -> [2a] if nothing else applies",
+    "a + b -> [a + b] if nothing else applies",
+  ]
   expect rewrite(waiting, "1 + 2 + 2 + 3 + 3") == "0: 1 + 4 + 3 + 3"
   expect rewrite([waiting[0], "a + 3 -> a"], "2 + 2 + 3") == "1: 2 + 2"
 }

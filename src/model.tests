@@ -389,13 +389,13 @@ test "rules for products take the plain solver's steps in a subtracted one" (see
   patterns: List<Str> = ["ab", "ab", "2a", "-2a", "1a", "a * b/c", "a * a", "a(-b)", "2ab", "a"]
   replacements: List<Str> = ["a", "-a", "0", "a + a", "3a", "[3a]", "[-a]", "[sqrt(a)]"]
   conditions: List<Str> = ["a >= 0", "a > 1", "a < 0", "a is not number", "a is constant"]
-  lines = List.filled_by(1 + rng.below(5), _ => {
+  bodies = List.filled_by(1 + rng.below(5), _ => {
     body = "{samples.pick(edit rng, patterns)} -> {samples.pick(edit rng, replacements)}"
     waits = if rng.chance(0.25) { ", nothing else applies" } else { "" }
-    "r (grade 1): {body} if {samples.pick(edit rng, conditions)}{waits}"
+    "{body} if {samples.pick(edit rng, conditions)}{waits}"
   })
 
-  book = rule_text.parse(lines.join("\n"))
+  book = samples.book(bodies)
   factors: List<Str> = ["1", "2", "2", "4", "1/2", "x", "y", "(-2)", "12345678901"]
   for _ in 0..5 {
     product = List.filled_by(2 + rng.below(2), _ => samples.pick(edit rng, factors)).join(" * ")
@@ -439,7 +439,7 @@ test "a long pattern meets a sum of many equal terms" { compare_random_rules(410
 test "a product whose sign changes is put in order" { compare_random_rules(1408812285) }
 
 test "cases that random rules seldom reach take the same steps as in the plain solver" {
-  (bodies, exercise): (List<Str>, Str) = each(
+  (bodies, exercise): (List<Text>, Str) = each(
     (["(a + b)^2 -> a if a > b"], "(1 + 2)^2"),
     (["a -> 0 if a is constant, a is not number"], "1 + 2"),
     (["a + b -> b if nothing else applies", "a/b -> [a/b] if nothing else applies"], "6/2 + x"),
@@ -447,7 +447,7 @@ test "cases that random rules seldom reach take the same steps as in the plain s
     (["a - a -> 0"], "12345678901 + y - 12345678901"),
     (["a - a -> 0"], "x * 12345678901 + y - 12345678901x"),
   )
-  compare(rule_text.parse(bodies.map(body => "r (grade 1): {body}").join("\n")), 1, exercise)
+  compare(samples.book(bodies), 1, exercise)
 }
 
 test "the starter rules take the plain solver's steps with large numbers too" (seed: u16) {

@@ -2,7 +2,6 @@ import random { Rng }
 import ./compiler { Machine }
 import ./matcher { Matcher, Rewrite }
 import ./reading
-import ./rule_text
 import ./samples
 import ./starter
 
@@ -50,7 +49,7 @@ test "a quadratic's shortcuts do all that the machine does" {
   }
 }
 
-fn calculating_rule(edit rng: Rng) -> Text {
+fn calculating_body(edit rng: Rng) -> Text {
   pattern =
     samples.pick(edit rng, ["a + b", "a - b", "ab", "a/b", "a^b", "a = b", "a/b + a", "(a + b)^2"])
   leaves: List<Str> = ["a", "b", "-a", "2", "gcd(a, b)", "lcm(a, b)", "sqrt(a)", "sqrt(a/b)"]
@@ -66,13 +65,13 @@ fn calculating_rule(edit rng: Rng) -> Text {
   ])
 
   other_side = if pattern.has('=') { "= a" } else { "" }
-  "r (grade 1): {pattern} -> [{samples.expression(edit rng, leaves, 2)}] {other_side} if {condition}"
+  "{pattern} -> [{samples.expression(edit rng, leaves, 2)}] {other_side} if {condition}"
 }
 
 test "shortcuts calculate as the machine does, up to the edge of small numbers" (seed: u32) {
   var rng = random.new(seed)
-  lines = List.filled_by(8, _ => calculating_rule(edit rng))
-  machine = compiler.compile(rule_text.parse(lines.join("\n")), 1)
+  bodies = List.filled_by(8, _ => calculating_body(edit rng))
+  machine = samples.machine(bodies)
   numbers: List<Str> = [
     "0", "1", "-1", "2", "-6", "9", "2/3", "-1/2", "46341", "2147483647", "-2147483648", "1/65536",
   ]
@@ -85,13 +84,13 @@ test "shortcuts match an inner sum or product of three parts as the machine does
   var rng = random.new(seed)
   joint = samples.pick(edit rng, [" + ", " * "])
   wanted: List<Str> = ["a", "a", "b", "c", "(-a)", "(-b)", "(a^2)", "(b/c)", "2"]
-  lines = List.filled_by(4, _ => {
+  bodies = List.filled_by(4, _ => {
     parts = List.filled_by(3, _ => samples.pick(edit rng, wanted))
     condition = samples.pick(edit rng, ["", "", "if d is letter", "if a is number"])
-    "r (grade 1): {parts.join(joint)} = d + a -> {parts.join("^")} = d {condition}"
+    "{parts.join(joint)} = d + a -> {parts.join("^")} = d {condition}"
   })
 
-  machine = compiler.compile(rule_text.parse(lines.join("\n")), 1)
+  machine = samples.machine(bodies)
   offered: List<Str> = ["x", "x", "y", "(-x)", "(x^2)", "(1/2)", "2", "2"]
   for _ in 0..30 {
     parts = List.filled_by(2 + rng.below(4), _ => samples.pick(edit rng, offered))
@@ -101,18 +100,18 @@ test "shortcuts match an inner sum or product of three parts as the machine does
 
 test "shortcuts go on through as many screens as the rules need" {
   count = each(64, 65, 127, 128, 200)
-  lines = List.filled_by(count, at => "r (grade 1): a + {at} -> [a - {at}]")
-  machine = compiler.compile(rule_text.parse(lines.join("\n")), 1)
+  bodies = List.filled_by(count, at => "a + {at} -> [a - {at}]")
+  machine = samples.machine(bodies)
   for at in 0..=count { expect compare(machine, "1000 + {at}") == 0 }
 }
 
 test "what has no shortcut is left to the machine" {
-  (bodies, count) = each(
+  (body, count): (Text, Int) = each(
     ("a + b + c -> a", 1),
     ("a + b -> [a + b] if a > b, a < b", 20_000),
     ("a + b -> {"a + ".repeat(300)}b", 1),
     ("a + b -> [{"a + ".repeat(300)}b]", 1),
   )
-  machine = compiler.compile(rule_text.parse("r (grade 1): {bodies}\n".repeat(count)), 1)
+  machine = samples.machine(List.filled(count, body))
   expect compare(machine, "1 + 2 + 3") == 1
 }

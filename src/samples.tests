@@ -1,5 +1,21 @@
-// Random expressions for the other tests.
+// Numbers, rules and random expressions for the other tests.
+import big { Integer }
 import random { Rng }
+import ./compiler { Machine }
+import ./fraction { Fraction }
+import ./rule_text
+import ./rules { Book }
+
+pub fn over(top: Int, bottom: Int) -> Fraction {
+  Fraction.ratio(Integer.from_int(top), Integer.from_int(bottom)) else panic("a zero denominator")
+}
+
+// A body is what comes after a rule's colon. These three make rules for grade 1.
+pub fn rule(body: Str, name: Str = "r") -> Text { "{name} (grade 1): {body}" }
+
+pub fn book(bodies: [Text]) -> Book { rule_text.parse(bodies.map(body => rule(body)).join("\n")) }
+
+pub fn machine(bodies: [Text]) -> Machine { compiler.compile(book(bodies), 1) }
 
 pub fn pick(edit rng: Rng, choices: [Str]) -> Text { choices[rng.below(choices.size)] }
 

@@ -1,13 +1,11 @@
 import random
-import ./compiler
 import ./matcher { Matcher }
 import ./reading
-import ./rule_text
 import ./samples
 
 // Returns whether the rule gets through the screen, and whether it matches.
 fn try_rule(body: Str, expression: Str) -> (Bool, Bool) {
-  machine = compiler.compile(rule_text.parse("r (grade 1): {body}"), 1)
+  machine = samples.machine([body])
   var store = copy machine.store, plain = Matcher(100)
   term = reading.parse(expression, edit store)
   screen = machine.shortcuts.entries[Int(store.kind(term))].screen

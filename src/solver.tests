@@ -1,12 +1,11 @@
 import ./reading
-import ./rule_text
+import ./samples
 import ./solving
 import ./writing
 
 // Returns the expression after each step, and how the solution ended.
-fn work(bodies: [Str], exercise: Str, limits: Limits = Limits {}) -> (Text, Ending) {
-  book = rule_text.parse(bodies.map(body => "r (grade 1): {body}").join("\n"))
-  machine = compiler.compile(book, 1)
+fn work(bodies: [Text], exercise: Str, limits: Limits = Limits {}) -> (Text, Ending) {
+  machine = samples.machine(bodies)
   var store = copy machine.store
   term = reading.parse(exercise, edit store)
   solution = solving.solve(machine, edit store, term, limits)

@@ -1,10 +1,10 @@
 import ./reading
-import ./rule_text
+import ./samples
 import ./writing
 
 // Returns what the end of a rule makes of `a` and `b`, or none if the rule doesn't apply.
 fn apply(ending: Str, a: Str, b: Str) -> Text? {
-  book = rule_text.parse("r (grade 1): a + b -> {ending}")
+  book = samples.book(["a + b -> {ending}"])
   var store = book.store
   places = Map.of_pairs([(store.letter('a'), u8(0)), (store.letter('b'), u8(1))])
   registers = [reading.parse(a, edit store), reading.parse(b, edit store)]

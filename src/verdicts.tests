@@ -1,4 +1,4 @@
-import ./rule_text
+import ./samples
 import ./sheet { Sheet }
 import ./solver { Limits }
 import ./solving
@@ -7,7 +7,7 @@ import ./worksheet { Worksheet }
 // Returns what's printed after a rule has turned the exercise into `last`, which may use its
 // first term as a. The exercise has to be a sum that equals 7.
 fn ending(exercise: Str, last: Str) -> Text {
-  var lines = Sheet(rule_text.parse("r (grade 1): a + b = 7 -> {last}"), 1)
+  var lines = Sheet(samples.book(["a + b = 7 -> {last}"]), 1)
   var worksheet = Worksheet(Limits {})
   printed = solving.printed(edit worksheet, lines.jobs(exercise))
   printed.lines()[3..].map(line => line.trim()).join("\n")
