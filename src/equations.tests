@@ -2,26 +2,8 @@
 import random { Rng }
 import ./fraction { Fraction }
 import ./samples { over }
-import ./sheet { Sheet }
-import ./solver { Limits }
-import ./solving
+import ./solving { Pupil }
 import ./starter
-import ./worksheet { Worksheet }
-
-type Pupil { lines: Sheet, worksheet: Worksheet }
-
-fn Pupil.new(grade: u8) -> Pupil {
-  Pupil { lines: Sheet(starter.book(), grade), worksheet: Worksheet(Limits {}) }
-}
-
-fn Pupil.work(edit self, exercise: Str) -> Text {
-  solving.printed(edit @worksheet, @lines.jobs("{exercise}\n"))
-}
-
-fn Pupil.ending(edit self, exercise: Str) -> Text {
-  printed = @work(exercise)
-  (printed.lines().last() else panic("a solution has an ending")).trim()
-}
 
 const not_solved = "Not solved: no rule for grade 9 goes further."
 
@@ -51,7 +33,7 @@ fn quadratic_ending(a: Int, b: Int, c: Int) -> Text {
 
 // Coefficients of 0, 1 and -1 aren't written, and so have rules of their own.
 test "every small quadratic is solved, unless its roots are irrational" {
-  var pupil = Pupil(9)
+  var pupil = Pupil(starter.book(), 9)
   (a, scale) = (each(-6, -2, -1, 1, 2, 3, 4, 6), each(1, 2, 6))
   for b in -7..=7 {
     for c in -6..=6 {
@@ -103,7 +85,7 @@ fn side(edit rng: Rng) -> Drawn {
 }
 
 test "a quadratic is solved however it's written, and factored with whole numbers" (seed: u32) {
-  var rng = random.new(seed), pupil = Pupil(9)
+  var rng = random.new(seed), pupil = Pupil(starter.book(), 9)
   for _ in 0..20 {
     (left, right, divisor) = (side(edit rng), side(edit rng), 1 + rng.below(3))
     [c, b, a] = [0, 1, 2].map(at => left.amounts[at] - right.amounts[at]) else panic("it has three")
@@ -116,7 +98,7 @@ test "a quadratic is solved however it's written, and factored with whole number
     }
 
     expect (exercise, pupil.ending(exercise)) == (exercise, quadratic_ending(a, b, c))
-    for line in pupil.work(exercise).lines().filter(line => line.ends_with("[factor]")) {
+    for line in pupil.solution(exercise).lines().filter(line => line.ends_with("[factor]")) {
       expect (line, line.has('/') or line.contains("(1x")) == (line, false)
     }
   }
@@ -132,8 +114,8 @@ test "factors are a textbook's, and setting them to 0 is the next step" {
     ("6x^2 = 4x", "x(3x - 2)"),
     ("x^2 + 10000000001x + 10000000000 = 0", "(x + 1)(x + 10000000000)"),
   )
-  var pupil = Pupil(9)
-  printed = pupil.work(exercise)
+  var pupil = Pupil(starter.book(), 9)
+  printed = pupil.solution(exercise)
   at = try printed.lines().find_where(line => line.ends_with("[factor]"))
   expect printed.lines()[at].contains(". {factored} = 0 ")
   expect printed.lines()[at + 1].ends_with("[set each factor to 0]")
@@ -163,7 +145,7 @@ fn Drawn.is_zero_at(self, x: Fraction) -> Bool {
 test "an equation with linear tops and bottoms is solved, unless its roots are irrational" (
   seed: u32,
 ) {
-  var rng = random.new(seed), pupil = Pupil(9)
+  var rng = random.new(seed), pupil = Pupil(starter.book(), 9)
   for _ in 0..20 {
     (left, right) = (quotient(edit rng), quotient(edit rng))
     (p, q) = (product(left.top, right.bottom, ""), product(right.top, left.bottom, ""))

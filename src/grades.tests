@@ -5,18 +5,15 @@ import ./compiler { Machine }
 import ./fraction { Fraction }
 import ./reading
 import ./samples { over }
-import ./solver { Limits }
 import ./solving
 import ./starter
 import ./terms { Store }
 import ./writing
 
-fn answer(machine: Machine, exercise: Str) -> Text {
-  var store = copy machine.store
-  term = reading.parse(exercise, edit store)
-  solution = solving.solve(machine, edit store, term, Limits {})
-  expect (exercise, solution.ending) == (exercise, :finished)
-  writing.to_text(store, solution.steps.last()?.term else term)
+fn finished_answer(machine: Machine, exercise: Str) -> Text {
+  worked = solving.work(machine, exercise)
+  expect (exercise, worked.ending) == (exercise, :finished)
+  worked.answer()
 }
 
 table Topic | first_grade: u8 | multiplies: Bool | has_fractions: Bool | has_negatives: Bool {
@@ -92,7 +89,7 @@ test "each grade works out its own arithmetic, and that of the grades below" (se
   for topic in Topic.all {
     for machine in machines[topic.first_grade..] {
       drawn = topic.sum(edit rng, rng.below(3))
-      expect (machine.grade, drawn.text, answer(machine, drawn.text))
+      expect (machine.grade, drawn.text, finished_answer(machine, drawn.text))
         == (machine.grade, drawn.text, drawn.value.text())
     }
   }
@@ -120,10 +117,7 @@ test "below grade 6, no step shows more signed numbers than its exercise has" (s
       exercise.add(some_factor(edit rng, numbers))
     }
 
-    var store = copy machine.store
-    term = reading.parse(exercise, edit store)
-    for step in solving.solve(machine, edit store, term, Limits {}).steps {
-      line = writing.to_text(store, step.term)
+    for line in solving.work(machine, exercise).steps() {
       expect (machine.grade, exercise, line, signs_shown(line) <= signs_shown(exercise))
         is (_, _, _, true)
     }
@@ -206,7 +200,7 @@ test "from grade 6, like terms are all collected" (seed: u32) {
   var rng = random.new(seed)
   for machine in machines[6..] {
     drawn = linear_sum(edit rng, has_y: true, depth: 1 + rng.below(2))
-    expect (machine.grade, drawn.text, sorted_terms(answer(machine, drawn.text)))
+    expect (machine.grade, drawn.text, sorted_terms(finished_answer(machine, drawn.text)))
       == (machine.grade, drawn.text, sorted_terms(simplest_form(drawn.amounts)))
   }
 }
@@ -228,7 +222,7 @@ test "from grade 6, an equation with x on one side ends in its solution" (seed: 
 
     for (side, value) in sides {
       equation = if rng.chance(0.5) { "{side} = {value.text()}" } else { "{value.text()} = {side}" }
-      expect (machine.grade, equation, answer(machine, equation))
+      expect (machine.grade, equation, finished_answer(machine, equation))
         == (machine.grade, equation, "x = {root.text()}")
     }
   }
@@ -250,7 +244,7 @@ test "from grade 6, a linear equation with x on one side is solved, whatever its
       "{other.text} = {side.text}"
     }
 
-    expect (machine.grade, equation, answer(machine, equation))
+    expect (machine.grade, equation, finished_answer(machine, equation))
       == (machine.grade, equation, "x = {root.text()}")
   }
 }

@@ -6,7 +6,6 @@ import ./reading
 import ./rules { Book }
 import ./samples
 import ./solver { Limits }
-import ./solving
 import ./starter
 import ./rule_text
 
@@ -28,8 +27,10 @@ fn compare(book: Book, exercises: [Text], max_steps: Int) {
     page.out.size = 0
     page.write(machine, store, 12, exercise, solution)
 
-    steps = solving.steps_of(edit store, solution)
-    taken = steps.map(step => (step.term, machine.rules[step.rule].name))
+    taken = List.filled_by(solution.rules.size, at => {
+      (solution.lines[at + 1].to_term(edit store), machine.rules[solution.rules[at]].name)
+    })
+
     expect page.out.written().utf8_lossy()
       == "\nExercise 12 (grade 9): {exercise}\n{plain_writing.steps(store, term, taken)}"
   }

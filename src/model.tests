@@ -10,7 +10,7 @@ import ./rules { Book, Condition, Rule }
 import ./samples
 import ./sheet { Sheet }
 import ./solver { Limits }
-import ./solving
+import ./solving { Pupil }
 import ./starter
 import ./terms { Kind, Store, Term }
 import ./worksheet { Room, Worksheet }
@@ -319,13 +319,11 @@ fn compare(
   limits: Limits = Limits { max_steps: 12, max_size: 60 },
 ) {
   machine = compiler.compile(book, grade)
-  var store = copy machine.store
-  term = reading.parse(exercise, edit store)
-  solution = solving.solve(machine, edit store, term, limits)
+  worked = solving.work(machine, exercise, limits)
 
   allowed = rules_for(book, grade)
-  var tree = tree_of(store, term), seen = List<Text>()
-  for step in solution.steps {
+  var tree = tree_of(worked.store, worked.lines[0]), seen = List<Text>()
+  for at, rule in worked.rules {
     expect not seen.has(tree.spelling(true))
     seen.push(tree.spelling(true))
     best = next_step(book, allowed, tree) else panic("the plain solver has no step here")
@@ -334,12 +332,12 @@ fn compare(
     for product in untidy_products(best.tree) { expect untidy_products(tree).has(product) }
 
     tree = best.tree
-    expect (machine.rules[step.rule], tree_of(store, step.term).spelling(false))
+    expect (machine.rules[rule], tree_of(worked.store, worked.lines[at + 1]).spelling(false))
       == (allowed[best.rule].rule, tree.spelling(false))
   }
 
-  if solution.ending is :finished { expect candidates(book.store, allowed, tree, 0).is_empty() }
-  back_to: Int? = if solution.ending is :looped(found) { found.back_to_step } else { none }
+  if worked.ending is :finished { expect candidates(book.store, allowed, tree, 0).is_empty() }
+  back_to: Int? = if worked.ending is :looped(found) { found.back_to_step } else { none }
   expect back_to == seen.find(tree.spelling(true))
 }
 
@@ -692,12 +690,12 @@ test "with any rules, an equation ends as the plain solver ends it" (seed: u32) 
     leap (grade 1): x + a = b -> {leaps.join(" or ")} if x is letter
     {some_equation_rule(edit rng)}
     """)
-  var lines = Sheet(book, 1), worksheet = Worksheet(sheet_limits)
+  var pupil = Pupil(book, 1, sheet_limits)
   leaves: List<Str> = ["x", "x", "x", "-x", "0", "1", "2", "1/2", "0.5"]
   for _ in 0..10 {
     rest = samples.expression(edit rng, leaves, rng.below(3))
     exercise = "x + {rest} = {samples.expression(edit rng, leaves, rng.below(2))}"
-    mark(book, 1, exercise, solving.printed(edit worksheet, lines.jobs(exercise)).trim())
+    mark(book, 1, exercise, pupil.solution(exercise).trim())
   }
 }
 
@@ -709,10 +707,10 @@ test "decimal arithmetic is answered as the plain solver answers it" (seed: u32)
     work out (grade 1): a/b -> [a/b]
     work out (grade 1): a^b -> [a^b]
     """)
-  var lines = Sheet(book, 1), worksheet = Worksheet(sheet_limits)
+  var pupil = Pupil(book, 1, sheet_limits)
   leaves: List<Str> = ["0", "3", "-2", "1/4", "1/3", "0.0", "2.0", ".5", "-0.04", "12.80"]
   for _ in 0..10 {
     exercise = samples.expression(edit rng, leaves, rng.below(3))
-    mark(book, 1, exercise, solving.printed(edit worksheet, lines.jobs(exercise)).trim())
+    mark(book, 1, exercise, pupil.solution(exercise).trim())
   }
 }

@@ -1,30 +1,12 @@
 import random { Rng }
-import ./compiler { Machine }
-import ./endings { Ending }
+import ./compiler
 import ./fraction { Fraction }
 import ./reading
 import ./rules { Rule }
 import ./samples
-import ./sheet { Sheet }
-import ./solver { Limits }
-import ./solving
+import ./solving { Pupil, work }
 import ./terms { Store, Term }
-import ./worksheet { Worksheet }
 import ./writing { to_text }
-
-// `lines` begins with the exercise, and `labels` has the name of each step's rule.
-data Worked { store: Store, lines: List<Term>, labels: List<Text>, ending: Ending }
-
-fn work(machine: Machine, exercise: Str) -> Worked {
-  var store = machine.store
-  term = reading.parse(exercise, edit store)
-  solution = solving.solve(machine, edit store, term, Limits {})
-  lines = [term] + solution.steps.map(step => step.term)
-  labels = solution.steps.map(step => machine.rules[step.rule].name)
-  Worked { store, lines, labels, ending: solution.ending }
-}
-
-fn Worked.answer(self) -> Text { to_text(@store, @lines[@lines.size - 1]) }
 
 // Works out a term directly, with no rules. An equation's value is its left side minus its right,
 // and that of alternatives is the product of theirs. So both are 0 just where they hold.
@@ -115,8 +97,8 @@ fn is_zero_at(expression: Str, x: Fraction) -> Bool? {
 }
 
 test "at any grade, a checked result or every x has all the solutions and no others" (seed: u32) {
-  var rng = random.new(seed), worksheet = Worksheet(Limits {})
-  var lines = Sheet(book(), u8(if rng.chance(0.5) { 9 } else { rng.below(9) }))
+  var rng = random.new(seed)
+  var pupil = Pupil(book(), u8(if rng.chance(0.5) { 9 } else { rng.below(9) }))
   leaves: List<Str> = ["x", "x", "x", "x^2", "x^(-1)", "x^0", "0", "0", "1", "2", "-1", "1/2"]
   for _ in 0..10 {
     // The samples' own exponents needn't be whole, so their powers are made into quotients.
@@ -125,7 +107,7 @@ test "at any grade, a checked result or every x has all the solutions and no oth
     })
 
     exercise = sides.join(" = ")
-    printed = solving.printed(edit worksheet, lines.jobs("{exercise}\n"))
+    printed = pupil.solution(exercise)
     expect (exercise, printed.contains("Stopped")) == (exercise, false)
     result = printed.cut_text("  Result: ").1?.trim() else continue
     if not exercise.has('x') { continue }
@@ -151,7 +133,7 @@ fn has_value(expression: Str, values: [Fraction]) -> Bool {
 }
 
 test "a result's provisos hold just where its exercise has a value" (seed: u32) {
-  var rng = random.new(seed), lines = Sheet(book(), 8), worksheet = Worksheet(Limits {})
+  var rng = random.new(seed), pupil = Pupil(book(), 8)
   for _ in 0..10 {
     base = samples.pick(edit rng, ["x", "2x", "x - 1", "xy", "1/x", "x/(y + 1)"])
     exponent = samples.expression(edit rng, ["0", "1", "2", "-1", "-2"], rng.below(3))
@@ -159,7 +141,7 @@ test "a result's provisos hold just where its exercise has a value" (seed: u32) 
 
     // Adding 0 makes sure that there's a step.
     exercise = "({base})^({exponent}) {samples.pick(edit rng, ["+", "*", "/"])} y + 0"
-    printed = solving.printed(edit worksheet, lines.jobs("{exercise}\n"))
+    printed = pupil.solution(exercise)
     provisos = printed.cut_text(", provided that ").1 else ""
     divisors = provisos.split_text(" isn't 0").map(each => each.trim().trim_prefix("and "))
     for _ in 0..10 {
@@ -174,14 +156,14 @@ test "a result's provisos hold just where its exercise has a value" (seed: u32) 
 test "with any rules, a result is undefined just if its parts with no letters leave it no value" (
   seed: u32,
 ) {
-  var rng = random.new(seed), worksheet = Worksheet(Limits {})
+  var rng = random.new(seed)
   leap = rule_text.parse("leap (grades 3+): a -> 7 if a is not number")
-  var lines = Sheet(if rng.chance(0.8) { book() } else { leap }, u8(rng.below(10)))
+  var pupil = Pupil(if rng.chance(0.8) { book() } else { leap }, u8(rng.below(10)))
   forms: List<Str> = ["_", "0 × (_)", "(_)^0", "x/(_) + 1/y", "0 × (_) = 0", "x + 0/(_) = y"]
   for _ in 0..20 {
     part = samples.expression(edit rng, ["0", "1", "1", "2", "-1", "1 - 1"], 1 + rng.below(3))
     exercise = samples.pick(edit rng, forms).replace("_", part)
-    printed = solving.printed(edit worksheet, lines.jobs("{exercise}\n"))
+    printed = pupil.solution(exercise)
     expect (exercise, printed.contains("Result: undefined"))
       == (exercise, not has_value(exercise, List.filled(26, Fraction.whole(1))))
   }

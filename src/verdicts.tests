@@ -1,16 +1,11 @@
 import ./samples
-import ./sheet { Sheet }
-import ./solver { Limits }
-import ./solving
-import ./worksheet { Worksheet }
+import ./solving { Pupil }
 
 // Returns what's printed after a rule has turned the exercise into `last`, which may use its
 // first term as a. The exercise has to be a sum that equals 7.
-fn ending(exercise: Str, last: Str) -> Text {
-  var lines = Sheet(samples.book(["a + b = 7 -> {last}"]), 1)
-  var worksheet = Worksheet(Limits {})
-  printed = solving.printed(edit worksheet, lines.jobs(exercise))
-  printed.lines()[3..].map(line => line.trim()).join("\n")
+fn after_leap(exercise: Str, last: Str) -> Text {
+  var pupil = Pupil(samples.book(["a + b = 7 -> {last}"]), 1)
+  pupil.solution(exercise).lines()[3..].map(line => line.trim()).join("\n")
 }
 
 const not_solved = "Not solved: no rule for grade 1 goes further."
@@ -26,16 +21,18 @@ test "the first ending that fits is the one that's printed" {
     ("1 = 2", "Result: no solution"),
     ("no solution", "Result: no solution"),
   )
-  expect ending("x + 2 = 7", last) == expected
+  expect after_leap("x + 2 = 7", last) == expected
 }
 
 test "rejected values and solutions both ascend, without repeats" {
-  expect ending("n + 0/(n(n + 1)) + n^2 - n + 3 = 7", "a = 2 or a = 0 or a = -2 or a = -1 or a = 0")
-    == """
-      Rejected: n = -1, since the exercise is undefined there.
-      Rejected: n = 0, since the exercise is undefined there.
-      Result: n = -2 or n = 2
-      """
+  expect after_leap(
+    "n + 0/(n(n + 1)) + n^2 - n + 3 = 7",
+    "a = 2 or a = 0 or a = -2 or a = -1 or a = 0",
+  ) == """
+    Rejected: n = -1, since the exercise is undefined there.
+    Rejected: n = 0, since the exercise is undefined there.
+    Result: n = -2 or n = 2
+    """
 }
 
 test "a decimal exercise's values are decimals, unless they never end" {
@@ -53,22 +50,22 @@ test "a decimal exercise's values are decimals, unless they never end" {
         """,
     ),
   )
-  expect ending(exercise, last) == expected
+  expect after_leap(exercise, last) == expected
 }
 
 test "a proviso or an unchecked result stays in fractions" {
-  expect ending("x + 1/(x - 0.5) = 7", "0 = 0")
+  expect after_leap("x + 1/(x - 0.5) = 7", "0 = 0")
     == "Result: every x is a solution, provided that x - 1/2 isn't 0"
-  expect ending("x + 4^0.5 = 7", "a = 0.5") == "Result: x = 1/2"
+  expect after_leap("x + 4^0.5 = 7", "a = 0.5") == "Result: x = 1/2"
 }
 
 test "0 to a power that isn't positive is undefined" {
-  expect ending("x + {each("x^0", "x^(-1)", "x^x", "0^x")} = 7", "a = 0")
+  expect after_leap("x + {each("x^0", "x^(-1)", "x^x", "0^x")} = 7", "a = 0")
     == "Rejected: x = 0, since the exercise is undefined there.\nResult: no solution"
 }
 
 test "a value that doesn't fit goes before one that's rejected" {
-  expect ending("x + 1/x = 7", "a = 0 or a = 1") == "Stopped: x = 1 doesn't fit the exercise."
+  expect after_leap("x + 1/x = 7", "a = 0 or a = 1") == "Stopped: x = 1 doesn't fit the exercise."
 }
 
 test "the last line stays the result if it can't be checked" {
@@ -82,19 +79,19 @@ test "the last line stays the result if it can't be checked" {
     ("x + 1/x + 2^(1/2) = 7", "a = 0", "x = 0, provided that x isn't 0"),
     ("x + 9^x = 7", "a = 99999", "x = 99999"),
   )
-  expect ending(exercise, last) == "Result: {expected}"
+  expect after_leap(exercise, last) == "Result: {expected}"
 }
 
-expect ending("x + 2 = 7", "a^(4/2) = 2^(a/2)") == not_solved
+expect after_leap("x + 2 = 7", "a^(4/2) = 2^(a/2)") == not_solved
 
 test "every x isn't a solution of an exercise that never has a value" {
-  expect ending("x + {each("x/(1 - 1)", "2^(1/2) * x * (1 - 1)^0")} = 7", "0 = 0")
+  expect after_leap("x + {each("x/(1 - 1)", "2^(1/2) * x * (1 - 1)^0")} = 7", "0 = 0")
     == "Result: undefined, because it divides by 0 or has 0^0"
 }
 
 test "every x has the right proviso, even if an exponent has a long power in it" {
   (exponent, proviso) = each(("0 * 10^30", ", provided that x isn't 0"), ("-(1 - 10^30)", ""))
-  expect ending("x + x^({exponent}) = 7", "0 = 0") == "Result: every x is a solution{proviso}"
+  expect after_leap("x + x^({exponent}) = 7", "0 = 0") == "Result: every x is a solution{proviso}"
 }
 
 const undefined = "Result: undefined, because it divides by 0 or has 0^0"
@@ -107,16 +104,16 @@ test "a hidden division by 0 takes the place of an unchecked result, and of no o
     ("x + 1/(1 - 1) = 7", "no solution", "Result: no solution"),
     ("x + 1/(1 - 1) = 7", "-a = 5", not_solved),
   )
-  expect ending(exercise, last) == expected
+  expect after_leap(exercise, last) == expected
 }
 
 test "0 to a power that isn't positive is undefined, however either is written" {
   part = each("(1 - 1)^(-1/2)", "0^(1 - 2)", "(-0)^(-0)", "(0^2)^(-(10^30))", "2^(1/2 + 0^(1 - 1))")
-  expect ending("3 + {part} = 7", "0 = 0") == undefined
+  expect after_leap("3 + {part} = 7", "0 = 0") == undefined
 }
 
 test "a part with a root, too large a power or a letter is taken not to be 0" {
   part = each("1/(4^(1/2) - 2)", "(0^(1/2))^0", "1/(0 * 9^99999)", "0^(2 - 1)", "0^(4^(1/2) - 2)")
-  expect ending("3 + {part} = 7", "0 = 0") == "Result: 0 = 0"
-  expect ending("y + {part}/(0x) = 7", "0 = 0").starts_with("Result: 0 = 0, provided that ")
+  expect after_leap("3 + {part} = 7", "0 = 0") == "Result: 0 = 0"
+  expect after_leap("y + {part}/(0x) = 7", "0 = 0").starts_with("Result: 0 = 0, provided that ")
 }

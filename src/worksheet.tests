@@ -3,7 +3,7 @@ import ./fraction { Fraction }
 import ./reading
 import ./samples
 import ./sheet { Sheet }
-import ./solving
+import ./solving { Pupil }
 import ./starter
 
 test "a line is worked the same way, whatever its worksheet did before" (seed: u32) {
@@ -28,23 +28,14 @@ test "a line is worked the same way, whatever its worksheet did before" (seed: u
   }
 }
 
-fn printed(line: Str) -> Text {
-  var lines = Sheet(starter.book(), 3), worksheet = Worksheet(Limits {})
-  solving.printed(edit worksheet, lines.jobs(line))
-}
-
 test "a function is refused in the same way in any capitals" {
   // Square brackets are too unusual to be skimmed, so this tries both readers.
   (name, form) = (each(reading.function_names), each("_(4)", "2_ x", "1 + y_(x)", "[1 + _(x)]"))
-  refusal = printed(form.replace("_", name))
+  refusal = Pupil(starter.book(), 3).solution(form.replace("_", name))
   expect refusal.starts_with("functions such as {name} aren't supported")
-  for word in samples.in_any_capitals(name) { expect printed(form.replace("_", word)) == refusal }
-}
-
-fn ending(grade: Grade, exercise: Str) -> Text {
-  var lines = Sheet(starter.book(), grade), worksheet = Worksheet(Limits {})
-  printed = solving.printed(edit worksheet, lines.jobs(exercise))
-  (printed.lines().last() else panic("a solution has an ending")).trim()
+  for word in samples.in_any_capitals(name) {
+    expect Pupil(starter.book(), 3).solution(form.replace("_", word)) == refusal
+  }
 }
 
 test "only a result that's a single number, with a decimal that ends, is written as one" {
@@ -61,11 +52,11 @@ test "only a result that's a single number, with a decimal that ends, is written
     (3, "2.0/4", "2/4, since no rule for grade 3 applies"),
     (5, "0.5/0", "undefined, because it divides by 0 or has 0^0"),
   )
-  expect ending(u8(grade), exercise) == "Result: {result}"
+  expect Pupil(starter.book(), u8(grade)).ending(exercise) == "Result: {result}"
 }
 
 test "a decimal that's far longer than its working is written in full" {
-  decimal = ending(8, "0.5^4000").trim_prefix("Result: ")
+  decimal = Pupil(starter.book(), 8).ending("0.5^4000").trim_prefix("Result: ")
   expect decimal.size == 4002 and decimal.starts_with("0.000") and decimal.ends_with("625")
 }
 
@@ -84,16 +75,16 @@ fn in_fractions(printed: Str) -> List<Text> {
 }
 
 test "typing decimals changes nothing but how an answer's numbers are written" (seed: u32) {
-  var rng = random.new(seed), worksheet = Worksheet(Limits { max_steps: 40, max_size: 80 })
-  var lines = Sheet(starter.book(), u8(rng.below(10)))
+  var rng = random.new(seed)
+  var pupil = Pupil(starter.book(), u8(rng.below(10)), Limits { max_steps: 40, max_size: 80 })
   for _ in 0..10 {
     leaves: List<Str> = ["x", "0", "3", "-2", "1/2", "-5/4", "1/3"]
     sides = List.filled_by(1 + rng.below(2), at => samples.expression(edit rng, leaves, 2 - at))
     exercise = sides.join(" = ")
     typed = exercise.replace("1/2", "0.5").replace("5/4", "1.250").replace("(3)", "(3.0)")
 
-    plain = solving.printed(edit worksheet, lines.jobs("{exercise} # 0.5\n"))
-    decimal = solving.printed(edit worksheet, lines.jobs("{typed}\n"))
+    plain = pupil.solution("{exercise} # 0.5")
+    decimal = pupil.solution(typed)
     expect in_fractions(decimal).join("\n") == plain.trim().lines()[1..].join("\n")
   }
 }
