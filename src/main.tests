@@ -1,9 +1,7 @@
 // These tests run the real main on a simulated machine.
-import random
 import server/scenarios { CommandResult, run_command }
-import ./samples
 
-const circular = """
+pub const circular = """
   expand (grades 6+): a(b + c) -> ab + ac
   add (grades 1+): a + b -> [a + b]
   factor (grade 9): ab + ac -> a(b + c)
@@ -15,7 +13,7 @@ const fractions = """
   simplify the fraction (grades 4+): a/b -> [a/b] if a is whole, b is whole
   """
 
-fn with_tool(scene: fn()) {
+pub fn with_tool(scene: fn()) {
   files: List<(Str, Str)> = [
     ("circular", circular),
     ("from-notepad", "\u{feff}add (grades 1+): a + b -> [a + b]\r\n"),
@@ -25,23 +23,6 @@ fn with_tool(scene: fn()) {
     ("sheet", "\u{feff}Grade 1:\r\n2 × 3\r\n\r\ngrade 3\r\n2 × 3 + 0.5 * 2 # harder\r\n"),
   ]
   scenarios.run(main, autostart: false, files: files.map(x => (x.0, x.1.bytes)), scene)
-}
-
-test "each exercise is worked with its own grade's rules" with scenarios {
-  stdout = """
-    Exercise 1 (grade 1): 2 × 3
-          2 * 3
-      Result: 2 * 3, since no rule for grade 1 applies
-
-    Exercise 2 (grade 3): 2 × 3 + 0.5 * 2
-          2 * 3 + 1/2 * 2
-       1. 6 + 1/2 * 2   [multiply]
-      Result: 6 + 1/2 * 2
-
-    """
-  with_tool(() => {
-    expect run_command("solve sheet --grade 9") == CommandResult { stdout }
-  })
 }
 
 test "a loop is stopped and named, and the next exercise is still worked" with scenarios {
@@ -68,20 +49,6 @@ test "a loop is stopped and named, and the next exercise is still worked" with s
   })
 }
 
-test "a mistyped line is reported, and no grade is guessed" with scenarios {
-  stderr = """
-    algebra: standard input, line 2, column 4: expected a number, a letter or a parenthesis
-    algebra: standard input, line 4, column 7: expected a grade from 0 to 255
-    algebra: standard input, line 5, column 1: this has no grade, so put a line such as `grade 7` above it
-
-    """
-  stdout = "\nExercise 2 (grade 9): 7\n      7\n  Result: 7, since no rule for grade 9 applies\n"
-  with_tool(() => {
-    expect run_command("solve", input: "grade 9\n1 +\n7\ngrade one\n3 - 5\n")
-      == CommandResult { exit_code: 1, stdout, stderr }
-  })
-}
-
 test "each other ending says what happened" with scenarios {
   (arguments, input, exit_code, ending) = each(
     ("", "1/(x - x)", 0, "Result: undefined, because it divides by 0 or has 0^0\n"),
@@ -96,41 +63,6 @@ test "each other ending says what happened" with scenarios {
   with_tool(() => {
     outcome = run_command("solve --grade 8 {arguments}", input: input)
     expect outcome.exit_code == exit_code and outcome.stdout.ends_with(ending)
-  })
-}
-
-test "the rules and their bytecode can be printed" with scenarios {
-  with_tool(() => {
-    expect run_command("rules") == CommandResult { stdout: starter.text }
-    expect run_command("rules --rules from-notepad").stdout == "add (grades 1+): a + b -> [a + b]\n"
-    expect run_command("bytecode 1 --rules circular").stdout.ends_with("4  accept add: [r1 + r2]\n")
-  })
-}
-
-test "nothing is solved with a file that can't be used" with scenarios {
-  (arguments, message) = each(
-    ("missing", "missing: no such file or folder"),
-    ("sheet --rules missing", "missing: no such file or folder"),
-    (
-      "sheet --rules mistaken",
-      "mistaken, line 2, column 1: every letter of a rule has to be in its pattern",
-    ),
-  )
-  with_tool(() => {
-    expect run_command("solve {arguments}")
-      == CommandResult { exit_code: 2, stderr: "algebra: {message}\n" }
-  })
-}
-
-test "packed rules give the same solutions as their text" with scenarios {
-  with_tool(() => {
-    expect run_command("pack --rules circular --out packed") == CommandResult {}
-    expect run_command("solve --grade 9 --rules packed", input: "2(x + 1)")
-      == run_command("solve --grade 9 --rules circular", input: "2(x + 1)")
-    expect run_command("rules --rules packed") == CommandResult { stdout: circular }
-
-    expect run_command("pack --rules circular --out ./circular").exit_code == 2
-    expect scenarios.read_file("circular") == circular
   })
 }
 
@@ -224,66 +156,6 @@ test "a teacher's own rule for simplifying doesn't wait unless it says so" with 
   })
 }
 
-test "a long sheet is printed in order, though several cores work on it" with scenarios {
-  var input = "", stdout = "", stderr = ""
-  for number in 1..=400 {
-    grade = 1 + number % 3
-    exercise = if number % 70 == 0 { "{number} +" } else { "{number} + 1" }
-    input.add("grade {grade}\n{exercise}\n#{"-".repeat(if number == 300 { 9000 } else { 50 })}\n")
-    if number % 70 == 0 {
-      stderr.add("algebra: standard input, line {3 * number - 1}, column {exercise.size + 1}: ")
-      stderr.add("expected a number, a letter or a parenthesis\n")
-    } else {
-      stdout.add("\nExercise {number} (grade {grade}): {exercise}\n      {exercise}\n")
-      stdout.add("   1. {number + 1}   [add]\n  Result: {number + 1}\n")
-    }
-  }
-
-  with_tool(() => {
-    expect run_command("solve", input: input)
-      == CommandResult { exit_code: 1, stdout: stdout[1..], stderr }
-  })
-}
-
-test "no exercise is worked at the old grade after a misspelled grade line" with scenarios {
-  line = each("Garde 1", "gRADE 1", "1st grade", "\u{feff}grade 1")
-  with_tool(() => {
-    outcome = run_command("solve", input: "grade 9\n{line}\n3 - 5\n")
-    expect (outcome.exit_code, outcome.stdout) == (1, "")
-  })
-}
-
-test "lines that end in a lone CR are neither joined nor lost" with scenarios {
-  with_tool(() => {
-    outcome = run_command("solve --grade 6", input: "1 + 1\r-2 + 3 # easy\r4 + 4\r")
-    expect outcome.stdout.lines().filter_map(line => line.strip_prefix("  Result: ")).join(" ")
-      == "2 1 8"
-
-    scenarios.write_file("from-a-mac", "# Mine\radd (grades 1+): a + b -> [a + b]\r")
-    expect run_command("rules --rules from-a-mac").stdout == "add (grades 1+): a + b -> [a + b]\n"
-  })
-}
-
-test "a file means the same however its lines end" (seed: u32) with scenarios {
-  var rng = random.new(seed)
-  (arguments, choices): (Str, List<Str>) = if rng.chance(0.5) {
-    ("solve lines --grade 6", ["", "# Mine", "grade 1", "3 - 5", "-2 + 3 # easy", "1 +"])
-  } else {
-    ("rules --rules lines", ["", "# Mine", "r (grade 1): a + 0 -> a", "r (grade 2): a -> b"])
-  }
-
-  lines = List.filled_by(rng.below(8), _ => samples.pick(edit rng, choices))
-  with_tool(() => {
-    outcomes = ["\n", "\r\n", "\r"].map(ending => {
-      scenarios.write_file("lines", lines.join(ending))
-      run_command(arguments)
-    })
-
-    expect outcomes[1] == outcomes[0]
-    expect outcomes[2] == outcomes[0]
-  })
-}
-
 test "a result's proviso goes by an exponent's value, and not by how it's written" with scenarios {
   (input, result) = each(
     ("x^(-(-1)) = 0", "x = 0"),
@@ -296,120 +168,6 @@ test "a result's proviso goes by an exponent's value, and not by how it's writte
   with_tool(() => {
     expect run_command("solve --grade 8", input: input).stdout.lines().last()
       == "  Result: {result}"
-  })
-}
-
-test "letters that are multiplied aren't printed as a word that means something else"
-    with scenarios {
-  with_tool(() => {
-    expect run_command("solve --grade 3", input: "1 * l * n").stdout.ends_with("Result: l n\n")
-
-    scenarios.write_file("spelling", "r (grade 1): 2 * i * f -> f")
-    scenarios.write_file("printed", run_command("rules --rules spelling").stdout)
-    expect run_command("rules --rules printed")
-      == CommandResult { stdout: "r (grade 1): 2i f -> f\n" }
-  })
-}
-
-test "no exercise below a heading is worked until a grade line says whose it is" with scenarios {
-  input = "grade 7\n5 - 8\nKindergarten\n5 - 8\ngrade 0\n5 - 3\n"
-  stdout = """
-    Exercise 1 (grade 7): 5 - 8
-          5 - 8
-       1. -3   [add signed numbers]
-      Result: -3
-
-    Exercise 3 (grade 0): 5 - 3
-          5 - 3
-       1. 2   [subtract]
-      Result: 2
-
-    """
-  stderr = """
-    algebra: standard input, line 3, column 1: this looks like a heading, but a title begins with `#`, and kindergarten is `grade 0`
-    algebra: standard input, line 4, column 1: this has no grade, so put a line such as `grade 7` above it
-
-    """
-  with_tool(() => {
-    expect run_command("solve", input: input) == CommandResult { exit_code: 1, stdout, stderr }
-  })
-}
-
-test "a heading ends the grade that --grade gave" with scenarios {
-  input = "2^3\n  YEAR 3 - times tables\n2^3\n4 + 4\ngrade 3\n2 * 3\n"
-  stdout = """
-    Exercise 1 (grade 9): 2^3
-          2^3
-       1. 8   [work out the power]
-      Result: 8
-
-    Exercise 4 (grade 3): 2 * 3
-          2 * 3
-       1. 6   [multiply]
-      Result: 6
-
-    """
-  with_tool(() => {
-    outcome = run_command("solve --grade 9", input: input)
-    expect (outcome.exit_code, outcome.stdout) == (1, stdout)
-    expect outcome.stderr.contains("line 2, column 3: this looks like a heading")
-  })
-}
-
-test "products of letters and comments aren't headings" with scenarios {
-  input = "Grade 8\n# Products\nxyz\n2abcd\na b c d + 1\n2 + 3  # Kindergarten could do this\n"
-  stdout = """
-    Exercise 1 (grade 8): xyz
-          xyz
-      Result: xyz, since no rule for grade 8 applies
-
-    Exercise 2 (grade 8): 2abcd
-          2abcd
-      Result: 2abcd, since no rule for grade 8 applies
-
-    Exercise 3 (grade 8): a b c d + 1
-          abcd + 1
-      Result: abcd + 1, since no rule for grade 8 applies
-
-    Exercise 4 (grade 8): 2 + 3
-          2 + 3
-       1. 5   [add]
-      Result: 5
-
-    """
-  with_tool(() => {
-    expect run_command("solve", input: input) == CommandResult { stdout }
-  })
-}
-
-test "each exercise is worked at the grade above it, unless a heading is nearer" (seed: u32)
-    with scenarios {
-  var rng = random.new(seed)
-  var input = "", expected = List<Text>(), grade: Int? = 9, number = 0
-  for _ in 0..rng.below(60) {
-    match rng.below(5) {
-      0 => {
-        stated = rng.below(10)
-        input.add("grade {stated}\n")
-        grade = stated
-      }
-      1 => {
-        input.add(samples.pick(edit rng, ["Kindergarten\n", " Year 3\n", "Sums\n", "Zählen:\n"]))
-        grade = none
-      }
-      2 => input.add("# Fractions {"-".repeat(rng.below(3000))}\n")  // This may begin a new batch.
-      else => {
-        input.add("5 - 8\n")
-        number += 1
-        if grade is some(own) { expected.push("Exercise {number} (grade {own}): 5 - 8") }
-      }
-    }
-  }
-
-  with_tool(() => {
-    printed = run_command("solve --grade 9", input: input).stdout
-    expect printed.lines().filter(line => line.starts_with("Exercise")).join("\n")
-      == expected.join("\n")
   })
 }
 
@@ -441,30 +199,6 @@ test "grade 6 takes away a bracket, and grade 5 doesn't" with scenarios {
     """
   with_tool(() => {
     expect run_command("solve", input: input) == CommandResult { stdout }
-  })
-}
-
-test "a function with a capital letter is refused" with scenarios {
-  stdout = """
-    Exercise 1 (grade 9): 2 + 3
-          2 + 3
-       1. 5   [add]
-      Result: 5
-
-    Exercise 4 (grade 9): 4 + 4
-          4 + 4
-       1. 8   [add]
-      Result: 8
-
-    """
-  stderr = """
-    algebra: standard input, line 3, column 1: functions such as sqrt aren't supported
-    algebra: standard input, line 4, column 2: functions such as sin aren't supported
-
-    """
-  with_tool(() => {
-    expect run_command("solve", input: "grade 9\n2 + 3\nSqrt(4)\n2SIN(x)\n4 + 4\n")
-      == CommandResult { exit_code: 1, stdout, stderr }
   })
 }
 
@@ -957,54 +691,6 @@ test "a value that doesn't fit is a decimal, and a rule's decimal doesn't count"
   })
 }
 
-test "pack leaves the teacher's rules alone when --rules is forgotten" with scenarios {
-  mine = "times tables (grades 3+): ab -> [ab] if a >= 0, a <= 10, b >= 0, b <= 10\n"
-  stderr = "algebra: mine.rules: --out would overwrite a file that pack didn't write\n"
-  with_tool(() => {
-    scenarios.write_file("mine.rules", mine)
-    expect run_command("pack --out mine.rules") == CommandResult { exit_code: 2, stderr }
-    expect scenarios.read_file("mine.rules") == mine
-  })
-}
-
-test "whatever it packs, pack replaces no text but an empty file" (text: Text) with scenarios {
-  with_tool(() => {
-    for rules in ["", "--rules circular", "--rules mistaken", "--rules out"] {
-      scenarios.write_file("out", text)
-      outcome = run_command("pack {rules} --out out")
-      if not text.is_empty() {
-        expect (rules, outcome.exit_code, scenarios.read_file("out")) == (rules, 2, text)
-        expect outcome.stderr.contains("--out")
-      } else if rules is "" | "--rules circular" {
-        expect outcome == CommandResult {}
-      }
-    }
-  })
-}
-
-test "pack replaces a file of its own, even a damaged one, and no other bytes" with scenarios {
-  with_tool(() => {
-    expect run_command("pack --rules fractions --out out") == CommandResult {}
-    packed = scenarios.read_file_bytes("out") else panic("it was just written")
-    (contents, is_replaced): (List<u8>, Bool) = each(
-      (packed, true),
-      (packed[..packed.size - 1], true),
-      (packed[..3], false),
-      (concat(["# Mine\n", packed]), false),
-      (concat([packed[..1], "PNG"]), false),
-      ([0xff, 0xfe, '#', 0], false),
-    )
-    scenarios.write_file("out", contents)
-    outcome = run_command("pack --rules circular --out out")
-    if is_replaced {
-      expect outcome == CommandResult {}
-      expect run_command("rules --rules out") == CommandResult { stdout: circular }
-    } else {
-      expect (outcome.exit_code, scenarios.read_file_bytes("out")) == (2, contents)
-    }
-  })
-}
-
 test "a rule with limits applies to a subtracted product, and keeps its limits" with scenarios {
   mine = "times tables (grades 3+): ab -> [ab] if a >= 0, a <= 10, b >= 0, b <= 10\n"
   input = "grade 3\n20 - (2 × 7)\n100 - 25 × 3\n100 - 3 × 25\n"
@@ -1188,27 +874,6 @@ test "an exercise that hides a division by 0 ends as undefined" with scenarios {
   })
 }
 
-test "a heading with a combining mark ends the grade" with scenarios {
-  input = "grade 9\n2 + 3\nU\u{308}bungen\n3 - 5\ngrade 9\nअभ्यास\n3 - 5\ngrade 1\n2 + 2\n"
-  stdout = """
-    Exercise 1 (grade 9): 2 + 3
-          2 + 3
-       1. 5   [add]
-      Result: 5
-
-    Exercise 4 (grade 1): 2 + 2
-          2 + 2
-       1. 4   [add]
-      Result: 4
-
-    """
-  with_tool(() => {
-    outcome = run_command("solve", input: input)
-    expect (outcome.exit_code, outcome.stdout) == (1, stdout)
-    expect outcome.stderr.count("this looks like a heading") == 2
-  })
-}
-
 test "a loop back to the exercise or to a step lists its rules with their grades" with scenarios {
   mine = """
     expand (grades 6+): a(b + c) -> ab + ac
@@ -1336,70 +1001,5 @@ test "a hidden 0 leaves Not solved as it is, and isn't looked for in a root" wit
     """
   with_tool(() => {
     expect run_command("solve", input: input) == CommandResult { stdout }
-  })
-}
-
-test "an exercise that's refused keeps its number, and the rest of the file is worked"
-    with scenarios {
-  typed = "# Monday\r\ngrade 3\r\n6 × 7\r\n1/2x\r\nGarde 1\r\n6 × 7\r\ngrade 1\r\n9 - 4\r\n"
-  stdout = """
-    Exercise 1 (grade 3): 6 × 7
-          6 * 7
-       1. 42   [multiply]
-      Result: 42
-
-    Exercise 4 (grade 1): 9 - 4
-          9 - 4
-       1. 5   [subtract]
-      Result: 5
-
-    """
-  with_tool(() => {
-    scenarios.write_file("sheet.txt", typed)
-    outcome = run_command("solve sheet.txt")
-    expect (outcome.exit_code, outcome.stdout) == (1, stdout)
-    expect outcome.stderr.contains("parentheses")
-  })
-}
-
-test "a teacher's rules are printed tidily, and share their bytecode" with scenarios {
-  mine = """
-    # Mine
-      add(grades 1+):p+q->[p+q]   # sums
-    drop zero (grades 2-5): n+0 -> n if n is number
-    square (grade 7): a^2 -> a*a
-    """
-  tidied = """
-    add (grades 1+): p + q -> [p + q]
-    drop zero (grades 2-5): n + 0 -> n if n is number
-    square (grade 7): a^2 -> a * a
-
-    """
-  listing = """
-    sum:
-        0  pick   r0 -> r1
-        1  test   r1 is number
-        2  pick   r0 -> r2
-        3  fork   6
-        4  test   r2 is number
-        5  accept add: [r1 + r2]
-        6  test   r2 is 0
-        7  accept drop zero: r1
-
-    """
-  with_tool(() => {
-    scenarios.write_file("mine.rules", mine)
-    expect run_command("rules --rules mine.rules") == CommandResult { stdout: tidied }
-    expect run_command("bytecode 2 --rules mine.rules") == CommandResult { stdout: listing }
-  })
-}
-
-test "a bad rule refuses its file, even if it's for another grade" with scenarios {
-  mine = "add (grades 1+): a + b -> [a + b]\nslip (grade 9): a + 0 -> c\n"
-  with_tool(() => {
-    scenarios.write_file("mine.rules", mine)
-    outcome = run_command("solve --grade 1 --rules mine.rules", input: "2 + 3\n")
-    expect (outcome.exit_code, outcome.stdout) == (2, "")
-    expect outcome.stderr.contains("pattern")
   })
 }
