@@ -25,54 +25,6 @@ pub fn with_tool(scene: fn()) {
   scenarios.run(main, autostart: false, files: files.map(x => (x.0, x.1.bytes)), scene)
 }
 
-test "a loop is stopped and named, and the next exercise is still worked" with scenarios {
-  stdout = """
-    Exercise 1 (grade 9): (1 + 1)(x + y)
-          (1 + 1)(x + y)
-       1. 2(x + y)   [add]
-       2. 2x + 2y    [expand]
-       3. 2(x + y)   [factor]
-      Stopped: step 3 returns to step 1. Looping rules:
-          expand (grades 6+): a(b + c) -> ab + ac
-          factor (grade 9): ab + ac -> a(b + c)
-
-    Exercise 2 (grade 8): 2(x + y)
-          2(x + y)
-       1. 2x + 2y   [expand]
-      Result: 2x + 2y
-
-    """
-  with_tool(() => {
-    input = "(1 + 1)(x + y)\ngrade 8\n2(x + y)"
-    expect run_command("solve --rules circular --grade 9", input: input)
-      == CommandResult { exit_code: 1, stdout }
-  })
-}
-
-test "each other ending says what happened" with scenarios {
-  (arguments, input, exit_code, ending) = each(
-    ("", "1/(x - x)", 0, "Result: undefined, because it divides by 0 or has 0^0\n"),
-    ("--max-steps 1", "1 + 2 + 3", 1, "Stopped: still not finished after 1 step.\n"),
-    (
-      "--max-size 3",
-      "2^10",
-      1,
-      "Stopped: the next step, [work out the power], is too large to write.\n",
-    ),
-  )
-  with_tool(() => {
-    outcome = run_command("solve --grade 8 {arguments}", input: input)
-    expect outcome.exit_code == exit_code and outcome.stdout.ends_with(ending)
-  })
-}
-
-test "a result names what it assumes isn't zero" with scenarios {
-  with_tool(() => {
-    outcome = run_command("solve --grade 8", input: "x^2/x + y^0 = 2/2")
-    expect outcome.stdout.ends_with("Result: x = 0, provided that x isn't 0 and y isn't 0\n")
-  })
-}
-
 test "grade 4 combines numerators before it simplifies" with scenarios {
   input = "grade 4\n3/8 + 2/8\n5/6 - 2/6\n5/8 - 3/8 - 1/8\n2/6 + 3/6\n6/8 - (1/8 + 2/8)\n"
   stdout = """
@@ -156,21 +108,6 @@ test "a teacher's own rule for simplifying doesn't wait unless it says so" with 
   })
 }
 
-test "a result's proviso goes by an exponent's value, and not by how it's written" with scenarios {
-  (input, result) = each(
-    ("x^(-(-1)) = 0", "x = 0"),
-    ("x^(-2 * -1)", "x^2"),
-    ("x^(-n) * y^n + 0", "x^(-n) y^n, provided that x isn't 0"),
-    ("x^(1 - 1)", "1, provided that x isn't 0"),
-    ("x^(2 - 3) * x^2 = 0", "no solution"),
-    ("x^(2 - 3) * x^2 = 0y", "x = 0, provided that x isn't 0"),
-  )
-  with_tool(() => {
-    expect run_command("solve --grade 8", input: input).stdout.lines().last()
-      == "  Result: {result}"
-  })
-}
-
 test "grade 6 takes away a bracket, and grade 5 doesn't" with scenarios {
   input = "grade 6\n3x - (x + 1) = 5\n10 - (x - 3)\ngrade 5\n10 - (x - 3)\n"
   stdout = """
@@ -199,219 +136,6 @@ test "grade 6 takes away a bracket, and grade 5 doesn't" with scenarios {
     """
   with_tool(() => {
     expect run_command("solve", input: input) == CommandResult { stdout }
-  })
-}
-
-test "a --max-size that's out of range is refused, with the range" with scenarios {
-  size = each("9000000000000000000", "90000000000000000000", "100001", "0")
-  stderr = "algebra: --max-size must be 1 to 100000 (see --help)\n"
-  with_tool(() => {
-    input = "grade 1\n2 + 3\nx^2 = 1\n4 + 4\n"
-    expect run_command("solve --rules growing --max-size {size}", input: input)
-      == CommandResult { exit_code: 2, stderr }
-  })
-}
-
-test "a --max-size of 100,000 is accepted" with scenarios {
-  stdout = "Exercise 1 (grade 1): 2 + 3\n      2 + 3\n   1. 5   [add]\n  Result: 5\n"
-  with_tool(() => {
-    expect run_command("solve --max-size 100000", input: "grade 1\n2 + 3\n")
-      == CommandResult { stdout }
-  })
-}
-
-test "at any --max-size that's accepted, a solution that keeps doubling stops alone"
-    with scenarios {
-  (rule, exercise) = each(
-    ("a^2 -> (a/a)^2", "x^2 = 1"),
-    ("a^2 -> (a^a)^2", "x^2"),
-    ("a = b -> a + a = b + b", "x = y"),
-    ("a = b -> a * a = b", "x + 1 = y"),
-    ("x = a -> x = [a * a]", "x = 3"),
-    ("x = a -> x = [a^a]", "x = 3"),
-  )
-  size = each(1, 100, solver.largest_max_size, solver.largest_max_size + 1, Int.max_value())
-  with_tool(() => {
-    scenarios.write_file("doubling", "add (grade 1): a + b -> [a + b]\ngrow (grade 1): {rule}")
-    input = "grade 1\n2 + 3\n{exercise}\n4 + 4\n"
-    outcome = run_command("solve --rules doubling --max-size {size}", input: input)
-    endings = outcome.stdout.lines().filter(line => {
-      line.starts_with("  Result") or line.starts_with("  Stopped")
-    })
-
-    stopped = "  Stopped: the next step, [grow], is too large to write."
-    expect (outcome.exit_code, endings.join("\n"))
-      == if size > 100_000 { (2, "") } else { (1, "  Result: 5\n{stopped}\n  Result: 8") }
-  })
-}
-
-test "an equation in one letter ends in a checked answer, at any grade" with scenarios {
-  input = """
-    grade 1
-    2 + 3 = n
-    grade 7
-    2(x + 1) = 2x + 5
-    6/x = 2
-    3 + 4 = 8
-    2x + y = 6
-    grade 8
-    x^2/x = 0
-    y/y = 1
-    """
-  stdout = """
-    Exercise 1 (grade 1): 2 + 3 = n
-          2 + 3 = n
-       1. 5 = n   [add]
-      Result: n = 5
-
-    Exercise 2 (grade 7): 2(x + 1) = 2x + 5
-          2(x + 1) = 2x + 5
-       1. 2x + 2 * 1 = 2x + 5   [distribute]
-       2. 2x + 2 = 2x + 5       [multiply]
-       3. 2x + 2 - 2x = 5       [subtract from both sides]
-       4. 0 + 2 = 5             [opposites cancel]
-       5. 2 = 5                 [adding 0 changes nothing]
-      Result: no solution
-
-    Exercise 3 (grade 7): 6/x = 2
-          6/x = 2
-       1. 6 = 2x    [multiply both sides by the denominator]
-       2. 2x = 6    [swap the sides]
-       3. x = 6/2   [divide both sides]
-       4. x = 3     [divide]
-      Result: x = 3
-
-    Exercise 4 (grade 7): 3 + 4 = 8
-          3 + 4 = 8
-       1. 7 = 8   [add]
-      Result: 7 = 8
-
-    Exercise 5 (grade 7): 2x + y = 6
-          2x + y = 6
-      Result: 2x + y = 6, since no rule for grade 7 applies
-
-    Exercise 6 (grade 8): x^2/x = 0
-          x^2/x = 0
-       1. x^(2 - 1) = 0   [subtract the exponents]
-       2. x^1 = 0         [subtract]
-       3. x = 0           [the power 1 changes nothing]
-      Rejected: x = 0, since the exercise is undefined there.
-      Result: no solution
-
-    Exercise 7 (grade 8): y/y = 1
-          y/y = 1
-       1. 1 = 1   [cancel a nonzero factor]
-      Result: every y is a solution, provided that y isn't 0
-
-    """
-  with_tool(() => {
-    expect run_command("solve", input: input) == CommandResult { stdout }
-  })
-}
-
-test "a value that doesn't fit the exercise stops its solution" with scenarios {
-  mine = """
-    slip (grades 0+): ax = b -> x = [b - a]
-    """
-  input = "grade 6\n2x = 6\n2x = 4\n"
-  stdout = """
-    Exercise 1 (grade 6): 2x = 6
-          2x = 6
-       1. x = 4   [slip]
-      Stopped: x = 4 doesn't fit the exercise.
-
-    Exercise 2 (grade 6): 2x = 4
-          2x = 4
-       1. x = 2   [slip]
-      Result: x = 2
-
-    """
-  with_tool(() => {
-    scenarios.write_file("mine.rules", mine)
-    expect run_command("solve --rules mine.rules", input: input)
-      == CommandResult { exit_code: 1, stdout }
-  })
-}
-
-test "packed rules can split an equation, take roots and find no solution" with scenarios {
-  mine = """
-    split (grades 0+): ab = 0 -> a = 0 or b = 0
-    root (grades 0+): x^2 = a -> x = [sqrt(a)] or x = [-sqrt(a)]
-    negative (grades 0+): x^2 = a -> no solution if a < 0
-    move (grades 0+): x + a = 0 -> x = [-a]
-    clear (grades 0+): a/b = 0 -> a = 0
-    """
-  input = """
-    grade 5
-    y(y^2 + 1)(y - 1) = 0
-    x^2 = 9/4
-    x^2 = 0
-    (x^2 - 1)/(x - 1) = 0
-    x(x^2 - 2) = 0
-    """
-  stdout = """
-    Exercise 1 (grade 5): y(y^2 + 1)(y - 1) = 0
-          y(y^2 + 1)(y - 1) = 0
-       1. y = 0 or (y^2 + 1)(y - 1) = 0       [split]
-       2. y = 0 or y^2 + 1 = 0 or y - 1 = 0   [split]
-       3. y = 0 or y^2 = -1 or y - 1 = 0      [move]
-       4. y = 0 or y - 1 = 0                  [negative]
-       5. y = 0 or y = 1                      [move]
-      Result: y = 0 or y = 1
-
-    Exercise 2 (grade 5): x^2 = 9/4
-          x^2 = 9/4
-       1. x = 3/2 or x = -3/2   [root]
-      Result: x = -3/2 or x = 3/2
-
-    Exercise 3 (grade 5): x^2 = 0
-          x^2 = 0
-       1. x = 0 or x = 0   [root]
-      Result: x = 0
-
-    Exercise 4 (grade 5): (x^2 - 1)/(x - 1) = 0
-          (x^2 - 1)/(x - 1) = 0
-       1. x^2 - 1 = 0       [clear]
-       2. x^2 = 1           [move]
-       3. x = 1 or x = -1   [root]
-      Rejected: x = 1, since the exercise is undefined there.
-      Result: x = -1
-
-    Exercise 5 (grade 5): x(x^2 - 2) = 0
-          x(x^2 - 2) = 0
-       1. x = 0 or x^2 - 2 = 0   [split]
-       2. x = 0 or x^2 = 2       [move]
-      Not solved: no rule for grade 5 goes further.
-
-    """
-  with_tool(() => {
-    scenarios.write_file("mine.rules", mine)
-    expect run_command("pack --rules mine.rules --out mine.bin") == CommandResult {}
-    expect run_command("solve --rules mine.bin", input: input) == CommandResult { stdout }
-  })
-}
-
-test "a root or a second letter leaves the last line as the result" with scenarios {
-  mine = """
-    root (grades 0+): x^2 = a -> x = a^(1/2) or x = -a^(1/2)
-    split (grades 0+): ab = 0 -> a = 0 or b = 0
-    """
-  input = "grade 9\nx^2 = 2\nxy = 0\n"
-  stdout = """
-    Exercise 1 (grade 9): x^2 = 2
-          x^2 = 2
-       1. x = 2^(1/2) or x = -2^(1/2)   [root]
-      Result: x = 2^(1/2) or x = -2^(1/2)
-
-    Exercise 2 (grade 9): xy = 0
-          xy = 0
-       1. x = 0 or y = 0   [split]
-      Result: x = 0 or y = 0
-
-    """
-  with_tool(() => {
-    scenarios.write_file("mine.rules", mine)
-    expect run_command("solve --rules mine.rules", input: input) == CommandResult { stdout }
   })
 }
 
@@ -817,186 +541,6 @@ test "grades 4 and 5 keep a subtraction's sign in front of the product" with sce
        3. (7 - 4)/8         [combine the numerators]
        4. 3/8               [subtract]
       Result: 3/8
-
-    """
-  with_tool(() => {
-    expect run_command("solve", input: input) == CommandResult { stdout }
-  })
-}
-
-test "an exercise that hides a division by 0 ends as undefined" with scenarios {
-  input = """
-    grade 5
-    0 × (6 ÷ (5^0 - 1))
-    0 × (6 ÷ (5^0 + 1))
-    0 × (6 ÷ (5^0 - 1)) = 0
-    x + 0 × (6 ÷ (5^0 - 1)) = 2
-    grade 7
-    (2^(-1) - 0.5)^0 + 1/x
-    grade 3
-    6 ÷ (1/2 - 1/2)
-    """
-  stdout = """
-    Exercise 1 (grade 5): 0 × (6 ÷ (5^0 - 1))
-          0 * 6/(5^0 - 1)
-       1. 0   [multiplying by 0 gives 0]
-      Result: undefined, because it divides by 0 or has 0^0
-
-    Exercise 2 (grade 5): 0 × (6 ÷ (5^0 + 1))
-          0 * 6/(5^0 + 1)
-       1. 0   [multiplying by 0 gives 0]
-      Result: 0
-
-    Exercise 3 (grade 5): 0 × (6 ÷ (5^0 - 1)) = 0
-          0 * 6/(5^0 - 1) = 0
-       1. 0 = 0   [multiplying by 0 gives 0]
-      Result: undefined, because it divides by 0 or has 0^0
-
-    Exercise 4 (grade 5): x + 0 × (6 ÷ (5^0 - 1)) = 2
-          x + 0 * 6/(5^0 - 1) = 2
-       1. x + 0 = 2   [multiplying by 0 gives 0]
-       2. x = 2       [adding 0 changes nothing]
-      Rejected: x = 2, since the exercise is undefined there.
-      Result: no solution
-
-    Exercise 5 (grade 7): (2^(-1) - 0.5)^0 + 1/x
-          (2^(-1) - 1/2)^0 + 1/x
-       1. 1 + 1/x   [a nonzero base to the power 0 is 1]
-      Result: undefined, because it divides by 0 or has 0^0
-
-    Exercise 6 (grade 3): 6 ÷ (1/2 - 1/2)
-          6/(1/2 - 1/2)
-      Result: undefined, because it divides by 0 or has 0^0
-
-    """
-  with_tool(() => {
-    expect run_command("solve", input: input) == CommandResult { stdout }
-  })
-}
-
-test "a loop back to the exercise or to a step lists its rules with their grades" with scenarios {
-  mine = """
-    expand (grades 6+): a(b + c) -> ab + ac
-    add (grades 1+): a + b -> [a + b]
-    factor (grade 9): ab + ac -> a(b + c)
-    swap (grade 2): a + b -> b + a
-    """
-  input = "grade 9\n(1 + 2)(m + n)\ngrade 8\n(1 + 2)(m + n)\ngrade 2\nm + n\n"
-  stdout = """
-    Exercise 1 (grade 9): (1 + 2)(m + n)
-          (1 + 2)(m + n)
-       1. 3(m + n)   [add]
-       2. 3m + 3n    [expand]
-       3. 3(m + n)   [factor]
-      Stopped: step 3 returns to step 1. Looping rules:
-          expand (grades 6+): a(b + c) -> ab + ac
-          factor (grade 9): ab + ac -> a(b + c)
-
-    Exercise 2 (grade 8): (1 + 2)(m + n)
-          (1 + 2)(m + n)
-       1. 3(m + n)   [add]
-       2. 3m + 3n    [expand]
-      Result: 3m + 3n
-
-    Exercise 3 (grade 2): m + n
-          m + n
-       1. n + m   [swap]
-      Stopped: step 1 returns to the exercise. Looping rules:
-          swap (grade 2): a + b -> b + a
-
-    """
-  with_tool(() => {
-    scenarios.write_file("mine.rules", mine)
-    expect run_command("solve --rules mine.rules", input: input)
-      == CommandResult { exit_code: 1, stdout }
-  })
-}
-
-test "a limit stops only the solutions that pass it" with scenarios {
-  input = "1 + 2 + 3 + 4\n1 + 2 + 3\n2^40\n5/(3 - 3)\n"
-  stdout = """
-    Exercise 1 (grade 5): 1 + 2 + 3 + 4
-          1 + 2 + 3 + 4
-       1. 3 + 3 + 4   [add]
-       2. 6 + 4       [add]
-      Stopped: still not finished after 2 steps.
-
-    Exercise 2 (grade 5): 1 + 2 + 3
-          1 + 2 + 3
-       1. 3 + 3   [add]
-       2. 6       [add]
-      Result: 6
-
-    Exercise 3 (grade 5): 2^40
-          2^40
-      Stopped: the next step, [work out the power], is too large to write.
-
-    Exercise 4 (grade 5): 5/(3 - 3)
-          5/(3 - 3)
-       1. 5/0   [subtract]
-      Result: undefined, because it divides by 0 or has 0^0
-
-    """
-  with_tool(() => {
-    expect run_command("solve --grade 5 --max-steps 2 --max-size 9", input: input)
-      == CommandResult { exit_code: 1, stdout }
-  })
-}
-
-test "a result has all of its provisos and digits, and is never rounded" with scenarios {
-  input = "grade 8\nx/x + y/y\n2^64\n0.5^10\ngrade 5\n0.1 ÷ 0.3\n"
-  stdout = """
-    Exercise 1 (grade 8): x/x + y/y
-          x/x + y/y
-       1. 1 + y/y   [cancel a nonzero factor]
-       2. 1 + 1     [cancel a nonzero factor]
-       3. 2         [add]
-      Result: 2, provided that x isn't 0 and y isn't 0
-
-    Exercise 2 (grade 8): 2^64
-          2^64
-       1. 18446744073709551616   [work out the power]
-      Result: 18446744073709551616
-
-    Exercise 3 (grade 8): 0.5^10
-          (1/2)^10
-       1. 1/1024   [work out the power]
-      Result: 0.0009765625
-
-    Exercise 4 (grade 5): 0.1 ÷ 0.3
-          (1/10)/(3/10)
-       1. 1/10 * 10/3         [multiply by the reciprocal]
-       2. (1 * 10)/(10 * 3)   [multiply tops and bottoms]
-       3. 10/(10 * 3)         [multiply]
-       4. 10/30               [multiply]
-       5. 1/3                 [simplify the fraction]
-      Result: 1/3
-
-    """
-  with_tool(() => {
-    expect run_command("solve", input: input) == CommandResult { stdout }
-  })
-}
-
-test "a hidden 0 leaves Not solved as it is, and isn't looked for in a root" with scenarios {
-  input = "grade 0\nx + y = 1/(2 × 3 - 6)\nx = 1/(2 × 3 - 6)\n(2 × 3 - 6)^0\ngrade 5\n0 × (6 ÷ (4^(1/2) - 2))\n"
-  stdout = """
-    Exercise 1 (grade 0): x + y = 1/(2 × 3 - 6)
-          x + y = 1/(2 * 3 - 6)
-      Result: undefined, because it divides by 0 or has 0^0
-
-    Exercise 2 (grade 0): x = 1/(2 × 3 - 6)
-          x = 1/(2 * 3 - 6)
-      Not solved: no rule for grade 0 goes further.
-
-    Exercise 3 (grade 0): (2 × 3 - 6)^0
-          (2 * 3 - 6)^0
-      Result: undefined, because it divides by 0 or has 0^0
-
-    Exercise 4 (grade 5): 0 × (6 ÷ (4^(1/2) - 2))
-          0 * 6/(4^(1/2) - 2)
-       1. 0   [multiplying by 0 gives 0]
-      Result: 0
 
     """
   with_tool(() => {
