@@ -90,8 +90,8 @@ fn describe(instruction: Instruction, store: Store, listed: [Rule]) -> Text {
     :pick(list, _, target, _) => "pick   r{list} -> r{target}"
     :rest(list, _, target) => "rest   r{list} -> r{target}"
     :accept(rule, template, _, waits) => {
-      proviso = if waits { " if nothing else applies" } else { "" }
-      "accept {listed[rule].name}: {to_text(store, template)}{proviso}"
+      waiting = if waits { " if nothing else applies" } else { "" }
+      "accept {listed[rule].name}: {to_text(store, template)}{waiting}"
     }
   }
 }

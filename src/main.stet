@@ -93,8 +93,12 @@ const short_sheet_bytes = 8192
 // Returns 1 if any line couldn't be read or any solution was stopped. The rest are still printed.
 fn solve(exercises: cli.File?, options: SolveOptions) -> u8 {
   limits = Limits { max_steps: options.max_steps, max_size: options.max_size }
-  lines = Sheet(load_rules(options.rules), options.grade)
-  var input = Input { reader: io.reader_or_stdin(exercises?.path()), sheet: lines }
+  book = load_rules(options.rules)
+  var input = Input {
+    reader: io.reader_or_stdin(exercises?.path()),
+    sheet: Sheet(book, options.grade),
+  }
+
   source: Text = exercises?.text() else "standard input"
   with Worksheets =
       List.filled_by(cores.count(), _ => CoreWorksheet { worksheet: Worksheet(limits) }) {

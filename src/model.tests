@@ -666,8 +666,8 @@ test "a sheet of several grades is printed as the plain solver works it" (seed: 
   })
 
   set = List.filled_by(10, _ => (u8(rng.below(3)), exercises[rng.below(3)]))
-  var lines = Sheet(book, none)
-  jobs = lines.jobs(set.map(((grade, exercise)) => "grade {grade}\n{exercise}\n").join(""))
+  jobs =
+    Sheet(book, none).jobs(set.map(((grade, exercise)) => "grade {grade}\n{exercise}\n").join(""))
   room = Room { store_bytes: [300, 100_000][rng.below(2)], printed_bytes: rng.below(2000) }
   var worksheet = Worksheet(sheet_limits, room)
   page = solving.printed(edit worksheet, jobs)

@@ -9,11 +9,11 @@ import ./rule_text
 import ./rules { Book, Grade }
 
 // This is all that the lines so far mean for those below.
-pub data Position { line_number: Size = 0, exercise_count: Size = 0, grade: Grade? }
+pub data SheetPosition { line_number: Size = 0, exercise_count: Size = 0, grade: Grade? }
 
 // Moves past the line, and returns its grade if it's an exercise. One that can't be read still
 // takes up its number.
-pub inline fn Position.pass(edit self, line: [u8]) -> Grade? {
+pub inline fn SheetPosition.pass(edit self, line: [u8]) -> Grade? {
   @line_number += 1
   if is_plain_exercise(line) and @grade is some(grade) {
     @exercise_count += 1
@@ -33,7 +33,7 @@ inline fn is_plain_exercise(line: [u8]) -> Bool {
 
 const g_or_r = ascii_set("gGrR")
 
-fn Position.pass_any(edit self, line: Str) -> Grade? {
+fn SheetPosition.pass_any(edit self, line: Str) -> Grade? {
   var reader = Reader(line)
   if reader.input.skip_to_token() is none { return none }
 
@@ -105,7 +105,7 @@ fn nearly_starts_with(typed: [Char], word: [Char]) -> Bool {
 }
 
 // These are consecutive lines, whose exercises all have one grade. Batches are numbered in order.
-pub data Batch { number: Size, start: Position, text: List<u8> }
+pub data Batch { number: Size, start: SheetPosition, text: List<u8> }
 
 // These batches have the same grade. There's no machine if they have no exercises.
 pub type Job {
@@ -126,7 +126,7 @@ const job_bytes = 12_000
 
 pub type Sheet {
   book: Frozen<Book>,
-  position: Position,
+  position: SheetPosition,
   batch_count: Size = 0,
   machines: Map<Grade, Frozen<Machine>> = Map(),
 }
@@ -134,7 +134,7 @@ pub type Sheet {
 
 // `grade` is for the exercises above the first `grade` line.
 pub fn Sheet.new(take book: Book, grade: Grade?) -> Sheet {
-  Sheet { book: Frozen.of(book), position: Position { grade } }
+  Sheet { book: Frozen.of(book), position: SheetPosition { grade } }
 }
 
 // Makes jobs of the sheet's next lines. Only the very last may lack its line break.

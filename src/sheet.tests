@@ -4,7 +4,7 @@ import ./samples
 
 // Returns the grade of an exercise below the line, where grade 9 was set above it.
 fn grade_after(line: Str) -> Grade? {
-  var position = Position { grade: 9 }
+  var position = SheetPosition { grade: 9 }
   _ = position.pass(line) catch _ { none }
   position.pass("3 - 5") catch _ { none }
 }
@@ -60,7 +60,7 @@ test "a line is a heading just if it begins with four letters that no bracket fo
     word = List.filled_by(count, _ => samples.pick(edit rng, letters)).join("")
     for ending in [" 3", "3", ":", " + 1", "²", "×y", " (x)", "2abcd", "(x)", "[x]", "(x)yyyy"] {
       line = indent + word + ending
-      var position = Position { grade: 9 }
+      var position = SheetPosition { grade: 9 }
       is_reported = {
         _ = position.pass(line)
         false
@@ -99,7 +99,7 @@ test "a mistyped grade line keeps its own message, though it begins as a heading
     ("grade one", "expected a grade from 0 to 255"),
     ("Grade 1 fractions", "a grade goes on a line of its own"),
   )
-  var position = Position { grade: 9 }
+  var position = SheetPosition { grade: 9 }
   _ = position.pass(line) catch e {
     expect e.message == message
     return

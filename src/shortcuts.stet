@@ -119,7 +119,7 @@ fn add_shortcut(
   needs: Needs,
   edit ops: List<Op>,
 ) -> u16? {
-  var draft = Draft {
+  var draft = ShortcutDraft {
     kind,
     shapes: needs.shapes,
     start: ops.size,
@@ -155,7 +155,7 @@ fn count_registers(code: [Instruction]) -> Int {
 data TooLong {}
 
 // `registers` and `slots` say where each template has already been built or calculated.
-type Draft {
+type ShortcutDraft {
   kind: Kind,
   shapes: List<Shapes>,
   start: Size,
@@ -168,7 +168,7 @@ type Draft {
   slot_count: Int = 0,
 }
 
-fn Draft.add(edit self, move: Move) {
+fn ShortcutDraft.add(edit self, move: Move) {
   if move is :value(second, b)
       and edit @ops.last() is some(last)
       and last.move is :value(first, a) {
@@ -195,7 +195,7 @@ fn Draft.add(edit self, move: Move) {
   }
 }
 
-fn Draft.add_instruction(
+fn ShortcutDraft.add_instruction(
   edit self,
   store: Store,
   instruction: Instruction,
@@ -256,31 +256,31 @@ fn pick_before(code: [Instruction], pick: Register) -> Register? {
   none
 }
 
-fn Draft.check(edit self, store: Store, condition: Condition) -> Move {
+fn ShortcutDraft.check(edit self, store: Store, condition: Condition) -> Move {
   match condition {
     :has(subject, _, is_wanted) => :is_whole(@calculate(store, subject), is_wanted)
     :compares(left, relation, right) => {
       left_slot = @calculate(store, left)
       :compare(left_slot, relation, @calculate(store, right))
     }
-    :nothing_else_applies => panic("the solver tests this, since it isn't about one place")
+    :nothing_else_applies => panic("the finder tests this, since it isn't about one place")
   }
 }
 
 // Returns the first of some new registers.
-fn Draft.new_registers(edit self, count: Int = 1) -> Register {
+fn ShortcutDraft.new_registers(edit self, count: Int = 1) -> Register {
   @register_count += count
   if @register_count > rules.max_pattern_parts { fail TooLong {} }
   u8(@register_count - count)
 }
 
-fn Draft.new_slot(edit self) -> Slot {
+fn ShortcutDraft.new_slot(edit self) -> Slot {
   @slot_count += 1
   u8.of(@slot_count - 1) else fail TooLong {}
 }
 
 // Adds the moves that fill in a template, and returns the register that will hold the result.
-fn Draft.build(edit self, store: Store, template: Term) -> Register {
+fn ShortcutDraft.build(edit self, store: Store, template: Term) -> Register {
   kind = store.kind(template)
   if kind is :register { return store.symbol(template) }
   if @registers.get(template) is some(built) { return built }
@@ -312,7 +312,7 @@ fn Draft.build(edit self, store: Store, template: Term) -> Register {
 }
 
 // Adding, subtracting or multiplying two whole numbers is so common that it takes just one move.
-fn Draft.whole_result(self, store: Store, formula: Term, target: Register) -> Move? {
+fn ShortcutDraft.whole_result(self, store: Store, formula: Term, target: Register) -> Move? {
   [left, right] = store.children(formula) else return none
   (operation, operand): (Operation, Term) = match (store.kind(formula), store.kind(right)) {
     (:sum, :negation) => (:minus, store.child(right, 0))
@@ -333,7 +333,7 @@ fn Draft.whole_result(self, store: Store, formula: Term, target: Register) -> Mo
 }
 
 // Adds the moves that work out a template, and returns the slot that will hold the result.
-fn Draft.calculate(edit self, store: Store, template: Term) -> Slot {
+fn ShortcutDraft.calculate(edit self, store: Store, template: Term) -> Slot {
   if @slots.get(template) is some(known) { return known }
 
   (kind, parts) = (store.kind(template), store.children(template))

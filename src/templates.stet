@@ -65,7 +65,7 @@ pub fn holds(store: Store, condition: Condition, registers: [Term]) -> Bool {
       right_value = tested_value(store, right, registers) else return false
       relation.holds(left_value.compare(right_value))
     }
-    :nothing_else_applies => panic("the solver tests this, since it isn't about one place")
+    :nothing_else_applies => panic("the finder tests this, since it isn't about one place")
   }
 }
 

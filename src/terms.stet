@@ -203,7 +203,8 @@ pub fn Store.depth(self, term: Term) -> Int { @node(term).depth }
 
 pub fn Store.is_too_deep(self, term: Term) -> Bool { @node(term).depth > max_nesting }
 
-// Says whether any part of the term divides by 0, or raises 0 to a power that isn't positive.
+// Says whether any part of the term divides by a written 0, or raises one to a number that isn't
+// positive. It works nothing out, so 1/(2 - 2) is left for `divisors.has_zero` to find.
 pub fn Store.is_undefined(self, term: Term) -> Bool { @node(term).has(undefined_flag) }
 
 // Says whether any part of the term has a possible divisor that's 0 or isn't a number.

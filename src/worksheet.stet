@@ -72,7 +72,7 @@ pub fn Worksheet.work(edit self, job: Job) -> List<Page> {
 fn Worksheet.work_batch(edit self, job: Job, batch: Batch, room: Int) -> Page {
   // An exercise is solved with the book's rules for its own grade, and no others.
   claim before solver.solve(machine) {
-    last sheet.Position.pass returned some(grade) and machine.is_for(job.book, grade)
+    last sheet.SheetPosition.pass returned some(grade) and machine.is_for(job.book, grade)
   }
 
   var page = Page { number: batch.number }, position = batch.start, at: Size = 0
