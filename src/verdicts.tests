@@ -112,6 +112,16 @@ test "0 to a power that isn't positive is undefined, however either is written" 
   expect after_leap("3 + {part} = 7", "0 = 0") == undefined
 }
 
+test "a divisor is worked out from all the divisions inside it" {
+  (inside, total) = each(
+    ("1/(1 + 1) + 1/(1 + 3)", "3/4"),
+    ("1/(1 + 1) + 1/(1 + 1)", "1"),
+    ("1/(1/(1 + 1)) + (1 + 2)^(-1) + 1/(1 + 1)", "17/6"),
+  )
+  expect after_leap("3 + 1/({inside} - {total}) = 7", "0 = 0") == undefined
+  expect after_leap("3 + 1/({inside} + {total}) = 7", "0 = 0") == "Result: 0 = 0"
+}
+
 test "a part with a root, too large a power or a letter is taken not to be 0" {
   part = each("1/(4^(1/2) - 2)", "(0^(1/2))^0", "1/(0 * 9^99999)", "0^(2 - 1)", "0^(4^(1/2) - 2)")
   expect after_leap("3 + {part} = 7", "0 = 0") == "Result: 0 = 0"
