@@ -3,9 +3,9 @@
 // The solver says why it stopped taking steps. If that's because it has `finished`, then
 // `verdicts.judge` looks at the last line, and may put another ending in its place.
 import ./compiler { Machine }
+import ./divisors
 import ./fraction { Fraction }
 import ./layout { Layout }
-import ./divisors
 import ./rule_text
 import ./rules { Book }
 import ./solver { Solution }

@@ -24,7 +24,12 @@ pub data Solution { lines: List<Line> = [], rules: List<u32> = [], ending: Endin
 
 // No line repeats an earlier one, unless it's the last, and then the solution ends as a loop back
 // to that one. Nothing else ends as a loop, and it names just the rules that were used in between.
-spec fn stops_at_first_return(store: Store, lines: [Line], rules: [u32], ending: Ending) -> Bool {
+pub spec fn stops_at_first_return(
+  store: Store,
+  lines: [Line],
+  rules: [u32],
+  ending: Ending,
+) -> Bool {
   if ending is :looped(found) {
     returns.is_first_return(store, lines, rules, found)
   } else {

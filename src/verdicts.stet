@@ -2,11 +2,11 @@
 //
 // A teacher's rules needn't be true, so each value that they reach for an equation's one letter is
 // put into the exercise itself.
+import ./divisors
 import ./endings { Ending }
 import ./evaluation { Value }
 import ./fraction { Fraction }
 import ./lines { Line }
-import ./divisors
 import ./terms { Store, Term }
 
 // Returns `finished` if the last line has to stand as the result, unchecked.
@@ -15,6 +15,9 @@ pub fn judge(store: Store, exercise: Line, last: Line, max_digits: Int) -> Endin
   claim if result is :checked(_, _, solutions) {
     every value in solutions { try_value(store, exercise, value, max_digits) is :fits }
   }
+
+  // Only the solver cuts steps short.
+  claim result is not :looped(_) | :too_many_steps | :too_large(_)
 
   ending = judge_equation(store, exercise, last, max_digits)
   if ending is :finished | :always(_, _)
@@ -29,6 +32,8 @@ fn judge_equation(store: Store, exercise: Line, last: Line, max_digits: Int) -> 
   claim if result is :checked(_, _, solutions) {
     every value in solutions { try_value(store, exercise, value, max_digits) is :fits }
   }
+
+  claim result is not :looped(_) | :too_many_steps | :too_large(_)
 
   if exercise.kind is not :equation { return :finished }
 
@@ -107,6 +112,8 @@ fn check(store: Store, exercise: Line, letter: u8, values: [Fraction], max_digit
       and rejected
         == values.filter(value => try_value(store, exercise, value, max_digits) is :undefined)
   }
+
+  claim result is not :looped(_) | :too_many_steps | :too_large(_)
 
   var rejected = List<Fraction>(), solutions = List<Fraction>(), misfit: Fraction? = none
   for value in values {

@@ -116,6 +116,11 @@ inline fn Worksheet.work_exercise(
   number: Size,
   line: [u8],
 ) {
+  // Judging a solution neither hides a loop nor makes one up.
+  claim if succeeds {
+    solver.stops_at_first_return(@store, @solution.lines, @solution.rules, @solution.ending)
+  }
+
   used = @store.byte_count() - machine.store.byte_count() + @layout.writer.text.size
   if @grade != machine.grade or used > @room.store_bytes {
     if @grade is none { @reserve() }
